@@ -34,14 +34,6 @@ pub fn natural_at(step: Int) -> Note {
   Note { letter: Letter.all[step.floor_mod(7)], accidental: 0, octave: step.floor_div(7) }
 }
 
-// Writes a pitch on the given step, unless that would take more than a double sharp or flat.
-pub fn spell_on(step: Int, pitch: Int) -> Note? {
-  claim if result is some(note) { note.pitch() == pitch and note.step() == step }
-
-  natural = natural_at(step)
-  Note { ..natural, accidental: try Accidental.of(pitch - natural.pitch()) }
-}
-
 table usual_spelling(semitones_above_c: Int) -> (Letter, Accidental) {
   0    => (:c, 0)
   1    => (:c, 1)
