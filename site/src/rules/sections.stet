@@ -1,8 +1,10 @@
 // Whether a part fits the people who are singing it, and with how much room.
 import ./keys { Shift, max_shift }
+import ./notes { highest_piano_pitch, lowest_piano_pitch }
 
 // Every pitch from `low` to `high`.
 pub data Span { low: Int, high: Int } where low <= high
+pub type PianoSpan = Span where lowest_piano_pitch <= it.low and it.high <= highest_piano_pitch
 
 pub fn Span.has(self, pitch: Int) -> Bool { @low <= pitch <= @high }
 
@@ -16,7 +18,7 @@ pub fn Span.moved(self, shift: Shift) -> Span {
 pub type Coverage = someone | everyone
 
 // One part as it's written, and the range of each person who is singing it today.
-pub data Section { written: Span, voices: List<Span>, coverage: Coverage }
+pub data Section { written: PianoSpan, voices: List<Span>, coverage: Coverage }
 
 pub fn Section.reaches(self, pitch: Int) -> Bool {
   match @coverage {
