@@ -1,3 +1,4 @@
+import ./keys { MusicKey, key_named }
 import ./sections { Coverage, Section, Span }
 
 pub fn span(ends: (Int, Int)) -> Span { Span { low: ends.0, high: ends.1 } }
@@ -9,3 +10,5 @@ pub fn section(
 ) -> Section {
   Section { written: span(written), voices: voices.map(span), coverage }
 }
+
+pub fn named(name: Str) -> MusicKey { key_named(name) else panic("That isn't a key.") }

@@ -1,6 +1,5 @@
+import ./helpers { named }
 import ./notes { note_named }
-
-fn named(name: Str) -> MusicKey { key_named(name) else panic("That isn't a key.") }
 
 fn moved(label: Str, from: Str, shift: Shift) -> Text {
   named(from).transpose(note_named(label), shift).label()

@@ -1,0 +1,45 @@
+// Where a guitarist puts the capo, so as to play open chords in any key.
+import ./keys { Mode, MusicKey, Signature }
+
+// The guitarist fingers the chords of `shapes`. At fret 0 there's no capo.
+pub data Capo { fret: Int, shapes: MusicKey }
+
+// Above this, the frets are too close together for comfort.
+const highest_fret = 7
+
+// The keys with open chords are C, G, D, A and E major, and A, E and D minor.
+pub fn has_open_chords(shapes: MusicKey) -> Bool {
+  match shapes.mode {
+    :major => 0 <= shapes.signature <= 4
+    :minor => -1 <= shapes.signature <= 1
+  }
+}
+
+pub spec fn sounds_in(capo: Capo, concert: MusicKey) -> Bool {
+  capo.shapes.mode == concert.mode
+    and (capo.shapes.tonic().pitch() + capo.fret - concert.tonic().pitch()).floor_mod(12) == 0
+}
+
+// Every way to play in the choir's key with open chords, from the lowest fret up.
+pub fn capos(concert: MusicKey) -> List<Capo> {
+  claim every capo in result { sounds_in(capo, concert) }
+  claim every capo in result { 0 <= capo.fret <= 7 and has_open_chords(capo.shapes) }
+
+  var found = List<Capo>()
+  for fret in 0..=highest_fret {
+    shapes = concert.shifted(-fret)
+    if has_open_chords(shapes) { found.push(Capo { fret, shapes }) }
+  }
+
+  found
+}
+
+// The four chords that a key uses most: I, IV, V and vi, or i, iv, V and VI.
+pub fn main_chords(in_key: MusicKey) -> List<Text> {
+  chords = match in_key.mode {
+    :major => [(0, ""), (3, ""), (4, ""), (5, "m")]
+    :minor => [(0, "m"), (3, "m"), (4, ""), (5, "")]
+  }
+
+  chords.map(((steps, suffix)) => "{in_key.note_at(in_key.tonic().step() + steps).name()}{suffix}")
+}

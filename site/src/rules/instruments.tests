@@ -1,0 +1,16 @@
+import ./helpers { named }
+
+fn written_keys(concert: Str) -> Text {
+  Instrument.all.map(instrument => instrument.written_key(named(concert)).tonic().name()).join(" ")
+}
+
+test "each instrument's written key" {
+  expect written_keys("E♭ major") == "F E♭ D♭ F G♭ B♭ C F"
+  expect written_keys("D minor") == "E D C E F A B E"
+}
+
+test "a trumpet isn't given seven or eight sharps" {
+  expect Instrument.trumpet_b_flat.written_key(named("E major")).name() == "F♯ major"
+  expect Instrument.trumpet_b_flat.written_key(named("B major")).name() == "D♭ major"
+  expect Instrument.trumpet_b_flat.written_key(named("F♯ major")).name() == "A♭ major"
+}
