@@ -1,0 +1,65 @@
+// All that the director enters: the piece, its parts, and who is there to sing them.
+import ./keys { MusicKey }
+import ./notes { PianoNote }
+import ./sections { Coverage, PianoSpan, Section, Span }
+
+pub data NoteRange { low: PianoNote, high: PianoNote } where low.pitch() <= high.pitch()
+
+pub fn NoteRange.span(self) -> PianoSpan { Span { low: @low.pitch(), high: @high.pitch() } }
+
+pub fn NoteRange.label(self) -> Text { "{@low.label()} to {@high.label()}" }
+
+// A part's notes are those of the original key.
+pub data Part { key id: Int, name: Text, range: NoteRange, first_note: PianoNote? = none }
+
+pub data Singer { key id: Int, name: Text, part_id: Int, range: NoteRange, is_here: Bool = true }
+
+pub fn Part.title(self) -> Str {
+  if @name.is_blank() { "Unnamed part" } else { @name.trim() }
+}
+
+pub fn Singer.title(self) -> Str {
+  if @name.is_blank() { "Unnamed singer" } else { @name.trim() }
+}
+
+pub data Plan {
+  title: Text,
+  original_key: MusicKey,
+  parts: List<Part>,
+  singers: List<Singer>,
+  coverage: Coverage = :someone,
+}
+
+pub fn Plan.singers_of(self, part: Part) -> List<Singer> {
+  @singers.filter(singer => singer.part_id == part.id)
+}
+
+pub fn Plan.singing(self, part: Part) -> List<Singer> {
+  @singers.filter(singer => singer.part_id == part.id and singer.is_here)
+}
+
+pub fn Plan.section(self, part: Part) -> Section {
+  claim result.written.low == part.range.low.pitch()
+  claim result.written.high == part.range.high.pitch() and result.coverage == @coverage
+
+  // Nobody is counted on who is away, or who sings another part.
+  claim every voice in result.voices {
+    any singer in @singers {
+      singer.is_here and singer.part_id == part.id and singer.range.span() == voice
+    }
+  }
+
+  // Nobody who is here is overlooked.
+  claim every singer in @singers {
+    if singer.is_here and singer.part_id == part.id { result.voices.has(singer.range.span()) }
+  }
+
+  voices = @singing(part).map(singer => singer.range.span())
+  Section { written: part.range.span(), voices, coverage: @coverage }
+}
+
+pub fn Plan.choir(self) -> List<Section> {
+  claim result.size == @parts.size and every i, part in @parts { result[i] == @section(part) }
+
+  @parts.map(part => @section(part))
+}

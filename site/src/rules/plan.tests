@@ -1,0 +1,16 @@
+import ./example { sunday }
+import ./ranking { ranked_shifts }
+
+test "without the best tenor, the anthem has to come down" {
+  expect ranked_shifts(sunday.choir()) == [-4, -3, -5, -2, -6]
+}
+
+test "with him, the original key is best" {
+  var plan = copy sunday
+  for edit singer in plan.singers { singer.is_here = true }
+  expect ranked_shifts(plan.choir()) == [0, -1, -2, -3, -4, 1, -5, 2, -6]
+}
+
+test "just one key suits every singer" {
+  expect ranked_shifts(Plan { ..sunday, coverage: :everyone }.choir()) == [-4]
+}
