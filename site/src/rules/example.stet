@@ -3,7 +3,7 @@ import ./keys { MusicKey }
 import ./notes { note_named }
 import ./plan { NoteRange, Part, Plan, Singer }
 
-fn range(low: Str, high: Str) -> NoteRange {
+pub fn range(low: Str, high: Str) -> NoteRange {
   NoteRange { low: note_named(low), high: note_named(high) }
 }
 

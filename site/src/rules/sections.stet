@@ -27,6 +27,16 @@ pub fn Section.reaches(self, pitch: Int) -> Bool {
   }
 }
 
+// All that the section can sing, from the lowest span up.
+pub fn Section.reach(self) -> List<Span> {
+  var reached = List<Int>()
+  for pitch in lowest_piano_pitch..=highest_piano_pitch {
+    if @reaches(pitch) { reached.push(pitch) }
+  }
+
+  runs(reached)
+}
+
 // A part's two ends aren't enough to look at, since there can be a gap between two singers' ranges.
 pub fn Section.fits(self, shift: Shift) -> Bool {
   claim result

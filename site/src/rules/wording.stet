@@ -1,0 +1,111 @@
+// The page's findings, in sentences.
+import ./conflicts { conflicts }
+import ./keys { MusicKey, Shift }
+import ./plan { Part, Plan }
+import ./ranking { ranked_shifts }
+import ./sections { Section, Span, all_shifts, runs }
+
+pub fn listed(items: [Text]) -> Text {
+  if items.size <= 1 { return items.join("") }
+  "{items[..items.size - 1].join(", ")} and {items[items.size - 1]}"
+}
+
+pub fn semitones(count: Int) -> Text { count.with_noun("semitone", "semitones") }
+
+pub fn movement(shift: Int) -> Text {
+  if shift == 0 { return "as written" }
+  "{if shift > 0 { "up" } else { "down" }} {semitones(shift.abs())}"
+}
+
+pub fn signed(number: Int) -> Text {
+  if number > 0 { "+{number}" } else if number < 0 { "−{-number}" } else { "0" }
+}
+
+pub fn sharps_or_flats(in_key: MusicKey) -> Text {
+  if in_key.signature > 0 { return in_key.signature.with_noun("sharp", "sharps") }
+  if in_key.signature < 0 { return (-in_key.signature).with_noun("flat", "flats") }
+  "no sharps or flats"
+}
+
+// Why a part doesn't fit, to follow its name.
+fn trouble(section: Section, shift: Shift) -> Text {
+  if section.voices.is_empty() { return "has nobody to sing it" }
+  reach = section.reach()
+  if reach.is_empty() { return "has no note that all its singers share" }
+  (bottom, top) = (reach[0].low, reach[reach.size - 1].high)
+  sung = section.written.moved(shift)
+
+  var faults = List<Text>()
+  if sung.high > top { faults.push("goes {semitones(sung.high - top)} too high") }
+  if sung.low < bottom { faults.push("goes {semitones(bottom - sung.low)} too low") }
+  if section.missed(shift).any(pitch => bottom < pitch < top) {
+    faults.push("falls in a gap between its singers’ ranges")
+  }
+
+  listed(faults)
+}
+
+// A sentence for each part that doesn't fit.
+pub fn troubles(plan: Plan, shift: Shift) -> List<Text> {
+  misfits = plan.parts.filter(part => not plan.section(part).fits(shift))
+  misfits.map(part => "{part.title()} {trouble(plan.section(part), shift)}.")
+}
+
+fn run_of_shifts(run: Span) -> Text {
+  if run.low == run.high { return "at {signed(run.low)}" }
+  "from {signed(run.low)} to {signed(run.high)}"
+}
+
+fn where_it_fits(plan: Plan, part: Part) -> Text {
+  shifts = all_shifts().filter(shift => plan.section(part).fits(shift)).map(shift => Int(shift))
+  "{part.title()} fits {listed(runs(shifts).map(run_of_shifts))}."
+}
+
+fn why_it_fits_nowhere(section: Section) -> Text {
+  widest = section.reach().map(run => run.high - run.low).max() else return trouble(section, 0)
+  needed = section.written.high - section.written.low
+  if needed <= widest { return "would have to move by more than an octave" }
+  "spans {semitones(needed)}, but its singers cover only {widest} in a row"
+}
+
+fn explain_conflict(plan: Plan, group: [Int]) -> Text {
+  parts = group.map(i => plan.parts[i])
+  if parts is [part] {
+    return "{part.title()} {why_it_fits_nowhere(plan.section(part))}."
+  }
+
+  names = listed(parts.map(part => "{part.title()}"))
+  "{names} conflict. {parts.map(part => where_it_fits(plan, part)).join(" ")}"
+}
+
+pub data Verdict { headline: Text, reasons: List<Text> }
+
+pub fn verdict(plan: Plan) -> Verdict {
+  ranked = ranked_shifts(plan.choir())
+  best = ranked.first() else {
+    reasons = conflicts(plan.choir()).map(group => explain_conflict(plan, group))
+    return Verdict { headline: "No key fits every part", reasons }
+  }
+
+  name = plan.original_key.shifted(best).name()
+  standing = match ranked.size {
+    1 => "the only comfortable key"
+    else => "the best of {ranked.size} comfortable keys"
+  }
+
+  if best == 0 {
+    return Verdict { headline: "Keep it in {name}", reasons: ["It’s {standing}."] }
+  }
+
+  faults = troubles(plan, 0)
+  as_written = if faults.is_empty() {
+    "{plan.original_key.name()} works too, with less room."
+  } else {
+    "In {plan.original_key.name()}, {faults.join(" ")}"
+  }
+
+  Verdict {
+    headline: "Sing it in {name}",
+    reasons: ["That’s {movement(best)}, and {standing}. {as_written}"],
+  }
+}

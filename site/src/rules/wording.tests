@@ -1,0 +1,51 @@
+import ./example { range, sunday }
+import ./helpers { section }
+
+fn without(names: [Str]) -> Plan {
+  var plan = sunday
+  for edit singer in plan.singers { singer.is_here = not names.has(singer.name) }
+  plan
+}
+
+fn with_tenor_part(low: Str, high: Str) -> Plan {
+  var plan = sunday
+  plan.parts[2].range = range(low, high)
+  plan
+}
+
+test "a key that needn't change" {
+  expect verdict(without([]))
+    == Verdict { headline: "Keep it in G major", reasons: ["It’s the best of 9 comfortable keys."] }
+}
+
+test "a move that only buys room says so" {
+  expect verdict(with_tenor_part("F#3", "F4")).reasons == [
+    "That’s down 2 semitones, and the best of 7 comfortable keys. G major works too, with less room.",
+  ]
+}
+
+test "two parts in conflict are named, with where each fits" {
+  expect verdict(with_tenor_part("A3", "C5")) == Verdict {
+    headline: "No key fits every part",
+    reasons: ["Alto and Tenor conflict. Alto fits from −6 to +2. Tenor fits from −11 to −7."],
+  }
+}
+
+test "a part that fits nowhere gets its reason" {
+  expect verdict(without(["Ruth", "Mei"])).reasons == ["Alto has nobody to sing it."]
+  expect verdict(with_tenor_part("B2", "G4")).reasons
+    == ["Tenor spans 20 semitones, but its singers cover only 19 in a row."]
+  expect verdict(with_tenor_part("C4", "G5")).reasons
+    == ["Tenor would have to move by more than an octave."]
+}
+
+test "each way that a part can miss" {
+  expect trouble(section((50, 60), [(51, 58)]), 0)
+    == "goes 2 semitones too high and goes 1 semitone too low"
+  expect trouble(section((50, 60), [(45, 53), (57, 65)]), 0)
+    == "falls in a gap between its singers’ ranges"
+  expect trouble(section((50, 60), [(45, 53), (57, 65)], coverage: :everyone), 0)
+    == "has no note that all its singers share"
+}
+
+expect listed(["Alto", "Tenor", "Bass"]) == "Alto, Tenor and Bass"

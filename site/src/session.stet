@@ -1,0 +1,4 @@
+// The plan that's being worked on.
+import ./rules/example
+
+pub var plan = example.sunday
