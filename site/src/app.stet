@@ -1,3 +1,5 @@
+import ./views/chart { Chart, Legend }
+import ./views/stepper { Stepper }
 import ./views/verdict { Verdict }
 
 view Page() {
@@ -8,6 +10,11 @@ view Page() {
     </header>
     <main>
       <Verdict/>
+      <section class="panel" aria-label="The parts on a keyboard">
+        <Stepper/>
+        <Chart/>
+        <Legend/>
+      </section>
     </main>
   </div>
 }

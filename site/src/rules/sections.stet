@@ -8,6 +8,8 @@ pub type PianoSpan = Span where lowest_piano_pitch <= it.low and it.high <= high
 
 pub fn Span.has(self, pitch: Int) -> Bool { @low <= pitch <= @high }
 
+pub fn Span.size(self) -> Int { @high - @low + 1 }
+
 pub fn Span.moved(self, shift: Shift) -> Span {
   claim result.low == @low + shift and result.high == @high + shift
 

@@ -1,0 +1,95 @@
+.chart { --gutter: 5rem; padding-left: var(--gutter); overflow: clip; overflow-clip-margin: 0.7rem; user-select: none }
+
+.lane { position: relative; height: 3.2rem; border-top: 1px solid var(--border) }
+
+.name {
+  position: absolute;
+  top: 0.55rem;
+  right: 100%;
+  width: var(--gutter);
+  overflow: hidden;
+  color: var(--voice);
+  font-weight: 600;
+  text-overflow: ellipsis;
+  white-space: nowrap;
+}
+
+.reach {
+  inset-block: 0;
+  background: color-mix(in oklab, var(--voice) 16%, transparent);
+  transition: left var(--slide), width var(--slide);
+}
+
+.voices { position: absolute; inset: 2.2rem 0 0.15rem; display: grid; align-content: space-evenly }
+.voices > div { position: relative }
+.voice { margin-top: -1px; border-top: 2px solid var(--voice); opacity: 0.65 }
+.away .voice { border-top: 2px dotted var(--muted-foreground) }
+
+.bar { top: 0.45rem; height: 1.6rem; transition: left var(--slide), width var(--slide) }
+.fill { position: absolute; inset: 0; overflow: hidden; border-radius: 6px; background: var(--voice); box-shadow: 0 1px 3px #0004 }
+
+.missed {
+  inset-block: 0;
+  background: repeating-linear-gradient(135deg, var(--misses) 0 4px, light-dark(#d9453b, #e8776c) 4px 8px);
+}
+
+.labels {
+  position: absolute;
+  inset: 0 auto 0 50%;
+  display: flex;
+  align-items: center;
+  justify-content: space-between;
+  gap: 0.4rem;
+  min-width: 100%;
+  padding: 0 0.35rem;
+  font-size: 0.8125rem;
+  white-space: nowrap;
+  translate: -50%;
+}
+
+b { color: var(--on-voice) }
+.margin { position: absolute; padding: 0 0.35rem; font-size: 0.75rem }
+.below { right: 100% }
+.above { left: 100% }
+.beyond { color: var(--misses); font-weight: 700 }
+
+/* A bar that's too short to hold its notes has them on either side. */
+.bar { container-type: inline-size }
+
+@container (width < 4.2rem) {
+  .labels { gap: calc(100cqw + 0.4rem); padding: 0 }
+  b { width: 2rem; color: var(--voice) }
+  b:first-of-type { text-align: right }
+}
+
+.keyboard {
+  position: relative;
+  height: 4.6rem;
+  overflow: hidden;
+  border-top: 4px solid #7a2a2a;
+  border-radius: 0 0 6px 6px;
+  background: #fffdf7;
+  box-shadow: 0 0 0 1px #8d867a, 0 2px 4px #0003;
+}
+
+.white, .black { position: absolute; top: 0; display: flex; flex-direction: column; align-items: center; justify-content: end }
+.white { height: 100%; border-right: 1px solid #b9b1a3; background: linear-gradient(#f2ede2, #fffdf7 25%); color-scheme: light }
+.white span { height: 0.95rem; color: #5d564b; font-size: 0.625rem }
+.black { z-index: 1; height: 58%; padding-bottom: 5px; border-radius: 0 0 3px 3px; background: linear-gradient(#171512, #38332c); color-scheme: dark }
+i { width: min(0.7rem, 85%); aspect-ratio: 1; border-radius: 50%; background: var(--voice) }
+
+.legend { display: flex; flex-wrap: wrap; justify-content: center; gap: 0.2rem 1.1rem; margin: -0.35rem 0 0; padding: 0 }
+.legend li { display: flex; align-items: center; gap: 0.35rem; margin: 0; white-space: nowrap }
+.legend i { width: 0.6rem }
+.swatch { width: 1.2rem; height: 0.7rem; border-radius: 3px }
+.swatch.part { background: var(--voice) }
+.swatch.voice { height: 0; border-radius: 0 }
+
+@media (width < 40rem) {
+  .chart { padding-left: 0 }
+  .lane { margin-top: 1.3rem }
+  .lane:first-child { margin-top: 0.9rem }
+  .name { top: -1.2rem; left: 0; width: 100%; font-size: 0.8125rem }
+  .keyboard { height: 3.4rem }
+  .white span { z-index: 1; height: 0.75rem; font-size: 0.5rem }
+}

@@ -1,0 +1,104 @@
+// A lane for each part, above a keyboard.
+import ../choice
+import ../rules/keyboard { Margin, is_black, key_place, margin_above, margin_below, place }
+import ../rules/notes { usual_note }
+import ../rules/plan { Part }
+import ../rules/sections { Span, runs }
+import ../session
+
+live compass = keyboard.compass(choice.choir)
+
+pub view Chart() {
+  <div class="chart">
+    <div class="lanes">
+      for i, part in session.plan.parts { <Lane part={part} position={i}/> }
+    </div>
+    <Keyboard/>
+  </div>
+}
+
+// A box that lies over the pitches of `span`, in a parent that's as wide as `whole`.
+view Over(span: Span, whole: Span, children: view(), ...div) {
+  live at = place(whole, span)
+
+  <div style.position="absolute" style.left="{@at.left}%" style.width="{@at.width}%" ...>
+    children()
+  </div>
+}
+
+view Lane(part: Part, position: Int) {
+  live section = session.plan.section(part)
+  live sung = @section.written.moved(choice.shift)
+
+  <div class="lane voice-{position % 6}">
+    <span class="name">{part.title()}</span>
+    for i, run in @section.reach() key i { <Over class="reach" span={run} whole={@compass}/> }
+    <div class="voices">
+      for singer in session.plan.singers_of(part) {
+        <div class.away={not singer.is_here}>
+          <Over class="voice" span={singer.range.span()} whole={@compass}/>
+        </div>
+      }
+    </div>
+    <Over class="bar" span={@sung} whole={@compass}>
+      <div class="fill">
+        for i, run in runs(@section.missed(choice.shift)) key i {
+          <Over class="missed" span={run} whole={@sung}/>
+        }
+      </div>
+      <div class="labels">
+        <MarginLabel class="below" margin={margin_below(@section, choice.shift)} excess="too low"/>
+        <b>{choice.transposed(part.range.low).label()}</b>
+        <b>{choice.transposed(part.range.high).label()}</b>
+        <MarginLabel class="above" margin={margin_above(@section, choice.shift)} excess="too high"/>
+      </div>
+    </Over>
+  </div>
+}
+
+view MarginLabel(margin: Margin, excess: Str, ...span) {
+  <span class="margin" class.beyond={margin is :beyond(_)} ...>
+    match margin {
+      :spare(count) => { "{count}" <span class="wide-only">" spare"</span> }
+      :beyond(count) => { "{count}" <span class="wide-only">" {excess}"</span> }
+      :unreached => {}
+    }
+  </span>
+}
+
+// The position of the first part that starts on this pitch.
+fn starter_on(pitch: Int) -> Int? {
+  session.plan.parts.find_where(part => part.first_note?.pitch() == pitch - choice.shift)
+}
+
+view Keyboard() {
+  <div class="keyboard" aria-hidden="true">
+    for pitch in @compass.low..=@compass.high {
+      at = key_place(@compass, pitch)
+      <div
+        class={if is_black(pitch) { "black" } else { "white" }}
+        data-pitch={pitch}
+        style.left="{at.left}%"
+        style.width="{at.width}%"
+      >
+        if starter_on(pitch) is some(position) { <i class="voice-{position % 6}"></i> }
+        if not is_black(pitch) {
+          <span>
+            if pitch % 12 == 0 { {usual_note(pitch).label()} }
+          </span>
+        }
+      </div>
+    }
+  </div>
+}
+
+pub view Legend() {
+  <ul class="legend hint voice-5">
+    <li><span class="swatch part"></span>"The part"</li>
+    <li><span class="swatch reach"></span>"In reach today"</li>
+    <li><span class="swatch missed"></span>"Out of reach"</li>
+    <li><span class="swatch voice"></span>"A singer"</li>
+    <li class="away"><span class="swatch voice"></span>"Away"</li>
+    <li><i></i>"Starting note"</li>
+  </ul>
+}
