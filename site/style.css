@@ -15,9 +15,9 @@
   :root { --slide: 0s }
 }
 
-body { background: var(--paper) }
+html, body { background: var(--paper) }
 h1, h2, h3, p { margin: 0 }
-h2 { font-size: 1.35rem }
+h2 { font-family: var(--font-heading); font-size: 1.35rem }
 
 /* A part has the same color everywhere. None is red, which is kept for notes that are out of reach. */
 .voice-0 { --voice: light-dark(#9a6206, #f0bd5e) }

@@ -1,6 +1,8 @@
 .chart { --gutter: 5rem; padding-left: var(--gutter); overflow: clip; overflow-clip-margin: 0.7rem; user-select: none }
 
-.lane { position: relative; height: 3.2rem; border-top: 1px solid var(--border) }
+.lanes { cursor: grab; touch-action: pan-y }
+.lanes.held { cursor: grabbing }
+.lane { position: relative; padding-top: 2.2rem; border-top: 1px solid var(--border) }
 
 .name {
   position: absolute;
@@ -20,7 +22,7 @@
   transition: left var(--slide), width var(--slide);
 }
 
-.voices { position: absolute; inset: 2.2rem 0 0.15rem; display: grid; align-content: space-evenly }
+.voices { display: grid; gap: 4px; min-height: 0.8rem; padding: 3px 0 5px }
 .voices > div { position: relative }
 .voice { margin-top: -1px; border-top: 2px solid var(--voice); opacity: 0.65 }
 .away .voice { border-top: 2px dotted var(--muted-foreground) }

@@ -1,20 +1,72 @@
 // A lane for each part, above a keyboard.
 import ../choice
 import ../rules/keyboard { Margin, is_black, key_place, margin_above, margin_below, place }
+import ../rules/keys { Shift, max_shift }
 import ../rules/notes { usual_note }
 import ../rules/plan { Part }
 import ../rules/sections { Span, runs }
+import ../rules/wording { movement }
 import ../session
 
 live compass = keyboard.compass(choice.choir)
 
 pub view Chart() {
   <div class="chart">
-    <div class="lanes">
-      for i, part in session.plan.parts { <Lane part={part} position={i}/> }
-    </div>
+    <Lanes/>
     <Keyboard/>
   </div>
+}
+
+// Where a drag began, and the shift at that moment.
+data Grip { pointer: Int, x: F64, shift: Shift }
+
+// The lanes are one slider, since no part can move without the others.
+view Lanes() {
+  var grip: Grip? = none
+
+  fn grab(event: PointerEvent) {
+    if event.button == 0 {
+      @grip = Grip { pointer: event.id, x: event.x, shift: choice.shift }
+    }
+  }
+
+  fn slide(event: PointerEvent) {
+    held = @grip else return
+    if held.pointer != event.id { return }
+    semitones = (event.x - held.x) / event.width * F64(@compass.size())
+    wanted = (F64(held.shift) + semitones).round().to_int_clamped(-max_shift, max_shift)
+    if wanted != choice.shift { choice.pick(wanted) }
+  }
+
+  <div
+    class="lanes"
+    class.held={@grip is not none}
+    role="slider"
+    tabindex="0"
+    aria-label="Transposition"
+    aria-valuemin={-max_shift}
+    aria-valuemax={max_shift}
+    aria-valuenow={choice.shift}
+    aria-valuetext="{choice.new_key.name()}, {movement(choice.shift)}"
+    on.pointerdown={grab(event)}
+    on.pointermove={slide(event)}
+    on.pointerup={@grip = none}
+    on.pointercancel={@grip = none}
+    on.keydown={step_by_arrow(event)}
+  >
+    for i, part in session.plan.parts { <Lane part={part} position={i}/> }
+  </div>
+}
+
+fn step_by_arrow(event: KeyEvent) {
+  if event.alt or event.meta { return }
+  match event.key {
+    "ArrowLeft" | "ArrowDown" => choice.pick(choice.shift - 1)
+    "ArrowRight" | "ArrowUp" => choice.pick(choice.shift + 1)
+    else => return
+  }
+
+  event.prevent_default()
 }
 
 // A box that lies over the pitches of `span`, in a parent that's as wide as `whole`.

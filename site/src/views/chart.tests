@@ -52,3 +52,26 @@ test "the bar, the reach and the overhang line up with the keys" {
   expect (reach.x + reach.width - high_f_sharp.x).abs() < 1.0
   expect (missed.x - high_f_sharp.x).abs() < 1.0
 }
+
+test "dragging one bar moves them all by whole semitones, until it's let go" {
+  tab = open_tab("/")
+  semitone = tab.bounding_box(css("[data-pitch='54']")).width
+  tab.point_at("Transposition", 200.0, 20.0)
+  tab.pointer_down()
+  tab.point_at("Transposition", 200.0 + 2.3 * semitone, 20.0)
+  expect tab.texts(css(".bar b")).join(" ") == "D4 F5 A3 B♭4 E3 F4 A2 B♭3"
+  tab.point_at("Transposition", 200.0 + 25.0 * semitone, 20.0)
+  expect tab.attribute("Transposition", "aria-valuenow") == "12"
+  tab.point_at("Transposition", 200.0 - 0.7 * semitone, 20.0)
+  tab.pointer_up()
+  tab.point_at("Transposition", 400.0, 20.0)
+  expect tab.texts(css(".showing h2")) == ["D major"]
+}
+
+test "the arrow keys move the bars" {
+  tab = open_tab("/")
+  tab.press_in("Transposition", "right")
+  expect tab.attribute("Transposition", "aria-valuetext") == "E major, down 3 semitones"
+  tab.press_in("Transposition", "down")
+  expect tab.texts(css(".showing h2")) == ["E♭ major"]
+}
