@@ -38,4 +38,5 @@ h2 { font-family: var(--font-heading); font-size: 1.35rem }
   background: var(--card);
 }
 
+.panel > header { display: flex; flex-wrap: wrap; align-items: baseline; justify-content: space-between; gap: 0.3rem 1rem }
 .hint { color: var(--muted-foreground); font-size: 0.8125rem }

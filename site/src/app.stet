@@ -1,4 +1,6 @@
+import widgets/tooltips
 import ./views/chart { Chart, Legend }
+import ./views/overview { Overview }
 import ./views/stepper { Stepper }
 import ./views/verdict { Verdict }
 
@@ -15,6 +17,8 @@ view Page() {
         <Chart/>
         <Legend/>
       </section>
+      <Overview/>
     </main>
+    <tooltips.Tooltips/>
   </div>
 }

@@ -1,0 +1,58 @@
+// Every shift side by side, with the room that each part has in it.
+import browser
+import ../choice
+import ../rules/keys { Shift }
+import ../rules/ranking { ample_room }
+import ../rules/sections { all_shifts }
+import ../rules/wording { movement, signed, troubles }
+import ../session
+
+pub view Overview() {
+  // A phone has room for only some of the columns.
+  task keep_choice_in_view {
+    restart on choice.shift
+
+    await next_draw()
+    scroller = document.element("div#shifts")
+    column = document.element("button.shift[aria-pressed='true']")
+    scroller.scroll_left = F64(column.offset_left - scroller.client_width / 2)
+  }
+
+  <section class="panel overview">
+    <header>
+      <h2>"Every key at a glance"</h2>
+      <p class="hint">"The semitones that each part has to spare, at its tighter end"</p>
+    </header>
+    <div id="shifts" class="scroller">
+      <div class="names" aria-hidden="true">
+        for i, part in session.plan.parts { <span class="voice-{i % 6}">{part.title()}</span> }
+      </div>
+      for shift in all_shifts() { <ShiftColumn shift={shift}/> }
+    </div>
+  </section>
+}
+
+view ShiftColumn(shift: Shift) {
+  live new_key = session.plan.original_key.shifted(shift)
+  live is_comfortable = choice.ranked.has(shift)
+
+  <button
+    class="plain shift"
+    class.comfortable={@is_comfortable}
+    aria-pressed={shift == choice.shift}
+    aria-label="{@new_key.name()}, {movement(shift)}"
+    data-tip={
+      if @is_comfortable { "Every part fits." } else { troubles(session.plan, shift).join(" ") }
+    }
+    on.click={choice.pick(shift)}
+  >
+    <b>{@new_key.tonic().name()}</b>
+    for i, section in choice.choir key i {
+      room = section.room(shift)
+      <span class="room voice-{i % 6}" class.fits={room >= 0} class.ample={room >= ample_room}>
+        if room >= 0 { "{room}" } else { "×" }
+      </span>
+    }
+    <small>{signed(shift)}</small>
+  </button>
+}
