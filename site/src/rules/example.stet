@@ -1,11 +1,7 @@
 // The plan that a first visit opens with. The best tenor is away, and the others can't reach the G.
 import ./keys { MusicKey }
 import ./notes { note_named }
-import ./plan { NoteRange, Part, Plan, Singer }
-
-pub fn range(low: Str, high: Str) -> NoteRange {
-  NoteRange { low: note_named(low), high: note_named(high) }
-}
+import ./plan { Part, Plan, Singer, range }
 
 pub const sunday = Plan {
   title: "Sunday’s anthem",

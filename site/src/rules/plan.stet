@@ -1,16 +1,26 @@
 // All that the director enters: the piece, its parts, and who is there to sing them.
 import ./keys { MusicKey }
-import ./notes { PianoNote }
+import ./notes { PianoNote, note_named }
 import ./sections { Coverage, PianoSpan, Section, Span }
 
 pub data NoteRange { low: PianoNote, high: PianoNote } where low.pitch() <= high.pitch()
 
+// For a range that's written out in the source.
+pub fn range(low: Str, high: Str) -> NoteRange {
+  NoteRange { low: note_named(low), high: note_named(high) }
+}
+
 pub fn NoteRange.span(self) -> PianoSpan { Span { low: @low.pitch(), high: @high.pitch() } }
+
+pub fn NoteRange.holds(self, first_note: PianoNote?) -> Bool {
+  @span().has(first_note?.pitch() else return true)
+}
 
 pub fn NoteRange.label(self) -> Text { "{@low.label()} to {@high.label()}" }
 
 // A part's notes are those of the original key.
 pub data Part { key id: Int, name: Text, range: NoteRange, first_note: PianoNote? = none }
+  where range.holds(first_note)
 
 pub data Singer { key id: Int, name: Text, part_id: Int, range: NoteRange, is_here: Bool = true }
 
@@ -28,6 +38,15 @@ pub data Plan {
   parts: List<Part>,
   singers: List<Singer>,
   coverage: Coverage = :someone,
+}
+
+// There's at least one part, every singer belongs to one, and no id is used twice.
+pub fn Plan.is_sound(self) -> Bool {
+  part_ids = Set.of(@parts.map(part => part.id))
+  singer_ids = Set.of(@singers.map(singer => singer.id))
+  0 < part_ids.size == @parts.size
+    and singer_ids.size == @singers.size
+    and @singers.all(singer => part_ids.has(singer.part_id))
 }
 
 pub fn Plan.singers_of(self, part: Part) -> List<Singer> {

@@ -1,5 +1,6 @@
-import ./example { range, sunday }
+import ./example { sunday }
 import ./helpers { section }
+import ./plan { range }
 
 fn without(names: [Str]) -> Plan {
   var plan = sunday

@@ -1,0 +1,60 @@
+// Every way in which a plan can change.
+import ./keys { MusicKey }
+import ./plan { Part, Plan, Singer, range }
+import ./sections { Coverage }
+import ./voices { usual_range_for }
+
+pub type Change =
+  | set_title(Text)
+  | set_key(MusicKey)
+  | set_coverage(Coverage)
+  | add_part
+  | update_part(Part)
+  | remove_part(id: Int)
+  | add_singer(part_id: Int)
+  | update_singer(Singer)
+  | remove_singer(id: Int)
+
+// A change to a part or a singer that has gone does nothing, since another tab may have removed it.
+pub fn apply(edit plan: Plan, change: Change) {
+  match change {
+    :set_title(title) => plan.title = title
+    :set_key(original) => plan.original_key = original
+    :set_coverage(coverage) => plan.coverage = coverage
+    :add_part => add_part(edit plan)
+    :update_part(part) => update_part(edit plan, part)
+    :remove_part(id) => remove_part(edit plan, id)
+    :add_singer(part_id) => add_singer(edit plan, part_id)
+    :update_singer(singer) => update_singer(edit plan, singer)
+    :remove_singer(id) => plan.singers.retain(singer => singer.id != id)
+  }
+}
+
+fn unused_id(ids: [Int]) -> Int { (ids.max() else 0) + 1 }
+
+fn add_part(edit plan: Plan) {
+  id = unused_id(plan.parts.map(part => part.id))
+  plan.parts.push(Part { id, name: "", range: range("C4", "C5") })
+}
+
+fn update_part(edit plan: Plan, updated: Part) {
+  position = plan.parts.find_where(part => part.id == updated.id) else return
+  plan.parts[position] = updated
+}
+
+fn remove_part(edit plan: Plan, id: Int) {
+  if plan.parts.size == 1 { return }
+  plan.parts.retain(part => part.id != id)
+  plan.singers.retain(singer => singer.part_id != id)
+}
+
+fn add_singer(edit plan: Plan, part_id: Int) {
+  part = plan.parts.first_where(candidate => candidate.id == part_id) else return
+  id = unused_id(plan.singers.map(singer => singer.id))
+  plan.singers.push(Singer { id, name: "", part_id, range: usual_range_for(part) })
+}
+
+fn update_singer(edit plan: Plan, updated: Singer) {
+  position = plan.singers.find_where(singer => singer.id == updated.id) else return
+  if plan.parts.any(part => part.id == updated.part_id) { plan.singers[position] = updated }
+}

@@ -1,0 +1,49 @@
+import ./example { sunday }
+import ./ranking { suggested_shift }
+import ./voices { fresh_plan }
+
+fn after(changes: [Change]) -> Plan {
+  var plan = sunday
+  for change in changes { apply(edit plan, change) }
+  plan
+}
+
+test "a new singer starts with the usual range for the part" {
+  plan = after([:add_singer(1), :add_singer(2), :add_singer(3), :add_singer(4)])
+  expect plan.singers[9..].map(singer => singer.range.label())
+    == ["C4 to G5", "G3 to D5", "C3 to G4", "F2 to D4"]
+}
+
+test "a part with some other name goes by its notes" {
+  expect usual_range_for(Part { id: 1, name: "Men", range: range("G2", "D4") }).label()
+    == "F2 to D4"
+}
+
+test "a part takes its singers with it, and the last part stays" {
+  plan = after([:remove_part(1), :remove_part(2), :remove_part(3), :remove_part(4)])
+  expect plan.parts.map(part => part.name) == ["Bass"]
+  expect plan.singers.map(singer => singer.name) == ["Walter", "Kofi"]
+}
+
+test "a fresh plan is comfortable as it stands" {
+  expect fresh_plan().is_sound() and suggested_shift(fresh_plan().choir()) == 0
+}
+
+// These are small enough that most of them name something, though some don't.
+type SmallId = Int where 0 <= it <= 11
+
+test "no series of changes leaves a plan unsound" (steps: List<(u8, SmallId, SmallId)>) {
+  var plan = copy sunday
+  for (kind, id, part_id) in steps {
+    apply(edit plan, match kind % 6 {
+      0 => :add_part
+      1 => :update_part(Part { ..sunday.parts[0], id })
+      2 => :remove_part(id)
+      3 => :add_singer(part_id)
+      4 => :update_singer(Singer { ..sunday.singers[0], id, part_id })
+      else => :remove_singer(id)
+    })
+
+    expect plan.is_sound()
+  }
+}
