@@ -2,3 +2,10 @@
 .masthead { display: flex; align-items: center; gap: 0.6rem; padding: 0.85rem 0 }
 h1 { font-size: clamp(1.05rem, 4vw, 1.4rem) }
 main { display: grid; grid-template-columns: minmax(0, 1fr); gap: 1rem }
+.picture { display: grid; grid-template-columns: minmax(0, 1fr); align-content: start; gap: 1rem }
+
+@media screen and (width >= 66rem) {
+  main { grid-template: "inputs picture" auto "inputs results" 1fr / 21rem minmax(0, 1fr); column-gap: 1.25rem }
+  .picture { grid-area: picture }
+  .inputs { grid-area: inputs; align-self: start }
+}

@@ -1,6 +1,7 @@
 import widgets/tooltips
 import ./views/chart { Chart, Legend }
 import ./views/overview { Overview }
+import ./views/singers { Singers }
 import ./views/stepper { Stepper }
 import ./views/verdict { Verdict }
 
@@ -11,13 +12,16 @@ view Page() {
       <h1>"A Key Everyone Can Sing"</h1>
     </header>
     <main>
-      <Verdict/>
-      <section class="panel" aria-label="The parts on a keyboard">
-        <Stepper/>
-        <Chart/>
-        <Legend/>
-      </section>
-      <Overview/>
+      <div class="picture">
+        <Verdict/>
+        <section class="panel" aria-label="The parts on a keyboard">
+          <Stepper/>
+          <Chart/>
+          <Legend/>
+        </section>
+        <Overview/>
+      </div>
+      <section class="panel inputs" aria-label="The singers and the music"><Singers/></section>
     </main>
     <tooltips.Tooltips/>
   </div>

@@ -1,0 +1,89 @@
+// The roll call: who is here today, and what each of them can reach.
+import icons { Icon }
+import widgets/menus
+import ../rules/plan { Part, Singer }
+import ../rules/sections { Coverage }
+import ../session
+
+pub view Singers() {
+  <p class="hint">
+    "Tick who’s here, and give their lowest and highest easy notes. Middle C is C4."
+  </p>
+  for i, part in session.plan.parts { <SectionRoll part={part} position={i}/> }
+  <label>
+    "A note is in reach when"
+    <select value={session.plan.coverage} on.change={session.make(:set_coverage(value))}>
+      <option value={Coverage.someone.name}>"someone on the part can sing it"</option>
+      <option value={Coverage.everyone.name}>"everyone on the part can sing it"</option>
+    </select>
+  </label>
+}
+
+fn add_singer(part: Part) {
+  session.make(:add_singer(part.id))
+  if session.plan.singers.last() is some(added) { Window.focus("singer-{added.id}") }
+}
+
+view SectionRoll(part: Part, position: Int) {
+  live singers = session.plan.singers_of(part)
+
+  <section class="roll voice-{position % 6}" tabindex="-1">
+    <header>
+      <h3>{part.title()}</h3>
+      <span class="hint">
+        if @singers.is_empty() {
+          "no singers yet"
+        } else {
+          "{session.plan.singing(part).size} of {@singers.size} here"
+        }
+      </span>
+      <button
+        class="ghost small"
+        aria-label="Add a singer to {part.title()}"
+        on.click={add_singer(part)}
+      >
+        <Icon name={icons.plus}/>
+        "Add"
+      </button>
+    </header>
+    for singer in @singers { <SingerRow singer={singer}/> }
+  </section>
+}
+
+fn update(singer: Singer) { session.make(:update_singer(singer)) }
+
+view SingerRow(singer: Singer) {
+  <div class="singer" class.away={not singer.is_here}>
+    <input
+      type="checkbox"
+      aria-label="{singer.title()} is here"
+      checked={singer.is_here}
+      on.change={update(Singer { ..singer, is_here: checked })}
+    />
+    <input
+      id="singer-{singer.id}"
+      class="name"
+      aria-label="Name of {singer.title()}"
+      placeholder="Name"
+      autocomplete="off"
+      value={singer.name}
+      on.change={update(Singer { ..singer, name: value })}
+    />
+    <SingerMenu singer={singer}/>
+  </div>
+}
+
+view SingerMenu(singer: Singer) {
+  <menus.Menu class="ghost icon small more" aria-label="More for {singer.title()}">
+    view label() { <Icon name={icons.ellipsis_vertical}/> }
+    for part in session.plan.parts {
+      if part.id == singer.part_id { continue }
+      <menus.MenuItem on.click={update(Singer { ..singer, part_id: part.id })}>
+        "Move to {part.title()}"
+      </menus.MenuItem>
+    }
+    <menus.MenuItem on.click={session.make(:remove_singer(singer.id))}>
+      "Remove {singer.title()}"
+    </menus.MenuItem>
+  </menus.Menu>
+}

@@ -1,0 +1,65 @@
+import test_tabs { css, open_tab }
+
+with test_tabs
+
+test "when the best tenor is back, the bars return to the original key" {
+  tab = open_tab("/")
+  expect tab.texts(css(".roll.voice-2 .hint")) == ["2 of 3 here"]
+  tab.click("Tomás is here")
+  expect tab.texts(css(".roll.voice-2 .hint")) == ["3 of 3 here"]
+  expect tab.texts(css(".verdict h2, .showing h2")) == ["Keep it in G major", "G major"]
+}
+
+test "a key that was picked stays, and is judged again" {
+  tab = open_tab("/")
+  tab.click("F major, down 2 semitones")
+  tab.click("Ben is here")
+  expect tab.texts(css(".showing h2, .stepper .badge")) == ["F major", "Out of range"]
+  expect tab.texts(css(".verdict h2")) == ["Sing it in D major"]
+}
+
+test "a part with nobody here is named, and no key is called comfortable" {
+  tab = open_tab("/")
+  tab.click("Ben is here")
+  tab.click("Idris is here")
+  expect tab.texts(css(".verdict h2, .reason"))
+    == ["No key fits every part", "Tenor has nobody to sing it."]
+  expect tab.texts(css(".stepper .badge")) == ["Out of range"]
+  expect tab.count(css(".shift.comfortable")) == 0
+  expect tab.is_visible("Nearest miss")
+}
+
+test "asking that everyone reach every note leaves one key" {
+  tab = open_tab("/")
+  tab.type("A note is in reach when", "everyone on the part can sing it")
+  expect tab.texts(css(".shift.comfortable b")) == ["E♭"]
+  expect tab.has_text(css(".reason"), "the only comfortable key")
+}
+
+test "an alto can help the tenors out" {
+  tab = open_tab("/")
+  tab.click("More for Ruth")
+  tab.click("Move to Tenor")
+  expect tab.texts(css(".roll .hint"))
+    == ["2 of 2 here", "1 of 1 here", "3 of 4 here", "2 of 2 here"]
+  expect tab.texts(css(".verdict h2")) == ["Keep it in G major"]
+}
+
+test "a singer is added, named and removed" {
+  tab = open_tab("/")
+  tab.click("Add a singer to Tenor")
+  expect tab.is_focused("Name of Unnamed singer")
+  tab.type("Name of Unnamed singer", "Lev")
+  tab.press("enter")
+  expect tab.texts(css(".verdict h2")) == ["Sing it in F major"]
+  tab.click("More for Lev")
+  tab.click("Remove Lev")
+  expect tab.texts(css(".verdict h2")) == ["Sing it in E♭ major"]
+}
+
+test "a name that's just been typed survives a click on its checkbox" {
+  tab = open_tab("/")
+  tab.type("Name of Ben", "Benedict")
+  tab.click(css("input:has(+ #singer-6)"))
+  expect not tab.is_checked("Benedict is here")
+}
