@@ -1,6 +1,8 @@
 // The roll call: who is here today, and what each of them can reach.
 import icons { Icon }
 import widgets/menus
+import ./note_fields { NoteFields }
+import ../rules/entry { Notes }
 import ../rules/plan { Part, Singer }
 import ../rules/sections { Coverage }
 import ../session
@@ -68,6 +70,12 @@ view SingerRow(singer: Singer) {
       autocomplete="off"
       value={singer.name}
       on.change={update(Singer { ..singer, name: value })}
+    />
+    <NoteFields
+      owner={singer.title()}
+      notes={Notes { range: singer.range }}
+      fields={[:low, :high]}
+      on.change={update(Singer { ..singer, range: value.range })}
     />
     <SingerMenu singer={singer}/>
   </div>

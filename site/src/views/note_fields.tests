@@ -1,0 +1,38 @@
+import test_tabs { css, open_tab }
+
+with test_tabs
+
+test "a note counts as soon as it's typed, and is tidied when its field is left" {
+  tab = open_tab("/")
+  tab.type("Highest note for Ben", "f#4")
+  expect tab.texts(css(".verdict h2")) == ["Sing it in E major"]
+  expect tab.value("Highest note for Ben") == "f#4"
+  tab.press("tab")
+  expect tab.value("Highest note for Ben") == "F♯4"
+}
+
+test "a half-typed note changes nothing, and is only a mistake once it's left" {
+  tab = open_tab("/")
+  tab.type("Highest note for Ben", "A")
+  expect tab.count(css(".mistake")) == 0
+  tab.press("tab")
+  expect tab.texts(css(".mistake"))
+    == ["Give a note on the piano with its octave, such as C4, F#3 or Bb2. Still using C3 to F4."]
+  expect tab.attribute("Highest note for Ben", "aria-invalid") == "true"
+  expect tab.texts(css(".verdict h2")) == ["Sing it in E♭ major"]
+  tab.click("Ben is here")
+  expect tab.value("Highest note for Ben") == "A"
+  tab.press_in("Highest note for Ben", "escape")
+  expect tab.value("Highest note for Ben") == "F4" and tab.count(css(".mistake")) == 0
+}
+
+test "a range can be upside down on its way to being right" {
+  tab = open_tab("/")
+  tab.type("Lowest note for Idris", "F4")
+  tab.press("enter")
+  expect tab.texts(css(".mistake"))
+    == ["The highest note, E♭4, is below the lowest, F4. Still using B♭2 to E♭4."]
+  tab.type("Highest note for Idris", "C5")
+  expect tab.count(css(".mistake")) == 0
+  expect tab.texts(css(".verdict h2")) == ["Keep it in G major"]
+}
