@@ -1,7 +1,7 @@
 import widgets/tooltips
 import ./views/chart { Chart, Legend }
+import ./views/inputs { Inputs }
 import ./views/overview { Overview }
-import ./views/singers { Singers }
 import ./views/stepper { Stepper }
 import ./views/verdict { Verdict }
 
@@ -21,7 +21,7 @@ view Page() {
         </section>
         <Overview/>
       </div>
-      <section class="panel inputs" aria-label="The singers and the music"><Singers/></section>
+      <Inputs class="inputs"/>
     </main>
     <tooltips.Tooltips/>
   </div>

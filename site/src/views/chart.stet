@@ -1,4 +1,5 @@
 // A lane for each part, above a keyboard.
+import ./colors { color_of }
 import ../choice
 import ../rules/keyboard { Margin, is_black, key_place, margin_above, margin_below, place }
 import ../rules/keys { Shift, max_shift }
@@ -54,7 +55,7 @@ view Lanes() {
     on.pointercancel={@grip = none}
     on.keydown={step_by_arrow(event)}
   >
-    for i, part in session.plan.parts { <Lane part={part} position={i}/> }
+    for part in session.plan.parts { <Lane part={part}/> }
   </div>
 }
 
@@ -78,11 +79,11 @@ view Over(span: Span, whole: Span, children: view(), ...div) {
   </div>
 }
 
-view Lane(part: Part, position: Int) {
+view Lane(part: Part) {
   live section = session.plan.section(part)
   live sung = @section.written.moved(choice.shift)
 
-  <div class="lane voice-{position % 6}">
+  <div class="lane voice-{color_of(part)}">
     <span class="name">{part.title()}</span>
     for i, run in @section.reach() key i { <Over class="reach" span={run} whole={@compass}/> }
     <div class="voices">
@@ -118,9 +119,9 @@ view MarginLabel(margin: Margin, excess: Str, ...span) {
   </span>
 }
 
-// The position of the first part that starts on this pitch.
-fn starter_on(pitch: Int) -> Int? {
-  session.plan.parts.find_where(part => part.first_note?.pitch() == pitch - choice.shift)
+// The first part that starts on this pitch.
+fn starter_on(pitch: Int) -> Part? {
+  session.plan.parts.first_where(part => part.first_note?.pitch() == pitch - choice.shift)
 }
 
 view Keyboard() {
@@ -133,7 +134,7 @@ view Keyboard() {
         style.left="{at.left}%"
         style.width="{at.width}%"
       >
-        if starter_on(pitch) is some(position) { <i class="voice-{position % 6}"></i> }
+        if starter_on(pitch) is some(part) { <i class="voice-{color_of(part)}"></i> }
         if not is_black(pitch) {
           <span>
             if pitch % 12 == 0 { {usual_note(pitch).label()} }

@@ -1,5 +1,6 @@
 // Every shift side by side, with the room that each part has in it.
 import browser
+import ./colors { color_of }
 import ../choice
 import ../rules/keys { Shift }
 import ../rules/ranking { ample_room }
@@ -25,7 +26,9 @@ pub view Overview() {
     </header>
     <div id="shifts" class="scroller">
       <div class="names" aria-hidden="true">
-        for i, part in session.plan.parts { <span class="voice-{i % 6}">{part.title()}</span> }
+        for part in session.plan.parts {
+          <span class="voice-{color_of(part)}">{part.title()}</span>
+        }
       </div>
       for shift in all_shifts() { <ShiftColumn shift={shift}/> }
     </div>
@@ -47,9 +50,13 @@ view ShiftColumn(shift: Shift) {
     on.click={choice.pick(shift)}
   >
     <b>{@new_key.tonic().name()}</b>
-    for i, section in choice.choir key i {
-      room = section.room(shift)
-      <span class="room voice-{i % 6}" class.fits={room >= 0} class.ample={room >= ample_room}>
+    for part in session.plan.parts {
+      room = session.plan.section(part).room(shift)
+      <span
+        class="room voice-{color_of(part)}"
+        class.fits={room >= 0}
+        class.ample={room >= ample_room}
+      >
         if room >= 0 { "{room}" } else { "×" }
       </span>
     }

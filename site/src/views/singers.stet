@@ -1,6 +1,7 @@
 // The roll call: who is here today, and what each of them can reach.
 import icons { Icon }
 import widgets/menus
+import ./colors { color_of }
 import ./note_fields { NoteFields }
 import ../rules/entry { Notes }
 import ../rules/plan { Part, Singer }
@@ -11,7 +12,7 @@ pub view Singers() {
   <p class="hint">
     "Tick who’s here, and give their lowest and highest easy notes. Middle C is C4."
   </p>
-  for i, part in session.plan.parts { <SectionRoll part={part} position={i}/> }
+  for part in session.plan.parts { <SectionRoll part={part}/> }
   <label>
     "A note is in reach when"
     <select value={session.plan.coverage} on.change={session.make(:set_coverage(value))}>
@@ -26,10 +27,10 @@ fn add_singer(part: Part) {
   if session.plan.singers.last() is some(added) { Window.focus("singer-{added.id}") }
 }
 
-view SectionRoll(part: Part, position: Int) {
+view SectionRoll(part: Part) {
   live singers = session.plan.singers_of(part)
 
-  <section class="roll voice-{position % 6}" tabindex="-1">
+  <section class="roll voice-{color_of(part)}" tabindex="-1">
     <header>
       <h3>{part.title()}</h3>
       <span class="hint">

@@ -1,0 +1,81 @@
+// The piece as it's written: its key, and each part's notes.
+import icons { Icon }
+import ./colors { color_of }
+import ./note_fields { NoteFields }
+import ../rules/entry { NoteField, Notes }
+import ../rules/keys { Mode, all_keys, key_named }
+import ../rules/plan { Part }
+import ../rules/wording { sharps_or_flats }
+import ../session
+
+pub view Music() {
+  <label>
+    "Title"
+    <input value={session.plan.title} on.change={session.make(:set_title(value))}/>
+  </label>
+  <KeyField/>
+  <p class="hint">
+    "Give each part’s notes in the original key, at the pitch that they’re sung. Middle C is C4, and tenors sound an octave below their treble clef."
+  </p>
+  <div class="parts" tabindex="-1">
+    <div class="headings hint" aria-hidden="true">
+      <span>"Part"</span>
+      for field in NoteField.all { <span>{field.label}</span> }
+    </div>
+    for part in session.plan.parts { <PartRow part={part}/> }
+  </div>
+  <button on.click={add_part()}><Icon name={icons.plus}/>"Add a part"</button>
+}
+
+view KeyField() {
+  <label>
+    "Original key"
+    <select
+      value={session.plan.original_key.name()}
+      on.change={if key_named(value) is some(chosen) { session.make(:set_key(chosen)) }}
+    >
+      for mode in Mode.all {
+        <optgroup label={mode.name}>
+          for offered in all_keys(mode) key offered.signature {
+            <option value={offered.name()}>"{offered.name()} ({sharps_or_flats(offered)})"</option>
+          }
+        </optgroup>
+      }
+    </select>
+  </label>
+}
+
+fn add_part() {
+  session.make(:add_part)
+  if session.plan.parts.last() is some(added) { Window.focus("part-{added.id}") }
+}
+
+fn update(part: Part) { session.make(:update_part(part)) }
+
+view PartRow(part: Part) {
+  <div class="part voice-{color_of(part)}">
+    <input
+      id="part-{part.id}"
+      aria-label="Name of {part.title()}"
+      placeholder="Name"
+      autocomplete="off"
+      value={part.name}
+      on.change={update(Part { ..part, name: value })}
+    />
+    <NoteFields
+      owner={part.title()}
+      notes={Notes { range: part.range, first_note: part.first_note }}
+      fields={[:low, :high, :first]}
+      on.change={update(Part { ..part, range: value.range, first_note: value.first_note })}
+    />
+    <button
+      class="ghost icon small"
+      aria-label="Remove {part.title()}"
+      data-tip="Remove this part and its singers"
+      disabled={session.plan.parts.size == 1}
+      on.click={session.make(:remove_part(part.id))}
+    >
+      <Icon name={icons.x}/>
+    </button>
+  </div>
+}

@@ -1,0 +1,58 @@
+import test_tabs { css, open_tab }
+
+with test_tabs
+
+test "a low bass note leaves no key, and the two parts are named" {
+  tab = open_tab("/")
+  tab.click("The music")
+  tab.type("Lowest note for Bass", "F2")
+  expect tab.texts(css(".verdict h2, .reason")) == [
+    "No key fits every part",
+    "Tenor and Bass conflict. Tenor fits from −8 to −2. Bass fits from −1 to +4.",
+  ]
+  expect tab.texts(css(".showing h2, .stepper .badge")) == ["F♯ major", "Out of range"]
+}
+
+test "the original key names the new one, and leaves the pitches alone" {
+  tab = open_tab("/")
+  tab.click("The music")
+  tab.type("Title", "Ave verum")
+  tab.type("Original key", "B minor (2 sharps)")
+  expect tab.texts(css(".piece, .verdict h2"))
+    == ["Ave verum · Written in B minor", "Sing it in G minor"]
+  expect tab.texts(css(".bar b")).join(" ") == "C4 E♭5 G3 A♭4 D3 E♭4 G2 A♭3"
+}
+
+test "a starting note has to be within its part, and may be left out" {
+  tab = open_tab("/")
+  tab.click("The music")
+  tab.type("Starting note for Tenor", "D5")
+  tab.press("enter")
+  expect tab.has_text(css(".mistake"), "The starting note, D5, is outside F♯3 to G4.")
+  expect tab.count(css(".keyboard i")) == 4
+  tab.type("Starting note for Tenor", "")
+  expect tab.count(css(".mistake")) == 0 and tab.count(css(".keyboard i")) == 3
+}
+
+test "a new part needs a singer before any key is comfortable" {
+  tab = open_tab("/")
+  tab.click("The music")
+  tab.click("Add a part")
+  tab.type("Name of Unnamed part", "Descant")
+  tab.type("Lowest note for Unnamed part", "G4")
+  tab.type("Highest note for Descant", "A5")
+  expect tab.texts(css(".reason")) == ["Descant has nobody to sing it."]
+  tab.click("Today’s singers")
+  tab.click("Add a singer to Descant")
+  expect tab.texts(css(".lane.voice-4 b")) == ["E♭4", "F5"]
+  expect tab.texts(css(".stepper .badge")) == ["Comfortable"]
+}
+
+test "every part but the last can be removed" {
+  tab = open_tab("/")
+  tab.click("The music")
+  for name in ["Tenor", "Soprano", "Bass"] { tab.click("Remove {name}") }
+  expect tab.texts(css(".lane .name")) == ["Alto"]
+  expect tab.value("Highest note for Alto") == "C5"
+  expect tab.is_disabled("Remove Alto")
+}
