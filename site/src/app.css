@@ -1,6 +1,4 @@
 .app { max-width: 92rem; margin: 0 auto; padding: 0 clamp(0.6rem, 2vw, 1.5rem) 3rem }
-.masthead { display: flex; align-items: center; gap: 0.6rem; padding: 0.85rem 0 }
-h1 { font-size: clamp(1.05rem, 4vw, 1.4rem) }
 main { display: grid; grid-template-columns: minmax(0, 1fr); gap: 1rem }
 .picture { display: grid; grid-template-columns: minmax(0, 1fr); align-content: start; gap: 1rem }
 

@@ -1,16 +1,15 @@
+import widgets/toasts
 import widgets/tooltips
 import ./views/chart { Chart, Legend }
 import ./views/inputs { Inputs }
+import ./views/masthead { Masthead }
 import ./views/overview { Overview }
 import ./views/stepper { Stepper }
 import ./views/verdict { Verdict }
 
 view Page() {
   <div class="app">
-    <header class="masthead">
-      <img src="/icon.svg" alt="" width="34" height="34"/>
-      <h1>"A Key Everyone Can Sing"</h1>
-    </header>
+    <Masthead/>
     <main>
       <div class="picture">
         <Verdict/>
@@ -23,6 +22,7 @@ view Page() {
       </div>
       <Inputs class="inputs"/>
     </main>
+    <toasts.ToastList/>
     <tooltips.Tooltips/>
   </div>
 }

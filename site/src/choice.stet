@@ -1,4 +1,6 @@
 // The keys that the plan allows, and the one that's being looked at.
+import json { Json }
+import storage
 import ./rules/keys { Shift, max_shift }
 import ./rules/notes { Note }
 import ./rules/ranking { ranked_shifts, suggested_shift }
@@ -6,19 +8,23 @@ import ./rules/sections
 import ./session
 
 // Until the director picks a key, the page follows its own suggestion.
-var picked: Shift? = none
+data Pick is Json { shift: Shift? = none }
+
+live picked = storage.slot("pick", Pick {})
 
 pub live choir = session.plan.choir()
 pub live ranked = ranked_shifts(@choir)
 pub live suggested = suggested_shift(@choir)
-pub live shift: Shift = @picked else @suggested
+pub live shift: Shift = @picked.value.shift else @suggested
 pub live new_key = session.plan.original_key.shifted(@shift)
 pub live is_comfortable = sections.is_comfortable(@choir, @shift)
-pub live is_picked = @picked is not none
+pub live is_picked = @picked.value.shift is not none
 
 // A drag or a key press can ask for more than an octave, and stops at the end.
-pub fn pick(wanted: Int) { @picked = Shift(wanted.clamp(-max_shift, max_shift)) }
+pub fn pick(wanted: Int) {
+  @picked.set(Pick { shift: Shift(wanted.clamp(-max_shift, max_shift)) })
+}
 
-pub fn follow_suggestion() { @picked = none }
+pub fn follow_suggestion() { @picked.set(Pick {}) }
 
 pub fn transposed(note: Note) -> Note { session.plan.original_key.transpose(note, @shift) }

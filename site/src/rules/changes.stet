@@ -5,6 +5,7 @@ import ./sections { Coverage }
 import ./voices { usual_range_for }
 
 pub type Change =
+  | start_over(Plan)
   | set_title(Text)
   | set_key(MusicKey)
   | set_coverage(Coverage)
@@ -18,6 +19,7 @@ pub type Change =
 // A change to a part or a singer that has gone does nothing, since another tab may have removed it.
 pub fn apply(edit plan: Plan, change: Change) {
   match change {
+    :start_over(replacement) => plan = replacement
     :set_title(title) => plan.title = title
     :set_key(original) => plan.original_key = original
     :set_coverage(coverage) => plan.coverage = coverage

@@ -1,4 +1,5 @@
 // Keys, and how a note is spelled when its piece moves from one to another.
+import json { Json }
 import ./notes { Accidental, Letter, Note, natural_at, usual_note }
 
 pub const max_shift = 12
@@ -10,7 +11,7 @@ pub type Shift = Int where -max_shift <= it <= max_shift
 pub type Signature = Int where -7 <= it <= 7
 
 pub type Mode = major | minor
-pub data MusicKey { signature: Signature, mode: Mode }
+pub data MusicKey is Json { signature: Signature, mode: Mode }
 
 // Flats are added in the reverse of this.
 const order_of_sharps: List<Letter> = [:f, :c, :g, :d, :a, :e, :b]

@@ -1,5 +1,6 @@
 // Notes as they're written. A *pitch* is a piano key, counted in semitones with middle C at 60, so
 // F♯4 and G♭4 are two notes with one pitch.
+import json { Json }
 
 pub const lowest_piano_pitch = 21
 pub const highest_piano_pitch = 108
@@ -17,7 +18,7 @@ pub table Letter | capital: Str | semitones: Int {
 // The semitones that are added to a letter, from a double flat to a double sharp.
 pub type Accidental = Int where -2 <= it <= 2
 
-pub data Note { letter: Letter, accidental: Accidental, octave: Int }
+pub data Note is Json { letter: Letter, accidental: Accidental, octave: Int }
 
 // A note that someone can enter. Transposing it may still take it off the end of the piano.
 pub type PianoNote = Note

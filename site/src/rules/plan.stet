@@ -1,9 +1,10 @@
 // All that the director enters: the piece, its parts, and who is there to sing them.
+import json { Json }
 import ./keys { MusicKey }
 import ./notes { PianoNote, note_named }
 import ./sections { Coverage, PianoSpan, Section, Span }
 
-pub data NoteRange { low: PianoNote, high: PianoNote } where low.pitch() <= high.pitch()
+pub data NoteRange is Json { low: PianoNote, high: PianoNote } where low.pitch() <= high.pitch()
 
 // For a range that's written out in the source.
 pub fn range(low: Str, high: Str) -> NoteRange {
@@ -19,10 +20,16 @@ pub fn NoteRange.holds(self, first_note: PianoNote?) -> Bool {
 pub fn NoteRange.label(self) -> Text { "{@low.label()} to {@high.label()}" }
 
 // A part's notes are those of the original key.
-pub data Part { key id: Int, name: Text, range: NoteRange, first_note: PianoNote? = none }
+pub data Part is Json { key id: Int, name: Text, range: NoteRange, first_note: PianoNote? = none }
   where range.holds(first_note)
 
-pub data Singer { key id: Int, name: Text, part_id: Int, range: NoteRange, is_here: Bool = true }
+pub data Singer is Json {
+  key id: Int,
+  name: Text,
+  part_id: Int,
+  range: NoteRange,
+  is_here: Bool = true,
+}
 
 pub fn Part.title(self) -> Str {
   if @name.is_blank() { "Unnamed part" } else { @name.trim() }
@@ -32,7 +39,7 @@ pub fn Singer.title(self) -> Str {
   if @name.is_blank() { "Unnamed singer" } else { @name.trim() }
 }
 
-pub data Plan {
+pub data Plan is Json {
   title: Text,
   original_key: MusicKey,
   parts: List<Part>,

@@ -8,6 +8,8 @@ type Topic = music | singers
 
 var topic = Topic.singers
 
+pub fn show_music() { @topic = :music }
+
 pub view Inputs(...section) {
   <section class="panel" aria-label="The music and the singers" ...>
     <tabs.Tabs

@@ -1,0 +1,63 @@
+import test_tabs { css, open_tab }
+
+with test_tabs
+
+test "the plan and the picked key outlast a reload" {
+  tab = open_tab("/")
+  tab.type("Highest note for Ben", "Gb4")
+  tab.click("D major, down 5 semitones")
+  tab.reload()
+  expect tab.value("Highest note for Ben") == "G♭4"
+  expect tab.texts(css(".verdict h2, .showing h2")) == ["Sing it in E major", "D major"]
+}
+
+test "Undo and Redo take the fields and the answer with them" {
+  tab = open_tab("/")
+  tab.type("Highest note for Ben", "f4")
+  expect tab.is_disabled("Undo")
+  tab.type("Highest note for Ben", "A4")
+  tab.click("Undo")
+  expect tab.value("Highest note for Ben") == "F4" and tab.is_disabled("Undo")
+  expect tab.texts(css(".verdict h2")) == ["Sing it in E♭ major"]
+  tab.click("Redo")
+  expect tab.value("Highest note for Ben") == "A4" and tab.is_disabled("Redo")
+}
+
+test "a removed part comes back with its singers" {
+  tab = open_tab("/")
+  tab.click("The music")
+  tab.click("Remove Tenor")
+  tab.click("Undo")
+  tab.click("Today’s singers")
+  expect tab.is_checked("Ben is here") and not tab.is_checked("Tomás is here")
+}
+
+test "starting over drops the picked key, and can be undone" {
+  tab = open_tab("/")
+  tab.click("Up a semitone")
+  tab.click("Start over")
+  tab.click("With my own choir")
+  expect tab.texts(css(".piece, .showing h2")) == ["Written in C major", "C major"]
+  expect tab.value("Lowest note for Bass") == "G2"
+  tab.click("Undo")
+  expect tab.value("Lowest note for Bass") == "B2" and tab.value("Title") == "Sunday’s anthem"
+}
+
+test "two tabs keep each other's changes, and neither can undo the other's" {
+  one = open_tab("/")
+  other = open_tab("/")
+  one.click("Ben is here")
+  other.type("Highest note for Ben", "G4")
+  expect one.value("Highest note for Ben") == "G4" and not one.is_checked("Ben is here")
+  expect one.is_disabled("Undo")
+}
+
+test "a damaged plan is reported, and the example stands in" {
+  tab = open_tab("/")
+  good = json.encode(example.sunday)
+  damaged = each("[", good.replace(`"octave":5`, `"octave":1`), good.replace(`"id":2`, `"id":1`))
+  tab.store(:local, "plan", damaged)
+  tab.reload()
+  expect tab.is_visible("What was saved here couldn’t be read, so this is the example.")
+  expect tab.texts(css(".verdict h2")) == ["Sing it in E♭ major"]
+}

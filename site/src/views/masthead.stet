@@ -1,0 +1,58 @@
+// The page's name, with Undo and the ways to start again.
+import icons { Icon }
+import widgets/menus
+import widgets/toasts
+import ./inputs
+import ../choice
+import ../rules/example
+import ../rules/plan { Plan }
+import ../rules/voices { fresh_plan }
+import ../session
+
+pub view Masthead() {
+  <header>
+    <img src="/icon.svg" alt="" width="34" height="34"/>
+    <h1>"A Key Everyone Can Sing"</h1>
+    <button
+      class="ghost icon"
+      aria-label="Undo"
+      data-tip="Undo"
+      disabled={not session.can_undo}
+      on.click={session.undo_change()}
+    >
+      <Icon name={icons.undo_2}/>
+    </button>
+    <button
+      class="ghost icon"
+      aria-label="Redo"
+      data-tip="Redo"
+      disabled={not session.can_redo}
+      on.click={session.redo_change()}
+    >
+      <Icon name={icons.redo_2}/>
+    </button>
+    <menus.Menu aria-label="Start over">
+      view label() {
+        <Icon name={icons.file_plus}/> <span class="wide-only">"Start over"</span>
+      }
+      <menus.MenuItem on.click={start_afresh()}>"With my own choir"</menus.MenuItem>
+      <menus.MenuItem on.click={start_over(example.sunday)}>"With the example"</menus.MenuItem>
+    </menus.Menu>
+  </header>
+  if session.is_unreadable {
+    <p class="alert warning" role="alert">
+      "What was saved here couldn’t be read, so this is the example."
+    </p>
+  }
+}
+
+fn start_afresh() {
+  start_over(fresh_plan())
+  inputs.show_music()
+}
+
+fn start_over(replacement: Plan) {
+  session.make(:start_over(replacement))
+  choice.follow_suggestion()
+  toasts.show("Started over. Until you leave the page, Undo brings back what you had.")
+}
