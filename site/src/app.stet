@@ -4,6 +4,7 @@ import ./views/chart { Chart, Legend }
 import ./views/inputs { Inputs }
 import ./views/masthead { Masthead }
 import ./views/overview { Overview }
+import ./views/ranked_keys { RankedKeys }
 import ./views/stepper { Stepper }
 import ./views/verdict { Verdict }
 
@@ -21,6 +22,9 @@ view Page() {
         <Overview/>
       </div>
       <Inputs class="inputs"/>
+      <div class="results">
+        <RankedKeys/>
+      </div>
     </main>
     <toasts.ToastList/>
     <tooltips.Tooltips/>

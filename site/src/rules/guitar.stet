@@ -4,6 +4,12 @@ import ./keys { Mode, MusicKey, Signature }
 // The guitarist fingers the chords of `shapes`. At fret 0 there's no capo.
 pub data Capo { fret: Int, shapes: MusicKey }
 
+pub fn Capo.position(self) -> Text {
+  if @fret == 0 { "No capo" } else { "Capo {@fret}" }
+}
+
+pub fn Capo.label(self) -> Text { "{@position()}, {main_chords(@shapes)[0]} shapes" }
+
 // Above this, the frets are too close together for comfort.
 const highest_fret = 7
 

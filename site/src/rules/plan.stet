@@ -1,6 +1,6 @@
 // All that the director enters: the piece, its parts, and who is there to sing them.
 import json { Json }
-import ./keys { MusicKey }
+import ./keys { MusicKey, Shift }
 import ./notes { PianoNote, note_named }
 import ./sections { Coverage, PianoSpan, Section, Span }
 
@@ -88,4 +88,12 @@ pub fn Plan.choir(self) -> List<Section> {
   claim result.size == @parts.size and every i, part in @parts { result[i] == @section(part) }
 
   @parts.map(part => @section(part))
+}
+
+// Those who are here, and would have to leave some of their part to others.
+pub fn Plan.stretched(self, shift: Shift) -> List<Singer> {
+  @parts.flat_map(part => {
+    sung = part.range.span().moved(shift)
+    @singing(part).filter(singer => not singer.range.span().covers(sung))
+  })
 }

@@ -8,6 +8,8 @@ pub type PianoSpan = Span where lowest_piano_pitch <= it.low and it.high <= high
 
 pub fn Span.has(self, pitch: Int) -> Bool { @low <= pitch <= @high }
 
+pub fn Span.covers(self, other: Span) -> Bool { @has(other.low) and @has(other.high) }
+
 pub fn Span.size(self) -> Int { @high - @low + 1 }
 
 pub fn Span.moved(self, shift: Shift) -> Span {

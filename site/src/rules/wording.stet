@@ -3,7 +3,7 @@ import ./conflicts { conflicts }
 import ./keys { MusicKey, Shift }
 import ./plan { Part, Plan }
 import ./ranking { ranked_shifts }
-import ./sections { Section, Span, all_shifts, runs }
+import ./sections { Section, Span, all_shifts, is_comfortable, runs }
 
 pub fn listed(items: [Text]) -> Text {
   if items.size <= 1 { return items.join("") }
@@ -46,9 +46,17 @@ fn trouble(section: Section, shift: Shift) -> Text {
 }
 
 // A sentence for each part that doesn't fit.
-pub fn troubles(plan: Plan, shift: Shift) -> List<Text> {
+fn troubles(plan: Plan, shift: Shift) -> List<Text> {
   misfits = plan.parts.filter(part => not plan.section(part).fits(shift))
   misfits.map(part => "{part.title()} {trouble(plan.section(part), shift)}.")
+}
+
+// How the choir would fare in one key.
+pub fn remark(plan: Plan, shift: Shift) -> Text {
+  if not is_comfortable(plan.choir(), shift) { return troubles(plan, shift).join(" ") }
+  names = plan.stretched(shift).map(singer => "{singer.title()}")
+  if names.is_empty() { return "Everyone here can sing every note of their part." }
+  "Every part fits, though some notes are out of reach for {listed(names)}."
 }
 
 fn run_of_shifts(run: Span) -> Text {

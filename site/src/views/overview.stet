@@ -5,7 +5,7 @@ import ../choice
 import ../rules/keys { Shift }
 import ../rules/ranking { ample_room }
 import ../rules/sections { all_shifts }
-import ../rules/wording { movement, signed, troubles }
+import ../rules/wording { movement, remark, signed }
 import ../session
 
 pub view Overview() {
@@ -37,16 +37,13 @@ pub view Overview() {
 
 view ShiftColumn(shift: Shift) {
   live new_key = session.plan.original_key.shifted(shift)
-  live is_comfortable = choice.ranked.has(shift)
 
   <button
     class="plain shift"
-    class.comfortable={@is_comfortable}
+    class.comfortable={choice.ranked.has(shift)}
     aria-pressed={shift == choice.shift}
     aria-label="{@new_key.name()}, {movement(shift)}"
-    data-tip={
-      if @is_comfortable { "Every part fits." } else { troubles(session.plan, shift).join(" ") }
-    }
+    data-tip={remark(session.plan, shift)}
     on.click={choice.pick(shift)}
   >
     <b>{@new_key.tonic().name()}</b>

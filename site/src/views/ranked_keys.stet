@@ -1,0 +1,55 @@
+// The table of comfortable keys.
+import extra/data_table { column }
+import ../choice
+import ../rules/standings { Standing, standings }
+import ../rules/wording { signed }
+import ../session
+
+pub view RankedKeys() {
+  live columns = [
+    column("name", "Key", sortable: false),
+    column("shift", "Move"),
+    column("room", "Least room"),
+    column("stretched", "A stretch for", sortable: false),
+    column("trumpet", "B♭ trumpet", sortable: false),
+    column("guitar", "Guitar", sortable: false),
+  ]
+  live table = data_table.table(standings(session.plan), row => "{row.shift}", @columns)
+
+  <section class="panel ranked">
+    <header>
+      <h2>"Comfortable keys, best first"</h2>
+      <p class="hint">"By the most room, up to two semitones, and then by the smallest move"</p>
+    </header>
+    <data_table.Table
+      table={@table}
+      label="Comfortable keys"
+      cards={false}
+      empty="There are none. Try moving a singer to another part, or rewriting an extreme note."
+    >
+      view cell(row, field) {
+        match field {
+          "name" => <KeyButton standing={row}/>
+          "shift" => "{signed(row.shift)}"
+          "room" => {
+            <b>"{row.room} "</b> <span class="muted">{row.tightest}</span>
+          }
+          "stretched" if row.stretched.is_empty() => <span class="muted">"Nobody"</span>
+          else => "{@table.cell_text(row, field)}"
+        }
+      }
+    </data_table.Table>
+  </section>
+}
+
+view KeyButton(standing: Standing) {
+  <button
+    class="plain row-link"
+    aria-label="Show {standing.name}, ranked {standing.rank}"
+    aria-current={if standing.shift == choice.shift { "true" } else { none }}
+    on.click={choice.pick(standing.shift)}
+  >
+    <span class="rank">"{standing.rank}"</span>
+    " {standing.name}"
+  </button>
+}
