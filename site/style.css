@@ -40,3 +40,18 @@ h2 { font-family: var(--font-heading); font-size: 1.35rem }
 
 .panel > header { display: flex; flex-wrap: wrap; align-items: baseline; justify-content: space-between; gap: 0.3rem 1rem }
 .hint { color: var(--muted-foreground); font-size: 0.8125rem }
+
+/* One card of the cue sheet, for a part or a player. */
+.cue {
+  display: grid;
+  grid-template-columns: minmax(0, 1fr);
+  align-content: start;
+  padding: 0.75rem 0.9rem;
+  border-radius: 10px;
+  background: color-mix(in oklab, var(--voice, #a08a5c) 10%, transparent);
+  overflow-wrap: anywhere;
+  break-inside: avoid;
+}
+
+.cue h3 { color: var(--voice, var(--muted-foreground)); font-size: 0.875rem }
+.cue strong { font: 700 1.9rem/1.25 var(--font-heading) }

@@ -1,6 +1,7 @@
 import widgets/toasts
 import widgets/tooltips
 import ./views/chart { Chart, Legend }
+import ./views/cue_sheet { CueSheet }
 import ./views/inputs { Inputs }
 import ./views/masthead { Masthead }
 import ./views/overview { Overview }
@@ -24,6 +25,7 @@ view Page() {
       <Inputs class="inputs"/>
       <div class="results">
         <RankedKeys/>
+        <CueSheet/>
       </div>
     </main>
     <toasts.ToastList/>

@@ -1,4 +1,5 @@
 // Every way in which a plan can change.
+import ./instruments { Instrument }
 import ./keys { MusicKey }
 import ./plan { Part, Plan, Singer, range }
 import ./sections { Coverage }
@@ -9,6 +10,7 @@ pub type Change =
   | set_title(Text)
   | set_key(MusicKey)
   | set_coverage(Coverage)
+  | set_instruments(List<Instrument>)
   | add_part
   | update_part(Part)
   | remove_part(id: Int)
@@ -23,6 +25,7 @@ pub fn apply(edit plan: Plan, change: Change) {
     :set_title(title) => plan.title = title
     :set_key(original) => plan.original_key = original
     :set_coverage(coverage) => plan.coverage = coverage
+    :set_instruments(chosen) => plan.instruments = chosen
     :add_part => add_part(edit plan)
     :update_part(part) => update_part(edit plan, part)
     :remove_part(id) => remove_part(edit plan, id)

@@ -1,5 +1,6 @@
 // All that the director enters: the piece, its parts, and who is there to sing them.
 import json { Json }
+import ./instruments { Instrument }
 import ./keys { MusicKey, Shift }
 import ./notes { PianoNote, note_named }
 import ./sections { Coverage, PianoSpan, Section, Span }
@@ -45,6 +46,7 @@ pub data Plan is Json {
   parts: List<Part>,
   singers: List<Singer>,
   coverage: Coverage = :someone,
+  instruments: List<Instrument> = [:trumpet_b_flat],
 }
 
 // There's at least one part, every singer belongs to one, and no id is used twice.

@@ -27,6 +27,13 @@ pub fn sharps_or_flats(in_key: MusicKey) -> Text {
   "no sharps or flats"
 }
 
+// What the piece is, and how far it has moved.
+pub fn provenance(plan: Plan, shift: Shift) -> Text {
+  title = if plan.title.is_blank() { "The piece" } else { plan.title.trim() }
+  origin = if shift == 0 { "" } else { " from {plan.original_key.name()}" }
+  "{title}, {movement(shift)}{origin}"
+}
+
 // Why a part doesn't fit, to follow its name.
 fn trouble(section: Section, shift: Shift) -> Text {
   if section.voices.is_empty() { return "has nobody to sing it" }

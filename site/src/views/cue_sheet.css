@@ -1,0 +1,2 @@
+header { align-items: center; overflow-wrap: anywhere }
+.starts { display: grid; grid-template-columns: repeat(auto-fit, minmax(9rem, 1fr)); gap: 0.75rem }

@@ -1,0 +1,43 @@
+import test_tabs { css, open_tab }
+
+with test_tabs
+
+test "the cue sheet has the starting notes, the trumpet's key and the capo" {
+  tab = open_tab("/")
+  expect tab.texts(css(".cue-sheet header p")) == ["Sunday’s anthem, down 4 semitones from G major"]
+  expect tab.texts(css(".start strong")) == ["G4", "E♭4", "B♭3", "E♭3"]
+  expect tab.texts(css(".instrument :is(h3, strong, p)"))
+    == ["Trumpet in B♭ reads in", "F major", "Written a major second higher, with 1 flat"]
+  expect tab.texts(css(".guitar :is(strong, p)")) == [
+    "Capo 1, D shapes",
+    "Play D, G, A, Bm to sound E♭, A♭, B♭, Cm",
+    "Or: Capo 3, C shapes · Capo 6, A shapes",
+  ]
+  expect tab.count(css(".cue-sheet .alert")) == 0
+}
+
+test "it follows the key that's showing, and warns if that's out of range" {
+  tab = open_tab("/")
+  tab.click("F♯ major, down 1 semitone")
+  expect tab.texts(css(".cue strong"))
+    == ["A♯4", "F♯4", "C♯4", "F♯3", "A♭ major", "Capo 2, E shapes"]
+  expect tab.texts(css(".cue-sheet .alert"))
+    == ["This key is out of range. Tenor goes 1 semitone too high."]
+}
+
+test "a minor key gets minor shapes, and a part with no starting note asks for one" {
+  tab = open_tab("/")
+  tab.click("The music")
+  tab.type("Original key", "E minor (1 sharp)")
+  tab.type("Starting note for Alto", "")
+  expect tab.texts(css(".cue strong")) == ["G4", "B♭3", "E♭3", "D minor", "Capo 3, Am shapes"]
+  expect tab.texts(css(".start.voice-1 p")) == ["Give its starting note under “The music”."]
+}
+
+test "another instrument can be added, and is remembered" {
+  tab = open_tab("/")
+  tab.type("Who else is playing?", "horn")
+  tab.click("Horn in F")
+  tab.reload()
+  expect tab.texts(css(".instrument strong")) == ["F major", "B♭ major"]
+}

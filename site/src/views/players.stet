@@ -1,0 +1,65 @@
+// Each accompanying instrument's key, and the guitar's capo.
+import widgets/combobox
+import ../choice
+import ../rules/guitar { capos, main_chords }
+import ../rules/instruments { Instrument }
+import ../rules/wording { sharps_or_flats }
+import ../session
+
+pub view Players() {
+  <div class="players">
+    for instrument in session.plan.instruments { <WrittenKey instrument={instrument}/> }
+    <Guitar/>
+  </div>
+  <InstrumentPicker/>
+}
+
+view WrittenKey(instrument: Instrument) {
+  live written = instrument.written_key(choice.new_key)
+
+  <article class="cue instrument">
+    <h3>"{instrument.title} reads in"</h3>
+    <strong>{@written.name()}</strong>
+    <p class="hint">"Written {instrument.written}, with {sharps_or_flats(@written)}"</p>
+  </article>
+}
+
+view Guitar() {
+  live positions = capos(choice.new_key)
+  live capo = @positions[0]
+
+  <article class="cue guitar">
+    <h3>"Guitar"</h3>
+    <strong>{@capo.label()}</strong>
+    <p>
+      "Play {main_chords(@capo.shapes).join(", ")}"
+      if @capo.fret > 0 { " to sound {main_chords(choice.new_key).join(", ")}" }
+    </p>
+    if @positions.size > 1 {
+      <p class="hint">"Or: {@positions[1..].map(other => other.label()).join(" · ")}"</p>
+    }
+  </article>
+}
+
+fn as_option(instrument: Instrument) -> combobox.Option {
+  combobox.Option { value: instrument.name, label: instrument.title }
+}
+
+view InstrumentPicker() {
+  var search = ""
+  live matches = Instrument.all.filter(it => it.title.lower_ascii().contains(@search.lower_ascii()))
+
+  <div class="picker">
+    <label for="instruments">"Who else is playing?"</label>
+    <combobox.MultiSelect
+      id="instruments"
+      placeholder="Add an instrument"
+      chosen={session.plan.instruments.map(as_option)}
+      options={@matches.map(as_option)}
+      on.search={@search = value}
+      on.change={session.make(
+        :set_instruments(value.filter_map(it => Instrument.from_name(it.value)))
+      )}
+    />
+  </div>
+}
