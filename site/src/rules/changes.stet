@@ -3,7 +3,7 @@ import ./instruments { Instrument }
 import ./keys { MusicKey }
 import ./plan { Part, Plan, Singer, range }
 import ./sections { Coverage }
-import ./voices { usual_range_for }
+import ./voices { voice_of }
 
 pub type Change =
   | start_over(Plan)
@@ -56,7 +56,7 @@ fn remove_part(edit plan: Plan, id: Int) {
 fn add_singer(edit plan: Plan, part_id: Int) {
   part = plan.parts.first_where(candidate => candidate.id == part_id) else return
   id = unused_id(plan.singers.map(singer => singer.id))
-  plan.singers.push(Singer { id, name: "", part_id, range: usual_range_for(part) })
+  plan.singers.push(Singer { id, name: "", part_id, range: voice_of(part).singer })
 }
 
 fn update_singer(edit plan: Plan, updated: Singer) {

@@ -15,7 +15,7 @@ test "a new singer starts with the usual range for the part" {
 }
 
 test "a part with some other name goes by its notes" {
-  expect usual_range_for(Part { id: 1, name: "Men", range: range("G2", "D4") }).label()
+  expect voice_of(Part { id: 1, name: "Men", range: range("G2", "D4") }).singer.label()
     == "F2 to D4"
 }
 

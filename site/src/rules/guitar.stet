@@ -10,6 +10,24 @@ pub fn Capo.position(self) -> Text {
 
 pub fn Capo.label(self) -> Text { "{@position()}, {main_chords(@shapes)[0]} shapes" }
 
+// How many frets above the capo each string is stopped for the key's first chord, from the lowest
+// string up. It's none for a string that isn't played.
+pub fn Capo.fingering(self) -> List<Int?> {
+  open_shape(main_chords(@shapes)[0]).split(' ').list().map(stop => stop.to_int())
+}
+
+table open_shape(chord: Str) -> Str {
+  "C"  => "x 3 2 0 1 0"
+  "G"  => "3 2 0 0 0 3"
+  "D"  => "x x 0 2 3 2"
+  "A"  => "x 0 2 2 2 0"
+  "E"  => "0 2 2 1 0 0"
+  "Am" => "x 0 2 2 1 0"
+  "Em" => "0 2 2 0 0 0"
+  "Dm" => "x x 0 2 3 1"
+  else => panic("That chord has no open shape.")
+}
+
 // Above this, the frets are too close together for comfort.
 const highest_fret = 7
 

@@ -19,3 +19,18 @@ test "the other positions go as far as the seventh fret" {
 
 expect main_chords(named("E♭ major")) == ["E♭", "A♭", "B♭", "Cm"]
 expect main_chords(named("D minor")) == ["Dm", "Gm", "A", "B♭"]
+
+test "every fingering sounds the choir's own first chord" {
+  tuning = [40, 45, 50, 55, 59, 64]
+  for concert in Mode.all.flat_map(all_keys) {
+    for capo in capos(concert) {
+      var heard = Set<Int>()
+      for string, stop in capo.fingering() {
+        pitch = tuning[string] + capo.fret + (stop else continue)
+        _ = heard.add((pitch - concert.tonic().pitch()) % 12)
+      }
+
+      expect heard == Set.of([0, if concert.mode == :major { 4 } else { 3 }, 7])
+    }
+  }
+}

@@ -1,21 +1,20 @@
 // The usual voices, which give a new part or singer something to start from.
 import ./keys { MusicKey }
 import ./plan { NoteRange, Part, Plan, Singer, range }
+import ./staff { Clef }
 
-data Voice { name: Text, plural: Text, part: NoteRange, singer: NoteRange }
+// `part` is what such a voice might be given to sing, and `singer` what an amateur can reach.
+pub table Voice | title: Str | plural: Str | clef: Clef     | part: NoteRange   | singer: NoteRange {
+  soprano       | "Soprano"  | "Sopranos"  | :treble        | range("E4", "E5") | range("C4", "G5")
+  alto          | "Alto"     | "Altos"     | :treble        | range("B3", "B4") | range("G3", "D5")
+  tenor         | "Tenor"    | "Tenors"    | :octave_treble | range("E3", "E4") | range("C3", "G4")
+  bass          | "Bass"     | "Basses"    | :bass          | range("G2", "C4") | range("F2", "D4")
+}
 
-const voices: List<Voice> = [
-  Voice { name: "Soprano", plural: "Sopranos", part: range("E4", "E5"), singer: range("C4", "G5") },
-  Voice { name: "Alto", plural: "Altos", part: range("B3", "B4"), singer: range("G3", "D5") },
-  Voice { name: "Tenor", plural: "Tenors", part: range("E3", "E4"), singer: range("C3", "G4") },
-  Voice { name: "Bass", plural: "Basses", part: range("G2", "C4"), singer: range("F2", "D4") },
-]
-
-// The range of the voice that's in a part's name, or else of the one that lies nearest to its
-// notes.
-pub fn usual_range_for(part: Part) -> NoteRange {
-  named = voices.first_where(voice => part.name.lower_ascii().contains(voice.name.lower_ascii()))
-  named?.singer else voices.sorted_by(voice => distance(voice.singer, part.range))[0].singer
+// The voice that's in a part's name, or else the one that lies nearest to its notes.
+pub fn voice_of(part: Part) -> Voice {
+  named = Voice.all.first_where(voice => part.name.lower_ascii().contains(voice.name))
+  named else Voice.all.sorted_by(voice => distance(voice.singer, part.range))[0]
 }
 
 fn distance(one: NoteRange, other: NoteRange) -> Int {
@@ -25,8 +24,8 @@ fn distance(one: NoteRange, other: NoteRange) -> Int {
 // Four parts in C major, where one row of singers stands for each whole section.
 pub fn fresh_plan() -> Plan {
   var parts = List<Part>(), singers = List<Singer>()
-  for id, voice in voices {
-    parts.push(Part { id, name: voice.name, range: voice.part })
+  for id, voice in Voice.all {
+    parts.push(Part { id, name: voice.title, range: voice.part })
     singers.push(Singer { id, name: voice.plural, part_id: id, range: voice.singer })
   }
 

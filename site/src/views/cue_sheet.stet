@@ -1,8 +1,10 @@
 // What to tell the singers and the players, for the key that's showing.
 import ./colors { color_of }
+import ./notation { Staff }
 import ./players { Players }
 import ../choice
 import ../rules/plan { Part }
+import ../rules/voices { voice_of }
 import ../rules/wording { provenance, remark }
 import ../session
 
@@ -29,6 +31,7 @@ view StartingNote(part: Part) {
     if part.first_note is some(first) {
       <h3>"{part.title()} starts on"</h3>
       <strong>{choice.transposed(first).label()}</strong>
+      <Staff clef={voice_of(part).clef} in_key={choice.new_key} note={choice.transposed(first)}/>
       <p class="hint">"{first.label()} in the original"</p>
     } else {
       <h3>{part.title()}</h3>

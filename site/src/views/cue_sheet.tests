@@ -41,3 +41,37 @@ test "another instrument can be added, and is remembered" {
   tab.reload()
   expect tab.texts(css(".instrument strong")) == ["F major", "B♭ major"]
 }
+
+test "each staff has its clef, its key signature and its note" {
+  tab = open_tab("/")
+  clefs = [0, 1, 2, 3].map(i => tab.attribute(css(".start.voice-{i} .clef"), "data-clef") else "")
+  expect clefs == ["treble", "treble", "octave_treble", "bass"]
+
+  // G4 is on the second line, E♭4 on the first, B♭3 on the third, and E♭3 just above that.
+  for i, y in [8, 16, 0, -4] {
+    expect tab.attribute(css(".start.voice-{i} .note"), "transform") == "translate(122 {y})"
+  }
+
+  expect tab.count(css(".start.voice-3 .signature [data-sign='-1']")) == 3
+  expect tab.count(css(".instrument .signature [data-sign='-1']")) == 1
+  expect tab.count(css(".note [data-sign]")) == 0
+}
+
+test "a starting note from outside the key gets its accidental" {
+  tab = open_tab("/")
+  tab.click("The music")
+  tab.type("Starting note for Soprano", "C#5")
+  expect tab.texts(css(".start.voice-0 strong")) == ["A4"]
+  expect tab.attribute(css(".note [data-sign]"), "data-sign") == "0"
+}
+
+test "the capo is drawn behind its fret, and the fingers count from there" {
+  tab = open_tab("/")
+  tab.click("B major, up 4 semitones")
+
+  // The second fret is at 82, and the fourth at 150.
+  expect tab.attribute(css(".capo"), "x") == "67"
+  expect tab.count(css(".finger[cx='138']")) == 3
+  tab.click("As written")
+  expect tab.count(css(".capo")) == 0
+}

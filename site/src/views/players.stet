@@ -1,5 +1,7 @@
 // Each accompanying instrument's key, and the guitar's capo.
 import widgets/combobox
+import ./fretboard { Fretboard }
+import ./notation { Staff }
 import ../choice
 import ../rules/guitar { capos, main_chords }
 import ../rules/instruments { Instrument }
@@ -20,6 +22,7 @@ view WrittenKey(instrument: Instrument) {
   <article class="cue instrument">
     <h3>"{instrument.title} reads in"</h3>
     <strong>{@written.name()}</strong>
+    <Staff clef={:treble} in_key={@written}/>
     <p class="hint">"Written {instrument.written}, with {sharps_or_flats(@written)}"</p>
   </article>
 }
@@ -31,6 +34,7 @@ view Guitar() {
   <article class="cue guitar">
     <h3>"Guitar"</h3>
     <strong>{@capo.label()}</strong>
+    <Fretboard capo={@capo}/>
     <p>
       "Play {main_chords(@capo.shapes).join(", ")}"
       if @capo.fret > 0 { " to sound {main_chords(choice.new_key).join(", ")}" }
