@@ -1,5 +1,6 @@
 import widgets/toasts
 import widgets/tooltips
+import ./speaker { Speaker, WebAudio }
 import ./views/chart { Chart, Legend }
 import ./views/cue_sheet { CueSheet }
 import ./views/inputs { Inputs }
@@ -8,6 +9,8 @@ import ./views/overview { Overview }
 import ./views/ranked_keys { RankedKeys }
 import ./views/stepper { Stepper }
 import ./views/verdict { Verdict }
+
+with Speaker = WebAudio {}
 
 view Page() {
   <div class="app">

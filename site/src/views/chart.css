@@ -78,6 +78,10 @@ b { color: var(--on-voice) }
 .white { height: 100%; border-right: 1px solid #b9b1a3; background: linear-gradient(#f2ede2, #fffdf7 25%); color-scheme: light }
 .white span { height: 0.95rem; color: #5d564b; font-size: 0.625rem }
 .black { z-index: 1; height: 58%; padding-bottom: 5px; border-radius: 0 0 3px 3px; background: linear-gradient(#171512, #38332c); color-scheme: dark }
+.keyboard > div { cursor: pointer }
+.white:hover { background: #e9f3ee }
+.black:hover { background: #4d6159 }
+.keyboard .sounding { background: #7fd6bc }
 i { width: min(0.7rem, 85%); aspect-ratio: 1; border-radius: 50%; background: var(--voice) }
 
 .legend { display: flex; flex-wrap: wrap; justify-content: center; gap: 0.2rem 1.1rem; margin: -0.35rem 0 0; padding: 0 }

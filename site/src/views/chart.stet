@@ -1,6 +1,7 @@
 // A lane for each part, above a keyboard.
 import ./colors { color_of }
 import ../choice
+import ../pitch_pipe
 import ../rules/keyboard { Margin, is_black, key_place, margin_above, margin_below, place }
 import ../rules/keys { Shift, max_shift }
 import ../rules/notes { usual_note }
@@ -130,7 +131,9 @@ view Keyboard() {
       at = key_place(@compass, pitch)
       <div
         class={if is_black(pitch) { "black" } else { "white" }}
+        class.sounding={pitch_pipe.sounding.has(pitch)}
         data-pitch={pitch}
+        on.click={pitch_pipe.play([pitch])}
         style.left="{at.left}%"
         style.width="{at.width}%"
       >

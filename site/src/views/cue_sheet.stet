@@ -1,8 +1,10 @@
 // What to tell the singers and the players, for the key that's showing.
+import icons { Icon }
 import ./colors { color_of }
 import ./notation { Staff }
 import ./players { Players }
 import ../choice
+import ../pitch_pipe
 import ../rules/plan { Part }
 import ../rules/voices { voice_of }
 import ../rules/wording { provenance, remark }
@@ -14,6 +16,16 @@ pub view CueSheet() {
       <div>
         <h2>"Cue sheet for {choice.new_key.name()}"</h2>
         <p class="hint">{provenance(session.plan, choice.shift)}</p>
+      </div>
+      <div class="actions">
+        <button
+          class="primary"
+          disabled={pitch_pipe.starting_pitches.is_empty()}
+          on.click={pitch_pipe.play(pitch_pipe.starting_pitches)}
+        >
+          <Icon name={icons.play}/>
+          "Give the notes"
+        </button>
       </div>
     </header>
     if not choice.is_comfortable {
@@ -27,11 +39,22 @@ pub view CueSheet() {
 }
 
 view StartingNote(part: Part) {
-  <article class="cue start voice-{color_of(part)}">
+  live is_sounding =
+    part.first_note is some(first) and pitch_pipe.sounding.has(choice.transposed(first).pitch())
+
+  <article class="cue start voice-{color_of(part)}" class.sounding={@is_sounding}>
     if part.first_note is some(first) {
+      moved = choice.transposed(first)
       <h3>"{part.title()} starts on"</h3>
-      <strong>{choice.transposed(first).label()}</strong>
-      <Staff clef={voice_of(part).clef} in_key={choice.new_key} note={choice.transposed(first)}/>
+      <strong>{moved.label()}</strong>
+      <button
+        class="ghost icon small"
+        aria-label="Hear {part.title()}’s note"
+        on.click={pitch_pipe.play([moved.pitch()])}
+      >
+        <Icon name={icons.volume_2}/>
+      </button>
+      <Staff clef={voice_of(part).clef} in_key={choice.new_key} note={moved}/>
       <p class="hint">"{first.label()} in the original"</p>
     } else {
       <h3>{part.title()}</h3>

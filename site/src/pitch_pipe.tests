@@ -1,0 +1,44 @@
+import test_tabs { css, open_tab, wait }
+
+shared type Listener { heard: List<Text> = [] }
+
+Listener is Speaker {
+  fn play(edit self, hertz: F64, _seconds: F64) { @heard.push(hertz.to_fixed(0)) }
+}
+
+test "the notes are given from the bass up, and then as a chord"
+    with test_tabs, Speaker = Listener {} {
+  tab = open_tab("/")
+  tab.click("Give the notes")
+  expect tab.attribute(css(".keyboard .sounding"), "data-pitch") == "51"
+  wait(3s)
+  expect tab.count(css(".start.sounding")) == 4
+  wait(3s)
+  expect tab.count(css(".sounding")) == 0
+  expect Speaker.heard.join(" ") == "156 233 311 392 156 233 311 392"
+}
+
+test "changing the key stops the old key's notes" with test_tabs, Speaker = Listener {} {
+  tab = open_tab("/")
+  tab.click("Give the notes")
+  wait(1s)
+  tab.click("As written")
+  wait(5s)
+  expect Speaker.heard == ["156", "233"] and tab.count(css(".sounding")) == 0
+}
+
+test "a part's note, or any key of the keyboard, can be heard alone"
+    with test_tabs, Speaker = Listener {} {
+  tab = open_tab("/")
+  tab.click("Hear Tenor’s note")
+  tab.click(css("[data-pitch='70']"))
+  wait(5s)
+  expect Speaker.heard == ["233", "466"]
+}
+
+test "the browser's own sound plays through" with test_tabs {
+  tab = open_tab("/")
+  tab.click("Give the notes")
+  wait(3s)
+  expect tab.count(css(".keyboard .sounding")) == 4
+}
