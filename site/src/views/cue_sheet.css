@@ -5,3 +5,8 @@ header { align-items: center; overflow-wrap: anywhere }
 .start.sounding { box-shadow: 0 0 0 2px var(--voice) }
 .start strong, .start button { grid-area: 2 / 1 }
 .start button { place-self: center end }
+
+@media print {
+  .cue-sheet { border: 0; print-color-adjust: exact }
+  button { display: none }
+}

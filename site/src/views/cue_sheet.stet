@@ -1,10 +1,12 @@
 // What to tell the singers and the players, for the key that's showing.
 import icons { Icon }
+import widgets/toasts
 import ./colors { color_of }
 import ./notation { Staff }
 import ./players { Players }
 import ../choice
 import ../pitch_pipe
+import ../rules/cue_text { cue_text }
 import ../rules/plan { Part }
 import ../rules/voices { voice_of }
 import ../rules/wording { provenance, remark }
@@ -26,6 +28,8 @@ pub view CueSheet() {
           <Icon name={icons.play}/>
           "Give the notes"
         </button>
+        <button class="ghost" on.click={copy_cues()}><Icon name={icons.clipboard}/>"Copy"</button>
+        <button class="ghost" on.click={Window.print()}><Icon name={icons.printer}/>"Print"</button>
       </div>
     </header>
     if not choice.is_comfortable {
@@ -36,6 +40,16 @@ pub view CueSheet() {
     </div>
     <Players/>
   </section>
+}
+
+action copy_cues() {
+  skip if running
+
+  if await Clipboard.write(cue_text(session.plan, choice.shift)) {
+    toasts.show("The cue sheet is copied.", kind: :success)
+  } else {
+    toasts.show("This browser wouldn’t copy it.", kind: :error)
+  }
 }
 
 view StartingNote(part: Part) {

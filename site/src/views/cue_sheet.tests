@@ -75,3 +75,22 @@ test "the capo is drawn behind its fret, and the fingers count from there" {
   tab.click("As written")
   expect tab.count(css(".capo")) == 0
 }
+
+test "Copy gives the cue sheet as text, with its warning if it has one" {
+  tab = open_tab("/")
+  tab.click("Copy")
+  expect tab.copied() == """
+    Sunday’s anthem, down 4 semitones from G major
+    Key: E♭ major
+    Soprano starts on G4
+    Alto starts on E♭4
+    Tenor starts on B♭3
+    Bass starts on E♭3
+    Trumpet in B♭ reads in F major
+    Guitar: Capo 1, D shapes
+    """
+  tab.click("As written")
+  tab.click("Copy")
+  expect (tab.copied() else "").lines()[2]
+    == "This key is out of range. Tenor goes 2 semitones too high."
+}

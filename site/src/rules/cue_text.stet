@@ -1,0 +1,26 @@
+// The cue sheet as plain text, to paste into a message to the choir.
+import ./guitar { capos }
+import ./keys { Shift }
+import ./plan { Plan }
+import ./sections { is_comfortable }
+import ./wording { provenance, remark }
+
+pub fn cue_text(plan: Plan, shift: Shift) -> Text {
+  concert = plan.original_key.shifted(shift)
+  var lines: List<Text> = [provenance(plan, shift), "Key: {concert.name()}"]
+  if not is_comfortable(plan.choir(), shift) {
+    lines.push("This key is out of range. {remark(plan, shift)}")
+  }
+
+  for part in plan.parts {
+    first = part.first_note else continue
+    lines.push("{part.title()} starts on {plan.original_key.transpose(first, shift).label()}")
+  }
+
+  for instrument in plan.instruments {
+    lines.push("{instrument.title} reads in {instrument.written_key(concert).name()}")
+  }
+
+  lines.push("Guitar: {capos(concert)[0].label()}")
+  lines.join("\n")
+}
