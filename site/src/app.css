@@ -6,5 +6,5 @@ main { display: grid; grid-template-columns: minmax(0, 1fr); gap: 1rem }
   main { grid-template: "inputs picture" auto "inputs results" 1fr / 21rem minmax(0, 1fr); column-gap: 1.25rem }
   .picture { grid-area: picture }
   .results { grid-area: results }
-  .inputs { grid-area: inputs; align-self: start }
+  .inputs { grid-area: inputs; position: sticky; top: 0.75rem; align-self: start; max-height: calc(100dvh - 1.5rem); overflow-y: auto }
 }

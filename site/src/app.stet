@@ -1,7 +1,7 @@
 import widgets/toasts
 import widgets/tooltips
 import ./speaker { Speaker, WebAudio }
-import ./views/chart { Chart, Legend }
+import ./views/chart { Chart }
 import ./views/cue_sheet { CueSheet }
 import ./views/inputs { Inputs }
 import ./views/masthead { Masthead }
@@ -21,7 +21,6 @@ view Page() {
         <section class="panel" aria-label="The parts on a keyboard">
           <Stepper/>
           <Chart/>
-          <Legend/>
         </section>
         <Overview/>
       </div>

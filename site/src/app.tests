@@ -1,4 +1,4 @@
-import test_tabs { css, open_tab }
+import test_tabs { css, open_tab, wait }
 
 with test_tabs
 
@@ -9,4 +9,18 @@ test "the first visit opens on a worked example" {
     "Sing it in E♭ major",
     "That’s down 4 semitones, and the best of 5 comfortable keys. In G major, Tenor goes 2 semitones too high.",
   ]
+}
+
+test "nothing runs off the screen, even an octave up" {
+  width = each(360, 768, 1100)
+  tab = open_tab("/")
+  tab.resize(width, 800)
+  tab.click("G major, up 12 semitones")
+  wait(1s)
+  expect not tab.overflows_horizontally(css("html"))
+  label = tab.bounding_box(css(".lane.voice-0 .above"))
+  chart = tab.bounding_box(css(".chart"))
+
+  // The chart lets 11 pixels hang over its edge.
+  expect label.x + label.width <= chart.x + chart.width + 11.0
 }

@@ -4,12 +4,15 @@ import ./keys { Shift, max_shift }
 import ./notes { usual_note }
 import ./sections { Section, Span }
 
+// This leaves room for the number beside a bar that has gone as far as it can.
+const edge = 2
+
 // The pitches to show. They don't depend on the shift, so the keyboard holds still under the bars.
 pub fn compass(choir: [Section]) -> Span {
   var low = 60, high = 60
   for section in choir {
-    low = min(low, section.written.low - max_shift)
-    high = max(high, section.written.high + max_shift)
+    low = min(low, section.written.low - max_shift - edge)
+    high = max(high, section.written.high + max_shift + edge)
     for voice in section.voices { (low, high) = (min(low, voice.low), max(high, voice.high)) }
   }
 

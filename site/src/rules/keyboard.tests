@@ -1,7 +1,7 @@
 import ./helpers { section, span }
 
 test "the keyboard holds every shift and every singer, and ends on white keys" {
-  expect compass([section((58, 66), [(50, 70)])]) == span((45, 79))
+  expect compass([section((58, 66), [(50, 70)])]) == span((43, 81))
   expect compass([section((58, 66), [(40, 84)])]) == span((40, 84))
 }
 

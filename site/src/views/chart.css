@@ -50,7 +50,8 @@
 }
 
 b { color: var(--on-voice) }
-.margin { position: absolute; padding: 0 0.35rem; font-size: 0.75rem }
+.margin { position: absolute; margin: 0 0.3rem; font-size: 0.75rem }
+.terse span { display: none }
 .below { right: 100% }
 .above { left: 100% }
 .beyond { color: var(--misses); font-weight: 700 }
@@ -83,6 +84,8 @@ b { color: var(--on-voice) }
 .black:hover { background: #4d6159 }
 .keyboard .sounding { background: #7fd6bc }
 i { width: min(0.7rem, 85%); aspect-ratio: 1; border-radius: 50%; background: var(--voice) }
+
+.remark { font-weight: 500; text-align: center; overflow-wrap: anywhere }
 
 .legend { display: flex; flex-wrap: wrap; justify-content: center; gap: 0.2rem 1.1rem; margin: -0.35rem 0 0; padding: 0 }
 .legend li { display: flex; align-items: center; gap: 0.35rem; margin: 0; white-space: nowrap }

@@ -1,4 +1,5 @@
 // A lane for each part, above a keyboard.
+import icons { Icon }
 import ./colors { color_of }
 import ../choice
 import ../pitch_pipe
@@ -7,8 +8,11 @@ import ../rules/keys { Shift, max_shift }
 import ../rules/notes { usual_note }
 import ../rules/plan { Part }
 import ../rules/sections { Span, runs }
-import ../rules/wording { movement }
+import ../rules/wording { movement, remark }
 import ../session
+
+// A margin's words take about this many semitones, so they're left out nearer to the edge.
+const label_width = 6
 
 live compass = keyboard.compass(choice.choir)
 
@@ -17,6 +21,10 @@ pub view Chart() {
     <Lanes/>
     <Keyboard/>
   </div>
+  <p class="remark" class.danger={not choice.is_comfortable}>
+    {remark(session.plan, choice.shift)}
+  </p>
+  <Legend/>
 }
 
 // Where a drag began, and the shift at that moment.
@@ -101,10 +109,20 @@ view Lane(part: Part) {
         }
       </div>
       <div class="labels">
-        <MarginLabel class="below" margin={margin_below(@section, choice.shift)} excess="too low"/>
+        <MarginLabel
+          class="below"
+          margin={margin_below(@section, choice.shift)}
+          excess="too low"
+          class.terse={@sung.low - @compass.low < label_width}
+        />
         <b>{choice.transposed(part.range.low).label()}</b>
         <b>{choice.transposed(part.range.high).label()}</b>
-        <MarginLabel class="above" margin={margin_above(@section, choice.shift)} excess="too high"/>
+        <MarginLabel
+          class="above"
+          margin={margin_above(@section, choice.shift)}
+          excess="too high"
+          class.terse={@compass.high - @sung.high < label_width}
+        />
       </div>
     </Over>
   </div>
@@ -132,6 +150,7 @@ view Keyboard() {
       <div
         class={if is_black(pitch) { "black" } else { "white" }}
         class.sounding={pitch_pipe.sounding.has(pitch)}
+        role="presentation"
         data-pitch={pitch}
         on.click={pitch_pipe.play([pitch])}
         style.left="{at.left}%"
@@ -148,7 +167,7 @@ view Keyboard() {
   </div>
 }
 
-pub view Legend() {
+view Legend() {
   <ul class="legend hint voice-5">
     <li><span class="swatch part"></span>"The part"</li>
     <li><span class="swatch reach"></span>"In reach today"</li>
@@ -156,5 +175,6 @@ pub view Legend() {
     <li><span class="swatch voice"></span>"A singer"</li>
     <li class="away"><span class="swatch voice"></span>"Away"</li>
     <li><i></i>"Starting note"</li>
+    <li><Icon name={icons.move_horizontal}/>"Drag to transpose"</li>
   </ul>
 }

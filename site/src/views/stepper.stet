@@ -2,8 +2,7 @@
 import icons { Icon }
 import ../choice
 import ../rules/keys { max_shift }
-import ../rules/wording { movement, remark, sharps_or_flats }
-import ../session
+import ../rules/wording { movement, sharps_or_flats }
 
 pub view Stepper() {
   <div class="stepper">
@@ -44,8 +43,5 @@ pub view Stepper() {
         if choice.ranked.is_empty() { "Nearest miss" } else { "Best key" }
       </button>
     </div>
-    <p class="remark" class.danger={not choice.is_comfortable}>
-      {remark(session.plan, choice.shift)}
-    </p>
   </div>
 }
