@@ -1,5 +1,7 @@
+import widgets/shortcuts
 import widgets/toasts
 import widgets/tooltips
+import ./session
 import ./speaker { Speaker, WebAudio }
 import ./views/chart { Chart }
 import ./views/cue_sheet { CueSheet }
@@ -12,8 +14,25 @@ import ./views/verdict { Verdict }
 
 with Speaker = WebAudio {}
 
+type Shortcut = undo | redo
+
+const commands: List<shortcuts.Command<Shortcut>> = [
+  shortcuts.Command { id: Shortcut.undo, label: "Undo", keys: "mod+z" },
+  shortcuts.Command { id: Shortcut.redo, label: "Redo", keys: "mod+shift+z" },
+]
+
+var listener = shortcuts.Listener()
+
+fn press(event: KeyEvent) {
+  shortcut = @listener.press(event, commands) else return
+  match shortcut {
+    :undo => session.undo_change()
+    :redo => session.redo_change()
+  }
+}
+
 view Page() {
-  <div class="app">
+  <div class="app" on.keydown={press(event)}>
     <Masthead/>
     <main>
       <div class="picture">

@@ -23,6 +23,15 @@ test "Undo and Redo take the fields and the answer with them" {
   expect tab.value("Highest note for Ben") == "A4" and tab.is_disabled("Redo")
 }
 
+test "Undo and Redo have their usual keys" {
+  tab = open_tab("/")
+  tab.click("Ben is here")
+  tab.press("ctrl+z")
+  expect tab.is_checked("Ben is here")
+  tab.press("ctrl+shift+z")
+  expect not tab.is_checked("Ben is here")
+}
+
 test "a removed part comes back with its singers" {
   tab = open_tab("/")
   tab.click("The music")
