@@ -6,7 +6,7 @@ import ./speaker { Speaker, WebAudio }
 import ./views/chart { Chart }
 import ./views/cue_sheet { CueSheet }
 import ./views/inputs { Inputs }
-import ./views/masthead { Masthead }
+import ./views/masthead { Masthead, Welcome }
 import ./views/overview { Overview }
 import ./views/ranked_keys { RankedKeys }
 import ./views/stepper { Stepper }
@@ -36,6 +36,7 @@ view Page() {
     <Masthead/>
     <main>
       <div class="picture">
+        <Welcome/>
         <Verdict/>
         <section class="panel" aria-label="The parts on a keyboard">
           <Stepper/>

@@ -46,6 +46,16 @@ pub view Masthead() {
   }
 }
 
+pub view Welcome() {
+  if session.plan == example.sunday {
+    <p class="welcome">
+      "This is an example, with the best tenor away. Tick Tomás to bring him back, or "
+      <button class="link" on.click={start_afresh()}>"enter your own choir"</button>
+      "."
+    </p>
+  }
+}
+
 fn start_afresh() {
   start_over(fresh_plan())
   inputs.show_music()
