@@ -1,4 +1,10 @@
+import json
 import test_tabs { css, open_tab, wait }
+import ./rules/example { sunday }
+import ./rules/keys { MusicKey }
+import ./rules/notes { usual_note }
+import ./rules/plan { NoteRange, Plan, range }
+import ./rules/sections { Coverage }
 
 with test_tabs
 
@@ -30,4 +36,65 @@ test "the example says that it is one, and offers a fresh start" {
   tab.click("enter your own choir")
   expect tab.texts(css(".verdict h2")) == ["Keep it in C major"]
   expect not tab.is_visible("enter your own choir")
+}
+
+type Nudge = Int where -4 <= it <= 4
+
+fn nudged(notes: NoteRange, ends: (Nudge, Nudge)) -> NoteRange {
+  NoteRange {
+    low: usual_note(notes.low.pitch() + ends.0),
+    high: usual_note(notes.high.pitch() + ends.1),
+  }
+}
+
+// A plain model, which asks each singer about each note.
+fn everything_is_sung(plan: Plan, shift: Int) -> Bool {
+  for part in plan.parts {
+    here = plan.singers.filter(singer => singer.is_here and singer.part_id == part.id)
+    for written in part.range.low.pitch()..=part.range.high.pitch() {
+      able = here.count(it => it.range.low.pitch() <= written + shift <= it.range.high.pitch())
+      if able == 0 or (plan.coverage == :everyone and able < here.size) { return false }
+    }
+  }
+
+  true
+}
+
+test "the page calls comfortable just the keys that a plain model does" (
+  original_key: MusicKey,
+  coverage: Coverage,
+  nudges: [(Nudge, Nudge); 9],
+) {
+  set_time_limit(120s)
+  var plan = Plan { ..sunday, original_key, coverage }
+  for i, ends in nudges { plan.singers[i].range = nudged(plan.singers[i].range, ends) }
+  tab = open_tab("/")
+  tab.store(:local, "plan", json.encode(plan))
+
+  expected = List.filled_by(25, i => i - 12).filter(shift => everything_is_sung(plan, shift))
+  for figures in [".shift.comfortable small", ".ranked tbody td:nth-child(2)"] {
+    shown = tab.texts(css(figures)).filter_map(text => text.replace("−", "-").to_int())
+    expect shown.sorted() == expected
+  }
+
+  expect tab.is_visible("No key fits every part") == expected.is_empty()
+}
+
+test "singers who can reach the whole piano have all 25 keys, until a part needs all of it" {
+  var plan = copy sunday
+  for edit singer in plan.singers { singer.range = range("A0", "C8") }
+  tab = open_tab("/")
+  tab.store(:local, "plan", json.encode(plan))
+  expect tab.count(css(".ranked .rank")) == 25
+  tab.click("The music")
+  tab.type("Lowest note for Bass", "A0")
+  tab.type("Highest note for Bass", "C8")
+  expect tab.texts(css(".shift.comfortable small")) == ["0"]
+  tab.click("G major, down 12 semitones")
+  expect tab.texts(css(".lane.voice-3 b")) == ["A-1", "C7"]
+}
+
+test "random clicks and typing never break the page" {
+  set_time_limit(120s)
+  open_tab("/").run_random_steps(120)
 }

@@ -20,9 +20,14 @@ fn order(choir: [Section], shift: Shift) -> (Int, Int, Int) {
   (-useful_room(choir, shift), shift.abs(), shift)
 }
 
+spec fn is_no_worse(choir: [Section], one: Shift, other: Shift) -> Bool {
+  (room, other_room) = (useful_room(choir, one), useful_room(choir, other))
+  room > other_room or (room == other_room and one.abs() <= other.abs())
+}
+
 pub fn ranked_shifts(choir: [Section]) -> List<Shift> {
   claim every shift: Shift { result.has(shift) == is_comfortable(choir, shift) }
-  claim every i in 1..result.size { order(choir, result[i - 1]) <= order(choir, result[i]) }
+  claim every i in 1..result.size { is_no_worse(choir, result[i - 1], result[i]) }
 
   all_shifts().filter(shift => is_comfortable(choir, shift)).sorted_by(shift => order(choir, shift))
 }

@@ -25,6 +25,10 @@ pub type Coverage = someone | everyone
 pub data Section { written: PianoSpan, voices: List<Span>, coverage: Coverage }
 
 pub fn Section.reaches(self, pitch: Int) -> Bool {
+  spec by_some = any voice in @voices { voice.low <= pitch <= voice.high }
+  spec by_all = every voice in @voices { voice.low <= pitch <= voice.high }
+  claim result == (by_some and (@coverage == :someone or by_all))
+
   match @coverage {
     :someone => @voices.any(voice => voice.has(pitch))
     :everyone => not @voices.is_empty() and @voices.all(voice => voice.has(pitch))
