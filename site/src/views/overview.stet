@@ -8,11 +8,14 @@ import ../rules/sections { all_shifts }
 import ../rules/wording { movement, remark, signed }
 import ../session
 
+// A window that's narrower than this, in pixels, may have room for only some of the columns.
+const roomy_width = 1280
+
 pub view Overview() {
-  // A phone has room for only some of the columns.
   task keep_choice_in_view {
     restart on choice.shift
 
+    if Window.size().0 >= roomy_width { return }
     await next_draw()
     scroller = document.element("div#shifts")
     column = document.element("button.shift[aria-pressed='true']")
