@@ -27,8 +27,8 @@ pub view Chart() {
   <Legend/>
 }
 
-// Where a drag began, and the shift at that moment.
-data Grip { pointer: Int, x: F64, shift: Shift }
+// Where a drag began, and what was chosen at that moment.
+data Grip { pointer: Int, x: F64, shift: Shift, was_picked: Bool }
 
 // The lanes are one slider, since no part can move without the others.
 view Lanes() {
@@ -36,7 +36,12 @@ view Lanes() {
 
   fn grab(event: PointerEvent) {
     if event.button == 0 {
-      @grip = Grip { pointer: event.id, x: event.x, shift: choice.shift }
+      @grip = Grip {
+        pointer: event.id,
+        x: event.x,
+        shift: choice.shift,
+        was_picked: choice.is_picked,
+      }
     }
   }
 
@@ -46,6 +51,12 @@ view Lanes() {
     semitones = (event.x - held.x) / event.width * F64(@compass.size())
     wanted = (F64(held.shift) + semitones).round().to_int_clamped(-max_shift, max_shift)
     if wanted != choice.shift { choice.pick(wanted) }
+  }
+
+  // A finger that sets out to scroll the page may drift sideways before the browser takes over.
+  fn put_back() {
+    held = @grip.take() else return
+    if held.was_picked { choice.pick(held.shift) } else { choice.follow_suggestion() }
   }
 
   <div
@@ -61,7 +72,7 @@ view Lanes() {
     on.pointerdown={grab(event)}
     on.pointermove={slide(event)}
     on.pointerup={@grip = none}
-    on.pointercancel={@grip = none}
+    on.pointercancel={put_back()}
     on.keydown={step_by_arrow(event)}
   >
     for part in session.plan.parts { <Lane part={part}/> }

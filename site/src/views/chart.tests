@@ -75,3 +75,22 @@ test "the arrow keys move the bars" {
   tab.press_in("Transposition", "down")
   expect tab.texts(css(".showing h2")) == ["E♭ major"]
 }
+
+test "a finger that scrolls the page leaves the key alone, and one that slides changes it" {
+  tab = test_tabs.open_blank_tab()
+  tab.add_touch_screen()
+  tab.resize(390, 800)
+  tab.visit("/")
+  tab.finger_down("Transposition", 150.0, 200.0)
+  tab.finger_move("Transposition", 156.0, 197.0)
+  tab.finger_move("Transposition", 162.0, 60.0)
+  tab.finger_up()
+  expect tab.texts(css(".showing h2")) == ["E♭ major"]
+  expect tab.attribute("Best key", "aria-pressed") == "true" and tab.count(css(".held")) == 0
+
+  wait(2s)
+  tab.finger_down("Transposition", 150.0, 200.0)
+  tab.finger_move("Transposition", 320.0, 200.0)
+  tab.finger_up()
+  expect tab.attribute("Transposition", "aria-valuenow") == "12"
+}
