@@ -94,3 +94,11 @@ test "a finger that scrolls the page leaves the key alone, and one that slides c
   tab.finger_up()
   expect tab.attribute("Transposition", "aria-valuenow") == "12"
 }
+
+test "the singer who is away has a dotted line, over his own range" {
+  tab = open_tab("/")
+  line = tab.bounding_box(css(".lane.voice-2 .away .voice"))
+  above_his_top = tab.bounding_box(css("[data-pitch='70']"))
+  expect (line.x + line.width - above_his_top.x).abs() < 1.0
+  expect (line.width - 22.0 * above_his_top.width).abs() < 1.0
+}

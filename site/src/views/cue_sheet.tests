@@ -55,6 +55,9 @@ test "each staff has its clef, its key signature and its note" {
   expect tab.count(css(".start.voice-3 .signature [data-sign='-1']")) == 3
   expect tab.count(css(".instrument .signature [data-sign='-1']")) == 1
   expect tab.count(css(".note [data-sign]")) == 0
+  tab.click("As written")
+  expect tab.count(css(".start.voice-3 .signature [data-sign='1']")) == 1
+  expect tab.count(css(".instrument .signature [data-sign='1']")) == 3
 }
 
 test "a starting note from outside the key gets its accidental" {
