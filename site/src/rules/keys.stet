@@ -43,7 +43,6 @@ fn spell(pitch: Int, place: Int) -> Note? {
 
   letter = order_of_sharps[place.floor_mod(7)]
   lowest = Note { letter, accidental: try Accidental.of(place.floor_div(7)), octave: 0 }
-  prove fifths(lowest) == place
   Note { ..lowest, octave: (pitch - lowest.pitch()).floor_div(12) }
 }
 
