@@ -70,3 +70,12 @@ test "a damaged plan is reported, and the example stands in" {
   expect tab.is_visible("What was saved here couldn’t be read, so this is the example.")
   expect tab.texts(css(".verdict h2")) == ["Sing it in E♭ major"]
 }
+
+test "Undo spares another tab's change, even one that this tab was slow to hear of" {
+  tab = open_tab("/")
+  tab.store(:local, "plan", json.encode(Plan { ..example.sunday, title: "Ave" }), is_heard: false)
+  tab.click("Ben is here")
+  tab.press("ctrl+z")
+  tab.reload()
+  expect tab.texts(css(".piece")) == ["Ave · Written in G major"]
+}

@@ -52,6 +52,11 @@ fn add_part() {
 
 fn update(part: Part) { session.make(:update_part(part)) }
 
+fn type_notes(part: Part, notes: Notes) {
+  changed = Part { ..part, range: notes.range, first_note: notes.first_note }
+  session.add_to_step(:update_part(changed))
+}
+
 view PartRow(part: Part) {
   <div class="part voice-{color_of(part)}">
     <input
@@ -66,7 +71,7 @@ view PartRow(part: Part) {
       owner={part.title()}
       notes={Notes { range: part.range, first_note: part.first_note }}
       fields={[:low, :high, :first]}
-      on.change={update(Part { ..part, range: value.range, first_note: value.first_note })}
+      on.change={type_notes(part, value)}
     />
     <button
       class="ghost icon small"

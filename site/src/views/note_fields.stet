@@ -1,55 +1,45 @@
 // The fields for a range, and perhaps a starting note. They're laid out by the row that they're in.
-import ../rules/entry { NoteField, Notes, read_notes }
+import ../rules/draft { Draft }
+import ../rules/entry { NoteField, Notes }
+import ../session
 
 pub view NoteFields(owner: Str, notes: Notes, fields: List<NoteField>, on.change: Notes) {
-  var typed = notes.typed()
-
-  // A note that's half typed isn't a mistake until its field is left.
-  var shows_mistake = false
-  live reading = read_notes(@typed)
-  live at_fault: NoteField? = if @shows_mistake and @reading is :mistake(field, _) {
-    field
-  } else {
-    none
-  }
+  var draft = Draft(notes)
+  live complaint = @draft.complaint()
 
   // The notes can also be changed from elsewhere, as by Undo.
   task follow_notes {
     restart on notes
 
-    if @reading != :valid(notes) { show(notes) }
-  }
-
-  fn show(shown: Notes) {
-    @typed = shown.typed()
-    @shows_mistake = false
+    if @draft.in_use() != notes { @draft = Draft(notes) }
   }
 
   fn type_in(field: NoteField, text: Str) {
-    @typed[Int(field)] = text
-    :valid(entered) = read_notes(@typed) else return
-    @shows_mistake = false
-    on.change(entered)
+    @draft.type_in(field, text)
+    on.change(@draft.in_use())
+  }
+
+  fn tidy() {
+    @draft = Draft(@draft.in_use())
+    session.end_step()
   }
 
   fn finish() {
-    if read_notes(@typed) is :valid(entered) { show(entered) } else { @shows_mistake = true }
+    if @draft.has_mistake() { @draft.show_mistake() } else { tidy() }
   }
 
   for field in fields {
     <input
       aria-label="{field.label} note for {owner}"
-      aria-invalid={@at_fault == field}
+      aria-invalid={@complaint?.field == field}
       autocomplete="off"
       spellcheck="false"
-      value={@typed[Int(field)]}
+      value={@draft.typed[Int(field)]}
       on.input={type_in(field, value)}
       on.blur={finish()}
       on.keydown.enter={finish()}
-      on.keydown.escape={show(notes)}
+      on.keydown.escape={tidy()}
     />
   }
-  if @shows_mistake and @reading is :mistake(_, message) {
-    <p class="mistake" role="alert">"{message} Still using {notes.range.label()}."</p>
-  }
+  if @complaint is some(complaint) { <p class="mistake" role="alert">{complaint.message}</p> }
 }

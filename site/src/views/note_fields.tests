@@ -36,3 +36,48 @@ test "a range can be upside down on its way to being right" {
   expect tab.count(css(".mistake")) == 0
   expect tab.texts(css(".verdict h2")) == ["Keep it in G major"]
 }
+
+test "a mistake that begins with a good note changes nothing" {
+  tab = open_tab("/")
+  tab.type("Highest note for Ben", "F54")
+  expect tab.texts(css(".verdict h2")) == ["Sing it in E♭ major"]
+  tab.press(each("tab", "enter"))
+  expect tab.texts(css(".mistake"))
+    == ["Give a note on the piano with its octave, such as C4, F#3 or Bb2. Still using C3 to F4."]
+  expect tab.value("Highest note for Ben") == "F54" and tab.is_disabled("Undo")
+  tab.reload()
+  expect tab.value("Highest note for Ben") == "F4"
+  expect tab.texts(css(".verdict h2")) == ["Sing it in E♭ major"]
+}
+
+test "a starting note that's erased on the way to a mistake stays on the cue sheet" {
+  tab = open_tab("/")
+  tab.click("The music")
+  tab.type("Starting note for Tenor", "")
+  tab.type("Starting note for Tenor", "D5")
+  tab.press("tab")
+  expect tab.texts(css(".mistake"))
+    == ["The starting note, D5, is outside F♯3 to G4. Still using F♯3 to G4."]
+  expect tab.texts(css(".start strong")) == ["G4", "E♭4", "B♭3", "E♭3"]
+}
+
+test "a mistake goes back only as far as the last field that was left" {
+  tab = open_tab("/")
+  tab.type("Lowest note for Ben", "D3")
+  tab.type("Highest note for Ben", "F54")
+  tab.press("enter")
+  expect tab.has_text(css(".mistake"), "Still using D3 to F4.")
+  tab.click("Undo")
+  expect tab.value("Lowest note for Ben") == "C3" and tab.value("Highest note for Ben") == "F4"
+  expect tab.is_disabled("Undo") and tab.count(css(".mistake")) == 0
+}
+
+test "a mistake leaves Redo as it was" {
+  tab = open_tab("/")
+  tab.click("Tomás is here")
+  tab.click("Undo")
+  tab.type("Highest note for Ben", "F54")
+  tab.press("enter")
+  tab.click("Redo")
+  expect tab.is_checked("Tomás is here")
+}

@@ -76,7 +76,7 @@ view SingerRow(singer: Singer) {
       owner={singer.title()}
       notes={Notes { range: singer.range }}
       fields={[:low, :high]}
-      on.change={update(Singer { ..singer, range: value.range })}
+      on.change={session.add_to_step(:update_singer(Singer { ..singer, range: value.range }))}
     />
     <SingerMenu singer={singer}/>
   </div>

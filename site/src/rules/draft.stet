@@ -1,0 +1,49 @@
+// A row of notes while it's being typed. A good note counts at once, but it may be only the start
+// of a mistake, as F5 is of F54. So a draft remembers the notes to go back to.
+import ./entry { NoteField, Notes, Typed, read_notes }
+
+pub type Draft {
+  pub readonly before: Notes,
+  pub readonly typed: Typed,
+
+  // A note that's half typed isn't called a mistake until its field is left.
+  pub readonly shows_mistake: Bool = false,
+}
+
+pub fn Draft.new(notes: Notes) -> Draft {
+  claim result.before == notes
+
+  Draft { before: notes, typed: notes.typed() }
+}
+
+pub fn Draft.has_mistake(self) -> Bool { read_notes(@typed) is :mistake(_, _) }
+
+// The notes that the plan should have.
+pub fn Draft.in_use(self) -> Notes {
+  claim if read_notes(@typed) is :valid(entered) { result == entered }
+
+  if read_notes(@typed) is :valid(entered) { entered } else { @before }
+}
+
+pub fn Draft.type_in(edit self, field: NoteField, text: Str) {
+  // A mistake changes nothing, whatever was typed on the way to it.
+  claim @before == old @before
+  claim if read_notes(@typed) is :mistake(_, _) { @in_use() == old @before }
+
+  @typed[Int(field)] = text
+  if not @has_mistake() { @shows_mistake = false }
+}
+
+pub fn Draft.show_mistake(edit self) {
+  claim @before == old @before and @typed == old @typed
+
+  @shows_mistake = true
+}
+
+pub data Complaint { field: NoteField, message: Text }
+
+pub fn Draft.complaint(self) -> Complaint? {
+  if not @shows_mistake { return none }
+  :mistake(field, message) = read_notes(@typed) else return none
+  Complaint { field, message: "{message} Still using {@in_use().range.label()}." }
+}
