@@ -40,6 +40,7 @@ h2 { font-family: var(--font-heading); font-size: 1.35rem }
 
 .panel > header { display: flex; flex-wrap: wrap; align-items: baseline; justify-content: space-between; gap: 0.3rem 1rem }
 .hint { color: var(--muted-foreground); font-size: 0.8125rem }
+.mistake { color: var(--misses); font-size: 0.8125rem; overflow-wrap: anywhere }
 
 /* One card of the cue sheet, for a part or a player. */
 .cue {

@@ -1,7 +1,7 @@
 // Reads the notes that are typed for a part or a singer. They're read together, so that the two
 // ends of a range can be changed in either order.
 import ./notes { PianoNote, parse_note }
-import ./plan { NoteRange }
+import ./plan { NoteRange, Plan }
 
 pub table NoteField | label: Str {
   low               | "Lowest"
@@ -10,6 +10,19 @@ pub table NoteField | label: Str {
 }
 
 pub data Notes { range: NoteRange, first_note: PianoNote? = none }
+
+// Whose notes they are.
+pub type Row = part(id: Int) | singer(id: Int)
+
+pub fn Row.notes_in(self, plan: Plan) -> Notes? {
+  match self {
+    :part(id) => {
+      part = try plan.parts.first_where(it => it.id == id)
+      Notes { range: part.range, first_note: part.first_note }
+    }
+    :singer(id) => Notes { range: (try plan.singers.first_where(it => it.id == id)).range }
+  }
+}
 
 // What's in each field, in the order of NoteField.
 pub type Typed = [Text; 3]

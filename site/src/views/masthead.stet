@@ -4,6 +4,7 @@ import widgets/menus
 import widgets/toasts
 import ./inputs
 import ../choice
+import ../drafts
 import ../rules/example
 import ../rules/plan { Plan }
 import ../rules/voices { fresh_plan }
@@ -64,5 +65,6 @@ fn start_afresh() {
 fn start_over(replacement: Plan) {
   session.make(:start_over(replacement))
   choice.follow_suggestion()
+  drafts.discard_all()
   toasts.show("Started over. Until you leave the page, Undo brings back what you had.")
 }

@@ -68,6 +68,7 @@ view PartRow(part: Part) {
       on.change={update(Part { ..part, name: value })}
     />
     <NoteFields
+      row={:part(part.id)}
       owner={part.title()}
       notes={Notes { range: part.range, first_note: part.first_note }}
       fields={[:low, :high, :first]}

@@ -1,2 +1,2 @@
 input { min-width: 0; padding-inline: 0.2rem; text-align: center }
-.mistake { grid-column: 1 / -1; color: var(--misses); font-size: 0.8125rem }
+.mistake { grid-column: 1 / -1 }

@@ -1,32 +1,11 @@
 // The fields for a range, and perhaps a starting note. They're laid out by the row that they're in.
+import ../drafts
 import ../rules/draft { Draft }
-import ../rules/entry { NoteField, Notes }
-import ../session
+import ../rules/entry { NoteField, Notes, Row }
 
-pub view NoteFields(owner: Str, notes: Notes, fields: List<NoteField>, on.change: Notes) {
-  var draft = Draft(notes)
+pub view NoteFields(row: Row, owner: Str, notes: Notes, fields: List<NoteField>, on.change: Notes) {
+  live draft = drafts.of(row) else Draft(notes)
   live complaint = @draft.complaint()
-
-  // The notes can also be changed from elsewhere, as by Undo.
-  task follow_notes {
-    restart on notes
-
-    if @draft.in_use() != notes { @draft = Draft(notes) }
-  }
-
-  fn type_in(field: NoteField, text: Str) {
-    @draft.type_in(field, text)
-    on.change(@draft.in_use())
-  }
-
-  fn tidy() {
-    @draft = Draft(@draft.in_use())
-    session.end_step()
-  }
-
-  fn finish() {
-    if @draft.has_mistake() { @draft.show_mistake() } else { tidy() }
-  }
 
   for field in fields {
     <input
@@ -35,10 +14,10 @@ pub view NoteFields(owner: Str, notes: Notes, fields: List<NoteField>, on.change
       autocomplete="off"
       spellcheck="false"
       value={@draft.typed[Int(field)]}
-      on.input={type_in(field, value)}
-      on.blur={finish()}
-      on.keydown.enter={finish()}
-      on.keydown.escape={tidy()}
+      on.input={on.change(drafts.type_in(row, notes, field, value))}
+      on.blur={drafts.finish()}
+      on.keydown.enter={drafts.finish()}
+      on.keydown.escape={drafts.discard(row)}
     />
   }
   if @complaint is some(complaint) { <p class="mistake" role="alert">{complaint.message}</p> }

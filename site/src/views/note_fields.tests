@@ -2,6 +2,8 @@ import test_tabs { css, open_tab }
 
 with test_tabs
 
+const not_a_note = "Give a note on the piano with its octave, such as C4, F#3 or Bb2."
+
 test "a note counts as soon as it's typed, and is tidied when its field is left" {
   tab = open_tab("/")
   tab.type("Highest note for Ben", "f#4")
@@ -16,8 +18,7 @@ test "a half-typed note changes nothing, and is only a mistake once it's left" {
   tab.type("Highest note for Ben", "A")
   expect tab.count(css(".mistake")) == 0
   tab.press("tab")
-  expect tab.texts(css(".mistake"))
-    == ["Give a note on the piano with its octave, such as C4, F#3 or Bb2. Still using C3 to F4."]
+  expect tab.texts(css(".mistake")) == ["{not_a_note} Still using C3 to F4."]
   expect tab.attribute("Highest note for Ben", "aria-invalid") == "true"
   expect tab.texts(css(".verdict h2")) == ["Sing it in E♭ major"]
   tab.click("Ben is here")
@@ -42,8 +43,7 @@ test "a mistake that begins with a good note changes nothing" {
   tab.type("Highest note for Ben", "F54")
   expect tab.texts(css(".verdict h2")) == ["Sing it in E♭ major"]
   tab.press(each("tab", "enter"))
-  expect tab.texts(css(".mistake"))
-    == ["Give a note on the piano with its octave, such as C4, F#3 or Bb2. Still using C3 to F4."]
+  expect tab.texts(css(".mistake")) == ["{not_a_note} Still using C3 to F4."]
   expect tab.value("Highest note for Ben") == "F54" and tab.is_disabled("Undo")
   tab.reload()
   expect tab.value("Highest note for Ben") == "F4"
@@ -80,4 +80,62 @@ test "a mistake leaves Redo as it was" {
   tab.press("enter")
   tab.click("Redo")
   expect tab.is_checked("Tomás is here")
+}
+
+test "a part's mistake is still shown among the singers, until it's mended" {
+  tab = open_tab("/")
+  tab.click("enter your own choir")
+  tab.type("Highest note for Tenor", "Bb")
+  tab.click("Today’s singers")
+  expect tab.texts(css(".mistake"))
+    == ["Check Tenor under “The music”. {not_a_note} Still using E3 to E4."]
+  tab.click("The music")
+  expect tab.value("Highest note for Tenor") == "Bb"
+  expect tab.texts(css(".mistake")) == ["{not_a_note} Still using E3 to E4."]
+  tab.type("Highest note for Tenor", "Bb4")
+  tab.click("Today’s singers")
+  expect tab.texts(css(".mistake, .verdict h2")) == ["No key fits every part"]
+}
+
+test "a singer's mistake goes with him to another part, and is still shown beside the music" {
+  tab = open_tab("/")
+  tab.type("Highest note for Ben", "A")
+  tab.press("enter")
+  tab.click("More for Ben")
+  tab.click("Move to Bass")
+  expect tab.texts(css(".roll.voice-3 .mistake")) == ["{not_a_note} Still using C3 to F4."]
+  tab.click("The music")
+  expect tab.texts(css(".mistake"))
+    == ["Check Ben under “Today’s singers”. {not_a_note} Still using C3 to F4."]
+}
+
+test "a mistake isn't handed on to a new row with the same id" {
+  tab = open_tab("/")
+  tab.click("The music")
+  tab.click("Add a part")
+  tab.type("Highest note for Unnamed part", "A")
+  tab.press("enter")
+  tab.click("Remove Unnamed part")
+  tab.click("Add a part")
+  expect tab.value("Highest note for Unnamed part") == "C5" and tab.count(css(".mistake")) == 0
+}
+
+test "starting over drops a mistake, even where the row's notes are the same" {
+  tab = open_tab("/")
+  tab.type("Highest note for Ben", "A")
+  tab.press("enter")
+  tab.click("Start over")
+  tab.click("With the example")
+  expect tab.value("Highest note for Ben") == "F4" and tab.count(css(".mistake")) == 0
+}
+
+test "a mistake never puts back the notes that another tab has replaced" {
+  one = open_tab("/")
+  other = open_tab("/")
+  one.type("Highest note for Ben", "A")
+  other.type("Highest note for Ben", "G4")
+  one.type("Highest note for Ben", "F54")
+  one.press("enter")
+  expect one.texts(css(".mistake")) == ["{not_a_note} Still using C3 to G4."]
+  expect other.value("Highest note for Ben") == "G4"
 }

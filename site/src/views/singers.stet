@@ -73,6 +73,7 @@ view SingerRow(singer: Singer) {
       on.change={update(Singer { ..singer, name: value })}
     />
     <NoteFields
+      row={:singer(singer.id)}
       owner={singer.title()}
       notes={Notes { range: singer.range }}
       fields={[:low, :high]}
