@@ -97,3 +97,37 @@ test "Copy gives the cue sheet as text, with its warning if it has one" {
   expect (tab.copied() else "").lines()[2]
     == "This key is out of range. Tenor goes 2 semitones too high."
 }
+
+test "a printout is the cue sheet, and nothing else" {
+  tab = open_tab("/")
+  tab.click("Copy")
+  tab.click("Print")
+  tab.set_printing(true)
+
+  // The 8 is under the tenors' clef.
+  expect tab.screen() == """
+    at /
+    Cue sheet for E♭ major Sunday’s anthem, down 4 semitones from G major
+    Soprano starts on G4 B4 in the original
+    Alto starts on E♭4 G4 in the original
+    Tenor starts on B♭3 8 D4 in the original
+    Bass starts on E♭3 G3 in the original
+    Trumpet in B♭ reads in F major Written a major second higher, with 1 flat
+    Guitar Capo 1, D shapes Play D, G, A, Bm to sound E♭, A♭, B♭, Cm Or: Capo 3, C shapes · Capo 6, A shapes
+    """
+  expect tab.bounding_boxes(css(".cue > svg")).size == 6
+}
+
+test "a printout keeps its warning, on the paper and above the notes" {
+  tab = open_tab("/")
+  tab.click("As written")
+
+  // This is about the width of A4, inside its margins.
+  tab.resize(720, 1040)
+  tab.set_printing(true)
+  expect tab.screen().lines()[2] == "This key is out of range. Tenor goes 2 semitones too high."
+  warning = tab.bounding_box(css(".cue-sheet .alert"))
+  expect warning.x >= 0.0 and warning.y >= 0.0 and warning.height >= 16.0
+  expect warning.y + warning.height <= tab.bounding_box(css(".starts")).y
+  expect not tab.overflows_horizontally(css("html"))
+}
