@@ -7,8 +7,8 @@ pub const ample_room = 2
 
 // The room of the tightest part, counted only as far as it's useful.
 fn useful_room(choir: [Section], shift: Shift) -> Int {
-  claim result <= ample_room and every section in choir { result <= section.room(shift) }
-  claim result == ample_room or any section in choir { result == section.room(shift) }
+  claim result <= 2 and every section in choir { result <= section.room(shift) }
+  claim result == 2 or any section in choir { result == section.room(shift) }
 
   var least = ample_room
   for section in choir { least = min(least, section.room(shift)) }
@@ -20,14 +20,21 @@ fn order(choir: [Section], shift: Shift) -> (Int, Int, Int) {
   (-useful_room(choir, shift), shift.abs(), shift)
 }
 
-spec fn is_no_worse(choir: [Section], one: Shift, other: Shift) -> Bool {
+spec fn is_nearer(one: Shift, other: Shift) -> Bool {
+  one.abs() < other.abs() or (one == -other and one < 0)
+}
+
+spec fn is_better(choir: [Section], one: Shift, other: Shift) -> Bool {
   (room, other_room) = (useful_room(choir, one), useful_room(choir, other))
-  room > other_room or (room == other_room and one.abs() <= other.abs())
+  room > other_room or (room == other_room and is_nearer(one, other))
 }
 
 pub fn ranked_shifts(choir: [Section]) -> List<Shift> {
   claim every shift: Shift { result.has(shift) == is_comfortable(choir, shift) }
-  claim every i in 1..result.size { is_no_worse(choir, result[i - 1], result[i]) }
+  claim result.all_distinct(shift => shift)
+  claim every later in 0..result.size {
+    every earlier in 0..later { is_better(choir, result[earlier], result[later]) }
+  }
 
   all_shifts().filter(shift => is_comfortable(choir, shift)).sorted_by(shift => order(choir, shift))
 }
@@ -35,14 +42,30 @@ pub fn ranked_shifts(choir: [Section]) -> List<Shift> {
 // The best comfortable key, or if there's none, the one that leaves the fewest notes out of reach.
 pub fn suggested_shift(choir: [Section]) -> Shift {
   claim is_comfortable(choir, result) or every shift: Shift { not is_comfortable(choir, shift) }
+  claim every other: Shift {
+    if other != result and is_comfortable(choir, other) { is_better(choir, result, other) }
+  }
+
+  claim is_comfortable(choir, result) or is_nearest_miss(choir, result)
 
   ranked_shifts(choir).first() else nearest_miss(choir)
 }
 
+spec fn is_nearest_miss(choir: [Section], shift: Shift) -> Bool {
+  every other: Shift {
+    (missed, other_missed) = (notes_missed(choir, shift), notes_missed(choir, other))
+    other == shift or missed < other_missed or (missed == other_missed and is_nearer(shift, other))
+  }
+}
+
 fn nearest_miss(choir: [Section]) -> Shift {
+  claim is_nearest_miss(choir, result)
+
   all_shifts().sorted_by(shift => (notes_missed(choir, shift), shift.abs(), shift))[0]
 }
 
 fn notes_missed(choir: [Section], shift: Shift) -> Int {
+  claim result == choir.sum(section => max(0, -section.room(shift)))
+
   choir.sum(section => section.missed(shift).size)
 }

@@ -59,6 +59,12 @@ pub fn Section.fits(self, shift: Shift) -> Bool {
 
 // The pitches that the part would have and the section can't reach, from the lowest up.
 pub fn Section.missed(self, shift: Shift) -> List<Int> {
+  claim every pitch: Int {
+    result.has(pitch)
+      == (@written.low + shift <= pitch <= @written.high + shift and not @reaches(pitch))
+  }
+
+  claim every i in 1..result.size { result[i - 1] < result[i] }
   claim result.is_empty() == @fits(shift)
 
   var missed = List<Int>()
@@ -95,6 +101,16 @@ pub fn Section.room_below(self, pitch: Int) -> Int {
 // counts the pitches that are out of reach.
 pub fn Section.room(self, shift: Shift) -> Int {
   claim (result >= 0) == @fits(shift)
+  claim if result < 0 { -result == @missed(shift).size }
+
+  // The part could go that much further at both ends, and at one of them no further.
+  spec low = @written.low + shift - result
+  spec high = @written.high + shift + result
+  claim if result >= 0 {
+    every pitch in low..=high { @reaches(pitch) }
+  }
+
+  claim if result >= 0 { not @reaches(low - 1) or not @reaches(high + 1) }
 
   if not @fits(shift) { return -@missed(shift).size }
   min(@room_below(@written.low + shift), @room_above(@written.high + shift))
