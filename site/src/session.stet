@@ -1,10 +1,9 @@
 // The plan that's being worked on. The browser keeps it, and every change can be undone.
-import json
 import storage
 import extra/undo
 import ./rules/changes { Change }
 import ./rules/example
-import ./rules/plan { Plan }
+import ./rules/plan { Plan, read_plan }
 
 var history = undo.History<Plan>.new()
 
@@ -20,11 +19,6 @@ pub live is_unreadable = @saved.is_unreadable
 live is_mid_step = @step_began is some(before) and before != @plan
 pub live can_undo = @is_mid_step or @history.can_undo()
 pub live can_redo = not @is_mid_step and @history.can_redo()
-
-fn read_plan(text: Str) -> Plan? {
-  found = try json.try_decode<Plan>(text)
-  if found.is_sound() { found } else { none }
-}
 
 fn forget_history() {
   @history.clear()

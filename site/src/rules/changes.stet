@@ -1,12 +1,12 @@
 // Every way in which a plan can change.
 import ./instruments { Instrument }
 import ./keys { MusicKey }
-import ./plan { Part, Plan, Singer, range }
+import ./plan { Part, Plan, Singer, SoundPlan, range }
 import ./sections { Coverage }
 import ./voices { voice_of }
 
 pub type Change =
-  | start_over(Plan)
+  | start_over(SoundPlan)
   | set_title(Text)
   | set_key(MusicKey)
   | set_coverage(Coverage)
@@ -18,8 +18,36 @@ pub type Change =
   | update_singer(Singer)
   | remove_singer(id: Int)
 
+spec fn is_about_part(change: Change, part: Part) -> Bool {
+  match change {
+    :start_over(_) => true
+    :update_part(updated) => updated.id == part.id
+    :remove_part(id) => id == part.id
+    else => false
+  }
+}
+
+spec fn is_about_singer(change: Change, singer: Singer) -> Bool {
+  match change {
+    :start_over(_) => true
+    :update_singer(updated) => updated.id == singer.id
+    :remove_singer(id) => id == singer.id
+    :remove_part(id) => id == singer.part_id
+    else => false
+  }
+}
+
 // A change to a part or a singer that has gone does nothing, since another tab may have removed it.
 pub fn apply(edit plan: Plan, change: Change) {
+  // A saved plan that wasn't sound would give way to the example at the next visit.
+  claim if (old plan).is_sound() { plan.is_sound() }
+
+  // No other part or singer is altered or lost.
+  claim every part in old plan.parts { is_about_part(change, part) or plan.parts.has(part) }
+  claim every singer in old plan.singers {
+    is_about_singer(change, singer) or plan.singers.has(singer)
+  }
+
   match change {
     :start_over(replacement) => plan = replacement
     :set_title(title) => plan.title = title
@@ -48,7 +76,12 @@ fn update_part(edit plan: Plan, updated: Part) {
 }
 
 fn remove_part(edit plan: Plan, id: Int) {
+  claim if (old plan).is_sound() { plan.is_sound() }
+
   if plan.parts.size == 1 { return }
+
+  // One of the first two parts stays.
+  prove if plan.is_sound() { plan.parts[0].id != id or plan.parts[1].id != id }
   plan.parts.retain(part => part.id != id)
   plan.singers.retain(singer => singer.part_id != id)
 }
