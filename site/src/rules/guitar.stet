@@ -44,17 +44,31 @@ pub spec fn sounds_in(capo: Capo, concert: MusicKey) -> Bool {
     and (capo.shapes.tonic().pitch() + capo.fret - concert.tonic().pitch()).floor_mod(12) == 0
 }
 
+spec fn would_do(fret: Int, concert: MusicKey) -> Bool {
+  any capo: Capo {
+    capo.fret == fret and has_open_chords(capo.shapes) and sounds_in(capo, concert)
+  }
+}
+
 // Every way to play in the choir's key with open chords, from the lowest fret up.
 pub fn capos(concert: MusicKey) -> List<Capo> {
   claim every capo in result { sounds_in(capo, concert) }
   claim every capo in result { 0 <= capo.fret <= 7 and has_open_chords(capo.shapes) }
 
+  // There's always a position, and no lower fret than the first would do.
+  claim result.size > 0 and every fret in 0..result[0].fret { not would_do(fret, concert) }
+
   var found = List<Capo>()
   for fret in 0..=highest_fret {
+    invariant every lower in 0..(found.first()?.fret else fret) { not would_do(lower, concert) }
+    invariant found.size > 0
+      or every lower in 0..fret { not has_open_chords(concert.shifted(-lower)) }
+
     shapes = concert.shifted(-fret)
     if has_open_chords(shapes) { found.push(Capo { fret, shapes }) }
   }
 
+  prove any fret in 0..=4 { has_open_chords(concert.shifted(-fret)) }
   found
 }
 

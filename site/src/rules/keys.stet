@@ -84,6 +84,7 @@ pub fn MusicKey.shifted(self, shift: Shift) -> MusicKey {
   claim (7 * (result.signature - @signature) - shift).floor_mod(12) == 0
   claim (result.tonic().pitch() - @tonic().pitch() - shift).floor_mod(12) == 0
   claim if shift % 12 == 0 { result == self } else { -6 <= result.signature <= 6 }
+  claim if result.signature.abs() == 6 { (result.signature > 0) == (@signature > 0) }
 
   if shift % 12 == 0 { return self }
   sharps = (@signature + 7 * shift).floor_mod(12)
@@ -100,6 +101,10 @@ pub fn MusicKey.transpose(self, note: Note, shift: Shift) -> Note {
   claim if (note.accidental - @accidental_on(note.letter)).abs() <= 1 {
     degree(result, @shifted(shift)) == degree(note, self)
   }
+
+  // Any other note does too, or else takes its everyday name.
+  claim degree(result, @shifted(shift)) == degree(note, self)
+    or result == usual_note(result.pitch())
 
   // Nobody is handed an accidental where the original had none.
   claim if @has(note) { @shifted(shift).has(result) }

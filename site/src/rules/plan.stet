@@ -113,8 +113,19 @@ pub fn Plan.choir(self) -> List<Section> {
   @parts.map(part => @section(part))
 }
 
+spec fn is_stretched(plan: Plan, singer: Singer, shift: Shift) -> Bool {
+  singer.is_here and any part in plan.parts {
+    is_too_low = part.range.low.pitch() + shift < singer.range.low.pitch()
+    is_too_high = part.range.high.pitch() + shift > singer.range.high.pitch()
+    part.id == singer.part_id and (is_too_low or is_too_high)
+  }
+}
+
 // Those who are here, and would have to leave some of their part to others.
 pub fn Plan.stretched(self, shift: Shift) -> List<Singer> {
+  claim every singer in result { @singers.has(singer) }
+  claim every singer in @singers { result.has(singer) == is_stretched(self, singer, shift) }
+
   @parts.flat_map(part => {
     sung = part.range.span().moved(shift)
     @singing(part).filter(singer => not singer.range.span().covers(sung))
