@@ -1,4 +1,5 @@
 import ./helpers { named }
+import ./model
 import ./notes { note_named }
 
 fn moved(label: Str, from: Str, shift: Shift) -> Text {
@@ -45,4 +46,18 @@ test "a leading note stays a leading note" { expect moved("G#4", "A minor", -1) 
 test "a note that would need three sharps takes its usual name" {
   expect moved("F##4", "C major", 4) == "A♯♯4"
   expect moved("G##4", "C major", -1) == "A♭4"
+}
+
+test "every note is spelled as the plain model spells it, in every key and at every shift" {
+  for from in Mode.all.flat_map(all_keys) {
+    for shift in -12..=12 {
+      expect from.shifted(shift).name() == model.key_name(model.moved_key(from, shift))
+      for letter in Letter.all {
+        for accidental in -2..=2 {
+          note = Note { letter, accidental, octave: 4 }
+          expect from.transpose(note, shift).label() == model.moved_note(note, from, shift)
+        }
+      }
+    }
+  }
 }

@@ -1,4 +1,6 @@
+import ./choirs { made_up }
 import ./example { sunday }
+import ./model
 import ./ranking { ranked_shifts }
 
 test "without the best tenor, the anthem has to come down" {
@@ -13,4 +15,10 @@ test "with him, the original key is best" {
 
 test "just one key suits every singer" {
   expect ranked_shifts(Plan { ..sunday, coverage: :everyone }.choir()) == [-4]
+}
+
+test "a made-up choir's ranking and suggested key are the plain model's" (seed: u32) {
+  plan = made_up(seed)
+  expect ranked_shifts(plan.choir()).map(shift => Int(shift)) == model.ranking(plan)
+  expect ranking.suggested_shift(plan.choir()) == model.suggestion(plan)
 }
