@@ -1,0 +1,154 @@
+// Every piece of the page has to show the one key, and say of it what the plain model does.
+import json
+import test_tabs { BrowserTab, css, open_blank_tab }
+import ./rules/choirs { made_up }
+import ./rules/example { sunday }
+import ./rules/model
+import ./rules/plan { Part, Plan, Singer, range }
+
+with test_tabs
+
+fn open_with(plan: Plan) -> BrowserTab {
+  tab = open_blank_tab()
+  tab.store(:local, "plan", json.encode(plan))
+  tab.visit("/")
+  tab
+}
+
+fn signed(move: Int) -> Text {
+  if move > 0 { "+{move}" } else { "{move}".replace("-", "−") }
+}
+
+fn name_at(plan: Plan, move: Int) -> Text {
+  model.key_name(model.moved_key(plan.original_key, move))
+}
+
+fn parts_named(plan: Plan, sentences: Str) -> List<Text> {
+  plan.parts.map(part => part.name).filter(name => sentences.contains(name))
+}
+
+fn expect_verdict(tab: BrowserTab, plan: Plan) {
+  headline = tab.texts(css(".verdict h2"))
+  if model.ranking(plan).first() is some(best) {
+    expect headline == ["{if best == 0 { "Keep" } else { "Sing" }} it in {name_at(plan, best)}"]
+    return
+  }
+
+  expect headline == ["No key fits every part"]
+  named = tab.texts(css(".reason")).map(reason => parts_named(plan, reason.cut('.').0))
+  conflicts = model.conflicts(plan)
+  small = conflicts.filter(names => names.size <= 2)
+  if small.is_empty() {
+    expect named.size == 1 and conflicts.has(named[0])
+  } else {
+    expect named.sorted() == small.sorted()
+  }
+}
+
+fn ranking_row(plan: Plan, rank: Int, move: Int) -> List<Text> {
+  concert = model.moved_key(plan.original_key, move)
+  room = model.room(plan, plan.parts, move) else panic("It's comfortable.")
+  tightest = plan.parts.filter(part => model.room(plan, [part], move) == room)
+  stretched = model.stretched(plan, move)
+  [
+    "{rank} {name_at(plan, move)}",
+    signed(move),
+    "{room} {tightest.map(part => part.name).join(", ")}",
+    if stretched.is_empty() { "Nobody" } else { stretched.join(", ") },
+    model.written_key(:trumpet_b_flat, concert),
+    model.capo(concert),
+  ]
+}
+
+fn expect_tables(tab: BrowserTab, plan: Plan) {
+  var cells = List<Text>()
+  for i, move in model.ranking(plan) { cells += ranking_row(plan, i + 1, move) }
+  expect tab.texts(css(".ranked tr:has(.rank) td")) == cells
+  expect tab.texts(css(".shift.comfortable small")) == model.ranking(plan).sorted().map(signed)
+
+  moves = List.filled_by(25, i => i - 12)
+  expect tab.texts(css(".shift b")) == moves.map(move => "{name_at(plan, move).cut(' ').0}")
+  rooms = moves.flat_map(move => plan.parts.map(part => model.room(plan, [part], move)))
+  expect tab.texts(css(".shift .room")) == rooms.map(room => room.map(it => "{it}") else "×")
+}
+
+fn expect_bars(tab: BrowserTab, plan: Plan, move: Int) {
+  ends = plan.parts.flat_map(part => [part.range.low, part.range.high])
+  expect tab.texts(css(".bar b")) == ends.map(end => model.moved_note(end, plan.original_key, move))
+
+  lowest_key =
+    tab.attribute(css(".keyboard > :first-child"), "data-pitch")?.to_int() else panic("No keys.")
+  semitone = 100.0 / F64(tab.count(css("[data-pitch]")))
+  for i, part in plan.parts {
+    style = tab.attribute(css(".lane:nth-child({i + 1}) .bar"), "style") else ""
+    sung = model.pitches(part, move)
+    expect (percent(style, "left") / semitone - F64(sung[0] - lowest_key)).abs() < 0.01
+    expect (percent(style, "width") / semitone - F64(sung.size)).abs() < 0.01
+  }
+}
+
+fn percent(style: Str, property: Str) -> F64 {
+  rest = style.cut_text("{property}:").1 else panic("It has no such style.")
+  rest.cut('%').0.trim().to_float() else panic("That isn't a percentage.")
+}
+
+fn expect_judgment(tab: BrowserTab, plan: Plan, move: Int) {
+  misfits = plan.parts.filter(part => model.missed(plan, part, move) > 0).map(part => part.name)
+  badge = if misfits.is_empty() { "Comfortable" } else { "Out of range" }
+  expect tab.texts(css(".showing h2, .stepper .badge")) == [name_at(plan, move), badge]
+  expect tab.texts(css(".lane:has(.missed) .name")) == misfits
+  expect parts_named(plan, tab.texts(css(".remark"))[0]) == misfits
+  warnings = tab.texts(css(".cue-sheet .alert"))
+  expect warnings.is_empty() == misfits.is_empty()
+  expect parts_named(plan, warnings.join("")) == misfits
+}
+
+fn expect_cues(tab: BrowserTab, plan: Plan, move: Int) {
+  cues = model.cues(plan, move)
+  expect tab.texts(css(".cue-sheet h2")) == ["Cue sheet for {name_at(plan, move)}"]
+  expect tab.texts(css(".cue:has(strong) :is(h3, strong)")).join(" ")
+    == cues.join(" ").replace(":", "")
+
+  tab.click("Copy")
+  heading = tab.texts(css(".cue-sheet header p")) + ["Key: {name_at(plan, move)}"]
+  expect tab.copied() == (heading + tab.texts(css(".cue-sheet .alert")) + cues).join("\n")
+}
+
+fn expect_showing(tab: BrowserTab, plan: Plan, move: Int) {
+  expect tab.texts(css(".shift[aria-pressed='true'] small")) == [signed(move)]
+  expect_judgment(tab, plan, move)
+  expect_bars(tab, plan, move)
+  expect_cues(tab, plan, move)
+}
+
+// Looks at the suggested key, and then picks another.
+fn expect_page(plan: Plan, other: Int) {
+  tab = open_with(plan)
+  expect_showing(tab, plan, model.suggestion(plan))
+  tab.click(css(".shift small", text: signed(other)))
+  expect_showing(tab, plan, other)
+  expect_verdict(tab, plan)
+  expect_tables(tab, plan)
+}
+
+// A choir takes a second or two, so these are just the ones that choirs.tests shows to be varied.
+test "the whole page agrees with the plain model on a made-up choir" {
+  set_time_limit(10m)
+  seed = each(0..40)
+  expect_page(made_up(u32(seed)), seed % 25 - 12)
+}
+
+// Made-up choirs almost never have such a conflict.
+test "three parts that conflict when no two do are named, and the fourth isn't" {
+  var parts = List<Part>(), singers = List<Singer>()
+  for id, notes in ["C4 D4", "C4 D4 E4", "D4 E4", "C4 E4"] {
+    parts.push(Part { id, name: sunday.parts[id].name, range: range("C4", "C4") })
+    for note in notes.split(' ') {
+      singers.push(Singer { id: singers.size, name: note, part_id: id, range: range(note, note) })
+    }
+  }
+
+  plan = Plan { ..sunday, parts, singers }
+  expect model.conflicts(plan) == [["Soprano", "Tenor", "Bass"]]
+  expect_page(plan, 2)
+}
