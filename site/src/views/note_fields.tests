@@ -139,3 +139,22 @@ test "a mistake never puts back the notes that another tab has replaced" {
   expect one.texts(css(".mistake")) == ["{not_a_note} Still using C3 to G4."]
   expect other.value("Highest note for Ben") == "G4"
 }
+
+test "a mistake is shown even if its field goes while it has the focus" {
+  tab = open_tab("/")
+  tab.type("Highest note for Ben", "F54")
+
+  // This leaves the focus where it is, as a tap can on a phone.
+  tab.fire_event("The music", "click")
+  expect tab.texts(css(".mistake"))
+    == ["Check Ben under “Today’s singers”. {not_a_note} Still using C3 to F4."]
+}
+
+test "each field's typing is one step of Undo" {
+  tab = open_tab("/")
+  tab.type("Lowest note for Ben", "D3")
+  tab.type("Highest note for Ben", "G4")
+  tab.type("Highest note for Ben", "A4")
+  tab.click("Undo")
+  expect tab.value("Lowest note for Ben") == "D3" and tab.value("Highest note for Ben") == "F4"
+}
