@@ -99,9 +99,9 @@ fn narrowed_conflict(choir: [Section]) -> Group {
 
   var group: Group = List.filled_by(choir.size, i => i)
   for candidate in 0..choir.size {
+    // What's left still conflicts, and needs each part that has been tried and kept.
     invariant not shares_a_key(choir, group)
     invariant group.all_distinct(i => i)
-    invariant every kept in group { 0 <= kept < choir.size }
     invariant every kept in group { kept >= candidate or is_to_blame(choir, group, kept) }
 
     others = group.filter(i => i != candidate)

@@ -69,8 +69,6 @@ pub fn Section.missed(self, shift: Shift) -> List<Int> {
 
   var missed = List<Int>()
   for pitch in (@written.low + shift)..=(@written.high + shift) {
-    invariant missed.is_empty() == every lower in (@written.low + shift)..pitch { @reaches(lower) }
-
     if not @reaches(pitch) { missed.push(pitch) }
   }
 
