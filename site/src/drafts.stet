@@ -15,12 +15,13 @@ task drop_the_overtaken {
 
 pub fn of(row: Row) -> Draft? { @drafts.get(row) }
 
-// Returns the notes that the row should have now, in place of `notes`.
-pub fn type_in(row: Row, notes: Notes, field: NoteField, text: Str) -> Notes {
+// Returns the notes that the row should have in place of `notes`, if they've changed.
+pub fn type_in(row: Row, notes: Notes, field: NoteField, text: Str) -> Notes? {
   var changed = of(row) else Draft(notes)
+  used = changed.in_use()
   changed.type_in(field, text)
   @drafts[row] = changed
-  changed.in_use()
+  if changed.in_use() == used { none } else { changed.in_use() }
 }
 
 // Good notes stand once their field is left, and mistakes are pointed out.

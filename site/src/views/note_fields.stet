@@ -14,7 +14,7 @@ pub view NoteFields(row: Row, owner: Str, notes: Notes, fields: List<NoteField>,
       autocomplete="off"
       spellcheck="false"
       value={@draft.typed[Int(field)]}
-      on.input={on.change(drafts.type_in(row, notes, field, value))}
+      on.input={if drafts.type_in(row, notes, field, value) is some(changed) { on.change(changed) }}
       on.blur={drafts.finish()}
       on.keydown.enter={drafts.finish()}
       on.keydown.escape={drafts.discard(row)}

@@ -158,3 +158,11 @@ test "each field's typing is one step of Undo" {
   tab.click("Undo")
   expect tab.value("Lowest note for Ben") == "D3" and tab.value("Highest note for Ben") == "F4"
 }
+
+test "a note that's never been good saves nothing, even over a plan that couldn't be read" {
+  tab = open_tab("/")
+  tab.store(:local, "plan", "[")
+  tab.type("Highest note for Ben", "Bb")
+  tab.press("enter")
+  expect tab.stored(:local, "plan") == "["
+}
