@@ -18,7 +18,7 @@ It opens on an example. **Start over** gives you four plain parts to fill in.
 3. The page names the best key. To look at another, drag the bars along the keyboard, use the arrows, or click it in the overview or the ranking. A key that you pick stays until you press **Best key**.
 4. The **cue sheet** is for the key that's showing. It can give the notes aloud, and be copied or printed.
 
-The browser keeps one plan. Changes can be undone until you leave the page, or another tab changes the plan.
+The browser keeps one plan. Changes can be undone until you leave the page, or another tab changes the plan, even for a moment. All that you type in one field is one step.
 
 ## An open question
 
@@ -33,35 +33,44 @@ The spec doesn't say how several singers' ranges make one part's. Here **a note 
 - Notes are spelled to suit the new key, by keeping their place in the scale. So a note that's typed as A♯ where the score has B♭ stays oddly spelled. One that would need three sharps or flats takes its everyday name.
 - A new key takes the name with fewer sharps or flats. Between six of each, only a key that had sharps gets sharps. An instrument's key is named in the same way.
 - The capo goes on the lowest fret that allows C, G, D, A or E shapes, or in a minor key Am, Em or Dm.
-- A row of notes with a mistake in it changes nothing, and says which range is still in use.
+- A row of notes with a mistake in it changes nothing, and says which range is still in use. A good note counts as soon as it's typed, but is taken back if it turns into a mistake before its field is left, as F5 does in F54.
+- That message shows under both **The music** and **Today's singers**. It stays until you mend the row, press Escape in it, start over or reload, or the row is removed or its notes are changed from elsewhere.
 
 ## What's proved
 
-These are claims about the functions in site/src/rules, and hold for every call that returns.
+These are claims about the functions in site/src/rules, and hold for every call that returns. None is about what the page draws.
 
 - A transposed note sounds exactly the shift away from the original, and the new keynote is that far from the old one, in the same mode.
-- A note of the scale, or one a semitone from it on the same letter, keeps its degree of the scale. A note that needed no accidental still needs none. A new key has at most six sharps or flats, unless it's the original.
-- A part is judged by the ranges of just those singers who are here and on that part.
+- A note of the scale, or one a semitone from it on the same letter, keeps its degree of the scale. Any other keeps its degree or takes its everyday name. A note that needed no accidental still needs none.
+- A new key has at most six sharps or flats, unless it's the original. If it has six, they're sharps just when the old key had sharps.
+- A part is judged by the ranges of just those singers who are here and on that part. Those who count as stretched are just the ones who are here and can't reach all of their part.
 - A key is comfortable exactly when every pitch of every part is in reach. So it never has a note that nobody can sing, and with "everyone", it takes nobody out of their range.
-- The ranking has every comfortable key and no other, in order of room and then of distance. The suggested key is comfortable whenever any is.
-- The semitones to spare above or below a note are all in reach, and the next one isn't.
-- Conflicts are found exactly when no key is comfortable, and no key suits all the parts of any group that's found.
-- An instrument's written key sounds in the choir's key, given its row in the table of instruments. So does each capo position that's offered.
+- The semitones to spare above or below a note are all in reach, and the next one isn't. A part that fits has just the room of its tighter end.
+- The ranking has every comfortable key once, and no other, in the order that the rules give. The suggested key is the best of them. If there are none, it misses the fewest notes, and a tie goes to the smaller move, and then down.
+- Conflicts are found exactly when no key is comfortable. No key suits all the parts of a group that's found, and some key would if any one of them were left out. Each part that fits nowhere is found, and each pair of the others that share no key. A larger group is found only when it's the one conflict given.
+- An instrument's written key sounds in the choir's key, given its row in the table of instruments. So does each capo position that's offered. Every key has one, and no lower fret than the first would do.
+- Every change keeps a plan *sound*: it has a part, every singer belongs to one, and no two parts or two singers share an id. No change alters or loses a part or a singer that it isn't about.
+- A sound plan that's written as JSON reads back the same, and no text is read as an unsound one.
+- While a row's text is read as a mistake, the notes that it gives the plan are those from before the typing began.
+
+## What's checked as it runs
+
+A note is on the piano, a range isn't upside down, a starting note is within its part, and a plan to start over with is sound. These are conditions on types, which are tested wherever the compiler hasn't proved them.
 
 ## What's only tested
 
-- The tables that those claims rest on: the letters' pitches, the key signatures, the instruments and the guitar's chords.
-- That no part is named in a conflict needlessly, that every conflicting pair is named, and that every key has a capo position.
-- That a part's room is that of its tighter end, which key wins a tie, and which is the nearest miss.
-- Reading typed notes, changing the plan, saving it and Undo.
-- All that the page says, draws and plays, including that it gives every part the one shift. Page tests read back the sentences, figures, bars, staves and frequencies, and compare the comfortable keys with a plain model on generated choirs.
+- The tables that those claims rest on: the letters' pitches and everyday names, the key signatures, the instruments and the guitar's chords.
+- Reading typed notes, when the typing in a row begins and ends, and showing a mistake's message. One test types at random, and compares what's saved and said with a plain model.
+- That a change does what was asked, that the browser keeps the plan, Undo, and two tabs at once.
+- All that the page says, draws and plays, including that it gives every part the one shift. On 40 made-up choirs of one to seven parts, choice.tests compares the verdict, the names in a conflict, the ranking, the overview, the badge, the bars, the cue sheet and the copied text with rules/model.tests, which calls none of the program's functions. The rest of the wording, the staves and the frequencies are read back for chosen examples.
+- That with the print styles on, the page is just the cue sheet, and keeps its out-of-range warning.
 
-Printing has no test, and nobody has listened to the sound.
+No test sees the print dialog open, or where the sheets of paper break. Nobody has listened to the sound.
 
 ## The code
 
 - site/src/rules has the music and the wording, with no vars or views.
-- session.stet keeps the plan, choice.stet the key that's showing, and pitch_pipe.stet the notes that are sounding.
+- session.stet keeps the plan, drafts.stet the notes that are being typed, choice.stet the key that's showing, and pitch_pipe.stet the notes that are sounding.
 - site/src/views has a file for each piece of the page, with its styles and tests beside it.
 
 The page uses Stet's look, icons, tabs, menus, tooltips, toasts, shortcuts, MultiSelect, extra/data_table and extra/undo. It leaves out these, which might seem to fit:
