@@ -68,6 +68,15 @@ test "a starting note from outside the key gets its accidental" {
   expect tab.attribute(css(".note [data-sign]"), "data-sign") == "0"
 }
 
+test "a keynote that was typed by its other name is still the new key's keynote" {
+  tab = open_tab("/")
+  tab.click("The music")
+  tab.type("Original key", "E♭ major (3 flats)")
+  tab.type("Starting note for Tenor", "D#4")
+  tab.click("E major, up 1 semitone")
+  expect tab.texts(css(".start.voice-2 :is(strong, p)")) == ["E4", "D♯4 in the original"]
+}
+
 test "the capo is drawn behind its fret, and the fingers count from there" {
   tab = open_tab("/")
   tab.click("B major, up 4 semitones")
