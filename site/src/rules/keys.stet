@@ -77,6 +77,12 @@ pub spec fn degree(note: Note, in_key: MusicKey) -> Int {
   (Int(note.letter) - Int(in_key.tonic().letter)).floor_mod(7)
 }
 
+spec fn is_in_scale(pitch: Int, of: MusicKey) -> Bool {
+  any letter: Letter {
+    (letter.semitones + of.accidental_on(letter) - pitch).floor_mod(12) == 0
+  }
+}
+
 // The key that's `shift` semitones away, by whichever of its names has fewer sharps or flats. Where
 // both have six, a sharp key stays sharp. A key that's back where it started keeps its name.
 pub fn MusicKey.shifted(self, shift: Shift) -> MusicKey {
@@ -108,6 +114,11 @@ pub fn MusicKey.transpose(self, note: Note, shift: Shift) -> Note {
 
   // Nobody is handed an accidental where the original had none.
   claim if @has(note) { @shifted(shift).has(result) }
+
+  // Nor where the new key has a note with that sound, however the original was spelled.
+  claim if shift != 0 and is_in_scale(result.pitch(), @shifted(shift)) {
+    @shifted(shift).has(result)
+  }
 
   // Every note moves as far along the line of fifths as the key signature does.
   place = fifths(note) + @shifted(shift).signature - @signature
