@@ -30,7 +30,7 @@ The spec doesn't say how several singers' ranges make one part's. Here **a note 
 - A part fits if every pitch from its lowest note to its highest is in reach. A gap between two singers' ranges is out of reach, and a part with nobody here fits nowhere.
 - A key is called comfortable only if all parts fit. Those keys are ranked by the tightest part's room, counted up to two semitones, then by the smallest move, and then down before up.
 - When no key is comfortable, the page names each part that fits nowhere, and each pair of the others that share no key. If there are none of those, it names a larger group that shares no key. The bars show the key that misses the fewest notes.
-- Notes are spelled to suit the new key, by keeping their place in the scale. So a note that's typed as A♯ where the score has B♭ stays oddly spelled. One that would need three sharps or flats takes its everyday name.
+- Notes are spelled to suit the new key, and a pitch of its scale takes the scale's name, however it was typed. A pitch outside the scale stays raised or lowered as it was typed, so that a leading note is still one. If that would need three sharps or flats, it takes its everyday name. A piece that isn't moved keeps the typed names.
 - A new key takes the name with fewer sharps or flats. Between six of each, only a key that had sharps gets sharps. An instrument's key is named in the same way.
 - The capo goes on the lowest fret that allows C, G, D, A or E shapes, or in a minor key Am, Em or Dm.
 - A row of notes with a mistake in it changes nothing, and says which range is still in use. A good note counts as soon as it's typed, but is taken back if it turns into a mistake before its field is left, as F5 does in F54.
@@ -41,7 +41,7 @@ The spec doesn't say how several singers' ranges make one part's. Here **a note 
 These are claims about the functions in site/src/rules, and hold for every call that returns. None is about what the page draws.
 
 - A transposed note sounds exactly the shift away from the original, and the new keynote is that far from the old one, in the same mode.
-- A note of the scale, or one a semitone from it on the same letter, keeps its degree of the scale. Any other keeps its degree or takes its everyday name. A note that needed no accidental still needs none.
+- A moved note has no accidental if the new key's scale has its pitch. A note of the scale keeps its degree, as does one that's raised or lowered a semitone to a pitch outside it. Any other keeps its degree, or takes the scale's name or its everyday one.
 - A new key has at most six sharps or flats, unless it's the original. If it has six, they're sharps just when the old key had sharps.
 - A part is judged by the ranges of just those singers who are here and on that part. Those who count as stretched are just the ones who are here and can't reach all of their part.
 - A key is comfortable exactly when every pitch of every part is in reach. So it never has a note that nobody can sing, and with "everyone", it takes nobody out of their range.

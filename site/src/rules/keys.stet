@@ -78,6 +78,19 @@ pub spec fn degree(note: Note, in_key: MusicKey) -> Int {
 }
 
 spec fn is_in_scale(pitch: Int, of: MusicKey) -> Bool {
+  opaque
+
+  claim result == ((7 * (pitch - 5) - of.signature).floor_mod(12) < 7)
+
+  // If the scale has the pitch, this is its letter.
+  spec offset = (7 * (pitch - 5) - of.signature).floor_mod(12)
+  spec place = of.signature + offset
+  spec found = order_of_sharps[place.floor_mod(7)]
+  prove (5 + 7 * place - pitch).floor_mod(12) == 0
+  prove if offset < 7 {
+    (found.semitones + of.accidental_on(found) - pitch).floor_mod(12) == 0
+  }
+
   any letter: Letter {
     (letter.semitones + of.accidental_on(letter) - pitch).floor_mod(12) == 0
   }
@@ -103,13 +116,16 @@ pub fn MusicKey.transpose(self, note: Note, shift: Shift) -> Note {
   claim result.pitch() == note.pitch() + shift
   claim if shift == 0 { result == note }
 
-  // A note of the scale, or one that's raised or lowered a semitone, keeps its place in the scale.
-  claim if (note.accidental - @accidental_on(note.letter)).abs() <= 1 {
+  // A note of the scale keeps its place in it, as does one that's raised or lowered a semitone to a
+  // pitch outside it.
+  spec is_near = (note.accidental - @accidental_on(note.letter)).abs() <= 1
+  claim if @has(note) or (is_near and not is_in_scale(note.pitch(), self)) {
     degree(result, @shifted(shift)) == degree(note, self)
   }
 
-  // Any other note does too, or else takes its everyday name.
+  // Any other note does too, or else takes the new key's name for it, or its everyday one.
   claim degree(result, @shifted(shift)) == degree(note, self)
+    or @shifted(shift).has(result)
     or result == usual_note(result.pitch())
 
   // Nobody is handed an accidental where the original had none.
@@ -120,11 +136,18 @@ pub fn MusicKey.transpose(self, note: Note, shift: Shift) -> Note {
     @shifted(shift).has(result)
   }
 
-  // Every note moves as far along the line of fifths as the key signature does.
-  place = fifths(note) + @shifted(shift).signature - @signature
+  // On the line of fifths, a scale has the seven places from its signature on, and a note keeps its
+  // offset from there. Names that are twelve places apart sound alike, so D♯ may stand for E♭.
+  typed = fifths(note) - @signature
+  offset = if shift != 0 and typed.floor_mod(12) < 7 { typed.floor_mod(12) } else { typed }
   pitch = note.pitch() + shift
-  moved = spell(pitch, place) else return usual_note(pitch)
-  prove fifths(moved) - fifths(@shifted(shift).tonic()) == fifths(note) - fifths(@tonic())
+  prove (7 * (note.pitch() - 5) - @signature).floor_mod(12) == typed.floor_mod(12)
+  prove (7 * (pitch - 5) - @shifted(shift).signature).floor_mod(12) == typed.floor_mod(12)
+  moved = spell(pitch, @shifted(shift).signature + offset) else return usual_note(pitch)
+  prove if offset == typed {
+    fifths(moved) - fifths(@shifted(shift).tonic()) == fifths(note) - fifths(@tonic())
+  }
+
   moved
 }
 

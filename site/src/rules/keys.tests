@@ -44,8 +44,15 @@ test "a white key may need a sharp or a flat, even across an octave's edge" {
 test "a leading note stays a leading note" { expect moved("G#4", "A minor", -1) == "F♯♯4" }
 
 test "a note that would need three sharps takes its usual name" {
-  expect moved("F##4", "C major", 4) == "A♯♯4"
-  expect moved("G##4", "C major", -1) == "A♭4"
+  expect moved("A#4", "C major", 4) == "C♯♯5"
+  expect moved("E##4", "C major", 2) == "A♭4"
+}
+
+test "a pitch of the new scale takes that scale's name, unless the piece stays as written" {
+  expect moved("F##4", "C major", 4) == "B4"
+  expect moved("G##4", "C major", -1) == "G♯4"
+  expect moved("A#3", "F major", 12) == "B♭4"
+  expect moved("A#3", "F major", 0) == "A♯3"
 }
 
 test "every note is spelled as the plain model spells it, in every key and at every shift" {

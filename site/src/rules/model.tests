@@ -40,10 +40,19 @@ pub fn moved_key(from: MusicKey, shift: Int) -> MusicKey {
   names.sorted_by(it => (it.signature.abs(), (it.signature > 0) != (from.signature > 0)))[0]
 }
 
-// A note moves by as many letters as the keynote does.
+// Walks up the scale from its keynote, looking for the sound.
+fn letter_in_scale(sound: Int, of: MusicKey) -> Int? {
+  scale = if of.mode == :major { [0, 2, 4, 5, 7, 9, 11] } else { [0, 2, 3, 5, 7, 8, 10] }
+  (key_letter(of) + try scale.find((sound - key_pitch(of)).floor_mod(12))) % 7
+}
+
+// A note that lands in the new scale takes its letter there. Any other moves by as many letters as
+// the keynote does.
 pub fn moved_note(note: Note, from: MusicKey, shift: Int) -> Text {
-  letter = (Int(note.letter) + key_letter(moved_key(from, shift)) - key_letter(from) + 7) % 7
+  to = moved_key(from, shift)
   sound = pitch(note) + shift
+  parallel = (Int(note.letter) + key_letter(to) - key_letter(from) + 7) % 7
+  letter = if shift == 0 { parallel } else { letter_in_scale(sound, to) else parallel }
   for accidental in -2..=2 {
     c_below = sound - accidental - white_keys[letter]
     if c_below % 12 == 0 {
