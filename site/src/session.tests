@@ -80,3 +80,21 @@ test "Undo spares another tab's change, even one that this tab was slow to hear 
   tab.reload()
   expect tab.texts(css(".piece")) == ["Ave · Written in G major"]
 }
+
+test "a title is kept if the page goes while it's being typed" {
+  tab = open_tab("/")
+  tab.click("The music")
+  tab.type("Title", "Ave verum")
+  tab.reload()
+  expect tab.texts(css(".piece")) == ["Ave verum · Written in G major"]
+}
+
+test "a name is kept if its field goes while it has the focus" {
+  tab = open_tab("/")
+  tab.type("Name of Ben", "Benedict")
+
+  // This leaves the focus where it is, as a tap can on a phone.
+  tab.fire_event("The music", "click")
+  tab.click("Today’s singers")
+  expect tab.value(css("#singer-6")) == "Benedict"
+}
