@@ -1,5 +1,5 @@
 import json
-import test_tabs { css, open_tab }
+import test_tabs { BrowserTab, css, open_tab }
 
 with test_tabs
 
@@ -97,4 +97,42 @@ test "a name is kept if its field goes while it has the focus" {
   tab.fire_event("The music", "click")
   tab.click("Today’s singers")
   expect tab.value(css("#singer-6")) == "Benedict"
+}
+
+// The screen gives a field as <Title: "Ave verum">.
+fn fields_on(tab: BrowserTab) -> List<Text> {
+  tab.screen().split('<').list()[1..].map(rest => "{rest.cut(':').0}")
+}
+
+fn sample_for(field: Str) -> Text {
+  match field.cut(' ').0 {
+    "Lowest" => "A1"
+    "Highest" => "C7"
+    "Starting" => "C4"
+    else => "Ave {field.cut_last(' ').1 else "verum"}"
+  }
+}
+
+test "every text field is saved as it's typed in, and its typing is one step of Undo" {
+  set_time_limit(120s)
+  tab = open_tab("/")
+  topic = each("The music", "Today’s singers")
+  tab.click(topic)
+  other = open_tab("/")
+  other.click(topic)
+
+  // A name is in its row's other labels, so the names go last.
+  var typed_in = 0
+  for field in fields_on(tab).sorted_by(it => it.starts_with("Name")) {
+    tab.focus(field)
+    if tab.count(css(".inputs input:focus")) == 0 { continue }
+    other.focus(field)
+    tab.type(field, sample_for(field))
+    expect other.value(css("input:focus")) == sample_for(field)
+    typed_in += 1
+  }
+
+  expect typed_in >= 17
+  for _ in 0..typed_in { tab.click("Undo") }
+  expect tab.is_disabled("Undo") and tab.stored(:local, "plan") == json.encode(example.sunday)
 }
