@@ -1,6 +1,7 @@
 // The piece as it's written: its key, and each part's notes.
 import icons { Icon }
 import ./colors { color_of }
+import ./name_field { NameField }
 import ./note_fields { NoteFields }
 import ../rules/entry { NoteField, Notes }
 import ../rules/keys { Mode, all_keys, key_named }
@@ -11,7 +12,11 @@ import ../session
 pub view Music() {
   <label>
     "Title"
-    <input value={session.plan.title} on.change={session.make(:set_title(value))}/>
+    <NameField
+      label="Title"
+      name={session.plan.title}
+      on.change={session.add_to_step(:set_title(value))}
+    />
   </label>
   <KeyField/>
   <p class="hint">
@@ -50,8 +55,6 @@ fn add_part() {
   if session.plan.parts.last() is some(added) { Window.focus("part-{added.id}") }
 }
 
-fn update(part: Part) { session.make(:update_part(part)) }
-
 fn type_notes(part: Part, notes: Notes) {
   changed = Part { ..part, range: notes.range, first_note: notes.first_note }
   session.add_to_step(:update_part(changed))
@@ -59,13 +62,12 @@ fn type_notes(part: Part, notes: Notes) {
 
 view PartRow(part: Part) {
   <div class="part voice-{color_of(part)}">
-    <input
+    <NameField
       id="part-{part.id}"
-      aria-label="Name of {part.title()}"
+      label="Name of {part.title()}"
       placeholder="Name"
-      autocomplete="off"
-      value={part.name}
-      on.change={update(Part { ..part, name: value })}
+      name={part.name}
+      on.change={session.add_to_step(:update_part(Part { ..part, name: value }))}
     />
     <NoteFields
       row={:part(part.id)}

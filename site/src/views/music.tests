@@ -39,7 +39,7 @@ test "a new part needs a singer before any key is comfortable" {
   tab.click("The music")
   tab.click("Add a part")
   tab.type("Name of Unnamed part", "Descant")
-  tab.type("Lowest note for Unnamed part", "G4")
+  tab.type("Lowest note for Descant", "G4")
   tab.type("Highest note for Descant", "A5")
   expect tab.texts(css(".reason")) == ["Descant has nobody to sing it."]
   tab.click("Today’s singers")

@@ -2,6 +2,7 @@
 import icons { Icon }
 import widgets/menus
 import ./colors { color_of }
+import ./name_field { NameField }
 import ./note_fields { NoteFields }
 import ../rules/entry { Notes }
 import ../rules/plan { Part, Singer }
@@ -63,14 +64,13 @@ view SingerRow(singer: Singer) {
       checked={singer.is_here}
       on.change={update(Singer { ..singer, is_here: checked })}
     />
-    <input
+    <NameField
       id="singer-{singer.id}"
       class="name"
-      aria-label="Name of {singer.title()}"
+      label="Name of {singer.title()}"
       placeholder="Name"
-      autocomplete="off"
-      value={singer.name}
-      on.change={update(Singer { ..singer, name: value })}
+      name={singer.name}
+      on.change={session.add_to_step(:update_singer(Singer { ..singer, name: value }))}
     />
     <NoteFields
       row={:singer(singer.id)}

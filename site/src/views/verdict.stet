@@ -7,7 +7,8 @@ pub view Verdict() {
   live verdict = wording.verdict(session.plan)
 
   <section class="verdict" class.stuck={choice.ranked.is_empty()} aria-live="polite">
-    <p class="piece">
+    // The title changes with each key that's typed in it.
+    <p class="piece" aria-live="off">
       if not session.plan.title.is_blank() { "{session.plan.title.trim()} · " }
       "Written in {session.plan.original_key.name()}"
     </p>
