@@ -1,5 +1,6 @@
 import json
 import test_tabs { BrowserTab, css, open_tab }
+import ./rules/plan { range }
 
 with test_tabs
 
@@ -135,4 +136,14 @@ test "every text field is saved as it's typed in, and its typing is one step of 
   expect typed_in >= 17
   for _ in 0..typed_in { tab.click("Undo") }
   expect tab.is_disabled("Undo") and tab.stored(:local, "plan") == json.encode(example.sunday)
+}
+
+test "ticking a singer keeps the range that another tab gave him, even if this one hasn't heard" {
+  tab = open_tab("/")
+  var newer = copy example.sunday
+  newer.singers[4].range = range("C3", "E4")
+  tab.store(:local, "plan", json.encode(newer), is_heard: false)
+  tab.click("Tomás is here")
+  expect tab.value("Highest note for Tomás") == "E4"
+  expect tab.texts(css(".verdict h2")) == ["Sing it in E♭ major"]
 }
