@@ -1,5 +1,5 @@
 import json
-import test_tabs { BrowserTab, css, open_tab }
+import test_tabs { BrowserTab, css, open_tab, role }
 import ./rules/plan { range }
 
 with test_tabs
@@ -146,4 +146,34 @@ test "ticking a singer keeps the range that another tab gave him, even if this o
   tab.click("Tomás is here")
   expect tab.value("Highest note for Tomás") == "E4"
   expect tab.texts(css(".verdict h2")) == ["Sing it in E♭ major"]
+}
+
+type RowEdit = tick | move | singer_name | singer_notes | part_name | part_notes
+
+fn make_in(tab: BrowserTab, row_edit: RowEdit) {
+  tab.click(if row_edit is :part_name | :part_notes { "The music" } else { "Today’s singers" })
+  match row_edit {
+    :tick => tab.click(css("input:has(+ #singer-6)"))
+    :move => {
+      tab.click(css(".singer:has(#singer-6) .more"))
+      tab.click(role(:menuitem, "Move to Bass"))
+    }
+    :singer_name => tab.type(css("#singer-6"), "Al")
+    :singer_notes => tab.type(css("#singer-6 + input"), "A2")
+    :part_name => tab.type(css("#part-3"), "T1")
+    :part_notes => tab.type(css("#part-3 + input"), "G3")
+  }
+}
+
+test "any two edits of a row give the same plan, whether or not the second tab heard of the first" {
+  set_time_limit(120s)
+  first = RowEdit.all[each(0..6)]
+  second = RowEdit.all.filter(it => it != first)[each(0..5)]
+  awake = open_tab("/")
+  frozen = open_tab("/", browser: "frozen")
+  make_in(awake, first)
+  frozen.store(:local, "plan", awake.stored(:local, "plan"), is_heard: false)
+  make_in(awake, second)
+  make_in(frozen, second)
+  expect frozen.stored(:local, "plan") == awake.stored(:local, "plan")
 }
