@@ -150,6 +150,7 @@ test "ticking a singer keeps the range that another tab gave him, even if this o
 
 type RowEdit = tick | move | singer_name | singer_notes | part_name | part_notes
 
+// A singer's edit saves only once, since his row may then turn out to be in another section.
 fn make_in(tab: BrowserTab, row_edit: RowEdit) {
   tab.click(if row_edit is :part_name | :part_notes { "The music" } else { "Today’s singers" })
   match row_edit {
@@ -158,7 +159,7 @@ fn make_in(tab: BrowserTab, row_edit: RowEdit) {
       tab.click(css(".singer:has(#singer-6) .more"))
       tab.click(role(:menuitem, "Move to Bass"))
     }
-    :singer_name => tab.type(css("#singer-6"), "Al")
+    :singer_name => tab.type(css("#singer-6"), "B")
     :singer_notes => tab.type(css("#singer-6 + input"), "A2")
     :part_name => tab.type(css("#part-3"), "T1")
     :part_notes => tab.type(css("#part-3 + input"), "G3")

@@ -1,9 +1,15 @@
 // Every way in which a plan can change.
+import ./entry { Notes }
 import ./instruments { Instrument }
 import ./keys { MusicKey }
-import ./plan { Part, Plan, Singer, SoundPlan, range }
+import ./plan { NoteRange, Part, Plan, Singer, SoundPlan, range }
 import ./sections { Coverage }
 import ./voices { voice_of }
+
+// An update has just the detail that was edited. The rest of the row, as it was last drawn, may be
+// older than what another tab has saved.
+pub type PartDetail = name(Text) | notes(Notes)
+pub type SingerDetail = name(Text) | range(NoteRange) | is_here(Bool) | part_id(Int)
 
 pub type Change =
   | start_over(SoundPlan)
@@ -12,16 +18,16 @@ pub type Change =
   | set_coverage(Coverage)
   | set_instruments(List<Instrument>)
   | add_part
-  | update_part(Part)
+  | update_part(id: Int, detail: PartDetail)
   | remove_part(id: Int)
   | add_singer(part_id: Int)
-  | update_singer(Singer)
+  | update_singer(id: Int, detail: SingerDetail)
   | remove_singer(id: Int)
 
 spec fn is_about_part(change: Change, part: Part) -> Bool {
   match change {
     :start_over(_) => true
-    :update_part(updated) => updated.id == part.id
+    :update_part(id, _) => id == part.id
     :remove_part(id) => id == part.id
     else => false
   }
@@ -30,7 +36,7 @@ spec fn is_about_part(change: Change, part: Part) -> Bool {
 spec fn is_about_singer(change: Change, singer: Singer) -> Bool {
   match change {
     :start_over(_) => true
-    :update_singer(updated) => updated.id == singer.id
+    :update_singer(id, _) => id == singer.id
     :remove_singer(id) => id == singer.id
     :remove_part(id) => id == singer.part_id
     else => false
@@ -55,10 +61,10 @@ pub fn apply(edit plan: Plan, change: Change) {
     :set_coverage(coverage) => plan.coverage = coverage
     :set_instruments(chosen) => plan.instruments = chosen
     :add_part => add_part(edit plan)
-    :update_part(part) => update_part(edit plan, part)
+    :update_part(id, detail) => update_part(edit plan, id, detail)
     :remove_part(id) => remove_part(edit plan, id)
     :add_singer(part_id) => add_singer(edit plan, part_id)
-    :update_singer(singer) => update_singer(edit plan, singer)
+    :update_singer(id, detail) => update_singer(edit plan, id, detail)
     :remove_singer(id) => plan.singers.retain(singer => singer.id != id)
   }
 }
@@ -70,9 +76,13 @@ fn add_part(edit plan: Plan) {
   plan.parts.push(Part { id, name: "", range: range("C4", "C5") })
 }
 
-fn update_part(edit plan: Plan, updated: Part) {
-  position = plan.parts.find_where(part => part.id == updated.id) else return
-  plan.parts[position] = updated
+fn update_part(edit plan: Plan, id: Int, detail: PartDetail) {
+  position = plan.parts.find_where(it => it.id == id) else return
+  part = plan.parts[position]
+  plan.parts[position] = match detail {
+    :name(name) => Part { ..part, name }
+    :notes(notes) => Part { ..part, range: notes.range, first_note: notes.first_note }
+  }
 }
 
 fn remove_part(edit plan: Plan, id: Int) {
@@ -92,7 +102,13 @@ fn add_singer(edit plan: Plan, part_id: Int) {
   plan.singers.push(Singer { id, name: "", part_id, range: voice_of(part).singer })
 }
 
-fn update_singer(edit plan: Plan, updated: Singer) {
-  position = plan.singers.find_where(singer => singer.id == updated.id) else return
-  if plan.parts.any(part => part.id == updated.part_id) { plan.singers[position] = updated }
+fn update_singer(edit plan: Plan, id: Int, detail: SingerDetail) {
+  position = plan.singers.find_where(it => it.id == id) else return
+  edit singer = plan.singers[position]
+  match detail {
+    :name(name) => singer.name = name
+    :range(notes) => singer.range = notes
+    :is_here(is_here) => singer.is_here = is_here
+    :part_id(part_id) => if plan.parts.any(part => part.id == part_id) { singer.part_id = part_id }
+  }
 }

@@ -35,12 +35,16 @@ type SmallId = Int where 0 <= it <= 11
 test "no series of changes leaves a plan unsound" (steps: List<(u8, SmallId, SmallId)>) {
   var plan = copy sunday
   for (kind, id, part_id) in steps {
-    apply(edit plan, match kind % 6 {
+    apply(edit plan, match kind % 10 {
       0 => :add_part
-      1 => :update_part(Part { ..sunday.parts[0], id })
+      1 => :update_part(id, :notes(Notes { range: range("C4", "D4") }))
       2 => :remove_part(id)
       3 => :add_singer(part_id)
-      4 => :update_singer(Singer { ..sunday.singers[0], id, part_id })
+      4 => :update_singer(id, :part_id(part_id))
+      5 => :update_singer(id, :is_here(false))
+      6 => :update_singer(id, :range(range("C4", "D4")))
+      7 => :update_singer(id, :name("Lev"))
+      8 => :update_part(id, :name("Descant"))
       else => :remove_singer(id)
     })
 

@@ -9,7 +9,7 @@ pub table NoteField | label: Str {
   first             | "Starting"
 }
 
-pub data Notes { range: NoteRange, first_note: PianoNote? = none }
+pub data Notes { range: NoteRange, first_note: PianoNote? = none } where range.holds(first_note)
 
 // Whose notes they are.
 pub type Row = part(id: Int) | singer(id: Int)

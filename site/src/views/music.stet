@@ -55,11 +55,6 @@ fn add_part() {
   if session.plan.parts.last() is some(added) { Window.focus("part-{added.id}") }
 }
 
-fn type_notes(part: Part, notes: Notes) {
-  changed = Part { ..part, range: notes.range, first_note: notes.first_note }
-  session.add_to_step(:update_part(changed))
-}
-
 view PartRow(part: Part) {
   <div class="part voice-{color_of(part)}">
     <NameField
@@ -67,14 +62,14 @@ view PartRow(part: Part) {
       label="Name of {part.title()}"
       placeholder="Name"
       name={part.name}
-      on.change={session.add_to_step(:update_part(Part { ..part, name: value }))}
+      on.change={session.add_to_step(:update_part(part.id, :name(value)))}
     />
     <NoteFields
       row={:part(part.id)}
       owner={part.title()}
       notes={Notes { range: part.range, first_note: part.first_note }}
       fields={[:low, :high, :first]}
-      on.change={type_notes(part, value)}
+      on.change={session.add_to_step(:update_part(part.id, :notes(value)))}
     />
     <button
       class="ghost icon small"

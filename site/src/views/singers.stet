@@ -54,15 +54,13 @@ view SectionRoll(part: Part) {
   </section>
 }
 
-fn update(singer: Singer) { session.make(:update_singer(singer)) }
-
 view SingerRow(singer: Singer) {
   <div class="singer" class.away={not singer.is_here}>
     <input
       type="checkbox"
       aria-label="{singer.title()} is here"
       checked={singer.is_here}
-      on.change={update(Singer { ..singer, is_here: checked })}
+      on.change={session.make(:update_singer(singer.id, :is_here(checked)))}
     />
     <NameField
       id="singer-{singer.id}"
@@ -70,14 +68,14 @@ view SingerRow(singer: Singer) {
       label="Name of {singer.title()}"
       placeholder="Name"
       name={singer.name}
-      on.change={session.add_to_step(:update_singer(Singer { ..singer, name: value }))}
+      on.change={session.add_to_step(:update_singer(singer.id, :name(value)))}
     />
     <NoteFields
       row={:singer(singer.id)}
       owner={singer.title()}
       notes={Notes { range: singer.range }}
       fields={[:low, :high]}
-      on.change={session.add_to_step(:update_singer(Singer { ..singer, range: value.range }))}
+      on.change={session.add_to_step(:update_singer(singer.id, :range(value.range)))}
     />
     <SingerMenu singer={singer}/>
   </div>
@@ -88,7 +86,7 @@ view SingerMenu(singer: Singer) {
     view label() { <Icon name={icons.ellipsis_vertical}/> }
     for part in session.plan.parts {
       if part.id == singer.part_id { continue }
-      <menus.MenuItem on.click={update(Singer { ..singer, part_id: part.id })}>
+      <menus.MenuItem on.click={session.make(:update_singer(singer.id, :part_id(part.id)))}>
         "Move to {part.title()}"
       </menus.MenuItem>
     }
