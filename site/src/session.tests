@@ -178,3 +178,24 @@ test "any two edits of a row give the same plan, whether or not the second tab h
   make_in(frozen, second)
   expect frozen.stored(:local, "plan") == awake.stored(:local, "plan")
 }
+
+test "Undo spares another tab's change that came after this tab's, and hasn't been heard of" {
+  tab = open_tab("/")
+  tab.click("Ben is here")
+  tab.store(:local, "plan", json.encode(Plan { ..example.sunday, title: "Ave" }), is_heard: false)
+  tab.click("Undo")
+  expect tab.texts(css(".piece")) == ["Ave · Written in G major"] and tab.is_disabled("Undo")
+}
+
+test "a mistake in another tab leaves this one's Undo, though it passed through a good note" {
+  one = open_tab("/")
+  other = open_tab("/")
+  one.click("The music")
+  one.click("Remove Alto")
+  other.type("Highest note for Ben", "F5")
+  expect one.is_disabled("Undo")
+  other.press("4")
+  expect one.is_enabled("Undo")
+  one.click("Undo")
+  expect other.value("Highest note for Ruth") == "C5"
+}
