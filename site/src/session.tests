@@ -1,4 +1,5 @@
 import json
+import random
 import test_tabs { BrowserTab, css, open_tab, role }
 import ./rules/plan { range }
 
@@ -198,4 +199,43 @@ test "a mistake in another tab leaves this one's Undo, though it passed through 
   expect one.is_enabled("Undo")
   one.click("Undo")
   expect other.value("Highest note for Ruth") == "C5"
+}
+
+// A plain model of one tab's history: the plans that it has been through, and which it's at.
+type Trail { plans: List<Plan>, at: Int = 0 }
+
+test "however two tabs take turns, Undo and Redo take back all of this one's work and no other" {
+  set_time_limit(120s)
+  var rng = random.new(u32(each(0..6)))
+  var kept = copy example.sunday
+  var trail = Trail { plans: [kept] }
+  tab = open_tab("/")
+  tab.store(:local, "plan", json.encode(kept))
+
+  for _ in 0..40 {
+    if rng.below(4) == 0 {
+      kept.title = if kept.title == "Ave" { "Gloria" } else { "Ave" }
+      tab.store(:local, "plan", json.encode(kept), is_heard: rng.below(2) == 0)
+      continue
+    }
+
+    is_ours = kept == trail.plans[trail.at]
+    if rng.below(3) == 0 {
+      singer = rng.below(kept.singers.size)
+      tab.click("{kept.singers[singer].name} is here")
+      earlier: List<Plan> = if is_ours { trail.plans[..trail.at + 1] } else { [kept] }
+      kept.singers[singer].is_here = not kept.singers[singer].is_here
+      trail = Trail { plans: earlier + [kept], at: earlier.size }
+    } else {
+      is_redo = rng.below(3) == 0
+      tab.press(if is_redo { "ctrl+shift+z" } else { "ctrl+z" })
+      wanted = if is_redo { trail.at + 1 } else { trail.at - 1 }
+      if is_ours and 0 <= wanted < trail.plans.size {
+        trail.at = wanted
+        kept = trail.plans[wanted]
+      }
+    }
+
+    expect json.try_decode<Plan>(tab.stored(:local, "plan") else "") == kept
+  }
 }
