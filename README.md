@@ -18,7 +18,7 @@ It opens on an example. **Start over** gives you four plain parts to fill in.
 3. The page names the best key. To look at another, drag the bars along the keyboard, use the arrows, or click it in the overview or the ranking. A key that you pick stays until you press **Best key**.
 4. The **cue sheet** is for the key that's showing. It can give the notes aloud, and be copied or printed.
 
-The browser keeps one plan, and saves it as you type. Changes can be undone until you leave the page, or another tab changes the plan, even for a moment. All that you type in one field is one step.
+The browser keeps one plan, and saves it as you type. Changes can be undone until you leave the page, so long as no other tab has left the plan changed. All that you type in one field is one step.
 
 ## An open question
 

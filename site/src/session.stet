@@ -10,20 +10,17 @@ var history = undo.History<Plan>.new()
 // The plan as it was before the changes that aren't in the history yet.
 var step_began: Plan? = none
 
-// Undo would erase another tab's work, so a change from there ends the history.
-live saved =
-  storage.slot("plan", example.sunday, from_text: read_plan, on.outside_change: forget_history())
+// The plan as this tab last left it. The history only applies while that's the one that's saved,
+// or Undo would erase another tab's work.
+var left: Plan? = none
+
+live saved = storage.slot("plan", example.sunday, from_text: read_plan)
 
 pub live plan = @saved.value
 pub live is_unreadable = @saved.is_unreadable
-live is_mid_step = @step_began is some(before) and before != @plan
-pub live can_undo = @is_mid_step or @history.can_undo()
-pub live can_redo = not @is_mid_step and @history.can_redo()
-
-fn forget_history() {
-  @history.clear()
-  @step_began = none
-}
+live is_mid_step = @step_began is some(before) and before != @left
+pub live can_undo = @plan == @left and (@is_mid_step or @history.can_undo())
+pub live can_redo = @plan == @left and not @is_mid_step and @history.can_redo()
 
 pub fn make(change: Change) {
   end_step()
@@ -34,23 +31,41 @@ pub fn make(change: Change) {
 // All the typing in a field is one step, so Undo never stops at a note that was only passed
 // through.
 pub fn add_to_step(change: Change) {
+  @saved.read_again()
+  if @plan != @left {
+    @history.clear()
+    @step_began = none
+  }
+
   if @step_began is none { @step_began = @plan }
   @saved.change(it => changes.apply(edit it, change))
+  @left = @plan
 }
 
 pub fn end_step() {
   before = @step_began.take() else return
-  if @plan != before { @history.record(before) }
+  if before != @left { @history.record(before) }
 }
 
-pub fn undo_change() {
-  end_step()
-  var restored = copy @plan
-  if @history.undo(edit restored) { @saved.set(restored) }
-}
+pub fn undo_change() { travel(:back) }
 
-pub fn redo_change() {
+pub fn redo_change() { travel(:forward) }
+
+type Direction = back | forward
+
+fn travel(direction: Direction) {
   end_step()
+
+  // A tab that was frozen hasn't heard what the others saved meanwhile.
+  @saved.read_again()
+  if @plan != @left { return }
   var restored = copy @plan
-  if @history.redo(edit restored) { @saved.set(restored) }
+  has_moved = match direction {
+    :back => @history.undo(edit restored)
+    :forward => @history.redo(edit restored)
+  }
+
+  if not has_moved { return }
+  @saved.set(restored)
+  @left = restored
 }

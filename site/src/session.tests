@@ -239,3 +239,14 @@ test "however two tabs take turns, Undo and Redo take back all of this one's wor
     expect json.try_decode<Plan>(tab.stored(:local, "plan") else "") == kept
   }
 }
+
+test "changes and Undo go on working while the browser has no room to save" {
+  tab = open_tab("/")
+  tab.click("Ben is here")
+  tab.set_storage_full(true)
+  for name in ["Mei", "June", "Kofi"] { tab.click("{name} is here") }
+  tab.click("Undo")
+  expect tab.texts(css(".roll .hint"))
+    == ["1 of 2 here", "1 of 2 here", "1 of 3 here", "2 of 2 here"]
+  expect tab.has_text(role(:alert), "couldn't be saved")
+}
