@@ -250,3 +250,11 @@ test "changes and Undo go on working while the browser has no room to save" {
     == ["1 of 2 here", "1 of 2 here", "1 of 3 here", "2 of 2 here"]
   expect tab.has_text(role(:alert), "couldn't be saved")
 }
+
+test "undoing a fresh start brings back the key that was picked" {
+  tab = open_tab("/")
+  tab.click("D major, down 5 semitones")
+  tab.click("enter your own choir")
+  tab.click("Undo")
+  expect tab.texts(css(".cue-sheet h2")) == ["Cue sheet for D major"]
+}
