@@ -258,3 +258,34 @@ test "undoing a fresh start brings back the key that was picked" {
   tab.click("Undo")
   expect tab.texts(css(".cue-sheet h2")) == ["Cue sheet for D major"]
 }
+
+fn showing(tab: BrowserTab) -> List<Text> {
+  tab.texts(css(".cue-sheet header div, .jumps [aria-pressed='true']"))
+}
+
+test "either side of a fresh start comes back as it was left, whatever was picked there" {
+  tab = open_tab("/")
+  tab.click(each("Best key", "As written"))
+  before = showing(tab)
+  tab.click("Start over")
+  tab.click(each("With my own choir", "With the example"))
+  if showing(tab) == before {
+    expect tab.is_disabled("Undo")
+    return
+  }
+
+  tab.click(each("Best key", "Up a semitone"))
+  after = showing(tab)
+  tab.click("Undo")
+  expect showing(tab) == before
+  tab.click("Redo")
+  expect showing(tab) == after
+}
+
+test "undoing any other change leaves the picked key alone" {
+  tab = open_tab("/")
+  tab.click("Ben is here")
+  tab.click("As written")
+  tab.click("Undo")
+  expect tab.texts(css(".cue-sheet h2")) == ["Cue sheet for G major"]
+}
