@@ -63,8 +63,7 @@ fn start_afresh() {
 }
 
 fn start_over(replacement: Plan) {
-  session.make(:start_over(replacement))
-  choice.follow_suggestion()
+  session.start_over(replacement)
   drafts.discard_all()
   toasts.show("Started over. Until you leave the page, Undo brings back what you had.")
 }
