@@ -25,6 +25,17 @@ test "a move that only buys room says so" {
   ]
 }
 
+test "a move of an octave isn't called by the same name as staying put" {
+  var plan = with_tenor_part("C4", "F5")
+  plan.parts.retain(part => part.name == "Tenor")
+  expect verdict(plan) == Verdict {
+    headline: "Sing it in G major, an octave lower",
+    reasons: [
+      "That’s down 12 semitones, and the only comfortable key. As written, Tenor goes 12 semitones too high.",
+    ],
+  }
+}
+
 test "two parts in conflict are named, with where each fits" {
   expect verdict(with_tenor_part("A3", "C5")) == Verdict {
     headline: "No key fits every part",
