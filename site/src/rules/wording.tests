@@ -1,6 +1,8 @@
 import ./example { sunday }
 import ./helpers { section }
-import ./plan { range }
+import ./keys { Mode, all_keys }
+import ./notes { usual_note }
+import ./plan { NoteRange, Singer, range }
 
 fn without(names: [Str]) -> Plan {
   var plan = sunday
@@ -33,6 +35,23 @@ test "a move of an octave isn't called by the same name as staying put" {
     reasons: [
       "That’s down 12 semitones, and the only comfortable key. As written, Tenor goes 12 semitones too high.",
     ],
+  }
+}
+
+test "whatever the best move, the verdict tells it apart from the piece as it's written" {
+  for original_key in Mode.all.flat_map(all_keys) {
+    for best in all_shifts().filter(shift => shift != 0) {
+      only = NoteRange { low: usual_note(60 + best), high: usual_note(60 + best) }
+      said = verdict(Plan {
+        title: "",
+        original_key,
+        parts: [Part { id: 1, name: "Drone", range: range("C4", "C4") }],
+        singers: [Singer { id: 1, name: "Lev", part_id: 1, range: only }],
+      })
+
+      expect said.headline != "Sing it in {original_key.name()}"
+      expect not said.reasons[0].contains(original_key.shifted(best).name())
+    }
   }
 }
 
