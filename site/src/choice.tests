@@ -30,7 +30,9 @@ fn parts_named(plan: Plan, sentences: Str) -> List<Text> {
 fn expect_verdict(tab: BrowserTab, plan: Plan) {
   headline = tab.texts(css(".verdict h2"))
   if model.ranking(plan).first() is some(best) {
-    expect headline == ["{if best == 0 { "Keep" } else { "Sing" }} it in {name_at(plan, best)}"]
+    verb = if best == 0 { "Keep" } else { "Sing" }
+    octave = [", an octave lower", "", ", an octave higher"][best / 12 + 1]
+    expect headline == ["{verb} it in {name_at(plan, best)}{octave}"]
     return
   }
 

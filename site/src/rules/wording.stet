@@ -93,6 +93,24 @@ fn explain_conflict(plan: Plan, group: [Int]) -> Text {
   "{names} conflict. {parts.map(part => where_it_fits(plan, part)).join(" ")}"
 }
 
+// After a move of an octave, the key's name alone wouldn't show that it had moved.
+table octave_away(shift: Shift) -> Str {
+  -12  => ", an octave lower"
+  12   => ", an octave higher"
+  else => ""
+}
+
+fn why_move(plan: Plan, best: Shift) -> Text {
+  original = plan.original_key.name()
+  shares_name = plan.original_key.shifted(best) == plan.original_key
+  faults = troubles(plan, 0)
+  if faults.is_empty() {
+    return "{if shares_name { "The written octave" } else { original }} works too, with less room."
+  }
+
+  "{if shares_name { "As written" } else { "In {original}" }}, {faults.join(" ")}"
+}
+
 pub data Verdict { headline: Text, reasons: List<Text> }
 
 pub fn verdict(plan: Plan) -> Verdict {
@@ -112,15 +130,8 @@ pub fn verdict(plan: Plan) -> Verdict {
     return Verdict { headline: "Keep it in {name}", reasons: ["It’s {standing}."] }
   }
 
-  faults = troubles(plan, 0)
-  as_written = if faults.is_empty() {
-    "{plan.original_key.name()} works too, with less room."
-  } else {
-    "In {plan.original_key.name()}, {faults.join(" ")}"
-  }
-
   Verdict {
-    headline: "Sing it in {name}",
-    reasons: ["That’s {movement(best)}, and {standing}. {as_written}"],
+    headline: "Sing it in {name}{octave_away(best)}",
+    reasons: ["That’s {movement(best)}, and {standing}. {why_move(plan, best)}"],
   }
 }

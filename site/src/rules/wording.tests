@@ -38,6 +38,15 @@ test "a move of an octave isn't called by the same name as staying put" {
   }
 }
 
+test "an octave that only buys room says so" {
+  var plan = copy sunday
+  plan.parts = [Part { id: 1, name: "Drone", range: range("C4", "C4") }]
+  plan.singers[0].range = range("C4", "C4")
+  plan.singers[1].range = range("Bb4", "D5")
+  expect verdict(plan).headline == "Sing it in G major, an octave higher"
+  expect verdict(plan).reasons[0].ends_with(". The written octave works too, with less room.")
+}
+
 test "whatever the best move, the verdict tells it apart from the piece as it's written" {
   for original_key in Mode.all.flat_map(all_keys) {
     for best in all_shifts().filter(shift => shift != 0) {
