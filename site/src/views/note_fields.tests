@@ -166,3 +166,10 @@ test "a note that's never been good saves nothing, even over a plan that couldn'
   tab.press("enter")
   expect tab.stored(:local, "plan") == "["
 }
+
+test "a singer can be ticked off straight after a mistake in the row above" {
+  tab = open_tab("/")
+  tab.type("Highest note for Ben", "A")
+  tab.click("Idris is here")
+  expect not tab.is_checked("Idris is here") and tab.count(css(".mistake")) == 1
+}
