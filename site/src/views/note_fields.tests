@@ -1,4 +1,4 @@
-import test_tabs { css, open_tab }
+import test_tabs { css, open_tab, wait }
 
 with test_tabs
 
@@ -172,4 +172,28 @@ test "a singer can be ticked off straight after a mistake in the row above" {
   tab.type("Highest note for Ben", "A")
   tab.click("Idris is here")
   expect not tab.is_checked("Idris is here") and tab.count(css(".mistake")) == 1
+}
+
+test "no control moves while it's being pressed, whichever field that leaves" {
+  set_time_limit(120s)
+  (topic, field) = each(
+    ("The music", "Title"),
+    ("The music", "Starting note for Alto"),
+    ("Today’s singers", "Name of June"),
+    ("Today’s singers", "Lowest note for June"),
+  )
+
+  tab = open_tab("/")
+  tab.resize(each(390, 1280), 800)
+  tab.click(topic)
+  tab.type(field, "Q")
+  tab.hover("Copy")
+  controls = css(".inputs :is(input, select, button), .results button")
+  before = tab.bounding_boxes(controls).map(box => box.y)
+  tab.pointer_down()
+  wait(300ms)
+  for i, box in tab.bounding_boxes(controls) { expect (box.y - before[i]).abs() < 2.0 }
+  tab.pointer_up()
+  expect tab.copied() is not none
+  expect tab.count(css(".mistake")) == if field.contains("note") { 1 } else { 0 }
 }
