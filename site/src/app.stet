@@ -1,6 +1,7 @@
 import widgets/shortcuts
 import widgets/toasts
 import widgets/tooltips
+import ./drafts
 import ./session
 import ./speaker { Speaker, WebAudio }
 import ./views/chart { Chart }
@@ -32,7 +33,7 @@ fn press(event: KeyEvent) {
 }
 
 view Page() {
-  <div class="app" on.keydown={press(event)}>
+  <div class="app" on.keydown={press(event)} on.mousedown={drafts.begin_press()} on.mouseup={drafts.end_press()}>
     <Masthead/>
     <main>
       <div class="picture">

@@ -27,8 +27,35 @@ pub fn type_in(row: Row, notes: Notes, field: NoteField, text: Str) -> Notes? {
 // Good notes stand once their field is left, and mistakes are pointed out.
 pub fn finish() {
   @drafts.retain((_, kept) => kept.has_mistake())
-  for _, edit kept in @drafts { kept.show_mistake() }
+  if @press == :released { show_mistakes() } else { @press = :holding_back_mistakes }
   session.end_step()
+}
+
+fn show_mistakes() {
+  for _, edit kept in @drafts { kept.show_mistake() }
+}
+
+// A message that appeared during a press would push the control from under the pointer, and the
+// click would miss it.
+type Press = released | held | holding_back_mistakes
+
+var press = Press.released
+
+pub fn begin_press() {
+  if @press == :released { @press = :held }
+}
+
+pub fn end_press() {
+  if @press == :holding_back_mistakes { show_mistakes() }
+  @press = :released
+}
+
+// The page may never hear the release, as when the press opens one of the browser's own menus.
+task give_up_on_the_release {
+  run while @press != :released
+
+  await sleep(1s)
+  end_press()
 }
 
 pub fn discard(row: Row) {

@@ -170,7 +170,7 @@ test "a note that's never been good saves nothing, even over a plan that couldn'
 test "a singer can be ticked off straight after a mistake in the row above" {
   tab = open_tab("/")
   tab.type("Highest note for Ben", "A")
-  tab.click("Idris is here")
+  if each(false, true) { tab.tap("Idris is here") } else { tab.click("Idris is here") }
   expect not tab.is_checked("Idris is here") and tab.count(css(".mistake")) == 1
 }
 
@@ -196,4 +196,13 @@ test "no control moves while it's being pressed, whichever field that leaves" {
   tab.pointer_up()
   expect tab.copied() is not none
   expect tab.count(css(".mistake")) == if field.contains("note") { 1 } else { 0 }
+}
+
+test "a mistake is shown even if the press that left its field never ends" {
+  tab = open_tab("/")
+  tab.type("Highest note for Ben", "A")
+  tab.hover("Idris is here")
+  tab.pointer_down()
+  wait(2s)
+  expect tab.count(css(".mistake")) == 1
 }
