@@ -36,6 +36,15 @@ test "a part's note, or any key of the keyboard, can be heard alone"
   expect Speaker.heard == ["233", "466"]
 }
 
+test "the piano can be played without a mouse" with test_tabs, Speaker = Listener {} {
+  tab = open_tab("/")
+  tab.press_in("Transposition", "tab")
+  for pressed in ["right", "right", "enter", "left", "space"] { tab.press(pressed) }
+  expect Speaker.heard == ["294", "277"]
+  expect tab.attribute(css(".keyboard .chosen"), "data-pitch") == "61"
+  expect tab.texts(css(".showing h2")) == ["E♭ major"]
+}
+
 test "the browser's own sound plays through" with test_tabs {
   tab = open_tab("/")
   tab.click("Give the notes")
