@@ -45,6 +45,27 @@ test "the piano can be played without a mouse" with test_tabs, Speaker = Listene
   expect tab.texts(css(".showing h2")) == ["E♭ major"]
 }
 
+test "the arrow keys reach every key that a click does, and stop at the ends"
+    with test_tabs, Speaker = Listener {} {
+  set_time_limit(120s)
+  tab = open_tab("/")
+  count = tab.count(css("[data-pitch]"))
+  for nth in 1..=count {
+    tab.fire_event(css("[data-pitch]:nth-child({nth})"), "click")
+  }
+
+  clicked = copy Speaker.heard
+
+  tab.press_in("Transposition", "tab")
+  for _ in 0..count { tab.press("left") }
+  for _ in 0..=count {
+    tab.press("enter")
+    tab.press("right")
+  }
+
+  expect Speaker.heard[count..] == clicked + [clicked[count - 1]]
+}
+
 test "the browser's own sound plays through" with test_tabs {
   tab = open_tab("/")
   tab.click("Give the notes")
