@@ -17,6 +17,7 @@ It opens on an example. **Start over** gives you four plain parts to fill in.
 2. Under **Today's singers**, give each singer's range, and tick who's here. One row can stand for a whole section, and a singer's menu moves them to another part.
 3. The page names the best key. To look at another, drag the bars along the keyboard, use the arrows, or click it in the overview or the ranking. A move that you pick stays until you press **Best key** or start over, and undoing a fresh start brings it back.
 4. The **cue sheet** is for the key that's showing. It can give the notes aloud, and be copied or printed.
+5. To hear any other note, click it on the piano, or Tab there, choose it with the arrows and press Enter.
 
 The browser keeps one plan, and saves it as you type. Changes can be undone until you leave the page, so long as no other tab has left the plan changed. All that you type in one field is one step.
 

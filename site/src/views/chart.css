@@ -82,6 +82,7 @@ b { color: var(--on-voice) }
 .keyboard > div { cursor: pointer }
 .white:hover { background: #e9f3ee }
 .black:hover { background: #4d6159 }
+.keyboard:focus-visible .chosen { box-shadow: inset 0 0 0 3px #2fa183 }
 .keyboard .sounding { background: #7fd6bc }
 i { width: min(0.7rem, 85%); aspect-ratio: 1; border-radius: 50%; background: var(--voice) }
 

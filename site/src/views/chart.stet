@@ -73,21 +73,23 @@ view Lanes() {
     on.pointermove={slide(event)}
     on.pointerup={@grip = none}
     on.pointercancel={put_back()}
-    on.keydown={step_by_arrow(event)}
+    on.keydown={if take_arrow(event) is some(step) { choice.pick(choice.shift + step) }}
   >
     for part in session.plan.parts { <Lane part={part}/> }
   </div>
 }
 
-fn step_by_arrow(event: KeyEvent) {
-  if event.alt or event.meta { return }
-  match event.key {
-    "ArrowLeft" | "ArrowDown" => choice.pick(choice.shift - 1)
-    "ArrowRight" | "ArrowUp" => choice.pick(choice.shift + 1)
-    else => return
+// The semitones that an arrow key asks for. The browser is kept from scrolling by it too.
+fn take_arrow(event: KeyEvent) -> Int? {
+  if event.alt or event.meta { return none }
+  step = match event.key {
+    "ArrowLeft" | "ArrowDown" => -1
+    "ArrowRight" | "ArrowUp" => 1
+    else => return none
   }
 
   event.prevent_default()
+  step
 }
 
 // A box that lies over the pitches of `span`, in a parent that's as wide as `whole`.
@@ -155,15 +157,35 @@ fn starter_on(pitch: Int) -> Part? {
 }
 
 view Keyboard() {
-  <div class="keyboard" aria-hidden="true">
+  // This starts on middle C. The compass may shrink, and leave it behind.
+  var wanted = 60
+  live chosen = @wanted.clamp(@compass.low, @compass.high)
+
+  <div
+    class="keyboard"
+    role="slider"
+    tabindex="0"
+    aria-label="Piano key, which Enter plays"
+    aria-valuemin={@compass.low}
+    aria-valuemax={@compass.high}
+    aria-valuenow={@chosen}
+    aria-valuetext={usual_note(@chosen).label()}
+    on.keydown={if take_arrow(event) is some(step) { @wanted = @chosen + step }}
+    on.keydown.enter={pitch_pipe.play([@chosen])}
+    on.keydown.space.prevent={pitch_pipe.play([@chosen])}
+  >
     for pitch in @compass.low..=@compass.high {
       at = key_place(@compass, pitch)
       <div
         class={if is_black(pitch) { "black" } else { "white" }}
         class.sounding={pitch_pipe.sounding.has(pitch)}
+        class.chosen={pitch == @chosen}
         role="presentation"
         data-pitch={pitch}
-        on.click={pitch_pipe.play([pitch])}
+        on.click={
+          @wanted = pitch
+          pitch_pipe.play([pitch])
+        }
         style.left="{at.left}%"
         style.width="{at.width}%"
       >
