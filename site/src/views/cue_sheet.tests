@@ -42,6 +42,13 @@ test "another instrument can be added, and is remembered" {
   expect tab.texts(css(".instrument strong")) == ["F major", "B♭ major"]
 }
 
+test "a flat in an instrument's name can be typed as it is in a note" {
+  tab = open_tab("/")
+  tab.type("Who else is playing?", "clarinet in Bb")
+  tab.click("Clarinet in B♭")
+  expect tab.texts(css(".instrument h3")) == ["Trumpet in B♭ reads in", "Clarinet in B♭ reads in"]
+}
+
 test "each staff has its clef, its key signature and its note" {
   tab = open_tab("/")
   clefs = [0, 1, 2, 3].map(i => tab.attribute(css(".start.voice-{i} .clef"), "data-clef") else "")
