@@ -1,4 +1,5 @@
 import test_tabs { css, open_tab }
+import ../rules/instruments { Instrument }
 
 with test_tabs
 
@@ -47,6 +48,17 @@ test "a flat in an instrument's name can be typed as it is in a note" {
   tab.type("Who else is playing?", "clarinet in Bb")
   tab.click("Clarinet in B♭")
   expect tab.texts(css(".instrument h3")) == ["Trumpet in B♭ reads in", "Clarinet in B♭ reads in"]
+}
+
+test "every instrument is found by its whole name, with either way of writing a flat" {
+  set_time_limit(120s)
+  tab = open_tab("/")
+  tab.click("Remove: Trumpet in B♭")
+  flat = each("♭", "b")
+  for instrument in Instrument.all {
+    tab.type("Who else is playing?", instrument.title.replace("♭", flat))
+    expect tab.texts(css(".picker [role='option']")) == [instrument.title]
+  }
 }
 
 test "each staff has its clef, its key signature and its note" {
