@@ -49,9 +49,11 @@ fn as_option(instrument: Instrument) -> combobox.Option {
   combobox.Option { value: instrument.name, label: instrument.title }
 }
 
+fn as_typed(text: Str) -> Text { text.lower_ascii().replace("♭", "b") }
+
 view InstrumentPicker() {
   var search = ""
-  live matches = Instrument.all.filter(it => it.title.lower_ascii().contains(@search.lower_ascii()))
+  live matches = Instrument.all.filter(it => as_typed(it.title).contains(as_typed(@search)))
 
   <div class="picker">
     <label for="instruments">"Who else is playing?"</label>
