@@ -51,3 +51,10 @@ test "no series of changes leaves a plan unsound" (steps: List<(u8, SmallId, Sma
     expect plan.is_sound()
   }
 }
+
+test "a singer can be added to a saved plan that has the largest id" {
+  var plan = copy sunday
+  plan.singers[0].id = Int.max_value()
+  apply(edit plan, :add_singer(1))
+  expect plan.singers.size == 10 and plan.is_sound()
+}
