@@ -58,3 +58,15 @@ test "a singer can be added to a saved plan that has the largest id" {
   apply(edit plan, :add_singer(1))
   expect plan.singers.size == 10 and plan.is_sound()
 }
+
+test "a part and a singer can be added whatever ids are in use" (part_id: Int, id: Int) {
+  var plan = Plan {
+    ..sunday,
+    parts: [Part { ..sunday.parts[0], id: part_id }],
+    singers: [Singer { ..sunday.singers[0], id, part_id }],
+  }
+
+  apply(edit plan, :add_part)
+  apply(edit plan, :add_singer(part_id))
+  expect plan.parts.size == 2 and plan.singers.size == 2 and plan.is_sound()
+}
