@@ -69,7 +69,11 @@ pub fn apply(edit plan: Plan, change: Change) {
   }
 }
 
-fn unused_id(ids: [Int]) -> Int { (ids.max() else 0) + 1 }
+fn unused_id(ids: [Int]) -> Int {
+  var id = (ids.max() else 0).checked_add(1) else 0
+  while ids.has(id) { id += 1 }
+  id
+}
 
 fn add_part(edit plan: Plan) {
   id = unused_id(plan.parts.map(part => part.id))
