@@ -51,8 +51,9 @@ These are claims about the functions in site/src/rules, and hold for every call 
 - Conflicts are found exactly when no key is comfortable. No key suits all the parts of a group that's found, and some key would if any one of them were left out. Each part that fits nowhere is found, and each pair of the others that share no key. A larger group is found only when it's the one conflict given.
 - An instrument's written key sounds in the choir's key, given its row in the table of instruments. So does each capo position that's offered. Every key has one, and no lower fret than the first would do.
 - Every change keeps a plan *sound*: it has a part, every singer belongs to one, and no two parts or two singers share an id. No change alters or loses a part or a singer that it isn't about.
+- In a sound plan, these changes do what they ask: a tick, a singer's range, move or removal, a part's notes, the original key, and who has to reach a note.
 - A sound plan that's written as JSON reads back the same, and no text is read as an unsound one.
-- While a row's text is read as a mistake, the notes that it gives the plan are those from before the typing began.
+- While a row's text is read as a mistake, the notes that it gives the plan are those from before the typing began, and it has a message once it's asked for one. Otherwise they're just the notes that its fields are read as.
 
 ## What's checked as it runs
 
@@ -62,7 +63,8 @@ A note is on the piano, a range isn't upside down, a starting note is within its
 
 - The tables that those claims rest on: the letters' pitches and everyday names, the key signatures, the instruments and the guitar's chords.
 - Reading typed notes, when the typing in a row begins and ends, and showing a mistake's message. One test types at random, and compares what's saved and said with a plain model.
-- That a change does what was asked, that the browser keeps the plan, Undo, and two tabs at once.
+- That each control asks for the right change, that the other changes do what they ask, and that an edit spares the rest of its row.
+- That the browser keeps the plan, Undo, and two tabs at once, even if one doesn't hear the other.
 - All that the page says, draws and plays, including that it gives every part the one shift. On 40 made-up choirs of one to seven parts, choice.tests compares the verdict, the names in a conflict, the ranking, the overview, the badge, the bars, the cue sheet and the copied text with rules/model.tests, which calls none of the program's functions. The rest of the wording, the staves and the frequencies are read back for chosen examples.
 - That with the print styles on, the page is just the cue sheet, and keeps its out-of-range warning.
 

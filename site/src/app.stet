@@ -33,7 +33,12 @@ fn press(event: KeyEvent) {
 }
 
 view Page() {
-  <div class="app" on.keydown={press(event)} on.mousedown={drafts.begin_press()} on.mouseup={drafts.end_press()}>
+  <div
+    class="app"
+    on.keydown={press(event)}
+    on.mousedown={drafts.begin_press()}
+    on.mouseup={drafts.end_press()}
+  >
     <Masthead/>
     <main>
       <div class="picture">

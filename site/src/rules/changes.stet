@@ -43,10 +43,34 @@ spec fn is_about_singer(change: Change, singer: Singer) -> Bool {
   }
 }
 
+// The plan has what the change asked for, where that bears on which key is chosen.
+spec fn has_taken_effect(change: Change, plan: Plan) -> Bool {
+  match change {
+    :set_key(original) => plan.original_key == original
+    :set_coverage(coverage) => plan.coverage == coverage
+    :update_part(id, :notes(notes)) => every part in plan.parts {
+      part.id != id or (part.range == notes.range and part.first_note == notes.first_note)
+    }
+    :update_singer(id, detail) => every singer in plan.singers {
+      singer.id != id or match detail {
+        :name(_) => true
+        :range(notes) => singer.range == notes
+        :is_here(is_here) => singer.is_here == is_here
+        :part_id(to) => singer.part_id == to or every part in plan.parts { part.id != to }
+      }
+    }
+    :remove_singer(id) => every singer in plan.singers { singer.id != id }
+    else => true
+  }
+}
+
 // A change to a part or a singer that has gone does nothing, since another tab may have removed it.
 pub fn apply(edit plan: Plan, change: Change) {
   // A saved plan that wasn't sound would give way to the example at the next visit.
   claim if (old plan).is_sound() { plan.is_sound() }
+
+  // A tenor who's been ticked off can't go on being counted.
+  claim if (old plan).is_sound() { has_taken_effect(change, plan) }
 
   // No other part or singer is altered or lost.
   claim every part in old plan.parts { is_about_part(change, part) or plan.parts.has(part) }

@@ -26,6 +26,10 @@ pub fn Draft.in_use(self) -> Notes {
 }
 
 pub fn Draft.type_in(edit self, field: NoteField, text: Str) {
+  claim every i, shown in @typed {
+    shown == if i == Int(field) { text } else { old @typed[i] }
+  }
+
   // A mistake changes nothing, whatever was typed on the way to it.
   claim @before == old @before
   claim if read_notes(@typed) is :mistake(_, _) { @in_use() == old @before }
@@ -36,6 +40,7 @@ pub fn Draft.type_in(edit self, field: NoteField, text: Str) {
 
 pub fn Draft.show_mistake(edit self) {
   claim @before == old @before and @typed == old @typed
+  claim (@complaint() is none) == (read_notes(@typed) is :valid(_))
 
   @shows_mistake = true
 }

@@ -34,6 +34,14 @@ pub fn Notes.typed(self) -> Typed {
 }
 
 pub fn read_notes(typed: Typed) -> Reading {
+  // No note is swapped, made up or dropped.
+  claim if result is :valid(notes) {
+    parse_note(typed[0]) == notes.range.low
+      and parse_note(typed[1]) == notes.range.high
+      and (notes.first_note is none) == typed[2].is_blank()
+      and (typed[2].is_blank() or parse_note(typed[2]) == notes.first_note)
+  }
+
   low = parse_note(typed[0]) else return not_a_note(:low)
   high = parse_note(typed[1]) else return not_a_note(:high)
   if high.pitch() < low.pitch() {
