@@ -19,11 +19,17 @@ It opens on an example. **Start over** gives you four plain parts to fill in.
 4. The **cue sheet** is for the key that's showing. It can give the notes aloud, and be copied or printed.
 5. To hear any other note, click it on the piano, or Tab there, choose it with the arrows and press Enter.
 
-The browser keeps one plan, and saves it as you type. Changes can be undone until you leave the page, so long as no other tab has left the plan changed. All that you type in one field is one step.
+The browser keeps one plan, and saves it as you type. Changes can be undone until you leave the page, so long as no other tab has left the plan changed. All that you type in one field is one step. A row's notes are saved together, so if two tabs change them, the later one wins.
 
-## An open question
+## Open questions
 
-The spec doesn't say how several singers' ranges make one part's. Here **a note is in reach if someone on the part can sing it**, since that's the reading in which losing the best tenor costs anything. The page names each singer who can't reach all of their part, and a setting under the roll call asks that **everyone** reach every note.
+The spec doesn't settle these, and each can cost the director something.
+
+1. **How do several singers' ranges make one part's?** Here a note is in reach if **someone** on the part can sing it, since that's the reading in which losing the best tenor costs anything. So a key can be comfortable though no one tenor can sing the whole line. The page names each singer who can't reach all of their part, but the cue sheet doesn't. A setting under the roll call asks that **everyone** reach every note, and could be the default.
+2. **Should a key that stretches nobody rank first?** The ranking goes by the parts alone. In the example with Tomás back, G major is first though three singers can't reach all of it, and E♭ major, which everyone can sing, is fifth.
+3. **Should a range count before she has typed it?** A new singer, and each row of a fresh start, has a usual range that counts at once. Adding a blank tenor to the example moves the best key from E♭ to F. Such rows could start empty instead.
+4. **Should a row with a mistake hold up the answer?** Its old notes stay in use, and only the panel of fields says so. The verdict and a printed or copied cue sheet have no warning, and a reload drops what was typed. They could warn too, or give no key until it's mended.
+5. **Should Start over keep the singers?** It clears them with the music, and after a reload Undo can't bring them back. There could be a "New piece" that keeps the roll.
 
 ## The rules
 
