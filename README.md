@@ -21,27 +21,22 @@ It opens on an example. **Start over** gives you four plain parts to fill in.
 
 The browser keeps one plan, and saves it as you type. Changes can be undone until you leave the page, so long as no other tab has left the plan changed. All that you type in one field is one step. A row's notes are saved together, so if two tabs change them, the later one wins.
 
-## Open questions
-
-The spec doesn't settle these, and each can cost the director something.
-
-1. **How do several singers' ranges make one part's?** Here a note is in reach if **someone** on the part can sing it, since that's the reading in which losing the best tenor costs anything. So a key can be comfortable though no one tenor can sing the whole line. The page names each singer who can't reach all of their part, but the cue sheet doesn't. A setting under the roll call asks that **everyone** reach every note, and could be the default.
-2. **Should a key that stretches nobody rank first?** The ranking goes by the parts alone. In the example with Tomás back, G major is first though three singers can't reach all of it, and E♭ major, which everyone can sing, is fifth.
-3. **Should a range count before she has typed it?** A new singer, and each row of a fresh start, has a usual range that counts at once. Adding a blank tenor to the example moves the best key from E♭ to F. Such rows could start empty instead.
-4. **Should a row with a mistake hold up the answer?** Its old notes stay in use, and only the panel of fields says so. The verdict and a printed or copied cue sheet have no warning, and a reload drops what was typed. They could warn too, or give no key until it's mended.
-5. **Should Start over keep the singers?** It clears them with the music, and after a reload Undo can't bring them back. There could be a "New piece" that keeps the roll.
-
 ## The rules
 
 - Every part moves by the same whole number of semitones, up to an octave either way.
+- A note is in reach if **someone** on the part can sing it, so a key can be comfortable though no one tenor can sing the whole line. A setting under the roll call asks that **everyone** can. A singer who can't reach all of their part is *stretched*, and each row of the roll counts as one singer.
+- A new singer's two notes start empty. Until both are good, that singer counts for nothing, under either setting: no reach, no line on the chart, and never stretched. The row says so. A field that's still empty is no mistake, but once a range has been given, emptying one is. A fresh start's four rows have their usual ranges.
 - A part fits if every pitch from its lowest note to its highest is in reach. A gap between two singers' ranges is out of reach, and a part with nobody here fits nowhere.
-- A key is called comfortable only if all parts fit. Those keys are ranked by the tightest part's room, counted up to two semitones, then by the smallest move, and then down before up.
+- A key is called comfortable only if all parts fit. Those keys are ranked by the fewest stretched singers, then by the tightest part's room, counted up to two semitones, then by the smallest move, and then down before up.
+- When the written key is comfortable but isn't first, the verdict says whom it stretches, if that's more singers than the best key does, and otherwise that it has less room.
 - When no key is comfortable, the page names each part that fits nowhere, and each pair of the others that share no key. If there are none of those, it names a larger group that shares no key. The bars show the key that misses the fewest notes.
 - Notes are spelled to suit the new key, and a pitch of its scale takes the scale's name, however it was typed. A pitch outside the scale stays raised or lowered as it was typed, so that a leading note is still one. If that would need three sharps or flats, it takes its everyday name. A piece that isn't moved keeps the typed names.
 - A new key takes the name with fewer sharps or flats. Between six of each, only a key that had sharps gets sharps. An instrument's key is named in the same way.
 - The capo goes on the lowest fret that allows C, G, D, A or E shapes, or in a minor key Am, Em or Dm.
 - A row of notes with a mistake in it changes nothing, and says which range is still in use. A good note counts as soon as it's typed, but is taken back if it turns into a mistake before its field is left, as F5 does in F54.
 - That message shows under both **The music** and **Today's singers**. It stays until you mend the row, press Escape in it, start over or reload, or the row is removed or its notes are changed from elsewhere.
+- A mistake doesn't hold up the answer. For as long as its message shows, the verdict and the cue sheet, on screen, printed and copied, name the row and the notes that are still in use. They also name each singer who is ticked but isn't counted yet. A singer who's away gets neither warning there.
+- **Start over** clears the singers with the music, and its menu says so.
 
 ## What's proved
 
