@@ -159,3 +159,23 @@ test "a printout keeps its warning, on the paper and above the notes" {
   expect warning.y + warning.height <= tab.bounding_box(css(".starts")).y
   expect not tab.overflows_horizontally(css("html"))
 }
+
+test "a trumpet's card says which key it stands for, when its interval spells another" {
+  tab = open_tab("/")
+  card = css(".instrument :is(strong, p)")
+  tab.click("B major, up 4 semitones")
+  expect tab.texts(card)
+    == ["D♭ major", "This stands for C♯ major, a major second higher, respelled with 5 flats"]
+  tab.click("F♯ major, down 1 semitone")
+  expect tab.texts(card)
+    == ["A♭ major", "This stands for G♯ major, a major second higher, respelled with 4 flats"]
+  tab.click("E major, down 3 semitones")
+  expect tab.texts(card) == ["F♯ major", "Written a major second higher, with 6 sharps"]
+
+  tab.click("Remove: Trumpet in B♭")
+  tab.type("Who else is playing?", "trumpet in d")
+  tab.click("Trumpet in D")
+  tab.click("D♭ major, down 6 semitones")
+  expect tab.texts(card)
+    == ["B major", "This stands for C♭ major, a major second lower, respelled with 5 sharps"]
+}
