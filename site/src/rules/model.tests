@@ -77,6 +77,14 @@ pub fn written_key(instrument: Instrument, concert: MusicKey) -> Text {
   key_name(moved_key(concert, written_higher_by(instrument)))
 }
 
+// The key that a copyist would reach, by counting out an interval's letters and semitones.
+pub fn key_at_interval(from: MusicKey, letters_up: Int, semitones_up: Int) -> Text {
+  letter = (key_letter(from) + letters_up).floor_mod(7)
+  sound = key_pitch(from) + semitones_up
+  sign = [0, 1, 2, 3, 4].first_where(i => (white_keys[letter] + i - 2 - sound) % 12 == 0)
+  "{letters[letter]}{signs[sign else panic("Two signs will do.")]} {from.mode.name}"
+}
+
 pub fn capo(concert: MusicKey) -> Text {
   shapes: List<(Str, Int)> = match concert.mode {
     :major => [("C", 0), ("G", 7), ("D", 2), ("A", 9), ("E", 4)]
