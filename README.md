@@ -31,7 +31,7 @@ The browser keeps one plan, and saves it as you type. Changes can be undone unti
 - When the written key is comfortable but isn't first, the verdict says whom it stretches, if that's more singers than the best key does, and otherwise that it has less room.
 - When no key is comfortable, the page names each part that fits nowhere, and each pair of the others that share no key. If there are none of those, it names a larger group that shares no key. The bars show the key that misses the fewest notes.
 - Notes are spelled to suit the new key, and a pitch of its scale takes the scale's name, however it was typed. A pitch outside the scale stays raised or lowered as it was typed, so that a leading note is still one. If that would need three sharps or flats, it takes its everyday name. A piece that isn't moved keeps the typed names.
-- A new key takes the name with fewer sharps or flats. Between six of each, only a key that had sharps gets sharps. An instrument's key is named in the same way.
+- A new key takes the name with fewer sharps or flats. Between six of each, only a key that had sharps gets sharps. An instrument's key is named in the same way. If that isn't the key that its interval spells, its card says which key it stands for.
 - The capo goes on the lowest fret that allows C, G, D, A or E shapes, or in a minor key Am, Em or Dm.
 - A row of notes with a mistake in it changes nothing, and says which range is still in use. A good note counts as soon as it's typed, but is taken back if it turns into a mistake before its field is left, as F5 does in F54.
 - That message shows under both **The music** and **Today's singers**. It stays until you mend the row, press Escape in it, start over or reload, or the row is removed or its notes are changed from elsewhere.
@@ -50,7 +50,8 @@ These are claims about the functions in site/src/rules, and hold for every call 
 - The semitones to spare above or below a note are all in reach, and the next one isn't. A part that fits has just the room of its tighter end.
 - The ranking has every comfortable key once, and no other, in the order that the rules give. The suggested key is the best of them. If there are none, it misses the fewest notes, and a tie goes to the smaller move, and then down.
 - Conflicts are found exactly when no key is comfortable. No key suits all the parts of a group that's found, and some key would if any one of them were left out. Each part that fits nowhere is found, and each pair of the others that share no key. A larger group is found only when it's the one conflict given.
-- An instrument's written key sounds in the choir's key, given its row in the table of instruments. So does each capo position that's offered. Every key has one, and no lower fret than the first would do.
+- An instrument's written key sounds in the choir's key, given its row in the table of instruments. It's found to stand for another just when its interval leads to another letter, and that key has the letter and the same sound.
+- Each capo position that's offered sounds in the choir's key. Every key has one, and no lower fret than the first would do.
 - Every change keeps a plan *sound*: it has a part, every singer belongs to one, and no two parts or two singers share an id. No change alters or loses a part or a singer that it isn't about.
 - In a sound plan, these changes do what they ask: a tick, a singer's range, move or removal, a part's notes, the original key, and who has to reach a note.
 - A sound plan that's written as JSON reads back the same, and no text is read as an unsound one.

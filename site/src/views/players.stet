@@ -23,7 +23,14 @@ view WrittenKey(instrument: Instrument) {
     <h3>"{instrument.title} reads in"</h3>
     <strong>{@written.name()}</strong>
     <Staff clef={:treble} in_key={@written}/>
-    <p class="hint">"Written {instrument.written}, with {sharps_or_flats(@written)}"</p>
+    <p class="hint">
+      if instrument.stands_for(choice.new_key) is some(keynote) {
+        "This stands for {keynote.name()} {@written.mode.name}, {instrument.written}, respelled"
+      } else {
+        "Written {instrument.written},"
+      }
+      " with {sharps_or_flats(@written)}"
+    </p>
   </article>
 }
 
