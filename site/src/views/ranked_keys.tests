@@ -1,4 +1,8 @@
-import test_tabs { css, open_tab }
+import json
+import test_tabs { BrowserTab, css, open_tab }
+import ../rules/example { sunday }
+import ../rules/notes { usual_note }
+import ../rules/plan { NoteRange, Plan, Singer }
 
 with test_tabs
 
@@ -29,4 +33,44 @@ test "with no comfortable key, the table says what to try" {
   tab.click("Walter is here")
   tab.click("Kofi is here")
   expect tab.has_text(css(".ranked"), "There are none. Try moving a singer")
+}
+
+// Ten singers on each part. As it's written, three of each ten can't reach the top note.
+fn choir_of_forty() -> Plan {
+  var singers = List<Singer>()
+  for part in sunday.parts {
+    for i in 1..=10 {
+      top = part.range.high.pitch() + (if i <= 3 { -1 } else { 2 })
+      range = NoteRange { low: usual_note(part.range.low.pitch() - 4), high: usual_note(top) }
+      singers.push(Singer { id: singers.size, name: "{part.name} {i}", part_id: part.id, range })
+    }
+  }
+
+  Plan { ..sunday, singers }
+}
+
+fn open_at_1280(plan: Plan) -> BrowserTab {
+  tab = open_tab("/")
+  tab.resize(1280, 800)
+  tab.store(:local, "plan", json.encode(plan))
+  tab
+}
+
+fn expect_every_column(tab: BrowserTab) {
+  panel = tab.bounding_box(css(".ranked"))
+  columns = tab.bounding_boxes(css(".ranked thead th"))
+  expect columns.size == 6
+  for column in columns { expect column.x + column.width <= panel.x + panel.width }
+  expect not tab.overflows_horizontally(css(".ranked :has(> table)"))
+  expect not tab.overflows_horizontally(css("html"))
+}
+
+fn stretched_in(tab: BrowserTab, name: Str) -> List<Text> {
+  tab.texts(css("tr:has([aria-label^='Show {name},']) td:nth-child(4)"))
+}
+
+test "twelve stretched singers leave room for the trumpet and the guitar" {
+  tab = open_at_1280(choir_of_forty())
+  expect_every_column(tab)
+  expect stretched_in(tab, "G major") == ["Soprano 1, Soprano 2, Soprano 3 and 9 more"]
 }
