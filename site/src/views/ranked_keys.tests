@@ -2,7 +2,7 @@ import json
 import test_tabs { BrowserTab, css, open_tab }
 import ../rules/example { sunday }
 import ../rules/notes { usual_note }
-import ../rules/plan { NoteRange, Plan, Singer }
+import ../rules/plan { NoteRange, Part, Plan, Singer, range }
 
 with test_tabs
 
@@ -41,8 +41,13 @@ fn choir_of_forty() -> Plan {
   for part in sunday.parts {
     for i in 1..=10 {
       top = part.range.high.pitch() + (if i <= 3 { -1 } else { 2 })
-      range = NoteRange { low: usual_note(part.range.low.pitch() - 4), high: usual_note(top) }
-      singers.push(Singer { id: singers.size, name: "{part.name} {i}", part_id: part.id, range })
+      reach = NoteRange { low: usual_note(part.range.low.pitch() - 4), high: usual_note(top) }
+      singers.push(Singer {
+        id: singers.size,
+        name: "{part.name} {i}",
+        part_id: part.id,
+        range: reach,
+      })
     }
   }
 
@@ -73,4 +78,22 @@ test "twelve stretched singers leave room for the trumpet and the guitar" {
   tab = open_at_1280(choir_of_forty())
   expect_every_column(tab)
   expect stretched_in(tab, "G major") == ["Soprano 1, Soprano 2, Soprano 3 and 9 more"]
+}
+
+test "every column shows, however many the parts and the singers, and however long their names" {
+  set_time_limit(120s)
+  name = each("Jo", "Maria Magdalena van der Westhuizen", "W".repeat(80))
+  (part_count, each_stretches) = each((1, 4), (4, 10), (12, 0), (12, 1))
+
+  // All the parts are equally tight, so each is named under "Least room".
+  var parts = List<Part>(), singers = List<Singer>()
+  for part_id in 0..part_count {
+    parts.push(Part { id: part_id, name, range: range("C4", "C5") })
+    for i in 0..=each_stretches {
+      reach = if i == 0 { range("A3", "E5") } else { range("E4", "G4") }
+      singers.push(Singer { id: singers.size, name, part_id, range: reach })
+    }
+  }
+
+  expect_every_column(open_at_1280(Plan { ..sunday, parts, singers }))
 }
