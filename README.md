@@ -29,6 +29,7 @@ The browser keeps one plan, and saves it as you type. Changes can be undone unti
 - A part fits if every pitch from its lowest note to its highest is in reach. A gap between two singers' ranges is out of reach, and a part with nobody here fits nowhere.
 - A key is called comfortable only if all parts fit. Those keys are ranked by the fewest stretched singers, then by the tightest part's room, counted up to two semitones, then by the smallest move, and then down before up.
 - When the written key is comfortable but isn't first, the verdict says whom it stretches, if that's more singers than the best key does, and otherwise that it has less room.
+- A list of more than four stretched singers gives the first three, and how many more. The one exception is the sentence under the keyboard, which has every name for the key that's showing.
 - When no key is comfortable, the page names each part that fits nowhere, and each pair of the others that share no key. If there are none of those, it names a larger group that shares no key. The bars show the key that misses the fewest notes.
 - Notes are spelled to suit the new key, and a pitch of its scale takes the scale's name, however it was typed. A pitch outside the scale stays raised or lowered as it was typed, so that a leading note is still one. If that would need three sharps or flats, it takes its everyday name. A piece that isn't moved keeps the typed names.
 - A new key takes the name with fewer sharps or flats. Between six of each, only a key that had sharps gets sharps. An instrument's key is named in the same way. If that isn't the key that its interval spells, its card says which key it stands for.

@@ -56,7 +56,11 @@ fn ranking_row(plan: Plan, rank: Int, move: Int) -> List<Text> {
     "{rank} {name_at(plan, move)}",
     signed(move),
     "{room} {tightest.map(part => part.name).join(", ")}",
-    if stretched.is_empty() { "Nobody" } else { stretched.join(", ") },
+    match stretched.size {
+      0 => "Nobody"
+      1..=4 => stretched.join(", ")
+      else => "{stretched[0]}, {stretched[1]}, {stretched[2]} and {stretched.size - 3} more"
+    },
     model.written_key(:trumpet_b_flat, concert),
     model.capo(concert),
   ]

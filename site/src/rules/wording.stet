@@ -10,6 +10,16 @@ pub fn listed(items: [Text]) -> Text {
   "{items[..items.size - 1].join(", ")} and {items[items.size - 1]}"
 }
 
+// Up to four names are short enough to give in full.
+pub fn abridged(names: [Text]) -> Text? {
+  if names.size <= 4 { return none }
+  "{names[..3].join(", ")} and {names.size - 3} more"
+}
+
+pub fn stretched_names(plan: Plan, shift: Shift) -> List<Text> {
+  plan.stretched(shift).map(singer => "{singer.title()}")
+}
+
 pub fn semitones(count: Int) -> Text { count.with_noun("semitone", "semitones") }
 
 pub fn movement(shift: Int) -> Text {
@@ -59,11 +69,12 @@ fn troubles(plan: Plan, shift: Shift) -> List<Text> {
 }
 
 // How the choir would fare in one key.
-pub fn remark(plan: Plan, shift: Shift) -> Text {
+pub fn remark(plan: Plan, shift: Shift, is_brief: Bool = false) -> Text {
   if not is_comfortable(plan.choir(), shift) { return troubles(plan, shift).join(" ") }
-  names = plan.stretched(shift).map(singer => "{singer.title()}")
+  names = stretched_names(plan, shift)
   if names.is_empty() { return "Everyone here can sing every note of their part." }
-  "Every part fits, though some notes are out of reach for {listed(names)}."
+  who = if is_brief and abridged(names) is some(few) { few } else { listed(names) }
+  "Every part fits, though some notes are out of reach for {who}."
 }
 
 fn run_of_shifts(run: Span) -> Text {

@@ -46,7 +46,7 @@ view ShiftColumn(shift: Shift) {
     class.comfortable={choice.ranked.has(shift)}
     aria-pressed={shift == choice.shift}
     aria-label="{@new_key.name()}, {movement(shift)}"
-    data-tip={remark(session.plan, shift)}
+    data-tip={remark(session.plan, shift, is_brief: true)}
     on.click={choice.pick(shift)}
   >
     <b>{@new_key.tonic().name()}</b>

@@ -97,3 +97,17 @@ test "every column shows, however many the parts and the singers, and however lo
 
   expect_every_column(open_at_1280(Plan { ..sunday, parts, singers }))
 }
+
+test "five stretched singers are abridged, and the keyboard can bring up all their names" {
+  tab = open_tab("/")
+  tab.click("Tomás is here")
+  expect stretched_in(tab, "A♭ major") == ["June, Ruth, Ben and 2 more"]
+  expect tab.attribute("A♭ major, up 1 semitone", "data-tip")
+    == "Every part fits, though some notes are out of reach for June, Ruth, Ben and 2 more."
+  tab.press_in(css("[aria-label^='Show A♭ major,']"), "enter")
+  expect tab.texts(css(".remark")) == [
+    "Every part fits, though some notes are out of reach for June, Ruth, Ben, Idris and Walter.",
+  ]
+  tab.click("Ruth is here")
+  expect stretched_in(tab, "A♭ major") == ["June, Ben, Idris, Walter"]
+}
