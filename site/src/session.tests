@@ -2,6 +2,7 @@ import json
 import random
 import test_tabs { BrowserTab, css, open_tab, role }
 import ./rules/plan { range }
+import ./views/helpers { ranking }
 
 with test_tabs
 
@@ -11,7 +12,8 @@ test "the plan and the picked key outlast a reload" {
   tab.click("D major, down 5 semitones")
   tab.reload()
   expect tab.value("Highest note for Ben") == "G♭4"
-  expect tab.texts(css(".verdict h2, .showing h2")) == ["Sing it in E major", "D major"]
+  expect tab.texts(css(".verdict h2, .showing h2")) == ["Sing it in E♭ major", "D major"]
+  expect ranking(tab) == "E♭ E F F♯ D D♭"
 }
 
 test "Undo and Redo take the fields and the answer with them" {
@@ -21,7 +23,7 @@ test "Undo and Redo take the fields and the answer with them" {
   tab.type("Highest note for Ben", "A4")
   tab.click("Undo")
   expect tab.value("Highest note for Ben") == "F4" and tab.is_disabled("Undo")
-  expect tab.texts(css(".verdict h2")) == ["Sing it in E♭ major"]
+  expect ranking(tab) == "E♭ E F D D♭"
   tab.click("Redo")
   expect tab.value("Highest note for Ben") == "A4" and tab.is_disabled("Redo")
 }
@@ -71,7 +73,7 @@ test "a damaged plan is reported, and the example stands in" {
   tab.store(:local, "plan", damaged)
   tab.reload()
   expect tab.is_visible("What was saved here couldn’t be read, so this is the example.")
-  expect tab.texts(css(".verdict h2")) == ["Sing it in E♭ major"]
+  expect ranking(tab) == "E♭ E F D D♭"
 }
 
 test "Undo spares another tab's change, even one that this tab was slow to hear of" {
@@ -146,7 +148,7 @@ test "ticking a singer keeps the range that another tab gave him, even if this o
   tab.store(:local, "plan", json.encode(newer), is_heard: false)
   tab.click("Tomás is here")
   expect tab.value("Highest note for Tomás") == "E4"
-  expect tab.texts(css(".verdict h2")) == ["Sing it in E♭ major"]
+  expect ranking(tab) == "E♭ E F D D♭"
 }
 
 type RowEdit = tick | move | singer_name | singer_notes | part_name | part_notes

@@ -146,7 +146,9 @@ const nearest_first = List.filled_by(25, i => if i % 2 == 0 { i / 2 } else { -(i
 
 pub fn ranking(plan: Plan) -> List<Int> {
   comfortable = nearest_first.filter(shift => all_fit(plan, plan.parts, shift))
-  comfortable.sorted_by(shift => -min(2, room(plan, plan.parts, shift) else panic("It fits.")))
+  roomiest_first =
+    comfortable.sorted_by(shift => -min(2, room(plan, plan.parts, shift) else panic("It fits.")))
+  roomiest_first.sorted_by(shift => stretched(plan, shift).size)
 }
 
 pub fn suggestion(plan: Plan) -> Int {

@@ -4,13 +4,13 @@ import ./model
 import ./ranking { ranked_shifts }
 
 test "without the best tenor, the anthem has to come down" {
-  expect ranked_shifts(sunday.choir()) == [-4, -3, -5, -2, -6]
+  expect ranked_shifts(sunday.choir()) == [-4, -3, -2, -5, -6]
 }
 
-test "with him, the original key is best" {
+test "with him, the key that stretches nobody is still the best" {
   var plan = copy sunday
   for edit singer in plan.singers { singer.is_here = true }
-  expect ranked_shifts(plan.choir()) == [0, -1, -2, -3, -4, 1, -5, 2, -6]
+  expect ranked_shifts(plan.choir()) == [-4, -2, -3, 0, -1, -5, -6, 1, 2]
 }
 
 test "just one key suits every singer" {

@@ -15,9 +15,17 @@ fn useful_room(choir: [Section], shift: Shift) -> Int {
   least
 }
 
-// The best key has the most room. After that it's the smallest move, and then down before up.
-fn order(choir: [Section], shift: Shift) -> (Int, Int, Int) {
-  (-useful_room(choir, shift), shift.abs(), shift)
+// How many singers would have to leave some of their part to others.
+pub fn stretch_count(choir: [Section], shift: Shift) -> Int {
+  choir.sum(
+    section => section.voices.count(voice => not voice.covers(section.written.moved(shift)))
+  )
+}
+
+// The best key stretches the fewest singers. After that it's the most room, then the smallest move,
+// and then down before up.
+fn order(choir: [Section], shift: Shift) -> (Int, Int, Int, Int) {
+  (stretch_count(choir, shift), -useful_room(choir, shift), shift.abs(), shift)
 }
 
 spec fn is_nearer(one: Shift, other: Shift) -> Bool {
@@ -25,7 +33,9 @@ spec fn is_nearer(one: Shift, other: Shift) -> Bool {
 }
 
 spec fn is_better(choir: [Section], one: Shift, other: Shift) -> Bool {
+  (stretched, other_stretched) = (stretch_count(choir, one), stretch_count(choir, other))
   (room, other_room) = (useful_room(choir, one), useful_room(choir, other))
+  if stretched != other_stretched { return stretched < other_stretched }
   room > other_room or (room == other_room and is_nearer(one, other))
 }
 

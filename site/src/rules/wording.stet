@@ -115,11 +115,14 @@ fn why_move(plan: Plan, best: Shift) -> Text {
   original = plan.original_key.name()
   shares_name = plan.original_key.shifted(best) == plan.original_key
   faults = troubles(plan, 0)
-  if faults.is_empty() {
-    return "{if shares_name { "The written octave" } else { original }} works too, with less room."
+  if not faults.is_empty() {
+    return "{if shares_name { "As written" } else { "In {original}" }}, {faults.join(" ")}"
   }
 
-  "{if shares_name { "As written" } else { "In {original}" }}, {faults.join(" ")}"
+  works = "{if shares_name { "The written octave" } else { original }} works too"
+  names = stretched_names(plan, 0)
+  if names.size <= plan.stretched(best).size { return "{works}, with less room." }
+  "{works}, but is a stretch for {abridged(names) else listed(names)}."
 }
 
 pub data Verdict { headline: Text, reasons: List<Text> }

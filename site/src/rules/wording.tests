@@ -1,6 +1,8 @@
+import ./choirs { made_up }
 import ./example { sunday }
-import ./helpers { section }
+import ./helpers { named, section }
 import ./keys { Mode, all_keys }
+import ./model
 import ./notes { usual_note }
 import ./plan { NoteRange, Singer, range }
 
@@ -16,15 +18,71 @@ fn with_tenor_part(low: Str, high: Str) -> Plan {
   plan
 }
 
+fn duet(ann: NoteRange, bea: NoteRange) -> Plan {
+  Plan {
+    title: "",
+    original_key: named("C major"),
+    parts: [Part { id: 1, name: "Tune", range: range("C4", "C5") }],
+    singers: [
+      Singer { id: 1, name: "Ann", part_id: 1, range: ann },
+      Singer { id: 2, name: "Bea", part_id: 1, range: bea },
+    ],
+  }
+}
+
 test "a key that needn't change" {
-  expect verdict(without([]))
-    == Verdict { headline: "Keep it in G major", reasons: ["It’s the best of 9 comfortable keys."] }
+  expect verdict(duet(range("A3", "C5"), range("C4", "E5")))
+    == Verdict { headline: "Keep it in C major", reasons: ["It’s the best of 8 comfortable keys."] }
+}
+
+test "a key that stretches one singer beats a nearer and roomier one that stretches both" {
+  plan = duet(range("A3", "B4"), range("D4", "E5"))
+  ranked = ranked_shifts(plan.choir())
+  expect ranked.map(shift => plan.original_key.shifted(shift).tonic().name()).join(" ")
+    == "B D B♭ E♭ A E C D♭"
+  expect ranked.map(shift => plan.stretched(shift).size) == [1, 1, 1, 1, 1, 1, 2, 2]
+  expect verdict(plan).reasons[0]
+    .ends_with(". C major works too, but is a stretch for Ann and Bea.")
 }
 
 test "a move that only buys room says so" {
-  expect verdict(with_tenor_part("F#3", "F4")).reasons == [
-    "That’s down 2 semitones, and the best of 7 comfortable keys. G major works too, with less room.",
+  // Every key stretches Bea.
+  expect verdict(duet(range("G3", "C5"), range("E4", "G4"))).reasons == [
+    "That’s down 2 semitones, and the best of 6 comfortable keys. C major works too, with less room.",
   ]
+}
+
+test "a move that spares singers names them, and abridges more than four" {
+  expect verdict(with_tenor_part("F#3", "F4")).reasons == [
+    "That’s down 2 semitones, and the best of 7 comfortable keys. G major works too, but is a stretch for June and Idris.",
+  ]
+
+  var plan = without([])
+  plan.singers[2].range = range("F3", "B4")
+  plan.singers[7].range = range("E2", "B3")
+  expect verdict(plan).reasons[0].ends_with("a stretch for June, Ruth, Ben and 2 more.")
+}
+
+test "the reason for leaving a comfortable written key is true by the plain model" {
+  var kinds = Set<Bool>()
+  for seed in 0..300 {
+    plan = made_up(u32(seed))
+    ranked = model.ranking(plan)
+    if not ranked.has(0) or ranked[0] == 0 { continue }
+    reason = verdict(plan).reasons[0]
+    names = model.stretched(plan, 0)
+    stretches_more = names.size > model.stretched(plan, ranked[0]).size
+    kinds.add(stretches_more)
+    if stretches_more {
+      expect reason.contains("works too, but is a stretch for {names[0]}")
+    } else {
+      expect reason.ends_with("works too, with less room.")
+      rooms = [0, ranked[0]].filter_map(shift => model.room(plan, plan.parts, shift))
+      expect rooms[0] < rooms[1]
+    }
+  }
+
+  expect kinds.size == 2
 }
 
 test "a move of an octave isn't called by the same name as staying put" {

@@ -1,4 +1,5 @@
 import test_tabs { css, open_tab, wait }
+import ./helpers { ranking }
 
 with test_tabs
 
@@ -7,7 +8,7 @@ const not_a_note = "Give a note on the piano with its octave, such as C4, F#3 or
 test "a note counts as soon as it's typed, and is tidied when its field is left" {
   tab = open_tab("/")
   tab.type("Highest note for Ben", "f#4")
-  expect tab.texts(css(".verdict h2")) == ["Sing it in E major"]
+  expect ranking(tab) == "E♭ E F F♯ D D♭"
   expect tab.value("Highest note for Ben") == "f#4"
   tab.press("tab")
   expect tab.value("Highest note for Ben") == "F♯4"
@@ -20,7 +21,7 @@ test "a half-typed note changes nothing, and is only a mistake once it's left" {
   tab.press("tab")
   expect tab.texts(css(".mistake")) == ["{not_a_note} Still using C3 to F4."]
   expect tab.attribute("Highest note for Ben", "aria-invalid") == "true"
-  expect tab.texts(css(".verdict h2")) == ["Sing it in E♭ major"]
+  expect ranking(tab) == "E♭ E F D D♭"
   tab.click("Ben is here")
   expect tab.value("Highest note for Ben") == "A"
   tab.press_in("Highest note for Ben", "escape")
@@ -35,19 +36,19 @@ test "a range can be upside down on its way to being right" {
     == ["The highest note, E♭4, is below the lowest, F4. Still using B♭2 to E♭4."]
   tab.type("Highest note for Idris", "C5")
   expect tab.count(css(".mistake")) == 0
-  expect tab.texts(css(".verdict h2")) == ["Keep it in G major"]
+  expect tab.texts(css(".verdict h2")) == ["Sing it in F major"]
 }
 
 test "a mistake that begins with a good note changes nothing" {
   tab = open_tab("/")
   tab.type("Highest note for Ben", "F54")
-  expect tab.texts(css(".verdict h2")) == ["Sing it in E♭ major"]
+  expect ranking(tab) == "E♭ E F D D♭"
   tab.press(each("tab", "enter"))
   expect tab.texts(css(".mistake")) == ["{not_a_note} Still using C3 to F4."]
   expect tab.value("Highest note for Ben") == "F54" and tab.is_disabled("Undo")
   tab.reload()
   expect tab.value("Highest note for Ben") == "F4"
-  expect tab.texts(css(".verdict h2")) == ["Sing it in E♭ major"]
+  expect ranking(tab) == "E♭ E F D D♭"
 }
 
 test "a starting note that's erased on the way to a mistake stays on the cue sheet" {

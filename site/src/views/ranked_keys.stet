@@ -19,7 +19,9 @@ pub view RankedKeys() {
   <section class="panel ranked">
     <header>
       <h2>"Comfortable keys, best first"</h2>
-      <p class="hint">"By the most room, up to two semitones, and then by the smallest move"</p>
+      <p class="hint">
+        "By the fewest singers stretched, then the most room up to two semitones, then the smallest move"
+      </p>
     </header>
     <data_table.Table
       table={@table}

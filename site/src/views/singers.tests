@@ -1,13 +1,19 @@
 import test_tabs { css, open_tab }
+import ./helpers { ranking }
 
 with test_tabs
 
-test "when the best tenor is back, the bars return to the original key" {
+test "when the best tenor is back, the original key works, but E♭ stretches nobody" {
   tab = open_tab("/")
   expect tab.texts(css(".roll.voice-2 .hint")) == ["2 of 3 here"]
   tab.click("Tomás is here")
   expect tab.texts(css(".roll.voice-2 .hint")) == ["3 of 3 here"]
-  expect tab.texts(css(".verdict h2, .showing h2")) == ["Keep it in G major", "G major"]
+  expect tab.texts(css(".verdict h2, .reason, .showing h2")) == [
+    "Sing it in E♭ major",
+    "That’s down 4 semitones, and the best of 9 comfortable keys. G major works too, but is a stretch for June, Ben and Idris.",
+    "E♭ major",
+  ]
+  expect ranking(tab) == "E♭ F E G F♯ D D♭ A♭ A"
 }
 
 test "a key that was picked stays, and is judged again" {
@@ -15,7 +21,7 @@ test "a key that was picked stays, and is judged again" {
   tab.click("F major, down 2 semitones")
   tab.click("Ben is here")
   expect tab.texts(css(".showing h2, .stepper .badge")) == ["F major", "Out of range"]
-  expect tab.texts(css(".verdict h2")) == ["Sing it in D major"]
+  expect tab.texts(css(".verdict h2")) == ["Sing it in E♭ major"] and ranking(tab) == "E♭ D D♭"
 }
 
 test "a part with nobody here is named, and no key is called comfortable" {
@@ -42,7 +48,8 @@ test "an alto can help the tenors out" {
   tab.click("Move to Tenor")
   expect tab.texts(css(".roll .hint"))
     == ["2 of 2 here", "1 of 1 here", "3 of 4 here", "2 of 2 here"]
-  expect tab.texts(css(".verdict h2")) == ["Keep it in G major"]
+  expect tab.texts(css(".verdict h2")) == ["Sing it in E♭ major"]
+  expect ranking(tab) == "E♭ F E G F♯ A♭ A"
 }
 
 test "a singer is added, named and removed" {
@@ -51,10 +58,10 @@ test "a singer is added, named and removed" {
   expect tab.is_focused("Name of Unnamed singer")
   tab.type("Name of Unnamed singer", "Lev")
   tab.press("enter")
-  expect tab.texts(css(".verdict h2")) == ["Sing it in F major"]
+  expect ranking(tab) == "E♭ F E F♯ D G D♭"
   tab.click("More for Lev")
   tab.click("Remove Lev")
-  expect tab.texts(css(".verdict h2")) == ["Sing it in E♭ major"]
+  expect ranking(tab) == "E♭ E F D D♭"
 }
 
 test "a name that's just been typed survives a click on its checkbox" {
