@@ -70,3 +70,12 @@ test "a name that's just been typed survives a click on its checkbox" {
   tab.click(css("input:has(+ #singer-6)"))
   expect not tab.is_checked("Benedict is here")
 }
+
+test "a tenor who has given no range doesn't make G major work" {
+  tab = open_tab("/")
+  tab.click("Add a singer to Tenor")
+  expect tab.texts(css(".reason")) == [
+    "That’s down 4 semitones, and the best of 5 comfortable keys. In G major, Tenor goes 2 semitones too high.",
+  ]
+  expect ranking(tab) == "E♭ E F D D♭"
+}
