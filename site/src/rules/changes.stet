@@ -43,6 +43,14 @@ spec fn is_about_singer(change: Change, singer: Singer) -> Bool {
   }
 }
 
+spec fn gives_range(change: Change, singer: Singer) -> Bool {
+  match change {
+    :start_over(_) => true
+    :update_singer(id, :range(_)) => id == singer.id
+    else => false
+  }
+}
+
 // The plan has what the change asked for, where that bears on which key is chosen.
 spec fn has_taken_effect(change: Change, plan: Plan) -> Bool {
   match change {
@@ -71,6 +79,12 @@ pub fn apply(edit plan: Plan, change: Change) {
 
   // A tenor who's been ticked off can't go on being counted.
   claim if (old plan).is_sound() { has_taken_effect(change, plan) }
+
+  // Nobody is credited with a range that the director didn't give.
+  claim every singer in plan.singers {
+    gives_range(change, singer)
+      or any before in old plan.singers { before.id == singer.id and before.range == singer.range }
+  }
 
   // No other part or singer is altered or lost.
   claim every part in old plan.parts { is_about_part(change, part) or plan.parts.has(part) }

@@ -1,6 +1,9 @@
+import ./choirs { made_up }
 import ./example { sunday }
 import ./ranking { suggested_shift }
+import ./standings { standings }
 import ./voices { fresh_plan }
+import ./wording { verdict }
 
 fn after(changes: [Change]) -> Plan {
   var plan = sunday
@@ -69,4 +72,24 @@ test "a part and a singer can be added whatever ids are in use" (part_id: Int, i
   apply(edit plan, :add_part)
   apply(edit plan, :add_singer(part_id))
   expect plan.parts.size == 2 and plan.singers.size == 2 and plan.is_sound()
+}
+
+test "nothing that's done to a new singer changes the answer, short of giving a range" (
+  seed: u32,
+  part_id: SmallId,
+  steps: List<(u8, SmallId)>,
+) {
+  before = made_up(seed)
+  var plan = copy before
+  apply(edit plan, :add_singer(part_id))
+  id = before.singers.size
+  for (kind, other_part) in steps {
+    apply(edit plan, :update_singer(id, match kind % 3 {
+      0 => :name("Lev")
+      1 => :is_here(kind % 2 == 0)
+      else => :part_id(other_part)
+    }))
+  }
+
+  expect verdict(plan) == verdict(before) and standings(plan) == standings(before)
 }
