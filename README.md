@@ -25,7 +25,7 @@ The browser keeps one plan, and saves it as you type. Changes can be undone unti
 
 - Every part moves by the same whole number of semitones, up to an octave either way.
 - A note is in reach if **someone** on the part can sing it, so a key can be comfortable though no one tenor can sing the whole line. A setting under the roll call asks that **everyone** can. A singer who can't reach all of their part is *stretched*, and each row of the roll counts as one singer.
-- A new singer's two notes start empty. Until both are good, that singer counts for nothing, under either setting: no reach, no line on the chart, and never stretched. The row says so. A field that's still empty is no mistake, but once a range has been given, emptying one is. A fresh start's four rows have their usual ranges.
+- A new singer's two notes start empty. Until both are good, that singer counts for nothing, under either setting: no reach, no line on the chart, and never stretched. The row says so. A field that's still empty is no mistake, but once a range has been given, emptying one is. One good note is saved while it waits for the other. A fresh start's four rows have their usual ranges.
 - A part fits if every pitch from its lowest note to its highest is in reach. A gap between two singers' ranges is out of reach, and a part with nobody here fits nowhere.
 - A key is called comfortable only if all parts fit. Those keys are ranked by the fewest stretched singers, then by the tightest part's room, counted up to two semitones, then by the smallest move, and then down before up.
 - When the written key is comfortable but isn't first, the verdict says whom it stretches, if that's more singers than the best key does, and otherwise that it has less room.

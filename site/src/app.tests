@@ -50,9 +50,10 @@ fn nudged(notes: NoteRange, ends: (Nudge, Nudge)) -> NoteRange {
 // A plain model, which asks each singer about each note.
 fn everything_is_sung(plan: Plan, shift: Int) -> Bool {
   for part in plan.parts {
-    here = plan.singers.filter(singer => singer.is_here and singer.part_id == part.id)
+    here =
+      plan.singers.filter(it => it.is_here and it.part_id == part.id).filter_map(it => it.range)
     for written in part.range.low.pitch()..=part.range.high.pitch() {
-      able = here.count(it => it.range.low.pitch() <= written + shift <= it.range.high.pitch())
+      able = here.count(it => it.low.pitch() <= written + shift <= it.high.pitch())
       if able == 0 or (plan.coverage == :everyone and able < here.size) { return false }
     }
   }
@@ -67,7 +68,10 @@ test "the page calls comfortable just the keys that a plain model does" (
 ) {
   set_time_limit(120s)
   var plan = Plan { ..sunday, original_key, coverage }
-  for i, ends in nudges { plan.singers[i].range = nudged(plan.singers[i].range, ends) }
+  for i, ends in nudges {
+    plan.singers[i].range = plan.singers[i].range.map(it => nudged(it, ends))
+  }
+
   tab = open_tab("/")
   tab.store(:local, "plan", json.encode(plan))
 

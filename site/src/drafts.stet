@@ -1,7 +1,7 @@
 // The rows of notes that are being typed, or were left with a mistake. They're kept here and not in
 // their views, which go when the other topic is opened or a singer moves to another part.
 import ./rules/draft { Draft }
-import ./rules/entry { NoteField, Notes, Row }
+import ./rules/entry { Entry, NoteField, Row }
 import ./session
 
 var drafts = Map<Row, Draft>()
@@ -10,14 +10,14 @@ var drafts = Map<Row, Draft>()
 task drop_the_overtaken {
   restart on session.plan
 
-  @drafts.retain((row, kept) => row.notes_in(session.plan) == kept.in_use())
+  @drafts.retain((row, kept) => row.entry_in(session.plan) == kept.in_use())
 }
 
 pub fn of(row: Row) -> Draft? { @drafts.get(row) }
 
-// Returns the notes that the row should have in place of `notes`, if they've changed.
-pub fn type_in(row: Row, notes: Notes, field: NoteField, text: Str) -> Notes? {
-  var changed = of(row) else Draft(notes)
+// Returns what the row should hold in place of `entry`, if that has changed.
+pub fn type_in(row: Row, entry: Entry, field: NoteField, text: Str) -> Entry? {
+  var changed = of(row) else Draft(entry)
   used = changed.in_use()
   changed.type_in(field, text)
   @drafts[row] = changed

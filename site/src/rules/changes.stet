@@ -2,14 +2,19 @@
 import ./entry { Notes }
 import ./instruments { Instrument }
 import ./keys { MusicKey }
-import ./plan { NoteRange, Part, Plan, Singer, SoundPlan, range }
+import ./plan { LoneNote, NoteRange, Part, Plan, Singer, SoundPlan, range }
 import ./sections { Coverage }
-import ./voices { voice_of }
 
 // An update has just the detail that was edited. The rest of the row, as it was last drawn, may be
 // older than what another tab has saved.
 pub type PartDetail = name(Text) | notes(Notes)
-pub type SingerDetail = name(Text) | range(NoteRange) | is_here(Bool) | part_id(Int)
+
+pub type SingerDetail =
+  | name(Text)
+  | range(NoteRange)
+  | no_range(LoneNote?)
+  | is_here(Bool)
+  | part_id(Int)
 
 pub type Change =
   | start_over(SoundPlan)
@@ -63,6 +68,7 @@ spec fn has_taken_effect(change: Change, plan: Plan) -> Bool {
       singer.id != id or match detail {
         :name(_) => true
         :range(notes) => singer.range == notes
+        :no_range(lone_note) => singer.range is none and singer.lone_note == lone_note
         :is_here(is_here) => singer.is_here == is_here
         :part_id(to) => singer.part_id == to or every part in plan.parts { part.id != to }
       }
@@ -82,7 +88,8 @@ pub fn apply(edit plan: Plan, change: Change) {
 
   // Nobody is credited with a range that the director didn't give.
   claim every singer in plan.singers {
-    gives_range(change, singer)
+    singer.range is none
+      or gives_range(change, singer)
       or any before in old plan.singers { before.id == singer.id and before.range == singer.range }
   }
 
@@ -139,9 +146,9 @@ fn remove_part(edit plan: Plan, id: Int) {
 }
 
 fn add_singer(edit plan: Plan, part_id: Int) {
-  part = plan.parts.first_where(candidate => candidate.id == part_id) else return
+  if not plan.parts.any(part => part.id == part_id) { return }
   id = unused_id(plan.singers.map(singer => singer.id))
-  plan.singers.push(Singer { id, name: "", part_id, range: voice_of(part).singer })
+  plan.singers.push(Singer { id, name: "", part_id, range: none })
 }
 
 fn update_singer(edit plan: Plan, id: Int, detail: SingerDetail) {
@@ -149,7 +156,8 @@ fn update_singer(edit plan: Plan, id: Int, detail: SingerDetail) {
   edit singer = plan.singers[position]
   match detail {
     :name(name) => singer.name = name
-    :range(notes) => singer.range = notes
+    :range(notes) => singer = Singer { ..singer, range: notes, lone_note: none }
+    :no_range(lone_note) => singer = Singer { ..singer, range: none, lone_note }
     :is_here(is_here) => singer.is_here = is_here
     :part_id(part_id) => if plan.parts.any(part => part.id == part_id) { singer.part_id = part_id }
   }

@@ -1,8 +1,9 @@
 import ./choirs { made_up }
 import ./example { sunday }
+import ./notes { note_named }
 import ./ranking { suggested_shift }
 import ./standings { standings }
-import ./voices { fresh_plan }
+import ./voices { fresh_plan, voice_of }
 import ./wording { verdict }
 
 fn after(changes: [Change]) -> Plan {
@@ -11,9 +12,13 @@ fn after(changes: [Change]) -> Plan {
   plan
 }
 
-test "a new singer starts with the usual range for the part" {
+test "a new singer starts with no range" {
   plan = after([:add_singer(1), :add_singer(2), :add_singer(3), :add_singer(4)])
-  expect plan.singers[9..].map(singer => singer.range.label())
+  expect plan.singers[9..].map(singer => singer.range is none) == [true; 4]
+}
+
+test "a fresh start's rows have the usual range for each part" {
+  expect fresh_plan().singers.filter_map(singer => singer.range?.label())
     == ["C4 to G5", "G3 to D5", "C3 to G4", "F2 to D4"]
 }
 
@@ -38,7 +43,7 @@ type SmallId = Int where 0 <= it <= 11
 test "no series of changes leaves a plan unsound" (steps: List<(u8, SmallId, SmallId)>) {
   var plan = copy sunday
   for (kind, id, part_id) in steps {
-    apply(edit plan, match kind % 10 {
+    apply(edit plan, match kind % 11 {
       0 => :add_part
       1 => :update_part(id, :notes(Notes { range: range("C4", "D4") }))
       2 => :remove_part(id)
@@ -48,6 +53,7 @@ test "no series of changes leaves a plan unsound" (steps: List<(u8, SmallId, Sma
       6 => :update_singer(id, :range(range("C4", "D4")))
       7 => :update_singer(id, :name("Lev"))
       8 => :update_part(id, :name("Descant"))
+      9 => :update_singer(id, :no_range(none))
       else => :remove_singer(id)
     })
 
@@ -84,9 +90,11 @@ test "nothing that's done to a new singer changes the answer, short of giving a 
   apply(edit plan, :add_singer(part_id))
   id = before.singers.size
   for (kind, other_part) in steps {
-    apply(edit plan, :update_singer(id, match kind % 3 {
+    apply(edit plan, :update_singer(id, match kind % 5 {
       0 => :name("Lev")
       1 => :is_here(kind % 2 == 0)
+      2 => :no_range(some(:low(note_named("C3"))))
+      3 => :no_range(some(:high(note_named("G4"))))
       else => :part_id(other_part)
     }))
   }

@@ -60,7 +60,7 @@ pub fn made_up(seed: u32) -> Plan {
   // Then a part's id isn't its position.
   dice.rng.shuffle(edit parts)
   dice.rng.shuffle(edit singers)
-  Plan {
+  var plan = Plan {
     title: "Anthem",
     original_key: MusicKey { signature: dice.roll(-7, 7), mode: Mode.all[dice.roll(0, 1)] },
     parts,
@@ -68,6 +68,16 @@ pub fn made_up(seed: u32) -> Plan {
     coverage: if dice.is_one_in(4) { :everyone } else { :someone },
     instruments: Instrument.all.filter(_ => dice.is_one_in(4)),
   }
+
+  // Some have been added, and have no range yet.
+  while dice.is_one_in(3) {
+    id = plan.singers.size
+    part_id = dice.roll(0, plan.parts.size - 1)
+    added = Singer { id, name: "No. {id}", part_id, range: none, is_here: not dice.is_one_in(3) }
+    plan.singers.insert(dice.roll(0, id), added)
+  }
+
+  plan
 }
 
 test "the made-up choirs have every common kind of answer" {
@@ -76,6 +86,11 @@ test "the made-up choirs have every common kind of answer" {
   expect Set.of(plans.map(plan => plan.parts.size)).size == 7
   bests = plans.filter_map(plan => model.ranking(plan).first())
   expect bests.size >= 15 and bests.has(0) and bests.any(it => it < 0) and bests.any(it => it > 0)
+  for is_here in [false, true] {
+    expect plans.count(plan => plan.singers.any(it => it.range is none and it.is_here == is_here))
+      >= 3
+  }
+
   for size in [1, 2] {
     expect plans.count(plan => model.conflicts(plan).any(names => names.size == size)) >= 5
   }

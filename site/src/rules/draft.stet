@@ -1,28 +1,30 @@
 // A row of notes while it's being typed. A good note counts at once, but it may be only the start
 // of a mistake, as F5 is of F54. So a draft remembers the notes to go back to.
-import ./entry { NoteField, Notes, Typed, read_notes }
+import ./entry { Entry, NoteField, Reading, Typed, read_notes }
 
 pub type Draft {
-  pub readonly before: Notes,
+  pub readonly before: Entry,
   pub readonly typed: Typed,
 
   // A note that's half typed isn't called a mistake until its field is left.
   pub readonly shows_mistake: Bool = false,
 }
 
-pub fn Draft.new(notes: Notes) -> Draft {
-  claim result.before == notes
+pub fn Draft.new(entry: Entry) -> Draft {
+  claim result.before == entry
 
-  Draft { before: notes, typed: notes.typed() }
+  Draft { before: entry, typed: entry.typed() }
 }
 
-pub fn Draft.has_mistake(self) -> Bool { read_notes(@typed) is :mistake(_, _) }
+fn Draft.reading(self) -> Reading { read_notes(@typed, has_had_range: @before is :given(_)) }
+
+pub fn Draft.has_mistake(self) -> Bool { @reading() is :mistake(_, _) }
 
 // The notes that the plan should have.
-pub fn Draft.in_use(self) -> Notes {
-  claim if read_notes(@typed) is :valid(entered) { result == entered }
+pub fn Draft.in_use(self) -> Entry {
+  claim if @reading() is :valid(entered) { result == entered }
 
-  if read_notes(@typed) is :valid(entered) { entered } else { @before }
+  if @reading() is :valid(entered) { entered } else { @before }
 }
 
 pub fn Draft.type_in(edit self, field: NoteField, text: Str) {
@@ -32,7 +34,7 @@ pub fn Draft.type_in(edit self, field: NoteField, text: Str) {
 
   // A mistake changes nothing, whatever was typed on the way to it.
   claim @before == old @before
-  claim if read_notes(@typed) is :mistake(_, _) { @in_use() == old @before }
+  claim if @reading() is :mistake(_, _) { @in_use() == old @before }
 
   @typed[Int(field)] = text
   if not @has_mistake() { @shows_mistake = false }
@@ -40,7 +42,7 @@ pub fn Draft.type_in(edit self, field: NoteField, text: Str) {
 
 pub fn Draft.show_mistake(edit self) {
   claim @before == old @before and @typed == old @typed
-  claim (@complaint() is none) == (read_notes(@typed) is :valid(_))
+  claim (@complaint() is none) == (@reading() is :valid(_))
 
   @shows_mistake = true
 }
@@ -49,6 +51,7 @@ pub data Complaint { field: NoteField, message: Text }
 
 pub fn Draft.complaint(self) -> Complaint? {
   if not @shows_mistake { return none }
-  :mistake(field, message) = read_notes(@typed) else return none
-  Complaint { field, message: "{message} Still using {@in_use().range.label()}." }
+  :mistake(field, message) = @reading() else return none
+  :given(notes) = @in_use() else return Complaint { field, message }
+  Complaint { field, message: "{message} Still using {notes.range.label()}." }
 }

@@ -1,7 +1,7 @@
 // Reads the notes that are typed for a part or a singer. They're read together, so that the two
 // ends of a range can be changed in either order.
 import ./notes { PianoNote, parse_note }
-import ./plan { NoteRange, Plan }
+import ./plan { LoneNote, NoteRange, Part, Plan, Singer }
 
 pub table NoteField | label: Str {
   low               | "Lowest"
@@ -11,35 +11,67 @@ pub table NoteField | label: Str {
 
 pub data Notes { range: NoteRange, first_note: PianoNote? = none } where range.holds(first_note)
 
+// What a row holds. Only a new singer's can be waiting for its range.
+pub type Entry = given(Notes) | awaited(LoneNote?)
+
+pub fn part_entry(part: Part) -> Entry {
+  :given(Notes { range: part.range, first_note: part.first_note })
+}
+
+pub fn singer_entry(singer: Singer) -> Entry {
+  if singer.range is some(range) { :given(Notes { range }) } else { :awaited(singer.lone_note) }
+}
+
 // Whose notes they are.
 pub type Row = part(id: Int) | singer(id: Int)
 
-pub fn Row.notes_in(self, plan: Plan) -> Notes? {
+pub fn Row.entry_in(self, plan: Plan) -> Entry? {
   match self {
-    :part(id) => {
-      part = try plan.parts.first_where(it => it.id == id)
-      Notes { range: part.range, first_note: part.first_note }
-    }
-    :singer(id) => Notes { range: (try plan.singers.first_where(it => it.id == id)).range }
+    :part(id) => part_entry(try plan.parts.first_where(it => it.id == id))
+    :singer(id) => singer_entry(try plan.singers.first_where(it => it.id == id))
   }
 }
 
 // What's in each field, in the order of NoteField.
 pub type Typed = [Text; 3]
 
-pub type Reading = valid(Notes) | mistake(field: NoteField, message: Text)
+pub type Reading = valid(Entry) | mistake(field: NoteField, message: Text)
 
-pub fn Notes.typed(self) -> Typed {
-  [@range.low.label(), @range.high.label(), @first_note?.label() else ""]
+pub fn Entry.typed(self) -> Typed {
+  match self {
+    :given(notes) => [
+      notes.range.low.label(),
+      notes.range.high.label(),
+      notes.first_note?.label() else "",
+    ]
+    :awaited(some(:low(note))) => [note.label(), "", ""]
+    :awaited(some(:high(note))) => ["", note.label(), ""]
+    :awaited(none) => ["", "", ""]
+  }
 }
 
-pub fn read_notes(typed: Typed) -> Reading {
+// Until a row has had a range, an empty field is no mistake.
+pub fn read_notes(typed: Typed, has_had_range: Bool = true) -> Reading {
   // No note is swapped, made up or dropped.
-  claim if result is :valid(notes) {
+  claim if result is :valid(:given(notes)) {
     parse_note(typed[0]) == notes.range.low
       and parse_note(typed[1]) == notes.range.high
       and (notes.first_note is none) == typed[2].is_blank()
       and (typed[2].is_blank() or parse_note(typed[2]) == notes.first_note)
+  }
+
+  claim if result is :valid(:awaited(lone_note)) {
+    not has_had_range and match lone_note {
+      some(:low(note)) => parse_note(typed[0]) == note and typed[1].is_blank()
+      some(:high(note)) => typed[0].is_blank() and parse_note(typed[1]) == note
+      none => typed[0].is_blank() and typed[1].is_blank()
+    }
+  }
+
+  claim if result is :mistake(field, _) { has_had_range or not typed[Int(field)].is_blank() }
+
+  if not has_had_range and (typed[0].is_blank() or typed[1].is_blank()) {
+    return read_lone_note(typed)
   }
 
   low = parse_note(typed[0]) else return not_a_note(:low)
@@ -49,13 +81,20 @@ pub fn read_notes(typed: Typed) -> Reading {
   }
 
   range = NoteRange { low, high }
-  if typed[2].is_blank() { return :valid(Notes { range }) }
+  if typed[2].is_blank() { return :valid(:given(Notes { range })) }
   first = parse_note(typed[2]) else return not_a_note(:first)
   if not range.holds(first) {
     return :mistake(:first, "The starting note, {first.label()}, is outside {range.label()}.")
   }
 
-  :valid(Notes { range, first_note: first })
+  :valid(:given(Notes { range, first_note: first }))
+}
+
+fn read_lone_note(typed: Typed) -> Reading {
+  if parse_note(typed[0]) is some(low) { return :valid(:awaited(some(:low(low)))) }
+  if not typed[0].is_blank() { return not_a_note(:low) }
+  if parse_note(typed[1]) is some(high) { return :valid(:awaited(some(:high(high)))) }
+  if typed[1].is_blank() { :valid(:awaited(none)) } else { not_a_note(:high) }
 }
 
 fn not_a_note(field: NoteField) -> Reading {

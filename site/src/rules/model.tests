@@ -97,10 +97,11 @@ pub fn capo(concert: MusicKey) -> Text {
 }
 
 fn present(plan: Plan, part: Part) -> List<Singer> {
-  plan.singers.filter(singer => singer.is_here and singer.part_id == part.id)
+  plan.singers.filter(it => it.is_here and it.part_id == part.id and it.range is not none)
 }
 
-fn is_within(sound: Int, notes: NoteRange) -> Bool {
+fn is_within(sound: Int, range: NoteRange?) -> Bool {
+  notes = range else panic("Only those with a range are counted.")
   pitch(notes.low) <= sound <= pitch(notes.high)
 }
 

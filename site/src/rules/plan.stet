@@ -24,13 +24,19 @@ pub fn NoteRange.label(self) -> Text { "{@low.label()} to {@high.label()}" }
 pub data Part is Json { key id: Int, name: Text, range: NoteRange, first_note: PianoNote? = none }
   where range.holds(first_note)
 
+// One end of a range, while the other hasn't been given.
+pub type LoneNote = low(PianoNote) | high(PianoNote)
+LoneNote is Json
+
+// A singer who has no range yet counts for nothing. A lone note is only kept to be shown again.
 pub data Singer is Json {
   key id: Int,
   name: Text,
   part_id: Int,
-  range: NoteRange,
+  range: NoteRange?,
   is_here: Bool = true,
-}
+  lone_note: LoneNote? = none,
+} where range is none or lone_note is none
 
 pub fn Part.title(self) -> Str {
   if @name.is_blank() { "Unnamed part" } else { @name.trim() }
@@ -91,19 +97,21 @@ pub fn Plan.section(self, part: Part) -> Section {
   claim result.written.low == part.range.low.pitch()
   claim result.written.high == part.range.high.pitch() and result.coverage == @coverage
 
-  // Nobody is counted on who is away, or who sings another part.
+  // Nobody is counted on who is away, who sings another part, or who has given no range.
   claim every voice in result.voices {
     any singer in @singers {
-      singer.is_here and singer.part_id == part.id and singer.range.span() == voice
+      singer.is_here and singer.part_id == part.id and singer.range?.span() == voice
     }
   }
 
   // Nobody who is here is overlooked.
   claim every singer in @singers {
-    if singer.is_here and singer.part_id == part.id { result.voices.has(singer.range.span()) }
+    if singer.is_here and singer.part_id == part.id and singer.range is some(given) {
+      result.voices.has(given.span())
+    }
   }
 
-  voices = @singing(part).map(singer => singer.range.span())
+  voices = @singing(part).filter_map(singer => singer.range?.span())
   Section { written: part.range.span(), voices, coverage: @coverage }
 }
 
@@ -114,9 +122,10 @@ pub fn Plan.choir(self) -> List<Section> {
 }
 
 spec fn is_stretched(plan: Plan, singer: Singer, shift: Shift) -> Bool {
+  given = singer.range else return false
   singer.is_here and any part in plan.parts {
-    is_too_low = part.range.low.pitch() + shift < singer.range.low.pitch()
-    is_too_high = part.range.high.pitch() + shift > singer.range.high.pitch()
+    is_too_low = part.range.low.pitch() + shift < given.low.pitch()
+    is_too_high = part.range.high.pitch() + shift > given.high.pitch()
     part.id == singer.part_id and (is_too_low or is_too_high)
   }
 }
@@ -128,6 +137,6 @@ pub fn Plan.stretched(self, shift: Shift) -> List<Singer> {
 
   @parts.flat_map(part => {
     sung = part.range.span().moved(shift)
-    @singing(part).filter(singer => not singer.range.span().covers(sung))
+    @singing(part).filter(singer => singer.range is some(given) and not given.span().covers(sung))
   })
 }

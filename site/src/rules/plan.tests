@@ -22,3 +22,24 @@ test "a made-up choir's ranking and suggested key are the plain model's" (seed: 
   expect ranked_shifts(plan.choir()).map(shift => Int(shift)) == model.ranking(plan)
   expect ranking.suggested_shift(plan.choir()) == model.suggestion(plan)
 }
+
+test "a plan that was saved when every singer had a range opens as it was" {
+  low = `{"letter":"b","accidental":-1,"octave":2}`
+  notes = `{"low":` + low + `,"high":{"letter":"e","accidental":0,"octave":4}}`
+  saved = `{"title":"Ave","original_key":{"signature":1,"mode":"major"},`
+    + `"parts":[{"id":3,"name":"Tenor","range":`
+    + notes
+    + `}],`
+    + `"singers":[{"id":7,"name":"","part_id":3,"range":`
+    + notes
+    + `,"is_here":false}],`
+    + `"coverage":"everyone","instruments":["horn_f"]}`
+  expect read_plan(saved) == Plan {
+    title: "Ave",
+    original_key: MusicKey { signature: 1, mode: :major },
+    parts: [Part { id: 3, name: "Tenor", range: range("Bb2", "E4") }],
+    singers: [Singer { id: 7, name: "", part_id: 3, range: range("Bb2", "E4"), is_here: false }],
+    coverage: :everyone,
+    instruments: [:horn_f],
+  }
+}

@@ -1,4 +1,4 @@
-// The usual voices, which give a new part or singer something to start from.
+// The usual voices, which give a fresh start its rows, and a part its clef.
 import ./keys { MusicKey }
 import ./plan { NoteRange, Part, Plan, Singer, range }
 import ./staff { Clef }

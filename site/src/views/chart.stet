@@ -110,8 +110,9 @@ view Lane(part: Part) {
     for i, run in @section.reach() key i { <Over class="reach" span={run} whole={@compass}/> }
     <div class="voices">
       for singer in session.plan.singers_of(part) {
+        given = singer.range else continue
         <div class.away={not singer.is_here}>
-          <Over class="voice" span={singer.range.span()} whole={@compass}/>
+          <Over class="voice" span={given.span()} whole={@compass}/>
         </div>
       }
     </div>

@@ -3,7 +3,7 @@ import icons { Icon }
 import ./colors { color_of }
 import ./name_field { NameField }
 import ./note_fields { NoteFields }
-import ../rules/entry { NoteField, Notes }
+import ../rules/entry { NoteField, part_entry }
 import ../rules/keys { Mode, all_keys, key_named }
 import ../rules/plan { Part }
 import ../rules/wording { sharps_or_flats }
@@ -67,9 +67,11 @@ view PartRow(part: Part) {
     <NoteFields
       row={:part(part.id)}
       owner={part.title()}
-      notes={Notes { range: part.range, first_note: part.first_note }}
+      entry={part_entry(part)}
       fields={[:low, :high, :first]}
-      on.change={session.add_to_step(:update_part(part.id, :notes(value)))}
+      on.change={
+        if value is :given(notes) { session.add_to_step(:update_part(part.id, :notes(notes))) }
+      }
     />
     <button
       class="ghost icon small"

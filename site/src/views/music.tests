@@ -44,6 +44,9 @@ test "a new part needs a singer before any key is comfortable" {
   expect tab.texts(css(".reason")) == ["Descant has nobody to sing it."]
   tab.click("Today’s singers")
   tab.click("Add a singer to Descant")
+  expect tab.texts(css(".reason")) == ["Descant has nobody to sing it."]
+  tab.type("Lowest note for Unnamed singer", "C4")
+  tab.type("Highest note for Unnamed singer", "G5")
   expect tab.texts(css(".lane.voice-4 b")) == ["E♭4", "F5"]
   expect tab.texts(css(".stepper .badge")) == ["Comfortable"]
 }

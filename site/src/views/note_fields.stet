@@ -1,10 +1,10 @@
 // The fields for a range, and perhaps a starting note. They're laid out by the row that they're in.
 import ../drafts
 import ../rules/draft { Draft }
-import ../rules/entry { NoteField, Notes, Row }
+import ../rules/entry { Entry, NoteField, Row }
 
-pub view NoteFields(row: Row, owner: Str, notes: Notes, fields: List<NoteField>, on.change: Notes) {
-  live draft = drafts.of(row) else Draft(notes)
+pub view NoteFields(row: Row, owner: Str, entry: Entry, fields: List<NoteField>, on.change: Entry) {
+  live draft = drafts.of(row) else Draft(entry)
   live complaint = @draft.complaint()
 
   for field in fields {
@@ -14,7 +14,7 @@ pub view NoteFields(row: Row, owner: Str, notes: Notes, fields: List<NoteField>,
       autocomplete="off"
       spellcheck="false"
       value={@draft.typed[Int(field)]}
-      on.input={if drafts.type_in(row, notes, field, value) is some(changed) { on.change(changed) }}
+      on.input={if drafts.type_in(row, entry, field, value) is some(changed) { on.change(changed) }}
       on.blur={drafts.finish()}
       on.keydown.enter={drafts.finish()}
       on.keydown.escape={drafts.discard(row)}

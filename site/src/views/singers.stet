@@ -4,7 +4,8 @@ import widgets/menus
 import ./colors { color_of }
 import ./name_field { NameField }
 import ./note_fields { NoteFields }
-import ../rules/entry { Notes }
+import ../rules/changes { SingerDetail }
+import ../rules/entry { Entry, singer_entry }
 import ../rules/plan { Part, Singer }
 import ../rules/sections { Coverage }
 import ../session
@@ -54,6 +55,13 @@ view SectionRoll(part: Part) {
   </section>
 }
 
+fn as_detail(entry: Entry) -> SingerDetail {
+  match entry {
+    :given(notes) => :range(notes.range)
+    :awaited(lone_note) => :no_range(lone_note)
+  }
+}
+
 view SingerRow(singer: Singer) {
   <div class="singer" class.away={not singer.is_here}>
     <input
@@ -73,11 +81,14 @@ view SingerRow(singer: Singer) {
     <NoteFields
       row={:singer(singer.id)}
       owner={singer.title()}
-      notes={Notes { range: singer.range }}
+      entry={singer_entry(singer)}
       fields={[:low, :high]}
-      on.change={session.add_to_step(:update_singer(singer.id, :range(value.range)))}
+      on.change={session.add_to_step(:update_singer(singer.id, as_detail(value)))}
     />
     <SingerMenu singer={singer}/>
+    if singer.range is none {
+      <p class="hint uncounted">"Not counted yet. Give the lowest and highest notes."</p>
+    }
   </div>
 }
 

@@ -1,4 +1,4 @@
-import test_tabs { css, open_tab }
+import test_tabs { BrowserTab, css, open_tab }
 import ./helpers { ranking }
 
 with test_tabs
@@ -57,6 +57,8 @@ test "a singer is added, named and removed" {
   tab.click("Add a singer to Tenor")
   expect tab.is_focused("Name of Unnamed singer")
   tab.type("Name of Unnamed singer", "Lev")
+  tab.type("Lowest note for Lev", "C3")
+  tab.type("Highest note for Lev", "G4")
   tab.press("enter")
   expect ranking(tab) == "E♭ F E F♯ D G D♭"
   tab.click("More for Lev")
@@ -78,4 +80,81 @@ test "a tenor who has given no range doesn't make G major work" {
     "That’s down 4 semitones, and the best of 5 comfortable keys. In G major, Tenor goes 2 semitones too high.",
   ]
   expect ranking(tab) == "E♭ E F D D♭"
+}
+
+fn open_with_lev() -> BrowserTab {
+  tab = open_tab("/")
+  tab.click("Add a singer to Tenor")
+  tab.type("Name of Unnamed singer", "Lev")
+  tab.press("tab")
+  tab
+}
+
+fn notes_of_lev(tab: BrowserTab) -> List<Text> {
+  [tab.value("Lowest note for Lev"), tab.value("Highest note for Lev")]
+}
+
+fn expect_lev_uncounted(tab: BrowserTab) {
+  expect tab.texts(css(".singer:has(#singer-10) .hint"))
+    == ["Not counted yet. Give the lowest and highest notes."]
+  expect ranking(tab) == "E♭ E F D D♭" and tab.count(css(".lane.voice-2 .voice")) == 3
+}
+
+test "a new singer counts for nothing until both notes are good, even after a reload" {
+  tab = open_with_lev()
+  tab.press("tab")
+  expect notes_of_lev(tab) == ["", ""] and tab.count(css(".mistake")) == 0
+  expect_lev_uncounted(tab)
+  tab.reload()
+  expect_lev_uncounted(tab)
+
+  tab.type("Lowest note for Lev", "C3")
+  tab.press("tab")
+  expect tab.count(css(".mistake")) == 0
+  expect_lev_uncounted(tab)
+  tab.reload()
+  expect notes_of_lev(tab) == ["C3", ""]
+  expect_lev_uncounted(tab)
+
+  tab.type("Highest note for Lev", "G4")
+  expect ranking(tab) == "E♭ F E F♯ D G D♭"
+  expect tab.count(css(".uncounted")) == 0 and tab.count(css(".lane.voice-2 .voice")) == 4
+  tab.click("Undo")
+  expect notes_of_lev(tab) == ["C3", ""]
+  expect_lev_uncounted(tab)
+}
+
+test "a new singer's mistake takes back a range that was only passed through" {
+  tab = open_with_lev()
+  tab.type("Highest note for Lev", "G4")
+  tab.type("Lowest note for Lev", "C33")
+  tab.press("enter")
+  expect tab.texts(css(".mistake"))
+    == ["Give a note on the piano with its octave, such as C4, F#3 or Bb2."]
+  expect_lev_uncounted(tab)
+  tab.type("Lowest note for Lev", "")
+  tab.press("enter")
+  expect notes_of_lev(tab) == ["", "G4"] and tab.count(css(".mistake")) == 0
+}
+
+test "once a new singer has a range, emptying a field is a mistake" {
+  tab = open_with_lev()
+  tab.type("Lowest note for Lev", "C3")
+  tab.type("Highest note for Lev", "G4")
+  tab.press("enter")
+  tab.type(each("Lowest note for Lev", "Highest note for Lev"), "")
+  tab.press("enter")
+  expect tab.has_text(css(".mistake"), "Still using C3 to G4.")
+  expect ranking(tab) == "E♭ F E F♯ D G D♭"
+}
+
+test "a singer with no range neither holds everyone back, nor sings a part alone" {
+  tab = open_with_lev()
+  tab.type("A note is in reach when", "everyone on the part can sing it")
+  expect ranking(tab) == "E♭"
+  tab.click("Ben is here")
+  tab.click("Idris is here")
+  tab.type("A note is in reach when", "{each("someone", "everyone")} on the part can sing it")
+  expect tab.texts(css(".verdict h2, .reason"))
+    == ["No key fits every part", "Tenor has nobody to sing it."]
 }
