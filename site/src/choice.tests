@@ -104,7 +104,11 @@ fn expect_judgment(tab: BrowserTab, plan: Plan, move: Int) {
   expect tab.texts(css(".showing h2, .stepper .badge")) == [name_at(plan, move), badge]
   expect tab.texts(css(".lane:has(.missed) .name")) == misfits
   expect parts_named(plan, tab.texts(css(".remark"))[0]) == misfits
-  warnings = tab.texts(css(".cue-sheet .alert"))
+  for place in [".verdict", ".cue-sheet"] {
+    expect tab.texts(css("{place} .warning")) == model.not_counted(plan)
+  }
+
+  warnings = tab.texts(css(".cue-sheet .alert:not(.warning)"))
   expect warnings.is_empty() == misfits.is_empty()
   expect parts_named(plan, warnings.join("")) == misfits
 }

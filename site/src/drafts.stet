@@ -13,6 +13,9 @@ task drop_the_overtaken {
   @drafts.retain((row, kept) => row.entry_in(session.plan) == kept.in_use())
 }
 
+// The rows whose message is showing.
+pub live mistaken = @drafts.keys().filter(row => of(row)?.complaint() is not none)
+
 pub fn of(row: Row) -> Draft? { @drafts.get(row) }
 
 // Returns what the row should hold in place of `entry`, if that has changed.

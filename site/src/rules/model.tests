@@ -171,6 +171,14 @@ pub fn conflicts(plan: Plan) -> List<List<Text>> {
   sets.map(set => set.map(part => part.name))
 }
 
+// What's said of those who are ticked and have no range.
+pub fn not_counted(plan: Plan) -> List<Text> {
+  var names = plan.singers.filter(it => it.is_here and it.range is none).map(it => it.name)
+  last = names.pop() else return []
+  who = if names.is_empty() { "{last} isn’t" } else { "{names.join(", ")} and {last} aren’t" }
+  ["{who} counted yet, as no range has been given."]
+}
+
 // What the cue sheet tells each part and player.
 pub fn cues(plan: Plan, shift: Int) -> List<Text> {
   concert = moved_key(plan.original_key, shift)

@@ -4,7 +4,9 @@ import widgets/toasts
 import ./colors { color_of }
 import ./notation { Staff }
 import ./players { Players }
+import ./warnings { Warnings }
 import ../choice
+import ../drafts
 import ../pitch_pipe
 import ../rules/cue_text { cue_text }
 import ../rules/plan { Part }
@@ -29,12 +31,13 @@ pub view CueSheet() {
           "Give the notes"
         </button>
         <button class="ghost" on.click={copy_cues()}><Icon name={icons.clipboard}/>"Copy"</button>
-        <button class="ghost" on.click={Window.print()}><Icon name={icons.printer}/>"Print"</button>
+        <button class="ghost" on.click={print_cues()}><Icon name={icons.printer}/>"Print"</button>
       </div>
     </header>
     if not choice.is_comfortable {
       <p class="alert danger">"This key is out of range. {remark(session.plan, choice.shift)}"</p>
     }
+    <Warnings/>
     <div class="starts">
       for part in session.plan.parts { <StartingNote part={part}/> }
     </div>
@@ -42,10 +45,18 @@ pub view CueSheet() {
   </section>
 }
 
+// The press on Print may be what leaves a mistyped field, and its warning has to be on the sheet.
+action print_cues() {
+  skip if running
+
+  await next_draw()
+  Window.print()
+}
+
 action copy_cues() {
   skip if running
 
-  if await Clipboard.write(cue_text(session.plan, choice.shift)) {
+  if await Clipboard.write(cue_text(session.plan, choice.shift, drafts.mistaken)) {
     toasts.show("The cue sheet is copied.", kind: :success)
   } else {
     toasts.show("This browser wouldn’t copy it.", kind: :error)

@@ -87,7 +87,7 @@ view SingerRow(singer: Singer) {
     />
     <SingerMenu singer={singer}/>
     if singer.range is none {
-      <p class="hint uncounted">"Not counted yet. Give the lowest and highest notes."</p>
+      <p class="hint uncounted">"Not counted yet. Give both notes."</p>
     }
   </div>
 }

@@ -95,8 +95,7 @@ fn notes_of_lev(tab: BrowserTab) -> List<Text> {
 }
 
 fn expect_lev_uncounted(tab: BrowserTab) {
-  expect tab.texts(css(".singer:has(#singer-10) .hint"))
-    == ["Not counted yet. Give the lowest and highest notes."]
+  expect tab.texts(css(".singer:has(#singer-10) .hint")) == ["Not counted yet. Give both notes."]
   expect ranking(tab) == "E♭ E F D D♭" and tab.count(css(".lane.voice-2 .voice")) == 3
 }
 

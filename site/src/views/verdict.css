@@ -3,3 +3,4 @@
 h2 { color: var(--fits); font-size: clamp(2rem, 4vw, 2.75rem); line-height: 1.1 }
 .stuck h2 { color: var(--misses) }
 .reason { font-size: 1rem }
+.verdict :global(.alert) { margin-top: 0.3rem }

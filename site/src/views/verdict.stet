@@ -1,4 +1,5 @@
 // The answer, at the top of the page.
+import ./warnings { Warnings }
 import ../choice
 import ../rules/wording
 import ../session
@@ -14,5 +15,6 @@ pub view Verdict() {
     </p>
     <h2>{@verdict.headline}</h2>
     for i, reason in @verdict.reasons key i { <p class="reason">{reason}</p> }
+    <Warnings/>
   </section>
 }

@@ -1,0 +1,56 @@
+// What the answer leaves out, which whoever hands out a cue sheet has to know.
+import ./entry { Row }
+import ./plan { Part, Plan, Singer }
+import ./wording { listed }
+
+// `mistaken` has the rows whose message is showing.
+pub fn warnings(plan: Plan, mistaken: [Row]) -> List<Text> {
+  claim every part in plan.parts {
+    if mistaken.has(:part(part.id)) { result.has(mistake_in_part(part)) }
+  }
+
+  claim every singer in plan.singers {
+    if singer.is_here and mistaken.has(:singer(singer.id)) { result.has(mistake_in_singer(singer)) }
+  }
+
+  claim uncounted(plan).is_empty() or result.has(not_counted(uncounted(plan)))
+  claim result.is_empty() == not needs_warning(plan, mistaken)
+
+  parts = plan.parts.filter(part => mistaken.has(:part(part.id)))
+  singers = plan.singers.filter(singer => singer.is_here and mistaken.has(:singer(singer.id)))
+  var said = parts.map(mistake_in_part) + singers.map(mistake_in_singer)
+  if not uncounted(plan).is_empty() { said.push(not_counted(uncounted(plan))) }
+  said
+}
+
+spec fn needs_warning(plan: Plan, mistaken: [Row]) -> Bool {
+  plan.parts.any(part => mistaken.has(:part(part.id))) or any singer in plan.singers {
+    singer.is_here and (singer.range is none or mistaken.has(:singer(singer.id)))
+  }
+}
+
+fn uncounted(plan: Plan) -> List<Singer> {
+  claim every singer: Singer {
+    result.has(singer) == (plan.singers.has(singer) and singer.is_here and singer.range is none)
+  }
+
+  plan.singers.filter(singer => singer.is_here and singer.range is none)
+}
+
+fn not_counted(singers: [Singer]) -> Text {
+  names = listed(singers.map(singer => "{singer.title()}"))
+  "{names} {if singers.size == 1 { "isn’t" } else { "aren’t" }} counted yet, as no range has been given."
+}
+
+// The rest of the cue sheet is in the new key, so this says which key its notes are in.
+fn mistake_in_part(part: Part) -> Text {
+  start = part.first_note.map(first => ", starting on {first.label()},") else ""
+  mistake_in(part.title(), "Still using {part.range.label()}{start} in the original key.")
+}
+
+fn mistake_in_singer(singer: Singer) -> Text {
+  in_use = singer.range.map(given => "Still using {given.label()}.") else "No range is in use."
+  mistake_in(singer.title(), in_use)
+}
+
+fn mistake_in(owner: Str, in_use: Str) -> Text { "There’s a mistake in the notes for {owner}. {in_use}" }
