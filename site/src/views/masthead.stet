@@ -36,8 +36,13 @@ pub view Masthead() {
       view label() {
         <Icon name={icons.file_plus}/> <span class="wide-only">"Start over"</span>
       }
-      <menus.MenuItem on.click={start_afresh()}>"With my own choir"</menus.MenuItem>
-      <menus.MenuItem on.click={start_over(example.sunday)}>"With the example"</menus.MenuItem>
+      <p id="what-goes" class="hint">"This clears the singers as well as the music."</p>
+      <menus.MenuItem aria-describedby="what-goes" on.click={start_afresh()}>
+        "With my own choir"
+      </menus.MenuItem>
+      <menus.MenuItem aria-describedby="what-goes" on.click={start_over(example.sunday)}>
+        "With the example"
+      </menus.MenuItem>
     </menus.Menu>
   </header>
   if session.is_unreadable {
