@@ -34,9 +34,9 @@ The browser keeps one plan, and saves it as you type. Changes can be undone unti
 - Notes are spelled to suit the new key, and a pitch of its scale takes the scale's name, however it was typed. A pitch outside the scale stays raised or lowered as it was typed, so that a leading note is still one. If that would need three sharps or flats, it takes its everyday name. A piece that isn't moved keeps the typed names.
 - A new key takes the name with fewer sharps or flats. Between six of each, only a key that had sharps gets sharps. An instrument's key is named in the same way. If that isn't the key that its interval spells, its card says which key it stands for.
 - The capo goes on the lowest fret that allows C, G, D, A or E shapes, or in a minor key Am, Em or Dm.
-- A row of notes with a mistake in it changes nothing, and says which range is still in use. A good note counts as soon as it's typed, but is taken back if it turns into a mistake before its field is left, as F5 does in F54.
+- A row of notes with a mistake in it changes nothing, and says which range is still in use, if it has one. A good note counts as soon as it's typed, but is taken back if it turns into a mistake before its field is left, as F5 does in F54.
 - That message shows under both **The music** and **Today's singers**. It stays until you mend the row, press Escape in it, start over or reload, or the row is removed or its notes are changed from elsewhere.
-- A mistake doesn't hold up the answer. For as long as its message shows, the verdict and the cue sheet, on screen, printed and copied, name the row and the notes that are still in use. They also name each singer who is ticked but isn't counted yet. A singer who's away gets neither warning there.
+- A mistake doesn't hold up the answer. For as long as its message shows, the verdict and the cue sheet, on screen, printed and copied, name the row and the notes that are still in use. A part's are in the original key, and include its starting note. They also name each singer who is ticked but isn't counted yet. A singer who's away gets neither warning there.
 - **Start over** clears the singers with the music, and its menu says so.
 
 ## What's proved
@@ -46,17 +46,19 @@ These are claims about the functions in site/src/rules, and hold for every call 
 - A transposed note sounds exactly the shift away from the original, and the new keynote is that far from the old one, in the same mode.
 - A moved note has no accidental if the new key's scale has its pitch. A note of the scale keeps its degree, as does one that's raised or lowered a semitone to a pitch outside it. Any other keeps its degree, or takes the scale's name or its everyday one.
 - A new key has at most six sharps or flats, unless it's the original. If it has six, they're sharps just when the old key had sharps.
-- A part is judged by the ranges of just those singers who are here and on that part. Those who count as stretched are just the ones who are here and can't reach all of their part.
+- A part is judged by the ranges of just those singers who are here, are on that part and have a range. Those who count as stretched are just the ones who are here, have a range, and can't reach all of their part.
+- Taking every singer who has no range off the roll changes neither which keys are comfortable nor their order. No change gives a singer a range, except setting that singer's range or starting over.
 - A key is comfortable exactly when every pitch of every part is in reach. So it never has a note that nobody can sing, and with "everyone", it takes nobody out of their range.
 - The semitones to spare above or below a note are all in reach, and the next one isn't. A part that fits has just the room of its tighter end.
-- The ranking has every comfortable key once, and no other, in the order that the rules give. The suggested key is the best of them. If there are none, it misses the fewest notes, and a tie goes to the smaller move, and then down.
+- The ranking has every comfortable key once, and no other, in the order that the rules give. No comfortable key stretches fewer singers than the first. The suggested key is the best of them. If there are none, it misses the fewest notes, and a tie goes to the smaller move, and then down.
 - Conflicts are found exactly when no key is comfortable. No key suits all the parts of a group that's found, and some key would if any one of them were left out. Each part that fits nowhere is found, and each pair of the others that share no key. A larger group is found only when it's the one conflict given.
 - An instrument's written key sounds in the choir's key, given its row in the table of instruments. It's found to stand for another just when its interval leads to another letter, and that key has the letter and the same sound.
 - Each capo position that's offered sounds in the choir's key. Every key has one, and no lower fret than the first would do.
 - Every change keeps a plan *sound*: it has a part, every singer belongs to one, and no two parts or two singers share an id. No change alters or loses a part or a singer that it isn't about.
 - In a sound plan, these changes do what they ask: a tick, a singer's range, move or removal, a part's notes, the original key, and who has to reach a note.
 - A sound plan that's written as JSON reads back the same, and no text is read as an unsound one.
-- While a row's text is read as a mistake, the notes that it gives the plan are those from before the typing began, and it has a message once it's asked for one. Otherwise they're just the notes that its fields are read as.
+- While a row's text is read as a mistake, the notes that it gives the plan are those from before the typing began, and it has a message once it's asked for one. Otherwise they're just the notes that its fields are read as. A row that had a range before the typing still has one, and in a row that had none, no mistake is laid at an empty field.
+- Given the rows whose message is showing, there's a warning for each such part and ticked singer, and one for the ticked singers who have no range. If there are none of those, there's no warning. Every warning is among the lines that Copy joins into its text.
 
 ## What's checked as it runs
 
@@ -66,10 +68,12 @@ A note is on the piano, a range isn't upside down, a starting note is within its
 
 - The tables that those claims rest on: the letters' pitches and everyday names, the key signatures, the instruments and the guitar's chords.
 - Reading typed notes, when the typing in a row begins and ends, and showing a mistake's message. One test types at random, and compares what's saved and said with a plain model.
+- Finding the rows whose message is showing, the words of the warnings, and that the verdict and the sheet draw them. One test types, ticks and undoes at random, and compares both places and the copied text with the roll.
 - That each control asks for the right change, that the other changes do what they ask, and that an edit spares the rest of its row.
 - That the browser keeps the plan, Undo, and two tabs at once, even if one doesn't hear the other.
-- All that the page says, draws and plays, including that it gives every part the one shift. On 40 made-up choirs of one to seven parts, choice.tests compares the verdict, the names in a conflict, the ranking, the overview, the badge, the bars, the cue sheet and the copied text with rules/model.tests, which calls none of the program's functions. The rest of the wording, the staves and the frequencies are read back for chosen examples.
-- That with the print styles on, the page is just the cue sheet, and keeps its out-of-range warning.
+- All that the page says, draws and plays, including that it gives every part the one shift. On 40 made-up choirs of one to seven parts, choice.tests compares the verdict, the names in a conflict, the ranking, who isn't counted, the overview, the badge, the bars, the cue sheet and the copied text with rules/model.tests, which calls none of the program's functions. The reason for leaving a comfortable written key is compared with it too, as is each instrument's card in every key. The rest of the wording, the staves and the frequencies are read back for chosen examples.
+- That the ranking's columns all show in a window 1280 wide, with up to twelve parts and long names.
+- That with the print styles on, the page is just the cue sheet, and keeps its warnings.
 
 No test sees the print dialog open, or where the sheets of paper break. Nobody has listened to the sound.
 

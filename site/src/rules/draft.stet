@@ -24,6 +24,9 @@ pub fn Draft.has_mistake(self) -> Bool { @reading() is :mistake(_, _) }
 pub fn Draft.in_use(self) -> Entry {
   claim if @reading() is :valid(entered) { result == entered }
 
+  // No typing takes a range away once it has been given.
+  claim if @before is :given(_) { result is :given(_) }
+
   if @reading() is :valid(entered) { entered } else { @before }
 }
 

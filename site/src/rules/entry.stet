@@ -90,11 +90,12 @@ pub fn read_notes(typed: Typed, has_had_range: Bool = true) -> Reading {
   :valid(:given(Notes { range, first_note: first }))
 }
 
+// At least one of the range's two fields is empty.
 fn read_lone_note(typed: Typed) -> Reading {
-  if parse_note(typed[0]) is some(low) { return :valid(:awaited(some(:low(low)))) }
-  if not typed[0].is_blank() { return not_a_note(:low) }
-  if parse_note(typed[1]) is some(high) { return :valid(:awaited(some(:high(high)))) }
-  if typed[1].is_blank() { :valid(:awaited(none)) } else { not_a_note(:high) }
+  if typed[0].is_blank() and typed[1].is_blank() { return :valid(:awaited(none)) }
+  field: NoteField = if typed[0].is_blank() { :high } else { :low }
+  note = parse_note(typed[Int(field)]) else return not_a_note(field)
+  :valid(:awaited(some(if field == :low { :low(note) } else { :high(note) })))
 }
 
 fn not_a_note(field: NoteField) -> Reading {

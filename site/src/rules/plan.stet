@@ -135,8 +135,10 @@ pub fn Plan.stretched(self, shift: Shift) -> List<Singer> {
   claim every singer in result { @singers.has(singer) }
   claim every singer in @singers { result.has(singer) == is_stretched(self, singer, shift) }
 
-  @parts.flat_map(part => {
-    sung = part.range.span().moved(shift)
-    @singing(part).filter(singer => singer.range is some(given) and not given.span().covers(sung))
-  })
+  @parts.flat_map(part => @stretched_on(part, shift))
+}
+
+pub fn Plan.stretched_on(self, part: Part, shift: Shift) -> List<Singer> {
+  sung = part.range.span().moved(shift)
+  @singing(part).filter(singer => singer.range is some(given) and not given.span().covers(sung))
 }

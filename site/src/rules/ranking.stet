@@ -1,6 +1,7 @@
 // The comfortable keys, best first.
 import ./keys { Shift }
-import ./sections { Section, all_shifts, is_comfortable }
+import ./plan { Part, Plan, Singer }
+import ./sections { Section, Span, all_shifts, is_comfortable }
 
 // With a whole tone to spare, more room isn't worth going further from the composer's key.
 pub const ample_room = 2
@@ -16,10 +17,13 @@ fn useful_room(choir: [Section], shift: Shift) -> Int {
 }
 
 // How many singers would have to leave some of their part to others.
-pub fn stretch_count(choir: [Section], shift: Shift) -> Int {
-  choir.sum(
-    section => section.voices.count(voice => not voice.covers(section.written.moved(shift)))
-  )
+fn stretched_in(section: Section, shift: Shift) -> Int {
+  sung = section.written.moved(shift)
+  section.voices.count(voice => not voice.covers(sung))
+}
+
+fn stretch_count(choir: [Section], shift: Shift) -> Int {
+  choir.sum(section => stretched_in(section, shift))
 }
 
 // The best key stretches the fewest singers. After that it's the most room, then the smallest move,
@@ -78,4 +82,69 @@ fn notes_missed(choir: [Section], shift: Shift) -> Int {
   claim result == choir.sum(section => max(0, -section.room(shift)))
 
   choir.sum(section => section.missed(shift).size)
+}
+
+proof fn counts_a_part(singers: [Singer], sung: Span) {
+  claim singers.filter_map(singer => singer.range?.span()).count(voice => not voice.covers(sung))
+    == singers.filter(singer => singer.range is some(given) and not given.span().covers(sung)).size
+}
+
+proof fn adds_up_by_part(plan: Plan, parts: [Part], shift: Shift) {
+  claim parts.flat_map(part => plan.stretched_on(part, shift)).size
+    == parts.sum(part => plan.stretched_on(part, shift).size)
+
+  if parts.size > 0 { adds_up_by_part(plan, parts[..parts.size - 1], shift) }
+}
+
+// The ranking counts just the singers whom the page names.
+proof fn counts_the_stretched(plan: Plan, shift: Shift) {
+  claim stretch_count(plan.choir(), shift) == plan.stretched(shift).size
+
+  prove every part in plan.parts {
+    stretched_in(plan.section(part), shift) == plan.stretched_on(part, shift).size
+  } by {
+    counts_a_part(plan.singing(part), part.range.span().moved(shift))
+  }
+
+  adds_up_by_part(plan, plan.parts, shift)
+  prove stretch_count(plan.choir(), shift)
+    == plan.parts.sum(part => stretched_in(plan.section(part), shift))
+}
+
+// No comfortable key stretches fewer singers than the one that's called best.
+pub proof fn best_stretches_fewest(plan: Plan, other: Shift) {
+  claim if is_comfortable(plan.choir(), other) {
+    plan.stretched(ranked_shifts(plan.choir())[0]).size <= plan.stretched(other).size
+  }
+
+  counts_the_stretched(plan, other)
+  if is_comfortable(plan.choir(), other) {
+    counts_the_stretched(plan, ranked_shifts(plan.choir())[0])
+  }
+}
+
+proof fn has_the_same_voices(singers: [Singer], part: Part) {
+  spec given = singers.filter(singer => singer.range is not none)
+  claim identical(
+    singers
+      .filter(singer => singer.part_id == part.id and singer.is_here)
+      .filter_map(singer => singer.range?.span()),
+    given
+      .filter(singer => singer.part_id == part.id and singer.is_here)
+      .filter_map(singer => singer.range?.span()),
+  )
+}
+
+// A singer with no range never changes which keys are comfortable, or their order.
+pub proof fn ignores_those_without_a_range(plan: Plan, others: List<Singer>) {
+  require identical(others, plan.singers.filter(singer => singer.range is not none))
+
+  spec without = Plan { ..plan, singers: others }
+  claim ranked_shifts(plan.choir()) == ranked_shifts(without.choir())
+
+  prove every part in plan.parts { identical(plan.section(part), without.section(part)) } by {
+    has_the_same_voices(plan.singers, part)
+  }
+
+  prove identical(plan.choir(), without.choir())
 }

@@ -53,4 +53,6 @@ fn mistake_in_singer(singer: Singer) -> Text {
   mistake_in(singer.title(), in_use)
 }
 
-fn mistake_in(owner: Str, in_use: Str) -> Text { "There’s a mistake in the notes for {owner}. {in_use}" }
+fn mistake_in(owner: Str, in_use: Str) -> Text {
+  "There’s a mistake in the notes for {owner}. {in_use}"
+}
