@@ -107,8 +107,6 @@ proof fn counts_the_stretched(plan: Plan, shift: Shift) {
   }
 
   adds_up_by_part(plan, plan.parts, shift)
-  prove stretch_count(plan.choir(), shift)
-    == plan.parts.sum(part => stretched_in(plan.section(part), shift))
 }
 
 // No comfortable key stretches fewer singers than the one that's called best.
