@@ -53,6 +53,11 @@ pub fn Draft.show_mistake(edit self) {
 pub data Complaint { field: NoteField, message: Text }
 
 pub fn Draft.complaint(self) -> Complaint? {
+  // A new singer's field that's still empty is no mistake.
+  claim if result is some(complaint) and @before is :awaited(_) {
+    not @typed[Int(complaint.field)].is_blank()
+  }
+
   if not @shows_mistake { return none }
   :mistake(field, message) = @reading() else return none
   :given(notes) = @in_use() else return Complaint { field, message }
