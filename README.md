@@ -37,7 +37,21 @@ The browser keeps one plan, and saves it as you type. Changes can be undone unti
 - A row of notes with a mistake in it changes nothing, and says which range is still in use, if it has one. A good note counts as soon as it's typed, but is taken back if it turns into a mistake before its field is left, as F5 does in F54.
 - That message shows under both **The music** and **Today's singers**. It stays until you mend the row, press Escape in it, start over or reload, or the row is removed or its notes are changed from elsewhere.
 - A mistake doesn't hold up the answer. For as long as its message shows, the verdict and the cue sheet, on screen, printed and copied, name the row and the notes that are still in use. A part's are in the original key, and include its starting note. They also name each singer who is ticked but isn't counted yet. A singer who's away gets neither warning there.
-- **Start over** clears the singers with the music, and its menu says so.
+- **Start over** clears every piece and the singers, and its menu says so.
+
+### A service of several pieces
+
+- Each piece has its own title, original key, parts, instruments, pick and choice of who sings what. They share the singers, their ranges and ticks, and the setting for whose reach counts. The rules above are about the open piece, and those who sing it.
+- **New piece** goes at the end, and copies the open one, except for its title, starting notes and pick. Any piece but the only one can be removed. If it was open, the one after it opens, or else the one before.
+- Among several pieces, one with no title is called "Untitled piece 2" or the like, on the page and on its sheets. The number stays with it when the order changes.
+- Moving a singer changes the open piece alone. One who sits it out counts for nothing in it, brings it no warning, and is listed under **Not singing this piece**. Removing a part puts its singers there. Removing a singer takes them out of every piece.
+- A new singer joins the part where they're added. In each other piece they join the first part of that name, ignoring case and outer spaces, or else sit out. A blank name matches nothing, and renaming a part moves nobody.
+- With two or more pieces, the summary gives each one's key, which is the pick or else the suggestion. A change to the roll never alters a pick. A row that's out of range says so, and names the best key, or if there's none, every part that's in a conflict.
+- The **service sheet** is every piece's own cue sheet, in order. A piece that fits on one sheet of paper isn't split. The browser's own Print command gives the open piece, unless **Print the service** was the last thing pressed.
+- A mistake in a part belongs to its piece, and waits there while another is open. One in a singer's row shows in every piece, and is warned of in those that they sing.
+- Adding, moving and removing a piece can be undone, and a piece comes back with its pick. Opening one isn't a step. Undo and Redo open the piece that they change, or for a new singer the piece where they were added. Any other change to the roll leaves the same piece open.
+- Each tab has its own open piece, which outlasts a reload. A new tab opens the first, as does a tab whose piece another has removed.
+- A plan that was saved before there were pieces opens as one piece, with its pick.
 
 ## What's proved
 
