@@ -1,4 +1,4 @@
-// All that the director enters: the piece, its parts, and who is there to sing them.
+// One piece by itself: its parts, and who is there to sing them.
 import json { Json }
 import ./instruments { Instrument }
 import ./keys { MusicKey, Shift }
@@ -42,9 +42,11 @@ pub fn Part.title(self) -> Str {
   if @name.is_blank() { "Unnamed part" } else { @name.trim() }
 }
 
-pub fn Singer.title(self) -> Str {
-  if @name.is_blank() { "Unnamed singer" } else { @name.trim() }
+pub fn singer_title(name: Str) -> Str {
+  if name.is_blank() { "Unnamed singer" } else { name.trim() }
 }
+
+pub fn Singer.title(self) -> Str { singer_title(@name) }
 
 pub data Plan is Json {
   title: Text,

@@ -1,0 +1,133 @@
+// All that the director enters: the pieces of a service, and the one roll of singers that they
+// share.
+import json { Json }
+import ./instruments { Instrument }
+import ./keys { MusicKey }
+import ./plan { LoneNote, NoteRange, Part, Plan, Singer, singer_title }
+import ./sections { Coverage }
+
+// Someone on the roll. In a piece that they sing, they're one of its Plan's singers.
+pub data Chorister is Json {
+  key id: Int,
+  name: Text,
+  range: NoteRange?,
+  is_here: Bool = true,
+  lone_note: LoneNote? = none,
+} where range is none or lone_note is none
+
+pub fn Chorister.title(self) -> Str { singer_title(@name) }
+
+pub fn Chorister.on_part(self, part_id: Int) -> Singer {
+  Singer { id: @id, name: @name, part_id, range: @range, is_here: @is_here, lone_note: @lone_note }
+}
+
+// `seats` goes from a singer's id to their part's. Whoever isn't in it sits the piece out.
+pub data Piece is Json {
+  key id: Int,
+  title: Text,
+  original_key: MusicKey,
+  parts: List<Part>,
+  instruments: List<Instrument>,
+  seats: Map<Int, Int>,
+}
+
+pub data Service is Json { pieces: List<Piece>, singers: List<Chorister>, coverage: Coverage }
+
+pub const first_piece_id = 1
+
+// A service with just the one piece.
+pub fn service_of(plan: Plan) -> Service {
+  var seats = Map<Int, Int>()
+  for singer in plan.singers { seats[singer.id] = singer.part_id }
+  piece = Piece {
+    id: first_piece_id,
+    title: plan.title,
+    original_key: plan.original_key,
+    parts: plan.parts,
+    instruments: plan.instruments,
+    seats,
+  }
+
+  Service { pieces: [piece], singers: plan.singers.map(as_chorister), coverage: plan.coverage }
+}
+
+fn as_chorister(singer: Singer) -> Chorister {
+  Chorister {
+    id: singer.id,
+    name: singer.name,
+    range: singer.range,
+    is_here: singer.is_here,
+    lone_note: singer.lone_note,
+  }
+}
+
+pub fn Piece.has_part(self, id: Int) -> Bool { @parts.any(part => part.id == id) }
+
+pub fn has_singer(roll: [Chorister], id: Int) -> Bool { roll.any(singer => singer.id == id) }
+
+// It has a part, no two parts share an id, and each seat is a real singer's on a real part.
+pub fn Piece.is_sound(self, roll: [Chorister]) -> Bool {
+  spec are_seats_real = every singer_id, part_id in @seats {
+    has_singer(roll, singer_id) and @has_part(part_id)
+  }
+
+  claim result == (@parts.size > 0 and @parts.all_distinct(it => it.id) and are_seats_real)
+
+  0 < Set.of(@parts.map(part => part.id)).size == @parts.size
+    and @seats.all((singer_id, part_id) => has_singer(roll, singer_id) and @has_part(part_id))
+}
+
+// There's at least one piece, each is sound, and no two pieces or two singers share an id.
+pub fn Service.is_sound(self) -> Bool {
+  spec ids_differ = @pieces.all_distinct(it => it.id) and @singers.all_distinct(it => it.id)
+  spec are_all_sound = every piece in @pieces { piece.is_sound(@singers) }
+  claim result == (@pieces.size > 0 and ids_differ and are_all_sound)
+
+  0 < Set.of(@pieces.map(piece => piece.id)).size == @pieces.size
+    and Set.of(@singers.map(singer => singer.id)).size == @singers.size
+    and @pieces.all(piece => piece.is_sound(@singers))
+}
+
+pub type SoundService = Service where it.is_sound()
+
+pub fn Service.piece(self, id: Int) -> Piece? { @pieces.first_where(piece => piece.id == id) }
+
+// An untitled piece goes by its id and not its place, so that it can be followed as the order
+// changes.
+pub fn Service.title_of(self, piece: Piece) -> Text {
+  if piece.title.is_blank() and @pieces.size > 1 { return "Untitled piece {piece.id}" }
+  piece.title.trim()
+}
+
+// The piece by itself, with those who sing it. Every answer is worked out from this alone.
+pub fn Service.plan_of(self, piece: Piece) -> Plan {
+  claim result.original_key == piece.original_key and result.parts == piece.parts
+  claim result.instruments == piece.instruments and result.coverage == @coverage
+
+  // Nobody who sits it out is in it, and nobody is on another piece's part.
+  claim every singer in result.singers {
+    piece.seats.get(singer.id) == singer.part_id
+      and any chorister in @singers { singer == chorister.on_part(singer.part_id) }
+  }
+
+  // Nobody who sings it is overlooked.
+  claim every chorister in @singers {
+    if piece.seats.get(chorister.id) is some(part_id) {
+      result.singers.has(chorister.on_part(part_id))
+    }
+  }
+
+  Plan {
+    title: @title_of(piece),
+    original_key: piece.original_key,
+    parts: piece.parts,
+    singers: @singers.filter_map(singer => singer.on_part(try piece.seats.get(singer.id))),
+    coverage: @coverage,
+    instruments: piece.instruments,
+  }
+}
+
+// Those on a part of the piece, or with none, those who sit it out.
+pub fn Service.seated(self, piece: Piece, part_id: Int?) -> List<Chorister> {
+  @singers.filter(singer => piece.seats.get(singer.id) == part_id)
+}
