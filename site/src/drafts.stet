@@ -8,9 +8,9 @@ var drafts = Map<Row, Draft>()
 
 // A row's notes can also be changed from elsewhere, as by Undo, or the row can be removed.
 task drop_the_overtaken {
-  restart on session.plan
+  restart on session.service
 
-  @drafts.retain((row, kept) => row.entry_in(session.plan) == kept.in_use())
+  @drafts.retain((row, kept) => row.entry_in(session.service) == kept.in_use())
 }
 
 // The rows whose message is showing.

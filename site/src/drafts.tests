@@ -2,7 +2,7 @@ import json
 import random
 import test_tabs { BrowserTab, css, open_blank_tab }
 import ./rules/example { sunday }
-import ./rules/plan { Plan }
+import ./rules/helpers { first_plan }
 
 // From the lowest up.
 const good: List<Text> = ["C3", "F♯3", "D4", "G4", "D5"]
@@ -31,7 +31,7 @@ fn Model.move_focus(edit self, to: Int?) {
 fn label(field: Int) -> Text { "{NoteField.all[field].label} note for Tenor" }
 
 fn saved_row(tab: BrowserTab) -> List<Text> {
-  plan = json.try_decode<Plan>(tab.stored(:local, "plan") else "") else panic("A plan is saved.")
+  plan = first_plan(tab.stored(:local, "plan")) else panic("A plan is saved.")
   tenor = plan.parts[2]
   [tenor.range.low.label(), tenor.range.high.label(), tenor.first_note?.label() else ""]
 }

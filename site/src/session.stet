@@ -1,38 +1,42 @@
-// The plan that's being worked on. The browser keeps it, and every change can be undone.
+// The service that's being worked on. The browser keeps it, and every change can be undone.
 import storage
 import extra/undo
 import ./choice { Pick }
-import ./rules/changes { Change }
+import ./rules/changes { Change, PieceChange }
 import ./rules/example
-import ./rules/plan { Plan, read_plan }
+import ./rules/plan { Plan }
+import ./rules/service { Service, read_service, service_of }
 
 // Picking a key isn't a step, but Start over drops the pick. So a version's pick comes back only
 // when there's a fresh start between it and the present.
-type Version { plan: Plan, pick: Pick, fresh_starts: Int }
+type Version { service: Service, pick: Pick, fresh_starts: Int }
 
 var history = undo.History<Version>.new()
 var fresh_starts = 0
 
-// The plan as it was before the changes that aren't in the history yet.
-var step_began: Plan? = none
+// The service as it was before the changes that aren't in the history yet.
+var step_began: Service? = none
 
-// The plan as this tab last left it. The history only applies while that's the one that's saved,
+// The service as this tab last left it. The history only applies while that's the one that's saved,
 // or Undo would erase another tab's work.
-var left: Plan? = none
+var left: Service? = none
 
-live saved = storage.slot("plan", example.sunday, from_text: read_plan)
+live saved = storage.slot("plan", service_of(example.sunday), from_text: read_service)
 
-pub live plan = @saved.value
+pub live service = @saved.value
+pub live piece = @service.pieces[0]
+pub live plan = @service.plan_of(@piece)
 pub live is_unreadable = @saved.is_unreadable
 live is_mid_step = @step_began is some(before) and before != @left
-pub live can_undo = @plan == @left and (@is_mid_step or @history.can_undo())
-pub live can_redo = @plan == @left and not @is_mid_step and @history.can_redo()
+pub live can_undo = @service == @left and (@is_mid_step or @history.can_undo())
+pub live can_redo = @service == @left and not @is_mid_step and @history.can_redo()
 
-fn version_of(of: Plan) -> Version {
-  Version { plan: of, pick: choice.picked, fresh_starts: @fresh_starts }
+fn version_of(of: Service) -> Version {
+  Version { service: of, pick: choice.picked, fresh_starts: @fresh_starts }
 }
 
-pub fn start_over(replacement: Plan) {
+pub fn start_over(with_plan: Plan) {
+  replacement = service_of(with_plan)
   end_step()
   add_to_step(:start_over(replacement))
   before = @step_began.take() else panic("A step has just begun.")
@@ -41,6 +45,8 @@ pub fn start_over(replacement: Plan) {
   @fresh_starts += 1
   choice.follow_suggestion()
 }
+
+pub fn in_piece(change: PieceChange) -> Change { :update_piece(@piece.id, change) }
 
 pub fn make(change: Change) {
   end_step()
@@ -52,14 +58,14 @@ pub fn make(change: Change) {
 // through.
 pub fn add_to_step(change: Change) {
   @saved.read_again()
-  if @plan != @left {
+  if @service != @left {
     @history.clear()
     @step_began = none
   }
 
-  if @step_began is none { @step_began = @plan }
+  if @step_began is none { @step_began = @service }
   @saved.change(it => changes.apply(edit it, change))
-  @left = @plan
+  @left = @service
 }
 
 pub fn end_step() {
@@ -78,16 +84,16 @@ fn travel(direction: Direction) {
 
   // A tab that was frozen hasn't heard what the others saved meanwhile.
   @saved.read_again()
-  if @plan != @left { return }
-  var restored = version_of(@plan)
+  if @service != @left { return }
+  var restored = version_of(@service)
   has_moved = match direction {
     :back => @history.undo(edit restored)
     :forward => @history.redo(edit restored)
   }
 
   if not has_moved { return }
-  @saved.set(restored.plan)
-  @left = restored.plan
+  @saved.set(restored.service)
+  @left = restored.service
   if restored.fresh_starts != @fresh_starts { choice.restore(restored.pick) }
   @fresh_starts = restored.fresh_starts
 }

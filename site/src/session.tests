@@ -1,6 +1,7 @@
 import json
 import random
 import test_tabs { BrowserTab, css, open_tab, role }
+import ./rules/helpers as rule_helpers { first_plan }
 import ./rules/plan { range }
 import ./views/helpers { ranking }
 
@@ -44,6 +45,7 @@ test "a removed part comes back with its singers" {
   tab.click("Undo")
   tab.click("Today’s singers")
   expect tab.is_checked("Ben is here") and not tab.is_checked("Tomás is here")
+  expect tab.texts(css(".roll.voice-2 header")) == ["Tenor 2 of 3 here Add"]
 }
 
 test "starting over drops the picked key, and can be undone" {
@@ -68,7 +70,7 @@ test "two tabs keep each other's changes, and neither can undo the other's" {
 
 test "a damaged plan is reported, and the example stands in" {
   tab = open_tab("/")
-  good = json.encode(example.sunday)
+  good = each(json.encode(example.sunday), json.encode(service_of(example.sunday)))
   damaged = each("[", good.replace(`"octave":5`, `"octave":1`), good.replace(`"id":2`, `"id":1`))
   tab.store(:local, "plan", damaged)
   tab.reload()
@@ -138,7 +140,8 @@ test "every text field is saved as it's typed in, and its typing is one step of 
 
   expect typed_in >= 17
   for _ in 0..typed_in { tab.click("Undo") }
-  expect tab.is_disabled("Undo") and tab.stored(:local, "plan") == json.encode(example.sunday)
+  expect tab.is_disabled("Undo")
+    and tab.stored(:local, "plan") == json.encode(service_of(example.sunday))
 }
 
 test "ticking a singer keeps the range that another tab gave him, even if this one hasn't heard" {
@@ -238,7 +241,7 @@ test "however two tabs take turns, Undo and Redo take back all of this one's wor
       }
     }
 
-    expect json.try_decode<Plan>(tab.stored(:local, "plan") else "") == kept
+    expect first_plan(tab.stored(:local, "plan")) == kept
   }
 }
 

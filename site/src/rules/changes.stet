@@ -1,54 +1,45 @@
-// Every way in which a plan can change.
+// Every way in which a service can change.
 import ./entry { Notes }
 import ./instruments { Instrument }
 import ./keys { MusicKey }
-import ./plan { LoneNote, NoteRange, Part, Plan, Singer, SoundPlan, range }
+import ./plan { LoneNote, NoteRange, Part, range }
 import ./sections { Coverage }
+import ./service { Chorister, Piece, Service, SoundService, has_singer }
 
 // An update has just the detail that was edited. The rest of the row, as it was last drawn, may be
 // older than what another tab has saved.
 pub type PartDetail = name(Text) | notes(Notes)
 
-pub type SingerDetail =
-  | name(Text)
-  | range(NoteRange)
-  | no_range(LoneNote?)
-  | is_here(Bool)
-  | part_id(Int)
+pub type SingerDetail = name(Text) | range(NoteRange) | no_range(LoneNote?) | is_here(Bool)
 
-pub type Change =
-  | start_over(SoundPlan)
+// A singer who is seated on no part sits the piece out.
+pub type PieceChange =
   | set_title(Text)
   | set_key(MusicKey)
-  | set_coverage(Coverage)
   | set_instruments(List<Instrument>)
   | add_part
   | update_part(id: Int, detail: PartDetail)
   | remove_part(id: Int)
-  | add_singer(part_id: Int)
+  | seat(singer_id: Int, part_id: Int?)
+
+pub type Change =
+  | start_over(SoundService)
+  | set_coverage(Coverage)
+  | update_piece(id: Int, change: PieceChange)
+  | add_singer(piece_id: Int, part_id: Int)
   | update_singer(id: Int, detail: SingerDetail)
   | remove_singer(id: Int)
 
-spec fn is_about_part(change: Change, part: Part) -> Bool {
-  match change {
-    :start_over(_) => true
-    :update_part(id, _) => id == part.id
-    :remove_part(id) => id == part.id
-    else => false
-  }
-}
-
-spec fn is_about_singer(change: Change, singer: Singer) -> Bool {
+spec fn is_about_singer(change: Change, singer: Chorister) -> Bool {
   match change {
     :start_over(_) => true
     :update_singer(id, _) => id == singer.id
     :remove_singer(id) => id == singer.id
-    :remove_part(id) => id == singer.part_id
     else => false
   }
 }
 
-spec fn gives_range(change: Change, singer: Singer) -> Bool {
+spec fn gives_range(change: Change, singer: Chorister) -> Bool {
   match change {
     :start_over(_) => true
     :update_singer(id, :range(_)) => id == singer.id
@@ -56,61 +47,110 @@ spec fn gives_range(change: Change, singer: Singer) -> Bool {
   }
 }
 
-// The plan has what the change asked for, where that bears on which key is chosen.
-spec fn has_taken_effect(change: Change, plan: Plan) -> Bool {
+// The service has what the change asked for, where that bears on which key is chosen.
+spec fn has_taken_effect(change: Change, service: Service) -> Bool {
   match change {
-    :set_key(original) => plan.original_key == original
-    :set_coverage(coverage) => plan.coverage == coverage
-    :update_part(id, :notes(notes)) => every part in plan.parts {
-      part.id != id or (part.range == notes.range and part.first_note == notes.first_note)
+    :set_coverage(coverage) => service.coverage == coverage
+    :update_piece(id, asked) => every piece in service.pieces {
+      piece.id != id or has_taken_effect_in(asked, piece, service.singers)
     }
-    :update_singer(id, detail) => every singer in plan.singers {
+    :update_singer(id, detail) => every singer in service.singers {
       singer.id != id or match detail {
         :name(_) => true
         :range(notes) => singer.range == notes
         :no_range(lone_note) => singer.range is none and singer.lone_note == lone_note
         :is_here(is_here) => singer.is_here == is_here
-        :part_id(to) => singer.part_id == to or every part in plan.parts { part.id != to }
       }
     }
-    :remove_singer(id) => every singer in plan.singers { singer.id != id }
+    :remove_singer(id) => every singer in service.singers { singer.id != id }
     else => true
   }
 }
 
-// A change to a part or a singer that has gone does nothing, since another tab may have removed it.
-pub fn apply(edit plan: Plan, change: Change) {
-  // A saved plan that wasn't sound would give way to the example at the next visit.
-  claim if (old plan).is_sound() { plan.is_sound() }
+spec fn has_taken_effect_in(change: PieceChange, piece: Piece, roll: [Chorister]) -> Bool {
+  match change {
+    :set_key(original) => piece.original_key == original
+    :update_part(id, :notes(notes)) => every part in piece.parts {
+      part.id != id or (part.range == notes.range and part.first_note == notes.first_note)
+    }
+    :seat(id, none) => not piece.seats.has(id)
+    :seat(id, some(to)) =>
+      piece.seats.get(id) == to or not (has_singer(roll, id) and piece.has_part(to))
+    else => true
+  }
+}
+
+// A change to a piece, a part or a singer that has gone does nothing, since another tab may have
+// removed it.
+pub fn apply(edit service: Service, change: Change) {
+  // A saved service that wasn't sound would give way to the example at the next visit.
+  claim if (old service).is_sound() { service.is_sound() }
 
   // A tenor who's been ticked off can't go on being counted.
-  claim if (old plan).is_sound() { has_taken_effect(change, plan) }
+  claim if (old service).is_sound() { has_taken_effect(change, service) }
 
   // Nobody is credited with a range that the director didn't give.
-  claim every singer in plan.singers {
-    singer.range is none
-      or gives_range(change, singer)
-      or any before in old plan.singers { before.id == singer.id and before.range == singer.range }
+  claim every singer in service.singers {
+    singer.range is none or gives_range(change, singer) or any before in old service.singers {
+      before.id == singer.id and before.range == singer.range
+    }
   }
 
-  // No other part or singer is altered or lost.
-  claim every part in old plan.parts { is_about_part(change, part) or plan.parts.has(part) }
-  claim every singer in old plan.singers {
-    is_about_singer(change, singer) or plan.singers.has(singer)
+  // No other singer is altered or lost.
+  claim every singer in old service.singers {
+    is_about_singer(change, singer) or service.singers.has(singer)
   }
 
   match change {
-    :start_over(replacement) => plan = replacement
-    :set_title(title) => plan.title = title
-    :set_key(original) => plan.original_key = original
-    :set_coverage(coverage) => plan.coverage = coverage
-    :set_instruments(chosen) => plan.instruments = chosen
-    :add_part => add_part(edit plan)
-    :update_part(id, detail) => update_part(edit plan, id, detail)
-    :remove_part(id) => remove_part(edit plan, id)
-    :add_singer(part_id) => add_singer(edit plan, part_id)
-    :update_singer(id, detail) => update_singer(edit plan, id, detail)
-    :remove_singer(id) => plan.singers.retain(singer => singer.id != id)
+    :start_over(replacement) => service = replacement
+    :set_coverage(coverage) => service.coverage = coverage
+    :update_piece(id, asked) => {
+      position = service.pieces.find_where(it => it.id == id) else return
+      update_piece(edit service.pieces[position], asked, service.singers)
+    }
+    :add_singer(piece_id, part_id) => add_singer(edit service, piece_id, part_id)
+    :update_singer(id, detail) => update_singer(edit service.singers, id, detail)
+    :remove_singer(id) => remove_singer(edit service, id)
+  }
+}
+
+spec fn is_about_part(change: PieceChange, part: Part) -> Bool {
+  match change {
+    :update_part(id, _) => id == part.id
+    :remove_part(id) => id == part.id
+    else => false
+  }
+}
+
+spec fn is_about_seat(change: PieceChange, singer_id: Int, part_id: Int?) -> Bool {
+  match change {
+    :seat(id, _) => id == singer_id
+    :remove_part(id) => part_id == id
+    else => false
+  }
+}
+
+fn update_piece(edit piece: Piece, change: PieceChange, roll: [Chorister]) {
+  claim piece.id == old piece.id
+  claim if (old piece).is_sound(roll) { piece.is_sound(roll) }
+  claim if (old piece).is_sound(roll) { has_taken_effect_in(change, piece, roll) }
+
+  // No other part is altered or lost, and no other singer is moved.
+  claim every part in old piece.parts { is_about_part(change, part) or piece.parts.has(part) }
+  claim every id: Int {
+    is_about_seat(change, id, old piece.seats.get(id))
+      or piece.seats.get(id) == old piece.seats.get(id)
+  }
+
+  match change {
+    :set_title(title) => piece.title = title
+    :set_key(original) => piece.original_key = original
+    :set_instruments(chosen) => piece.instruments = chosen
+    :add_part => add_part(edit piece)
+    :update_part(id, detail) => update_part(edit piece, id, detail)
+    :remove_part(id) => remove_part(edit piece, id)
+    :seat(id, none) => _ = piece.seats.swap_remove(id)
+    :seat(id, some(to)) => if has_singer(roll, id) and piece.has_part(to) { piece.seats[id] = to }
   }
 }
 
@@ -120,45 +160,52 @@ fn unused_id(ids: [Int]) -> Int {
   id
 }
 
-fn add_part(edit plan: Plan) {
-  id = unused_id(plan.parts.map(part => part.id))
-  plan.parts.push(Part { id, name: "", range: range("C4", "C5") })
+fn add_part(edit piece: Piece) {
+  id = unused_id(piece.parts.map(part => part.id))
+  piece.parts.push(Part { id, name: "", range: range("C4", "C5") })
 }
 
-fn update_part(edit plan: Plan, id: Int, detail: PartDetail) {
-  position = plan.parts.find_where(it => it.id == id) else return
-  part = plan.parts[position]
-  plan.parts[position] = match detail {
+fn update_part(edit piece: Piece, id: Int, detail: PartDetail) {
+  position = piece.parts.find_where(it => it.id == id) else return
+  part = piece.parts[position]
+  piece.parts[position] = match detail {
     :name(name) => Part { ..part, name }
     :notes(notes) => Part { ..part, range: notes.range, first_note: notes.first_note }
   }
 }
 
-fn remove_part(edit plan: Plan, id: Int) {
-  claim if (old plan).is_sound() { plan.is_sound() }
-
-  if plan.parts.size == 1 { return }
+fn remove_part(edit piece: Piece, id: Int) {
+  if piece.parts.size == 1 { return }
 
   // One of the first two parts stays.
-  prove if plan.is_sound() { plan.parts[0].id != id or plan.parts[1].id != id }
-  plan.parts.retain(part => part.id != id)
-  plan.singers.retain(singer => singer.part_id != id)
+  prove if piece.parts.size > 1 and piece.parts.all_distinct(it => it.id) {
+    piece.parts[0].id != id or piece.parts[1].id != id
+  }
+
+  piece.parts.retain(part => part.id != id)
+  piece.seats.retain((_, part_id) => part_id != id)
 }
 
-fn add_singer(edit plan: Plan, part_id: Int) {
-  if not plan.parts.any(part => part.id == part_id) { return }
-  id = unused_id(plan.singers.map(singer => singer.id))
-  plan.singers.push(Singer { id, name: "", part_id, range: none })
+fn add_singer(edit service: Service, piece_id: Int, part_id: Int) {
+  position = service.pieces.find_where(it => it.id == piece_id) else return
+  if not service.pieces[position].has_part(part_id) { return }
+  id = unused_id(service.singers.map(singer => singer.id))
+  service.singers.push(Chorister { id, name: "", range: none })
+  service.pieces[position].seats[id] = part_id
 }
 
-fn update_singer(edit plan: Plan, id: Int, detail: SingerDetail) {
-  position = plan.singers.find_where(it => it.id == id) else return
-  edit singer = plan.singers[position]
+fn update_singer(edit roll: List<Chorister>, id: Int, detail: SingerDetail) {
+  position = roll.find_where(it => it.id == id) else return
+  edit singer = roll[position]
   match detail {
     :name(name) => singer.name = name
-    :range(notes) => singer = Singer { ..singer, range: notes, lone_note: none }
-    :no_range(lone_note) => singer = Singer { ..singer, range: none, lone_note }
+    :range(notes) => singer = Chorister { ..singer, range: notes, lone_note: none }
+    :no_range(lone_note) => singer = Chorister { ..singer, range: none, lone_note }
     :is_here(is_here) => singer.is_here = is_here
-    :part_id(part_id) => if plan.parts.any(part => part.id == part_id) { singer.part_id = part_id }
   }
+}
+
+fn remove_singer(edit service: Service, id: Int) {
+  service.singers.retain(singer => singer.id != id)
+  for edit piece in service.pieces { _ = piece.seats.swap_remove(id) }
 }

@@ -1,20 +1,22 @@
 import ./choirs { made_up }
 import ./example { sunday }
 import ./notes { note_named }
+import ./plan { Plan, Singer }
 import ./ranking { suggested_shift }
+import ./service { service_of }
 import ./standings { standings }
 import ./voices { fresh_plan, voice_of }
 import ./wording { verdict }
 
-fn after(changes: [Change]) -> Plan {
-  var plan = sunday
-  for change in changes { apply(edit plan, change) }
-  plan
+fn after(changes: [Change]) -> Service {
+  var service = service_of(sunday)
+  for change in changes { apply(edit service, change) }
+  service
 }
 
 test "a new singer starts with no range" {
-  plan = after([:add_singer(1), :add_singer(2), :add_singer(3), :add_singer(4)])
-  expect plan.singers[9..].map(singer => singer.range is none) == [true; 4]
+  service = after([1, 2, 3, 4].map(part_id => Change.add_singer(1, part_id)))
+  expect service.singers[9..].map(singer => singer.range is none) == [true; 4]
 }
 
 test "a fresh start's rows have the usual range for each part" {
@@ -27,57 +29,61 @@ test "a part with some other name goes by its notes" {
     == "F2 to D4"
 }
 
-test "a part takes its singers with it, and the last part stays" {
-  plan = after([:remove_part(1), :remove_part(2), :remove_part(3), :remove_part(4)])
+test "a part leaves its singers on the roll, and the last part stays" {
+  service = after([1, 2, 3, 4].map(id => Change.update_piece(1, :remove_part(id))))
+  plan = service.plan_of(service.pieces[0])
   expect plan.parts.map(part => part.name) == ["Bass"]
   expect plan.singers.map(singer => singer.name) == ["Walter", "Kofi"]
+  expect service.singers == service_of(sunday).singers
 }
 
 test "a fresh plan is comfortable as it stands" {
-  expect fresh_plan().is_sound() and suggested_shift(fresh_plan().choir()) == 0
+  expect service_of(fresh_plan()).is_sound() and suggested_shift(fresh_plan().choir()) == 0
 }
 
 // These are small enough that most of them name something, though some don't.
 type SmallId = Int where 0 <= it <= 11
 
-test "no series of changes leaves a plan unsound" (steps: List<(u8, SmallId, SmallId)>) {
-  var plan = copy sunday
+test "no series of changes leaves a service unsound" (steps: List<(u8, SmallId, SmallId)>) {
+  var service = service_of(sunday)
   for (kind, id, part_id) in steps {
-    apply(edit plan, match kind % 11 {
-      0 => :add_part
-      1 => :update_part(id, :notes(Notes { range: range("C4", "D4") }))
-      2 => :remove_part(id)
-      3 => :add_singer(part_id)
-      4 => :update_singer(id, :part_id(part_id))
+    apply(edit service, match kind % 12 {
+      0 => :update_piece(1, :add_part)
+      1 => :update_piece(1, :update_part(id, :notes(Notes { range: range("C4", "D4") })))
+      2 => :update_piece(1, :remove_part(id))
+      3 => :add_singer(1, part_id)
+      4 => :update_piece(1, :seat(id, part_id))
       5 => :update_singer(id, :is_here(false))
       6 => :update_singer(id, :range(range("C4", "D4")))
       7 => :update_singer(id, :name("Lev"))
-      8 => :update_part(id, :name("Descant"))
+      8 => :update_piece(1, :update_part(id, :name("Descant")))
       9 => :update_singer(id, :no_range(none))
+      10 => :update_piece(1, :seat(id, none))
       else => :remove_singer(id)
     })
 
-    expect plan.is_sound()
+    expect service.is_sound()
   }
 }
 
 test "a singer can be added to a saved plan that has the largest id" {
   var plan = copy sunday
   plan.singers[0].id = Int.max_value()
-  apply(edit plan, :add_singer(1))
-  expect plan.singers.size == 10 and plan.is_sound()
+  var service = service_of(plan)
+  apply(edit service, :add_singer(1, 1))
+  expect service.singers.size == 10 and service.is_sound()
 }
 
 test "a part and a singer can be added whatever ids are in use" (part_id: Int, id: Int) {
-  var plan = Plan {
+  var service = service_of(Plan {
     ..sunday,
     parts: [Part { ..sunday.parts[0], id: part_id }],
     singers: [Singer { ..sunday.singers[0], id, part_id }],
-  }
+  })
 
-  apply(edit plan, :add_part)
-  apply(edit plan, :add_singer(part_id))
-  expect plan.parts.size == 2 and plan.singers.size == 2 and plan.is_sound()
+  apply(edit service, :update_piece(1, :add_part))
+  apply(edit service, :add_singer(1, part_id))
+  expect service.pieces[0].parts.size == 2 and service.singers.size == 2 and service.is_sound()
 }
 
 test "nothing that's done to a new singer changes the answer, short of giving a range" (
@@ -86,18 +92,19 @@ test "nothing that's done to a new singer changes the answer, short of giving a 
   steps: List<(u8, SmallId)>,
 ) {
   before = made_up(seed)
-  var plan = copy before
-  apply(edit plan, :add_singer(part_id))
+  var service = service_of(before)
+  apply(edit service, :add_singer(1, part_id))
   id = before.singers.size
   for (kind, other_part) in steps {
-    apply(edit plan, :update_singer(id, match kind % 5 {
-      0 => :name("Lev")
-      1 => :is_here(kind % 2 == 0)
-      2 => :no_range(some(:low(note_named("C3"))))
-      3 => :no_range(some(:high(note_named("G4"))))
-      else => :part_id(other_part)
-    }))
+    apply(edit service, match kind % 5 {
+      0 => :update_singer(id, :name("Lev"))
+      1 => :update_singer(id, :is_here(kind % 2 == 0))
+      2 => :update_singer(id, :no_range(some(:low(note_named("C3")))))
+      3 => :update_singer(id, :no_range(some(:high(note_named("G4")))))
+      else => :update_piece(1, :seat(id, other_part))
+    })
   }
 
+  plan = service.plan_of(service.pieces[0])
   expect verdict(plan) == verdict(before) and standings(plan) == standings(before)
 }

@@ -6,6 +6,7 @@ import ./keys { Mode, MusicKey }
 import ./model
 import ./notes { Letter, Note, PianoNote }
 import ./plan { NoteRange, Part, Plan, Singer }
+import ./service { service_of }
 
 const part_names = ["Descant", "Soprano", "Mezzo", "Alto", "Tenor", "Baritone", "Bass"]
 
@@ -82,7 +83,7 @@ pub fn made_up(seed: u32) -> Plan {
 
 test "the made-up choirs have every common kind of answer" {
   plans = List.filled_by(40, seed => made_up(u32(seed)))
-  expect plans.all(plan => plan.is_sound())
+  expect plans.all(plan => service_of(plan).is_sound())
   expect Set.of(plans.map(plan => plan.parts.size)).size == 7
   bests = plans.filter_map(plan => model.ranking(plan).first())
   expect bests.size >= 15 and bests.has(0) and bests.any(it => it < 0) and bests.any(it => it > 0)

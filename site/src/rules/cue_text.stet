@@ -7,12 +7,12 @@ import ./sections { is_comfortable }
 import ./warnings { warnings }
 import ./wording { provenance, remark }
 
-pub fn cue_text(plan: Plan, shift: Shift, mistaken: [Row]) -> Text {
-  cue_lines(plan, shift, mistaken).join("\n")
+pub fn cue_text(plan: Plan, piece_id: Int, shift: Shift, mistaken: [Row]) -> Text {
+  cue_lines(plan, piece_id, shift, mistaken).join("\n")
 }
 
-fn cue_lines(plan: Plan, shift: Shift, mistaken: [Row]) -> List<Text> {
-  claim every warning in warnings(plan, mistaken) { result.has(warning) }
+fn cue_lines(plan: Plan, piece_id: Int, shift: Shift, mistaken: [Row]) -> List<Text> {
+  claim every warning in warnings(plan, piece_id, mistaken) { result.has(warning) }
 
   concert = plan.original_key.shifted(shift)
   var lines: List<Text> = [provenance(plan, shift), "Key: {concert.name()}"]
@@ -20,7 +20,7 @@ fn cue_lines(plan: Plan, shift: Shift, mistaken: [Row]) -> List<Text> {
     lines.push("This key is out of range. {remark(plan, shift)}")
   }
 
-  lines += warnings(plan, mistaken)
+  lines += warnings(plan, piece_id, mistaken)
   for part in plan.parts {
     first = part.first_note else continue
     lines.push("{part.title()} starts on {plan.original_key.transpose(first, shift).label()}")

@@ -3,7 +3,7 @@ import ./model
 
 test "a made-up choir's cues are the plain model's" (seed: u32, shift: Shift) {
   plan = made_up(seed)
-  lines = cue_text(plan, shift, []).lines().map(line => "{line}")
+  lines = cue_text(plan, 1, shift, []).lines().map(line => "{line}")
   expect lines[1] == "Key: {model.key_name(model.moved_key(plan.original_key, shift))}"
   if model.all_fit(plan, plan.parts, shift) {
     expect lines[2..] == model.not_counted(plan) + model.cues(plan, shift)

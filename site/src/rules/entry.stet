@@ -1,7 +1,8 @@
 // Reads the notes that are typed for a part or a singer. They're read together, so that the two
 // ends of a range can be changed in either order.
 import ./notes { PianoNote, parse_note }
-import ./plan { LoneNote, NoteRange, Part, Plan, Singer }
+import ./plan { LoneNote, NoteRange, Part }
+import ./service { Chorister, Service }
 
 pub table NoteField | label: Str {
   low               | "Lowest"
@@ -18,17 +19,18 @@ pub fn part_entry(part: Part) -> Entry {
   :given(Notes { range: part.range, first_note: part.first_note })
 }
 
-pub fn singer_entry(singer: Singer) -> Entry {
+pub fn singer_entry(singer: Chorister) -> Entry {
   if singer.range is some(range) { :given(Notes { range }) } else { :awaited(singer.lone_note) }
 }
 
 // Whose notes they are.
-pub type Row = part(id: Int) | singer(id: Int)
+pub type Row = part(piece_id: Int, id: Int) | singer(id: Int)
 
-pub fn Row.entry_in(self, plan: Plan) -> Entry? {
+pub fn Row.entry_in(self, service: Service) -> Entry? {
   match self {
-    :part(id) => part_entry(try plan.parts.first_where(it => it.id == id))
-    :singer(id) => singer_entry(try plan.singers.first_where(it => it.id == id))
+    :part(piece_id, id) =>
+      part_entry(try (try service.piece(piece_id)).parts.first_where(it => it.id == id))
+    :singer(id) => singer_entry(try service.singers.first_where(it => it.id == id))
   }
 }
 

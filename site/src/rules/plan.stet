@@ -48,6 +48,7 @@ pub fn singer_title(name: Str) -> Str {
 
 pub fn Singer.title(self) -> Str { singer_title(@name) }
 
+// Before there were pieces, this is what the browser kept, and such text still has to be read.
 pub data Plan is Json {
   title: Text,
   original_key: MusicKey,
@@ -55,36 +56,6 @@ pub data Plan is Json {
   singers: List<Singer>,
   coverage: Coverage = :someone,
   instruments: List<Instrument> = [:trumpet_b_flat],
-}
-
-// There's at least one part, every singer belongs to one, and no id is used twice.
-pub fn Plan.is_sound(self) -> Bool {
-  spec ids_differ = @parts.all_distinct(it => it.id) and @singers.all_distinct(it => it.id)
-  spec all_belong = every singer in @singers {
-    any part in @parts { part.id == singer.part_id }
-  }
-
-  claim result == (@parts.size > 0 and ids_differ and all_belong)
-
-  part_ids = Set.of(@parts.map(part => part.id))
-  singer_ids = Set.of(@singers.map(singer => singer.id))
-  0 < part_ids.size == @parts.size
-    and singer_ids.size == @singers.size
-    and @singers.all(singer => part_ids.has(singer.part_id))
-}
-
-pub type SoundPlan = Plan where it.is_sound()
-
-// Reads what the browser has saved.
-pub fn read_plan(text: Str) -> Plan? {
-  claim if result is some(plan) { plan.is_sound() }
-
-  found = try json.try_decode<Plan>(text)
-  if found.is_sound() { found } else { none }
-}
-
-pub proof fn is_read_back_as_saved(plan: Plan) {
-  claim if plan.is_sound() { read_plan(json.encode(plan)) == plan }
 }
 
 pub fn Plan.singers_of(self, part: Part) -> List<Singer> {

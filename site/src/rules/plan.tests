@@ -1,5 +1,6 @@
 import ./choirs { made_up }
 import ./example { sunday }
+import ./helpers { first_plan }
 import ./model
 import ./ranking { ranked_shifts }
 
@@ -34,7 +35,7 @@ test "a plan that was saved when every singer had a range opens as it was" {
     + notes
     + `,"is_here":false}],`
     + `"coverage":"everyone","instruments":["horn_f"]}`
-  expect read_plan(saved) == Plan {
+  expect first_plan(saved) == Plan {
     title: "Ave",
     original_key: MusicKey { signature: 1, mode: :major },
     parts: [Part { id: 3, name: "Tenor", range: range("Bb2", "E4") }],

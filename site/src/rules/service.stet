@@ -31,7 +31,13 @@ pub data Piece is Json {
   seats: Map<Int, Int>,
 }
 
-pub data Service is Json { pieces: List<Piece>, singers: List<Chorister>, coverage: Coverage }
+pub data Service { pieces: List<Piece>, singers: List<Chorister>, coverage: Coverage }
+
+pub Service is Json {
+  is_saved = true
+  version = 2
+  fn upgrade(take plan: Plan) -> Service { service_of(plan) }
+}
 
 pub const first_piece_id = 1
 
@@ -89,6 +95,18 @@ pub fn Service.is_sound(self) -> Bool {
 }
 
 pub type SoundService = Service where it.is_sound()
+
+// Reads what the browser has saved.
+pub fn read_service(text: Str) -> Service? {
+  claim if result is some(service) { service.is_sound() }
+
+  found = try json.try_decode<Service>(text)
+  if found.is_sound() { found } else { none }
+}
+
+pub proof fn is_read_back_as_saved(service: Service) {
+  claim if service.is_sound() { read_service(json.encode(service)) == service }
+}
 
 pub fn Service.piece(self, id: Int) -> Piece? { @pieces.first_where(piece => piece.id == id) }
 

@@ -3,10 +3,10 @@ import ./entry { Row }
 import ./plan { Part, Plan, Singer }
 import ./wording { listed }
 
-// `mistaken` has the rows whose message is showing.
-pub fn warnings(plan: Plan, mistaken: [Row]) -> List<Text> {
+// `mistaken` has the rows whose message is showing, in any piece.
+pub fn warnings(plan: Plan, piece_id: Int, mistaken: [Row]) -> List<Text> {
   claim every part in plan.parts {
-    if mistaken.has(:part(part.id)) { result.has(mistake_in_part(part)) }
+    if mistaken.has(:part(piece_id, part.id)) { result.has(mistake_in_part(part)) }
   }
 
   claim every singer in plan.singers {
@@ -14,17 +14,17 @@ pub fn warnings(plan: Plan, mistaken: [Row]) -> List<Text> {
   }
 
   claim uncounted(plan).is_empty() or result.has(not_counted(uncounted(plan)))
-  claim result.is_empty() == not needs_warning(plan, mistaken)
+  claim result.is_empty() == not needs_warning(plan, piece_id, mistaken)
 
-  parts = plan.parts.filter(part => mistaken.has(:part(part.id)))
+  parts = plan.parts.filter(part => mistaken.has(:part(piece_id, part.id)))
   singers = plan.singers.filter(singer => singer.is_here and mistaken.has(:singer(singer.id)))
   var said = parts.map(mistake_in_part) + singers.map(mistake_in_singer)
   if not uncounted(plan).is_empty() { said.push(not_counted(uncounted(plan))) }
   said
 }
 
-spec fn needs_warning(plan: Plan, mistaken: [Row]) -> Bool {
-  plan.parts.any(part => mistaken.has(:part(part.id))) or any singer in plan.singers {
+spec fn needs_warning(plan: Plan, piece_id: Int, mistaken: [Row]) -> Bool {
+  plan.parts.any(part => mistaken.has(:part(piece_id, part.id))) or any singer in plan.singers {
     singer.is_here and (singer.range is none or mistaken.has(:singer(singer.id)))
   }
 }

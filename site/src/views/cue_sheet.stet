@@ -56,7 +56,9 @@ action print_cues() {
 action copy_cues() {
   skip if running
 
-  if await Clipboard.write(cue_text(session.plan, choice.shift, drafts.mistaken)) {
+  if await Clipboard.write(
+    cue_text(session.plan, session.piece.id, choice.shift, drafts.mistaken)
+  ) {
     toasts.show("The cue sheet is copied.", kind: :success)
   } else {
     toasts.show("This browser wouldn’t copy it.", kind: :error)

@@ -42,14 +42,18 @@ pub view Inputs(...section) {
     <tabs.Panel id="topics" class="stack">
       match @topic {
         :music => {
-          for singer in session.plan.singers {
+          for singer in session.service.singers {
             <MistakeElsewhere row={:singer(singer.id)} owner={singer.title()} under={:singers}/>
           }
           <Music/>
         }
         :singers => {
           for part in session.plan.parts {
-            <MistakeElsewhere row={:part(part.id)} owner={part.title()} under={:music}/>
+            <MistakeElsewhere
+              row={:part(session.piece.id, part.id)}
+              owner={part.title()}
+              under={:music}
+            />
           }
           <Singers/>
         }

@@ -7,6 +7,7 @@ import ../choice
 import ../drafts
 import ../rules/example
 import ../rules/plan { Plan }
+import ../rules/service { service_of }
 import ../rules/voices { fresh_plan }
 import ../session
 
@@ -53,7 +54,7 @@ pub view Masthead() {
 }
 
 pub view Welcome() {
-  if session.plan == example.sunday {
+  if session.service == service_of(example.sunday) {
     <p class="welcome">
       "This is an example, with the best tenor away. Tick Tomás to bring him back, or "
       <button class="link" on.click={start_afresh()}>"enter your own choir"</button>

@@ -14,8 +14,8 @@ pub view Music() {
     "Title"
     <NameField
       label="Title"
-      name={session.plan.title}
-      on.change={session.add_to_step(:set_title(value))}
+      name={session.piece.title}
+      on.change={session.add_to_step(session.in_piece(:set_title(value)))}
     />
   </label>
   <KeyField/>
@@ -37,7 +37,9 @@ view KeyField() {
     "Original key"
     <select
       value={session.plan.original_key.name()}
-      on.change={if key_named(value) is some(chosen) { session.make(:set_key(chosen)) }}
+      on.change={
+        if key_named(value) is some(chosen) { session.make(session.in_piece(:set_key(chosen))) }
+      }
     >
       for mode in Mode.all {
         <optgroup label={mode.name}>
@@ -51,7 +53,7 @@ view KeyField() {
 }
 
 fn add_part() {
-  session.make(:add_part)
+  session.make(session.in_piece(:add_part))
   if session.plan.parts.last() is some(added) { Window.focus("part-{added.id}") }
 }
 
@@ -62,23 +64,25 @@ view PartRow(part: Part) {
       label="Name of {part.title()}"
       placeholder="Name"
       name={part.name}
-      on.change={session.add_to_step(:update_part(part.id, :name(value)))}
+      on.change={session.add_to_step(session.in_piece(:update_part(part.id, :name(value))))}
     />
     <NoteFields
-      row={:part(part.id)}
+      row={:part(session.piece.id, part.id)}
       owner={part.title()}
       entry={part_entry(part)}
       fields={[:low, :high, :first]}
       on.change={
-        if value is :given(notes) { session.add_to_step(:update_part(part.id, :notes(notes))) }
+        if value is :given(notes) {
+          session.add_to_step(session.in_piece(:update_part(part.id, :notes(notes))))
+        }
       }
     />
     <button
       class="ghost icon small"
       aria-label="Remove {part.title()}"
-      data-tip="Remove this part and its singers"
+      data-tip="Remove this part. Its singers sit the piece out."
       disabled={session.plan.parts.size == 1}
-      on.click={session.make(:remove_part(part.id))}
+      on.click={session.make(session.in_piece(:remove_part(part.id)))}
     >
       <Icon name={icons.x}/>
     </button>

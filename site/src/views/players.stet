@@ -71,7 +71,7 @@ view InstrumentPicker() {
       options={@matches.map(as_option)}
       on.search={@search = value}
       on.change={session.make(
-        :set_instruments(value.filter_map(it => Instrument.from_name(it.value)))
+        session.in_piece(:set_instruments(value.filter_map(it => Instrument.from_name(it.value))))
       )}
     />
   </div>

@@ -9,3 +9,4 @@ h3 { color: var(--voice); font-size: 0.95rem; overflow-wrap: anywhere }
 .uncounted { grid-column: 2 / -1 }
 .more { grid-area: 1 / 5 }
 .away .name { color: var(--muted-foreground); text-decoration: line-through }
+.sitting-out { --voice: var(--muted-foreground); border-left-style: dotted }

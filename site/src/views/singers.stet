@@ -6,8 +6,9 @@ import ./name_field { NameField }
 import ./note_fields { NoteFields }
 import ../rules/changes { SingerDetail }
 import ../rules/entry { Entry, singer_entry }
-import ../rules/plan { Part, Singer }
+import ../rules/plan { Part }
 import ../rules/sections { Coverage }
+import ../rules/service { Chorister }
 import ../session
 
 pub view Singers() {
@@ -15,6 +16,7 @@ pub view Singers() {
     "Tick who’s here, and give their lowest and highest easy notes. Middle C is C4."
   </p>
   for part in session.plan.parts { <SectionRoll part={part}/> }
+  <SittingOut/>
   <label>
     "A note is in reach when"
     <select value={session.plan.coverage} on.change={session.make(:set_coverage(value))}>
@@ -25,12 +27,12 @@ pub view Singers() {
 }
 
 fn add_singer(part: Part) {
-  session.make(:add_singer(part.id))
-  if session.plan.singers.last() is some(added) { Window.focus("singer-{added.id}") }
+  session.make(:add_singer(session.piece.id, part.id))
+  if session.service.singers.last() is some(added) { Window.focus("singer-{added.id}") }
 }
 
 view SectionRoll(part: Part) {
-  live singers = session.plan.singers_of(part)
+  live singers = session.service.seated(session.piece, part.id)
 
   <section class="roll voice-{color_of(part)}" tabindex="-1">
     <header>
@@ -55,6 +57,17 @@ view SectionRoll(part: Part) {
   </section>
 }
 
+view SittingOut() {
+  live singers = session.service.seated(session.piece, none)
+
+  if not @singers.is_empty() {
+    <section class="roll sitting-out" tabindex="-1">
+      <h3>"Not singing this piece"</h3>
+      for singer in @singers { <SingerRow singer={singer}/> }
+    </section>
+  }
+}
+
 fn as_detail(entry: Entry) -> SingerDetail {
   match entry {
     :given(notes) => :range(notes.range)
@@ -62,7 +75,7 @@ fn as_detail(entry: Entry) -> SingerDetail {
   }
 }
 
-view SingerRow(singer: Singer) {
+view SingerRow(singer: Chorister) {
   <div class="singer" class.away={not singer.is_here}>
     <input
       type="checkbox"
@@ -92,17 +105,22 @@ view SingerRow(singer: Singer) {
   </div>
 }
 
-view SingerMenu(singer: Singer) {
+view SingerMenu(singer: Chorister) {
+  live part_id = session.piece.seats.get(singer.id)
+
+  fn seat(on_part: Int?) { session.make(session.in_piece(:seat(singer.id, on_part))) }
+
   <menus.Menu class="ghost icon small more" aria-label="More for {singer.title()}">
     view label() { <Icon name={icons.ellipsis_vertical}/> }
     for part in session.plan.parts {
-      if part.id == singer.part_id { continue }
-      <menus.MenuItem on.click={session.make(:update_singer(singer.id, :part_id(part.id)))}>
-        "Move to {part.title()}"
-      </menus.MenuItem>
+      if @part_id == part.id { continue }
+      <menus.MenuItem on.click={seat(part.id)}>"Move to {part.title()}"</menus.MenuItem>
+    }
+    if @part_id is not none {
+      <menus.MenuItem on.click={seat(none)}>"Sit this piece out"</menus.MenuItem>
     }
     <menus.MenuItem on.click={session.make(:remove_singer(singer.id))}>
-      "Remove {singer.title()}"
+      "Remove {singer.title()} from every piece"
     </menus.MenuItem>
   </menus.Menu>
 }

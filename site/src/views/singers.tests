@@ -62,7 +62,7 @@ test "a singer is added, named and removed" {
   tab.press("enter")
   expect ranking(tab) == "E♭ F E F♯ D G D♭"
   tab.click("More for Lev")
-  tab.click("Remove Lev")
+  tab.click("Remove Lev from every piece")
   expect ranking(tab) == "E♭ E F D D♭"
 }
 
@@ -156,4 +156,41 @@ test "a singer with no range neither holds everyone back, nor sings a part alone
   tab.type("A note is in reach when", "{each("someone", "everyone")} on the part can sing it")
   expect tab.texts(css(".verdict h2, .reason"))
     == ["No key fits every part", "Tenor has nobody to sing it."]
+}
+
+test "a singer who sits the piece out counts for nothing, and can be ticked, edited and moved" {
+  tab = open_tab("/")
+  expect tab.count(css(".sitting-out")) == 0
+  tab.click("More for Ben")
+  tab.click("Sit this piece out")
+  expect tab.texts(css(".sitting-out h3")) == ["Not singing this piece"]
+  expect tab.value(css(".sitting-out .name")) == "Ben" and ranking(tab) == "E♭ D D♭"
+  expect tab.count(css(".lane.voice-2 .voice")) == 2
+
+  tab.type("Highest note for Ben", "G")
+  tab.click("Ben is here")
+  expect not tab.is_checked("Ben is here")
+  tab.click("Ben is here")
+  expect tab.count(css(".mistake")) == 1 and tab.count(css(".alert.warning")) == 0
+  tab.type("Highest note for Ben", "F#4")
+  tab.click("More for Ben")
+  expect tab.texts(css("[role='menuitem']")) == [
+    "Move to Soprano",
+    "Move to Alto",
+    "Move to Tenor",
+    "Move to Bass",
+    "Remove Ben from every piece",
+  ]
+  tab.click("Move to Tenor")
+  expect tab.count(css(".sitting-out")) == 0 and ranking(tab) == "E♭ E F F♯ D D♭"
+}
+
+test "a removed part's singers sit the piece out, and aren't handed to a new part" {
+  tab = open_tab("/")
+  tab.click("The music")
+  tab.click("Remove Bass")
+  tab.click("Add a part")
+  tab.click("Today’s singers")
+  expect tab.count(css(".singer")) == 9 and tab.count(css(".sitting-out .singer")) == 2
+  expect tab.texts(css(".reason")) == ["Unnamed part has nobody to sing it."]
 }

@@ -5,7 +5,7 @@ import ../session
 
 pub view Warnings() {
   // A row announces its own mistake, and a name changes with each key that's typed in it.
-  for i, warning in warnings(session.plan, drafts.mistaken) key i {
+  for i, warning in warnings(session.plan, session.piece.id, drafts.mistaken) key i {
     <p class="alert warning" aria-live="off">{warning}</p>
   }
 }
