@@ -1,14 +1,11 @@
 // The keys that the plan allows, and the one that's being looked at.
-import json { Json }
 import storage
 import ./rules/keys { Shift, max_shift }
 import ./rules/notes { Note }
+import ./rules/picks { Pick }
 import ./rules/ranking { ranked_shifts, suggested_shift }
 import ./rules/sections
 import ./session
-
-// Until the director picks a key, the page follows its own suggestion.
-pub data Pick is Json { shift: Shift? = none }
 
 live saved = storage.slot("pick", Pick {})
 

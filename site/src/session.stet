@@ -1,9 +1,10 @@
 // The service that's being worked on. The browser keeps it, and every change can be undone.
 import storage
 import extra/undo
-import ./choice { Pick }
+import ./choice
 import ./rules/changes { Change, PieceChange }
 import ./rules/example
+import ./rules/picks { Pick }
 import ./rules/plan { Plan }
 import ./rules/service { Service, read_service, service_of }
 
