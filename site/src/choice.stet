@@ -1,30 +1,33 @@
-// The keys that the plan allows, and the one that's being looked at.
+// The keys that the open piece allows, and the one that's being looked at.
 import storage
+import ./drafts
 import ./rules/keys { Shift, max_shift }
 import ./rules/notes { Note }
-import ./rules/picks { Pick }
-import ./rules/ranking { ranked_shifts, suggested_shift }
-import ./rules/sections
+import ./rules/picks { Picks }
+import ./rules/ranking { ranked_shifts }
+import ./rules/sheets { sheet_of }
 import ./session
 
-live saved = storage.slot("pick", Pick {})
+live saved = storage.slot("pick", Picks {})
 
-pub live picked = @saved.value
+pub live picks = @saved.value
+pub live sheet = sheet_of(session.service, session.piece, @picks, drafts.mistaken)
 pub live choir = session.plan.choir()
 pub live ranked = ranked_shifts(@choir)
-pub live suggested = suggested_shift(@choir)
-pub live shift: Shift = @picked.shift else @suggested
-pub live new_key = session.plan.original_key.shifted(@shift)
-pub live is_comfortable = sections.is_comfortable(@choir, @shift)
-pub live is_picked = @picked.shift is not none
+pub live shift = @sheet.shift
+pub live new_key = @sheet.new_key()
+pub live is_comfortable = @sheet.is_comfortable()
+pub live is_picked = @sheet.is_picked
 
 // A drag or a key press can ask for more than an octave, and stops at the end.
 pub fn pick(wanted: Int) {
-  @saved.set(Pick { shift: Shift(wanted.clamp(-max_shift, max_shift)) })
+  set_pick(session.piece.id, Shift(wanted.clamp(-max_shift, max_shift)))
 }
 
-pub fn follow_suggestion() { @saved.set(Pick {}) }
+pub fn follow_suggestion() { set_pick(session.piece.id, none) }
 
-pub fn restore(earlier: Pick) { @saved.set(earlier) }
+pub fn set_pick(piece_id: Int, to: Shift?) { @saved.change(it => it.set(piece_id, to)) }
+
+pub fn replace_picks(replacement: Picks) { @saved.set(replacement) }
 
 pub fn transposed(note: Note) -> Note { session.plan.original_key.transpose(note, @shift) }

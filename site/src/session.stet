@@ -4,13 +4,13 @@ import extra/undo
 import ./choice
 import ./rules/changes { Change, PieceChange }
 import ./rules/example
-import ./rules/picks { Pick }
+import ./rules/picks { Picks }
 import ./rules/plan { Plan }
 import ./rules/service { Service, read_service, service_of }
 
 // Picking a key isn't a step, but Start over drops the pick. So a version's pick comes back only
 // when there's a fresh start between it and the present.
-type Version { service: Service, pick: Pick, fresh_starts: Int }
+type Version { service: Service, picks: Picks, fresh_starts: Int }
 
 var history = undo.History<Version>.new()
 var fresh_starts = 0
@@ -33,7 +33,7 @@ pub live can_undo = @service == @left and (@is_mid_step or @history.can_undo())
 pub live can_redo = @service == @left and not @is_mid_step and @history.can_redo()
 
 fn version_of(of: Service) -> Version {
-  Version { service: of, pick: choice.picked, fresh_starts: @fresh_starts }
+  Version { service: of, picks: choice.picks, fresh_starts: @fresh_starts }
 }
 
 pub fn start_over(with_plan: Plan) {
@@ -44,7 +44,7 @@ pub fn start_over(with_plan: Plan) {
   if before == replacement and not choice.is_picked { return }
   @history.record(version_of(before))
   @fresh_starts += 1
-  choice.follow_suggestion()
+  choice.replace_picks(Picks {})
 }
 
 pub fn in_piece(change: PieceChange) -> Change { :update_piece(@piece.id, change) }
@@ -95,6 +95,6 @@ fn travel(direction: Direction) {
   if not has_moved { return }
   @saved.set(restored.service)
   @left = restored.service
-  if restored.fresh_starts != @fresh_starts { choice.restore(restored.pick) }
+  if restored.fresh_starts != @fresh_starts { choice.replace_picks(restored.picks) }
   @fresh_starts = restored.fresh_starts
 }

@@ -294,3 +294,17 @@ test "undoing any other change leaves the picked key alone" {
   tab.click("Undo")
   expect tab.texts(css(".cue-sheet h2")) == ["Cue sheet for G major"]
 }
+
+test "a plan and a pick that were saved before there were pieces open as they were" {
+  tab = open_tab("/")
+
+  // A pick in the example was saved with no plan.
+  if each(true, false) { tab.store(:local, "plan", json.encode(example.sunday)) }
+  tab.store(:local, "pick", `{"shift":-2}`)
+  tab.reload()
+  expect tab.texts(css(".cue-sheet header :is(h2, p)"))
+    == ["Cue sheet for F major", "Sunday’s anthem, down 2 semitones from G major"]
+  tab.click("Tomás is here")
+  tab.reload()
+  expect tab.texts(css(".showing h2")) == ["F major"] and tab.is_checked("Tomás is here")
+}

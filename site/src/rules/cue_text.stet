@@ -1,29 +1,24 @@
 // The cue sheet as plain text, to paste into a message to the choir.
-import ./entry { Row }
 import ./guitar { capos }
-import ./keys { Shift }
-import ./plan { Plan }
-import ./sections { is_comfortable }
-import ./warnings { warnings }
+import ./sheets { Sheet }
 import ./wording { provenance, remark }
 
-pub fn cue_text(plan: Plan, piece_id: Int, shift: Shift, mistaken: [Row]) -> Text {
-  cue_lines(plan, piece_id, shift, mistaken).join("\n")
-}
+pub fn cue_text(sheet: Sheet) -> Text { cue_lines(sheet).join("\n") }
 
-fn cue_lines(plan: Plan, piece_id: Int, shift: Shift, mistaken: [Row]) -> List<Text> {
-  claim every warning in warnings(plan, piece_id, mistaken) { result.has(warning) }
+fn cue_lines(sheet: Sheet) -> List<Text> {
+  claim every warning in sheet.warnings { result.has(warning) }
 
-  concert = plan.original_key.shifted(shift)
-  var lines: List<Text> = [provenance(plan, shift), "Key: {concert.name()}"]
-  if not is_comfortable(plan.choir(), shift) {
-    lines.push("This key is out of range. {remark(plan, shift)}")
+  plan = sheet.plan
+  concert = sheet.new_key()
+  var lines: List<Text> = [provenance(plan, sheet.shift), "Key: {concert.name()}"]
+  if not sheet.is_comfortable() {
+    lines.push("This key is out of range. {remark(plan, sheet.shift)}")
   }
 
-  lines += warnings(plan, piece_id, mistaken)
+  lines += sheet.warnings
   for part in plan.parts {
     first = part.first_note else continue
-    lines.push("{part.title()} starts on {plan.original_key.transpose(first, shift).label()}")
+    lines.push("{part.title()} starts on {sheet.transposed(first).label()}")
   }
 
   for instrument in plan.instruments {

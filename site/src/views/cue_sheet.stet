@@ -1,26 +1,21 @@
 // What to tell the singers and the players, for the key that's showing.
 import icons { Icon }
 import widgets/toasts
-import ./colors { color_of }
+import ./colors { color_at }
 import ./notation { Staff }
-import ./players { Players }
+import ./players { InstrumentPicker, Players }
 import ./warnings { Warnings }
 import ../choice
-import ../drafts
 import ../pitch_pipe
 import ../rules/cue_text { cue_text }
 import ../rules/plan { Part }
+import ../rules/sheets { Sheet }
 import ../rules/voices { voice_of }
 import ../rules/wording { provenance, remark }
-import ../session
 
 pub view CueSheet() {
   <section class="panel cue-sheet">
-    <header>
-      <div>
-        <h2>"Cue sheet for {choice.new_key.name()}"</h2>
-        <p class="hint">{provenance(session.plan, choice.shift)}</p>
-      </div>
+    <Cues sheet={choice.sheet}>
       <div class="actions">
         <button
           class="primary"
@@ -33,16 +28,30 @@ pub view CueSheet() {
         <button class="ghost" on.click={copy_cues()}><Icon name={icons.clipboard}/>"Copy"</button>
         <button class="ghost" on.click={print_cues()}><Icon name={icons.printer}/>"Print"</button>
       </div>
-    </header>
-    if not choice.is_comfortable {
-      <p class="alert danger">"This key is out of range. {remark(session.plan, choice.shift)}"</p>
-    }
-    <Warnings/>
-    <div class="starts">
-      for part in session.plan.parts { <StartingNote part={part}/> }
-    </div>
-    <Players/>
+    </Cues>
+    <InstrumentPicker/>
   </section>
+}
+
+// All that's said of one piece. Any children go beside its heading.
+view Cues(sheet: Sheet, children: view() = view() {}) {
+  <header>
+    <div>
+      <h2>"Cue sheet for {sheet.new_key().name()}"</h2>
+      <p class="hint">{provenance(sheet.plan, sheet.shift)}</p>
+    </div>
+    children()
+  </header>
+  if not sheet.is_comfortable() {
+    <p class="alert danger">"This key is out of range. {remark(sheet.plan, sheet.shift)}"</p>
+  }
+  <Warnings warnings={sheet.warnings}/>
+  <div class="starts">
+    for i, part in sheet.plan.parts {
+      <StartingNote sheet={sheet} part={part} color={color_at(i)}/>
+    }
+  </div>
+  <Players instruments={sheet.plan.instruments} concert={sheet.new_key()}/>
 }
 
 // The press on Print may be what leaves a mistyped field, and its warning has to be on the sheet.
@@ -56,22 +65,20 @@ action print_cues() {
 action copy_cues() {
   skip if running
 
-  if await Clipboard.write(
-    cue_text(session.plan, session.piece.id, choice.shift, drafts.mistaken)
-  ) {
+  if await Clipboard.write(cue_text(choice.sheet)) {
     toasts.show("The cue sheet is copied.", kind: :success)
   } else {
     toasts.show("This browser wouldn’t copy it.", kind: :error)
   }
 }
 
-view StartingNote(part: Part) {
+view StartingNote(sheet: Sheet, part: Part, color: Int) {
   live is_sounding =
-    part.first_note is some(first) and pitch_pipe.sounding.has(choice.transposed(first).pitch())
+    part.first_note is some(first) and pitch_pipe.sounding.has(sheet.transposed(first).pitch())
 
-  <article class="cue start voice-{color_of(part)}" class.sounding={@is_sounding}>
+  <article class="cue start voice-{color}" class.sounding={@is_sounding}>
     if part.first_note is some(first) {
-      moved = choice.transposed(first)
+      moved = sheet.transposed(first)
       <h3>"{part.title()} starts on"</h3>
       <strong>{moved.label()}</strong>
       <button
@@ -81,7 +88,7 @@ view StartingNote(part: Part) {
       >
         <Icon name={icons.volume_2}/>
       </button>
-      <Staff clef={voice_of(part).clef} in_key={choice.new_key} note={moved}/>
+      <Staff clef={voice_of(part).clef} in_key={sheet.new_key()} note={moved}/>
       <p class="hint">"{first.label()} in the original"</p>
     } else {
       <h3>{part.title()}</h3>

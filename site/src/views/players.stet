@@ -2,29 +2,28 @@
 import widgets/combobox
 import ./fretboard { Fretboard }
 import ./notation { Staff }
-import ../choice
 import ../rules/guitar { capos, main_chords }
 import ../rules/instruments { Instrument }
+import ../rules/keys { MusicKey }
 import ../rules/wording { sharps_or_flats }
 import ../session
 
-pub view Players() {
+pub view Players(instruments: List<Instrument>, concert: MusicKey) {
   <div class="players">
-    for instrument in session.plan.instruments { <WrittenKey instrument={instrument}/> }
-    <Guitar/>
+    for instrument in instruments { <WrittenKey instrument={instrument} concert={concert}/> }
+    <Guitar concert={concert}/>
   </div>
-  <InstrumentPicker/>
 }
 
-view WrittenKey(instrument: Instrument) {
-  live written = instrument.written_key(choice.new_key)
+view WrittenKey(instrument: Instrument, concert: MusicKey) {
+  live written = instrument.written_key(concert)
 
   <article class="cue instrument">
     <h3>"{instrument.title} reads in"</h3>
     <strong>{@written.name()}</strong>
     <Staff clef={:treble} in_key={@written}/>
     <p class="hint">
-      if instrument.stands_for(choice.new_key) is some(keynote) {
+      if instrument.stands_for(concert) is some(keynote) {
         "This stands for {keynote.name()} {@written.mode.name}, {instrument.written}, respelled"
       } else {
         "Written {instrument.written},"
@@ -34,8 +33,8 @@ view WrittenKey(instrument: Instrument) {
   </article>
 }
 
-view Guitar() {
-  live positions = capos(choice.new_key)
+view Guitar(concert: MusicKey) {
+  live positions = capos(concert)
   live capo = @positions[0]
 
   <article class="cue guitar">
@@ -44,7 +43,7 @@ view Guitar() {
     <Fretboard capo={@capo}/>
     <p>
       "Play {main_chords(@capo.shapes).join(", ")}"
-      if @capo.fret > 0 { " to sound {main_chords(choice.new_key).join(", ")}" }
+      if @capo.fret > 0 { " to sound {main_chords(concert).join(", ")}" }
     </p>
     if @positions.size > 1 {
       <p class="hint">"Or: {@positions[1..].map(other => other.label()).join(" · ")}"</p>
@@ -58,7 +57,7 @@ fn as_option(instrument: Instrument) -> combobox.Option {
 
 fn as_typed(text: Str) -> Text { text.lower_ascii().replace("♭", "b") }
 
-view InstrumentPicker() {
+pub view InstrumentPicker() {
   var search = ""
   live matches = Instrument.all.filter(it => as_typed(it.title).contains(as_typed(@search)))
 

@@ -15,6 +15,6 @@ pub view Verdict() {
     </p>
     <h2>{@verdict.headline}</h2>
     for i, reason in @verdict.reasons key i { <p class="reason">{reason}</p> }
-    <Warnings/>
+    <Warnings warnings={choice.sheet.warnings}/>
   </section>
 }

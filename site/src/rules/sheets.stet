@@ -1,0 +1,45 @@
+// A piece in the key that it's to be sung in. Whatever gives that key or its cues is drawn from
+// this.
+import ./entry { Row }
+import ./keys { MusicKey, Shift }
+import ./notes { Note }
+import ./picks { Picks }
+import ./plan { Plan }
+import ./ranking { suggested_shift }
+import ./sections
+import ./service { Piece, Service }
+import ./warnings { warnings }
+
+pub data Sheet {
+  key piece_id: Int,
+  plan: Plan,
+  shift: Shift,
+  is_picked: Bool,
+  warnings: List<Text>,
+}
+
+// `mistaken` has the rows whose message is showing, in any piece.
+pub fn sheet_of(service: Service, piece: Piece, picks: Picks, mistaken: [Row]) -> Sheet {
+  claim result.piece_id == piece.id and result.plan == service.plan_of(piece)
+  claim result.warnings == warnings(result.plan, piece.id, mistaken)
+
+  // A pick stands, whoever is here.
+  claim result.is_picked == (picks.of(piece.id) is not none)
+  claim result.shift == (picks.of(piece.id) else suggested_shift(result.plan.choir()))
+
+  plan = service.plan_of(piece)
+  pick = picks.of(piece.id)
+  Sheet {
+    piece_id: piece.id,
+    shift: pick else suggested_shift(plan.choir()),
+    is_picked: pick is not none,
+    warnings: warnings(plan, piece.id, mistaken),
+    plan,
+  }
+}
+
+pub fn Sheet.new_key(self) -> MusicKey { @plan.original_key.shifted(@shift) }
+
+pub fn Sheet.transposed(self, note: Note) -> Note { @plan.original_key.transpose(note, @shift) }
+
+pub fn Sheet.is_comfortable(self) -> Bool { sections.is_comfortable(@plan.choir(), @shift) }
