@@ -1,4 +1,5 @@
 // Every way in which a service can change.
+import unicode
 import ./entry { Notes }
 import ./instruments { Instrument }
 import ./keys { MusicKey }
@@ -25,7 +26,10 @@ pub type PieceChange =
 pub type Change =
   | start_over(SoundService)
   | set_coverage(Coverage)
+  | add_piece(like: Int)
   | update_piece(id: Int, change: PieceChange)
+  | move_piece(id: Int, before: Int?)
+  | remove_piece(id: Int)
   | add_singer(piece_id: Int, part_id: Int)
   | update_singer(id: Int, detail: SingerDetail)
   | remove_singer(id: Int)
@@ -35,6 +39,15 @@ spec fn is_about_singer(change: Change, singer: Chorister) -> Bool {
     :start_over(_) => true
     :update_singer(id, _) => id == singer.id
     :remove_singer(id) => id == singer.id
+    else => false
+  }
+}
+
+spec fn is_about_piece(change: Change, piece: Piece) -> Bool {
+  match change {
+    :start_over(_) => true
+    :update_piece(id, _) => id == piece.id
+    :remove_piece(id) => id == piece.id
     else => false
   }
 }
@@ -101,13 +114,27 @@ pub fn apply(edit service: Service, change: Change) {
     is_about_singer(change, singer) or service.singers.has(singer)
   }
 
+  // Nothing that's done to one piece changes another. Only a singer's coming or going reaches them
+  // all.
+  claim if change is not (:add_singer(_, _) | :remove_singer(_)) {
+    every piece in old service.pieces { is_about_piece(change, piece) or service.pieces.has(piece) }
+  }
+
+  // Nor does it change the roll, so removing a piece or a part never loses a singer.
+  claim if change is :add_piece(_) | :update_piece(_, _) | :move_piece(_, _) | :remove_piece(_) {
+    service.singers == old service.singers and service.coverage == old service.coverage
+  }
+
   match change {
     :start_over(replacement) => service = replacement
     :set_coverage(coverage) => service.coverage = coverage
+    :add_piece(like) => add_piece(edit service.pieces, like)
     :update_piece(id, asked) => {
       position = service.pieces.find_where(it => it.id == id) else return
       update_piece(edit service.pieces[position], asked, service.singers)
     }
+    :move_piece(id, before) => move_piece(edit service.pieces, id, before)
+    :remove_piece(id) => remove_piece(edit service.pieces, id)
     :add_singer(piece_id, part_id) => add_singer(edit service, piece_id, part_id)
     :update_singer(id, detail) => update_singer(edit service.singers, id, detail)
     :remove_singer(id) => remove_singer(edit service, id)
@@ -160,6 +187,25 @@ fn unused_id(ids: [Int]) -> Int {
   id
 }
 
+fn add_piece(edit pieces: List<Piece>, like: Int) {
+  model = pieces.first_where(it => it.id == like) else return
+  id = unused_id(pieces.map(piece => piece.id))
+  parts = model.parts.map(part => Part { ..part, first_note: none })
+  pieces.push(Piece { ..model, id, title: "", parts })
+}
+
+// With nothing to go before, it goes last.
+fn move_piece(edit pieces: List<Piece>, id: Int, before: Int?) {
+  if before is some(next) and (next == id or not pieces.any(it => it.id == next)) { return }
+  moved = pieces.remove(pieces.find_where(it => it.id == id) else return)
+  pieces.insert(pieces.find_where(it => before == it.id) else pieces.size, moved)
+}
+
+fn remove_piece(edit pieces: List<Piece>, id: Int) {
+  position = pieces.find_where(it => it.id == id) else return
+  if pieces.size > 1 { _ = pieces.remove(position) }
+}
+
 fn add_part(edit piece: Piece) {
   id = unused_id(piece.parts.map(part => part.id))
   piece.parts.push(Part { id, name: "", range: range("C4", "C5") })
@@ -187,11 +233,21 @@ fn remove_part(edit piece: Piece, id: Int) {
 }
 
 fn add_singer(edit service: Service, piece_id: Int, part_id: Int) {
-  position = service.pieces.find_where(it => it.id == piece_id) else return
-  if not service.pieces[position].has_part(part_id) { return }
+  added_in = service.piece(piece_id) else return
+  joined = added_in.parts.first_where(it => it.id == part_id) else return
   id = unused_id(service.singers.map(singer => singer.id))
   service.singers.push(Chorister { id, name: "", range: none })
-  service.pieces[position].seats[id] = part_id
+  for edit piece in service.pieces {
+    seat: Int? = if piece.id == piece_id { part_id } else { namesake(piece, joined.name) }
+    if seat is some(part) { piece.seats[id] = part }
+  }
+}
+
+// The id of the first part that has this name, ignoring case and outer spaces.
+fn namesake(piece: Piece, name: Str) -> Int? {
+  wanted = unicode.name_key(name)
+  if wanted.is_empty() { return none }
+  piece.parts.first_where(part => unicode.name_key(part.name) == wanted)?.id
 }
 
 fn update_singer(edit roll: List<Chorister>, id: Int, detail: SingerDetail) {

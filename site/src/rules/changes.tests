@@ -47,18 +47,22 @@ type SmallId = Int where 0 <= it <= 11
 test "no series of changes leaves a service unsound" (steps: List<(u8, SmallId, SmallId)>) {
   var service = service_of(sunday)
   for (kind, id, part_id) in steps {
-    apply(edit service, match kind % 12 {
-      0 => :update_piece(1, :add_part)
-      1 => :update_piece(1, :update_part(id, :notes(Notes { range: range("C4", "D4") })))
-      2 => :update_piece(1, :remove_part(id))
-      3 => :add_singer(1, part_id)
-      4 => :update_piece(1, :seat(id, part_id))
+    piece_id = 1 + Int(kind) / 64
+    apply(edit service, match kind % 15 {
+      0 => :update_piece(piece_id, :add_part)
+      1 => :update_piece(piece_id, :update_part(id, :notes(Notes { range: range("C4", "D4") })))
+      2 => :update_piece(piece_id, :remove_part(id))
+      3 => :add_singer(piece_id, part_id)
+      4 => :update_piece(piece_id, :seat(id, part_id))
       5 => :update_singer(id, :is_here(false))
       6 => :update_singer(id, :range(range("C4", "D4")))
       7 => :update_singer(id, :name("Lev"))
-      8 => :update_piece(1, :update_part(id, :name("Descant")))
+      8 => :update_piece(piece_id, :update_part(id, :name("Descant")))
       9 => :update_singer(id, :no_range(none))
-      10 => :update_piece(1, :seat(id, none))
+      10 => :update_piece(piece_id, :seat(id, none))
+      11 => :add_piece(piece_id)
+      12 => :move_piece(piece_id, if id == 0 { none } else { id })
+      13 => :remove_piece(piece_id)
       else => :remove_singer(id)
     })
 
@@ -107,4 +111,62 @@ test "nothing that's done to a new singer changes the answer, short of giving a 
 
   plan = service.plan_of(service.pieces[0])
   expect verdict(plan) == verdict(before) and standings(plan) == standings(before)
+}
+
+test "a new piece goes last, and copies all but the title and the starting notes" {
+  service = after([
+    :add_piece(1),
+    :update_piece(1, :set_instruments([:horn_f])),
+    :update_piece(1, :seat(3, 3)),
+    :update_piece(1, :seat(9, none)),
+    :add_piece(1),
+  ])
+
+  [anthem, _, added] = service.pieces else panic("There are three.")
+  expect added.id == 3 and added.title == "" and added.original_key == anthem.original_key
+  expect added.instruments == [:horn_f] and added.seats == anthem.seats
+  expect added.parts == sunday.parts.map(part => Part { ..part, first_note: none })
+}
+
+fn order_after(change: Change) -> List<Int> {
+  after([:add_piece(1), :add_piece(1), change]).pieces.map(piece => piece.id)
+}
+
+test "a piece is moved or removed, unless it or its place has gone" {
+  expect order_after(:move_piece(3, 1)) == [3, 1, 2]
+  expect order_after(:move_piece(1, 3)) == [2, 1, 3]
+  expect order_after(:move_piece(1, none)) == [2, 3, 1]
+  expect order_after(:remove_piece(2)) == [1, 3]
+  idle: Change = each(:move_piece(1, 1), :move_piece(1, 9), :move_piece(9, 1), :remove_piece(9))
+  expect order_after(idle) == [1, 2, 3]
+}
+
+expect after([:remove_piece(1)]) == service_of(sunday)
+
+// The part that a singer joins in a second piece, when added to the anthem's third part.
+fn part_joined(name: Str, others: [Str]) -> Int? {
+  var service = after([:add_piece(1), :update_piece(1, :update_part(3, :name(name)))])
+  for i, other in others {
+    apply(edit service, :update_piece(2, :update_part(i + 1, :name(other))))
+  }
+
+  apply(edit service, :add_singer(1, 3))
+  expect service.pieces[0].seats.get(10) == 3
+  service.pieces[1].seats.get(10)
+}
+
+test "in another piece, a new singer joins the first part of that name, or sits out" {
+  expect part_joined("Tenor", []) == 3
+  expect part_joined("Tenor ", ["Tenor 1", " TENOR", "Tenor"]) == 2
+  expect part_joined("Ténor", ["Tenor", "TÉNOR"]) == 2
+  expect part_joined("Alto", ["Alto"]) == 1
+  expect part_joined("Men", []) is none
+  expect part_joined(each("", " "), ["", " "]) is none
+}
+
+test "renaming a part moves nobody, and a removed singer leaves every piece" {
+  renamed = after([:add_piece(1), :update_piece(2, :update_part(2, :name("Tenor")))])
+  expect renamed.pieces[1].seats == renamed.pieces[0].seats
+  removed = after([:add_piece(1), :remove_singer(6)])
+  expect removed.pieces.all(piece => piece.seats.size == 8 and not piece.seats.has(6))
 }
