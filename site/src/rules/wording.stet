@@ -111,6 +111,10 @@ table octave_away(shift: Shift) -> Str {
   else => ""
 }
 
+pub fn name_with_octave(original: MusicKey, shift: Shift) -> Text {
+  "{original.shifted(shift).name()}{octave_away(shift)}"
+}
+
 fn why_move(plan: Plan, best: Shift) -> Text {
   original = plan.original_key.name()
   shares_name = plan.original_key.shifted(best) == plan.original_key
@@ -134,7 +138,7 @@ pub fn verdict(plan: Plan) -> Verdict {
     return Verdict { headline: "No key fits every part", reasons }
   }
 
-  name = plan.original_key.shifted(best).name()
+  name = name_with_octave(plan.original_key, best)
   standing = match ranked.size {
     1 => "the only comfortable key"
     else => "the best of {ranked.size} comfortable keys"
@@ -145,7 +149,7 @@ pub fn verdict(plan: Plan) -> Verdict {
   }
 
   Verdict {
-    headline: "Sing it in {name}{octave_away(best)}",
+    headline: "Sing it in {name}",
     reasons: ["That’s {movement(best)}, and {standing}. {why_move(plan, best)}"],
   }
 }

@@ -1,0 +1,65 @@
+// What the summary of the service says about one piece.
+import ./conflicts { conflicts }
+import ./keys { MusicKey, Shift }
+import ./plan { Part, Plan }
+import ./ranking { ranked_shifts, suggested_shift }
+import ./sections { is_comfortable }
+import ./sheets { Sheet }
+import ./wording { listed, name_with_octave }
+
+// Why the key to be sung isn't comfortable.
+pub type Trouble = better_key(best: Shift) | no_key(conflicting: List<Part>)
+
+pub data Summary {
+  title: Text,
+  new_key: MusicKey,
+  shift: Shift,
+  is_picked: Bool,
+  trouble: Trouble?,
+  has_warning: Bool,
+}
+
+pub fn summary_of(sheet: Sheet) -> Summary {
+  // It agrees with the cue sheet.
+  claim result.title == sheet.plan.title and result.new_key == sheet.new_key()
+  claim result.shift == sheet.shift and result.is_picked == sheet.is_picked
+  claim result.has_warning == (sheet.warnings.size > 0)
+  claim (result.trouble is none) == is_comfortable(sheet.plan.choir(), sheet.shift)
+
+  // She's never sent to a key that's out of range too, nor told that none fits when one does.
+  claim if result.trouble is some(:better_key(best)) {
+    is_comfortable(sheet.plan.choir(), best) and best == suggested_shift(sheet.plan.choir())
+  }
+
+  claim if result.trouble is some(:no_key(_)) {
+    every shift: Shift { not is_comfortable(sheet.plan.choir(), shift) }
+  }
+
+  Summary {
+    title: sheet.plan.title,
+    new_key: sheet.new_key(),
+    shift: sheet.shift,
+    is_picked: sheet.is_picked,
+    trouble: if sheet.is_comfortable() { none } else { trouble_in(sheet.plan) },
+    has_warning: not sheet.warnings.is_empty(),
+  }
+}
+
+fn trouble_in(plan: Plan) -> Trouble {
+  choir = plan.choir()
+  if ranked_shifts(choir).first() is some(best) { return :better_key(best) }
+  groups = conflicts(choir)
+  var conflicting = List<Part>()
+  for i, part in plan.parts {
+    if groups.any(group => group.has(i)) { conflicting.push(part) }
+  }
+
+  :no_key(conflicting)
+}
+
+pub fn Trouble.sentence(self, original_key: MusicKey) -> Text {
+  match self {
+    :better_key(best) => "Out of range. Best: {name_with_octave(original_key, best)}"
+    :no_key(parts) => "Out of range. No key fits: {listed(parts.map(part => "{part.title()}"))}"
+  }
+}
