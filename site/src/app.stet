@@ -9,6 +9,7 @@ import ./views/cue_sheet { CueSheet }
 import ./views/inputs { Inputs }
 import ./views/masthead { Masthead, Welcome }
 import ./views/overview { Overview }
+import ./views/pieces { Pieces }
 import ./views/ranked_keys { RankedKeys }
 import ./views/stepper { Stepper }
 import ./views/verdict { Verdict }
@@ -43,6 +44,7 @@ view Page() {
     <main>
       <div class="picture">
         <Welcome/>
+        <Pieces/>
         <Verdict/>
         <section class="panel" aria-label="The parts on a keyboard">
           <Stepper/>

@@ -1,5 +1,5 @@
 // The rows of notes that are being typed, or were left with a mistake. They're kept here and not in
-// their views, which go when the other topic is opened or a singer moves to another part.
+// their views, which go when another topic or piece is opened, or a singer moves to another part.
 import ./rules/draft { Draft }
 import ./rules/entry { Entry, NoteField, Row }
 import ./session
@@ -11,6 +11,13 @@ task drop_the_overtaken {
   restart on session.service
 
   @drafts.retain((row, kept) => row.entry_in(session.service) == kept.in_use())
+}
+
+// A field that goes with its piece, while it has the focus, never hears that it was left.
+task finish_on_opening_a_piece {
+  restart on session.piece.id
+
+  finish()
 }
 
 // The rows whose message is showing.

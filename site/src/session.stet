@@ -25,12 +25,39 @@ var left: Service? = none
 live saved = storage.slot("plan", service_of(example.sunday), from_text: read_service)
 
 pub live service = @saved.value
-pub live piece = @service.pieces[0]
-pub live plan = @service.plan_of(@piece)
 pub live is_unreadable = @saved.is_unreadable
 live is_mid_step = @step_began is some(before) and before != @left
 pub live can_undo = @service == @left and (@is_mid_step or @history.can_undo())
 pub live can_redo = @service == @left and not @is_mid_step and @history.can_redo()
+
+// Each tab has its own open piece.
+live opened = storage.slot<Int?>("open", none, area: :session, shows_notice: false)
+
+pub live piece = @service.pieces.first_where(it => @opened.value == it.id) else @service.pieces[0]
+pub live plan = @service.plan_of(@piece)
+
+// A piece that's open for want of any other stays open, even if another tab moves it.
+task keep_it_open {
+  restart on @piece.id, @opened.value
+
+  if @opened.value != @piece.id { @opened.set(@piece.id) }
+}
+
+pub fn open(piece_id: Int) {
+  end_step()
+  @opened.set(piece_id)
+}
+
+pub fn add_piece() {
+  // A tab that was frozen may find that the piece to copy has gone.
+  @saved.read_again()
+  make(:add_piece(@piece.id))
+  added = @service.pieces[@service.pieces.size - 1].id
+
+  // A piece that was removed may have left a pick under the same id.
+  choice.set_pick(added, none)
+  open(added)
+}
 
 fn version_of(of: Service) -> Version {
   Version { service: of, picks: choice.picks, fresh_starts: @fresh_starts }

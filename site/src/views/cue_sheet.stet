@@ -12,6 +12,7 @@ import ../rules/plan { Part }
 import ../rules/sheets { Sheet }
 import ../rules/voices { voice_of }
 import ../rules/wording { provenance, remark }
+import ../session
 
 pub view CueSheet() {
   <section class="panel cue-sheet">
@@ -29,7 +30,7 @@ pub view CueSheet() {
         <button class="ghost" on.click={print_cues()}><Icon name={icons.printer}/>"Print"</button>
       </div>
     </Cues>
-    <InstrumentPicker/>
+    <InstrumentPicker key={session.piece.id}/>
   </section>
 }
 

@@ -1,6 +1,36 @@
-import test_tabs { BrowserTab, css }
+import test_tabs { BrowserTab, css, open_tab }
 
 // The keynotes in the table of comfortable keys, from the top.
 pub fn ranking(tab: BrowserTab) -> Text {
   tab.texts(css(".ranked .row-link")).map(text => "{text.split(' ').list()[1]}").join(" ")
+}
+
+// The summary's rows, with a bar between the things that each one says.
+pub fn summary(tab: BrowserTab) -> List<Text> {
+  List.filled_by(tab.count(css(".summary .open")), i => {
+    tab.texts(css(".summary > :nth-child({i + 1}) .open > *")).join(" | ")
+  })
+}
+
+pub fn open_piece(tab: BrowserTab, title: Str) { tab.click(css(".open .title", text: title)) }
+
+// The example and then a hymn, which is open at its music.
+pub fn with_hymn() -> BrowserTab {
+  tab = open_tab("/")
+  tab.click("New piece")
+  tab.type("Title", "Hymn")
+  tab.type("Original key", "F major (1 flat)")
+  for (part, low, high, first) in [
+    ("Soprano", "D4", "D5", "A4"),
+    ("Alto", "A3", "A4", "F4"),
+    ("Tenor", "F3", "D4", "C4"),
+    ("Bass", "F2", "Bb3", "F3"),
+  ] {
+    tab.type("Lowest note for {part}", low)
+    tab.type("Highest note for {part}", high)
+    tab.type("Starting note for {part}", first)
+  }
+
+  tab.press("enter")
+  tab
 }

@@ -45,7 +45,7 @@ pub view Inputs(...section) {
           for singer in session.service.singers {
             <MistakeElsewhere row={:singer(singer.id)} owner={singer.title()} under={:singers}/>
           }
-          <Music/>
+          <Music key={session.piece.id}/>
         }
         :singers => {
           for part in session.plan.parts {

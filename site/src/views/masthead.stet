@@ -37,7 +37,7 @@ pub view Masthead() {
       view label() {
         <Icon name={icons.file_plus}/> <span class="wide-only">"Start over"</span>
       }
-      <p id="what-goes" class="hint">"This clears the singers as well as the music."</p>
+      <p id="what-goes" class="hint">"This clears every piece, and the singers too."</p>
       <menus.MenuItem aria-describedby="what-goes" on.click={start_afresh()}>
         "With my own choir"
       </menus.MenuItem>

@@ -13,6 +13,7 @@ pub view Music() {
   <label>
     "Title"
     <NameField
+      id="title"
       label="Title"
       name={session.piece.title}
       on.change={session.add_to_step(session.in_piece(:set_title(value)))}

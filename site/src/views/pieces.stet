@@ -1,0 +1,67 @@
+// The service at a glance, with a row for each piece, and the way to add another.
+import icons { Icon }
+import ./inputs
+import ../choice
+import ../drafts
+import ../rules/service { Piece }
+import ../rules/sheets { sheet_of }
+import ../rules/summary { summary_of }
+import ../rules/wording { movement }
+import ../session
+
+pub view Pieces() {
+  live has_several = session.service.pieces.size > 1
+
+  <section class="service" class.panel={@has_several} aria-label="The service" tabindex="-1">
+    <header>
+      if @has_several {
+        <h2>"The service"</h2>
+      } else {
+        <p class="hint">"Singing more than one piece? They can share the roll call."</p>
+      }
+      <div class="actions">
+        <button class="small" on.click={add_piece()}><Icon name={icons.plus}/>"New piece"</button>
+      </div>
+    </header>
+    if @has_several {
+      <ul class="summary">
+        for piece in session.service.pieces { <li><PieceRow piece={piece}/></li> }
+      </ul>
+    }
+  </section>
+}
+
+fn add_piece() {
+  session.add_piece()
+  inputs.show_music()
+  Window.focus("title")
+}
+
+view PieceRow(piece: Piece) {
+  live summary = summary_of(sheet_of(session.service, piece, choice.picks, drafts.mistaken))
+
+  <div class="entry" class.troubled={@summary.trouble is not none}>
+    <button
+      class="plain open"
+      aria-current={if piece.id == session.piece.id { "true" } else { none }}
+      on.click={session.open(piece.id)}
+    >
+      <b class="title">{@summary.title}</b>
+      <span class="key">
+        <b>{@summary.new_key.name()}</b>
+        " {movement(@summary.shift)} · "
+        if @summary.is_picked { <b>"picked"</b> } else { "suggested" }
+      </span>
+      <span class="fit">
+        if @summary.trouble is some(trouble) {
+          <Icon name={icons.octagon_x}/> <span>{trouble.sentence(piece.original_key)}</span>
+        } else {
+          <Icon name={icons.check}/> <span>"Comfortable"</span>
+        }
+      </span>
+      if @summary.has_warning {
+        <span class="badge warning"><Icon name={icons.triangle_alert}/>"Warning"</span>
+      }
+    </button>
+  </div>
+}
