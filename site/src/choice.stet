@@ -28,6 +28,12 @@ pub fn follow_suggestion() { set_pick(session.piece.id, none) }
 
 pub fn set_pick(piece_id: Int, to: Shift?) { @saved.change(it => it.set(piece_id, to)) }
 
+// A tab that was frozen hasn't heard what the others picked meanwhile.
+pub fn newest_picks() -> Picks {
+  @saved.read_again()
+  @picks
+}
+
 pub fn replace_picks(replacement: Picks) { @saved.set(replacement) }
 
 pub fn transposed(note: Note) -> Note { session.plan.original_key.transpose(note, @shift) }

@@ -8,15 +8,27 @@ import ./rules/picks { Picks }
 import ./rules/plan { Plan }
 import ./rules/service { Service, read_service, service_of }
 
-// Picking a key isn't a step, but Start over drops the pick. So a version's pick comes back only
-// when there's a fresh start between it and the present.
-type Version { service: Service, picks: Picks, fresh_starts: Int }
+// Neither picking a key nor opening a piece is a step. So a version's picks come back only with
+// their pieces, and its open piece only in place of one that goes. A fresh start replaces them all.
+type Version {
+  service: Service,
+  picks: Picks,
+  opened: Int?,
+  fresh_starts: Int,
+
+  // The piece that was changed by the step that led here.
+  changed: Int?,
+}
 
 var history = undo.History<Version>.new()
 var fresh_starts = 0
+var last_changed: Int? = none
 
-// The service as it was before the changes that aren't in the history yet.
-var step_began: Service? = none
+// The changes that aren't in the history yet: the service before them, and the piece that they
+// changed.
+type Step { before: Service, changed: Int? }
+
+var step: Step? = none
 
 // The service as this tab last left it. The history only applies while that's the one that's saved,
 // or Undo would erase another tab's work.
@@ -26,7 +38,7 @@ live saved = storage.slot("plan", service_of(example.sunday), from_text: read_se
 
 pub live service = @saved.value
 pub live is_unreadable = @saved.is_unreadable
-live is_mid_step = @step_began is some(before) and before != @left
+live is_mid_step = @step is some(begun) and begun.before != @left
 pub live can_undo = @service == @left and (@is_mid_step or @history.can_undo())
 pub live can_redo = @service == @left and not @is_mid_step and @history.can_redo()
 
@@ -59,17 +71,37 @@ pub fn add_piece() {
   open(added)
 }
 
+pub fn remove_piece(id: Int) {
+  position = @service.pieces.find_where(it => it.id == id) else return
+  was_open = id == @piece.id
+  make(:remove_piece(id))
+  if was_open {
+    open(@service.pieces[min(position, @service.pieces.size - 1)].id)
+  }
+}
+
 fn version_of(of: Service) -> Version {
-  Version { service: of, picks: choice.picks, fresh_starts: @fresh_starts }
+  Version {
+    service: of,
+    picks: choice.newest_picks(),
+    opened: @opened.value,
+    fresh_starts: @fresh_starts,
+    changed: @last_changed,
+  }
+}
+
+fn record(ended: Step) {
+  @history.record(version_of(ended.before))
+  @last_changed = ended.changed
 }
 
 pub fn start_over(with_plan: Plan) {
   replacement = service_of(with_plan)
   end_step()
   add_to_step(:start_over(replacement))
-  before = @step_began.take() else panic("A step has just begun.")
-  if before == replacement and not choice.is_picked { return }
-  @history.record(version_of(before))
+  ended = @step.take() else panic("A step has just begun.")
+  if ended.before == replacement and not choice.is_picked { return }
+  record(ended)
   @fresh_starts += 1
   choice.replace_picks(Picks {})
 }
@@ -88,17 +120,18 @@ pub fn add_to_step(change: Change) {
   @saved.read_again()
   if @service != @left {
     @history.clear()
-    @step_began = none
+    @step = none
   }
 
-  if @step_began is none { @step_began = @service }
+  before = @step.take()?.before else copy @service
   @saved.change(it => changes.apply(edit it, change))
+  @step = Step { before, changed: changes.piece_changed(change, @service) }
   @left = @service
 }
 
 pub fn end_step() {
-  before = @step_began.take() else return
-  if before != @left { @history.record(version_of(before)) }
+  ended = @step.take() else return
+  if ended.before != @left { record(ended) }
 }
 
 pub fn undo_change() { travel(:back) }
@@ -113,15 +146,29 @@ fn travel(direction: Direction) {
   // A tab that was frozen hasn't heard what the others saved meanwhile.
   @saved.read_again()
   if @service != @left { return }
-  var restored = version_of(@service)
+  present = version_of(@service)
+  var restored = copy present
   has_moved = match direction {
     :back => @history.undo(edit restored)
     :forward => @history.redo(edit restored)
   }
 
   if not has_moved { return }
-  @saved.set(restored.service)
-  @left = restored.service
-  if restored.fresh_starts != @fresh_starts { choice.replace_picks(restored.picks) }
-  @fresh_starts = restored.fresh_starts
+  restore(restored, present)
+  changed = if direction == :back { present.changed } else { restored.changed }
+  if changed is some(id) and restored.service.piece(id) is not none { @opened.set(id) }
+}
+
+fn restore(version: Version, present: Version) {
+  is_another_start = version.fresh_starts != present.fresh_starts
+  if is_another_start or version.service.piece(@piece.id) is none { @opened.set(version.opened) }
+  @saved.set(version.service)
+  @left = version.service
+  @fresh_starts = version.fresh_starts
+  @last_changed = version.changed
+
+  if is_another_start { return choice.replace_picks(version.picks) }
+  for returning in version.service.pieces.filter(it => present.service.piece(it.id) is none) {
+    choice.set_pick(returning.id, version.picks.of(returning.id))
+  }
 }

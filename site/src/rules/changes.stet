@@ -141,6 +141,15 @@ pub fn apply(edit service: Service, change: Change) {
   }
 }
 
+// The piece to open when a change is undone or redone, given the service that it left.
+pub fn piece_changed(change: Change, changed: Service) -> Int? {
+  match change {
+    :add_piece(_) => changed.pieces.last()?.id
+    :update_piece(id, _) | :move_piece(id, _) | :remove_piece(id) | :add_singer(id, _) => id
+    :start_over(_) | :set_coverage(_) | :update_singer(_, _) | :remove_singer(_) => none
+  }
+}
+
 spec fn is_about_part(change: PieceChange, part: Part) -> Bool {
   match change {
     :update_part(id, _) => id == part.id

@@ -22,9 +22,10 @@ pub fn stretched_names(plan: Plan, shift: Shift) -> List<Text> {
 
 pub fn semitones(count: Int) -> Text { count.with_noun("semitone", "semitones") }
 
-pub fn movement(shift: Int) -> Text {
+pub fn movement(shift: Int, is_brief: Bool = false) -> Text {
   if shift == 0 { return "as written" }
-  "{if shift > 0 { "up" } else { "down" }} {semitones(shift.abs())}"
+  distance: Text = if is_brief { "{shift.abs()}" } else { semitones(shift.abs()) }
+  "{if shift > 0 { "up" } else { "down" }} {distance}"
 }
 
 pub fn signed(number: Int) -> Text {

@@ -1,7 +1,10 @@
 .service { gap: 0.6rem; outline: none; container-type: inline-size }
 .service > header { display: flex; align-items: center; justify-content: space-between; gap: 0.3rem 1rem }
 .actions { display: flex; flex: none; flex-wrap: wrap; gap: 0.3rem; max-width: 100% }
-.summary { display: grid; grid-template-columns: minmax(0, 1fr); gap: 0.25rem; margin: 0; padding: 0; list-style: none }
+.summary { display: grid; grid-template-columns: minmax(0, 1fr); gap: 0.25rem }
+.summary > :global(li) { gap: 0; padding: 0 0.25rem }
+.summary > :global(li:has(.troubled)) { background: color-mix(in oklab, var(--misses) 10%, var(--card)) }
+.summary > :global(li:has([aria-current])) { border-color: var(--foreground); box-shadow: 0 0 0 1px var(--foreground) }
 
 .entry { display: flex; flex: 1; align-items: center; min-width: 0 }
 
@@ -13,29 +16,26 @@
   align-items: center;
   gap: 0 0.6rem;
   min-width: 0;
-  padding: 0.35rem 0.5rem;
-  border: 2px solid transparent;
-  border-radius: 8px;
+  min-height: 2.1rem;
+  padding: 0.3rem 0.4rem;
   font-size: 0.8125rem;
   text-align: left;
   white-space: normal;
   overflow-wrap: anywhere;
 }
 
-.open:hover { background: var(--muted) }
-.open[aria-current] { border-color: var(--foreground) }
+.open:hover .title { text-decoration: underline }
 .title { grid-area: title; font-size: 0.9375rem }
 .key { grid-area: key; color: var(--muted-foreground) }
 .key b { color: var(--foreground) }
 .fit { grid-area: fit; display: flex; align-items: center; gap: 0.3rem; color: var(--fits) }
 .badge { grid-area: warning; justify-self: end }
-.troubled .open { background: color-mix(in oklab, var(--misses) 10%, transparent) }
 .troubled .fit { color: var(--misses); font-weight: 700 }
 
-@container (width >= 38rem) {
-  .open { grid-template: "title title warning" "key fit fit" / 18rem minmax(0, 1fr) auto }
+@container (width >= 34rem) {
+  .open { grid-template: "title title warning" "key fit fit" / 13rem minmax(0, 1fr) auto }
 }
 
-@container (width >= 52rem) {
-  .open { grid-template: "title key fit warning" / minmax(0, 1fr) 16rem 14rem 5.25rem }
+@container (width >= 50rem) {
+  .open { grid-template: "title key fit warning" / minmax(0, 1fr) 12.5rem 13.5rem 5.25rem }
 }

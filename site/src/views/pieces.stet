@@ -1,5 +1,6 @@
 // The service at a glance, with a row for each piece, and the way to add another.
 import icons { Icon }
+import extra/sortable { Sortable }
 import ./inputs
 import ../choice
 import ../drafts
@@ -24,9 +25,17 @@ pub view Pieces() {
       </div>
     </header>
     if @has_several {
-      <ul class="summary">
-        for piece in session.service.pieces { <li><PieceRow piece={piece}/></li> }
-      </ul>
+      <Sortable
+        class="summary"
+        label="Pieces, in order"
+        items={session.service.pieces}
+        id={piece => piece.id}
+        name={piece => session.service.title_of(piece)}
+        by_handle_only
+        on.move={session.make(:move_piece(value.id, value.before))}
+      >
+        view row(piece) { <PieceRow piece={piece}/> }
+      </Sortable>
     }
   </section>
 }
@@ -49,7 +58,7 @@ view PieceRow(piece: Piece) {
       <b class="title">{@summary.title}</b>
       <span class="key">
         <b>{@summary.new_key.name()}</b>
-        " {movement(@summary.shift)} · "
+        ", {movement(@summary.shift, is_brief: true)} · "
         if @summary.is_picked { <b>"picked"</b> } else { "suggested" }
       </span>
       <span class="fit">
@@ -62,6 +71,14 @@ view PieceRow(piece: Piece) {
       if @summary.has_warning {
         <span class="badge warning"><Icon name={icons.triangle_alert}/>"Warning"</span>
       }
+    </button>
+    <button
+      class="ghost icon small"
+      aria-label="Remove the piece {@summary.title}"
+      data-tip="Remove this piece"
+      on.click={session.remove_piece(piece.id)}
+    >
+      <Icon name={icons.x}/>
     </button>
   </div>
 }

@@ -1,10 +1,10 @@
-import test_tabs { css, open_tab }
+import test_tabs { BrowserTab, css, open_tab }
 import ./helpers { open_piece, ranking, summary, with_hymn }
 
 with test_tabs
 
-const anthem = "Sunday’s anthem | E♭ major down 4 semitones · suggested | Comfortable"
-const hymn = "Hymn | G♭ major up 1 semitone · suggested | Comfortable"
+const anthem = "Sunday’s anthem | E♭ major, down 4 · suggested | Comfortable"
+const hymn = "Hymn | G♭ major, up 1 · suggested | Comfortable"
 
 test "a new piece opens at its title, with the open one's ranges and singers" {
   tab = open_tab("/")
@@ -40,12 +40,12 @@ test "a pick stands when a singer is away, and its row names the best key" {
   tab.click("Today’s singers")
   tab.click("Ben is here")
   expect summary(tab) == [
-    "Sunday’s anthem | F major down 2 semitones · picked | Out of range. Best: E♭ major",
-    "Hymn | F major as written · suggested | Comfortable",
+    "Sunday’s anthem | F major, down 2 · picked | Out of range. Best: E♭ major",
+    "Hymn | F major, as written · suggested | Comfortable",
   ]
   expect tab.texts(css(".troubled .title")) == ["Sunday’s anthem"]
   tab.click("Ben is here")
-  expect summary(tab) == ["Sunday’s anthem | F major down 2 semitones · picked | Comfortable", hymn]
+  expect summary(tab) == ["Sunday’s anthem | F major, down 2 · picked | Comfortable", hymn]
 }
 
 test "who sings what in one piece is nothing to another" {
@@ -65,7 +65,7 @@ test "who sings what in one piece is nothing to another" {
   tab.click("Ben is here")
   tab.click("Idris is here")
   expect summary(tab)[0].ends_with("| Out of range. No key fits: Tenor")
-  expect summary(tab)[1] == "Hymn | G major up 2 semitones · suggested | Comfortable"
+  expect summary(tab)[1] == "Hymn | G major, up 2 · suggested | Comfortable"
 }
 
 test "a part's mistake waits in its own piece, whose row shows that it has a warning" {
@@ -113,8 +113,144 @@ test "two tabs keep their own pieces open, and share the rest" {
     if each(false, true) { tab.reload() }
     expect tab.texts(css(".open[aria-current] .title")) == [title]
     expect summary(tab) == [
-      "Sunday’s anthem | F major down 2 semitones · suggested | Comfortable",
-      "Hymn | G major up 2 semitones · picked | Comfortable",
+      "Sunday’s anthem | F major, down 2 · suggested | Comfortable",
+      "Hymn | G major, up 2 · picked | Comfortable",
     ]
   }
+}
+
+fn titles(tab: BrowserTab) -> Text { tab.texts(css(".open .title")).join(", ") }
+
+fn opened(tab: BrowserTab) -> Text { tab.texts(css(".piece"))[0].cut_text(" · ").0 }
+
+fn move_up(tab: BrowserTab, title: Str) {
+  tab.press_in("Move {title}", "space")
+  tab.press("up")
+  tab.press("space")
+}
+
+test "a piece keeps its place and its pick through a reload, and through being removed" {
+  tab = with_hymn()
+  tab.click("G major, up 2 semitones")
+  move_up(tab, "Hymn")
+  tab.reload()
+  rows: List<Text> = ["Hymn | G major, up 2 · picked | Comfortable", anthem]
+  expect opened(tab) == "Hymn" and summary(tab) == rows
+  tab.click("Remove the piece Hymn")
+  expect opened(tab) == "Sunday’s anthem" and tab.count(css(".singer")) == 9
+  expect tab.count(css("[aria-label^='Remove the piece']")) == 0
+  expect tab.is_focused(css(".service"))
+  tab.click("Undo")
+  expect opened(tab) == "Hymn" and summary(tab) == rows
+}
+
+test "a piece can be moved by dragging, or by two taps" {
+  tab = open_tab("/")
+  tab.resize(390, 800)
+  tab.click("New piece")
+  if each(true, false) {
+    tab.drag("Move Untitled piece 2", "Move Sunday’s anthem")
+  } else {
+    tab.tap("Move Untitled piece 2")
+    tab.tap("Move Sunday’s anthem")
+  }
+
+  expect titles(tab) == "Untitled piece 2, Sunday’s anthem" and opened(tab) == "Untitled piece 2"
+}
+
+test "the next piece opens in place of one that's removed, or else the one before" {
+  tab = open_tab("/")
+  for _ in 0..4 { tab.click("New piece") }
+  open_piece(tab, "Untitled piece 3")
+  for (removed, next) in [(2, 3), (3, 4), (5, 4)] {
+    tab.click("Remove the piece Untitled piece {removed}")
+    expect opened(tab) == "Untitled piece {next}"
+  }
+
+  tab.click("New piece")
+  tab.click("Remove the piece Untitled piece 5")
+  expect opened(tab) == "Untitled piece 4"
+}
+
+test "a new piece has no pick from one that was removed, and each comes back with its own" {
+  tab = with_hymn()
+  tab.click("G major, up 2 semitones")
+  tab.click("Remove the piece Hymn")
+  tab.click("New piece")
+  expect summary(tab)[1] == anthem.replace("Sunday’s anthem", "Untitled piece 2")
+  tab.click("Show F major, ranked 3")
+  tab.click("Undo")
+  tab.click("As written")
+  tab.click("Undo")
+  picked = "Sunday’s anthem | G major, as written · picked | Out of range. Best: E♭ major"
+  expect summary(tab) == [picked, "Hymn | G major, up 2 · picked | Comfortable"]
+  for _ in 0..2 { tab.click("Redo") }
+  expect summary(tab) == [picked, "Untitled piece 2 | F major, down 2 · picked | Comfortable"]
+  expect opened(tab) == "Untitled piece 2"
+}
+
+test "Undo and Redo open the piece that they change, and opening one isn't a step" {
+  tab = with_hymn()
+  tab.reload()
+  open_piece(tab, "Sunday’s anthem")
+  expect tab.is_disabled("Undo")
+  tab.click("More for Ruth")
+  tab.click("Move to Tenor")
+  move_up(tab, "Hymn")
+  tab.click("Add a singer to Bass")
+  tab.click("Ben is here")
+  tab.click("New piece")
+
+  // A tick is no one piece's, so the piece that was open stays so.
+  changed = ["Sunday’s anthem", "Hymn", "Sunday’s anthem", "", "Untitled piece 3"]
+  tab.click("Undo")
+  expect opened(tab) == "Sunday’s anthem"
+  for (button, step) in [3, 2, 1, 0].map(i => ("Undo", i)) + [0, 1, 2, 3, 4].map(i => ("Redo", i)) {
+    other = if changed[step] == "Hymn" { "Sunday’s anthem" } else { "Hymn" }
+    open_piece(tab, other)
+    tab.click(button)
+    expect opened(tab) == if changed[step] == "" { other } else { changed[step] }
+  }
+
+  expect titles(tab) == "Hymn, Sunday’s anthem, Untitled piece 3" and tab.is_disabled("Redo")
+}
+
+test "a half-typed note is warned of when Undo opens another piece from under it" {
+  tab = with_hymn()
+  open_piece(tab, "Sunday’s anthem")
+  tab.click("Remove Bass")
+  open_piece(tab, "Hymn")
+  tab.type("Highest note for Alto", "A")
+  tab.fire_event("Undo", "click")
+  expect opened(tab) == "Sunday’s anthem" and tab.value("Highest note for Alto") == "C5"
+  expect summary(tab) == [anthem, "{hymn} | Warning"]
+}
+
+test "Start over clears every piece, and Undo brings them back with their picks" {
+  tab = with_hymn()
+  tab.click("G major, up 2 semitones")
+  before = summary(tab)
+  tab.click("Start over")
+  tab.click(each("With my own choir", "With the example"))
+  expect summary(tab).is_empty() and tab.attribute("Best key", "aria-pressed") == "true"
+  tab.click("Undo")
+  expect summary(tab) == before and opened(tab) == "Hymn"
+}
+
+test "a tab keeps its piece when another moves it, and turns to the first when it's removed" {
+  one = with_hymn()
+  other = open_tab("/")
+  move_up(one, "Hymn")
+  expect opened(other) == "Sunday’s anthem"
+  one.click("Remove the piece Sunday’s anthem")
+  expect opened(other) == "Hymn"
+  one.click("Undo")
+  expect opened(one) == "Sunday’s anthem" and opened(other) == "Hymn"
+}
+
+test "a pick spares one that another tab made in another piece, even if it wasn't heard of" {
+  tab = with_hymn()
+  tab.store(:local, "pick", `{"stet_version":2,"shifts":[[1,-2]]}`, is_heard: false)
+  tab.click("G major, up 2 semitones")
+  expect tab.texts(css(".open .key")) == ["F major, down 2 · picked", "G major, up 2 · picked"]
 }
