@@ -57,8 +57,9 @@ h2 { font-family: var(--font-heading); font-size: 1.35rem }
 .cue h3 { color: var(--voice, var(--muted-foreground)); font-size: 0.875rem }
 .cue strong { font: 700 1.9rem/1.25 var(--font-heading) }
 
-/* Only the cue sheet goes on the music stand. */
+/* Only the cue sheet or the service sheet goes on the music stand. */
 @media print {
   :root { --paper: white }
   .app > header, .app .picture, .app .inputs, .app .ranked { display: none }
+  .app:has(.service-sheet) > main { display: none }
 }

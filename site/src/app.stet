@@ -11,6 +11,7 @@ import ./views/masthead { Masthead, Welcome }
 import ./views/overview { Overview }
 import ./views/pieces { Pieces }
 import ./views/ranked_keys { RankedKeys }
+import ./views/service_sheet { ServiceSheet }
 import ./views/stepper { Stepper }
 import ./views/verdict { Verdict }
 
@@ -26,6 +27,7 @@ const commands: List<shortcuts.Command<Shortcut>> = [
 var listener = shortcuts.Listener()
 
 fn press(event: KeyEvent) {
+  service_sheet.put_away()
   shortcut = @listener.press(event, commands) else return
   match shortcut {
     :undo => session.undo_change()
@@ -37,7 +39,10 @@ view Page() {
   <div
     class="app"
     on.keydown={press(event)}
-    on.mousedown={drafts.begin_press()}
+    on.mousedown={
+      service_sheet.put_away()
+      drafts.begin_press()
+    }
     on.mouseup={drafts.end_press()}
   >
     <Masthead/>
@@ -58,6 +63,7 @@ view Page() {
         <CueSheet/>
       </div>
     </main>
+    <ServiceSheet/>
     <toasts.ToastList/>
     <tooltips.Tooltips/>
   </div>

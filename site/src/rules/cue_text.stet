@@ -5,6 +5,8 @@ import ./wording { provenance, remark }
 
 pub fn cue_text(sheet: Sheet) -> Text { cue_lines(sheet).join("\n") }
 
+pub fn service_text(sheets: [Sheet]) -> Text { sheets.map(cue_text).join("\n\n") }
+
 fn cue_lines(sheet: Sheet) -> List<Text> {
   claim every warning in sheet.warnings { result.has(warning) }
 

@@ -38,6 +38,14 @@ pub fn sheet_of(service: Service, piece: Piece, picks: Picks, mistaken: [Row]) -
   }
 }
 
+// The service sheet has each piece's own, in order.
+pub fn sheets_of(service: Service, picks: Picks, mistaken: [Row]) -> List<Sheet> {
+  claim result.size == service.pieces.size
+  claim every i, piece in service.pieces { result[i] == sheet_of(service, piece, picks, mistaken) }
+
+  service.pieces.map(piece => sheet_of(service, piece, picks, mistaken))
+}
+
 pub fn Sheet.new_key(self) -> MusicKey { @plan.original_key.shifted(@shift) }
 
 pub fn Sheet.transposed(self, note: Note) -> Note { @plan.original_key.transpose(note, @shift) }

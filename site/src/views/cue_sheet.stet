@@ -4,6 +4,7 @@ import widgets/toasts
 import ./colors { color_at }
 import ./notation { Staff }
 import ./players { InstrumentPicker, Players }
+import ./service_sheet
 import ./warnings { Warnings }
 import ../choice
 import ../pitch_pipe
@@ -26,8 +27,10 @@ pub view CueSheet() {
           <Icon name={icons.play}/>
           "Give the notes"
         </button>
-        <button class="ghost" on.click={copy_cues()}><Icon name={icons.clipboard}/>"Copy"</button>
-        <button class="ghost" on.click={print_cues()}><Icon name={icons.printer}/>"Print"</button>
+        <button class="ghost" on.click={copy_text(cue_text(choice.sheet), "The cue sheet")}>
+          <Icon name={icons.clipboard}/>"Copy"
+        </button>
+        <button class="ghost" on.click={print_piece()}><Icon name={icons.printer}/>"Print"</button>
       </div>
     </Cues>
     <InstrumentPicker key={session.piece.id}/>
@@ -35,7 +38,7 @@ pub view CueSheet() {
 }
 
 // All that's said of one piece. Any children go beside its heading.
-view Cues(sheet: Sheet, children: view() = view() {}) {
+pub view Cues(sheet: Sheet, children: view() = view() {}) {
   <header>
     <div>
       <h2>"Cue sheet for {sheet.new_key().name()}"</h2>
@@ -55,19 +58,24 @@ view Cues(sheet: Sheet, children: view() = view() {}) {
   <Players instruments={sheet.plan.instruments} concert={sheet.new_key()}/>
 }
 
+fn print_piece() {
+  service_sheet.put_away()
+  print_cues()
+}
+
 // The press on Print may be what leaves a mistyped field, and its warning has to be on the sheet.
-action print_cues() {
+pub action print_cues() {
   skip if running
 
   await next_draw()
   Window.print()
 }
 
-action copy_cues() {
+pub action copy_text(text: Text, name: Text) {
   skip if running
 
-  if await Clipboard.write(cue_text(choice.sheet)) {
-    toasts.show("The cue sheet is copied.", kind: :success)
+  if await Clipboard.write(text) {
+    toasts.show("{name} is copied.", kind: :success)
   } else {
     toasts.show("This browser wouldn’t copy it.", kind: :error)
   }

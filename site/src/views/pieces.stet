@@ -2,6 +2,7 @@
 import icons { Icon }
 import extra/sortable { Sortable }
 import ./inputs
+import ./service_sheet { copy_service, print_service }
 import ../choice
 import ../drafts
 import ../rules/service { Piece }
@@ -22,6 +23,16 @@ pub view Pieces() {
       }
       <div class="actions">
         <button class="small" on.click={add_piece()}><Icon name={icons.plus}/>"New piece"</button>
+        if @has_several {
+          <button class="ghost small" aria-label="Copy the service" on.click={copy_service()}>
+            <Icon name={icons.clipboard}/>
+            <span>"Copy" <span class="wide-only">" the service"</span></span>
+          </button>
+          <button class="ghost small" aria-label="Print the service" on.click={print_service()}>
+            <Icon name={icons.printer}/>
+            <span>"Print" <span class="wide-only">" the service"</span></span>
+          </button>
+        }
       </div>
     </header>
     if @has_several {

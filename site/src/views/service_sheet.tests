@@ -1,0 +1,135 @@
+import test_tabs { BrowserTab, css }
+import ./helpers { open_piece, summary, with_hymn }
+
+with test_tabs
+
+// What's printed for each piece. The copied text has to have the same alerts, under the same ones.
+fn alerts_on(tab: BrowserTab) -> List<List<Text>> {
+  tab.click("Copy the service")
+  copied = (tab.copied() else "").split_text("\n\n").map(piece => "{piece}")
+  tab.click("Print the service")
+  tab.set_printing(true)
+  printed = List.filled_by(copied.size, i => {
+    tab.texts(css(".service-sheet > :nth-child({i + 1}) .alert"))
+  })
+
+  tab.set_printing(false)
+  for i, piece in copied {
+    alerts = piece.lines()[2..].filter(line => line.ends_with("."))
+    expect alerts.map(line => "{line}") == printed[i]
+  }
+
+  printed
+}
+
+test "the copied service sheet gives every piece in order" {
+  tab = with_hymn()
+  tab.click("Copy the service")
+  expect tab.copied() == """
+    Sunday’s anthem, down 4 semitones from G major
+    Key: E♭ major
+    Soprano starts on G4
+    Alto starts on E♭4
+    Tenor starts on B♭3
+    Bass starts on E♭3
+    Trumpet in B♭ reads in F major
+    Guitar: Capo 1, D shapes
+
+    Hymn, up 1 semitone from F major
+    Key: G♭ major
+    Soprano starts on B♭4
+    Alto starts on G♭4
+    Tenor starts on D♭4
+    Bass starts on G♭3
+    Trumpet in B♭ reads in A♭ major
+    Guitar: Capo 2, E shapes
+    """
+}
+
+fn printout(tab: BrowserTab) -> Text {
+  tab.set_printing(true)
+  printed = tab.screen().lines()[1..].join(" ")
+  tab.set_printing(false)
+  printed
+}
+
+test "the printed one is each piece's own printout, and the open piece can still be printed alone" {
+  tab = with_hymn()
+  tab.click("As written")
+  tab.click("Print")
+  hymn = printout(tab)
+  open_piece(tab, "Sunday’s anthem")
+  tab.click("Print")
+  anthem = printout(tab)
+  expect hymn.starts_with("Cue sheet for F major Hymn, as written") and not hymn.contains("anthem")
+
+  on_screen = tab.screen()
+  tab.press_in("Print the service", "enter")
+  expect tab.screen() == on_screen
+  expect printout(tab) == "1. Sunday’s anthem {anthem} 2. Hymn {hymn}"
+
+  // The browser's own Print is for the open piece again, as is the cue sheet's by any kind of
+  // press.
+  match each(0..3) {
+    0 => tab.press("ctrl+p")
+    1 => tab.click("Print")
+    else => tab.fire_event("Print", "click")
+  }
+
+  expect printout(tab) == anthem
+}
+
+test "a pick that's out of range is said to be under its own piece alone" {
+  tab = with_hymn()
+  open_piece(tab, "Sunday’s anthem")
+  tab.click("Show F major, ranked 3")
+  open_piece(tab, "Hymn")
+  tab.click("Today’s singers")
+  tab.click("Ben is here")
+  expect alerts_on(tab) == [["This key is out of range. Tenor goes 2 semitones too high."], []]
+}
+
+test "an uncounted singer is named under just the pieces that they sing" {
+  tab = with_hymn()
+  tab.click("Remove Tenor")
+  tab.type("Name of Alto", " alto")
+  open_piece(tab, "Sunday’s anthem")
+  tab.click("Today’s singers")
+  for (name, part) in [("Lev", "Tenor"), ("Noor", "Alto")] {
+    tab.click("Add a singer to {part}")
+    tab.type("Name of Unnamed singer", name)
+    tab.press("tab")
+  }
+
+  open_piece(tab, "Hymn")
+  expect tab.value(css(".roll.voice-1 #singer-11")) == "Noor"
+  expect tab.value(css(".sitting-out #singer-10")) == "Lev"
+  both = "Lev and Noor aren’t counted yet, as no range has been given."
+  expect alerts_on(tab) == [[both], ["Noor isn’t counted yet, as no range has been given."]]
+  tab.click("More for Noor")
+  tab.click("Sit this piece out")
+  expect alerts_on(tab) == [[both], []]
+  expect summary(tab).map(row => row.ends_with("Warning")) == [true, false]
+}
+
+const about_alto = "There’s a mistake in the notes for Alto. Still using A3 to A4, starting on F4, in the original key."
+
+test "a part's mistake is named under its piece, while another is open" {
+  tab = with_hymn()
+  tab.type("Highest note for Alto", "A")
+  tab.press("enter")
+  open_piece(tab, "Sunday’s anthem")
+  expect alerts_on(tab) == [[], [about_alto]]
+}
+
+test "it's named even when Copy or Print is what leaves the field" {
+  tab = with_hymn()
+  tab.type("Highest note for Alto", "A")
+  if each(true, false) {
+    tab.click("Copy the service")
+    expect (tab.copied() else "").contains(about_alto)
+  } else {
+    tab.click("Print the service")
+    expect printout(tab).contains(about_alto)
+  }
+}
