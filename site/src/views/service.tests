@@ -1,0 +1,227 @@
+// The whole service on the page: against a plain model, and at a large size.
+import json
+import random
+import test_tabs { BrowserTab, css, open_blank_tab, open_tab, role }
+import ./helpers { open_piece, summary }
+import ../rules/example { sunday }
+import ../rules/model
+import ../rules/plan { Plan, Singer, range }
+
+with test_tabs
+
+// A piece as she'd have typed it alone, with its own copy of each singer who sings it. No two ever
+// have the same serial.
+data Alone { serial: Int, number: Int, plan: Plan }
+
+// Picks aren't among the versions, since Undo leaves them alone.
+type Model {
+  versions: List<List<Alone>>,
+  at: Int = 0,
+  open_serial: Int = 0,
+  picks: Map<Int, Int> = Map(),
+}
+
+fn Model.pieces(self) -> List<Alone> { @versions[@at] }
+
+fn Model.step_to(edit self, pieces: List<Alone>) {
+  if pieces == @pieces() { return }
+  @versions.truncate(@at + 1)
+  @versions.push(pieces)
+  @at += 1
+}
+
+fn Model.move_of(self, piece: Alone) -> Int {
+  @picks.get(piece.serial) else model.suggestion(piece.plan)
+}
+
+fn Model.key_of(self, piece: Alone, move: Int? = none) -> Text {
+  model.key_name(model.moved_key(piece.plan.original_key, move else @move_of(piece)))
+}
+
+fn expect_row(row: Str, expected: Model, piece: Alone) {
+  move = expected.move_of(piece)
+  way = if move == 0 { "as written" } else if move > 0 { "up {move}" } else { "down {-move}" }
+  chosen = if expected.picks.has(piece.serial) { "picked" } else { "suggested" }
+  cells = row.split_text(" | ").map(cell => "{cell}")
+  expect cells[..2] == [piece.plan.title, "{expected.key_of(piece)}, {way} · {chosen}"]
+  expect cells[3..].join("")
+    == if model.not_counted(piece.plan).is_empty() { "" } else { "Warning" }
+  if model.all_fit(piece.plan, piece.plan.parts, move) {
+    expect cells[2] == "Comfortable"
+  } else if model.ranking(piece.plan).first() is some(best) {
+    expect cells[2] == "Out of range. Best: {expected.key_of(piece, move: best)}"
+  } else {
+    expect cells[2].starts_with("Out of range. No key fits: ")
+  }
+}
+
+fn expect_service(tab: BrowserTab, expected: Model) {
+  pieces = expected.pieces()
+  rows = summary(tab)
+  expect rows.size == if pieces.size == 1 { 0 } else { pieces.size }
+  if rows.is_empty() { return }
+  tab.fire_event("Copy the service", "click")
+  sheets = (tab.copied() else "").split_text("\n\n").map(sheet => "{sheet}")
+  expect sheets.size == pieces.size
+  for i, piece in pieces {
+    expect_row(rows[i], expected, piece)
+    lines = sheets[i].lines().map(line => "{line}")
+    move = expected.move_of(piece)
+    expect lines[1] == "Key: {expected.key_of(piece)}"
+    expect lines[if model.all_fit(piece.plan, piece.plan.parts, move) { 2 } else { 3 }..]
+      == model.not_counted(piece.plan) + model.cues(piece.plan, move)
+    if piece.serial == expected.open_serial {
+      tab.fire_event("Copy", "click")
+      expect tab.copied() == sheets[i]
+    }
+  }
+}
+
+// Opens any piece, and does something there.
+fn take_a_turn(tab: BrowserTab, edit expected: Model, edit rng: random.Rng, turn: Int) {
+  var pieces = expected.pieces()
+  at = rng.below(pieces.size)
+  var piece = copy pieces[at]
+  if pieces.size > 1 { open_piece(tab, piece.plan.title) }
+  expected.open_serial = piece.serial
+  part = copy piece.plan.parts[rng.below(piece.plan.parts.size)]
+  var singer = copy sunday.singers[rng.below(9)]
+  tab.click("Today’s singers")
+  singer.is_here = tab.is_checked("{singer.name} is here")
+
+  match rng.below(9) {
+    0 | 1 => {
+      tab.click("New piece")
+      number = 1 + (pieces.map(it => it.number).max() else 0)
+      piece.plan.title = "Untitled piece {number}"
+      for edit copied in piece.plan.parts { copied.first_note = none }
+      pieces.push(Alone { serial: turn, number, plan: piece.plan })
+      expected.open_serial = turn
+    }
+    2 => {
+      move = rng.below(9) - 6
+      tab.click(css(".shift:nth-of-type({move + 13})"))
+      expected.picks[piece.serial] = move
+    }
+    3 => {
+      tab.click("{singer.name} is here")
+      for edit other in pieces {
+        for edit it in other.plan.singers {
+          if it.name == singer.name { it.is_here = not singer.is_here }
+        }
+      }
+    }
+    4 => {
+      was_on = piece.plan.singers.first_where(it => it.name == singer.name)?.part_id
+      tab.click("More for {singer.name}")
+      tab.click(if was_on == part.id { "Sit this piece out" } else { "Move to {part.name}" })
+      pieces[at].plan.singers.retain(it => it.name != singer.name)
+      if was_on != part.id {
+        pieces[at].plan.singers.push(Singer { ..singer, part_id: part.id })
+      }
+
+      pieces[at].plan.singers.sort_by(it => it.id)
+    }
+    5 => {
+      tab.click("Add a singer to {part.name}")
+      added = Singer { id: 100 + turn, name: "Unnamed singer", part_id: part.id, range: none }
+      for edit other in pieces {
+        if other.plan.parts.any(it => it.name == part.name) { other.plan.singers.push(added) }
+      }
+    }
+    6 if piece.plan.parts.size > 1 => {
+      tab.click("The music")
+      tab.click("Remove {part.name}")
+      pieces[at].plan.parts.retain(it => it.id != part.id)
+      pieces[at].plan.singers.retain(it => it.part_id != part.id)
+    }
+    7 if pieces.size > 1 => {
+      tab.click("Remove the piece {piece.plan.title}")
+      _ = pieces.remove(at)
+    }
+    else => return travel(tab, edit expected, edit rng)
+  }
+
+  expected.step_to(pieces)
+}
+
+fn travel(tab: BrowserTab, edit expected: Model, edit rng: random.Rng) {
+  for _ in 0..=rng.below(4) {
+    is_redo = rng.below(3) == 0
+    tab.press(if is_redo { "ctrl+shift+z" } else { "ctrl+z" })
+    expected.at =
+      (expected.at + (if is_redo { 1 } else { -1 })).clamp(0, expected.versions.size - 1)
+  }
+
+  // The tests in pieces.tests say which piece this opens.
+  expected.open_serial = -1
+}
+
+test "whatever is done, the summary and the sheets give each piece the answer it would get alone" {
+  set_time_limit(10m)
+  var rng = random.new(u32(each(0..6)))
+  var expected = Model { versions: [[Alone { serial: 0, number: 1, plan: sunday }]] }
+  tab = open_tab("/")
+  for turn in 1..=30 {
+    take_a_turn(tab, edit expected, edit rng, turn)
+    expect_service(tab, expected)
+  }
+}
+
+// An old plan of forty singers that's picked in F major, grown to twelve pieces. Only Ben can reach
+// the top of the tenors' part in that key.
+fn twelve_pieces(width: Int) -> BrowserTab {
+  var plan = copy sunday
+  for id in 10..=40 {
+    like = sunday.singers[[1, 3, 6, 7][id % 4]]
+    plan.singers.push(Singer { ..like, id, name: "Maria Magdalena van der Westhuizen {id}" })
+  }
+
+  tab = open_blank_tab()
+  tab.store(:local, "plan", json.encode(plan))
+  tab.store(:local, "pick", `{"shift":-2}`)
+  tab.visit("/")
+  tab.resize(width, 800)
+  expect tab.texts(css(".showing h2")) == ["F major"] and summary(tab).is_empty()
+  for number in 2..=12 {
+    tab.click("New piece")
+    title = if number % 2 == 0 { "O come, all ye faithful, joyful " } else { "WWWWWWWWWW" }
+    tab.paste("Title", "{number} {title.repeat(6)}")
+    tab.click("Show F major, ranked 3")
+  }
+
+  tab.click("Today’s singers")
+  tab
+}
+
+test "twelve pieces with long titles fit the window, and every row follows a tick" {
+  set_time_limit(5m)
+  tab = twelve_pieces(each(390, 1280))
+  expect tab.texts(css(".open .fit")) == List.filled(12, "Comfortable")
+  tab.click("Add a singer to Alto")
+  tab.click("Ben is here")
+  expect tab.texts(css(".open .fit")) == List.filled(12, "Out of range. Best: E♭ major")
+  expect tab.texts(css(".open .badge")) == List.filled(12, "Warning")
+  for box in ["html", ".service", ".summary", ".open"] {
+    expect not tab.overflows_horizontally(css(box))
+  }
+
+  // This is about the width of A4, inside its margins.
+  tab.click("Print the service")
+  tab.resize(720, 1040)
+  tab.set_printing(true)
+  expect tab.count(css(".service-sheet .alert")) == 24
+  expect not tab.overflows_horizontally(css("html"))
+}
+
+test "picking a key doesn't push the controls that pick it up or down" {
+  set_time_limit(5m)
+  tab = open_tab("/")
+  tab.resize(each(360, 700, 1100, 1280), 800)
+  tab.click("New piece")
+  height = tab.bounding_box(css(".service")).height
+  for picked in ["Up a semitone", "As written", "A♭ major, down 11 semitones"] {
+    tab.click(picked)
+    expect tab.bounding_box(css(".service")).height == height
+  }
+}
