@@ -48,8 +48,7 @@ pub fn singer_title(name: Str) -> Str {
 
 pub fn Singer.title(self) -> Str { singer_title(@name) }
 
-// Before there were pieces, this is what the browser kept, and such text still has to be read.
-pub data Plan is Json {
+pub data Plan {
   title: Text,
   original_key: MusicKey,
   parts: List<Part>,
@@ -57,6 +56,9 @@ pub data Plan is Json {
   coverage: Coverage = :someone,
   instruments: List<Instrument> = [:trumpet_b_flat],
 }
+
+// Before there were pieces, this is what the browser kept, and such text still has to be read.
+pub Plan is Json { is_saved = true }
 
 pub fn Plan.singers_of(self, part: Part) -> List<Singer> {
   @singers.filter(singer => singer.part_id == part.id)

@@ -33,11 +33,7 @@ pub data Piece is Json {
 
 pub data Service { pieces: List<Piece>, singers: List<Chorister>, coverage: Coverage }
 
-pub Service is Json {
-  is_saved = true
-  version = 2
-  fn upgrade(take plan: Plan) -> Service { service_of(plan) }
-}
+pub Service is Json { is_saved = true }
 
 pub const first_piece_id = 1
 
@@ -96,16 +92,25 @@ pub fn Service.is_sound(self) -> Bool {
 
 pub type SoundService = Service where it.is_sound()
 
-// Reads what the browser has saved.
+// Reads what the browser has saved, which may be a Plan from before there were pieces.
 pub fn read_service(text: Str) -> Service? {
   claim if result is some(service) { service.is_sound() }
 
-  found = try json.try_decode<Service>(text)
+  found = json.try_decode<Service>(text) else service_of(try json.try_decode<Plan>(text))
   if found.is_sound() { found } else { none }
 }
 
 pub proof fn is_read_back_as_saved(service: Service) {
   claim if service.is_sound() { read_service(json.encode(service)) == service }
+
+  found = json.try_decode<Service>(json.encode(service)) else return
+  prove found == service
+  prove every i, piece in found.pieces {
+    piece.id == service.pieces[i].id
+      and piece.is_sound(found.singers) == service.pieces[i].is_sound(service.singers)
+  }
+
+  prove found.is_sound() == service.is_sound()
 }
 
 pub fn Service.piece(self, id: Int) -> Piece? { @pieces.first_where(piece => piece.id == id) }
