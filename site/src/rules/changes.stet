@@ -120,7 +120,23 @@ pub fn apply(edit service: Service, change: Change) {
     every piece in old service.pieces { is_about_piece(change, piece) or service.pieces.has(piece) }
   }
 
-  // Nor does it change the roll, so removing a piece or a part never loses a singer.
+  // That changes nothing in a piece but the one singer's seat.
+  claim if change is :add_singer(_, _) | :remove_singer(_) {
+    service.pieces.size == old service.pieces.size and every i, piece in old service.pieces {
+      has_same_music(piece, service.pieces[i]) and every singer in old service.singers {
+        is_about_singer(change, singer)
+          or service.pieces[i].seats.get(singer.id) == piece.seats.get(singer.id)
+      }
+    }
+  }
+
+  // A change to a piece leaves it in its place, and spares the rest of it.
+  claim if change is :update_piece(_, asked) {
+    service.pieces.size == old service.pieces.size
+      and every i, piece in old service.pieces { spares_the_rest(asked, piece, service.pieces[i]) }
+  }
+
+  // No change to a piece changes the roll, so removing a piece or a part never loses a singer.
   claim if change is :add_piece(_) | :update_piece(_, _) | :move_piece(_, _) | :remove_piece(_) {
     service.singers == old service.singers and service.coverage == old service.coverage
   }
@@ -166,17 +182,26 @@ spec fn is_about_seat(change: PieceChange, singer_id: Int, part_id: Int?) -> Boo
   }
 }
 
+spec fn has_same_music(one: Piece, other: Piece) -> Bool {
+  (one.id, one.title, one.original_key) == (other.id, other.title, other.original_key)
+    and one.parts == other.parts
+    and one.instruments == other.instruments
+}
+
+// No other part is altered or lost, and no other singer is moved.
+spec fn spares_the_rest(change: PieceChange, before: Piece, after: Piece) -> Bool {
+  keeps_parts = every part in before.parts { is_about_part(change, part) or after.parts.has(part) }
+  keeps_seats = every id: Int {
+    is_about_seat(change, id, before.seats.get(id)) or after.seats.get(id) == before.seats.get(id)
+  }
+
+  after.id == before.id and keeps_parts and keeps_seats
+}
+
 fn update_piece(edit piece: Piece, change: PieceChange, roll: [Chorister]) {
-  claim piece.id == old piece.id
   claim if (old piece).is_sound(roll) { piece.is_sound(roll) }
   claim if (old piece).is_sound(roll) { has_taken_effect_in(change, piece, roll) }
-
-  // No other part is altered or lost, and no other singer is moved.
-  claim every part in old piece.parts { is_about_part(change, part) or piece.parts.has(part) }
-  claim every id: Int {
-    is_about_seat(change, id, old piece.seats.get(id))
-      or piece.seats.get(id) == old piece.seats.get(id)
-  }
+  claim spares_the_rest(change, old piece, piece)
 
   match change {
     :set_title(title) => piece.title = title
@@ -191,6 +216,8 @@ fn update_piece(edit piece: Piece, change: PieceChange, roll: [Chorister]) {
 }
 
 fn unused_id(ids: [Int]) -> Int {
+  claim not ids.has(result)
+
   var id = (ids.max() else 0).checked_add(1) else 0
   while ids.has(id) { id += 1 }
   id
@@ -242,19 +269,49 @@ fn remove_part(edit piece: Piece, id: Int) {
 }
 
 fn add_singer(edit service: Service, piece_id: Int, part_id: Int) {
+  claim if (old service).is_sound() { service.is_sound() }
+
   added_in = service.piece(piece_id) else return
   joined = added_in.parts.first_where(it => it.id == part_id) else return
   id = unused_id(service.singers.map(singer => singer.id))
   service.singers.push(Chorister { id, name: "", range: none })
-  for edit piece in service.pieces {
-    seat: Int? = if piece.id == piece_id { part_id } else { namesake(piece, joined.name) }
-    if seat is some(part) { piece.seats[id] = part }
+  service.pieces =
+    service.pieces.map(piece => with_seat(piece, id, first_seat(piece, piece_id, joined)))
+
+  prove every other: Int {
+    has_singer(service.singers, other) == (other == id or has_singer(old service.singers, other))
+  }
+
+  prove if (old service).is_sound() {
+    every i, piece in old service.pieces {
+      service.pieces[i].seats.get(id) is none
+        or piece.has_part(service.pieces[i].seats.get(id) else 0)
+    }
+  }
+
+  prove if (old service).is_sound() {
+    every piece in service.pieces { piece.is_sound(service.singers) }
   }
 }
 
-// The id of the first part that has this name, ignoring case and outer spaces.
-fn namesake(piece: Piece, name: Str) -> Int? {
-  wanted = unicode.name_key(name)
+fn with_seat(take piece: Piece, id: Int, part_id: Int?) -> Piece {
+  claim has_same_music(old piece, result) and result.seats.get(id) == part_id
+  claim every other: Int {
+    other == id or result.seats.get(other) == old piece.seats.get(other)
+  }
+
+  if part_id is some(part) { piece.seats[id] = part } else { _ = piece.seats.swap_remove(id) }
+  piece
+}
+
+// The part that a new singer sings in `piece`, having been added to `joined` in the piece with this
+// id. Names are compared without their case and outer spaces.
+fn first_seat(piece: Piece, added_in: Int, joined: Part) -> Int? {
+  claim if result is some(id) { piece.id == added_in or piece.has_part(id) }
+  claim if piece.id == added_in { result == joined.id }
+
+  if piece.id == added_in { return joined.id }
+  wanted = unicode.name_key(joined.name)
   if wanted.is_empty() { return none }
   piece.parts.first_where(part => unicode.name_key(part.name) == wanted)?.id
 }
@@ -271,6 +328,16 @@ fn update_singer(edit roll: List<Chorister>, id: Int, detail: SingerDetail) {
 }
 
 fn remove_singer(edit service: Service, id: Int) {
+  claim if (old service).is_sound() { service.is_sound() }
+
   service.singers.retain(singer => singer.id != id)
-  for edit piece in service.pieces { _ = piece.seats.swap_remove(id) }
+  service.pieces = service.pieces.map(piece => with_seat(piece, id, none))
+
+  prove every other: Int {
+    has_singer(service.singers, other) == (other != id and has_singer(old service.singers, other))
+  }
+
+  prove if (old service).is_sound() {
+    every piece in service.pieces { piece.is_sound(service.singers) }
+  }
 }

@@ -122,6 +122,10 @@ pub fn Service.title_of(self, piece: Piece) -> Text {
   piece.title.trim()
 }
 
+pub fn Piece.singers_from(self, roll: [Chorister]) -> List<Singer> {
+  roll.filter_map(singer => singer.on_part(try @seats.get(singer.id)))
+}
+
 // The piece by itself, with those who sing it. Every answer is worked out from this alone.
 pub fn Service.plan_of(self, piece: Piece) -> Plan {
   claim result.original_key == piece.original_key and result.parts == piece.parts
@@ -144,7 +148,7 @@ pub fn Service.plan_of(self, piece: Piece) -> Plan {
     title: @title_of(piece),
     original_key: piece.original_key,
     parts: piece.parts,
-    singers: @singers.filter_map(singer => singer.on_part(try piece.seats.get(singer.id))),
+    singers: piece.singers_from(@singers),
     coverage: @coverage,
     instruments: piece.instruments,
   }

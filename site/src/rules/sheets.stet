@@ -7,7 +7,7 @@ import ./picks { Picks }
 import ./plan { Plan }
 import ./ranking { suggested_shift }
 import ./sections
-import ./service { Piece, Service }
+import ./service { Chorister, Piece, Service }
 import ./warnings { warnings }
 
 pub data Sheet {
@@ -51,3 +51,28 @@ pub fn Sheet.new_key(self) -> MusicKey { @plan.original_key.shifted(@shift) }
 pub fn Sheet.transposed(self, note: Note) -> Note { @plan.original_key.transpose(note, @shift) }
 
 pub fn Sheet.is_comfortable(self) -> Bool { sections.is_comfortable(@plan.choir(), @shift) }
+
+proof fn seats_the_same_singers(roll: [Chorister], piece: Piece) {
+  spec singing = roll.filter(singer => piece.seats.has(singer.id))
+  claim identical(piece.singers_from(roll), piece.singers_from(singing))
+}
+
+// A piece gets the answer that it would get as the only one, with only its own singers on the roll.
+// Just its title may differ, since a piece that's alone needs no number.
+pub proof fn is_answered_as_if_alone(
+  service: Service,
+  alone: Service,
+  piece: Piece,
+  picks: Picks,
+  mistaken: [Row],
+) {
+  require alone.pieces == [piece] and alone.coverage == service.coverage
+  require identical(alone.singers, service.singers.filter(singer => piece.seats.has(singer.id)))
+
+  spec among_others = sheet_of(service, piece, picks, mistaken)
+  spec by_itself = sheet_of(alone, piece, picks, mistaken)
+  claim Plan { ..among_others.plan, title: by_itself.plan.title } == by_itself.plan
+  claim among_others.shift == by_itself.shift and among_others.warnings == by_itself.warnings
+
+  seats_the_same_singers(service.singers, piece)
+}
