@@ -13,6 +13,13 @@ task drop_the_overtaken {
   @drafts.retain((row, kept) => row.entry_in(session.service) == kept.in_use())
 }
 
+// The pieces on either side of a fresh start are different ones, even if their ids and notes match.
+task drop_the_parts_of_another_start {
+  restart on session.fresh_starts
+
+  @drafts.retain((row, _) => row is :singer(_))
+}
+
 // A field that goes with its piece, while it has the focus, never hears that it was left.
 task finish_on_opening_a_piece {
   restart on session.piece.id

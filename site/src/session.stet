@@ -21,7 +21,7 @@ type Version {
 }
 
 var history = undo.History<Version>.new()
-var fresh_starts = 0
+pub var fresh_starts = 0
 var last_changed: Int? = none
 
 // The changes that aren't in the history yet: the service before them, and the piece that they

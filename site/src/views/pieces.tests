@@ -254,3 +254,15 @@ test "a pick spares one that another tab made in another piece, even if it wasn'
   tab.click("G major, up 2 semitones")
   expect tab.texts(css(".open .key")) == ["F major, down 2 · picked", "G major, up 2 · picked"]
 }
+
+test "a mistake after a fresh start isn't handed to the piece that Undo brings back" {
+  tab = with_hymn()
+  tab.click("Start over")
+  tab.click("With the example")
+  tab.type("Highest note for Alto", "A")
+  tab.press("enter")
+  tab.click("Undo")
+  expect summary(tab) == [anthem, hymn]
+  open_piece(tab, "Sunday’s anthem")
+  expect tab.value("Highest note for Alto") == "C5"
+}
