@@ -257,13 +257,13 @@ fn update_part(edit piece: Piece, id: Int, detail: PartDetail) {
 }
 
 fn remove_part(edit piece: Piece, id: Int) {
+  spec could_lose_one = old piece.parts.size > 1 and (old piece.parts).all_distinct(it => it.id)
+  claim if could_lose_one { piece.parts.size > 0 }
+
   if piece.parts.size == 1 { return }
 
   // One of the first two parts stays.
-  prove if piece.parts.size > 1 and piece.parts.all_distinct(it => it.id) {
-    piece.parts[0].id != id or piece.parts[1].id != id
-  }
-
+  prove if could_lose_one { piece.parts[0].id != id or piece.parts[1].id != id }
   piece.parts.retain(part => part.id != id)
   piece.seats.retain((_, part_id) => part_id != id)
 }
