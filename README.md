@@ -1,6 +1,6 @@
 # A Key Everyone Can Sing
 
-A transposition calculator for a choir director. It finds the keys in which every part stays within the range of today's singers, and gives the starting notes, each instrument's written key and the guitar's capo. It runs in the browser, with no server.
+A transposition calculator for a choir director. It finds the keys in which every part stays within the range of today's singers, and gives the starting notes, each instrument's written key and the guitar's capo. It can plan a whole service from one roll call. It runs in the browser, with no server.
 
 It's written in Stet, whose pages are experimental. It has only been tried in Chromium.
 
@@ -14,12 +14,13 @@ It's written in Stet, whose pages are experimental. It has only been tried in Ch
 It opens on an example. **Start over** gives you four plain parts to fill in.
 
 1. Under **The music**, choose the original key, and type each part's lowest, highest and starting notes, such as `F#3` or `Bb4`. Middle C is C4.
-2. Under **Today's singers**, give each singer's range, and tick who's here. One row can stand for a whole section, and a singer's menu moves them to another part.
+2. Under **Today's singers**, give each singer's range, and tick who's here. One row can stand for a whole section, and a singer's menu moves them to another part, or has them sit the piece out.
 3. The page names the best key. To look at another, drag the bars along the keyboard, use the arrows, or click it in the overview or the ranking. A move that you pick stays until you press **Best key** or start over, and undoing a fresh start brings it back.
 4. The **cue sheet** is for the key that's showing. It can give the notes aloud, and be copied or printed.
 5. To hear any other note, click it on the piano, or Tab there, choose it with the arrows and press Enter.
+6. **New piece** adds another to the service, and a summary then has a row that opens each. To move one, drag its handle, tap the handle and then the new place, or press Space on it and use the arrows. The whole service can be copied or printed from there.
 
-The browser keeps one plan, and saves it as you type. Changes can be undone until you leave the page, so long as no other tab has left the plan changed. All that you type in one field is one step. A row's notes are saved together, so if two tabs change them, the later one wins.
+The browser keeps one service, and saves it as you type. Changes can be undone until you leave the page, so long as no other tab has left the service changed. All that you type in one field is one step. A row's notes are saved together, so if two tabs change them, the later one wins.
 
 ## The rules
 
@@ -48,7 +49,7 @@ The browser keeps one plan, and saves it as you type. Changes can be undone unti
 - A new singer joins the part where they're added. In each other piece they join the first part of that name, ignoring case and outer spaces, or else sit out. A blank name matches nothing, and renaming a part moves nobody.
 - With two or more pieces, the summary gives each one's key, which is the pick or else the suggestion. A change to the roll never alters a pick. A row that's out of range says so, and names the best key, or if there's none, every part that's in a conflict.
 - The **service sheet** is every piece's own cue sheet, in order. A piece that fits on one sheet of paper isn't split. The browser's own Print command gives the open piece, unless **Print the service** was the last thing pressed.
-- A mistake in a part belongs to its piece, and waits there while another is open. One in a singer's row shows in every piece, and is warned of in those that they sing.
+- A mistake in a part belongs to its piece, and waits there while another is open. It goes when the piece does, and Undo doesn't bring it back. One in a singer's row shows in every piece, and is warned of in those that they sing.
 - Adding, moving and removing a piece can be undone, and a piece comes back with its pick. Opening one isn't a step. Undo and Redo open the piece that they change, or for a new singer the piece where they were added. Any other change to the roll leaves the same piece open.
 - Each tab has its own open piece, which outlasts a reload. A new tab opens the first, as does a tab whose piece another has removed.
 - A plan that was saved before there were pieces opens as one piece, with its pick.
@@ -68,15 +69,18 @@ These are claims about the functions in site/src/rules, and hold for every call 
 - Conflicts are found exactly when no key is comfortable. No key suits all the parts of a group that's found, and some key would if any one of them were left out. Each part that fits nowhere is found, and each pair of the others that share no key. A larger group is found only when it's the one conflict given.
 - An instrument's written key sounds in the choir's key, given its row in the table of instruments. It's found to stand for another just when its interval leads to another letter, and that key has the letter and the same sound.
 - Each capo position that's offered sounds in the choir's key. Every key has one, and no lower fret than the first would do.
-- Every change keeps a plan *sound*: it has a part, every singer belongs to one, and no two parts or two singers share an id. No change alters or loses a part or a singer that it isn't about.
-- In a sound plan, these changes do what they ask: a tick, a singer's range, move or removal, a part's notes, the original key, and who has to reach a note.
-- A sound plan that's written as JSON reads back the same, and no text is read as an unsound one.
+- Every change keeps a service *sound*: it has a piece, every piece has a part, whoever sings a piece is on the roll and on one of its parts, and no two pieces, singers or parts of a piece share an id. No change alters or loses a part or a singer that it isn't about, or moves another singer.
+- Adding, changing, moving or removing a piece leaves every other piece and the whole roll as they were, so removing a piece or a part never loses a singer. Adding or removing a singer changes nothing in a piece but that singer's place. Setting one piece's pick changes no other.
+- A piece is judged on its own key and parts, with just those who sing it. It gets the key and the warnings that it would as the only piece, with only them on the roll. That key is its pick if it has one, and otherwise the suggestion.
+- Given a piece's sheet, its summary has the same title, key and move, and says rightly whether that's picked, comfortable and warned of. A key that it names as best is the suggested one, and comfortable, and it finds that no key fits only when none does. The service's sheets are each piece's own, in order.
+- In a sound service, these changes do what they ask: a tick, a singer's range, move, sitting out or removal, a part's notes, the original key, and who has to reach a note.
+- A sound service that's written as JSON reads back the same, and no text is read as an unsound one.
 - While a row's text is read as a mistake, the notes that it gives the plan are those from before the typing began, and it has a message once it's asked for one. Otherwise they're just the notes that its fields are read as. A row that had a range before the typing still has one, and in a row that had none, no mistake is laid at an empty field.
-- Given the rows whose message is showing, there's a warning for each such part and ticked singer, and one for the ticked singers who have no range. If there are none of those, there's no warning. Every warning is among the lines that Copy joins into its text.
+- Given the rows whose message is showing, a piece has a warning for each such part and ticked singer of its own, and one for the ticked singers who have no range. If there are none of those, there's no warning. Every warning is among the lines that Copy joins into its text.
 
 ## What's checked as it runs
 
-A note is on the piano, a range isn't upside down, a starting note is within its part, and a plan to start over with is sound. These are conditions on types, which are tested wherever the compiler hasn't proved them.
+A note is on the piano, a range isn't upside down, a starting note is within its part, and a service to start over with is sound. These are conditions on types, which are tested wherever the compiler hasn't proved them.
 
 ## What's only tested
 
@@ -84,22 +88,26 @@ A note is on the piano, a range isn't upside down, a starting note is within its
 - Reading typed notes, when the typing in a row begins and ends, and showing a mistake's message. One test types at random, and compares what's saved and said with a plain model.
 - Finding the rows whose message is showing, the words of the warnings, and that the verdict and the sheet draw them. One test types, ticks and undoes at random, and compares both places and the copied text with the roll.
 - That each control asks for the right change, that the other changes do what they ask, and that an edit spares the rest of its row.
-- That the browser keeps the plan, Undo, and two tabs at once, even if one doesn't hear the other.
+- That the browser keeps the service and the picks, that an old saved plan or pick opens, Undo, which piece is open, and two tabs at once, even if one doesn't hear the other.
+- What a new piece copies, where a moved one lands, which part a new singer joins in the other pieces, and which parts a row names when no key fits.
+- That the summary and the service sheet draw each piece's own sheet. One test adds, removes, picks, ticks, seats and undoes at random, and compares the rows and the copied text with a model that keeps each piece as a plan of its own. The printed service is compared with each piece's own printout, for one example.
+- That twelve pieces with long titles and forty singers fit windows 390 and 1280 wide.
 - All that the page says, draws and plays, including that it gives every part the one shift. On 40 made-up choirs of one to seven parts, choice.tests compares the verdict, the names in a conflict, the ranking, who isn't counted, the overview, the badge, the bars, the cue sheet and the copied text with rules/model.tests, which calls none of the program's functions. The reason for leaving a comfortable written key is compared with it too, as is each instrument's card in every key. The rest of the wording, the staves and the frequencies are read back for chosen examples.
 - That the ranking's columns all show in a window 1280 wide, with up to twelve parts and long names.
-- That with the print styles on, the page is just the cue sheet, and keeps its warnings.
+- That with the print styles on, the page is just the cue sheet or the service sheet, and keeps its warnings.
 
-No test sees the print dialog open, or where the sheets of paper break. Nobody has listened to the sound.
+No test sees the print dialog open, or where the sheets of paper break, and none times the page. By hand, a service of twelve printed to A4 with no piece split, and a tick with forty singers took under 30 ms. Nobody has listened to the sound.
 
 ## The code
 
-- site/src/rules has the music and the wording, with no vars or views.
-- session.stet keeps the plan, drafts.stet the notes that are being typed, choice.stet the key that's showing, and pitch_pipe.stet the notes that are sounding.
+- site/src/rules has the music and the wording, with no vars or views. A `Service` is what's saved. Each of its pieces gives a `Plan`, which is that piece alone with those who sing it, and a `Sheet`, which adds its key and its warnings.
+- session.stet keeps the service and which piece is open, drafts.stet the notes that are being typed, choice.stet the picks and the key that's showing, and pitch_pipe.stet the notes that are sounding.
 - site/src/views has a file for each piece of the page, with its styles and tests beside it.
 
-The page uses Stet's look, icons, tabs, menus, tooltips, toasts, shortcuts, MultiSelect, extra/data_table and extra/undo. It leaves out these, which might seem to fit:
+The page uses Stet's look, icons, tabs, menus, tooltips, toasts, shortcuts, MultiSelect, extra/data_table, extra/sortable and extra/undo. It leaves out these, which might seem to fit:
 
 - **extra/data_table, for the overview.** That's a row of 25 buttons, in which a column is what's picked, while the table's unit is a row. The ranking does use it.
+- **extra/data_table, for the summary.** Its rows can't be dragged into order, so the summary is an extra/sortable list.
 - **widgets/range_slider.** A slider can't tell F♯ from G♭, and 88 keys are too many to pick from in a narrow row.
 - **widgets/dialog.** Nothing asks "Are you sure?", since every change can be undone.
-- **extra/sortable.** The order of parts and singers makes no difference to which keys are comfortable.
+- **extra/sortable, for parts and singers.** Their order makes no difference to which keys are comfortable.
