@@ -213,6 +213,11 @@ fn update_piece(edit piece: Piece, change: PieceChange, roll: [Chorister]) {
     :seat(id, none) => _ = piece.seats.swap_remove(id)
     :seat(id, some(to)) => if has_singer(roll, id) and piece.has_part(to) { piece.seats[id] = to }
   }
+
+  // Only the part that's removed can go.
+  prove every id: Int {
+    change == :remove_part(id) or not (old piece).has_part(id) or piece.has_part(id)
+  }
 }
 
 fn unused_id(ids: [Int]) -> Int {
