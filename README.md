@@ -14,7 +14,7 @@ It's written in Stet, whose pages are experimental. It has only been tried in Ch
 It opens on an example. **Start over** gives you four plain parts to fill in.
 
 1. Under **The music**, choose the original key, and type each part's lowest, highest and starting notes, such as `F#3` or `Bb4`. Middle C is C4.
-2. Under **Today's singers**, give each singer's range, and tick who's here. One row can stand for a whole section, and a singer's menu moves them to another part, or has them sit the piece out.
+2. Under **Today's singers**, give each singer's range, and tick who's here. One row can stand for a whole section, and a singer's menu moves them to another part, or has them sit the piece out. Under the roll, say how many sharps or flats **the organist can play**.
 3. The page names the best key. To look at another, drag the bars along the keyboard, use the arrows, or click it in the overview or the ranking. A move that you pick stays until you press **Best key** or start over, and undoing a fresh start brings it back.
 4. The **cue sheet** is for the key that's showing. It can give the notes aloud, and be copied or printed.
 5. To hear any other note, click it on the piano, or Tab there, choose it with the arrows and press Enter.
@@ -28,7 +28,7 @@ The browser keeps one service, and saves it as you type. Changes can be undone u
 - A note is in reach if **someone** on the part can sing it, so a key can be comfortable though no one tenor can sing the whole line. A setting under the roll call asks that **everyone** can. A singer who can't reach all of their part is *stretched*, and each row of the roll counts as one singer.
 - A new singer's two notes start empty. Until both are good, that singer counts for nothing, under either setting: no reach, no line on the chart, and never stretched. The row says so. A field that's still empty is no mistake, but once a range has been given, emptying one is. One good note is saved while it waits for the other. A fresh start's four rows have their usual ranges.
 - A part fits if every pitch from its lowest note to its highest is in reach. A gap between two singers' ranges is out of reach, and a part with nobody here fits nowhere.
-- A key is called comfortable only if all parts fit. Those keys are ranked by the fewest stretched singers, then by the tightest part's room, counted up to two semitones, then by the smallest move, and then down before up.
+- A key is called comfortable only if all parts fit. Those keys, less any that are hard for the organist, are ranked by the fewest stretched singers, then by the tightest part's room, counted up to two semitones, then by the smallest move, and then down before up.
 - When the written key is comfortable but isn't first, the verdict says whom it stretches, if that's more singers than the best key does, and otherwise that it has less room.
 - A list of more than four stretched singers gives the first three, and how many more. The one exception is the sentence under the keyboard, which has every name for the key that's showing.
 - When no key is comfortable, the page names each part that fits nowhere, and each pair of the others that share no key. If there are none of those, it names a larger group that shares no key. The bars show the key that misses the fewest notes.
@@ -42,7 +42,7 @@ The browser keeps one service, and saves it as you type. Changes can be undone u
 
 ### A service of several pieces
 
-- Each piece has its own title, original key, parts, instruments, pick and choice of who sings what. They share the singers, their ranges and ticks, and the setting for whose reach counts. The rules above are about the open piece, and those who sing it.
+- Each piece has its own title, original key, parts, instruments, pick and choice of who sings what. They share the singers, their ranges and ticks, and the settings for whose reach counts and what the organist can play. The rules above are about the open piece, and those who sing it.
 - **New piece** goes at the end, and copies the open one, except for its title, starting notes and pick. Any piece but the only one can be removed. If it was open, the one after it opens, or else the one before.
 - Among several pieces, one with no title is called "Untitled piece 2" or the like, on the page and on its sheets. The number stays with it when the order changes.
 - Moving a singer changes the open piece alone. One who sits it out counts for nothing in it, brings it no warning, and is listed under **Not singing this piece**. Removing a part puts its singers there. Removing a singer takes them out of every piece.
@@ -53,6 +53,16 @@ The browser keeps one service, and saves it as you type. Changes can be undone u
 - Adding, moving and removing a piece can be undone, and a piece comes back with its pick. Opening one isn't a step. Undo and Redo open the piece that they change, or for a new singer the piece where they were added. Any other change to the roll leaves the same piece open.
 - Each tab has its own open piece, which outlasts a reload. A new tab opens the first, as does a tab whose piece another has removed.
 - A plan that was saved before there were pieces opens as one piece, with its pick.
+
+### Keys that the organist can play
+
+- The organist can play any key, or up to 1 to 5 sharps or flats. A key with more is *hard*. It's the choir's key that counts, major or minor, and never an instrument's. A piece's original key is never hard, in any octave.
+- Hard keys are left out of the ranking. The rest keep their order and are numbered from 1, and the first is the best key. The verdict says how many comfortable keys were left out. As in the ranking, a key that fits in two octaves counts twice.
+- The overview has the word "hard" under each hard key, whether or not it's comfortable.
+- A hard key can still be picked. Whenever a piece is to be sung in one, picked or not, its row in the summary and its cue sheet say so and give the sharps or flats: on screen, printed and copied, and on the service sheet.
+- If every comfortable key is hard, the ranking is empty, and the verdict says why. The page then suggests the best of those keys, and not one that someone can't sing. **Best key** reads **Best hard key**, and a row that's out of range says that only hard keys fit.
+- If no key is comfortable, the nearest miss is the same whatever the organist can play.
+- The setting is saved with the service, is one step for Undo, and never alters a pick. It's "any key" in the example, after Start over, and in whatever was saved before there was such a setting. With "any key", no key is hard.
 
 ## What's proved
 
