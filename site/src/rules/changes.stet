@@ -3,6 +3,7 @@ import unicode
 import ./entry { Notes }
 import ./instruments { Instrument }
 import ./keys { MusicKey }
+import ./organist { Organist }
 import ./plan { LoneNote, NoteRange, Part, range }
 import ./sections { Coverage }
 import ./service { Chorister, Piece, Service, SoundService, has_singer }
@@ -26,6 +27,7 @@ pub type PieceChange =
 pub type Change =
   | start_over(SoundService)
   | set_coverage(Coverage)
+  | set_organist(Organist)
   | add_piece(like: Int)
   | update_piece(id: Int, change: PieceChange)
   | move_piece(id: Int, before: Int?)
@@ -64,6 +66,7 @@ spec fn gives_range(change: Change, singer: Chorister) -> Bool {
 spec fn has_taken_effect(change: Change, service: Service) -> Bool {
   match change {
     :set_coverage(coverage) => service.coverage == coverage
+    :set_organist(organist) => service.organist == organist
     :update_piece(id, asked) => every piece in service.pieces {
       piece.id != id or has_taken_effect_in(asked, piece, service.singers)
     }
@@ -141,9 +144,16 @@ pub fn apply(edit service: Service, change: Change) {
     service.singers == old service.singers and service.coverage == old service.coverage
   }
 
+  // What the organist can play changes only when that's asked for, and nothing changes with it.
+  claim change is :start_over(_) | :set_organist(_) or service.organist == old service.organist
+  claim if change is :set_organist(organist) {
+    identical(service, Service { ..old service, organist })
+  }
+
   match change {
     :start_over(replacement) => service = replacement
     :set_coverage(coverage) => service.coverage = coverage
+    :set_organist(organist) => service.organist = organist
     :add_piece(like) => add_piece(edit service.pieces, like)
     :update_piece(id, asked) => {
       position = service.pieces.find_where(it => it.id == id) else return
@@ -162,7 +172,8 @@ pub fn piece_changed(change: Change, changed: Service) -> Int? {
   match change {
     :add_piece(_) => changed.pieces.last()?.id
     :update_piece(id, _) | :move_piece(id, _) | :remove_piece(id) | :add_singer(id, _) => id
-    :start_over(_) | :set_coverage(_) | :update_singer(_, _) | :remove_singer(_) => none
+    :start_over(_) | :set_coverage(_) | :set_organist(_) => none
+    :update_singer(_, _) | :remove_singer(_) => none
   }
 }
 

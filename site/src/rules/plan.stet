@@ -3,6 +3,7 @@ import json { Json }
 import ./instruments { Instrument }
 import ./keys { MusicKey, Shift }
 import ./notes { PianoNote, note_named }
+import ./organist { Organist }
 import ./sections { Coverage, PianoSpan, Section, Span }
 
 pub data NoteRange is Json { low: PianoNote, high: PianoNote } where low.pitch() <= high.pitch()
@@ -55,6 +56,7 @@ pub data Plan {
   singers: List<Singer>,
   coverage: Coverage = :someone,
   instruments: List<Instrument> = [:trumpet_b_flat],
+  organist: Organist = :any_key,
 }
 
 // Before there were pieces, this is what the browser kept, and such text still has to be read.

@@ -3,6 +3,7 @@
 import json { Json }
 import ./instruments { Instrument }
 import ./keys { MusicKey }
+import ./organist { Organist }
 import ./plan { LoneNote, NoteRange, Part, Plan, Singer, singer_title }
 import ./sections { Coverage }
 
@@ -31,7 +32,12 @@ pub data Piece is Json {
   seats: Map<Int, Int>,
 }
 
-pub data Service { pieces: List<Piece>, singers: List<Chorister>, coverage: Coverage }
+pub data Service {
+  pieces: List<Piece>,
+  singers: List<Chorister>,
+  coverage: Coverage,
+  organist: Organist = :any_key,
+}
 
 pub Service is Json { is_saved = true }
 
@@ -50,7 +56,12 @@ pub fn service_of(plan: Plan) -> Service {
     seats,
   }
 
-  Service { pieces: [piece], singers: plan.singers.map(as_chorister), coverage: plan.coverage }
+  Service {
+    pieces: [piece],
+    singers: plan.singers.map(as_chorister),
+    coverage: plan.coverage,
+    organist: plan.organist,
+  }
 }
 
 fn as_chorister(singer: Singer) -> Chorister {
@@ -130,6 +141,7 @@ pub fn Piece.singers_from(self, roll: [Chorister]) -> List<Singer> {
 pub fn Service.plan_of(self, piece: Piece) -> Plan {
   claim result.original_key == piece.original_key and result.parts == piece.parts
   claim result.instruments == piece.instruments and result.coverage == @coverage
+  claim result.organist == @organist
 
   // Nobody who sits it out is in it, and nobody is on another piece's part.
   claim every singer in result.singers {
@@ -151,6 +163,7 @@ pub fn Service.plan_of(self, piece: Piece) -> Plan {
     singers: piece.singers_from(@singers),
     coverage: @coverage,
     instruments: piece.instruments,
+    organist: @organist,
   }
 }
 

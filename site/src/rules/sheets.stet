@@ -67,6 +67,7 @@ pub proof fn is_answered_as_if_alone(
   mistaken: [Row],
 ) {
   require alone.pieces == [piece] and alone.coverage == service.coverage
+  require alone.organist == service.organist
   require identical(alone.singers, service.singers.filter(singer => piece.seats.has(singer.id)))
 
   spec among_others = sheet_of(service, piece, picks, mistaken)

@@ -34,3 +34,15 @@ pub fn with_hymn() -> BrowserTab {
   tab.press("enter")
   tab
 }
+
+pub const organist = "The organist can play"
+
+// With none, it's any key.
+pub fn allow(tab: BrowserTab, most: Int?) {
+  tab.click("Today’s singers")
+  tab.type(organist, match most {
+    none => "any key"
+    some(1) => "up to 1 sharp or flat"
+    some(count) => "up to {count} sharps or flats"
+  })
+}

@@ -6,6 +6,7 @@ import ./name_field { NameField }
 import ./note_fields { NoteFields }
 import ../rules/changes { SingerDetail }
 import ../rules/entry { Entry, singer_entry }
+import ../rules/organist { Organist }
 import ../rules/plan { Part }
 import ../rules/sections { Coverage }
 import ../rules/service { Chorister }
@@ -22,6 +23,12 @@ pub view Singers() {
     <select value={session.plan.coverage} on.change={session.make(:set_coverage(value))}>
       <option value={Coverage.someone.name}>"someone on the part can sing it"</option>
       <option value={Coverage.everyone.name}>"everyone on the part can sing it"</option>
+    </select>
+  </label>
+  <label>
+    "The organist can play"
+    <select value={session.plan.organist} on.change={session.make(:set_organist(value))}>
+      for organist in Organist.all { <option value={organist.name}>{organist.label}</option> }
     </select>
   </label>
 }
