@@ -7,6 +7,7 @@
   --paper: light-dark(#f5f0e6, #171512);
   --fits: light-dark(#17624f, #7fd6bc);
   --misses: light-dark(#b3261e, #ff9a90);
+  --hard: light-dark(#8a4b00, #f0bd5e);
   --on-voice: light-dark(#fff, #171512);
   --slide: 320ms cubic-bezier(0.3, 0.9, 0.3, 1);
 }

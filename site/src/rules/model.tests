@@ -3,6 +3,7 @@
 import ./instruments { Instrument }
 import ./keys { MusicKey }
 import ./notes { Note }
+import ./organist { Organist }
 import ./plan { NoteRange, Part, Plan, Singer }
 
 const letters = ["C", "D", "E", "F", "G", "A", "B"]
@@ -38,6 +39,28 @@ pub fn moved_key(from: MusicKey, shift: Int) -> MusicKey {
   all = List.filled_by(15, i => MusicKey { signature: i - 7, mode: from.mode })
   names = all.filter(it => (key_pitch(it) - key_pitch(from) - shift) % 12 == 0)
   names.sorted_by(it => (it.signature.abs(), (it.signature > 0) != (from.signature > 0)))[0]
+}
+
+table most_played(organist: Organist) -> Int {
+  :up_to_1 => 1
+  :up_to_2 => 2
+  :up_to_3 => 3
+  :up_to_4 => 4
+  :up_to_5 => 5
+  :any_key => 7
+}
+
+// The sharps or flats of a key that's hard, as in "6 flats". No hard key has just one.
+pub fn hardness(plan: Plan, shift: Int) -> Text? {
+  sung = moved_key(plan.original_key, shift)
+  count = sung.signature.abs()
+  if sung == plan.original_key or count <= most_played(plan.organist) { return none }
+  "{count} {if sung.signature > 0 { "sharps" } else { "flats" }}"
+}
+
+// What a cue sheet says of a hard key.
+pub fn hard_notice(plan: Plan, shift: Int) -> List<Text> {
+  ["This key is hard for the organist, with {hardness(plan, shift) else return []}."]
 }
 
 // Walks up the scale from its keynote, looking for the sound.

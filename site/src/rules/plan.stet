@@ -119,3 +119,14 @@ pub fn Plan.stretched_on(self, part: Part, shift: Shift) -> List<Singer> {
   sung = part.range.span().moved(shift)
   @singing(part).filter(singer => singer.range is some(given) and not given.span().covers(sung))
 }
+
+// Whether the choir's key has more sharps or flats than the organist can play. The original never
+// does, in any octave, since the organist has that score.
+pub fn Plan.is_hard(self, shift: Shift) -> Bool {
+  spec new_key = @original_key.shifted(shift)
+  spec is_too_many = @organist.most is some(most) and not (-most <= new_key.signature <= most)
+  claim result == (is_too_many and new_key != @original_key)
+
+  most = @organist.most else return false
+  shift % 12 != 0 and @original_key.shifted(shift).signature.abs() > most
+}

@@ -1,8 +1,10 @@
 import ./choirs { made_up }
 import ./example { sunday }
 import ./helpers { first_plan }
+import ./keys { Mode, all_keys }
 import ./model
 import ./ranking { ranked_shifts }
+import ./sections { all_shifts }
 
 test "without the best tenor, the anthem has to come down" {
   expect ranked_shifts(sunday.choir()) == [-4, -3, -2, -5, -6]
@@ -22,6 +24,15 @@ test "a made-up choir's ranking and suggested key are the plain model's" (seed: 
   plan = made_up(seed)
   expect ranked_shifts(plan.choir()).map(shift => Int(shift)) == model.ranking(plan)
   expect ranking.suggested_shift(plan.choir()) == model.suggestion(plan)
+}
+
+test "from every key, at every move and setting, the hard keys are the plain model's" {
+  for original_key in Mode.all.flat_map(all_keys) {
+    for organist in Organist.all {
+      plan = Plan { ..sunday, original_key, organist }
+      expect all_shifts().all(it => plan.is_hard(it) == (model.hardness(plan, it) is not none))
+    }
+  }
 }
 
 test "a plan that was saved when every singer had a range opens as it was" {

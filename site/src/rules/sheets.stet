@@ -9,6 +9,7 @@ import ./ranking { suggested_shift }
 import ./sections
 import ./service { Chorister, Piece, Service }
 import ./warnings { warnings }
+import ./wording { sharps_or_flats }
 
 pub data Sheet {
   key piece_id: Int,
@@ -51,6 +52,14 @@ pub fn Sheet.new_key(self) -> MusicKey { @plan.original_key.shifted(@shift) }
 pub fn Sheet.transposed(self, note: Note) -> Note { @plan.original_key.transpose(note, @shift) }
 
 pub fn Sheet.is_comfortable(self) -> Bool { sections.is_comfortable(@plan.choir(), @shift) }
+
+// This goes by the key to be sung, so unlike a warning, it has no place in the verdict.
+pub fn Sheet.hard_key_notice(self) -> Text? {
+  claim (result is not none) == @plan.is_hard(@shift)
+
+  if not @plan.is_hard(@shift) { return none }
+  "This key is hard for the organist, with {sharps_or_flats(@new_key())}."
+}
 
 proof fn seats_the_same_singers(roll: [Chorister], piece: Piece) {
   spec singing = roll.filter(singer => piece.seats.has(singer.id))

@@ -15,6 +15,7 @@ pub data Summary {
   new_key: MusicKey,
   shift: Shift,
   is_picked: Bool,
+  is_hard: Bool,
   trouble: Trouble?,
   has_warning: Bool,
 }
@@ -24,6 +25,7 @@ pub fn summary_of(sheet: Sheet) -> Summary {
   claim result.title == sheet.plan.title and result.new_key == sheet.new_key()
   claim result.shift == sheet.shift and result.is_picked == sheet.is_picked
   claim result.has_warning == (sheet.warnings.size > 0)
+  claim result.is_hard == (sheet.hard_key_notice() is not none)
   claim (result.trouble is none) == is_comfortable(sheet.plan.choir(), sheet.shift)
 
   // She's never sent to a key that's out of range too, nor told that none fits when one does.
@@ -40,6 +42,7 @@ pub fn summary_of(sheet: Sheet) -> Summary {
     new_key: sheet.new_key(),
     shift: sheet.shift,
     is_picked: sheet.is_picked,
+    is_hard: sheet.plan.is_hard(sheet.shift),
     trouble: if sheet.is_comfortable() { none } else { trouble_in(sheet.plan) },
     has_warning: not sheet.warnings.is_empty(),
   }

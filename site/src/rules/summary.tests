@@ -1,6 +1,7 @@
 import ./choirs { made_up }
 import ./example { sunday }
 import ./model
+import ./organist { Organist }
 import ./picks { Picks }
 import ./plan { range }
 import ./service { service_of }
@@ -39,12 +40,17 @@ test "when no key fits, each conflicting part is named once, picked or not" {
   expect said_at(plan, each(none, some(0))) == "Out of range. No key fits: Alto, Tenor and Bass"
 }
 
-test "a made-up choir's summary is the plain model's" (seed: u32, pick: Shift?) {
-  plan = made_up(seed)
+test "a made-up choir's summary is the plain model's" (
+  seed: u32,
+  pick: Shift?,
+  organist: Organist,
+) {
+  plan = Plan { ..made_up(seed), organist }
   summary = summary_at(plan, pick)
   shift: Int = pick else model.suggestion(plan)
   expect summary.shift == shift and summary.new_key == model.moved_key(plan.original_key, shift)
   expect summary.has_warning == not model.not_counted(plan).is_empty()
+  expect summary.is_hard == (model.hardness(plan, shift) is not none)
   match summary.trouble {
     none => expect model.all_fit(plan, plan.parts, shift)
     some(:better_key(best)) => {

@@ -49,6 +49,7 @@ pub view Cues(sheet: Sheet, children: view() = view() {}) {
   if not sheet.is_comfortable() {
     <p class="alert danger">"This key is out of range. {remark(sheet.plan, sheet.shift)}"</p>
   }
+  if sheet.hard_key_notice() is some(notice) { <p class="alert warning hard">{notice}</p> }
   <Warnings warnings={sheet.warnings}/>
   <div class="starts">
     for i, part in sheet.plan.parts {

@@ -55,3 +55,42 @@ test "a service that was saved before there was a setting opens with any key, an
     "Gloria | G♭ major, up 1 · picked | Out of range. Best: F major",
   ]
 }
+
+// The alerts on the open piece's cue sheet, which have to be printed and copied too.
+fn alerts(tab: BrowserTab) -> List<Text> {
+  shown = tab.texts(css(".cue-sheet .alert"))
+  tab.click("Copy")
+  expect (tab.copied() else "").lines().filter(it => it.ends_with(".")).map(it => "{it}") == shown
+  tab.set_printing(true)
+  expect tab.texts(css(".alert")) == shown
+  tab.set_printing(false)
+  shown
+}
+
+test "a pick outlasts the setting, and its row and its cue sheet say that it's hard" {
+  set_time_limit(120s)
+  tab = with_hymn()
+  tab.click("G♭ major, up 1 semitone")
+  allow(tab, 4)
+  expect summary(tab) == [
+    "Sunday’s anthem | E♭ major, down 4 · suggested | Comfortable",
+    "Hymn | G♭ major, up 1 · picked | Comfortable | Hard for the organist: 6 flats",
+  ]
+
+  expect alerts(tab) == ["This key is hard for the organist, with 6 flats."]
+  tab.click("Undo")
+  expect summary(tab)[1] == "Hymn | G♭ major, up 1 · picked | Comfortable"
+    and alerts(tab).is_empty()
+}
+
+test "a key that's both hard and out of range is said to be both" {
+  set_time_limit(120s)
+  tab = open_tab("/")
+  allow(tab, 5)
+  tab.click("As written")
+  tab.click("Down a semitone")
+  expect alerts(tab) == [
+    "This key is out of range. Tenor goes 1 semitone too high.",
+    "This key is hard for the organist, with 6 sharps.",
+  ]
+}

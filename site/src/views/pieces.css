@@ -31,11 +31,15 @@
 .fit { grid-area: fit; display: flex; align-items: center; gap: 0.3rem; color: var(--fits) }
 .badge { grid-area: warning; justify-self: end }
 .troubled .fit { color: var(--misses); font-weight: 700 }
+.hard { grid-area: hard; display: flex; align-items: center; gap: 0.3rem; color: var(--hard); font-weight: 700 }
+.open.may-be-hard { grid-template: "title warning" "key key" "fit fit" "hard hard" minmax(1lh, auto) / minmax(0, 1fr) auto }
 
 @container (width >= 34rem) {
   .open { grid-template: "title title warning" "key fit fit" / 13rem minmax(0, 1fr) auto }
+  .open.may-be-hard { grid-template: "title title warning" "key fit fit" "hard hard hard" minmax(1lh, auto) / 13rem minmax(0, 1fr) auto }
 }
 
 @container (width >= 50rem) {
   .open { grid-template: "title key fit warning" / minmax(0, 1fr) 12.5rem 13.5rem 5.25rem }
+  .open.may-be-hard { grid-template: "title title warning" "key fit hard" / 13rem minmax(0, 1fr) 15rem }
 }

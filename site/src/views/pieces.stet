@@ -8,7 +8,7 @@ import ../drafts
 import ../rules/service { Piece }
 import ../rules/sheets { sheet_of }
 import ../rules/summary { summary_of }
-import ../rules/wording { movement }
+import ../rules/wording { movement, sharps_or_flats }
 import ../session
 
 pub view Pieces() {
@@ -63,6 +63,7 @@ view PieceRow(piece: Piece) {
   <div class="entry" class.troubled={@summary.trouble is not none}>
     <button
       class="plain open"
+      class.may-be-hard={session.service.organist != :any_key}
       aria-current={if piece.id == session.piece.id { "true" } else { none }}
       on.click={session.open(piece.id)}
     >
@@ -79,6 +80,12 @@ view PieceRow(piece: Piece) {
           <Icon name={icons.check}/> <span>"Comfortable"</span>
         }
       </span>
+      if @summary.is_hard {
+        <span class="hard">
+          <Icon name={icons.piano}/>
+          <span>"Hard for the organist: {sharps_or_flats(@summary.new_key)}"</span>
+        </span>
+      }
       if @summary.has_warning {
         <span class="badge warning"><Icon name={icons.triangle_alert}/>"Warning"</span>
       }

@@ -2,7 +2,7 @@
 import json
 import random
 import test_tabs { BrowserTab, css, open_blank_tab, open_tab, role }
-import ./helpers { open_piece, summary }
+import ./helpers { allow, open_piece, summary }
 import ../rules/example { sunday }
 import ../rules/model
 import ../rules/plan { Plan, Singer, range }
@@ -223,5 +223,19 @@ test "picking a key doesn't push the controls that pick it up or down" {
   for picked in ["Up a semitone", "As written", "A♭ major, down 11 semitones"] {
     tab.click(picked)
     expect tab.bounding_box(css(".service")).height == height
+  }
+}
+
+test "nor does picking a hard key" {
+  set_time_limit(5m)
+  tab = open_tab("/")
+  tab.resize(each(360, 700, 1100, 1280), 800)
+  tab.click("New piece")
+  allow(tab, 3)
+  top = tab.bounding_box(css(".stepper")).y - tab.bounding_box(css(".service")).y
+  for (move, is_hard) in [(-3, true), (0, false), (-1, true), (-2, false)] {
+    tab.click(css(".shift:nth-of-type({move + 13})"))
+    expect tab.is_visible(css(".open .hard")) == is_hard
+    expect tab.bounding_box(css(".stepper")).y - tab.bounding_box(css(".service")).y == top
   }
 }

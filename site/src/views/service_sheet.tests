@@ -1,5 +1,5 @@
 import test_tabs { BrowserTab, css }
-import ./helpers { open_piece, summary, with_hymn }
+import ./helpers { allow, open_piece, summary, with_hymn }
 
 with test_tabs
 
@@ -87,6 +87,18 @@ test "a pick that's out of range is said to be under its own piece alone" {
   tab.click("Today’s singers")
   tab.click("Ben is here")
   expect alerts_on(tab) == [["This key is out of range. Tenor goes 2 semitones too high."], []]
+}
+
+test "a hard key is said to be so under its own piece alone, printed and copied" {
+  set_time_limit(120s)
+  tab = with_hymn()
+  tab.click("G♭ major, up 1 semitone")
+  allow(tab, 4)
+  open_piece(tab, each("Hymn", "Sunday’s anthem"))
+  expect alerts_on(tab) == [[], ["This key is hard for the organist, with 6 flats."]]
+  open_piece(tab, "Hymn")
+  tab.click("As written")
+  expect alerts_on(tab) == [[], []]
 }
 
 test "an uncounted singer is named under just the pieces that they sing" {
