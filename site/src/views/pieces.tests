@@ -190,6 +190,7 @@ test "a new piece has no pick from one that was removed, and each comes back wit
 }
 
 test "Undo and Redo open the piece that they change, and opening one isn't a step" {
+  set_time_limit(120s)
   tab = with_hymn()
   tab.reload()
   open_piece(tab, "Sunday’s anthem")

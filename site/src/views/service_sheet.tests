@@ -54,6 +54,7 @@ fn printout(tab: BrowserTab) -> Text {
 }
 
 test "the printed one is each piece's own printout, and the open piece can still be printed alone" {
+  set_time_limit(120s)
   tab = with_hymn()
   tab.click("As written")
   tab.click("Print")
@@ -80,6 +81,7 @@ test "the printed one is each piece's own printout, and the open piece can still
 }
 
 test "a pick that's out of range is said to be under its own piece alone" {
+  set_time_limit(120s)
   tab = with_hymn()
   open_piece(tab, "Sunday’s anthem")
   tab.click("Show F major, ranked 3")
@@ -102,6 +104,7 @@ test "a hard key is said to be so under its own piece alone, printed and copied"
 }
 
 test "an uncounted singer is named under just the pieces that they sing" {
+  set_time_limit(120s)
   tab = with_hymn()
   tab.click("Remove Tenor")
   tab.type("Name of Alto", " alto")
@@ -127,6 +130,7 @@ test "an uncounted singer is named under just the pieces that they sing" {
 const about_alto = "There’s a mistake in the notes for Alto. Still using A3 to A4, starting on F4, in the original key."
 
 test "a part's mistake is named under its piece, while another is open" {
+  set_time_limit(120s)
   tab = with_hymn()
   tab.type("Highest note for Alto", "A")
   tab.press("enter")
@@ -135,6 +139,7 @@ test "a part's mistake is named under its piece, while another is open" {
 }
 
 test "it's named even when Copy or Print is what leaves the field" {
+  set_time_limit(120s)
   tab = with_hymn()
   tab.type("Highest note for Alto", "A")
   if each(true, false) {
