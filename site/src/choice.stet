@@ -4,7 +4,7 @@ import ./drafts
 import ./rules/keys { Shift, max_shift }
 import ./rules/notes { Note }
 import ./rules/picks { Picks }
-import ./rules/ranking { ranked_shifts }
+import ./rules/ranking { left_out, ranked_shifts }
 import ./rules/sheets { sheet_of }
 import ./session
 
@@ -13,7 +13,8 @@ live saved = storage.slot("pick", Picks {})
 pub live picks = @saved.value
 pub live sheet = sheet_of(session.service, session.piece, @picks, drafts.mistaken)
 pub live choir = session.plan.choir()
-pub live ranked = ranked_shifts(@choir)
+pub live ranked = ranked_shifts(session.plan)
+pub live has_only_hard_keys = @ranked.is_empty() and not left_out(session.plan).is_empty()
 pub live shift = @sheet.shift
 pub live new_key = @sheet.new_key()
 pub live is_comfortable = @sheet.is_comfortable()

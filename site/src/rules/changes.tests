@@ -38,7 +38,7 @@ test "a part leaves its singers on the roll, and the last part stays" {
 }
 
 test "a fresh plan is comfortable as it stands" {
-  expect service_of(fresh_plan()).is_sound() and suggested_shift(fresh_plan().choir()) == 0
+  expect service_of(fresh_plan()).is_sound() and suggested_shift(fresh_plan()) == 0
 }
 
 // These are small enough that most of them name something, though some don't.

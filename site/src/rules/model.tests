@@ -168,15 +168,23 @@ pub fn stretched(plan: Plan, shift: Int) -> List<Text> {
 // 0, −1, +1, −2, +2 and so on.
 const nearest_first = List.filled_by(25, i => if i % 2 == 0 { i / 2 } else { -(i + 1) / 2 })
 
-pub fn ranking(plan: Plan) -> List<Int> {
-  comfortable = nearest_first.filter(shift => all_fit(plan, plan.parts, shift))
+pub fn comfortable(plan: Plan) -> List<Int> {
+  fitting = nearest_first.filter(shift => all_fit(plan, plan.parts, shift))
   roomiest_first =
-    comfortable.sorted_by(shift => -min(2, room(plan, plan.parts, shift) else panic("It fits.")))
+    fitting.sorted_by(shift => -min(2, room(plan, plan.parts, shift) else panic("It fits.")))
   roomiest_first.sorted_by(shift => stretched(plan, shift).size)
 }
 
+pub fn ranking(plan: Plan) -> List<Int> {
+  comfortable(plan).filter(shift => hardness(plan, shift) is none)
+}
+
+pub fn left_out(plan: Plan) -> List<Int> {
+  comfortable(plan).filter(shift => hardness(plan, shift) is not none)
+}
+
 pub fn suggestion(plan: Plan) -> Int {
-  if ranking(plan).first() is some(best) { return best }
+  if (ranking(plan) + left_out(plan)).first() is some(best) { return best }
   nearest_first.min_by(shift => plan.parts.sum(part => missed(plan, part, shift)))
     else panic("There are 25.")
 }

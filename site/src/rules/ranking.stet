@@ -43,7 +43,7 @@ spec fn is_better(choir: [Section], one: Shift, other: Shift) -> Bool {
   room > other_room or (room == other_room and is_nearer(one, other))
 }
 
-pub fn ranked_shifts(choir: [Section]) -> List<Shift> {
+fn comfortable_shifts(choir: [Section]) -> List<Shift> {
   claim every shift: Shift { result.has(shift) == is_comfortable(choir, shift) }
   claim result.all_distinct(shift => shift)
   claim every later in 0..result.size {
@@ -54,7 +54,7 @@ pub fn ranked_shifts(choir: [Section]) -> List<Shift> {
 }
 
 // The best comfortable key, or if there's none, the one that leaves the fewest notes out of reach.
-pub fn suggested_shift(choir: [Section]) -> Shift {
+fn best_for_singers(choir: [Section]) -> Shift {
   claim is_comfortable(choir, result) or every shift: Shift { not is_comfortable(choir, shift) }
   claim every other: Shift {
     if other != result and is_comfortable(choir, other) { is_better(choir, result, other) }
@@ -62,7 +62,65 @@ pub fn suggested_shift(choir: [Section]) -> Shift {
 
   claim is_comfortable(choir, result) or is_nearest_miss(choir, result)
 
-  ranked_shifts(choir).first() else nearest_miss(choir)
+  comfortable_shifts(choir).first() else nearest_miss(choir)
+}
+
+spec fn suits_all(plan: Plan, shift: Shift) -> Bool {
+  is_comfortable(plan.choir(), shift) and not plan.is_hard(shift)
+}
+
+// The comfortable keys that the organist can play.
+pub fn ranked_shifts(plan: Plan) -> List<Shift> {
+  claim every shift: Shift { result.has(shift) == suits_all(plan, shift) }
+  claim result.all_distinct(shift => shift)
+  claim every later in 0..result.size {
+    every earlier in 0..later { is_better(plan.choir(), result[earlier], result[later]) }
+  }
+
+  comfortable_shifts(plan.choir()).filter(shift => not plan.is_hard(shift))
+}
+
+// The comfortable keys that the organist can't.
+pub fn left_out(plan: Plan) -> List<Shift> {
+  claim every shift: Shift {
+    result.has(shift) == (is_comfortable(plan.choir(), shift) and not suits_all(plan, shift))
+  }
+
+  claim result.all_distinct(shift => shift)
+
+  choir = plan.choir()
+  all_shifts().filter(shift => plan.is_hard(shift) and is_comfortable(choir, shift))
+}
+
+// The first in the ranking. If that's empty, the singers alone decide: a hard key can be practiced,
+// and a note that's out of reach can't.
+pub fn suggested_shift(plan: Plan) -> Shift {
+  claim every other: Shift {
+    if other != result and suits_all(plan, other) { is_better(plan.choir(), result, other) }
+  }
+
+  claim suits_all(plan, result) or result == best_for_singers(plan.choir())
+
+  // Neither the singers nor the organist are given trouble that some other key would spare them
+  // all.
+  claim every other: Shift {
+    if suits_all(plan, other) { suits_all(plan, result) }
+  }
+
+  // Nobody is taken out of range for the organist's sake.
+  claim every other: Shift {
+    if is_comfortable(plan.choir(), other) { is_comfortable(plan.choir(), result) }
+  }
+
+  ranked_shifts(plan).first() else best_for_singers(plan.choir())
+}
+
+// With "any key", the singers alone decide.
+pub proof fn any_key_rules_nothing_out(plan: Plan) {
+  require plan.organist == :any_key
+  claim every shift: Shift { not plan.is_hard(shift) }
+  claim ranked_shifts(plan) == comfortable_shifts(plan.choir()) and left_out(plan).is_empty()
+  claim suggested_shift(plan) == best_for_singers(plan.choir())
 }
 
 spec fn is_nearest_miss(choir: [Section], shift: Shift) -> Bool {
@@ -109,16 +167,15 @@ proof fn counts_the_stretched(plan: Plan, shift: Shift) {
   adds_up_by_part(plan, plan.parts, shift)
 }
 
-// No comfortable key stretches fewer singers than the one that's called best.
+// No comfortable key that the organist can play stretches fewer singers than the one that's called
+// best.
 pub proof fn best_stretches_fewest(plan: Plan, other: Shift) {
-  claim if is_comfortable(plan.choir(), other) {
-    plan.stretched(ranked_shifts(plan.choir())[0]).size <= plan.stretched(other).size
+  claim if suits_all(plan, other) {
+    plan.stretched(ranked_shifts(plan)[0]).size <= plan.stretched(other).size
   }
 
   counts_the_stretched(plan, other)
-  if is_comfortable(plan.choir(), other) {
-    counts_the_stretched(plan, ranked_shifts(plan.choir())[0])
-  }
+  if suits_all(plan, other) { counts_the_stretched(plan, ranked_shifts(plan)[0]) }
 }
 
 proof fn has_the_same_voices(singers: [Singer], part: Part) {
@@ -138,7 +195,8 @@ pub proof fn ignores_those_without_a_range(plan: Plan, others: List<Singer>) {
   require identical(others, plan.singers.filter(singer => singer.range is not none))
 
   spec without = Plan { ..plan, singers: others }
-  claim ranked_shifts(plan.choir()) == ranked_shifts(without.choir())
+  claim comfortable_shifts(plan.choir()) == comfortable_shifts(without.choir())
+  claim ranked_shifts(plan) == ranked_shifts(without)
 
   prove every part in plan.parts { identical(plan.section(part), without.section(part)) } by {
     has_the_same_voices(plan.singers, part)

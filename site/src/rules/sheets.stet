@@ -26,13 +26,13 @@ pub fn sheet_of(service: Service, piece: Piece, picks: Picks, mistaken: [Row]) -
 
   // A pick stands, whoever is here.
   claim result.is_picked == (picks.of(piece.id) is not none)
-  claim result.shift == (picks.of(piece.id) else suggested_shift(result.plan.choir()))
+  claim result.shift == (picks.of(piece.id) else suggested_shift(result.plan))
 
   plan = service.plan_of(piece)
   pick = picks.of(piece.id)
   Sheet {
     piece_id: piece.id,
-    shift: pick else suggested_shift(plan.choir()),
+    shift: pick else suggested_shift(plan),
     is_picked: pick is not none,
     warnings: warnings(plan, piece.id, mistaken),
     plan,

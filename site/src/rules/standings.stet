@@ -21,7 +21,7 @@ pub data Standing {
 pub Standing is fields.Fields
 
 pub fn standings(plan: Plan) -> List<Standing> {
-  ranked = ranked_shifts(plan.choir())
+  ranked = ranked_shifts(plan)
   List.filled_by(ranked.size, i => standing(plan, ranked[i], i + 1))
 }
 

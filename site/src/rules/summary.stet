@@ -2,13 +2,13 @@
 import ./conflicts { conflicts }
 import ./keys { MusicKey, Shift }
 import ./plan { Part, Plan }
-import ./ranking { ranked_shifts, suggested_shift }
+import ./ranking { left_out, ranked_shifts, suggested_shift }
 import ./sections { is_comfortable }
 import ./sheets { Sheet }
 import ./wording { listed, name_with_octave }
 
 // Why the key to be sung isn't comfortable.
-pub type Trouble = better_key(best: Shift) | no_key(conflicting: List<Part>)
+pub type Trouble = better_key(best: Shift) | only_hard_keys | no_key(conflicting: List<Part>)
 
 pub data Summary {
   title: Text,
@@ -30,7 +30,15 @@ pub fn summary_of(sheet: Sheet) -> Summary {
 
   // She's never sent to a key that's out of range too, nor told that none fits when one does.
   claim if result.trouble is some(:better_key(best)) {
-    is_comfortable(sheet.plan.choir(), best) and best == suggested_shift(sheet.plan.choir())
+    is_comfortable(sheet.plan.choir(), best) and best == suggested_shift(sheet.plan)
+  }
+
+  // Nor is she sent to a hard key, or told that only hard keys fit unless that's so.
+  claim if result.trouble is some(:better_key(best)) { not sheet.plan.is_hard(best) }
+  claim if result.trouble is some(:only_hard_keys) {
+    is_comfortable(sheet.plan.choir(), suggested_shift(sheet.plan)) and every shift: Shift {
+      sheet.plan.is_hard(shift) or not is_comfortable(sheet.plan.choir(), shift)
+    }
   }
 
   claim if result.trouble is some(:no_key(_)) {
@@ -49,9 +57,9 @@ pub fn summary_of(sheet: Sheet) -> Summary {
 }
 
 fn trouble_in(plan: Plan) -> Trouble {
-  choir = plan.choir()
-  if ranked_shifts(choir).first() is some(best) { return :better_key(best) }
-  groups = conflicts(choir)
+  if ranked_shifts(plan).first() is some(best) { return :better_key(best) }
+  if not left_out(plan).is_empty() { return :only_hard_keys }
+  groups = conflicts(plan.choir())
   var conflicting = List<Part>()
   for i, part in plan.parts {
     if groups.any(group => group.has(i)) { conflicting.push(part) }
@@ -63,6 +71,7 @@ fn trouble_in(plan: Plan) -> Trouble {
 pub fn Trouble.sentence(self, original_key: MusicKey) -> Text {
   match self {
     :better_key(best) => "Out of range. Best: {name_with_octave(original_key, best)}"
+    :only_hard_keys => "Out of range. Only hard keys fit"
     :no_key(parts) => "Out of range. No key fits: {listed(parts.map(part => "{part.title()}"))}"
   }
 }

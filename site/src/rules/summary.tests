@@ -56,6 +56,10 @@ test "a made-up choir's summary is the plain model's" (
     some(:better_key(best)) => {
       expect not model.all_fit(plan, plan.parts, shift) and model.ranking(plan)[0] == best
     }
+    some(:only_hard_keys) => {
+      expect not model.all_fit(plan, plan.parts, shift)
+      expect model.ranking(plan).is_empty() and not model.left_out(plan).is_empty()
+    }
     some(:no_key(parts)) => {
       names = parts.map(part => part.name)
       small = model.conflicts(plan).filter(group => group.size <= 2).flat_map(group => group)

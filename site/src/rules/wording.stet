@@ -2,7 +2,7 @@
 import ./conflicts { conflicts }
 import ./keys { MusicKey, Shift }
 import ./plan { Part, Plan }
-import ./ranking { ranked_shifts }
+import ./ranking { left_out, ranked_shifts, suggested_shift }
 import ./sections { Section, Span, all_shifts, is_comfortable, runs }
 
 pub fn listed(items: [Text]) -> Text {
@@ -132,25 +132,51 @@ fn why_move(plan: Plan, best: Shift) -> Text {
 
 pub data Verdict { headline: Text, reasons: List<Text> }
 
+fn why_left_out(plan: Plan, count: Int) -> Text {
+  keys = count.with_noun("comfortable key was", "comfortable keys were")
+  "{keys} left out for the organist, who can play {plan.organist.label}."
+}
+
+fn only_hard_keys(plan: Plan, count: Int) -> Verdict {
+  best = suggested_shift(plan)
+  which = if count == 1 { "That’s" } else { "The best of them for the singers is" }
+  signature = sharps_or_flats(plan.original_key.shifted(best))
+  Verdict {
+    headline: "Only hard keys fit every part",
+    reasons: [
+      why_left_out(plan, count),
+      "{which} {plan.original_key.shifted(best).name()}, {movement(best)}, with {signature}.",
+    ],
+  }
+}
+
 pub fn verdict(plan: Plan) -> Verdict {
-  ranked = ranked_shifts(plan.choir())
+  ranked = ranked_shifts(plan)
+  hard_count = left_out(plan).size
   best = ranked.first() else {
+    if hard_count > 0 { return only_hard_keys(plan, hard_count) }
     reasons = conflicts(plan.choir()).map(group => explain_conflict(plan, group))
     return Verdict { headline: "No key fits every part", reasons }
   }
 
   name = name_with_octave(plan.original_key, best)
-  standing = match ranked.size {
+  var standing: Text = match ranked.size {
     1 => "the only comfortable key"
     else => "the best of {ranked.size} comfortable keys"
   }
 
+  var omissions = List<Text>()
+  if hard_count > 0 {
+    standing += " that the organist can play"
+    omissions.push(why_left_out(plan, hard_count))
+  }
+
   if best == 0 {
-    return Verdict { headline: "Keep it in {name}", reasons: ["It’s {standing}."] }
+    return Verdict { headline: "Keep it in {name}", reasons: ["It’s {standing}."] + omissions }
   }
 
   Verdict {
     headline: "Sing it in {name}",
-    reasons: ["That’s {movement(best)}, and {standing}. {why_move(plan, best)}"],
+    reasons: ["That’s {movement(best)}, and {standing}. {why_move(plan, best)}"] + omissions,
   }
 }

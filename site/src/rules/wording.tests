@@ -4,6 +4,7 @@ import ./helpers { named, section }
 import ./keys { Mode, all_keys }
 import ./model
 import ./notes { usual_note }
+import ./organist { Organist }
 import ./plan { NoteRange, Singer, range }
 
 fn without(names: [Str]) -> Plan {
@@ -37,7 +38,7 @@ test "a key that needn't change" {
 
 test "a key that stretches one singer beats a nearer and roomier one that stretches both" {
   plan = duet(range("A3", "B4"), range("D4", "E5"))
-  ranked = ranked_shifts(plan.choir())
+  ranked = ranked_shifts(plan)
   expect ranked.map(shift => plan.original_key.shifted(shift).tonic().name()).join(" ")
     == "B D B♭ E♭ A E C D♭"
   expect ranked.map(shift => plan.stretched(shift).size) == [1, 1, 1, 1, 1, 1, 2, 2]
@@ -64,9 +65,10 @@ test "a move that spares singers names them, and abridges more than four" {
 }
 
 test "the reason for leaving a comfortable written key is true by the plain model" {
+  organist = Organist.all[each(0..6)]
   var kinds = Set<Bool>()
   for seed in 0..300 {
-    plan = made_up(u32(seed))
+    plan = Plan { ..made_up(u32(seed)), organist }
     ranked = model.ranking(plan)
     if not ranked.has(0) or ranked[0] == 0 { continue }
     reason = verdict(plan).reasons[0]
@@ -119,6 +121,23 @@ test "whatever the best move, the verdict tells it apart from the piece as it's 
       expect said.headline != "Sing it in {original_key.name()}"
       expect not said.reasons[0].contains(original_key.shifted(best).name())
     }
+  }
+}
+
+test "a key that's the only one left isn't called the only comfortable key" {
+  expect verdict(Plan { ..sunday, organist: :up_to_1 }).reasons == [
+    "That’s down 2 semitones, and the only comfortable key that the organist can play. In G major, Tenor goes 2 semitones too high.",
+    "4 comfortable keys were left out for the organist, who can play up to 1 sharp or flat.",
+  ]
+}
+
+test "when every comfortable key is hard, the best of them is named, and no part is blamed" {
+  expect verdict(Plan { ..without(["Tomás", "Ben"]), organist: :up_to_1 }) == Verdict {
+    headline: "Only hard keys fit every part",
+    reasons: [
+      "3 comfortable keys were left out for the organist, who can play up to 1 sharp or flat.",
+      "The best of them for the singers is E♭ major, down 4 semitones, with 3 flats.",
+    ],
   }
 }
 

@@ -4,7 +4,7 @@ import ./colors { color_of }
 import ../choice
 import ../rules/keys { Shift }
 import ../rules/ranking { ample_room }
-import ../rules/sections { all_shifts }
+import ../rules/sections { all_shifts, is_comfortable }
 import ../rules/wording { movement, remark, signed }
 import ../session
 
@@ -43,7 +43,7 @@ view ShiftColumn(shift: Shift) {
 
   <button
     class="plain shift"
-    class.comfortable={choice.ranked.has(shift)}
+    class.comfortable={is_comfortable(choice.choir, shift)}
     aria-pressed={shift == choice.shift}
     aria-label="{@new_key.name()}, {movement(shift)}"
     data-tip={remark(session.plan, shift, is_brief: true)}

@@ -15,6 +15,11 @@ pub view RankedKeys() {
     column("guitar", "Guitar", sortable: false),
   ]
   live table = data_table.table(standings(session.plan), row => "{row.shift}", @columns)
+  live why_empty = if choice.has_only_hard_keys {
+    "They’re all hard for the organist. You can still pick one under “Every key at a glance”."
+  } else {
+    "There are none. Try moving a singer to another part, or rewriting an extreme note."
+  }
 
   <section class="panel ranked">
     <header>
@@ -23,12 +28,7 @@ pub view RankedKeys() {
         "By the fewest singers stretched, then the most room up to two semitones, then the smallest move"
       </p>
     </header>
-    <data_table.Table
-      table={@table}
-      label="Comfortable keys"
-      cards={false}
-      empty="There are none. Try moving a singer to another part, or rewriting an extreme note."
-    >
+    <data_table.Table table={@table} label="Comfortable keys" cards={false} empty={@why_empty}>
       view cell(row, field) {
         match field {
           "name" => <KeyButton standing={row}/>

@@ -99,7 +99,7 @@ test "a hard key is said to be so under its own piece alone, printed and copied"
   open_piece(tab, each("Hymn", "Sunday’s anthem"))
   expect alerts_on(tab) == [[], ["This key is hard for the organist, with 6 flats."]]
   open_piece(tab, "Hymn")
-  tab.click("As written")
+  tab.click("Best key")
   expect alerts_on(tab) == [[], []]
 }
 

@@ -40,7 +40,13 @@ pub view Stepper() {
         aria-pressed={not choice.is_picked}
         on.click={choice.follow_suggestion()}
       >
-        if choice.ranked.is_empty() { "Nearest miss" } else { "Best key" }
+        if choice.has_only_hard_keys {
+          "Best hard key"
+        } else if choice.ranked.is_empty() {
+          "Nearest miss"
+        } else {
+          "Best key"
+        }
       </button>
     </div>
   </div>
