@@ -19,6 +19,7 @@
   display: grid;
   grid-template-columns: 100%;
   flex: 1 0 1.85rem;
+  align-content: start;
   gap: 2px;
   padding: 2px;
   border-radius: 7px;
@@ -33,6 +34,7 @@
 .shift b { border-radius: 5px; font-weight: 500 }
 .comfortable b { background: var(--fits); color: var(--on-voice); font-weight: 700 }
 .shift small { font-size: 0.6875rem }
+.hard { color: var(--hard); font-size: 0.625rem; font-weight: 700; line-height: 1.2 }
 
 .room { border-radius: 4px; color: color-mix(in oklab, var(--misses) 60%, transparent) }
 .room.fits { background: color-mix(in oklab, var(--voice) 13%, transparent); color: var(--foreground) }

@@ -25,7 +25,10 @@ pub view Overview() {
   <section class="panel overview">
     <header>
       <h2>"Every key at a glance"</h2>
-      <p class="hint">"The semitones that each part has to spare, at its tighter end"</p>
+      <p class="hint">
+        "The semitones that each part has to spare, at its tighter end"
+        if session.plan.organist != :any_key { ", and the keys that are hard for the organist" }
+      </p>
     </header>
     <div id="shifts" class="scroller">
       <div class="names" aria-hidden="true">
@@ -40,12 +43,13 @@ pub view Overview() {
 
 view ShiftColumn(shift: Shift) {
   live new_key = session.plan.original_key.shifted(shift)
+  live is_hard = session.plan.is_hard(shift)
 
   <button
     class="plain shift"
     class.comfortable={is_comfortable(choice.choir, shift)}
     aria-pressed={shift == choice.shift}
-    aria-label="{@new_key.name()}, {movement(shift)}"
+    aria-label="{@new_key.name()}, {movement(shift)}{if @is_hard { ", hard for the organist" } else { "" }}"
     data-tip={remark(session.plan, shift, is_brief: true)}
     on.click={choice.pick(shift)}
   >
@@ -61,5 +65,6 @@ view ShiftColumn(shift: Shift) {
       </span>
     }
     <small>{signed(shift)}</small>
+    if @is_hard { <span class="hard">"hard"</span> }
   </button>
 }

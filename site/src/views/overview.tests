@@ -1,4 +1,5 @@
 import test_tabs { css, open_tab }
+import ./helpers { allow }
 
 with test_tabs
 
@@ -18,6 +19,18 @@ test "a column says what's wrong with its key, and a click shows it" {
   tab.click("C major, down 7 semitones")
   expect tab.texts(css(".below")) == ["0 spare", "1 too low", "1 spare", "0 spare"]
   expect tab.texts(css(".shift[aria-pressed='true'] small")) == ["−7"]
+}
+
+test "hard keys are marked in words, and those that fit are still shown as comfortable" {
+  tab = open_tab("/")
+  expect tab.count(css(".shift .hard")) == 0
+  allow(tab, 4)
+  expect tab.count(css(".shift")) == 25
+  expect tab.texts(css(".shift:has(.hard) :is(b, small, .hard)")).join(" ")
+    == "B −8 hard D♭ −6 hard F♯ −1 hard B +4 hard D♭ +6 hard F♯ +11 hard"
+  expect tab.texts(css(".shift.comfortable b")) == ["D♭", "D", "E♭", "E", "F"]
+  tab.click("D♭ major, down 6 semitones, hard for the organist")
+  expect tab.texts(css(".showing h2, .stepper .badge")) == ["D♭ major", "Comfortable"]
 }
 
 test "on a phone, the key that's showing is scrolled into view" {
