@@ -4,6 +4,7 @@ import test_tabs { BrowserTab, css, open_blank_tab }
 import ./rules/choirs { made_up }
 import ./rules/example { sunday }
 import ./rules/model
+import ./rules/organist { Organist }
 import ./rules/plan { Part, Plan, Singer, range }
 
 with test_tabs
@@ -29,10 +30,19 @@ fn parts_named(plan: Plan, sentences: Str) -> List<Text> {
 
 fn expect_verdict(tab: BrowserTab, plan: Plan) {
   headline = tab.texts(css(".verdict h2"))
+  hard_count = model.left_out(plan).size
+  omissions = tab.texts(css(".reason")).filter(reason => reason.contains("left out"))
+  expect omissions.map(it => it.cut(' ').0.to_int() else 0) == [hard_count].filter(it => it > 0)
   if model.ranking(plan).first() is some(best) {
     verb = if best == 0 { "Keep" } else { "Sing" }
     octave = [", an octave lower", "", ", an octave higher"][best / 12 + 1]
     expect headline == ["{verb} it in {name_at(plan, best)}{octave}"]
+    return
+  }
+
+  if hard_count > 0 {
+    expect headline == ["Only hard keys fit every part"]
+    expect tab.texts(css(".reason"))[1].contains(name_at(plan, model.suggestion(plan)))
     return
   }
 
@@ -70,10 +80,12 @@ fn expect_tables(tab: BrowserTab, plan: Plan) {
   var cells = List<Text>()
   for i, move in model.ranking(plan) { cells += ranking_row(plan, i + 1, move) }
   expect tab.texts(css(".ranked tr:has(.rank) td")) == cells
-  expect tab.texts(css(".shift.comfortable small")) == model.ranking(plan).sorted().map(signed)
+  expect tab.texts(css(".shift.comfortable small")) == model.comfortable(plan).sorted().map(signed)
 
   moves = List.filled_by(25, i => i - 12)
   expect tab.texts(css(".shift b")) == moves.map(move => "{name_at(plan, move).cut(' ').0}")
+  hard_moves = moves.filter(move => model.hardness(plan, move) is not none)
+  expect tab.texts(css(".shift:has(.hard) small")) == hard_moves.map(signed)
   rooms = moves.flat_map(move => plan.parts.map(part => model.room(plan, [part], move)))
   expect tab.texts(css(".shift .room")) == rooms.map(room => room.map(it => "{it}") else "×")
 }
@@ -104,9 +116,9 @@ fn expect_judgment(tab: BrowserTab, plan: Plan, move: Int) {
   expect tab.texts(css(".showing h2, .stepper .badge")) == [name_at(plan, move), badge]
   expect tab.texts(css(".lane:has(.missed) .name")) == misfits
   expect parts_named(plan, tab.texts(css(".remark"))[0]) == misfits
-  for place in [".verdict", ".cue-sheet"] {
-    expect tab.texts(css("{place} .warning")) == model.not_counted(plan)
-  }
+  expect tab.texts(css(".verdict .warning")) == model.not_counted(plan)
+  expect tab.texts(css(".cue-sheet .warning"))
+    == model.hard_notice(plan, move) + model.not_counted(plan)
 
   warnings = tab.texts(css(".cue-sheet .alert:not(.warning)"))
   expect warnings.is_empty() == misfits.is_empty()
@@ -146,6 +158,30 @@ test "the whole page agrees with the plain model on a made-up choir" {
   set_time_limit(10m)
   seed = each(0..40)
   expect_page(made_up(u32(seed)), seed % 25 - 12)
+}
+
+// Only hard keys fit the last two.
+const limited_seeds: List<Int> = List.filled_by(15, i => i) + [20, 59]
+
+fn with_a_limit(seed: Int) -> Plan {
+  Plan { ..made_up(u32(seed)), organist: Organist.all[1 + seed % 5] }
+}
+
+test "and on a made-up choir whose organist has a limit" {
+  set_time_limit(10m)
+  seed = limited_seeds[each(0..17)]
+  expect_page(with_a_limit(seed), seed * 7 % 25 - 12)
+}
+
+test "those choirs have every way that a limit can bear on the suggestion" {
+  plans = limited_seeds.map(with_a_limit)
+  expect plans.any(
+    it => model.ranking(it).size > 0 and model.suggestion(it) != model.comfortable(it)[0]
+  )
+  expect plans.any(it => model.ranking(it).is_empty() and model.left_out(it).size > 0)
+  expect plans.any(
+    it => model.comfortable(it).is_empty() and model.hardness(it, model.suggestion(it)) is not none
+  )
 }
 
 // Made-up choirs almost never have such a conflict.

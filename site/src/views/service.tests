@@ -5,6 +5,7 @@ import test_tabs { BrowserTab, css, open_blank_tab, open_tab, role }
 import ./helpers { allow, open_piece, summary }
 import ../rules/example { sunday }
 import ../rules/model
+import ../rules/organist { Organist }
 import ../rules/plan { Plan, Singer, range }
 
 with test_tabs
@@ -44,12 +45,19 @@ fn expect_row(row: Str, expected: Model, piece: Alone) {
   chosen = if expected.picks.has(piece.serial) { "picked" } else { "suggested" }
   cells = row.split_text(" | ").map(cell => "{cell}")
   expect cells[..2] == [piece.plan.title, "{expected.key_of(piece)}, {way} · {chosen}"]
-  expect cells[3..].join("")
-    == if model.not_counted(piece.plan).is_empty() { "" } else { "Warning" }
+  var notes = List<Text>()
+  if model.hardness(piece.plan, move) is some(signs) {
+    notes.push("Hard for the organist: {signs}")
+  }
+
+  if not model.not_counted(piece.plan).is_empty() { notes.push("Warning") }
+  expect cells[3..] == notes
   if model.all_fit(piece.plan, piece.plan.parts, move) {
     expect cells[2] == "Comfortable"
   } else if model.ranking(piece.plan).first() is some(best) {
     expect cells[2] == "Out of range. Best: {expected.key_of(piece, move: best)}"
+  } else if not model.left_out(piece.plan).is_empty() {
+    expect cells[2] == "Out of range. Only hard keys fit"
   } else {
     expect cells[2].starts_with("Out of range. No key fits: ")
   }
@@ -69,7 +77,9 @@ fn expect_service(tab: BrowserTab, expected: Model) {
     move = expected.move_of(piece)
     expect lines[1] == "Key: {expected.key_of(piece)}"
     expect lines[if model.all_fit(piece.plan, piece.plan.parts, move) { 2 } else { 3 }..]
-      == model.not_counted(piece.plan) + model.cues(piece.plan, move)
+      == model.hard_notice(piece.plan, move)
+        + model.not_counted(piece.plan)
+        + model.cues(piece.plan, move)
     if piece.serial == expected.open_serial {
       tab.fire_event("Copy", "click")
       expect tab.copied() == sheets[i]
@@ -168,6 +178,29 @@ test "whatever is done, the summary and the sheets give each piece the answer it
   }
 }
 
+fn change_the_limit(tab: BrowserTab, edit expected: Model, most: Int) {
+  allow(tab, if most == 0 { none } else { most })
+  var pieces = expected.pieces()
+  for edit piece in pieces { piece.plan.organist = Organist.all[most] }
+  expected.step_to(pieces)
+}
+
+test "so they do while the organist's limit comes and goes, which never alters a pick" {
+  set_time_limit(10m)
+  var rng = random.new(u32(each(6..9)))
+  var expected = Model { versions: [[Alone { serial: 0, number: 1, plan: sunday }]] }
+  tab = open_tab("/")
+  for turn in 1..=30 {
+    if turn % 3 == 1 {
+      change_the_limit(tab, edit expected, rng.below(6))
+    } else {
+      take_a_turn(tab, edit expected, edit rng, turn)
+    }
+
+    expect_service(tab, expected)
+  }
+}
+
 // An old plan of forty singers that's picked in F major, grown to twelve pieces. Only Ben can reach
 // the top of the tenors' part in that key.
 fn twelve_pieces(width: Int) -> BrowserTab {
@@ -212,6 +245,26 @@ test "twelve pieces with long titles fit the window, and every row follows a tic
   tab.set_printing(true)
   expect tab.count(css(".service-sheet .alert")) == 24
   expect not tab.overflows_horizontally(css("html"))
+}
+
+test "twelve pieces that are all in hard keys say so, and still fit the window" {
+  set_time_limit(5m)
+  tab = twelve_pieces(each(390, 1280))
+  allow(tab, 2)
+  for row in 1..=12 {
+    tab.click(css(".summary > :nth-child({row}) .open"))
+    tab.click("E major, down 3 semitones, hard for the organist")
+  }
+
+  tab.click("Add a singer to Alto")
+  expect tab.texts(css(".open .hard")) == List.filled(12, "Hard for the organist: 4 sharps")
+  for box in ["html", ".service", ".summary", ".open"] {
+    expect not tab.overflows_horizontally(css(box))
+  }
+
+  tab.click("Print the service")
+  tab.set_printing(true)
+  expect tab.count(css(".service-sheet .hard")) == 12
 }
 
 test "picking a key doesn't push the controls that pick it up or down" {
