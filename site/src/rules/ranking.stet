@@ -175,7 +175,10 @@ pub proof fn best_stretches_fewest(plan: Plan, other: Shift) {
   }
 
   counts_the_stretched(plan, other)
-  if suits_all(plan, other) { counts_the_stretched(plan, ranked_shifts(plan)[0]) }
+  if not suits_all(plan, other) { return }
+  best = ranked_shifts(plan)[0]
+  prove best == other or is_better(plan.choir(), best, other)
+  counts_the_stretched(plan, best)
 }
 
 proof fn has_the_same_voices(singers: [Singer], part: Part) {
