@@ -58,7 +58,7 @@ The browser keeps one service, and saves it as you type. Changes can be undone u
 
 - The organist can play any key, or up to 1 to 5 sharps or flats. A key with more is *hard*. It's the choir's key that counts, major or minor, and never an instrument's. A piece's original key is never hard, in any octave.
 - Hard keys are left out of the ranking. The rest keep their order and are numbered from 1, and the first is the best key. The verdict says how many comfortable keys were left out. As in the ranking, a key that fits in two octaves counts twice.
-- The overview has the word "hard" under each hard key, whether or not it's comfortable.
+- The overview has the word "hard" under each hard key, whether or not it's comfortable. A hard key that fits is still called comfortable.
 - A hard key can still be picked. Whenever a piece is to be sung in one, picked or not, its row in the summary and its cue sheet say so and give the sharps or flats: on screen, printed and copied, and on the service sheet.
 - If every comfortable key is hard, the ranking is empty, and the verdict says why. The page then suggests the best of those keys, and not one that someone can't sing. **Best key** reads **Best hard key**, and a row that's out of range says that only hard keys fit.
 - If no key is comfortable, the nearest miss is the same whatever the organist can play.
@@ -75,15 +75,20 @@ These are claims about the functions in site/src/rules, and hold for every call 
 - Taking every singer who has no range off the roll changes neither which keys are comfortable nor their order. No change gives a singer a range, except setting that singer's range or starting over.
 - A key is comfortable exactly when every pitch of every part is in reach. So it never has a note that nobody can sing, and with "everyone", it takes nobody out of their range.
 - The semitones to spare above or below a note are all in reach, and the next one isn't. A part that fits has just the room of its tighter end.
-- The ranking has every comfortable key once, and no other, in the order that the rules give. No comfortable key stretches fewer singers than the first. The suggested key is the best of them. If there are none, it misses the fewest notes, and a tie goes to the smaller move, and then down.
+- A key is hard just when it has more sharps or flats than the setting's number, and isn't the original key.
+- The ranking has every comfortable key that isn't hard once, and no other, in the order that the rules give. None of them stretches fewer singers than the first. The keys that count as left out are just the comfortable ones that are hard.
+- The suggested key is the first in the ranking. If that's empty, it's the best comfortable key, so nobody is taken out of range for the organist's sake. If there's none, it misses the fewest notes, and a tie goes to the smaller move, and then down.
+- With "any key", no key is hard or left out, and the ranking and the suggestion are those of the singers alone.
+- A sheet has a notice of a hard key just when its key is hard, picked or not, and that notice is among the lines that Copy joins into its text.
+- Changing what the organist can play changes nothing else in the service. No other change alters that setting, except starting over.
 - Conflicts are found exactly when no key is comfortable. No key suits all the parts of a group that's found, and some key would if any one of them were left out. Each part that fits nowhere is found, and each pair of the others that share no key. A larger group is found only when it's the one conflict given.
 - An instrument's written key sounds in the choir's key, given its row in the table of instruments. It's found to stand for another just when its interval leads to another letter, and that key has the letter and the same sound.
 - Each capo position that's offered sounds in the choir's key. Every key has one, and no lower fret than the first would do.
 - Every change keeps a service *sound*: it has a piece, every piece has a part, whoever sings a piece is on the roll and on one of its parts, and no two pieces, singers or parts of a piece share an id. No change alters or loses a part or a singer that it isn't about, or moves another singer.
 - Adding, changing, moving or removing a piece leaves every other piece and the whole roll as they were, so removing a piece or a part never loses a singer. Adding or removing a singer changes nothing in a piece but that singer's place. Setting one piece's pick changes no other.
 - A piece is judged on its own key and parts, with just those who sing it. It gets the key and the warnings that it would as the only piece, with only them on the roll. That key is its pick if it has one, and otherwise the suggestion.
-- Given a piece's sheet, its summary has the same title, key and move, and says rightly whether that's picked, comfortable and warned of. A key that it names as best is the suggested one, and comfortable, and it finds that no key fits only when none does. The service's sheets are each piece's own, in order.
-- In a sound service, these changes do what they ask: a tick, a singer's range, move, sitting out or removal, a part's notes, the original key, and who has to reach a note.
+- Given a piece's sheet, its summary has the same title, key and move, and says rightly whether that's picked, comfortable, hard and warned of. A key that it names as best is the suggested one, comfortable and not hard. It finds that only hard keys fit, or that no key does, only when that's so. The service's sheets are each piece's own, in order.
+- In a sound service, these changes do what they ask: a tick, a singer's range, move, sitting out or removal, a part's notes, the original key, who has to reach a note, and what the organist can play.
 - A sound service that's written as JSON reads back the same, and no text is read as an unsound one.
 - While a row's text is read as a mistake, the notes that it gives the plan are those from before the typing began, and it has a message once it's asked for one. Otherwise they're just the notes that its fields are read as. A row that had a range before the typing still has one, and in a row that had none, no mistake is laid at an empty field.
 - Given the rows whose message is showing, a piece has a warning for each such part and ticked singer of its own, and one for the ticked singers who have no range. If there are none of those, there's no warning. Every warning is among the lines that Copy joins into its text.
@@ -94,13 +99,14 @@ A note is on the piano, a range isn't upside down, a starting note is within its
 
 ## What's only tested
 
-- The tables that those claims rest on: the letters' pitches and everyday names, the key signatures, the instruments and the guitar's chords.
+- The tables that those claims rest on: the letters' pitches and everyday names, the key signatures, the organist's limits, the instruments and the guitar's chords.
 - Reading typed notes, when the typing in a row begins and ends, and showing a mistake's message. One test types at random, and compares what's saved and said with a plain model.
 - Finding the rows whose message is showing, the words of the warnings, and that the verdict and the sheet draw them. One test types, ticks and undoes at random, and compares both places and the copied text with the roll.
 - That each control asks for the right change, that the other changes do what they ask, and that an edit spares the rest of its row.
-- That the browser keeps the service and the picks, that an old saved plan or pick opens, Undo, which piece is open, and two tabs at once, even if one doesn't hear the other.
+- That the browser keeps the service and the picks, that an old saved service, plan or pick opens, Undo, which piece is open, and two tabs at once, even if one doesn't hear the other.
 - What a new piece copies, where a moved one lands, which part a new singer joins in the other pieces, and which parts a row names when no key fits.
 - That the summary and the service sheet draw each piece's own sheet. One test adds, removes, picks, ticks, seats and undoes at random, and compares the rows and the copied text with a model that keeps each piece as a plan of its own. The printed service is compared with each piece's own printout, for one example.
+- That the page draws and prints the notice of a hard key, marks the overview, and gives the count of keys left out, and that the control for the setting leaves the saved picks alone. The comparison with rules/model.tests, below, is also run on 17 choirs whose organist has a limit, and the random test of a service is also run with the limit changing.
 - That twelve pieces with long titles and forty singers fit windows 390 and 1280 wide.
 - All that the page says, draws and plays, including that it gives every part the one shift. On 40 made-up choirs of one to seven parts, choice.tests compares the verdict, the names in a conflict, the ranking, who isn't counted, the overview, the badge, the bars, the cue sheet and the copied text with rules/model.tests, which calls none of the program's functions. The reason for leaving a comfortable written key is compared with it too, as is each instrument's card in every key. The rest of the wording, the staves and the frequencies are read back for chosen examples.
 - That the ranking's columns all show in a window 1280 wide, with up to twelve parts and long names.
