@@ -66,32 +66,56 @@ The browser keeps one service, and saves it as you type. Changes can be undone u
 
 ## What's proved
 
-These are claims about the functions in site/src/rules, and hold for every call that returns. None is about what the page draws.
+The proofs are about the calculations in site/src/rules, and hold whenever one of those gives an answer. Three gaps apply to the whole list, and are only tested:
 
-- A transposed note sounds exactly the shift away from the original, and the new keynote is that far from the old one, in the same mode.
-- A moved note has no accidental if the new key's scale has its pitch. A note of the scale keeps its degree, as does one that's raised or lowered a semitone to a pitch outside it. Any other keeps its degree, or takes the scale's name or its everyday one.
+- **Showing the answers.** That includes the verdict, the ranking's table, the numbers on the bars, the key and notes that a cue sheet gives, and the words of every warning and notice.
+- **Reading what you do.** That's which note your typing means, and which change a control asks for.
+- **Keeping your work.** That's the browser's storage, Undo and Redo, and two tabs. Picks are kept apart from the service, so it's also only tested that they outlast a change to the roll, the pieces or the organist's setting.
+
+### Notes and keys
+
+- A moved note sounds exactly the chosen number of semitones away. The keynote moves with it, and the key stays major or minor.
+- If a moved note's pitch is in the new key's scale, it takes the scale's name.
+- A note of the scale keeps its degree, as does one that's raised or lowered a semitone to a pitch outside it. Any other keeps its degree, or takes the scale's name or its everyday one.
 - A new key has at most six sharps or flats, unless it's the original. If it has six, they're sharps just when the old key had sharps.
-- A part is judged by the ranges of just those singers who are here, are on that part and have a range. Those who count as stretched are just the ones who are here, have a range, and can't reach all of their part.
-- Taking every singer who has no range off the roll changes neither which keys are comfortable nor their order. No change gives a singer a range, except setting that singer's range or starting over.
+- An instrument's written key sounds in the choir's key. Where the instrument's interval leads to another letter, and only there, the key that it stands for has that letter and the same sound.
+- Each capo position sounds in the choir's key. Every key has one, and no lower fret than the first would do.
+
+### Which keys fit
+
+- A part is judged by just those singers who are here, are on that part and have a range. The stretched singers are just those of them who can't reach all of it.
+- A singer with no range changes neither which keys are comfortable nor their order.
 - A key is comfortable exactly when every pitch of every part is in reach. So it never has a note that nobody can sing, and with "everyone", it takes nobody out of their range.
-- The semitones to spare above or below a note are all in reach, and the next one isn't. A part that fits has just the room of its tighter end.
-- A key is hard just when it has more sharps or flats than the setting's number, and isn't the original key.
-- The ranking has every comfortable key that isn't hard once, and no other, in the order that the rules give. None of them stretches fewer singers than the first. The keys that count as left out are just the comfortable ones that are hard.
-- The suggested key is the first in the ranking. If that's empty, it's the best comfortable key, so nobody is taken out of range for the organist's sake. If there's none, it misses the fewest notes, and a tie goes to the smaller move, and then down.
-- With "any key", no key is hard or left out, and the ranking and the suggestion are those of the singers alone.
-- A sheet has a notice of a hard key just when its key is hard, picked or not, and that notice is among the lines that Copy joins into its text.
-- Changing what the organist can play changes nothing else in the service. No other change alters that setting, except starting over.
-- Conflicts are found exactly when no key is comfortable. No key suits all the parts of a group that's found, and some key would if any one of them were left out. Each part that fits nowhere is found, and each pair of the others that share no key. A larger group is found only when it's the one conflict given.
-- An instrument's written key sounds in the choir's key, given its row in the table of instruments. It's found to stand for another just when its interval leads to another letter, and that key has the letter and the same sound.
-- Each capo position that's offered sounds in the choir's key. Every key has one, and no lower fret than the first would do.
-- Every change keeps a service *sound*: it has a piece, every piece has a part, whoever sings a piece is on the roll and on one of its parts, and no two pieces, singers or parts of a piece share an id. No change alters or loses a part or a singer that it isn't about, or moves another singer.
-- Adding, changing, moving or removing a piece leaves every other piece and the whole roll as they were, so removing a piece or a part never loses a singer. Adding or removing a singer changes nothing in a piece but that singer's place. Setting one piece's pick changes no other.
-- A piece is judged on its own key and parts, with just those who sing it. It gets the key and the warnings that it would as the only piece, with only them on the roll. That key is its pick if it has one, and otherwise the suggestion.
-- Given a piece's sheet, its summary has the same title, key and move, and says rightly whether that's picked, comfortable, hard and warned of. A key that it names as best is the suggested one, comfortable and not hard. It finds that only hard keys fit, or that no key does, only when that's so. The service's sheets are each piece's own, in order.
-- In a sound service, these changes do what they ask: a tick, a singer's range, move, sitting out or removal, a part's notes, the original key, who has to reach a note, and what the organist can play.
-- A sound service that's written as JSON reads back the same, and no text is read as an unsound one.
-- While a row's text is read as a mistake, the notes that it gives the plan are those from before the typing began, and it has a message once it's asked for one. Otherwise they're just the notes that its fields are read as. A row that had a range before the typing still has one, and in a row that had none, no mistake is laid at an empty field.
-- Given the rows whose message is showing, a piece has a warning for each such part and ticked singer of its own, and one for the ticked singers who have no range. If there are none of those, there's no warning. Every warning is among the lines that Copy joins into its text.
+- The semitones to spare above or below a note are all in reach, and the next one isn't. A part that fits has the room of its tighter end.
+- There's a conflict exactly when no key is comfortable. No key fits all the parts in a conflict, and some key would without any one of them.
+- Each part that fits nowhere is a conflict, and so is each pair of the others that share no key. A larger group is given only when there are none of those.
+
+### The best key, and the organist
+
+- A key is hard just when it has more sharps or flats than the organist can play, and isn't the original key.
+- The ranking lists just the comfortable keys that aren't hard, each once, in the order that the rules give. None of them stretches fewer singers than the first. The keys that count as left out are just the comfortable ones that are hard.
+- The suggested key is the first in the ranking. If every comfortable key is hard, it's the best of those, so nobody is taken out of range for the organist's sake. If no key is comfortable, it misses the fewest notes, and a tie goes to the smaller move, and then down.
+- With "any key", no key is hard or left out, and the singers alone decide the ranking and the suggestion.
+- A cue sheet has a notice of a hard key just when its key is hard, picked or not. The lines that are gathered for Copy include it.
+
+### The service
+
+- A piece gets the key and the warnings that it would get alone, with just those who sing it. That key is its pick if it has one, and otherwise the suggestion.
+- The summary agrees with each piece's cue sheet on the title, key and move, and on whether it's picked, comfortable, hard or has a warning. The service sheet is made of each piece's own, in order.
+- A key that the summary names as best is the suggested one, and is comfortable and not hard. It reports that only hard keys fit, or that no key does, only when that's so.
+- Every change keeps the service *sound*: it has a piece, every piece has a part, whoever sings a piece is on the roll and on one of its parts, and no two pieces, singers or parts of a piece share an id.
+- A sound service reads back the same from its saved text, and no text is read as an unsound one.
+- These changes do what they ask: ticking, moving or removing a singer, having one sit out, and setting a singer's range, a part's notes, the original key, whose reach counts or what the organist can play.
+- No change alters or loses a part or a singer that it isn't about, or moves another singer. It's only tested that an edit spares the rest of its own row, and its piece's title, key and instruments.
+- Adding, changing, moving or removing a piece leaves the roll and every other piece as they were, so removing a piece or a part never loses a singer. The pieces' order after adding, moving or removing one is only tested.
+- Adding or removing a singer changes nothing in a piece but that singer's place. Picking a key for one piece changes no other's pick.
+- A singer gets a range only when you set it or start over. The same goes for what the organist can play, and setting that changes nothing else in the service.
+
+### Mistakes and warnings
+
+- While a row has a mistake, it keeps the notes from before the typing began, and has a message ready to show. With no mistake, it uses just the notes in its fields.
+- Typing never leaves a row without a range once it has one. Until then, an empty field is no mistake.
+- A piece has a warning for each of its parts and ticked singers whose mistake is showing, and one for its ticked singers who have no range. If there are none of those, it has no warning. The lines that are gathered for Copy include every warning.
 
 ## What's checked as it runs
 
