@@ -5,6 +5,12 @@ pub fn ranking(tab: BrowserTab) -> Text {
   tab.texts(css(".ranked .row-link")).map(text => "{text.split(' ').list()[1]}").join(" ")
 }
 
+// The key that the cue sheet is for, and whether she chose it.
+pub fn showing(tab: BrowserTab) -> Text {
+  name = tab.texts(css(".cue-sheet h2"))[0].replace("Cue sheet for ", "")
+  "{name}, {if tab.count(css(".jumps [aria-pressed='true']")) == 0 { "picked" } else { "suggested" }}"
+}
+
 // The summary's rows, with a bar between the things that each one says.
 pub fn summary(tab: BrowserTab) -> List<Text> {
   List.filled_by(tab.count(css(".summary .open")), i => {
