@@ -12,15 +12,9 @@ with test_tabs
 
 // A piece as she'd have typed it alone, with its own copy of each singer who sings it. No two ever
 // have the same serial.
-data Alone { serial: Int, number: Int, plan: Plan }
+data Alone { serial: Int, number: Int, plan: Plan, pick: Int? = none }
 
-// Picks aren't among the versions, since Undo leaves them alone.
-type Model {
-  versions: List<List<Alone>>,
-  at: Int = 0,
-  open_serial: Int = 0,
-  picks: Map<Int, Int> = Map(),
-}
+type Model { versions: List<List<Alone>>, at: Int = 0, open_serial: Int = 0 }
 
 fn Model.pieces(self) -> List<Alone> { @versions[@at] }
 
@@ -31,20 +25,18 @@ fn Model.step_to(edit self, pieces: List<Alone>) {
   @at += 1
 }
 
-fn Model.move_of(self, piece: Alone) -> Int {
-  @picks.get(piece.serial) else model.suggestion(piece.plan)
+fn Alone.move(self) -> Int { @pick else model.suggestion(@plan) }
+
+fn Alone.key_name(self, move: Int? = none) -> Text {
+  model.key_name(model.moved_key(@plan.original_key, move else @move()))
 }
 
-fn Model.key_of(self, piece: Alone, move: Int? = none) -> Text {
-  model.key_name(model.moved_key(piece.plan.original_key, move else @move_of(piece)))
-}
-
-fn expect_row(row: Str, expected: Model, piece: Alone) {
-  move = expected.move_of(piece)
+fn expect_row(row: Str, piece: Alone) {
+  move = piece.move()
   way = if move == 0 { "as written" } else if move > 0 { "up {move}" } else { "down {-move}" }
-  chosen = if expected.picks.has(piece.serial) { "picked" } else { "suggested" }
+  chosen = if piece.pick is not none { "picked" } else { "suggested" }
   cells = row.split_text(" | ").map(cell => "{cell}")
-  expect cells[..2] == [piece.plan.title, "{expected.key_of(piece)}, {way} · {chosen}"]
+  expect cells[..2] == [piece.plan.title, "{piece.key_name()}, {way} · {chosen}"]
   var notes = List<Text>()
   if model.hardness(piece.plan, move) is some(signs) {
     notes.push("Hard for the organist: {signs}")
@@ -55,7 +47,7 @@ fn expect_row(row: Str, expected: Model, piece: Alone) {
   if model.all_fit(piece.plan, piece.plan.parts, move) {
     expect cells[2] == "Comfortable"
   } else if model.ranking(piece.plan).first() is some(best) {
-    expect cells[2] == "Out of range. Best: {expected.key_of(piece, move: best)}"
+    expect cells[2] == "Out of range. Best: {piece.key_name(move: best)}"
   } else if not model.left_out(piece.plan).is_empty() {
     expect cells[2] == "Out of range. Only hard keys fit"
   } else {
@@ -72,10 +64,10 @@ fn expect_service(tab: BrowserTab, expected: Model) {
   sheets = (tab.copied() else "").split_text("\n\n").map(sheet => "{sheet}")
   expect sheets.size == pieces.size
   for i, piece in pieces {
-    expect_row(rows[i], expected, piece)
+    expect_row(rows[i], piece)
     lines = sheets[i].lines().map(line => "{line}")
-    move = expected.move_of(piece)
-    expect lines[1] == "Key: {expected.key_of(piece)}"
+    move = piece.move()
+    expect lines[1] == "Key: {piece.key_name()}"
     expect lines[if model.all_fit(piece.plan, piece.plan.parts, move) { 2 } else { 3 }..]
       == model.hard_notice(piece.plan, move)
         + model.not_counted(piece.plan)
@@ -111,7 +103,7 @@ fn take_a_turn(tab: BrowserTab, edit expected: Model, edit rng: random.Rng, turn
     2 => {
       move = rng.below(9) - 6
       tab.click(css(".shift:nth-of-type({move + 13})"))
-      expected.picks[piece.serial] = move
+      pieces[at].pick = move
     }
     3 => {
       tab.click("{singer.name} is here")
