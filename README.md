@@ -15,7 +15,7 @@ It opens on an example. **Start over** gives you four plain parts to fill in.
 
 1. Under **The music**, choose the original key, and type each part's lowest, highest and starting notes, such as `F#3` or `Bb4`. Middle C is C4.
 2. Under **Today's singers**, give each singer's range, and tick who's here. One row can stand for a whole section, and a singer's menu moves them to another part, or has them sit the piece out. Under the roll, say how many sharps or flats **the organist can play**.
-3. The page names the best key. To look at another, drag the bars along the keyboard, use the arrows, or click it in the overview or the ranking. A move that you pick stays until you press **Best key** or start over, and undoing a fresh start brings it back.
+3. The page names the best key. To look at another, drag the bars along the keyboard, use the arrows, or click it in the overview or the ranking. A move that you pick stays until you press **Best key**, undo it or start over.
 4. The **cue sheet** is for the key that's showing. It can give the notes aloud, and be copied or printed.
 5. To hear any other note, click it on the piano, or Tab there, choose it with the arrows and press Enter.
 6. **New piece** adds another to the service, and a summary then has a row that opens each. To move one, drag its handle, tap the handle and then the new place, or press Space on it and use the arrows. The whole service can be copied or printed from there.
@@ -39,6 +39,12 @@ The browser keeps one service, and saves it as you type. Changes can be undone u
 - That message shows under both **The music** and **Today's singers**. It stays until you mend the row, press Escape in it, start over or reload, or the row is removed or its notes are changed from elsewhere.
 - A mistake doesn't hold up the answer. For as long as its message shows, the verdict and the cue sheet, on screen, printed and copied, name the row and the notes that are still in use. A part's are in the original key, and include its starting note. They also name each singer who is ticked but isn't counted yet. A singer who's away gets neither warning there.
 - **Start over** clears every piece and the singers, and its menu says so.
+
+### Picks and Undo
+
+- Each change of a pick is one step for Undo, by whichever control, and so is going back to the suggestion. Whatever leaves the pick as it was is no step. Undo and Redo open the piece whose pick they change.
+- A drag is shown as it goes, and is picked and saved when it's let go, as one step. Undo in the middle of one takes back just the drag.
+- Undo and Redo never erase a pick that another tab has left changed. They stop at a step that would alter that pick or take away its piece, and skip nothing. Any other step can still be taken, and leaves that pick alone.
 
 ### A service of several pieces
 

@@ -1,46 +1,54 @@
-// The service that's being worked on. The browser keeps it, and every change can be undone.
+// The service that's being worked on, and its picks. The browser keeps them, and every change can
+// be undone.
 import storage
 import extra/undo
-import ./choice
+import ./drag
 import ./rules/changes { Change, PieceChange }
 import ./rules/example
+import ./rules/keys { Shift }
 import ./rules/picks { Picks }
 import ./rules/plan { Plan }
 import ./rules/service { Service, read_service, service_of }
+import ./rules/steps { Step }
+import ./rules/work { Work, work_of }
 
-// Neither picking a key nor opening a piece is a step. So a version's picks come back only with
-// their pieces, and its open piece only in place of one that goes. A fresh start replaces them all.
-type Version {
-  service: Service,
-  picks: Picks,
-  opened: Int?,
-  fresh_starts: Int,
+// A place in the history, with the steps that Undo and Redo would take from it. The piece that was
+// open there comes back only in place of one that goes.
+type Place { back: Frozen<Step>? = none, forward: Frozen<Step>? = none, opened: Int? = none }
 
-  // The piece that was changed by the step that led here.
-  changed: Int?,
-}
+var history = undo.History<Place>.new()
+var place = Place {}
 
-var history = undo.History<Version>.new()
+// How often all the pieces have been replaced, in either direction.
 pub var fresh_starts = 0
-var last_changed: Int? = none
 
-// The changes that aren't in the history yet: the service before them, and the piece that they
-// changed.
-type Step { before: Service, changed: Int? }
-
+// The changes that aren't in the history yet.
 var step: Step? = none
 
-// The service as this tab last left it. The history only applies while that's the one that's saved,
-// or Undo would erase another tab's work.
+// The service as this tab last left it. If another tab changes that, the next step here begins a
+// new history.
 var left: Service? = none
 
 live saved = storage.slot("plan", service_of(example.sunday), from_text: read_service)
+live saved_picks = storage.slot("pick", Picks {})
 
 pub live service = @saved.value
+pub live picks = @saved_picks.value
 pub live is_unreadable = @saved.is_unreadable
-live is_mid_step = @step is some(begun) and begun.before != @left
-pub live can_undo = @service == @left and (@is_mid_step or @history.can_undo())
-pub live can_redo = @service == @left and not @is_mid_step and @history.can_redo()
+live work = work_of(@service, @picks)
+live is_mid_step = @step is some(begun) and not begun.is_empty()
+
+pub live can_undo = if @is_mid_step {
+  @step is some(begun) and begun.reversed().can_start_from(@work)
+} else {
+  @history.can_undo() and is_possible(@place.back)
+}
+
+pub live can_redo = not @is_mid_step and is_possible(@place.forward)
+
+fn is_possible(wanted: Frozen<Step>?) -> Bool {
+  wanted is some(next) and next.value.can_start_from(@work)
+}
 
 // Each tab has its own open piece.
 live opened = storage.slot<Int?>("open", none, area: :session, shows_notice: false)
@@ -67,7 +75,7 @@ pub fn add_piece() {
   added = @service.pieces[@service.pieces.size - 1].id
 
   // A piece that was removed may have left a pick under the same id.
-  choice.set_pick(added, none)
+  @saved_picks.change(it => it.set(added, none))
   open(added)
 }
 
@@ -80,30 +88,55 @@ pub fn remove_piece(id: Int) {
   }
 }
 
-fn version_of(of: Service) -> Version {
-  Version {
-    service: of,
-    picks: choice.newest_picks(),
-    opened: @opened.value,
-    fresh_starts: @fresh_starts,
-    changed: @last_changed,
-  }
+// A tab that was frozen hasn't heard what the others saved meanwhile.
+fn catch_up() {
+  @saved.read_again()
+  @saved_picks.read_again()
 }
 
-fn record(ended: Step) {
-  @history.record(version_of(ended.before))
-  @last_changed = ended.changed
+// Returns the work that a new step starts from.
+fn prepare() -> Work {
+  catch_up()
+  if @service != @left {
+    @history.clear()
+    @place = Place {}
+    @step = none
+    @left = @service
+  }
+
+  @work
+}
+
+fn record(take made: Step) {
+  if made.is_empty() { return }
+  back = Frozen.of(made.reversed())
+  @history.record(Place { ..@place, forward: Frozen.of(made), opened: @opened.value })
+  @place = Place { back }
+}
+
+// With none, the open piece follows the suggestion.
+pub fn pick(shift: Shift?) {
+  drag.abandon()
+  end_step()
+  id = @piece.id
+  catch_up()
+  if @service.piece(id) is none or @picks.of(id) == shift { return }
+  before = prepare()
+  @saved_picks.change(it => it.set(id, shift))
+  var after = copy before
+  after.picks.set(id, shift)
+  record(Step { before, after, changed: id })
 }
 
 pub fn start_over(with_plan: Plan) {
-  replacement = service_of(with_plan)
   end_step()
-  add_to_step(:start_over(replacement))
-  ended = @step.take() else panic("A step has just begun.")
-  if ended.before == replacement and not choice.is_picked { return }
-  record(ended)
+  before = prepare()
+  after = Work { service: service_of(with_plan), picks: Picks {} }
+  @saved.change(it => changes.apply(edit it, :start_over(after.service)))
+  @saved_picks.set(after.picks)
+  @left = @service
   @fresh_starts += 1
-  choice.replace_picks(Picks {})
+  record(Step { before, after, replaces_all: true })
 }
 
 pub fn in_piece(change: PieceChange) -> Change { :update_piece(@piece.id, change) }
@@ -117,58 +150,50 @@ pub fn make(change: Change) {
 // All the typing in a field is one step, so Undo never stops at a note that was only passed
 // through.
 pub fn add_to_step(change: Change) {
-  @saved.read_again()
-  if @service != @left {
-    @history.clear()
-    @step = none
-  }
-
-  before = @step.take()?.before else copy @service
+  present = prepare()
+  before = @step.take()?.before else present
   @saved.change(it => changes.apply(edit it, change))
-  @step = Step { before, changed: changes.piece_changed(change, @service) }
   @left = @service
+
+  // What another tab picks during the typing is no part of the step.
+  after = work_of(@service, before.picks)
+  @step = Step { before, after, changed: changes.piece_changed(change, @service) }
 }
 
-pub fn end_step() {
-  ended = @step.take() else return
-  if ended.before != @left { record(ended) }
-}
+pub fn end_step() { record(@step.take() else return) }
 
-pub fn undo_change() { travel(:back) }
+// A drag that's under way is her latest change.
+pub fn undo_change() {
+  if drag.shift is none { travel(:back) } else { drag.abandon() }
+}
 
 pub fn redo_change() { travel(:forward) }
 
 type Direction = back | forward
 
 fn travel(direction: Direction) {
+  drag.abandon()
   end_step()
-
-  // A tab that was frozen hasn't heard what the others saved meanwhile.
-  @saved.read_again()
-  if @service != @left { return }
-  present = version_of(@service)
-  var restored = copy present
-  has_moved = match direction {
-    :back => @history.undo(edit restored)
-    :forward => @history.redo(edit restored)
+  catch_up()
+  if not (if direction == :back { @can_undo } else { @can_redo }) { return }
+  next = (if direction == :back { @place.back } else { @place.forward })
+    else panic("There's a step to take.")
+  arrived = next.value.taken_from(@work) else panic("The step is possible.")
+  was_open = @piece.id
+  @place.opened = was_open
+  save(arrived)
+  match direction {
+    :back => @history.undo(edit @place)
+    :forward => @history.redo(edit @place)
   }
 
-  if not has_moved { return }
-  restore(restored, present)
-  changed = if direction == :back { present.changed } else { restored.changed }
-  if changed is some(id) and restored.service.piece(id) is not none { @opened.set(id) }
+  if next.replaces_all { @fresh_starts += 1 }
+  if next.replaces_all or @service.piece(was_open) is none { @opened.set(@place.opened) }
+  if next.changed is some(id) and @service.piece(id) is not none { @opened.set(id) }
 }
 
-fn restore(version: Version, present: Version) {
-  is_another_start = version.fresh_starts != present.fresh_starts
-  if is_another_start or version.service.piece(@piece.id) is none { @opened.set(version.opened) }
-  @saved.set(version.service)
-  @left = version.service
-  @fresh_starts = version.fresh_starts
-  @last_changed = version.changed
-
-  if is_another_start { return choice.replace_picks(version.picks) }
-  for returning in version.service.pieces.filter(it => present.service.piece(it.id) is none) {
-    choice.set_pick(returning.id, version.picks.of(returning.id))
-  }
+fn save(arrived: Work) {
+  if arrived.picks != @picks { @saved_picks.change(it => it = arrived.picks) }
+  if arrived.service != @service { @saved.change(it => it = arrived.service) }
+  @left = @service
 }

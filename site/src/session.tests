@@ -279,20 +279,28 @@ test "either side of a fresh start comes back as it was left, whatever was picke
     return
   }
 
-  tab.click(each("Best key", "Up a semitone"))
+  (control, steps) = each(("Best key", 1), ("Up a semitone", 2))
+  tab.click(control)
   after = showing(tab)
-  tab.click("Undo")
+  for _ in 0..steps { tab.click("Undo") }
   expect showing(tab) == before
-  tab.click("Redo")
+  for _ in 0..steps { tab.click("Redo") }
   expect showing(tab) == after
 }
 
 test "undoing any other change leaves the picked key alone" {
   tab = open_tab("/")
-  tab.click("Ben is here")
-  tab.click("As written")
+  if each(true, false) {
+    tab.click("As written")
+    tab.click("Ben is here")
+  } else {
+    tab.click("Ben is here")
+    open_tab("/").click("As written")
+  }
+
   tab.click("Undo")
   expect tab.texts(css(".cue-sheet h2")) == ["Cue sheet for G major"]
+  expect tab.is_checked("Ben is here")
 }
 
 test "a plan and a pick that were saved before there were pieces open as they were" {

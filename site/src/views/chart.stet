@@ -2,9 +2,10 @@
 import icons { Icon }
 import ./colors { color_of }
 import ../choice
+import ../drag
 import ../pitch_pipe
 import ../rules/keyboard { Margin, is_black, key_place, margin_above, margin_below, place }
-import ../rules/keys { Shift, max_shift }
+import ../rules/keys { max_shift }
 import ../rules/notes { usual_note }
 import ../rules/plan { Part }
 import ../rules/sections { Span, runs }
@@ -27,41 +28,11 @@ pub view Chart() {
   <Legend/>
 }
 
-// Where a drag began, and what was chosen at that moment.
-data Grip { pointer: Int, x: F64, shift: Shift, was_picked: Bool }
-
 // The lanes are one slider, since no part can move without the others.
 view Lanes() {
-  var grip: Grip? = none
-
-  fn grab(event: PointerEvent) {
-    if event.button == 0 {
-      @grip = Grip {
-        pointer: event.id,
-        x: event.x,
-        shift: choice.shift,
-        was_picked: choice.is_picked,
-      }
-    }
-  }
-
-  fn slide(event: PointerEvent) {
-    held = @grip else return
-    if held.pointer != event.id { return }
-    semitones = (event.x - held.x) / event.width * F64(@compass.size())
-    wanted = (F64(held.shift) + semitones).round().to_int_clamped(-max_shift, max_shift)
-    if wanted != choice.shift { choice.pick(wanted) }
-  }
-
-  // A finger that sets out to scroll the page may drift sideways before the browser takes over.
-  fn put_back() {
-    held = @grip.take() else return
-    if held.was_picked { choice.pick(held.shift) } else { choice.follow_suggestion() }
-  }
-
   <div
     class="lanes"
-    class.held={@grip is not none}
+    class.held={drag.is_held}
     role="slider"
     tabindex="0"
     aria-label="Transposition"
@@ -69,10 +40,10 @@ view Lanes() {
     aria-valuemax={max_shift}
     aria-valuenow={choice.shift}
     aria-valuetext="{choice.new_key.name()}, {movement(choice.shift)}"
-    on.pointerdown={grab(event)}
-    on.pointermove={slide(event)}
-    on.pointerup={@grip = none}
-    on.pointercancel={put_back()}
+    on.pointerdown={drag.grab(event)}
+    on.pointermove={drag.slide(event, @compass.size())}
+    on.pointerup={drag.release()}
+    on.pointercancel={drag.abandon()}
     on.keydown={if take_arrow(event) is some(step) { choice.pick(choice.shift + step) }}
   >
     for part in session.plan.parts { <Lane part={part}/> }

@@ -179,12 +179,12 @@ test "a new piece has no pick from one that was removed, and each comes back wit
   tab.click("New piece")
   expect summary(tab)[1] == anthem.replace("Sunday’s anthem", "Untitled piece 2")
   tab.click("Show F major, ranked 3")
-  tab.click("Undo")
-  tab.click("As written")
+  for _ in 0..2 { tab.click("Undo") }
+  open_tab("/").click("As written")
   tab.click("Undo")
   picked = "Sunday’s anthem | G major, as written · picked | Out of range. Best: E♭ major"
   expect summary(tab) == [picked, "Hymn | G major, up 2 · picked | Comfortable"]
-  for _ in 0..2 { tab.click("Redo") }
+  for _ in 0..3 { tab.click("Redo") }
   expect summary(tab) == [picked, "Untitled piece 2 | F major, down 2 · picked | Comfortable"]
   expect opened(tab) == "Untitled piece 2"
 }

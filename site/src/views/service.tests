@@ -19,7 +19,10 @@ type Model { versions: List<List<Alone>>, at: Int = 0, open_serial: Int = 0 }
 fn Model.pieces(self) -> List<Alone> { @versions[@at] }
 
 fn Model.step_to(edit self, pieces: List<Alone>) {
-  if pieces == @pieces() { return }
+  if pieces != @pieces() { @add_step(pieces) }
+}
+
+fn Model.add_step(edit self, pieces: List<Alone>) {
   @versions.truncate(@at + 1)
   @versions.push(pieces)
   @at += 1
@@ -112,6 +115,9 @@ fn take_a_turn(tab: BrowserTab, edit expected: Model, edit rng: random.Rng, turn
           if it.name == singer.name { it.is_here = not singer.is_here }
         }
       }
+
+      // It's a step even for someone who sings none of the pieces.
+      return expected.add_step(pieces)
     }
     4 => {
       was_on = piece.plan.singers.first_where(it => it.name == singer.name)?.part_id

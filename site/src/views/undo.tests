@@ -72,6 +72,34 @@ test "Undo opens the piece whose pick it changes, and stops at another tab's pic
   expect tab.value("Title") == "Hymn" and showing(tab) == "D major, picked"
 }
 
+test "nor does Undo or Redo erase another tab's pick by taking away its piece" {
+  tab = open_tab("/")
+  (control, way) = each(
+    ("New piece", "ctrl+z"),
+    ("enter your own choir", "ctrl+z"),
+    ("enter your own choir", "ctrl+shift+z"),
+  )
+  tab.click(control)
+  if way == "ctrl+shift+z" { tab.click("Undo") }
+  other = open_tab("/")
+  if control == "New piece" { open_piece(other, "Untitled piece 2") }
+  other.click("Up a semitone")
+  picked = showing(other)
+  tab.press_in("Transposition", way)
+  expect showing(other) == picked and showing(tab) == picked
+  expect tab.is_disabled("Undo") and tab.is_disabled("Redo")
+}
+
+test "what another tab picks while she's typing stays when the typing is undone" {
+  tab = open_tab("/")
+  other = open_tab("/")
+  tab.type("Name of Amara", "Zo")
+  other.click("As written")
+  tab.press("e")
+  tab.click("Undo")
+  expect tab.value(css("#singer-1")) == "Amara" and showing(tab) == "G major, picked"
+}
+
 // What's saved, as far as the turns below change it. There's a pick, or none, for each piece.
 data Saved { is_idris_here: Bool, picks: List<Int?> }
 
