@@ -1,4 +1,5 @@
 // The copy that's kept of what Start over clears.
+import random
 import test_tabs { BrowserTab, css, open_tab }
 import ./helpers { allow, organist, showing, summary }
 
@@ -84,4 +85,116 @@ test "with no room for a copy, nothing is cleared, and the page says why" {
   expect tab.value(first_name()) == "Zoe" and tab.value("Highest note for Ben") == "A"
   tab.reload()
   expect tab.value(first_name()) == "Zoe" and showing(tab) == "G major, picked"
+}
+
+// A plain model. A service goes by its first singer's name, and no name is given twice.
+data Held { name: Text, is_picked: Bool = false }
+
+data Kept { held: Held, cleared: Held? = none }
+type Act = rename(Text) | pick | start(Text) | bring
+data Deed { act: Act, before: Kept, after: Kept }
+
+fn Kept.after(self, act: Act) -> Kept {
+  cleared = if @held.name is "Amara" | "Sopranos" { @cleared } else { some(@held) }
+  match act {
+    :rename(name) => Kept { ..self, held: Held { ..@held, name } }
+    :pick => Kept { ..self, held: Held { ..@held, is_picked: true } }
+    :start(name) => Kept { held: Held { name }, cleared }
+    :bring => Kept { held: @cleared else return self, cleared }
+  }
+}
+
+// A deed can be taken back while all that it's about is as it left it.
+fn Kept.before(self, deed: Deed) -> Kept? {
+  if @held.name != deed.after.held.name { return none }
+  match deed.act {
+    :rename(_) => Kept { ..self, held: Held { ..@held, name: deed.before.held.name } }
+    :pick => if @held == deed.after.held { Kept { ..self, held: deed.before.held } } else { none }
+    :start(_) | :bring => if self == deed.after { deed.before } else { none }
+  }
+}
+
+fn any_act(edit rng: random.Rng, now: Kept, turn: Int) -> Act {
+  match rng.below(7) {
+    0 => :pick
+    1 => :start("Amara")
+    2 => :start("Sopranos")
+    3 | 4 if now.cleared is not none => :bring
+    else => :rename("Z{turn}")
+  }
+}
+
+fn carry_out(tab: BrowserTab, act: Act) {
+  match act {
+    :rename(name) => {
+      tab.type(first_name(), name)
+      tab.press("enter")
+    }
+    :pick => tab.click("As written")
+    :start(name) => choose(tab, if name == "Amara" { the_example } else { own_choir })
+    :bring => choose(tab, bring_back)
+  }
+}
+
+fn held_in(tab: BrowserTab) -> Held {
+  Held { name: tab.value(first_name()), is_picked: showing(tab).ends_with("picked") }
+}
+
+test "through reloads, Undo, another tab and full storage, what was last cleared comes back" {
+  set_time_limit(5m)
+  var rng = random.new(u32(each(0..5)))
+  var now = Kept { held: Held { name: "Amara" } }
+  var done = List<Deed>(), undone = List<Deed>()
+  var left = copy now.held.name
+  tab = open_tab("/")
+  other = open_tab("/")
+
+  for turn in 0..30 {
+    act = any_act(edit rng, now, turn)
+    wanted = now.after(act)
+    match rng.below(12) {
+      0 => {
+        tab.reload()
+        (done, undone) = ([], [])
+      }
+      1 | 2 => {
+        carry_out(other, act)
+        now = wanted
+      }
+      3..=5 => {
+        is_redo = rng.below(3) == 0
+        tab.press_in("Transposition", if is_redo { "ctrl+shift+z" } else { "ctrl+z" })
+        deed = (if is_redo { undone.last() } else { done.last() }) else continue
+        reversed = Deed { ..deed, before: deed.after, after: deed.before }
+        if now.before(deed) is some(earlier) {
+          (now, left) = (earlier, earlier.held.name)
+          _ = if is_redo { undone.pop() } else { done.pop() }
+          if is_redo { done.push(reversed) } else { undone.push(reversed) }
+        }
+      }
+      6 if wanted.cleared != now.cleared => {
+        tab.set_storage_full(true)
+        carry_out(tab, act)
+        expect has_no_room(tab)
+        tab.set_storage_full(false)
+      }
+      else => {
+        carry_out(tab, act)
+        if wanted == now { continue }
+        if left != now.held.name { done.clear() }
+        done.push(Deed { act, before: now, after: wanted })
+        undone.clear()
+        (now, left) = (wanted, wanted.held.name)
+      }
+    }
+
+    expect held_in(tab) == now.held and held_in(other) == now.held
+    expect has_a_copy(other) == (now.cleared is not none)
+  }
+
+  tab.reload()
+  if now.cleared is some(cleared) {
+    choose(tab, bring_back)
+    expect held_in(tab) == cleared
+  }
 }
