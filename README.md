@@ -11,7 +11,7 @@ It's written in Stet, whose pages are experimental. It has only been tried in Ch
 
 ## Using it
 
-It opens on an example. **Start over** gives you four plain parts to fill in.
+It opens on an example. **Start over** gives you four plain parts to fill in, and its menu can bring back what it last cleared. Only one copy is kept.
 
 1. Under **The music**, choose the original key, and type each part's lowest, highest and starting notes, such as `F#3` or `Bb4`. Middle C is C4.
 2. Under **Today's singers**, give each singer's range, and tick who's here. One row can stand for a whole section, and a singer's menu moves them to another part, or has them sit the piece out. Under the roll, say how many sharps or flats **the organist can play**.
@@ -39,6 +39,13 @@ The browser keeps one service, and saves it as you type. Changes can be undone u
 - That message shows under both **The music** and **Today's singers**. It stays until you mend the row, press Escape in it, start over or reload, or the row is removed or its notes are changed from elsewhere.
 - A mistake doesn't hold up the answer. For as long as its message shows, the verdict and the cue sheet, on screen, printed and copied, name the row and the notes that are still in use. A part's are in the original key, and include its starting note. They also name each singer who is ticked but isn't counted yet. A singer who's away gets neither warning there.
 - **Start over** clears every piece and the singers, and its menu says so.
+
+### Bringing back what was cleared
+
+- The browser keeps one copy of what Start over last cleared, with its pieces, picks, singers and settings. While there is one, the menu offers **Bring back what I had**, in every tab and after a reload. That opens the copy's first piece, and is one step for Undo.
+- Whatever either command replaces becomes the copy, and the older copy is gone. But an untouched example or fresh start, picks aside, never becomes the copy. The old one then stays, even when it has just been brought back.
+- Undo and Redo of either command put the copy back as it was. They stop there if another tab has left the copy or any pick changed.
+- If the browser's storage is too full for the copy, or is blocked, nothing is cleared, and the page says why. The same goes for bringing back, and for an Undo or Redo that would change the copy.
 
 ### Picks and Undo
 

@@ -1,7 +1,9 @@
 // The service that's being worked on, and its picks. The browser keeps them, and every change can
 // be undone.
+import json
 import storage
 import extra/undo
+import widgets/toasts
 import ./drag
 import ./rules/changes { Change, PieceChange }
 import ./rules/example
@@ -9,8 +11,8 @@ import ./rules/keys { Shift }
 import ./rules/picks { Picks }
 import ./rules/plan { Plan }
 import ./rules/service { Service, read_service, service_of }
-import ./rules/steps { Step }
-import ./rules/work { Work, work_of }
+import ./rules/steps { Step, replacing }
+import ./rules/work { Work, read_work, work_of }
 
 // A place in the history, with the steps that Undo and Redo would take from it. The piece that was
 // open there comes back only in place of one that goes.
@@ -31,7 +33,14 @@ var left: Service? = none
 
 live saved = storage.slot("plan", service_of(example.sunday), from_text: read_service)
 live saved_picks = storage.slot("pick", Picks {})
+live saved_copy = storage.slot<Work?>(copy_key, none, from_text: read_copy)
 
+const copy_key = "cleared"
+
+fn read_copy(text: Str) -> Work?? { some(read_work(text)) }
+
+// The one copy of what Start over last cleared.
+pub live cleared = @saved_copy.value
 pub live service = @saved.value
 pub live picks = @saved_picks.value
 pub live is_unreadable = @saved.is_unreadable
@@ -39,7 +48,7 @@ live work = work_of(@service, @picks)
 live is_mid_step = @step is some(begun) and not begun.is_empty()
 
 pub live can_undo = if @is_mid_step {
-  @step is some(begun) and begun.reversed().can_start_from(@work)
+  @step is some(begun) and begun.reversed().can_start_from(@work, @cleared)
 } else {
   @history.can_undo() and is_possible(@place.back)
 }
@@ -47,7 +56,7 @@ pub live can_undo = if @is_mid_step {
 pub live can_redo = not @is_mid_step and is_possible(@place.forward)
 
 fn is_possible(wanted: Frozen<Step>?) -> Bool {
-  wanted is some(next) and next.value.can_start_from(@work)
+  wanted is some(next) and next.value.can_start_from(@work, @cleared)
 }
 
 // Each tab has its own open piece.
@@ -92,6 +101,7 @@ pub fn remove_piece(id: Int) {
 fn catch_up() {
   @saved.read_again()
   @saved_picks.read_again()
+  @saved_copy.read_again()
 }
 
 // Returns the work that a new step starts from.
@@ -128,15 +138,23 @@ pub fn pick(shift: Shift?) {
   record(Step { before, after, changed: id })
 }
 
-pub fn start_over(with_plan: Plan) {
+// These two return false if they did nothing.
+pub fn start_over(with_plan: Plan) -> Bool {
+  replace_all(Work { service: service_of(with_plan), picks: Picks {} })
+}
+
+pub fn bring_back() -> Bool {
+  catch_up()
+  replace_all(copy (@cleared else return false))
+}
+
+fn replace_all(replacement: Work) -> Bool {
   end_step()
-  before = prepare()
-  after = Work { service: service_of(with_plan), picks: Picks {} }
-  @saved.change(it => changes.apply(edit it, :start_over(after.service)))
-  @saved_picks.set(after.picks)
-  @left = @service
-  @fresh_starts += 1
-  record(Step { before, after, replaces_all: true })
+  made = replacing(prepare(), replacement, @cleared)
+  if not save(made, replacement) { return false }
+  record(made)
+  @opened.set(replacement.service.pieces[0].id)
+  true
 }
 
 pub fn in_piece(change: PieceChange) -> Change { :update_piece(@piece.id, change) }
@@ -178,22 +196,67 @@ fn travel(direction: Direction) {
   if not (if direction == :back { @can_undo } else { @can_redo }) { return }
   next = (if direction == :back { @place.back } else { @place.forward })
     else panic("There's a step to take.")
-  arrived = next.value.taken_from(@work) else panic("The step is possible.")
+  arrived = next.value.taken_from(@work, @cleared) else panic("The step is possible.")
   was_open = @piece.id
+  if not save(next.value, arrived) { return }
   @place.opened = was_open
-  save(arrived)
   match direction {
     :back => @history.undo(edit @place)
     :forward => @history.redo(edit @place)
   }
 
-  if next.replaces_all { @fresh_starts += 1 }
-  if next.replaces_all or @service.piece(was_open) is none { @opened.set(@place.opened) }
+  if next.value.replaces_all() or @service.piece(was_open) is none { @opened.set(@place.opened) }
   if next.changed is some(id) and @service.piece(id) is not none { @opened.set(id) }
 }
 
-fn save(arrived: Work) {
-  if arrived.picks != @picks { @saved_picks.change(it => it = arrived.picks) }
-  if arrived.service != @service { @saved.change(it => it = arrived.service) }
+// Saves the work that a step arrives at. Returns false, with nothing changed, if the step changes
+// the copy and there's no room for that.
+fn save(taken: Step, arrived: Work) -> Bool {
+  if taken.copies is some(copies) and copies.after != copies.before {
+    if not save_with_copy(arrived, copies.after) {
+      toasts.show(
+        "There’s no room for a copy, so nothing was cleared or changed. This browser’s storage is full or blocked.",
+        kind: :error,
+        duration: 10s,
+      )
+      return false
+    }
+  } else {
+    if taken.replaces_all() or arrived.picks != @picks { save_picks(arrived.picks) }
+    if taken.replaces_all() or arrived.service != @service { save_service(arrived.service) }
+  }
+
+  if taken.replaces_all() { @fresh_starts += 1 }
   @left = @service
+  true
+}
+
+// This is all or nothing, since the work that's arriving may be the copy that it overwrites. Each
+// thing is put back in reverse order, so there's room for it.
+fn save_with_copy(arrived: Work, new_copy: Work?) -> Bool {
+  (old_work, old_copy) = (copy @work, copy @cleared)
+  if not save_copy(new_copy) { return false }
+  save_picks(arrived.picks)
+  if not @saved_picks.has_failed {
+    save_service(arrived.service)
+    if not @saved.has_failed { return true }
+    save_service(old_work.service)
+  }
+
+  save_picks(old_work.picks)
+  _ = save_copy(old_copy)
+  false
+}
+
+fn save_picks(replacement: Picks) { @saved_picks.change(it => it = replacement) }
+
+fn save_service(replacement: Service) {
+  @saved.change(it => changes.apply(edit it, :start_over(replacement)))
+}
+
+// The slot isn't asked to save it, because a slot goes on showing what it failed to save.
+fn save_copy(new_copy: Work?) -> Bool {
+  is_saved = Storage.set(:local, copy_key, json.encode(new_copy))
+  @saved_copy.read_again()
+  is_saved
 }

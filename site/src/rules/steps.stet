@@ -1,32 +1,65 @@
 // A step for Undo and Redo, and when it can be taken though another tab has been at work.
 import ./work { Work }
 
-// `changed` is the piece to open when the step is undone or redone. A step that `replaces_all`
-// keeps no piece, even if the ids on either side match.
-pub data Step { before: Work, after: Work, changed: Int? = none, replaces_all: Bool = false }
+// The one copy of what was cleared, on either side of a step.
+pub data Copies { before: Work?, after: Work? }
+
+// `changed` is the piece to open when the step is undone or redone. Only starting over and bringing
+// back have `copies`.
+pub data Step { before: Work, after: Work, changed: Int? = none, copies: Copies? = none }
+
+// Starts over, or brings back the copy, which is `cleared`.
+pub fn replacing(before: Work, after: Work, cleared: Work?) -> Step {
+  claim identical(result.before, before) and identical(result.after, after)
+  claim result.copies is some(copies) and copies.before == cleared
+
+  // Work of hers is never cleared without a copy, and nothing else takes the copy's place.
+  claim result.copies is some(copies)
+    and copies.after == (if before.is_untouched() { cleared } else { some(before) })
+
+  copies = Copies { before: cleared, after: if before.is_untouched() { cleared } else { before } }
+  Step { before, after, copies }
+}
 
 // Undo takes a step in reverse.
-pub fn Step.reversed(self) -> Step { Step { ..self, before: @after, after: @before } }
+pub fn Step.reversed(self) -> Step {
+  claim identical(result.before, @after) and identical(result.after, @before)
+  claim result.replaces_all() == @replaces_all()
+  claim if @copies is some(was) {
+    result.copies == Copies { before: was.after, after: was.before }
+  }
+
+  copies = @copies.map(it => Copies { before: it.after, after: it.before })
+  Step { ..self, before: @after, after: @before, copies }
+}
+
+// Such a step keeps no piece, even if the ids on either side match.
+pub fn Step.replaces_all(self) -> Bool { @copies is not none }
 
 pub fn Step.is_empty(self) -> Bool { @before == @after }
 
 // The step leaves this piece in the service, and its pick alone.
 fn Step.spares(self, id: Int) -> Bool {
-  not @replaces_all
+  not @replaces_all()
     and @after.service.piece(id) is not none
     and @after.picks.of(id) == @before.picks.of(id)
 }
 
-pub fn Step.can_start_from(self, present: Work) -> Bool {
+pub fn Step.can_start_from(self, present: Work, cleared: Work?) -> Bool {
+  if @copies is some(copies) and copies.before != cleared { return false }
   present.service == @before.service and present.service.pieces.all(piece => {
     @spares(piece.id) or present.picks.of(piece.id) == @before.picks.of(piece.id)
   })
 }
 
 // What the step makes of `present`, or none if it would erase another tab's work.
-pub fn Step.taken_from(self, present: Work) -> Work? {
+pub fn Step.taken_from(self, present: Work, cleared: Work?) -> Work? {
   // If no other tab has done anything, it can be taken.
-  claim if present == @before { result is not none }
+  spec has_same_copy = if @copies is some(copies) { copies.before == cleared } else { true }
+  claim if present == @before and has_same_copy { result is not none }
+
+  // It never replaces a copy that another tab has made, nor counts on one that has gone.
+  claim has_same_copy or result is none
 
   // It never replaces a service that another tab has changed.
   claim if result is some(taken) {
@@ -37,7 +70,7 @@ pub fn Step.taken_from(self, present: Work) -> Work? {
   claim if result is some(taken) {
     every piece in present.service.pieces {
       present.picks.of(piece.id) == @before.picks.of(piece.id)
-        or (not @replaces_all
+        or (not @replaces_all()
           and taken.service.piece(piece.id) is not none
           and taken.picks.of(piece.id) == present.picks.of(piece.id))
     }
@@ -50,7 +83,7 @@ pub fn Step.taken_from(self, present: Work) -> Work? {
     }
   }
 
-  if not @can_start_from(present) { return none }
+  if not @can_start_from(present, cleared) { return none }
   var taken = copy @after
   for piece in present.service.pieces {
     if @spares(piece.id) { taken.picks.set(piece.id, present.picks.of(piece.id)) }

@@ -1,8 +1,26 @@
 // All that the director has made: the service, and the keys that she has picked for it.
+import json { Json }
+import ./example
 import ./picks { Picks }
-import ./service { Service }
+import ./service { Service, service_of }
+import ./voices { fresh_plan }
 
 pub data Work { service: Service, picks: Picks }
+
+pub Work is Json { is_saved = true }
+
+// Picks aside, it's just what Start over gives.
+pub fn Work.is_untouched(self) -> Bool {
+  @service == service_of(example.sunday) or @service == service_of(fresh_plan())
+}
+
+// Reads the copy of what Start over cleared.
+pub fn read_work(text: Str) -> Work? {
+  claim if result is some(work) { work.service.is_sound() }
+
+  found = try json.try_decode<Work>(text)
+  if found.service.is_sound() { found } else { none }
+}
 
 // A piece that was removed may have left a pick behind, which is no part of her work.
 pub fn work_of(service: Service, picks: Picks) -> Work {

@@ -41,9 +41,15 @@ pub view Masthead() {
       <menus.MenuItem aria-describedby="what-goes" on.click={start_afresh()}>
         "With my own choir"
       </menus.MenuItem>
-      <menus.MenuItem aria-describedby="what-goes" on.click={start_over(example.sunday)}>
+      <menus.MenuItem aria-describedby="what-goes" on.click={_ = start_over(example.sunday)}>
         "With the example"
       </menus.MenuItem>
+      if session.cleared is not none {
+        <p id="what-is-kept" class="hint">"One copy is kept, of the last work that was cleared."</p>
+        <menus.MenuItem aria-describedby="what-is-kept" on.click={bring_back()}>
+          "Bring back what I had"
+        </menus.MenuItem>
+      }
     </menus.Menu>
   </header>
   if session.is_unreadable {
@@ -64,12 +70,25 @@ pub view Welcome() {
 }
 
 fn start_afresh() {
-  start_over(fresh_plan())
-  inputs.show_music()
+  if start_over(fresh_plan()) { inputs.show_music() }
 }
 
-fn start_over(replacement: Plan) {
-  session.start_over(replacement)
+fn start_over(replacement: Plan) -> Bool {
+  if not session.start_over(replacement) { return false }
   drafts.discard_all()
-  toasts.show("Started over. Until you leave the page, Undo brings back what you had.")
+  toasts.show(
+    if session.cleared is none {
+      "Started over."
+    } else {
+      "Started over. The Start over menu can bring back the last work that was cleared."
+    }
+  )
+
+  true
+}
+
+fn bring_back() {
+  if not session.bring_back() { return }
+  drafts.discard_all()
+  toasts.show("Brought back what you had.")
 }
