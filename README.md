@@ -51,6 +51,7 @@ The browser keeps one service, and saves it as you type. Changes can be undone u
 
 - Each change of a pick is one step for Undo, by whichever control, and so is going back to the suggestion. Whatever leaves the pick as it was is no step. Undo and Redo open the piece whose pick they change.
 - A drag is shown as it goes, and is picked and saved when it's let go, as one step. Undo in the middle of one takes back just the drag.
+- A pinch on the bars zooms, and neither a pinch nor a scroll changes a pick. A second finger, anywhere on the page, calls off a drag. A finger picks nothing until it has gone 10 pixels along the bars. On a phone the next key is nearer than that, so go past it and come back.
 - Undo and Redo never erase a pick that another tab has left changed. They stop at a step that would alter that pick or take away its piece, and skip nothing. Any other step can still be taken, and leaves that pick alone.
 
 ### A service of several pieces

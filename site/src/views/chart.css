@@ -1,6 +1,6 @@
 .chart { --gutter: 5rem; padding-left: var(--gutter); overflow: clip; overflow-clip-margin: 0.7rem; user-select: none }
 
-.lanes { cursor: grab; touch-action: pan-y }
+.lanes { cursor: grab; touch-action: pan-y pinch-zoom }
 .lanes.held { cursor: grabbing }
 .lane { position: relative; padding-top: 2.2rem; border-top: 1px solid var(--border) }
 
