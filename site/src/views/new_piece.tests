@@ -1,6 +1,8 @@
 // New piece changes the page under the pointer, and she may press it twice.
+import random
 import test_tabs { BrowserTab, css, open_blank_tab, open_tab, wait }
 import ./helpers { summary }
+import ../rules/service { Service, read_service }
 
 with test_tabs
 
@@ -61,4 +63,47 @@ test "on a phone, a second tap picks no key for the new piece" {
   press_at(tab, spot, by_finger: true)
   expect_only_more_pieces(tab)
   expect tab.is_focused("Title")
+}
+
+type Start = example | damaged | edited | two_pieces
+
+fn saved(tab: BrowserTab) -> Service? { read_service(try tab.stored(:local, "plan")) }
+
+test "in any window, a second press of the same spot adds a piece or does nothing" {
+  set_time_limit(5m)
+  (width, start) = (each(390, 800, 1100, 1920), Start.all[each(0..4)])
+  var rng = random.new(u32(width + Int(start)))
+  tab = open_blank_tab()
+  tab.store(:local, "plan", if start == :damaged { "[" } else { none })
+  tab.resize(width, 600 + rng.below(400))
+  tab.visit("/")
+  if start == :edited { tab.fire_event("Ben is here", "click") }
+  if start == :two_pieces { tab.fire_event("New piece", "click") }
+  tab.focus("Start over")
+  if rng.below(2) == 0 { tab.scroll_by(css("h1"), 0.0, 40.0) }
+
+  spot = on_the_button(tab, across: 0.05 + 0.9 * rng.float(), down: 0.1 + 0.8 * rng.float())
+  by_finger = rng.below(2) == 0
+  press_at(tab, spot, by_finger: by_finger)
+  once = saved(tab) else panic("The new piece was saved.")
+  picks = tab.stored(:local, "pick")
+  wait(if width < 1100 { 1s } else { 1m })
+  press_at(tab, spot, by_finger: by_finger)
+
+  var twice = saved(tab) else panic("It's still saved.")
+  twice.pieces.truncate(once.pieces.size)
+  expect twice == once and tab.stored(:local, "pick") == picks
+  expect tab.is_focused("Title") and tab.value("Title") == ""
+}
+
+test "on a phone, the rest of the page can be pressed at once, and that spot soon after" {
+  tab = open_tab("/")
+  tab.resize(390, 800)
+  spot = on_the_button(tab)
+  press_at(tab, spot)
+  tab.click("Lowest note for Alto")
+  expect tab.is_focused("Lowest note for Alto")
+  wait(2s)
+  press_at(tab, spot)
+  expect not tab.is_focused("Lowest note for Alto")
 }
