@@ -58,6 +58,7 @@ The browser keeps one service, and saves it as you type. Changes can be undone u
 
 - Each piece has its own title, original key, parts, instruments, pick and choice of who sings what. They share the singers, their ranges and ticks, and the settings for whose reach counts and what the organist can play. The rules above are about the open piece, and those who sing it.
 - **New piece** goes at the end, and copies the open one, except for its title, starting notes and pick. Any piece but the only one can be removed. If it was open, the one after it opens, or else the one before.
+- A second press at New piece's spot adds another piece or does nothing, and typing still goes into the title. In a wide window the button stays where it is. In a narrow one the page scrolls to the title, so that spot ignores presses for a second and a half, or until you type or press elsewhere.
 - Among several pieces, one with no title is called "Untitled piece 2" or the like, on the page and on its sheets. The number stays with it when the order changes.
 - Moving a singer changes the open piece alone. One who sits it out counts for nothing in it, brings it no warning, and is listed under **Not singing this piece**. Removing a part puts its singers there. Removing a singer takes them out of every piece.
 - A new singer joins the part where they're added. In each other piece they join the first part of that name, ignoring case and outer spaces, or else sit out. A blank name matches nothing, and renaming a part moves nobody.

@@ -48,8 +48,9 @@ view Page() {
     <Masthead/>
     <main>
       <div class="picture">
-        <Welcome/>
+        // Nothing that comes and goes is above New piece, so a second press finds it where it was.
         <Pieces/>
+        <Welcome/>
         <Verdict/>
         <section class="panel" aria-label="The parts on a keyboard">
           <Stepper/>

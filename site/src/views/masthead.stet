@@ -45,21 +45,21 @@ pub view Masthead() {
         "With the example"
       </menus.MenuItem>
       if session.cleared is not none {
-        <p id="what-is-kept" class="hint">"One copy is kept, of the last work that was cleared."</p>
+        <p id="what-is-kept" class="hint">"Only the last work cleared is kept."</p>
         <menus.MenuItem aria-describedby="what-is-kept" on.click={bring_back()}>
           "Bring back what I had"
         </menus.MenuItem>
       }
     </menus.Menu>
   </header>
+}
+
+pub view Welcome() {
   if session.is_unreadable {
     <p class="alert warning" role="alert">
       "What was saved here couldn’t be read, so this is the example."
     </p>
   }
-}
-
-pub view Welcome() {
   if session.service == service_of(example.sunday) {
     <p class="welcome">
       "This is an example, with the best tenor away. Tick Tomás to bring him back, or "

@@ -96,14 +96,27 @@ test "in any window, a second press of the same spot adds a piece or does nothin
   expect tab.is_focused("Title") and tab.value("Title") == ""
 }
 
-test "on a phone, the rest of the page can be pressed at once, and that spot soon after" {
+test "the service's buttons fit the narrowest phone" {
+  tab = open_tab("/")
+  tab.resize(320, 700)
+  tab.click("New piece")
+  expect not tab.overflows_horizontally(css("html"))
+}
+
+type Sequel = wait | typing | another_press
+
+test "on a phone, that spot works again soon, or as soon as she does anything else" {
   tab = open_tab("/")
   tab.resize(390, 800)
   spot = on_the_button(tab)
   press_at(tab, spot)
-  tab.click("Lowest note for Alto")
-  expect tab.is_focused("Lowest note for Alto")
-  wait(2s)
+  match Sequel.all[each(0..3)] {
+    :wait => wait(2s)
+    :typing => tab.press("A")
+    :another_press => tab.click("Lowest note for Alto")
+  }
+
+  expect tab.count(css("input:focus")) == 1
   press_at(tab, spot)
-  expect not tab.is_focused("Lowest note for Alto")
+  expect tab.count(css("input:focus")) == 0
 }

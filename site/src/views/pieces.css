@@ -1,6 +1,11 @@
-.service { gap: 0.6rem; outline: none; container-type: inline-size }
-.service > header { display: flex; align-items: center; justify-content: space-between; gap: 0.3rem 1rem }
-.actions { display: flex; flex: none; flex-wrap: wrap; gap: 0.3rem; max-width: 100% }
+.service { display: grid; grid-template-columns: minmax(0, 1fr); gap: 0.6rem; outline: none }
+.service > .panel { container-type: inline-size }
+
+/* Where there's room, New piece stays in the top right corner, however many pieces there are. */
+.service > header { display: flex; justify-content: space-between; gap: 0.3rem 1rem }
+.service > header:has(h2) { flex-wrap: wrap }
+.service > header > :first-child { align-self: center }
+.actions { display: flex; flex: none; flex-wrap: wrap; align-items: start; gap: 0.3rem; max-width: 100% }
 .summary { display: grid; grid-template-columns: minmax(0, 1fr); gap: 0.25rem }
 .summary > :global(li) { gap: 0; padding: 0 0.25rem }
 .summary > :global(li:has(.troubled)) { background: color-mix(in oklab, var(--misses) 10%, var(--card)) }

@@ -2,6 +2,7 @@
 import icons { Icon }
 import extra/sortable { Sortable }
 import ./inputs
+import ./second_press
 import ./service_sheet { copy_service, print_service }
 import ../choice
 import ../drafts
@@ -14,7 +15,7 @@ import ../session
 pub view Pieces() {
   live has_several = session.service.pieces.size > 1
 
-  <section class="service" class.panel={@has_several} aria-label="The service" tabindex="-1">
+  <section class="service" aria-label="The service" tabindex="-1">
     <header>
       if @has_several {
         <h2>"The service"</h2>
@@ -22,7 +23,6 @@ pub view Pieces() {
         <p class="hint">"Singing more than one piece? They can share the roll call."</p>
       }
       <div class="actions">
-        <button class="small" on.click={add_piece()}><Icon name={icons.plus}/>"New piece"</button>
         if @has_several {
           <button class="ghost small" aria-label="Copy the service" on.click={copy_service()}>
             <Icon name={icons.clipboard}/>
@@ -33,28 +33,36 @@ pub view Pieces() {
             <span>"Print" <span class="wide-only">" the service"</span></span>
           </button>
         }
+        <button id="new-piece" class="small" on.click={add_piece(event)}>
+          <Icon name={icons.plus}/>"New piece"
+        </button>
       </div>
     </header>
     if @has_several {
-      <Sortable
-        class="summary"
-        label="Pieces, in order"
-        items={session.service.pieces}
-        id={piece => piece.id}
-        name={piece => session.service.title_of(piece)}
-        by_handle_only
-        on.move={session.make(:move_piece(value.id, value.before))}
-      >
-        view row(piece) { <PieceRow piece={piece}/> }
-      </Sortable>
+      <div class="panel">
+        <Sortable
+          class="summary"
+          label="Pieces, in order"
+          items={session.service.pieces}
+          id={piece => piece.id}
+          name={piece => session.service.title_of(piece)}
+          by_handle_only
+          on.move={session.make(:move_piece(value.id, value.before))}
+        >
+          view row(piece) { <PieceRow piece={piece}/> }
+        </Sortable>
+      </div>
     }
   </section>
 }
 
-fn add_piece() {
+fn add_piece(event: PointerEvent) {
   session.add_piece()
   inputs.show_music()
   Window.focus("title")
+
+  // In one column the page scrolls away to the title, and brings something else under the pointer.
+  if Window.matches_media("(width < 66rem)") { second_press.ignore_after(event, "#new-piece") }
 }
 
 view PieceRow(piece: Piece) {
