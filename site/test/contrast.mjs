@@ -23,7 +23,7 @@ async function photograph(tab, name) {
 // Each match has to stand out from what's behind it, by 3 to 1 in a tenth of its box.
 async function expectDrawn(tab, selector, count) {
   const boxes = await tab.boxes(selector)
-  assert.equal(boxes.length, count, selector)
+  if (count) assert.equal(boxes.length, count, selector)
   const setOpacity = to => tab.run((it, to) => document.querySelectorAll(it).forEach(found => { found.style.opacity = to }), selector, to)
   await setOpacity("0")
   await photograph(tab, "without")
@@ -59,6 +59,17 @@ async function expectLegible(tab, selector) {
 
 const theme = scheme => ({ "forced-colors": "active", "prefers-color-scheme": scheme, "prefers-reduced-motion": "reduce" })
 
+// A selector for each kind of shape in the chart that's filled in when there's no theme.
+function shapes() {
+  const filled = [...document.querySelectorAll(".lanes *, .keyboard *, .legend *")].filter(it => {
+    const { backgroundColor, backgroundImage } = getComputedStyle(it)
+    return backgroundImage != "none" || backgroundColor != "rgba(0, 0, 0, 0)"
+  })
+
+  const kindOf = it => it.localName == "i" ? "i" : `.${it.classList[0]}`
+  return [...new Set(filled.map(it => `.${it.closest(".lanes, .keyboard, .legend").classList[0]} ${kindOf(it)}`))]
+}
+
 await withChromium(async open => {
   for (const scheme of ["light", "dark"]) {
     const tab = await open({ height: 1100, media: theme(scheme) })
@@ -71,6 +82,35 @@ await withChromium(async open => {
     await expectDrawn(tab, ":is([data-pitch='55'], [data-pitch='62'], [data-pitch='67'], [data-pitch='71']) i", 4)
     await expectDrawn(tab, ".legend :is(.swatch, i)", 6)
     await expectLegible(tab, ".shift[aria-pressed='true']")
+    await tab.close()
+  }
+
+  // Nothing that's drawn or written is lost to a theme, whatever is chosen, open, hard or out of range.
+  for (const [scheme, width] of [["light", 1280], ["dark", 1280], ["light", 390], ["dark", 390]]) {
+    const tab = await open({ width, height: 3000, media: { "prefers-reduced-motion": "reduce" } })
+    await tab.run(() => {
+      const limit = document.querySelector("select:has([value='up_to_3'])")
+      limit.value = "up_to_3"
+      limit.dispatchEvent(new Event("change", { bubbles: true }))
+    })
+    await tab.click("Add a singer to Alto")
+    await tab.click("Up a semitone")
+    await tab.click("New piece")
+    await tab.run(() => document.querySelector(".open").click())
+    await tab.click("A♭ major, up 1 semitone, hard for the organist")
+    const kinds = await tab.run(shapes)
+    assert.ok(kinds.length >= 8, `${kinds}`)
+
+    await tab.setMedia(theme(scheme))
+    await photograph(tab, "whole")
+    for (const kind of kinds) await expectDrawn(tab, kind)
+    await expectLegible(tab, "body")
+    for (const control of ["Best key", "Show F major, ranked 2"]) {
+      await tab.click(control)
+      await photograph(tab, "whole")
+      await expectLegible(tab, "body")
+    }
+
     await tab.close()
   }
 })

@@ -67,6 +67,7 @@ async function openTab(sendToBrowser, url, { width = 1280, height = 900, isPhone
     return result.value
   }
 
+  const setMedia = to => send("Emulation.setEmulatedMedia", { features: Object.entries(to).map(([name, value]) => ({ name, value })) })
   const drawn = () => run(() => new Promise(done => requestAnimationFrame(() => requestAnimationFrame(done))))
 
   async function load() {
@@ -78,13 +79,14 @@ async function openTab(sendToBrowser, url, { width = 1280, height = 900, isPhone
 
   await send("Emulation.setDeviceMetricsOverride", { width, height, deviceScaleFactor: 1, mobile: isPhone })
   await send("Emulation.setTouchEmulationEnabled", { enabled: isPhone })
-  await send("Emulation.setEmulatedMedia", { features: Object.entries(media).map(([name, value]) => ({ name, value })) })
+  await setMedia(media)
   await load()
 
   return {
     send,
     run,
     drawn,
+    setMedia,
     reload: load,
     close: () => sendToBrowser("Target.disposeBrowserContext", { browserContextId }),
     texts: selector => run(it => [...document.querySelectorAll(it)].map(found => found.value || found.innerText), selector),
