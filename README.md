@@ -39,6 +39,7 @@ The browser keeps one service, and saves it as you type. Changes can be undone u
 - That message shows under both **The music** and **Today's singers**. It stays until you mend the row, press Escape in it, start over or reload, or the row is removed or its notes are changed from elsewhere.
 - A mistake doesn't hold up the answer. For as long as its message shows, the verdict and the cue sheet, on screen, printed and copied, name the row and the notes that are still in use. A part's are in the original key, and include its starting note. They also name each singer who is ticked but isn't counted yet. A singer who's away gets neither warning there.
 - **Start over** clears every piece and the singers, and its menu says so.
+- With the system's contrast theme on, the chart is drawn in the theme's colors. A part is solid, its reach is shaded and has a line at each end, and notes that are out of reach are hatched. The piano stays black and white.
 
 ### Bringing back what was cleared
 

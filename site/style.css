@@ -58,6 +58,13 @@ h2 { font-family: var(--font-heading); font-size: 1.35rem }
 .cue h3 { color: var(--voice, var(--muted-foreground)); font-size: 0.875rem }
 .cue strong { font: 700 1.9rem/1.25 var(--font-heading) }
 
+/* A contrast theme highlights the row or column that's chosen, but would leave our colors on top of that. */
+@media (forced-colors: active) {
+  button.plain { forced-color-adjust: none; border-color: ButtonText; outline-color: CanvasText; background: ButtonFace !important; color: ButtonText !important }
+  button.plain:is([aria-pressed="true"], [aria-current]) { background: Highlight !important; color: HighlightText !important }
+  button.plain * { background: none !important; color: inherit !important }
+}
+
 /* Only the cue sheet or the service sheet goes on the music stand. */
 @media print {
   :root { --paper: white }

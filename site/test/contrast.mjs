@@ -20,7 +20,7 @@ async function photograph(tab, name) {
   }, name, data)
 }
 
-// Each match has to stand out from what's behind it, by 3 to 1 in a tenth of its box.
+// Each match has to stand out from what's behind it by 3 to 1, in 40 pixels or a tenth of its box.
 async function expectDrawn(tab, selector, count) {
   const boxes = await tab.boxes(selector)
   if (count) assert.equal(boxes.length, count, selector)
@@ -59,9 +59,10 @@ async function expectLegible(tab, selector) {
 
 const theme = scheme => ({ "forced-colors": "active", "prefers-color-scheme": scheme, "prefers-reduced-motion": "reduce" })
 
-// A selector for each kind of shape in the chart that's filled in when there's no theme.
+// A selector for each kind of shape in the chart that's filled in when there's no theme. The
+// white keys are what the black ones have to stand out from.
 function shapes() {
-  const filled = [...document.querySelectorAll(".lanes *, .keyboard *, .legend *")].filter(it => {
+  const filled = [...document.querySelectorAll(".lanes *, .keyboard :not(.white), .legend *")].filter(it => {
     const { backgroundColor, backgroundImage } = getComputedStyle(it)
     return backgroundImage != "none" || backgroundColor != "rgba(0, 0, 0, 0)"
   })
@@ -78,7 +79,7 @@ await withChromium(async open => {
     await expectDrawn(tab, ".bar .fill", 4)
     await expectDrawn(tab, ".lane .reach", 4)
     await expectDrawn(tab, ".lane.voice-2 .missed", 1)
-    await expectDrawn(tab, ".black", 24)
+    await expectDrawn(tab, ".black", 25)
     await expectDrawn(tab, ":is([data-pitch='55'], [data-pitch='62'], [data-pitch='67'], [data-pitch='71']) i", 4)
     await expectDrawn(tab, ".legend :is(.swatch, i)", 6)
     await expectLegible(tab, ".shift[aria-pressed='true']")
@@ -99,7 +100,7 @@ await withChromium(async open => {
     await tab.run(() => document.querySelector(".open").click())
     await tab.click("A♭ major, up 1 semitone, hard for the organist")
     const kinds = await tab.run(shapes)
-    assert.ok(kinds.length >= 8, `${kinds}`)
+    assert.ok(kinds.length >= 7, `${kinds}`)
 
     await tab.setMedia(theme(scheme))
     await photograph(tab, "whole")

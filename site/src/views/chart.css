@@ -103,3 +103,23 @@ i { width: min(0.7rem, 85%); aspect-ratio: 1; border-radius: 50%; background: va
   .keyboard { height: 3.4rem }
   .white span { z-index: 1; height: 0.75rem; font-size: 0.5rem }
 }
+
+/* A contrast theme drops backgrounds, so the shapes are drawn again in its colors, and told apart
+   by their fill. The piano is already black on white. */
+@media (forced-colors: active) {
+  .reach, .fill, .missed, .swatch, .keyboard, i { forced-color-adjust: none }
+  .reach { border-inline: 2px solid CanvasText; background: color-mix(in srgb, Highlight 35%, Canvas) }
+  .fill, .swatch.part, .legend i { background: CanvasText }
+  .fill { overflow: visible; box-shadow: none }
+  .missed { inset-block: -4px; border: 1px solid CanvasText; background: repeating-linear-gradient(135deg, Canvas 0 3px, CanvasText 3px 5px) }
+  .voice, .away .voice { border-top-color: CanvasText; opacity: 1 }
+  .keyboard { border-top-color: CanvasText; outline-color: Highlight; box-shadow: 0 0 0 1px CanvasText }
+  .white { border-right-color: black }
+  .white span { color: black }
+  .white i { background: black }
+  .black i { background: white }
+
+  @container (width >= 4.2rem) {
+    b { forced-color-adjust: none; padding: 0 1px; background: CanvasText; color: Canvas; line-height: 1 }
+  }
+}

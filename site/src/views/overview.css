@@ -39,3 +39,8 @@
 .room { border-radius: 4px; color: color-mix(in oklab, var(--misses) 60%, transparent) }
 .room.fits { background: color-mix(in oklab, var(--voice) 13%, transparent); color: var(--foreground) }
 .room.ample { background: color-mix(in oklab, var(--voice) 34%, transparent) }
+
+@media (forced-colors: active) {
+  .shift[aria-pressed="true"] { box-shadow: none }
+  .comfortable b { box-shadow: inset 0 0 0 2px }
+}
