@@ -5,7 +5,7 @@ A transposition calculator for a choir director. It finds the keys in which ever
 It's written in Stet, whose pages are experimental. It has only been tried in Chromium.
 
     stet run --watch    # serves the page, and prints its address
-    stet test           # runs the tests, some of them in Chromium
+    stet test           # runs the tests, some of them in Chromium. --scripts adds those in site/test
     stet prove          # proves the claims
     stet release        # writes the site to site/dist
 
@@ -20,7 +20,7 @@ It opens on an example. **Start over** gives you four plain parts to fill in, an
 5. To hear any other note, click it on the piano, or Tab there, choose it with the arrows and press Enter.
 6. **New piece** adds another to the service, and a summary then has a row that opens each. To move one, drag its handle, tap the handle and then the new place, or press Space on it and use the arrows. The whole service can be copied or printed from there.
 
-The browser keeps one service, and saves it as you type. Changes can be undone until you leave the page, so long as no other tab has left the service changed. All that you type in one field is one step. A row's notes are saved together, so if two tabs change them, the later one wins.
+The browser keeps one service, and saves it as you type. Your last 1,000 changes, picks included, can be undone until you leave the page, so long as no other tab has left the service changed. All that you type in one field is one step. A row's notes are saved together, so if two tabs change them, the later one wins.
 
 ## The rules
 
@@ -86,7 +86,7 @@ The proofs are about the calculations in site/src/rules, and hold whenever one o
 
 - **Showing the answers.** That includes the verdict, the ranking's table, the numbers on the bars, the key and notes that a cue sheet gives, and the words of every warning and notice.
 - **Reading what you do.** That's which note your typing means, and which change a control asks for.
-- **Keeping your work.** That's the browser's storage, Undo and Redo, and two tabs. Picks are kept apart from the service, so it's also only tested that they outlast a change to the roll, the pieces or the organist's setting.
+- **Keeping your work.** That's the browser's storage, which steps Undo and Redo are given, and two tabs hearing each other. Picks are kept apart from the service, so it's also only tested that they outlast a change to the roll, the pieces or the organist's setting.
 
 ### Notes and keys
 
@@ -127,6 +127,15 @@ The proofs are about the calculations in site/src/rules, and hold whenever one o
 - Adding or removing a singer changes nothing in a piece but that singer's place. Picking a key for one piece changes no other's pick.
 - A singer gets a range only when you set it or start over. The same goes for what the organist can play, and setting that changes nothing else in the service.
 
+### Undo, and the copy
+
+These are about a single step. That each change is recorded as one, that Undo takes the latest, and that its result is saved are only tested.
+
+- The step for starting over or bringing back makes what it replaces the copy, unless that's untouched, and then the copy stays. Telling what's untouched is only tested. In reverse, it puts the copy back.
+- A step is refused if another tab has left the service changed, or for those two commands the copy. If nothing has changed since, it isn't refused.
+- Taking a step never erases a pick that another tab has left changed, or takes away its piece. The service and every other pick become what they were on the step's other side.
+- No text is read as a copy whose service is unsound.
+
 ### Mistakes and warnings
 
 - While a row has a mistake, it keeps the notes from before the typing began, and has a message ready to show. With no mistake, it uses just the notes in its fields.
@@ -135,7 +144,7 @@ The proofs are about the calculations in site/src/rules, and hold whenever one o
 
 ## What's checked as it runs
 
-A note is on the piano, a range isn't upside down, a starting note is within its part, and a service to start over with is sound. These are conditions on types, which are tested wherever the compiler hasn't proved them.
+A note is on the piano, a range isn't upside down, a starting note is within its part, and a service to start over with, bring back or undo to is sound. These are conditions on types, which are tested wherever the compiler hasn't proved them.
 
 ## What's only tested
 
@@ -144,6 +153,10 @@ A note is on the piano, a range isn't upside down, a starting note is within its
 - Finding the rows whose message is showing, the words of the warnings, and that the verdict and the sheet draw them. One test types, ticks and undoes at random, and compares both places and the copied text with the roll.
 - That each control asks for the right change, that the other changes do what they ask, and that an edit spares the rest of its row.
 - That the browser keeps the service and the picks, that an old saved service, plan or pick opens, Undo, which piece is open, and two tabs at once, even if one doesn't hear the other.
+- That a pick is one step, and that what was cleared comes back. Two tests take turns at random with another tab, and compare the page with plain models. One picks by each control, adds, removes and undoes. The other starts over, brings back, undoes, reloads and fills storage. A script tries the browser's real limit on storage, where a save can fail halfway.
+- That a pinch, a scroll or a slip picks nothing, with gestures drawn at random, and that one finger reaches every key. A script checks that a pinch zooms.
+- That a second press at New piece's spot does no harm, in windows from 390 to 1920 wide.
+- That a light or dark contrast theme leaves the chart's shapes visible and the page's text legible. A script measures that in the pixels.
 - What a new piece copies, where a moved one lands, which part a new singer joins in the other pieces, and which parts a row names when no key fits.
 - That the summary and the service sheet draw each piece's own sheet. One test adds, removes, picks, ticks, seats and undoes at random, and compares the rows and the copied text with a model that keeps each piece as a plan of its own. The printed service is compared with each piece's own printout, for one example.
 - That the page draws and prints the notice of a hard key, marks the overview, and gives the count of keys left out, and that the control for the setting leaves the saved picks alone. The comparison with rules/model.tests, below, is also run on 17 choirs whose organist has a limit, and the random test of a service is also run with the limit changing.
@@ -152,18 +165,19 @@ A note is on the piano, a range isn't upside down, a starting note is within its
 - That the ranking's columns all show in a window 1280 wide, with up to twelve parts and long names.
 - That with the print styles on, the page is just the cue sheet or the service sheet, and keeps its warnings.
 
-No test sees the print dialog open, or where the sheets of paper break, and none times the page. By hand, a service of twelve printed to A4 with no piece split, and a tick with forty singers took under 30 ms. Nobody has listened to the sound.
+No test sees the print dialog open, or where the sheets of paper break, and none times the page. By hand, a service of twelve printed to A4 with no piece split, and a tick with forty singers took under 30 ms. With thirty pieces and 200 singers, a pick took about 70 ms, and bringing them back about 200. Nobody has listened to the sound. Touch and contrast themes were only emulated.
 
 ## The code
 
-- site/src/rules has the music and the wording, with no vars or views. A `Service` is what's saved. Each of its pieces gives a `Plan`, which is that piece alone with those who sing it, and a `Sheet`, which adds its key and its warnings.
-- session.stet keeps the service and which piece is open, drafts.stet the notes that are being typed, choice.stet the picks and the key that's showing, and pitch_pipe.stet the notes that are sounding.
+- site/src/rules has the music and the wording, with no vars or views. A `Service` is what's saved. Each of its pieces gives a `Plan`, which is that piece alone with those who sing it, and a `Sheet`, which adds its key and its warnings. A `Work` is a service with its picks, which is what the copy holds, and a `Step` leads from one to another.
+- session.stet keeps the service, the picks, the copy, the history and which piece is open, drafts.stet the notes that are being typed, drag.stet a drag of the bars, choice.stet the key that's showing, and pitch_pipe.stet the notes that are sounding.
 - site/src/views has a file for each piece of the page, with its styles and tests beside it.
+- site/test has Node scripts that drive the built page in Chromium, for what a page test can't set up or see.
 
 The page uses Stet's look, icons, tabs, menus, tooltips, toasts, shortcuts, MultiSelect, extra/data_table, extra/sortable and extra/undo. It leaves out these, which might seem to fit:
 
 - **extra/data_table, for the overview.** That's a row of 25 buttons, in which a column is what's picked, while the table's unit is a row. The ranking does use it.
 - **extra/data_table, for the summary.** Its rows can't be dragged into order, so the summary is an extra/sortable list.
 - **widgets/range_slider.** A slider can't tell F♯ from G♭, and 88 keys are too many to pick from in a narrow row.
-- **widgets/dialog.** Nothing asks "Are you sure?", since every change can be undone.
+- **widgets/dialog.** Nothing asks "Are you sure?", since a change can be undone, and Start over keeps a copy.
 - **extra/sortable, for parts and singers.** Their order makes no difference to which keys are comfortable.

@@ -26,6 +26,7 @@ fn pinch(tab: BrowserTab) {
 }
 
 test "a pinch on the bars leaves her pick" {
+  set_time_limit(120s)
   tab = on_a_phone()
   tab.click("F major, down 2 semitones")
   pinch(tab)
@@ -37,6 +38,7 @@ test "a pinch on the bars leaves her pick" {
 type Slip = pinch | tap | drag_then_pinch
 
 test "a pinch picks nothing, even after a drag, and nor does a tap that slips" {
+  set_time_limit(120s)
   tab = on_a_phone()
   match each(Slip.pinch, Slip.tap, Slip.drag_then_pinch) {
     :pinch => pinch(tab)

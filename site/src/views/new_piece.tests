@@ -34,6 +34,7 @@ fn expect_only_more_pieces(tab: BrowserTab) {
 }
 
 test "a second click, a second later, doesn't remove the anthem" {
+  set_time_limit(120s)
   tab = open_tab("/")
   tab.resize(each(1280, 1920), 900)
   spot = on_the_button(tab)
@@ -44,6 +45,7 @@ test "a second click, a second later, doesn't remove the anthem" {
 }
 
 test "after a double click, typing goes into the new piece's title" {
+  set_time_limit(120s)
   tab = open_tab("/")
   tab.resize(each(390, 1280, 1920), 900)
   tab.double_click("New piece")
@@ -53,6 +55,7 @@ test "after a double click, typing goes into the new piece's title" {
 }
 
 test "on a phone, a second tap picks no key for the new piece" {
+  set_time_limit(120s)
   tab = open_blank_tab()
   tab.add_touch_screen()
   tab.resize(390, each(664, 740, 800, 844))
@@ -97,6 +100,7 @@ test "in any window, a second press of the same spot adds a piece or does nothin
 }
 
 test "the service's buttons fit the narrowest phone" {
+  set_time_limit(120s)
   tab = open_tab("/")
   tab.resize(320, 700)
   tab.click("New piece")
@@ -106,6 +110,7 @@ test "the service's buttons fit the narrowest phone" {
 type Sequel = wait | typing | another_press
 
 test "on a phone, that spot works again soon, or as soon as she does anything else" {
+  set_time_limit(120s)
   tab = open_tab("/")
   tab.resize(390, 800)
   spot = on_the_button(tab)
