@@ -80,6 +80,15 @@ The browser keeps one service, and saves it as you type. Your last 1,000 changes
 - If no key is comfortable, the nearest miss is the same whatever the organist can play.
 - The setting is saved with the service, is one step for Undo, and never alters a pick. It's "any key" in the example, after Start over, and in whatever was saved before there was such a setting. With "any key", no key is hard.
 
+## Limits
+
+- Undo keeps 1,000 steps, and only one copy of cleared work is kept.
+- A mistake's warning is only in the tab where it was typed, and a reload ends it. New piece doesn't copy a part's warning.
+- Damaged picks, or a damaged copy, are dropped without a notice.
+- A pick is a move, so correcting the original key renames the picked key.
+- A new singer sits out any piece that has no part of that name, without a notice.
+- The instrument search goes by the names as listed, so "French horn" finds nothing.
+
 ## What's proved
 
 The proofs are about the calculations in site/src/rules, and hold whenever one of those gives an answer. Three gaps apply to the whole list, and are only tested:
