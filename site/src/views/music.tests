@@ -1,4 +1,5 @@
 import test_tabs { css, open_tab }
+import ./helpers { showing }
 
 with test_tabs
 
@@ -21,6 +22,18 @@ test "the original key names the new one, and leaves the pitches alone" {
   expect tab.texts(css(".piece, .verdict h2"))
     == ["Ave verum · Written in B minor", "Sing it in G minor"]
   expect tab.texts(css(".bar b")).join(" ") == "C4 E♭5 G3 A♭4 D3 E♭4 G2 A♭3"
+}
+
+test "a pick is a move, so correcting the original key renames the picked key" {
+  tab = open_tab("/")
+  tab.click("F major, down 2 semitones")
+  tab.click("The music")
+  tab.type("Original key", "A major (3 sharps)")
+  expect showing(tab) == "G major, picked"
+  expect tab.texts(css(".cue-sheet header p")) == ["Sunday’s anthem, down 2 semitones from A major"]
+  expect tab.texts(css(".cue strong")) == ["A4", "F4", "C4", "F3", "A major", "No capo, G shapes"]
+  tab.click("Undo")
+  expect showing(tab) == "F major, picked"
 }
 
 test "a starting note has to be within its part, and may be left out" {

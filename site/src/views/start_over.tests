@@ -1,6 +1,6 @@
 // The copy that's kept of what Start over clears.
 import random
-import test_tabs { BrowserTab, css, open_tab }
+import test_tabs { BrowserTab, css, open_tab, wait }
 import ./helpers { allow, organist, showing, summary }
 
 with test_tabs
@@ -85,6 +85,54 @@ test "with no room for a copy, nothing is cleared, and the page says why" {
   expect tab.value(first_name()) == "Zoe" and tab.value("Highest note for Ben") == "A"
   tab.reload()
   expect tab.value(first_name()) == "Zoe" and showing(tab) == "G major, picked"
+}
+
+test "damaged picks and a damaged copy are dropped without a notice, and the next copy is kept" {
+  tab = with_zoe()
+  choose(tab, own_choir)
+  tab.type(first_name(), "Yan")
+  tab.click("Up a semitone")
+  for damaged in ["pick", "cleared"] { tab.store(:local, damaged, "[") }
+  tab.reload()
+  expect tab.value(first_name()) == "Yan" and showing(tab) == "C major, suggested"
+  expect tab.count(css(".alert, .toast")) == 0 and not has_a_copy(tab)
+  choose(tab, the_example)
+  expect tab.value(first_name()) == "Amara"
+  choose(tab, bring_back)
+  expect tab.value(first_name()) == "Yan"
+}
+
+// What the page says of a command, once any earlier notice has gone.
+fn said_after(tab: BrowserTab, item: Str) -> List<Text> {
+  wait(1m)
+  choose(tab, item)
+  tab.texts(css(".toast")).map(it => it.replace(" ×", ""))
+}
+
+test "the page says what each command did, and speaks of a copy only when there is one" {
+  tab = open_tab("/")
+  expect said_after(tab, the_example) == ["Started over."] and tab.is_disabled("Undo")
+  tab.click("New piece")
+  tab.type("Title", "Hymn")
+  expect said_after(tab, own_choir)
+    == ["Started over. The Start over menu can bring back the last work that was cleared."]
+  expect said_after(tab, bring_back) == ["Brought back what you had."]
+  expect tab.texts(css(".open .title")) == ["Sunday’s anthem", "Hymn"]
+  expect tab.texts(css(".open[aria-current] .title")) == ["Sunday’s anthem"] and has_a_copy(tab)
+}
+
+test "bringing back drops a singer's mistake, but Undo and Redo of a fresh start leave it" {
+  tab = with_zoe()
+  choose(tab, the_example)
+  tab.type("Highest note for Ben", "A")
+  tab.press("enter")
+  for (button, name) in [("Undo", "Zoe"), ("Redo", "Amara")] {
+    tab.click(button)
+    expect tab.value(first_name()) == name and tab.value("Highest note for Ben") == "A"
+  }
+
+  choose(tab, bring_back)
+  expect tab.value("Highest note for Ben") == "F4" and tab.count(css(".mistake")) == 0
 }
 
 // A plain model. A service goes by its first singer's name, and no name is given twice.

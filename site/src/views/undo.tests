@@ -52,6 +52,22 @@ test "Undo in the middle of a drag takes back just the drag" {
   expect showing(tab) == "E♭ major, suggested" and not tab.is_checked("Idris is here")
 }
 
+test "a drag shows only in its own tab, and picks nothing if another tab removes its piece" {
+  tab = open_tab("/")
+  tab.click("New piece")
+  tab.type("Title", "Hymn")
+  other = open_tab("/")
+  drag_by(tab, [4.0])
+  expect tab.texts(css(".open .key"))[1] == "G major, as written · picked"
+  expect other.texts(css(".open .key"))[1] == "E♭ major, down 4 · suggested"
+  other.click("Remove the piece Hymn")
+  tab.pointer_up()
+  for either in [tab, other] {
+    expect either.texts(css(".piece")) == ["Sunday’s anthem · Written in G major"]
+    expect showing(either) == "E♭ major, suggested"
+  }
+}
+
 test "Undo opens the piece whose pick it changes, and stops at another tab's pick" {
   tab = open_tab("/")
   tab.click("New piece")
@@ -98,6 +114,16 @@ test "what another tab picks while she's typing stays when the typing is undone"
   tab.press("e")
   tab.click("Undo")
   expect tab.value(css("#singer-1")) == "Amara" and showing(tab) == "G major, picked"
+}
+
+test "Undo keeps the last 1,000 steps" {
+  set_time_limit(10m)
+  tab = open_tab("/")
+  for _ in 0..1001 { tab.click("Amara is here") }
+  for _ in 0..999 { tab.click("Undo") }
+  expect tab.is_enabled("Undo")
+  tab.click("Undo")
+  expect tab.is_disabled("Undo") and not tab.is_checked("Amara is here")
 }
 
 // What's saved, as far as the turns below change it. There's a pick, or none, for each piece.

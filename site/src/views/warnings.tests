@@ -40,6 +40,17 @@ test "a singer's mistake is warned of while he's ticked, until it's mended" {
   expect warnings_on(tab).is_empty() and ranking(tab) == "E♭ D D♭"
 }
 
+test "a mistake is warned of only in the tab where it was typed, and only until a reload" {
+  tab = open_tab("/")
+  tab.type("Highest note for Ben", "C")
+  tab.press("enter")
+  expect warnings_on(tab) == [about_ben]
+  other = open_tab("/")
+  expect other.value("Highest note for Ben") == "F4" and warnings_on(other).is_empty()
+  tab.reload()
+  expect tab.value("Highest note for Ben") == "F4" and warnings_on(tab).is_empty()
+}
+
 test "a ticked singer is warned of until both notes are given" {
   tab = open_tab("/")
   add_tenor(tab, "Lev")
