@@ -7,9 +7,10 @@ import ./rules/picks { Picks }
 import ./rules/ranking { left_out, ranked_shifts }
 import ./rules/sheets { sheet_of }
 import ./session
+import ./store
 
-pub live picks = with_drag(session.picks)
-pub live sheet = sheet_of(session.service, session.piece, @picks, drafts.mistaken)
+pub live picks = with_drag(store.picks)
+pub live sheet = sheet_of(store.service, session.piece, @picks, drafts.mistaken)
 pub live choir = session.plan.choir()
 pub live ranked = ranked_shifts(session.plan)
 pub live has_only_hard_keys = @ranked.is_empty() and not left_out(session.plan).is_empty()

@@ -3,14 +3,15 @@
 import ./rules/draft { Draft }
 import ./rules/entry { Entry, NoteField, Row }
 import ./session
+import ./store
 
 var drafts = Map<Row, Draft>()
 
 // A row's notes can also be changed from elsewhere, as by Undo, or the row can be removed.
 task drop_the_overtaken {
-  restart on session.service
+  restart on store.service
 
-  @drafts.retain((row, kept) => row.entry_in(session.service) == kept.in_use())
+  @drafts.retain((row, kept) => row.entry_in(store.service) == kept.in_use())
 }
 
 // The pieces on either side of a fresh start are different ones, even if their ids and notes match.

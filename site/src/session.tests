@@ -1,6 +1,7 @@
 import json
 import random
 import test_tabs { BrowserTab, css, open_tab, role }
+import ./rules/example
 import ./rules/helpers as rule_helpers { first_plan }
 import ./rules/plan { range }
 import ./views/helpers { ranking }

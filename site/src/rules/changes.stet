@@ -1,4 +1,4 @@
-// Every way in which a service can change.
+// Every way in which a service can be edited. Starting over and Undo replace it whole, by a Step.
 import unicode
 import ./entry { Notes }
 import ./instruments { Instrument }
@@ -6,7 +6,7 @@ import ./keys { MusicKey }
 import ./organist { Organist }
 import ./plan { LoneNote, NoteRange, Part, range }
 import ./sections { Coverage }
-import ./service { Chorister, Piece, Service, SoundService, has_singer }
+import ./service { Chorister, Piece, Service, has_singer }
 
 // An update has just the detail that was edited. The rest of the row, as it was last drawn, may be
 // older than what another tab has saved.
@@ -25,7 +25,6 @@ pub type PieceChange =
   | seat(singer_id: Int, part_id: Int?)
 
 pub type Change =
-  | start_over(SoundService)
   | set_coverage(Coverage)
   | set_organist(Organist)
   | add_piece(like: Int)
@@ -38,7 +37,6 @@ pub type Change =
 
 spec fn is_about_singer(change: Change, singer: Chorister) -> Bool {
   match change {
-    :start_over(_) => true
     :update_singer(id, _) => id == singer.id
     :remove_singer(id) => id == singer.id
     else => false
@@ -47,7 +45,6 @@ spec fn is_about_singer(change: Change, singer: Chorister) -> Bool {
 
 spec fn is_about_piece(change: Change, piece: Piece) -> Bool {
   match change {
-    :start_over(_) => true
     :update_piece(id, _) => id == piece.id
     :remove_piece(id) => id == piece.id
     else => false
@@ -56,7 +53,6 @@ spec fn is_about_piece(change: Change, piece: Piece) -> Bool {
 
 spec fn gives_range(change: Change, singer: Chorister) -> Bool {
   match change {
-    :start_over(_) => true
     :update_singer(id, :range(_)) => id == singer.id
     else => false
   }
@@ -145,13 +141,12 @@ pub fn apply(edit service: Service, change: Change) {
   }
 
   // What the organist can play changes only when that's asked for, and nothing changes with it.
-  claim change is :start_over(_) | :set_organist(_) or service.organist == old service.organist
+  claim change is :set_organist(_) or service.organist == old service.organist
   claim if change is :set_organist(organist) {
     identical(service, Service { ..old service, organist })
   }
 
   match change {
-    :start_over(replacement) => service = replacement
     :set_coverage(coverage) => service.coverage = coverage
     :set_organist(organist) => service.organist = organist
     :add_piece(like) => add_piece(edit service.pieces, like)
@@ -172,7 +167,7 @@ pub fn piece_changed(change: Change, changed: Service) -> Int? {
   match change {
     :add_piece(_) => changed.pieces.last()?.id
     :update_piece(id, _) | :move_piece(id, _) | :remove_piece(id) | :add_singer(id, _) => id
-    :start_over(_) | :set_coverage(_) | :set_organist(_) => none
+    :set_coverage(_) | :set_organist(_) => none
     :update_singer(_, _) | :remove_singer(_) => none
   }
 }

@@ -101,8 +101,6 @@ pub fn Service.is_sound(self) -> Bool {
     and @pieces.all(piece => piece.is_sound(@singers))
 }
 
-pub type SoundService = Service where it.is_sound()
-
 // Reads what the browser has saved, which may be a Plan from before there were pieces.
 pub fn read_service(text: Str) -> Service? {
   claim if result is some(service) { service.is_sound() }

@@ -1,5 +1,7 @@
 // A step for Undo and Redo, and when it can be taken though another tab has been at work.
-import ./work { Work }
+import ./changes { Change, apply, piece_changed }
+import ./keys { Shift }
+import ./work { Work, work_of }
 
 // The one copy of what was cleared, on either side of a step.
 pub data Copies { before: Work?, after: Work? }
@@ -8,16 +10,33 @@ pub data Copies { before: Work?, after: Work? }
 // back have `copies`.
 pub data Step { before: Work, after: Work, changed: Int? = none, copies: Copies? = none }
 
-// Starts over, or brings back the copy, which is `cleared`.
-pub fn replacing(before: Work, after: Work, cleared: Work?) -> Step {
+pub fn changing(before: Work, change: Change) -> Step {
+  var service = copy before.service
+  apply(edit service, change)
+  Step { before, after: work_of(service, before.picks), changed: piece_changed(change, service) }
+}
+
+// With none, the piece follows the suggestion.
+pub fn picking(before: Work, piece_id: Int, shift: Shift?) -> Step {
+  var after = copy before
+  after.picks.set(piece_id, shift)
+  Step { before, after, changed: piece_id }
+}
+
+// Starts over, or brings back the copy.
+pub fn replacing(before: Work, after: Work, kept_copy: Work?) -> Step {
   claim identical(result.before, before) and identical(result.after, after)
-  claim result.copies is some(copies) and copies.before == cleared
+  claim result.copies is some(copies) and copies.before == kept_copy
 
   // Work of hers is never cleared without a copy, and nothing else takes the copy's place.
   claim result.copies is some(copies)
-    and copies.after == (if before.is_untouched() { cleared } else { some(before) })
+    and copies.after == (if before.is_untouched() { kept_copy } else { some(before) })
 
-  copies = Copies { before: cleared, after: if before.is_untouched() { cleared } else { before } }
+  copies = Copies {
+    before: kept_copy,
+    after: if before.is_untouched() { kept_copy } else { before },
+  }
+
   Step { before, after, copies }
 }
 
@@ -45,17 +64,17 @@ fn Step.spares(self, id: Int) -> Bool {
     and @after.picks.of(id) == @before.picks.of(id)
 }
 
-pub fn Step.can_start_from(self, present: Work, cleared: Work?) -> Bool {
-  if @copies is some(copies) and copies.before != cleared { return false }
+pub fn Step.can_start_from(self, present: Work, kept_copy: Work?) -> Bool {
+  if @copies is some(copies) and copies.before != kept_copy { return false }
   present.service == @before.service and present.service.pieces.all(piece => {
     @spares(piece.id) or present.picks.of(piece.id) == @before.picks.of(piece.id)
   })
 }
 
 // What the step makes of `present`, or none if it would erase another tab's work.
-pub fn Step.taken_from(self, present: Work, cleared: Work?) -> Work? {
+pub fn Step.taken_from(self, present: Work, kept_copy: Work?) -> Work? {
   // If no other tab has done anything, it can be taken.
-  spec has_same_copy = if @copies is some(copies) { copies.before == cleared } else { true }
+  spec has_same_copy = if @copies is some(copies) { copies.before == kept_copy } else { true }
   claim if present == @before and has_same_copy { result is not none }
 
   // It never replaces a copy that another tab has made, nor counts on one that has gone.
@@ -83,7 +102,7 @@ pub fn Step.taken_from(self, present: Work, cleared: Work?) -> Work? {
     }
   }
 
-  if not @can_start_from(present, cleared) { return none }
+  if not @can_start_from(present, kept_copy) { return none }
   var taken = copy @after
   for piece in present.service.pieces {
     if @spares(piece.id) { taken.picks.set(piece.id, present.picks.of(piece.id)) }

@@ -6,6 +6,7 @@ import ./singers { Singers }
 import ../drafts
 import ../rules/entry { Row }
 import ../session
+import ../store
 
 table Topic | label: Str {
   music     | "The music"
@@ -42,7 +43,7 @@ pub view Inputs(...section) {
     <tabs.Panel id="topics" class="stack">
       match @topic {
         :music => {
-          for singer in session.service.singers {
+          for singer in store.service.singers {
             <MistakeElsewhere row={:singer(singer.id)} owner={singer.title()} under={:singers}/>
           }
           <Music key={session.piece.id}/>

@@ -10,6 +10,7 @@ import ../rules/plan { Plan }
 import ../rules/service { service_of }
 import ../rules/voices { fresh_plan }
 import ../session
+import ../store
 
 pub view Masthead() {
   <header>
@@ -44,7 +45,7 @@ pub view Masthead() {
       <menus.MenuItem aria-describedby="what-goes" on.click={_ = start_over(example.sunday)}>
         "With the example"
       </menus.MenuItem>
-      if session.cleared is not none {
+      if store.kept_copy is not none {
         <p id="what-is-kept" class="hint">"Only the last work cleared is kept."</p>
         <menus.MenuItem aria-describedby="what-is-kept" on.click={bring_back()}>
           "Bring back what I had"
@@ -55,12 +56,12 @@ pub view Masthead() {
 }
 
 pub view Welcome() {
-  if session.is_unreadable {
+  if store.is_unreadable {
     <p class="alert warning" role="alert">
       "What was saved here couldn’t be read, so this is the example."
     </p>
   }
-  if session.service == service_of(example.sunday) {
+  if store.service == service_of(example.sunday) {
     <p class="welcome">
       "This is an example, with the best tenor away. Tick Tomás to bring him back, or "
       <button class="link" on.click={start_afresh()}>"enter your own choir"</button>
@@ -77,7 +78,7 @@ fn start_over(replacement: Plan) -> Bool {
   if not session.start_over(replacement) { return false }
   drafts.discard_all()
   toasts.show(
-    if session.cleared is none {
+    if store.kept_copy is none {
       "Started over."
     } else {
       "Started over. The Start over menu can bring back the last work that was cleared."

@@ -11,9 +11,10 @@ import ../rules/sheets { sheet_of }
 import ../rules/summary { summary_of }
 import ../rules/wording { movement, sharps_or_flats }
 import ../session
+import ../store
 
 pub view Pieces() {
-  live has_several = session.service.pieces.size > 1
+  live has_several = store.service.pieces.size > 1
 
   <section class="service" aria-label="The service" tabindex="-1">
     <header>
@@ -43,9 +44,9 @@ pub view Pieces() {
         <Sortable
           class="summary"
           label="Pieces, in order"
-          items={session.service.pieces}
+          items={store.service.pieces}
           id={piece => piece.id}
-          name={piece => session.service.title_of(piece)}
+          name={piece => store.service.title_of(piece)}
           by_handle_only
           on.move={session.make(:move_piece(value.id, value.before))}
         >
@@ -66,12 +67,12 @@ fn add_piece(event: PointerEvent) {
 }
 
 view PieceRow(piece: Piece) {
-  live summary = summary_of(sheet_of(session.service, piece, choice.picks, drafts.mistaken))
+  live summary = summary_of(sheet_of(store.service, piece, choice.picks, drafts.mistaken))
 
   <div class="entry" class.troubled={@summary.trouble is not none}>
     <button
       class="plain open"
-      class.may-be-hard={session.service.organist != :any_key}
+      class.may-be-hard={store.service.organist != :any_key}
       aria-current={if piece.id == session.piece.id { "true" } else { none }}
       on.click={session.open(piece.id)}
     >

@@ -5,11 +5,12 @@ import ../drafts
 import ../rules/cue_text { service_text }
 import ../rules/sheets { Sheet, sheets_of }
 import ../session
+import ../store
 
 // Whether a printout is of the service, and not of the open piece.
 var is_wanted = false
 
-fn sheets() -> List<Sheet> { sheets_of(session.service, choice.picks, drafts.mistaken) }
+fn sheets() -> List<Sheet> { sheets_of(store.service, choice.picks, drafts.mistaken) }
 
 pub fn copy_service() {
   cue_sheet.copy_text(service_text(sheets()), "The service sheet")

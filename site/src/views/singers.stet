@@ -11,6 +11,7 @@ import ../rules/plan { Part }
 import ../rules/sections { Coverage }
 import ../rules/service { Chorister }
 import ../session
+import ../store
 
 pub view Singers() {
   <p class="hint">
@@ -35,11 +36,11 @@ pub view Singers() {
 
 fn add_singer(part: Part) {
   session.make(:add_singer(session.piece.id, part.id))
-  if session.service.singers.last() is some(added) { Window.focus("singer-{added.id}") }
+  if store.service.singers.last() is some(added) { Window.focus("singer-{added.id}") }
 }
 
 view SectionRoll(part: Part) {
-  live singers = session.service.seated(session.piece, part.id)
+  live singers = store.service.seated(session.piece, part.id)
 
   <section class="roll voice-{color_of(part)}" tabindex="-1">
     <header>
@@ -65,7 +66,7 @@ view SectionRoll(part: Part) {
 }
 
 view SittingOut() {
-  live singers = session.service.seated(session.piece, none)
+  live singers = store.service.seated(session.piece, none)
 
   if not @singers.is_empty() {
     <section class="roll sitting-out" tabindex="-1">
