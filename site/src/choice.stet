@@ -6,21 +6,22 @@ import ./rules/notes { Note }
 import ./rules/picks { Picks }
 import ./rules/ranking { left_out, ranked_shifts }
 import ./rules/sheets { sheet_of }
+import ./current
 import ./session
 import ./store
 
 pub live picks = with_drag(store.picks)
-pub live sheet = sheet_of(store.service, session.piece, @picks, drafts.mistaken)
-pub live choir = session.plan.choir()
-pub live ranked = ranked_shifts(session.plan)
-pub live has_only_hard_keys = @ranked.is_empty() and not left_out(session.plan).is_empty()
+pub live sheet = sheet_of(store.service, current.piece, @picks, drafts.mistaken)
+pub live choir = current.plan.choir()
+pub live ranked = ranked_shifts(current.plan)
+pub live has_only_hard_keys = @ranked.is_empty() and not left_out(current.plan).is_empty()
 pub live shift = @sheet.shift
 pub live new_key = @sheet.new_key()
 pub live is_comfortable = @sheet.is_comfortable()
 pub live is_picked = @sheet.is_picked
 
 fn with_drag(take shown: Picks) -> Picks {
-  if drag.shift is some(dragged) { shown.set(session.piece.id, dragged) }
+  if drag.shift is some(dragged) { shown.set(current.piece.id, dragged) }
   shown
 }
 
@@ -29,4 +30,4 @@ pub fn pick(wanted: Int) { session.pick(Shift(wanted.clamp(-max_shift, max_shift
 
 pub fn follow_suggestion() { session.pick(none) }
 
-pub fn transposed(note: Note) -> Note { session.plan.original_key.transpose(note, @shift) }
+pub fn transposed(note: Note) -> Note { current.plan.original_key.transpose(note, @shift) }

@@ -2,6 +2,7 @@
 // their views, which go when another topic or piece is opened, or a singer moves to another part.
 import ./rules/draft { Draft }
 import ./rules/entry { Entry, NoteField, Row }
+import ./current
 import ./session
 import ./store
 
@@ -16,14 +17,14 @@ task drop_the_overtaken {
 
 // The pieces on either side of a fresh start are different ones, even if their ids and notes match.
 task drop_the_parts_of_another_start {
-  restart on session.fresh_starts
+  restart on session.replacements
 
   @drafts.retain((row, _) => row is :singer(_))
 }
 
 // A field that goes with its piece, while it has the focus, never hears that it was left.
 task finish_on_opening_a_piece {
-  restart on session.piece.id
+  restart on current.piece.id
 
   finish()
 }

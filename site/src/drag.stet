@@ -2,6 +2,7 @@
 import browser
 import ./choice
 import ./rules/keys { Shift, max_shift }
+import ./current
 import ./session
 
 // A finger that has gone fewer pixels than this along the bars may only be tapping.
@@ -17,7 +18,7 @@ pub live shift = @grip?.to
 
 // Another tab may remove the piece from under it.
 task stay_with_the_piece {
-  restart on session.piece.id
+  restart on current.piece.id
 
   abandon()
 }

@@ -1,6 +1,6 @@
 // Gives the choir its notes.
 import ./choice
-import ./session
+import ./current
 import ./speaker { Speaker }
 
 const note_length = 700ms
@@ -8,7 +8,7 @@ const chord_length = 2s
 
 pub var sounding: List<Int> = []
 
-pub live starting_pitches = session.plan.parts.filter_map(
+pub live starting_pitches = current.plan.parts.filter_map(
   part => part.first_note.map(first => choice.transposed(first).pitch())
 )
 

@@ -10,7 +10,7 @@ import ../rules/notes { usual_note }
 import ../rules/plan { Part }
 import ../rules/sections { Span, runs }
 import ../rules/wording { movement, remark }
-import ../session
+import ../current
 
 // A margin's words take about this many semitones, so they're left out nearer to the edge.
 const label_width = 6
@@ -23,7 +23,7 @@ pub view Chart() {
     <Keyboard/>
   </div>
   <p class="remark" class.danger={not choice.is_comfortable}>
-    {remark(session.plan, choice.shift)}
+    {remark(current.plan, choice.shift)}
   </p>
   <Legend/>
 }
@@ -46,7 +46,7 @@ view Lanes() {
     on.pointercancel={drag.abandon()}
     on.keydown={if take_arrow(event) is some(step) { choice.pick(choice.shift + step) }}
   >
-    for part in session.plan.parts { <Lane part={part}/> }
+    for part in current.plan.parts { <Lane part={part}/> }
   </div>
 }
 
@@ -73,14 +73,14 @@ view Over(span: Span, whole: Span, children: view(), ...div) {
 }
 
 view Lane(part: Part) {
-  live section = session.plan.section(part)
+  live section = current.plan.section(part)
   live sung = @section.written.moved(choice.shift)
 
   <div class="lane voice-{color_of(part)}">
     <span class="name">{part.title()}</span>
     for i, run in @section.reach() key i { <Over class="reach" span={run} whole={@compass}/> }
     <div class="voices">
-      for singer in session.plan.singers_of(part) {
+      for singer in current.plan.singers_of(part) {
         given = singer.range else continue
         <div class.away={not singer.is_here}>
           <Over class="voice" span={given.span()} whole={@compass}/>
@@ -125,7 +125,7 @@ view MarginLabel(margin: Margin, excess: Str, ...span) {
 
 // The first part that starts on this pitch.
 fn starter_on(pitch: Int) -> Part? {
-  session.plan.parts.first_where(part => part.first_note?.pitch() == pitch - choice.shift)
+  current.plan.parts.first_where(part => part.first_note?.pitch() == pitch - choice.shift)
 }
 
 view Keyboard() {

@@ -1,5 +1,5 @@
 import ../rules/plan { Part }
-import ../session
+import ../current
 
 const color_count = 6
 
@@ -8,5 +8,5 @@ pub fn color_at(position: Int) -> Int { position % color_count }
 
 // For a part of the open piece.
 pub fn color_of(part: Part) -> Int {
-  color_at(session.plan.parts.find_where(other => other.id == part.id) else 0)
+  color_at(current.plan.parts.find_where(other => other.id == part.id) else 0)
 }

@@ -13,7 +13,7 @@ import ../rules/plan { Part }
 import ../rules/sheets { Sheet }
 import ../rules/voices { voice_of }
 import ../rules/wording { provenance, remark }
-import ../session
+import ../current
 
 pub view CueSheet() {
   <section class="panel cue-sheet">
@@ -33,7 +33,7 @@ pub view CueSheet() {
         <button class="ghost" on.click={print_piece()}><Icon name={icons.printer}/>"Print"</button>
       </div>
     </Cues>
-    <InstrumentPicker key={session.piece.id}/>
+    <InstrumentPicker key={current.piece.id}/>
   </section>
 }
 

@@ -5,7 +5,7 @@ import ./music { Music }
 import ./singers { Singers }
 import ../drafts
 import ../rules/entry { Row }
-import ../session
+import ../current
 import ../store
 
 table Topic | label: Str {
@@ -46,12 +46,12 @@ pub view Inputs(...section) {
           for singer in store.service.singers {
             <MistakeElsewhere row={:singer(singer.id)} owner={singer.title()} under={:singers}/>
           }
-          <Music key={session.piece.id}/>
+          <Music key={current.piece.id}/>
         }
         :singers => {
-          for part in session.plan.parts {
+          for part in current.plan.parts {
             <MistakeElsewhere
-              row={:part(session.piece.id, part.id)}
+              row={:part(current.piece.id, part.id)}
               owner={part.title()}
               under={:music}
             />

@@ -7,6 +7,7 @@ import ../rules/entry { NoteField, part_entry }
 import ../rules/keys { Mode, all_keys, key_named }
 import ../rules/plan { Part }
 import ../rules/wording { sharps_or_flats }
+import ../current
 import ../session
 
 pub view Music() {
@@ -15,7 +16,7 @@ pub view Music() {
     <NameField
       id="title"
       label="Title"
-      name={session.piece.title}
+      name={current.piece.title}
       on.change={session.add_to_step(session.in_piece(:set_title(value)))}
     />
   </label>
@@ -28,7 +29,7 @@ pub view Music() {
       <span>"Part"</span>
       for field in NoteField.all { <span>{field.label}</span> }
     </div>
-    for part in session.plan.parts { <PartRow part={part}/> }
+    for part in current.plan.parts { <PartRow part={part}/> }
   </div>
   <button on.click={add_part()}><Icon name={icons.plus}/>"Add a part"</button>
 }
@@ -37,7 +38,7 @@ view KeyField() {
   <label>
     "Original key"
     <select
-      value={session.plan.original_key.name()}
+      value={current.plan.original_key.name()}
       on.change={
         if key_named(value) is some(chosen) { session.make(session.in_piece(:set_key(chosen))) }
       }
@@ -55,7 +56,7 @@ view KeyField() {
 
 fn add_part() {
   session.make(session.in_piece(:add_part))
-  if session.plan.parts.last() is some(added) { Window.focus("part-{added.id}") }
+  if current.plan.parts.last() is some(added) { Window.focus("part-{added.id}") }
 }
 
 view PartRow(part: Part) {
@@ -68,7 +69,7 @@ view PartRow(part: Part) {
       on.change={session.add_to_step(session.in_piece(:update_part(part.id, :name(value))))}
     />
     <NoteFields
-      row={:part(session.piece.id, part.id)}
+      row={:part(current.piece.id, part.id)}
       owner={part.title()}
       entry={part_entry(part)}
       fields={[:low, :high, :first]}
@@ -82,7 +83,7 @@ view PartRow(part: Part) {
       class="ghost icon small"
       aria-label="Remove {part.title()}"
       data-tip="Remove this part. Its singers sit the piece out."
-      disabled={session.plan.parts.size == 1}
+      disabled={current.plan.parts.size == 1}
       on.click={session.make(session.in_piece(:remove_part(part.id)))}
     >
       <Icon name={icons.x}/>

@@ -6,7 +6,7 @@ import ../rules/keys { Shift }
 import ../rules/ranking { ample_room }
 import ../rules/sections { all_shifts, is_comfortable }
 import ../rules/wording { movement, remark, signed }
-import ../session
+import ../current
 
 // A window that's narrower than this, in pixels, may have room for only some of the columns.
 const roomy_width = 1280
@@ -27,12 +27,12 @@ pub view Overview() {
       <h2>"Every key at a glance"</h2>
       <p class="hint">
         "The semitones that each part has to spare, at its tighter end"
-        if session.plan.organist != :any_key { ", and the keys that are hard for the organist" }
+        if current.plan.organist != :any_key { ", and the keys that are hard for the organist" }
       </p>
     </header>
     <div id="shifts" class="scroller">
       <div class="names" aria-hidden="true">
-        for part in session.plan.parts {
+        for part in current.plan.parts {
           <span class="voice-{color_of(part)}">{part.title()}</span>
         }
       </div>
@@ -42,20 +42,20 @@ pub view Overview() {
 }
 
 view ShiftColumn(shift: Shift) {
-  live new_key = session.plan.original_key.shifted(shift)
-  live is_hard = session.plan.is_hard(shift)
+  live new_key = current.plan.original_key.shifted(shift)
+  live is_hard = current.plan.is_hard(shift)
 
   <button
     class="plain shift"
     class.comfortable={is_comfortable(choice.choir, shift)}
     aria-pressed={shift == choice.shift}
     aria-label="{@new_key.name()}, {movement(shift)}{if @is_hard { ", hard for the organist" } else { "" }}"
-    data-tip={remark(session.plan, shift, is_brief: true)}
+    data-tip={remark(current.plan, shift, is_brief: true)}
     on.click={choice.pick(shift)}
   >
     <b>{@new_key.tonic().name()}</b>
-    for part in session.plan.parts {
-      room = session.plan.section(part).room(shift)
+    for part in current.plan.parts {
+      room = current.plan.section(part).room(shift)
       <span
         class="room voice-{color_of(part)}"
         class.fits={room >= 0}

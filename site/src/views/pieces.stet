@@ -10,6 +10,7 @@ import ../rules/service { Piece }
 import ../rules/sheets { sheet_of }
 import ../rules/summary { summary_of }
 import ../rules/wording { movement, sharps_or_flats }
+import ../current
 import ../session
 import ../store
 
@@ -73,7 +74,7 @@ view PieceRow(piece: Piece) {
     <button
       class="plain open"
       class.may-be-hard={store.service.organist != :any_key}
-      aria-current={if piece.id == session.piece.id { "true" } else { none }}
+      aria-current={if piece.id == current.piece.id { "true" } else { none }}
       on.click={session.open(piece.id)}
     >
       <b class="title">{@summary.title}</b>

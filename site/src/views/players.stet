@@ -6,6 +6,7 @@ import ../rules/guitar { capos, main_chords }
 import ../rules/instruments { Instrument }
 import ../rules/keys { MusicKey }
 import ../rules/wording { sharps_or_flats }
+import ../current
 import ../session
 
 pub view Players(instruments: List<Instrument>, concert: MusicKey) {
@@ -66,7 +67,7 @@ pub view InstrumentPicker() {
     <combobox.MultiSelect
       id="instruments"
       placeholder="Add an instrument"
-      chosen={session.plan.instruments.map(as_option)}
+      chosen={current.plan.instruments.map(as_option)}
       options={@matches.map(as_option)}
       on.search={@search = value}
       on.change={session.make(

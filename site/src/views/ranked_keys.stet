@@ -3,7 +3,7 @@ import extra/data_table { column }
 import ../choice
 import ../rules/standings { Standing, standings }
 import ../rules/wording { signed }
-import ../session
+import ../current
 
 pub view RankedKeys() {
   live columns = [
@@ -14,7 +14,7 @@ pub view RankedKeys() {
     column("trumpet", "B♭ trumpet", sortable: false),
     column("guitar", "Guitar", sortable: false),
   ]
-  live table = data_table.table(standings(session.plan), row => "{row.shift}", @columns)
+  live table = data_table.table(standings(current.plan), row => "{row.shift}", @columns)
   live why_empty = if choice.has_only_hard_keys {
     "They’re all hard for the organist. You can still pick one under “Every key at a glance”."
   } else {

@@ -10,6 +10,7 @@ import ../rules/organist { Organist }
 import ../rules/plan { Part }
 import ../rules/sections { Coverage }
 import ../rules/service { Chorister }
+import ../current
 import ../session
 import ../store
 
@@ -17,30 +18,30 @@ pub view Singers() {
   <p class="hint">
     "Tick who’s here, and give their lowest and highest easy notes. Middle C is C4."
   </p>
-  for part in session.plan.parts { <SectionRoll part={part}/> }
+  for part in current.plan.parts { <SectionRoll part={part}/> }
   <SittingOut/>
   <label>
     "A note is in reach when"
-    <select value={session.plan.coverage} on.change={session.make(:set_coverage(value))}>
+    <select value={current.plan.coverage} on.change={session.make(:set_coverage(value))}>
       <option value={Coverage.someone.name}>"someone on the part can sing it"</option>
       <option value={Coverage.everyone.name}>"everyone on the part can sing it"</option>
     </select>
   </label>
   <label>
     "The organist can play"
-    <select value={session.plan.organist} on.change={session.make(:set_organist(value))}>
+    <select value={current.plan.organist} on.change={session.make(:set_organist(value))}>
       for organist in Organist.all { <option value={organist.name}>{organist.label}</option> }
     </select>
   </label>
 }
 
 fn add_singer(part: Part) {
-  session.make(:add_singer(session.piece.id, part.id))
+  session.make(:add_singer(current.piece.id, part.id))
   if store.service.singers.last() is some(added) { Window.focus("singer-{added.id}") }
 }
 
 view SectionRoll(part: Part) {
-  live singers = store.service.seated(session.piece, part.id)
+  live singers = store.service.seated(current.piece, part.id)
 
   <section class="roll voice-{color_of(part)}" tabindex="-1">
     <header>
@@ -49,7 +50,7 @@ view SectionRoll(part: Part) {
         if @singers.is_empty() {
           "no singers yet"
         } else {
-          "{session.plan.singing(part).size} of {@singers.size} here"
+          "{current.plan.singing(part).size} of {@singers.size} here"
         }
       </span>
       <button
@@ -66,7 +67,7 @@ view SectionRoll(part: Part) {
 }
 
 view SittingOut() {
-  live singers = store.service.seated(session.piece, none)
+  live singers = store.service.seated(current.piece, none)
 
   if not @singers.is_empty() {
     <section class="roll sitting-out" tabindex="-1">
@@ -114,13 +115,13 @@ view SingerRow(singer: Chorister) {
 }
 
 view SingerMenu(singer: Chorister) {
-  live part_id = session.piece.seats.get(singer.id)
+  live part_id = current.piece.seats.get(singer.id)
 
   fn seat(on_part: Int?) { session.make(session.in_piece(:seat(singer.id, on_part))) }
 
   <menus.Menu class="ghost icon small more" aria-label="More for {singer.title()}">
     view label() { <Icon name={icons.ellipsis_vertical}/> }
-    for part in session.plan.parts {
+    for part in current.plan.parts {
       if @part_id == part.id { continue }
       <menus.MenuItem on.click={seat(part.id)}>"Move to {part.title()}"</menus.MenuItem>
     }

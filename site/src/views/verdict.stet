@@ -2,16 +2,16 @@
 import ./warnings { Warnings }
 import ../choice
 import ../rules/wording
-import ../session
+import ../current
 
 pub view Verdict() {
-  live verdict = wording.verdict(session.plan)
+  live verdict = wording.verdict(current.plan)
 
   <section class="verdict" class.stuck={choice.ranked.is_empty()} aria-live="polite">
     // The title changes with each key that's typed in it.
     <p class="piece" aria-live="off">
-      if not session.plan.title.is_blank() { "{session.plan.title.trim()} · " }
-      "Written in {session.plan.original_key.name()}"
+      if not current.plan.title.is_blank() { "{current.plan.title.trim()} · " }
+      "Written in {current.plan.original_key.name()}"
     </p>
     <h2>{@verdict.headline}</h2>
     for i, reason in @verdict.reasons key i { <p class="reason">{reason}</p> }
