@@ -1,10 +1,10 @@
-import json
 import test_tabs { css, open_tab, wait }
 import ./rules/example { sunday }
 import ./rules/keys { MusicKey }
 import ./rules/notes { usual_note }
 import ./rules/plan { NoteRange, Plan, range }
 import ./rules/sections { Coverage }
+import ./views/helpers { open_with }
 
 with test_tabs
 
@@ -72,9 +72,7 @@ test "the page calls comfortable just the keys that a plain model does" (
     plan.singers[i].range = plan.singers[i].range.map(it => nudged(it, ends))
   }
 
-  tab = open_tab("/")
-  tab.store(:local, "plan", json.encode(plan))
-
+  tab = open_with(plan)
   expected = List.filled_by(25, i => i - 12).filter(shift => everything_is_sung(plan, shift))
   for figures in [".shift.comfortable small", ".ranked tbody td:nth-child(2)"] {
     shown = tab.texts(css(figures)).filter_map(text => text.replace("−", "-").to_int())
@@ -87,8 +85,7 @@ test "the page calls comfortable just the keys that a plain model does" (
 test "singers who can reach the whole piano have all 25 keys, until a part needs all of it" {
   var plan = copy sunday
   for edit singer in plan.singers { singer.range = range("A0", "C8") }
-  tab = open_tab("/")
-  tab.store(:local, "plan", json.encode(plan))
+  tab = open_with(plan)
   expect tab.count(css(".ranked .rank")) == 25
   tab.click("The music")
   tab.type("Lowest note for Bass", "A0")

@@ -1,20 +1,13 @@
 // Every piece of the page has to show the one key, and say of it what the plain model does.
-import json
-import test_tabs { BrowserTab, css, open_blank_tab }
+import test_tabs { BrowserTab, css }
 import ./rules/choirs { made_up }
 import ./rules/example { sunday }
 import ./rules/model
 import ./rules/organist { Organist }
 import ./rules/plan { Part, Plan, Singer, range }
+import ./views/helpers { open_with }
 
 with test_tabs
-
-fn open_with(plan: Plan) -> BrowserTab {
-  tab = open_blank_tab()
-  tab.store(:local, "plan", json.encode(plan))
-  tab.visit("/")
-  tab
-}
 
 fn signed(move: Int) -> Text {
   if move > 0 { "+{move}" } else { "{move}".replace("-", "−") }

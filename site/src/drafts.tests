@@ -1,8 +1,7 @@
-import json
 import random
-import test_tabs { BrowserTab, css, open_blank_tab }
+import test_tabs { BrowserTab, css }
 import ./rules/example { sunday }
-import ./rules/helpers { first_plan }
+import ./views/helpers { open_with, saved_plan }
 
 // From the lowest up.
 const good: List<Text> = ["C3", "F♯3", "D4", "G4", "D5"]
@@ -31,8 +30,7 @@ fn Model.move_focus(edit self, to: Int?) {
 fn label(field: Int) -> Text { "{NoteField.all[field].label} note for Tenor" }
 
 fn saved_row(tab: BrowserTab) -> List<Text> {
-  plan = first_plan(tab.stored(:local, "plan")) else panic("A plan is saved.")
-  tenor = plan.parts[2]
+  tenor = saved_plan(tab).parts[2]
   [tenor.range.low.label(), tenor.range.high.label(), tenor.first_note?.label() else ""]
 }
 
@@ -48,9 +46,7 @@ test "however a row is typed in, a mistake changes nothing and is never left uns
   var rng = random.new(u32(each(0..4)))
   row: List<Text> = ["F♯3", "G4", "D4"]
   var model = Model { stood: row, typed: row }
-  tab = open_blank_tab()
-  tab.store(:local, "plan", json.encode(sunday))
-  tab.visit("/")
+  tab = open_with(sunday)
   tab.click("The music")
 
   for _ in 0..50 {

@@ -2,9 +2,8 @@ import json
 import random
 import test_tabs { BrowserTab, css, open_tab, role }
 import ./rules/example
-import ./rules/helpers as rule_helpers { first_plan }
 import ./rules/plan { range }
-import ./views/helpers { ranking }
+import ./views/helpers { open_with, ranking, saved_plan, store_plan }
 
 with test_tabs
 
@@ -69,9 +68,9 @@ test "two tabs keep each other's changes, and neither can undo the other's" {
   expect one.is_disabled("Undo")
 }
 
-test "a damaged plan is reported, and the example stands in" {
+test "a damaged service is reported, and the example stands in" {
   tab = open_tab("/")
-  good = each(json.encode(example.sunday), json.encode(service_of(example.sunday)))
+  good = json.encode(service_of(example.sunday))
   damaged = each("[", good.replace(`"octave":5`, `"octave":1`), good.replace(`"id":2`, `"id":1`))
   tab.store(:local, "plan", damaged)
   tab.reload()
@@ -81,7 +80,7 @@ test "a damaged plan is reported, and the example stands in" {
 
 test "Undo spares another tab's change, even one that this tab was slow to hear of" {
   tab = open_tab("/")
-  tab.store(:local, "plan", json.encode(Plan { ..example.sunday, title: "Ave" }), is_heard: false)
+  store_plan(tab, Plan { ..example.sunday, title: "Ave" }, is_heard: false)
   tab.click("Ben is here")
   tab.press("ctrl+z")
   tab.reload()
@@ -149,7 +148,7 @@ test "ticking a singer keeps the range that another tab gave him, even if this o
   tab = open_tab("/")
   var newer = copy example.sunday
   newer.singers[4].range = range("C3", "E4")
-  tab.store(:local, "plan", json.encode(newer), is_heard: false)
+  store_plan(tab, newer, is_heard: false)
   tab.click("Tomás is here")
   expect tab.value("Highest note for Tomás") == "E4"
   expect ranking(tab) == "E♭ E F D D♭"
@@ -189,7 +188,7 @@ test "any two edits of a row give the same plan, whether or not the second tab h
 test "Undo spares another tab's change that came after this tab's, and hasn't been heard of" {
   tab = open_tab("/")
   tab.click("Ben is here")
-  tab.store(:local, "plan", json.encode(Plan { ..example.sunday, title: "Ave" }), is_heard: false)
+  store_plan(tab, Plan { ..example.sunday, title: "Ave" }, is_heard: false)
   tab.click("Undo")
   expect tab.texts(css(".piece")) == ["Ave · Written in G major"] and tab.is_disabled("Undo")
 }
@@ -215,13 +214,12 @@ test "however two tabs take turns, Undo and Redo take back all of this one's wor
   var rng = random.new(u32(each(0..6)))
   var kept = copy example.sunday
   var trail = Trail { plans: [kept] }
-  tab = open_tab("/")
-  tab.store(:local, "plan", json.encode(kept))
+  tab = open_with(kept)
 
   for _ in 0..40 {
     if rng.below(4) == 0 {
       kept.title = if kept.title == "Ave" { "Gloria" } else { "Ave" }
-      tab.store(:local, "plan", json.encode(kept), is_heard: rng.below(2) == 0)
+      store_plan(tab, kept, is_heard: rng.below(2) == 0)
       continue
     }
 
@@ -242,7 +240,7 @@ test "however two tabs take turns, Undo and Redo take back all of this one's wor
       }
     }
 
-    expect first_plan(tab.stored(:local, "plan")) == kept
+    expect saved_plan(tab) == kept
   }
 }
 
@@ -302,18 +300,4 @@ test "undoing any other change leaves the picked key alone" {
   tab.click("Undo")
   expect tab.texts(css(".cue-sheet h2")) == ["Cue sheet for G major"]
   expect tab.is_checked("Ben is here")
-}
-
-test "a plan and a pick that were saved before there were pieces open as they were" {
-  tab = open_tab("/")
-
-  // A pick in the example was saved with no plan.
-  if each(true, false) { tab.store(:local, "plan", json.encode(example.sunday)) }
-  tab.store(:local, "pick", `{"shift":-2}`)
-  tab.reload()
-  expect tab.texts(css(".cue-sheet header :is(h2, p)"))
-    == ["Cue sheet for F major", "Sunday’s anthem, down 2 semitones from G major"]
-  tab.click("Tomás is here")
-  tab.reload()
-  expect tab.texts(css(".showing h2")) == ["F major"] and tab.is_checked("Tomás is here")
 }

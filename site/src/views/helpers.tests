@@ -1,4 +1,29 @@
-import test_tabs { BrowserTab, css, open_tab }
+import json
+import test_tabs { BrowserTab, css, open_blank_tab, open_tab }
+import ../rules/plan { Plan }
+import ../rules/service { Service, read_service, service_of }
+
+// Saves a service of this one piece, as another tab would. A frozen tab doesn't hear of that.
+pub fn store_plan(tab: BrowserTab, plan: Plan, is_heard: Bool = true) {
+  tab.store(:local, "plan", json.encode(service_of(plan)), is_heard: is_heard)
+}
+
+pub fn open_with(plan: Plan) -> BrowserTab {
+  tab = open_blank_tab()
+  store_plan(tab, plan)
+  tab.visit("/")
+  tab
+}
+
+pub fn saved_service(tab: BrowserTab) -> Service {
+  read_service(tab.stored(:local, "plan") else "") else panic("A service is saved.")
+}
+
+// The first piece that's saved, with those who sing it.
+pub fn saved_plan(tab: BrowserTab) -> Plan {
+  service = saved_service(tab)
+  service.plan_of(service.pieces[0])
+}
 
 // The keynotes in the table of comfortable keys, from the top.
 pub fn ranking(tab: BrowserTab) -> Text {

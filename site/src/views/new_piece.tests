@@ -1,8 +1,7 @@
 // New piece changes the page under the pointer, and she may press it twice.
 import random
 import test_tabs { BrowserTab, css, open_blank_tab, open_tab, wait }
-import ./helpers { summary }
-import ../rules/service { Service, read_service }
+import ./helpers { saved_service, summary }
 
 with test_tabs
 
@@ -70,8 +69,6 @@ test "on a phone, a second tap picks no key for the new piece" {
 
 type Start = example | damaged | edited | two_pieces
 
-fn saved(tab: BrowserTab) -> Service? { read_service(try tab.stored(:local, "plan")) }
-
 test "in any window, a second press of the same spot adds a piece or does nothing" {
   set_time_limit(5m)
   (width, start) = (each(390, 800, 1100, 1920), Start.all[each(0..4)])
@@ -88,12 +85,12 @@ test "in any window, a second press of the same spot adds a piece or does nothin
   spot = on_the_button(tab, across: 0.05 + 0.9 * rng.float(), down: 0.1 + 0.8 * rng.float())
   by_finger = rng.below(2) == 0
   press_at(tab, spot, by_finger: by_finger)
-  once = saved(tab) else panic("The new piece was saved.")
+  once = saved_service(tab)
   picks = tab.stored(:local, "pick")
   wait(if width < 1100 { 1s } else { 1m })
   press_at(tab, spot, by_finger: by_finger)
 
-  var twice = saved(tab) else panic("It's still saved.")
+  var twice = saved_service(tab)
   twice.pieces.truncate(once.pieces.size)
   expect twice == once and tab.stored(:local, "pick") == picks
   expect tab.is_focused("Title") and tab.value("Title") == ""

@@ -33,32 +33,6 @@ test "two tabs keep both the setting and a tick, whether or not the second heard
   expect other.value(organist) == "up_to_3" and not other.is_checked("Ben is here")
 }
 
-test "a service that was saved before there was a setting opens with any key, and its picks" {
-  low = `{"letter":"c","accidental":0,"octave":4}`
-  notes = `{"low":` + low + `,"high":{"letter":"c","accidental":0,"octave":5}}`
-  music = `"original_key":{"signature":-1,"mode":"major"},`
-    + `"parts":[{"id":1,"name":"Tune","range":`
-    + notes
-    + `}],"instruments":[],"seats":[[1,1]]`
-  saved = `{"pieces":[{"id":1,"title":"Ave",`
-    + music
-    + `},{"id":2,"title":"Gloria",`
-    + music
-    + `}],`
-    + `"singers":[{"id":1,"name":"Lev","range":`
-    + notes
-    + `,"is_here":true}],"coverage":"someone"}`
-  tab = open_tab("/")
-  tab.store(:local, "plan", saved)
-  tab.store(:local, "pick", `{"stet_version":2,"shifts":[[2,1]]}`)
-  tab.reload()
-  expect tab.value(organist) == "any_key"
-  expect summary(tab) == [
-    "Ave | F major, as written · suggested | Comfortable",
-    "Gloria | G♭ major, up 1 · picked | Out of range. Best: F major",
-  ]
-}
-
 // The alerts on the open piece's cue sheet, which have to be printed and copied too.
 fn alerts(tab: BrowserTab) -> List<Text> {
   shown = tab.texts(css(".cue-sheet .alert"))

@@ -1,5 +1,5 @@
-import json
 import test_tabs { css, open_tab }
+import ./helpers { store_plan }
 import ../rules/example { sunday }
 import ../rules/keys { Mode, all_keys }
 import ../rules/model
@@ -24,7 +24,7 @@ test "in every key, each card names the key that its interval spells" {
   tab.click("As written")
   for original_key in Mode.all.flat_map(all_keys) {
     plan = Plan { ..sunday, original_key, instruments: Instrument.all.map(it => it) }
-    tab.store(:local, "plan", json.encode(plan))
+    store_plan(tab, plan)
     read_in = tab.texts(css(".instrument strong"))
     expect read_in == plan.instruments.map(it => model.written_key(it, original_key))
     for i, said in tab.texts(css(".instrument p")) {

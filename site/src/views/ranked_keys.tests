@@ -1,5 +1,5 @@
-import json
 import test_tabs { BrowserTab, css, open_tab }
+import ./helpers { open_with }
 import ../rules/example { sunday }
 import ../rules/notes { usual_note }
 import ../rules/plan { NoteRange, Part, Plan, Singer, range }
@@ -58,9 +58,8 @@ fn choir_of_forty() -> Plan {
 }
 
 fn open_at_1280(plan: Plan) -> BrowserTab {
-  tab = open_tab("/")
+  tab = open_with(plan)
   tab.resize(1280, 800)
-  tab.store(:local, "plan", json.encode(plan))
   tab
 }
 

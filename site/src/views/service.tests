@@ -1,8 +1,7 @@
 // The whole service on the page: against a plain model, and at a large size.
-import json
 import random
-import test_tabs { BrowserTab, css, open_blank_tab, open_tab, role }
-import ./helpers { allow, open_piece, summary }
+import test_tabs { BrowserTab, css, open_tab }
+import ./helpers { allow, open_piece, open_with, summary }
 import ../rules/example { sunday }
 import ../rules/model
 import ../rules/organist { Organist }
@@ -199,8 +198,8 @@ test "so they do while the organist's limit comes and goes, which never alters a
   }
 }
 
-// An old plan of forty singers that's picked in F major, grown to twelve pieces. Only Ben can reach
-// the top of the tenors' part in that key.
+// Forty singers, and twelve pieces that are picked in F major. Only Ben can reach the top of
+// the tenors' part in that key.
 fn twelve_pieces(width: Int) -> BrowserTab {
   var plan = copy sunday
   for id in 10..=40 {
@@ -208,10 +207,8 @@ fn twelve_pieces(width: Int) -> BrowserTab {
     plan.singers.push(Singer { ..like, id, name: "Maria Magdalena van der Westhuizen {id}" })
   }
 
-  tab = open_blank_tab()
-  tab.store(:local, "plan", json.encode(plan))
-  tab.store(:local, "pick", `{"shift":-2}`)
-  tab.visit("/")
+  tab = open_with(plan)
+  tab.click("F major, down 2 semitones")
   tab.resize(width, 800)
   expect tab.texts(css(".showing h2")) == ["F major"] and summary(tab).is_empty()
   for number in 2..=12 {

@@ -2,10 +2,9 @@
 import json
 import random
 import test_tabs { BrowserTab, css, open_tab }
-import ./helpers { open_piece, showing }
+import ./helpers { open_piece, saved_service, showing }
 import ../rules/keys { Shift }
 import ../rules/picks { Picks }
-import ../rules/service { read_service }
 
 with test_tabs
 
@@ -134,7 +133,7 @@ fn saved_picks(tab: BrowserTab) -> Picks {
 }
 
 fn saved(tab: BrowserTab) -> Saved {
-  service = read_service(tab.stored(:local, "plan") else "") else panic("A tick has saved it.")
+  service = saved_service(tab)
   Saved {
     is_idris_here: service.singers[6].is_here,
     picks: service.pieces.map(piece => saved_picks(tab).of(piece.id).map(it => Int(it))),
