@@ -1,5 +1,5 @@
 import test_tabs { css, open_tab, wait }
-import ./rules/example { sunday }
+import ./rules/helpers as rule_helpers { sunday }
 import ./rules/keys { MusicKey }
 import ./rules/notes { usual_note }
 import ./rules/plan { NoteRange, Plan, range }

@@ -1,7 +1,7 @@
 // Every piece of the page has to show the one key, and say of it what the plain model does.
 import test_tabs { BrowserTab, css }
 import ./rules/choirs { made_up }
-import ./rules/example { sunday }
+import ./rules/helpers as rule_helpers { sunday }
 import ./rules/model
 import ./rules/organist { Organist }
 import ./rules/plan { Part, Plan, Singer, range }

@@ -1,6 +1,6 @@
 import random
 import test_tabs { BrowserTab, css }
-import ./rules/example { sunday }
+import ./rules/helpers as rule_helpers { sunday }
 import ./views/helpers { open_with, saved_plan }
 
 // From the lowest up.

@@ -7,8 +7,7 @@ import ./rules/changes { Change, PieceChange }
 import ./rules/history { Direction, History }
 import ./rules/keys { Shift }
 import ./rules/picks { Picks }
-import ./rules/plan { Plan }
-import ./rules/service { service_of }
+import ./rules/service { Service }
 import ./rules/steps { Step, changing, picking, replacing }
 import ./rules/work { Work }
 import ./store
@@ -82,9 +81,7 @@ pub fn pick(shift: Shift?) {
 }
 
 // These two return false if they did nothing.
-pub fn start_over(with_plan: Plan) -> Bool {
-  replace_all(Work { service: service_of(with_plan), picks: Picks {} })
-}
+pub fn start_over(service: Service) -> Bool { replace_all(Work { service, picks: Picks {} }) }
 
 pub fn bring_back() -> Bool {
   store.catch_up()

@@ -1,8 +1,9 @@
 import json
 import random
 import test_tabs { BrowserTab, css, open_tab, role }
-import ./rules/example
-import ./rules/plan { range }
+import ./rules/example { example_service }
+import ./rules/helpers as rule_helpers { sunday }
+import ./rules/plan { Plan, range }
 import ./views/helpers { open_with, ranking, saved_plan, store_plan }
 
 with test_tabs
@@ -70,7 +71,7 @@ test "two tabs keep each other's changes, and neither can undo the other's" {
 
 test "a damaged service is reported, and the example stands in" {
   tab = open_tab("/")
-  good = json.encode(service_of(example.sunday))
+  good = json.encode(example_service)
   damaged = each("[", good.replace(`"octave":5`, `"octave":1`), good.replace(`"id":2`, `"id":1`))
   tab.store(:local, "plan", damaged)
   tab.reload()
@@ -80,7 +81,7 @@ test "a damaged service is reported, and the example stands in" {
 
 test "Undo spares another tab's change, even one that this tab was slow to hear of" {
   tab = open_tab("/")
-  store_plan(tab, Plan { ..example.sunday, title: "Ave" }, is_heard: false)
+  store_plan(tab, Plan { ..sunday, title: "Ave" }, is_heard: false)
   tab.click("Ben is here")
   tab.press("ctrl+z")
   tab.reload()
@@ -140,13 +141,12 @@ test "every text field is saved as it's typed in, and its typing is one step of 
 
   expect typed_in >= 17
   for _ in 0..typed_in { tab.click("Undo") }
-  expect tab.is_disabled("Undo")
-    and tab.stored(:local, "plan") == json.encode(service_of(example.sunday))
+  expect tab.is_disabled("Undo") and tab.stored(:local, "plan") == json.encode(example_service)
 }
 
 test "ticking a singer keeps the range that another tab gave him, even if this one hasn't heard" {
   tab = open_tab("/")
-  var newer = copy example.sunday
+  var newer = copy sunday
   newer.singers[4].range = range("C3", "E4")
   store_plan(tab, newer, is_heard: false)
   tab.click("Tomás is here")
@@ -188,7 +188,7 @@ test "any two edits of a row give the same plan, whether or not the second tab h
 test "Undo spares another tab's change that came after this tab's, and hasn't been heard of" {
   tab = open_tab("/")
   tab.click("Ben is here")
-  store_plan(tab, Plan { ..example.sunday, title: "Ave" }, is_heard: false)
+  store_plan(tab, Plan { ..sunday, title: "Ave" }, is_heard: false)
   tab.click("Undo")
   expect tab.texts(css(".piece")) == ["Ave · Written in G major"] and tab.is_disabled("Undo")
 }
@@ -212,7 +212,7 @@ type Trail { plans: List<Plan>, at: Int = 0 }
 test "however two tabs take turns, Undo and Redo take back all of this one's work and no other" {
   set_time_limit(120s)
   var rng = random.new(u32(each(0..6)))
-  var kept = copy example.sunday
+  var kept = copy sunday
   var trail = Trail { plans: [kept] }
   tab = open_with(kept)
 

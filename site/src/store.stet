@@ -2,14 +2,15 @@
 // last cleared. All three are changed only by `save`.
 import json
 import storage
-import ./rules/example
+import ./rules/example { example_service }
 import ./rules/picks { Picks }
-import ./rules/service { Service, read_service, service_of }
+import ./rules/saved_text { read_service, read_work }
+import ./rules/service { Service }
 import ./rules/steps { Step }
-import ./rules/work { Work, read_work, work_of }
+import ./rules/work { Work, work_of }
 
 // These keys are older than the names here, and browsers have work saved under them.
-live service_slot = storage.slot("plan", service_of(example.sunday), from_text: read_service)
+live service_slot = storage.slot("plan", example_service, from_text: read_service)
 live picks_slot = storage.slot("pick", Picks {})
 live copy_slot = storage.slot<Work?>(copy_key, none, from_text: read_copy)
 

@@ -1,15 +1,15 @@
 import ./choirs { made_up }
-import ./example { sunday }
+import ./example { example_service }
+import ./helpers { first_plan, service_of, sunday }
 import ./notes { note_named }
 import ./plan { Plan, Singer }
 import ./ranking { suggested_shift }
-import ./service { service_of }
 import ./standings { standings }
-import ./voices { fresh_plan, voice_of }
+import ./voices { fresh_service, voice_of }
 import ./wording { verdict }
 
 fn after(changes: [Change]) -> Service {
-  var service = service_of(sunday)
+  var service = example_service
   for change in changes { apply(edit service, change) }
   service
 }
@@ -20,7 +20,7 @@ test "a new singer starts with no range" {
 }
 
 test "a fresh start's rows have the usual range for each part" {
-  expect fresh_plan().singers.filter_map(singer => singer.range?.label())
+  expect fresh_service().singers.filter_map(singer => singer.range?.label())
     == ["C4 to G5", "G3 to D5", "C3 to G4", "F2 to D4"]
 }
 
@@ -34,18 +34,18 @@ test "a part leaves its singers on the roll, and the last part stays" {
   plan = service.plan_of(service.pieces[0])
   expect plan.parts.map(part => part.name) == ["Bass"]
   expect plan.singers.map(singer => singer.name) == ["Walter", "Kofi"]
-  expect service.singers == service_of(sunday).singers
+  expect service.singers == example_service.singers
 }
 
 test "a fresh plan is comfortable as it stands" {
-  expect service_of(fresh_plan()).is_sound() and suggested_shift(fresh_plan()) == 0
+  expect fresh_service().is_sound() and suggested_shift(first_plan(fresh_service())) == 0
 }
 
 // These are small enough that most of them name something, though some don't.
 type SmallId = Int where 0 <= it <= 11
 
 test "no series of changes leaves a service unsound" (steps: List<(u8, SmallId, SmallId)>) {
-  var service = service_of(sunday)
+  var service = example_service
   for (kind, id, part_id) in steps {
     piece_id = 1 + Int(kind) / 64
     apply(edit service, match kind % 15 {
@@ -141,7 +141,7 @@ test "a piece is moved or removed, unless it or its place has gone" {
   expect order_after(idle) == [1, 2, 3]
 }
 
-expect after([:remove_piece(1)]) == service_of(sunday)
+expect after([:remove_piece(1)]) == example_service
 
 // The part that a singer joins in a second piece, when added to the anthem's third part.
 fn part_joined(name: Str, others: [Str]) -> Int? {

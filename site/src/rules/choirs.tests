@@ -1,12 +1,12 @@
 // Makes up choirs. Ranges that were drawn freely would seldom share a key, so each singer's is
 // drawn near to the part.
 import random
+import ./helpers { service_of }
 import ./instruments { Instrument }
 import ./keys { Mode, MusicKey }
 import ./model
 import ./notes { Letter, Note, PianoNote }
 import ./plan { NoteRange, Part, Plan, Singer }
-import ./service { service_of }
 
 const part_names = ["Descant", "Soprano", "Mezzo", "Alto", "Tenor", "Baritone", "Bass"]
 

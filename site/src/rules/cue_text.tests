@@ -1,10 +1,10 @@
 import ./choirs { made_up }
+import ./helpers { service_of }
 import ./keys { Shift }
 import ./model
 import ./organist { Organist }
 import ./picks { Picks }
 import ./plan { Plan }
-import ./service { service_of }
 import ./sheets { sheet_of }
 
 test "a made-up choir's cues are the plain model's" (seed: u32, shift: Shift, organist: Organist) {

@@ -1,7 +1,8 @@
+import ./example { example_service }
 import ./keys { MusicKey, key_named }
 import ./plan { Plan }
 import ./sections { Coverage, Section, Span }
-import ./service { read_service }
+import ./service { Chorister, Piece, Service, first_piece_id }
 
 pub fn span(ends: (Int, Int)) -> Span { Span { low: ends.0, high: ends.1 } }
 
@@ -15,8 +16,29 @@ pub fn section(
 
 pub fn named(name: Str) -> MusicKey { key_named(name) else panic("That isn't a key.") }
 
-// The first piece of some saved text, with those who sing it.
-pub fn first_plan(saved: Str?) -> Plan? {
-  service = try read_service(try saved)
-  service.plan_of(service.pieces[0])
+// The first piece, with those who sing it.
+pub fn first_plan(service: Service) -> Plan { service.plan_of(service.pieces[0]) }
+
+// The example's anthem, which most tests of a single piece start from.
+pub const sunday = first_plan(example_service)
+
+// A service with just the one piece.
+pub fn service_of(plan: Plan) -> Service {
+  piece = Piece {
+    id: first_piece_id,
+    title: plan.title,
+    original_key: plan.original_key,
+    parts: plan.parts,
+    instruments: plan.instruments,
+    seats: Map.of(plan.singers, it => (it.id, it.part_id)),
+  }
+
+  singers = plan.singers.map(it => Chorister {
+    id: it.id,
+    name: it.name,
+    range: it.range,
+    is_here: it.is_here,
+  })
+
+  Service { pieces: [piece], singers, coverage: plan.coverage, organist: plan.organist }
 }

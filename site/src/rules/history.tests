@@ -1,14 +1,13 @@
 import ./changes { Change }
-import ./example { sunday }
+import ./example { example_service }
 import ./picks { Picks }
-import ./service { service_of }
 import ./steps { changing }
 
 fn renaming(before: Work, name: Str) -> Step {
   changing(before, Change.update_singer(1, :name(name)))
 }
 
-const start = Work { service: service_of(sunday), picks: Picks {} }
+const start = Work { service: example_service, picks: Picks {} }
 
 test "a history leads to the service that its latest change, Undo or Redo left, and to no other" {
   step = renaming(start, "Zoe")

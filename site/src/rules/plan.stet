@@ -30,7 +30,7 @@ pub type LoneNote = low(PianoNote) | high(PianoNote)
 LoneNote is Json
 
 // A singer who has no range yet counts for nothing. A lone note is only kept to be shown again.
-pub data Singer is Json {
+pub data Singer {
   key id: Int,
   name: Text,
   part_id: Int,
@@ -49,6 +49,7 @@ pub fn singer_title(name: Str) -> Str {
 
 pub fn Singer.title(self) -> Str { singer_title(@name) }
 
+// It's worked out from a Service, and is never saved.
 pub data Plan {
   title: Text,
   original_key: MusicKey,
@@ -58,9 +59,6 @@ pub data Plan {
   instruments: List<Instrument> = [:trumpet_b_flat],
   organist: Organist = :any_key,
 }
-
-// Before there were pieces, this is what the browser kept, and such text still has to be read.
-pub Plan is Json { is_saved = true }
 
 pub fn Plan.singers_of(self, part: Part) -> List<Singer> {
   @singers.filter(singer => singer.part_id == part.id)

@@ -1,6 +1,5 @@
 import ./choirs { made_up }
-import ./example { sunday }
-import ./helpers { first_plan }
+import ./helpers { sunday }
 import ./keys { Mode, all_keys }
 import ./model
 import ./ranking { ranked_shifts }
@@ -33,26 +32,5 @@ test "from every key, at every move and setting, the hard keys are the plain mod
       plan = Plan { ..sunday, original_key, organist }
       expect all_shifts().all(it => plan.is_hard(it) == (model.hardness(plan, it) is not none))
     }
-  }
-}
-
-test "a plan that was saved when every singer had a range opens as it was" {
-  low = `{"letter":"b","accidental":-1,"octave":2}`
-  notes = `{"low":` + low + `,"high":{"letter":"e","accidental":0,"octave":4}}`
-  saved = `{"title":"Ave","original_key":{"signature":1,"mode":"major"},`
-    + `"parts":[{"id":3,"name":"Tenor","range":`
-    + notes
-    + `}],`
-    + `"singers":[{"id":7,"name":"","part_id":3,"range":`
-    + notes
-    + `,"is_here":false}],`
-    + `"coverage":"everyone","instruments":["horn_f"]}`
-  expect first_plan(saved) == Plan {
-    title: "Ave",
-    original_key: MusicKey { signature: 1, mode: :major },
-    parts: [Part { id: 3, name: "Tenor", range: range("Bb2", "E4") }],
-    singers: [Singer { id: 7, name: "", part_id: 3, range: range("Bb2", "E4"), is_here: false }],
-    coverage: :everyone,
-    instruments: [:horn_f],
   }
 }

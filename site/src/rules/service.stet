@@ -41,38 +41,9 @@ pub data Service {
 
 pub Service is Json { is_saved = true }
 
+// The id of the one piece that a service starts with. A pick from before there were pieces is for
+// it.
 pub const first_piece_id = 1
-
-// A service with just the one piece.
-pub fn service_of(plan: Plan) -> Service {
-  var seats = Map<Int, Int>()
-  for singer in plan.singers { seats[singer.id] = singer.part_id }
-  piece = Piece {
-    id: first_piece_id,
-    title: plan.title,
-    original_key: plan.original_key,
-    parts: plan.parts,
-    instruments: plan.instruments,
-    seats,
-  }
-
-  Service {
-    pieces: [piece],
-    singers: plan.singers.map(as_chorister),
-    coverage: plan.coverage,
-    organist: plan.organist,
-  }
-}
-
-fn as_chorister(singer: Singer) -> Chorister {
-  Chorister {
-    id: singer.id,
-    name: singer.name,
-    range: singer.range,
-    is_here: singer.is_here,
-    lone_note: singer.lone_note,
-  }
-}
 
 pub fn Piece.has_part(self, id: Int) -> Bool { @parts.any(part => part.id == id) }
 
@@ -99,27 +70,6 @@ pub fn Service.is_sound(self) -> Bool {
   0 < Set.of(@pieces.map(piece => piece.id)).size == @pieces.size
     and Set.of(@singers.map(singer => singer.id)).size == @singers.size
     and @pieces.all(piece => piece.is_sound(@singers))
-}
-
-// Reads what the browser has saved, which may be a Plan from before there were pieces.
-pub fn read_service(text: Str) -> Service? {
-  claim if result is some(service) { service.is_sound() }
-
-  found = json.try_decode<Service>(text) else service_of(try json.try_decode<Plan>(text))
-  if found.is_sound() { found } else { none }
-}
-
-pub proof fn is_read_back_as_saved(service: Service) {
-  claim if service.is_sound() { read_service(json.encode(service)) == service }
-
-  found = json.try_decode<Service>(json.encode(service)) else return
-  prove found == service
-  prove every i, piece in found.pieces {
-    piece.id == service.pieces[i].id
-      and piece.is_sound(found.singers) == service.pieces[i].is_sound(service.singers)
-  }
-
-  prove found.is_sound() == service.is_sound()
 }
 
 pub fn Service.piece(self, id: Int) -> Piece? { @pieces.first_where(piece => piece.id == id) }

@@ -1,5 +1,6 @@
 import ./choirs { made_up }
-import ./example { sunday }
+import ./example { example_service }
+import ./helpers { service_of, sunday }
 
 test "a plan is the same after it has been made a service's one piece" (seed: u32) {
   plan = made_up(seed)
@@ -8,7 +9,7 @@ test "a plan is the same after it has been made a service's one piece" (seed: u3
 }
 
 test "a singer with no seat is on the roll, and not in the piece" {
-  var service = service_of(sunday)
+  var service = example_service
   _ = service.pieces[0].seats.swap_remove(6)
   piece = service.pieces[0]
   expect service.plan_of(piece).singers == sunday.singers.filter(it => it.name != "Ben")
@@ -24,7 +25,7 @@ test "untitled pieces are numbered once there are several, whatever their order"
 }
 
 test "each way that a service can be unsound" {
-  var service = service_of(sunday)
+  var service = example_service
   match each(0..7) {
     0 => service.pieces.clear()
     1 => service.pieces.push(copy service.pieces[0])

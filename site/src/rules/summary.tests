@@ -1,10 +1,9 @@
 import ./choirs { made_up }
-import ./example { sunday }
+import ./helpers { service_of, sunday }
 import ./model
 import ./organist { Organist }
 import ./picks { Picks }
 import ./plan { range }
-import ./service { service_of }
 import ./sheets { sheet_of }
 
 fn summary_at(plan: Plan, pick: Shift?) -> Summary {

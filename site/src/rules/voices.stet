@@ -1,6 +1,7 @@
 // The usual voices, which give a fresh start its rows, and a part its clef.
 import ./keys { MusicKey }
-import ./plan { NoteRange, Part, Plan, Singer, range }
+import ./plan { NoteRange, Part, range }
+import ./service { Chorister, Piece, Service, first_piece_id }
 import ./staff { Clef }
 
 // `part` is what such a voice might be given to sing, and `singer` what an amateur can reach.
@@ -22,12 +23,22 @@ fn distance(one: NoteRange, other: NoteRange) -> Int {
 }
 
 // Four parts in C major, where one row of singers stands for each whole section.
-pub fn fresh_plan() -> Plan {
-  var parts = List<Part>(), singers = List<Singer>()
+pub fn fresh_service() -> Service {
+  var parts = List<Part>(), singers = List<Chorister>(), seats = Map<Int, Int>()
   for id, voice in Voice.all {
     parts.push(Part { id, name: voice.title, range: voice.part })
-    singers.push(Singer { id, name: voice.plural, part_id: id, range: voice.singer })
+    singers.push(Chorister { id, name: voice.plural, range: voice.singer })
+    seats[id] = id
   }
 
-  Plan { title: "", original_key: MusicKey { signature: 0, mode: :major }, parts, singers }
+  piece = Piece {
+    id: first_piece_id,
+    title: "",
+    original_key: MusicKey { signature: 0, mode: :major },
+    parts,
+    instruments: [:trumpet_b_flat],
+    seats,
+  }
+
+  Service { pieces: [piece], singers, coverage: :someone }
 }

@@ -1,6 +1,5 @@
 import ./choirs { made_up }
-import ./example { sunday }
-import ./helpers { named, section }
+import ./helpers { named, section, sunday }
 import ./keys { Mode, all_keys }
 import ./model
 import ./notes { usual_note }

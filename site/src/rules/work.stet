@@ -1,9 +1,9 @@
 // All that the director has made: the service, and the keys that she has picked for it.
 import json { Json }
-import ./example
+import ./example { example_service }
 import ./picks { Picks }
-import ./service { Service, service_of }
-import ./voices { fresh_plan }
+import ./service { Service }
+import ./voices { fresh_service }
 
 pub data Work { service: Service, picks: Picks }
 
@@ -11,15 +11,7 @@ pub Work is Json { is_saved = true }
 
 // Picks aside, it's just what Start over gives.
 pub fn Work.is_untouched(self) -> Bool {
-  @service == service_of(example.sunday) or @service == service_of(fresh_plan())
-}
-
-// Reads the copy of what Start over cleared.
-pub fn read_work(text: Str) -> Work? {
-  claim if result is some(work) { work.service.is_sound() }
-
-  found = try json.try_decode<Work>(text)
-  if found.service.is_sound() { found } else { none }
+  @service == example_service or @service == fresh_service()
 }
 
 // A piece that was removed may have left a pick behind, which is no part of her work.

@@ -1,7 +1,9 @@
 import json
 import test_tabs { BrowserTab, css, open_blank_tab, open_tab }
+import ../rules/helpers as rule_helpers { first_plan, service_of }
 import ../rules/plan { Plan }
-import ../rules/service { Service, read_service, service_of }
+import ../rules/saved_text { read_service }
+import ../rules/service { Service }
 
 // Saves a service of this one piece, as another tab would. A frozen tab doesn't hear of that.
 pub fn store_plan(tab: BrowserTab, plan: Plan, is_heard: Bool = true) {
@@ -19,11 +21,7 @@ pub fn saved_service(tab: BrowserTab) -> Service {
   read_service(tab.stored(:local, "plan") else "") else panic("A service is saved.")
 }
 
-// The first piece that's saved, with those who sing it.
-pub fn saved_plan(tab: BrowserTab) -> Plan {
-  service = saved_service(tab)
-  service.plan_of(service.pieces[0])
-}
+pub fn saved_plan(tab: BrowserTab) -> Plan { first_plan(saved_service(tab)) }
 
 // The keynotes in the table of comfortable keys, from the top.
 pub fn ranking(tab: BrowserTab) -> Text {

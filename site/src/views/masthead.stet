@@ -5,10 +5,9 @@ import widgets/toasts
 import ./inputs
 import ../choice
 import ../drafts
-import ../rules/example
-import ../rules/plan { Plan }
-import ../rules/service { service_of }
-import ../rules/voices { fresh_plan }
+import ../rules/example { example_service }
+import ../rules/service { Service }
+import ../rules/voices { fresh_service }
 import ../session
 import ../store
 
@@ -42,7 +41,7 @@ pub view Masthead() {
       <menus.MenuItem aria-describedby="what-goes" on.click={start_afresh()}>
         "With my own choir"
       </menus.MenuItem>
-      <menus.MenuItem aria-describedby="what-goes" on.click={_ = start_over(example.sunday)}>
+      <menus.MenuItem aria-describedby="what-goes" on.click={_ = start_over(example_service)}>
         "With the example"
       </menus.MenuItem>
       if store.kept_copy is not none {
@@ -61,7 +60,7 @@ pub view Welcome() {
       "What was saved here couldn’t be read, so this is the example."
     </p>
   }
-  if store.service == service_of(example.sunday) {
+  if store.service == example_service {
     <p class="welcome">
       "This is an example, with the best tenor away. Tick Tomás to bring him back, or "
       <button class="link" on.click={start_afresh()}>"enter your own choir"</button>
@@ -71,10 +70,10 @@ pub view Welcome() {
 }
 
 fn start_afresh() {
-  if start_over(fresh_plan()) { inputs.show_music() }
+  if start_over(fresh_service()) { inputs.show_music() }
 }
 
-fn start_over(replacement: Plan) -> Bool {
+fn start_over(replacement: Service) -> Bool {
   if not session.start_over(replacement) { return false }
   drafts.discard_all()
   toasts.show(

@@ -1,6 +1,6 @@
 import test_tabs { css, open_tab }
 import ./helpers { store_plan }
-import ../rules/example { sunday }
+import ../rules/helpers as rule_helpers { sunday }
 import ../rules/keys { Mode, all_keys }
 import ../rules/model
 import ../rules/plan { Plan }

@@ -1,6 +1,6 @@
 import test_tabs { BrowserTab, css, open_tab }
 import ./helpers { open_with }
-import ../rules/example { sunday }
+import ../rules/helpers as rule_helpers { sunday }
 import ../rules/notes { usual_note }
 import ../rules/plan { NoteRange, Part, Plan, Singer, range }
 

@@ -2,7 +2,7 @@
 import random
 import test_tabs { BrowserTab, css, open_tab }
 import ./helpers { allow, open_piece, open_with, summary }
-import ../rules/example { sunday }
+import ../rules/helpers as rule_helpers { sunday }
 import ../rules/model
 import ../rules/organist { Organist }
 import ../rules/plan { Plan, Singer, range }
