@@ -50,8 +50,8 @@ fn nudged(notes: NoteRange, ends: (Nudge, Nudge)) -> NoteRange {
 // A plain model, which asks each singer about each note.
 fn everything_is_sung(plan: Plan, shift: Int) -> Bool {
   for part in plan.parts {
-    here =
-      plan.singers.filter(it => it.is_here and it.part_id == part.id).filter_map(it => it.range)
+    on_part = plan.seats.filter(it => it.part_id == part.id).map(it => it.singer)
+    here = on_part.filter(it => it.is_here).filter_map(it => it.range)
     for written in part.range.low.pitch()..=part.range.high.pitch() {
       able = here.count(it => it.low.pitch() <= written + shift <= it.high.pitch())
       if able == 0 or (plan.coverage == :everyone and able < here.size) { return false }
@@ -69,7 +69,7 @@ test "the page calls comfortable just the keys that a plain model does" (
   set_time_limit(120s)
   var plan = Plan { ..sunday, original_key, coverage }
   for i, ends in nudges {
-    plan.singers[i].range = plan.singers[i].range.map(it => nudged(it, ends))
+    plan.seats[i].singer.range = plan.seats[i].singer.range.map(it => nudged(it, ends))
   }
 
   tab = open_with(plan)
@@ -84,7 +84,7 @@ test "the page calls comfortable just the keys that a plain model does" (
 
 test "singers who can reach the whole piano have all 25 keys, until a part needs all of it" {
   var plan = copy sunday
-  for edit singer in plan.singers { singer.range = range("A0", "C8") }
+  for edit seat in plan.seats { seat.singer.range = range("A0", "C8") }
   tab = open_with(plan)
   expect tab.count(css(".ranked .rank")) == 25
   tab.click("The music")

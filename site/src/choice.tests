@@ -1,10 +1,10 @@
 // Every piece of the page has to show the one key, and say of it what the plain model does.
 import test_tabs { BrowserTab, css }
 import ./rules/choirs { made_up }
-import ./rules/helpers as rule_helpers { sunday }
+import ./rules/helpers as rule_helpers { seated, sunday }
 import ./rules/model
 import ./rules/organist { Organist }
-import ./rules/plan { Part, Plan, Singer, range }
+import ./rules/plan { Part, Plan, Seat, range }
 import ./views/helpers { open_with }
 
 with test_tabs
@@ -179,15 +179,13 @@ test "those choirs have every way that a limit can bear on the suggestion" {
 
 // Made-up choirs almost never have such a conflict.
 test "three parts that conflict when no two do are named, and the fourth isn't" {
-  var parts = List<Part>(), singers = List<Singer>()
+  var parts = List<Part>(), seats = List<Seat>()
   for id, notes in ["C4 D4", "C4 D4 E4", "D4 E4", "C4 E4"] {
     parts.push(Part { id, name: sunday.parts[id].name, range: range("C4", "C4") })
-    for note in notes.split(' ') {
-      singers.push(Singer { id: singers.size, name: note, part_id: id, range: range(note, note) })
-    }
+    for note in notes.split(' ') { seats.push(seated(seats.size, note, id, range(note, note))) }
   }
 
-  plan = Plan { ..sunday, parts, singers }
+  plan = Plan { ..sunday, parts, seats }
   expect model.conflicts(plan) == [["Soprano", "Tenor", "Bass"]]
   expect_page(plan, 2)
 }

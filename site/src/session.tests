@@ -147,7 +147,7 @@ test "every text field is saved as it's typed in, and its typing is one step of 
 test "ticking a singer keeps the range that another tab gave him, even if this one hasn't heard" {
   tab = open_tab("/")
   var newer = copy sunday
-  newer.singers[4].range = range("C3", "E4")
+  newer.seats[4].singer.range = range("C3", "E4")
   store_plan(tab, newer, is_heard: false)
   tab.click("Tomás is here")
   expect tab.value("Highest note for Tomás") == "E4"
@@ -225,10 +225,10 @@ test "however two tabs take turns, Undo and Redo take back all of this one's wor
 
     is_ours = kept == trail.plans[trail.at]
     if rng.below(3) == 0 {
-      singer = rng.below(kept.singers.size)
-      tab.click("{kept.singers[singer].name} is here")
+      at = rng.below(kept.seats.size)
+      tab.click("{kept.seats[at].singer.name} is here")
       earlier: List<Plan> = if is_ours { trail.plans[..trail.at + 1] } else { [kept] }
-      kept.singers[singer].is_here = not kept.singers[singer].is_here
+      kept.seats[at].singer.is_here = not kept.seats[at].singer.is_here
       trail = Trail { plans: earlier + [kept], at: earlier.size }
     } else {
       is_redo = rng.below(3) == 0

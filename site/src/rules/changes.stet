@@ -4,9 +4,9 @@ import ./entry { Notes }
 import ./instruments { Instrument }
 import ./keys { MusicKey }
 import ./organist { Organist }
-import ./plan { LoneNote, NoteRange, Part, range }
+import ./plan { LoneNote, NoteRange, Part, Singer, range }
 import ./sections { Coverage }
-import ./service { Chorister, Piece, Service, has_singer }
+import ./service { Piece, Service, has_singer }
 
 // An update has just the detail that was edited. The rest of the row, as it was last drawn, may be
 // older than what another tab has saved.
@@ -35,7 +35,7 @@ pub type Change =
   | update_singer(id: Int, detail: SingerDetail)
   | remove_singer(id: Int)
 
-spec fn is_about_singer(change: Change, singer: Chorister) -> Bool {
+spec fn is_about_singer(change: Change, singer: Singer) -> Bool {
   match change {
     :update_singer(id, _) => id == singer.id
     :remove_singer(id) => id == singer.id
@@ -51,7 +51,7 @@ spec fn is_about_piece(change: Change, piece: Piece) -> Bool {
   }
 }
 
-spec fn gives_range(change: Change, singer: Chorister) -> Bool {
+spec fn gives_range(change: Change, singer: Singer) -> Bool {
   match change {
     :update_singer(id, :range(_)) => id == singer.id
     else => false
@@ -79,7 +79,7 @@ spec fn has_taken_effect(change: Change, service: Service) -> Bool {
   }
 }
 
-spec fn has_taken_effect_in(change: PieceChange, piece: Piece, roll: [Chorister]) -> Bool {
+spec fn has_taken_effect_in(change: PieceChange, piece: Piece, roll: [Singer]) -> Bool {
   match change {
     :set_key(original) => piece.original_key == original
     :update_part(id, :notes(notes)) => every part in piece.parts {
@@ -204,7 +204,7 @@ spec fn spares_the_rest(change: PieceChange, before: Piece, after: Piece) -> Boo
   after.id == before.id and keeps_parts and keeps_seats
 }
 
-fn update_piece(edit piece: Piece, change: PieceChange, roll: [Chorister]) {
+fn update_piece(edit piece: Piece, change: PieceChange, roll: [Singer]) {
   claim if (old piece).is_sound(roll) { piece.is_sound(roll) }
   claim if (old piece).is_sound(roll) { has_taken_effect_in(change, piece, roll) }
   claim spares_the_rest(change, old piece, piece)
@@ -285,7 +285,7 @@ fn add_singer(edit service: Service, piece_id: Int, part_id: Int) {
   added_in = service.piece(piece_id) else return
   joined = added_in.parts.first_where(it => it.id == part_id) else return
   id = unused_id(service.singers.map(singer => singer.id))
-  service.singers.push(Chorister { id, name: "", range: none })
+  service.singers.push(Singer { id, name: "", range: none })
   service.pieces =
     service.pieces.map(piece => with_seat(piece, id, first_seat(piece, piece_id, joined)))
 
@@ -327,13 +327,13 @@ fn first_seat(piece: Piece, added_in: Int, joined: Part) -> Int? {
   piece.parts.first_where(part => unicode.name_key(part.name) == wanted)?.id
 }
 
-fn update_singer(edit roll: List<Chorister>, id: Int, detail: SingerDetail) {
+fn update_singer(edit roll: List<Singer>, id: Int, detail: SingerDetail) {
   position = roll.find_where(it => it.id == id) else return
   edit singer = roll[position]
   match detail {
     :name(name) => singer.name = name
-    :range(notes) => singer = Chorister { ..singer, range: notes, lone_note: none }
-    :no_range(lone_note) => singer = Chorister { ..singer, range: none, lone_note }
+    :range(notes) => singer = Singer { ..singer, range: notes, lone_note: none }
+    :no_range(lone_note) => singer = Singer { ..singer, range: none, lone_note }
     :is_here(is_here) => singer.is_here = is_here
   }
 }

@@ -1,8 +1,8 @@
 import ./choirs { made_up }
 import ./example { example_service }
-import ./helpers { first_plan, service_of, sunday }
+import ./helpers { first_plan, seated, service_of, sunday }
 import ./notes { note_named }
-import ./plan { Plan, Singer }
+import ./plan { Plan }
 import ./ranking { suggested_shift }
 import ./standings { standings }
 import ./voices { fresh_service, voice_of }
@@ -33,7 +33,7 @@ test "a part leaves its singers on the roll, and the last part stays" {
   service = after([1, 2, 3, 4].map(id => Change.update_piece(1, :remove_part(id))))
   plan = service.plan_of(service.pieces[0])
   expect plan.parts.map(part => part.name) == ["Bass"]
-  expect plan.singers.map(singer => singer.name) == ["Walter", "Kofi"]
+  expect plan.seats.map(seat => seat.singer.name) == ["Walter", "Kofi"]
   expect service.singers == example_service.singers
 }
 
@@ -72,7 +72,7 @@ test "no series of changes leaves a service unsound" (steps: List<(u8, SmallId, 
 
 test "a singer can be added to a saved plan that has the largest id" {
   var plan = copy sunday
-  plan.singers[0].id = Int.max_value()
+  plan.seats[0].singer.id = Int.max_value()
   var service = service_of(plan)
   apply(edit service, :add_singer(1, 1))
   expect service.singers.size == 10 and service.is_sound()
@@ -82,7 +82,7 @@ test "a part and a singer can be added whatever ids are in use" (part_id: Int, i
   var service = service_of(Plan {
     ..sunday,
     parts: [Part { ..sunday.parts[0], id: part_id }],
-    singers: [Singer { ..sunday.singers[0], id, part_id }],
+    seats: [seated(id, "Amara", part_id, range("C4", "A5"))],
   })
 
   apply(edit service, :update_piece(1, :add_part))
@@ -98,7 +98,7 @@ test "nothing that's done to a new singer changes the answer, short of giving a 
   before = made_up(seed)
   var service = service_of(before)
   apply(edit service, :add_singer(1, part_id))
-  id = before.singers.size
+  id = before.seats.size
   for (kind, other_part) in steps {
     apply(edit service, match kind % 5 {
       0 => :update_singer(id, :name("Lev"))

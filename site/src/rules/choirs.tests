@@ -1,12 +1,12 @@
 // Makes up choirs. Ranges that were drawn freely would seldom share a key, so each singer's is
 // drawn near to the part.
 import random
-import ./helpers { service_of }
+import ./helpers { seated, service_of }
 import ./instruments { Instrument }
 import ./keys { Mode, MusicKey }
 import ./model
 import ./notes { Letter, Note, PianoNote }
-import ./plan { NoteRange, Part, Plan, Singer }
+import ./plan { NoteRange, Part, Plan, Seat }
 
 const part_names = ["Descant", "Soprano", "Mezzo", "Alto", "Tenor", "Baritone", "Bass"]
 
@@ -31,7 +31,7 @@ fn Dice.range(edit self, one: Int, other: Int) -> NoteRange {
 
 pub fn made_up(seed: u32) -> Plan {
   var dice = Dice { rng: random.new(seed) }
-  var parts = List<Part>(), singers = List<Singer>()
+  var parts = List<Part>(), seats = List<Seat>()
   drift = if dice.is_one_in(2) { 0 } else { dice.roll(-13, 13) }
   for id, name in part_names[..dice.roll(1, 7)] {
     low = dice.roll(21, 96)
@@ -47,35 +47,29 @@ pub fn made_up(seed: u32) -> Plan {
       bottom = low + away - dice.roll(-1, 6)
       top = high + away + dice.roll(-1, 6)
       range = dice.range(bottom, top)
-      number = singers.size
-      singers.push(Singer {
-        id: number,
-        name: "No. {number}",
-        part_id: id,
-        range,
-        is_here: not dice.is_one_in(6),
-      })
+      number = seats.size
+      seats.push(seated(number, "No. {number}", id, range, is_here: not dice.is_one_in(6)))
     }
   }
 
   // Then a part's id isn't its position.
   dice.rng.shuffle(edit parts)
-  dice.rng.shuffle(edit singers)
+  dice.rng.shuffle(edit seats)
   var plan = Plan {
     title: "Anthem",
     original_key: MusicKey { signature: dice.roll(-7, 7), mode: Mode.all[dice.roll(0, 1)] },
     parts,
-    singers,
+    seats,
     coverage: if dice.is_one_in(4) { :everyone } else { :someone },
     instruments: Instrument.all.filter(_ => dice.is_one_in(4)),
   }
 
   // Some have been added, and have no range yet.
   while dice.is_one_in(3) {
-    id = plan.singers.size
+    id = plan.seats.size
     part_id = dice.roll(0, plan.parts.size - 1)
-    added = Singer { id, name: "No. {id}", part_id, range: none, is_here: not dice.is_one_in(3) }
-    plan.singers.insert(dice.roll(0, id), added)
+    added = seated(id, "No. {id}", part_id, none, is_here: not dice.is_one_in(3))
+    plan.seats.insert(dice.roll(0, id), added)
   }
 
   plan
@@ -88,8 +82,9 @@ test "the made-up choirs have every common kind of answer" {
   bests = plans.filter_map(plan => model.ranking(plan).first())
   expect bests.size >= 15 and bests.has(0) and bests.any(it => it < 0) and bests.any(it => it > 0)
   for is_here in [false, true] {
-    expect plans.count(plan => plan.singers.any(it => it.range is none and it.is_here == is_here))
-      >= 3
+    expect plans.count(
+      plan => plan.seats.any(it => it.singer.range is none and it.singer.is_here == is_here)
+    ) >= 3
   }
 
   for size in [1, 2] {

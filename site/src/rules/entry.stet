@@ -1,8 +1,8 @@
 // Reads the notes that are typed for a part or a singer. They're read together, so that the two
 // ends of a range can be changed in either order.
 import ./notes { PianoNote, parse_note }
-import ./plan { LoneNote, NoteRange, Part }
-import ./service { Chorister, Service }
+import ./plan { LoneNote, NoteRange, Part, Singer }
+import ./service { Service }
 
 pub table NoteField | label: Str {
   low               | "Lowest"
@@ -19,7 +19,7 @@ pub fn part_entry(part: Part) -> Entry {
   :given(Notes { range: part.range, first_note: part.first_note })
 }
 
-pub fn singer_entry(singer: Chorister) -> Entry {
+pub fn singer_entry(singer: Singer) -> Entry {
   if singer.range is some(range) { :given(Notes { range }) } else { :awaited(singer.lone_note) }
 }
 

@@ -2,8 +2,8 @@
 // G.
 import ./keys { MusicKey }
 import ./notes { note_named }
-import ./plan { Part, range }
-import ./service { Chorister, Piece, Service, first_piece_id }
+import ./plan { Part, Singer, range }
+import ./service { Piece, Service, first_piece_id }
 
 const anthem = Piece {
   id: first_piece_id,
@@ -22,15 +22,15 @@ const anthem = Piece {
 pub const example_service = Service {
   pieces: [anthem],
   singers: [
-    Chorister { id: 1, name: "Amara", range: range("C4", "A5") },
-    Chorister { id: 2, name: "June", range: range("A3", "F5") },
-    Chorister { id: 3, name: "Ruth", range: range("F3", "C5") },
-    Chorister { id: 4, name: "Mei", range: range("G3", "D5") },
-    Chorister { id: 5, name: "Tomás", range: range("C3", "A4"), is_here: false },
-    Chorister { id: 6, name: "Ben", range: range("C3", "F4") },
-    Chorister { id: 7, name: "Idris", range: range("Bb2", "Eb4") },
-    Chorister { id: 8, name: "Walter", range: range("E2", "C4") },
-    Chorister { id: 9, name: "Kofi", range: range("G2", "E4") },
+    Singer { id: 1, name: "Amara", range: range("C4", "A5") },
+    Singer { id: 2, name: "June", range: range("A3", "F5") },
+    Singer { id: 3, name: "Ruth", range: range("F3", "C5") },
+    Singer { id: 4, name: "Mei", range: range("G3", "D5") },
+    Singer { id: 5, name: "Tomás", range: range("C3", "A4"), is_here: false },
+    Singer { id: 6, name: "Ben", range: range("C3", "F4") },
+    Singer { id: 7, name: "Idris", range: range("Bb2", "Eb4") },
+    Singer { id: 8, name: "Walter", range: range("E2", "C4") },
+    Singer { id: 9, name: "Kofi", range: range("G2", "E4") },
   ],
   coverage: :someone,
 }

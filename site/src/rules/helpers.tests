@@ -1,8 +1,8 @@
 import ./example { example_service }
 import ./keys { MusicKey, key_named }
-import ./plan { Plan }
+import ./plan { NoteRange, Plan, Seat, Singer }
 import ./sections { Coverage, Section, Span }
-import ./service { Chorister, Piece, Service, first_piece_id }
+import ./service { Piece, Service, first_piece_id }
 
 pub fn span(ends: (Int, Int)) -> Span { Span { low: ends.0, high: ends.1 } }
 
@@ -15,6 +15,10 @@ pub fn section(
 }
 
 pub fn named(name: Str) -> MusicKey { key_named(name) else panic("That isn't a key.") }
+
+pub fn seated(id: Int, name: Str, part_id: Int, range: NoteRange?, is_here: Bool = true) -> Seat {
+  Seat { singer: Singer { id, name, range, is_here }, part_id }
+}
 
 // The first piece, with those who sing it.
 pub fn first_plan(service: Service) -> Plan { service.plan_of(service.pieces[0]) }
@@ -30,15 +34,9 @@ pub fn service_of(plan: Plan) -> Service {
     original_key: plan.original_key,
     parts: plan.parts,
     instruments: plan.instruments,
-    seats: Map.of(plan.singers, it => (it.id, it.part_id)),
+    seats: Map.of(plan.seats, it => (it.singer.id, it.part_id)),
   }
 
-  singers = plan.singers.map(it => Chorister {
-    id: it.id,
-    name: it.name,
-    range: it.range,
-    is_here: it.is_here,
-  })
-
+  singers = plan.seats.map(it => it.singer)
   Service { pieces: [piece], singers, coverage: plan.coverage, organist: plan.organist }
 }

@@ -120,7 +120,8 @@ pub fn capo(concert: MusicKey) -> Text {
 }
 
 fn present(plan: Plan, part: Part) -> List<Singer> {
-  plan.singers.filter(it => it.is_here and it.part_id == part.id and it.range is not none)
+  on_part = plan.seats.filter(it => it.part_id == part.id).map(it => it.singer)
+  on_part.filter(it => it.is_here and it.range is not none)
 }
 
 fn is_within(sound: Int, range: NoteRange?) -> Bool {
@@ -204,7 +205,8 @@ pub fn conflicts(plan: Plan) -> List<List<Text>> {
 
 // What's said of those who are ticked and have no range.
 pub fn not_counted(plan: Plan) -> List<Text> {
-  var names = plan.singers.filter(it => it.is_here and it.range is none).map(it => it.name)
+  singers = plan.seats.map(it => it.singer)
+  var names = singers.filter(it => it.is_here and it.range is none).map(it => it.name)
   last = names.pop() else return []
   who = if names.is_empty() { "{last} isn’t" } else { "{names.join(", ")} and {last} aren’t" }
   ["{who} counted yet, as no range has been given."]

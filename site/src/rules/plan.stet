@@ -29,43 +29,44 @@ pub data Part is Json { key id: Int, name: Text, range: NoteRange, first_note: P
 pub type LoneNote = low(PianoNote) | high(PianoNote)
 LoneNote is Json
 
-// A singer who has no range yet counts for nothing. A lone note is only kept to be shown again.
-pub data Singer {
+// Someone on the roll. Without a range they count for nothing, and a lone note is only kept to be
+// shown again.
+pub data Singer is Json {
   key id: Int,
   name: Text,
-  part_id: Int,
   range: NoteRange?,
   is_here: Bool = true,
   lone_note: LoneNote? = none,
 } where range is none or lone_note is none
 
+// A singer, and the part that they sing in one piece.
+pub data Seat { singer: Singer, part_id: Int }
+
 pub fn Part.title(self) -> Str {
   if @name.is_blank() { "Unnamed part" } else { @name.trim() }
 }
 
-pub fn singer_title(name: Str) -> Str {
-  if name.is_blank() { "Unnamed singer" } else { name.trim() }
+pub fn Singer.title(self) -> Str {
+  if @name.is_blank() { "Unnamed singer" } else { @name.trim() }
 }
-
-pub fn Singer.title(self) -> Str { singer_title(@name) }
 
 // It's worked out from a Service, and is never saved.
 pub data Plan {
   title: Text,
   original_key: MusicKey,
   parts: List<Part>,
-  singers: List<Singer>,
+  seats: List<Seat>,
   coverage: Coverage = :someone,
   instruments: List<Instrument> = [:trumpet_b_flat],
   organist: Organist = :any_key,
 }
 
-pub fn Plan.singers_of(self, part: Part) -> List<Singer> {
-  @singers.filter(singer => singer.part_id == part.id)
+pub fn Plan.seats_of(self, part: Part) -> List<Seat> {
+  @seats.filter(seat => seat.part_id == part.id)
 }
 
-pub fn Plan.singing(self, part: Part) -> List<Singer> {
-  @singers.filter(singer => singer.part_id == part.id and singer.is_here)
+pub fn Plan.singing(self, part: Part) -> List<Seat> {
+  @seats.filter(seat => seat.part_id == part.id and seat.singer.is_here)
 }
 
 pub fn Plan.section(self, part: Part) -> Section {
@@ -74,19 +75,19 @@ pub fn Plan.section(self, part: Part) -> Section {
 
   // Nobody is counted on who is away, who sings another part, or who has given no range.
   claim every voice in result.voices {
-    any singer in @singers {
-      singer.is_here and singer.part_id == part.id and singer.range?.span() == voice
+    any seat in @seats {
+      seat.singer.is_here and seat.part_id == part.id and seat.singer.range?.span() == voice
     }
   }
 
   // Nobody who is here is overlooked.
-  claim every singer in @singers {
-    if singer.is_here and singer.part_id == part.id and singer.range is some(given) {
+  claim every seat in @seats {
+    if seat.singer.is_here and seat.part_id == part.id and seat.singer.range is some(given) {
       result.voices.has(given.span())
     }
   }
 
-  voices = @singing(part).filter_map(singer => singer.range?.span())
+  voices = @singing(part).filter_map(seat => seat.singer.range?.span())
   Section { written: part.range.span(), voices, coverage: @coverage }
 }
 
@@ -96,26 +97,26 @@ pub fn Plan.choir(self) -> List<Section> {
   @parts.map(part => @section(part))
 }
 
-spec fn is_stretched(plan: Plan, singer: Singer, shift: Shift) -> Bool {
-  given = singer.range else return false
-  singer.is_here and any part in plan.parts {
+spec fn is_stretched(plan: Plan, seat: Seat, shift: Shift) -> Bool {
+  given = seat.singer.range else return false
+  seat.singer.is_here and any part in plan.parts {
     is_too_low = part.range.low.pitch() + shift < given.low.pitch()
     is_too_high = part.range.high.pitch() + shift > given.high.pitch()
-    part.id == singer.part_id and (is_too_low or is_too_high)
+    part.id == seat.part_id and (is_too_low or is_too_high)
   }
 }
 
 // Those who are here, and would have to leave some of their part to others.
-pub fn Plan.stretched(self, shift: Shift) -> List<Singer> {
-  claim every singer in result { @singers.has(singer) }
-  claim every singer in @singers { result.has(singer) == is_stretched(self, singer, shift) }
+pub fn Plan.stretched(self, shift: Shift) -> List<Seat> {
+  claim every seat in result { @seats.has(seat) }
+  claim every seat in @seats { result.has(seat) == is_stretched(self, seat, shift) }
 
   @parts.flat_map(part => @stretched_on(part, shift))
 }
 
-pub fn Plan.stretched_on(self, part: Part, shift: Shift) -> List<Singer> {
+pub fn Plan.stretched_on(self, part: Part, shift: Shift) -> List<Seat> {
   sung = part.range.span().moved(shift)
-  @singing(part).filter(singer => singer.range is some(given) and not given.span().covers(sung))
+  @singing(part).filter(seat => seat.singer.range is some(given) and not given.span().covers(sung))
 }
 
 // Whether the choir's key has more sharps or flats than the organist can play. The original never

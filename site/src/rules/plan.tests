@@ -11,7 +11,7 @@ test "without the best tenor, the anthem has to come down" {
 
 test "with him, the key that stretches nobody is still the best" {
   var plan = copy sunday
-  for edit singer in plan.singers { singer.is_here = true }
+  for edit seat in plan.seats { seat.singer.is_here = true }
   expect ranked_shifts(plan) == [-4, -2, -3, 0, -1, -5, -6, 1, 2]
 }
 

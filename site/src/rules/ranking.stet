@@ -1,6 +1,6 @@
 // The comfortable keys, best first.
 import ./keys { Shift }
-import ./plan { Part, Plan, Singer }
+import ./plan { Part, Plan, Seat }
 import ./sections { Section, Span, all_shifts, is_comfortable }
 
 // With a whole tone to spare, more room isn't worth going further from the composer's key.
@@ -142,9 +142,9 @@ fn notes_missed(choir: [Section], shift: Shift) -> Int {
   choir.sum(section => section.missed(shift).size)
 }
 
-proof fn counts_a_part(singers: [Singer], sung: Span) {
-  claim singers.filter_map(singer => singer.range?.span()).count(voice => not voice.covers(sung))
-    == singers.filter(singer => singer.range is some(given) and not given.span().covers(sung)).size
+proof fn counts_a_part(seats: [Seat], sung: Span) {
+  claim seats.filter_map(seat => seat.singer.range?.span()).count(voice => not voice.covers(sung))
+    == seats.filter(seat => seat.singer.range is some(given) and not given.span().covers(sung)).size
 }
 
 proof fn adds_up_by_part(plan: Plan, parts: [Part], shift: Shift) {
@@ -181,28 +181,28 @@ pub proof fn best_stretches_fewest(plan: Plan, other: Shift) {
   counts_the_stretched(plan, best)
 }
 
-proof fn has_the_same_voices(singers: [Singer], part: Part) {
-  spec given = singers.filter(singer => singer.range is not none)
+proof fn has_the_same_voices(seats: [Seat], part: Part) {
+  spec given = seats.filter(seat => seat.singer.range is not none)
   claim identical(
-    singers
-      .filter(singer => singer.part_id == part.id and singer.is_here)
-      .filter_map(singer => singer.range?.span()),
+    seats
+      .filter(seat => seat.part_id == part.id and seat.singer.is_here)
+      .filter_map(seat => seat.singer.range?.span()),
     given
-      .filter(singer => singer.part_id == part.id and singer.is_here)
-      .filter_map(singer => singer.range?.span()),
+      .filter(seat => seat.part_id == part.id and seat.singer.is_here)
+      .filter_map(seat => seat.singer.range?.span()),
   )
 }
 
 // A singer with no range never changes which keys are comfortable, or their order.
-pub proof fn ignores_those_without_a_range(plan: Plan, others: List<Singer>) {
-  require identical(others, plan.singers.filter(singer => singer.range is not none))
+pub proof fn ignores_those_without_a_range(plan: Plan, others: List<Seat>) {
+  require identical(others, plan.seats.filter(seat => seat.singer.range is not none))
 
-  spec without = Plan { ..plan, singers: others }
+  spec without = Plan { ..plan, seats: others }
   claim comfortable_shifts(plan.choir()) == comfortable_shifts(without.choir())
   claim ranked_shifts(plan) == ranked_shifts(without)
 
   prove every part in plan.parts { identical(plan.section(part), without.section(part)) } by {
-    has_the_same_voices(plan.singers, part)
+    has_the_same_voices(plan.seats, part)
   }
 
   prove identical(plan.choir(), without.choir())

@@ -3,9 +3,9 @@ import json { Json }
 import ./instruments { Instrument }
 import ./keys { MusicKey }
 import ./organist { Organist }
-import ./plan { LoneNote, NoteRange, Part }
+import ./plan { LoneNote, NoteRange, Part, Singer }
 import ./sections { Coverage }
-import ./service { Chorister, Piece, Service, first_piece_id }
+import ./service { Piece, Service, first_piece_id }
 import ./work { Work }
 
 pub fn read_service(text: Str) -> Service? {
@@ -69,7 +69,7 @@ fn upgraded(plan: OldPlan) -> Service {
     seats: Map.of(plan.singers, it => (it.id, it.part_id)),
   }
 
-  singers = plan.singers.map(it => Chorister {
+  singers = plan.singers.map(it => Singer {
     id: it.id,
     name: it.name,
     range: it.range,

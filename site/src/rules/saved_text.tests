@@ -1,7 +1,7 @@
 import ./choirs { made_up }
-import ./helpers { first_plan, service_of }
+import ./helpers { first_plan, seated, service_of }
 import ./notes { Note }
-import ./plan { Plan, Singer, range }
+import ./plan { Plan, Seat, range }
 
 test "a plan that was saved when every singer had a range opens as it was" {
   low = `{"letter":"b","accidental":-1,"octave":2}`
@@ -18,7 +18,7 @@ test "a plan that was saved when every singer had a range opens as it was" {
     title: "Ave",
     original_key: MusicKey { signature: 1, mode: :major },
     parts: [Part { id: 3, name: "Tenor", range: range("Bb2", "E4") }],
-    singers: [Singer { id: 7, name: "", part_id: 3, range: range("Bb2", "E4"), is_here: false }],
+    seats: [seated(7, "", 3, range("Bb2", "E4"), is_here: false)],
     coverage: :everyone,
     instruments: [:horn_f],
   }
@@ -44,8 +44,9 @@ fn old_part(part: Part) -> Text {
   "\{\"id\":{part.id},\"name\":\"{part.name}\"{old_range(part.range)}{start}}"
 }
 
-fn old_singer(singer: Singer) -> Text {
-  place = "\"part_id\":{singer.part_id},\"is_here\":{singer.is_here}"
+fn old_singer(seat: Seat) -> Text {
+  singer = seat.singer
+  place = "\"part_id\":{seat.part_id},\"is_here\":{singer.is_here}"
   "\{\"id\":{singer.id},\"name\":\"{singer.name}\",{place}{old_range(singer.range)}}"
 }
 
@@ -55,7 +56,7 @@ fn old_plan(plan: Plan) -> Text {
     "\"title\":\"{plan.title}\"",
     "\"original_key\":\{\"signature\":{signature},\"mode\":\"{mode}\"}",
     "\"parts\":[{plan.parts.map(old_part).join(",")}]",
-    "\"singers\":[{plan.singers.map(old_singer).join(",")}]",
+    "\"singers\":[{plan.seats.map(old_singer).join(",")}]",
     "\"coverage\":\"{plan.coverage.name}\"",
     "\"instruments\":[{plan.instruments.map(it => json.quote(it.name)).join(",")}]",
     "\"organist\":\"{plan.organist.name}\"",

@@ -4,23 +4,8 @@ import json { Json }
 import ./instruments { Instrument }
 import ./keys { MusicKey }
 import ./organist { Organist }
-import ./plan { LoneNote, NoteRange, Part, Plan, Singer, singer_title }
+import ./plan { Part, Plan, Seat, Singer }
 import ./sections { Coverage }
-
-// Someone on the roll. In a piece that they sing, they're one of its Plan's singers.
-pub data Chorister is Json {
-  key id: Int,
-  name: Text,
-  range: NoteRange?,
-  is_here: Bool = true,
-  lone_note: LoneNote? = none,
-} where range is none or lone_note is none
-
-pub fn Chorister.title(self) -> Str { singer_title(@name) }
-
-pub fn Chorister.on_part(self, part_id: Int) -> Singer {
-  Singer { id: @id, name: @name, part_id, range: @range, is_here: @is_here, lone_note: @lone_note }
-}
 
 // `seats` goes from a singer's id to their part's. Whoever isn't in it sits the piece out.
 pub data Piece is Json {
@@ -34,7 +19,7 @@ pub data Piece is Json {
 
 pub data Service {
   pieces: List<Piece>,
-  singers: List<Chorister>,
+  singers: List<Singer>,
   coverage: Coverage,
   organist: Organist = :any_key,
 }
@@ -47,10 +32,10 @@ pub const first_piece_id = 1
 
 pub fn Piece.has_part(self, id: Int) -> Bool { @parts.any(part => part.id == id) }
 
-pub fn has_singer(roll: [Chorister], id: Int) -> Bool { roll.any(singer => singer.id == id) }
+pub fn has_singer(roll: [Singer], id: Int) -> Bool { roll.any(singer => singer.id == id) }
 
 // It has a part, no two parts share an id, and each seat is a real singer's on a real part.
-pub fn Piece.is_sound(self, roll: [Chorister]) -> Bool {
+pub fn Piece.is_sound(self, roll: [Singer]) -> Bool {
   spec are_seats_real = every singer_id, part_id in @seats {
     has_singer(roll, singer_id) and @has_part(part_id)
   }
@@ -81,8 +66,8 @@ pub fn Service.title_of(self, piece: Piece) -> Text {
   piece.title.trim()
 }
 
-pub fn Piece.singers_from(self, roll: [Chorister]) -> List<Singer> {
-  roll.filter_map(singer => singer.on_part(try @seats.get(singer.id)))
+pub fn Piece.seats_from(self, roll: [Singer]) -> List<Seat> {
+  roll.filter_map(singer => Seat { singer, part_id: try @seats.get(singer.id) })
 }
 
 // The piece by itself, with those who sing it. Every answer is worked out from this alone.
@@ -92,23 +77,20 @@ pub fn Service.plan_of(self, piece: Piece) -> Plan {
   claim result.organist == @organist
 
   // Nobody who sits it out is in it, and nobody is on another piece's part.
-  claim every singer in result.singers {
-    piece.seats.get(singer.id) == singer.part_id
-      and any chorister in @singers { singer == chorister.on_part(singer.part_id) }
+  claim every seat in result.seats {
+    piece.seats.get(seat.singer.id) == seat.part_id and @singers.has(seat.singer)
   }
 
   // Nobody who sings it is overlooked.
-  claim every chorister in @singers {
-    if piece.seats.get(chorister.id) is some(part_id) {
-      result.singers.has(chorister.on_part(part_id))
-    }
+  claim every singer in @singers {
+    if piece.seats.get(singer.id) is some(part_id) { result.seats.has(Seat { singer, part_id }) }
   }
 
   Plan {
     title: @title_of(piece),
     original_key: piece.original_key,
     parts: piece.parts,
-    singers: piece.singers_from(@singers),
+    seats: piece.seats_from(@singers),
     coverage: @coverage,
     instruments: piece.instruments,
     organist: @organist,
@@ -116,6 +98,6 @@ pub fn Service.plan_of(self, piece: Piece) -> Plan {
 }
 
 // Those on a part of the piece, or with none, those who sit it out.
-pub fn Service.seated(self, piece: Piece, part_id: Int?) -> List<Chorister> {
+pub fn Service.seated(self, piece: Piece, part_id: Int?) -> List<Singer> {
   @singers.filter(singer => piece.seats.get(singer.id) == part_id)
 }

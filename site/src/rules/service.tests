@@ -12,7 +12,7 @@ test "a singer with no seat is on the roll, and not in the piece" {
   var service = example_service
   _ = service.pieces[0].seats.swap_remove(6)
   piece = service.pieces[0]
-  expect service.plan_of(piece).singers == sunday.singers.filter(it => it.name != "Ben")
+  expect service.plan_of(piece).seats == sunday.seats.filter(it => it.singer.name != "Ben")
   expect service.seated(piece, none).map(it => it.name) == ["Ben"]
   expect service.seated(piece, 3).map(it => it.name) == ["Tomás", "Idris"]
 }

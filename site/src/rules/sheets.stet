@@ -4,10 +4,10 @@ import ./entry { Row }
 import ./keys { MusicKey, Shift }
 import ./notes { Note }
 import ./picks { Picks }
-import ./plan { Plan }
+import ./plan { Plan, Singer }
 import ./ranking { suggested_shift }
 import ./sections
-import ./service { Chorister, Piece, Service }
+import ./service { Piece, Service }
 import ./warnings { warnings }
 import ./wording { sharps_or_flats }
 
@@ -61,9 +61,9 @@ pub fn Sheet.hard_key_notice(self) -> Text? {
   "This key is hard for the organist, with {sharps_or_flats(@new_key())}."
 }
 
-proof fn seats_the_same_singers(roll: [Chorister], piece: Piece) {
+proof fn seats_the_same_singers(roll: [Singer], piece: Piece) {
   spec singing = roll.filter(singer => piece.seats.has(singer.id))
-  claim identical(piece.singers_from(roll), piece.singers_from(singing))
+  claim identical(piece.seats_from(roll), piece.seats_from(singing))
 }
 
 // A piece gets the answer that it would get as the only one, with only its own singers on the roll.

@@ -26,7 +26,7 @@ test "a best key that's an octave away isn't called by the pick's own name" {
   plan = Plan {
     ..sunday,
     parts: [Part { id: 3, name: "Tenor", range: range("C4", "F5") }],
-    singers: sunday.singers[4..7],
+    seats: sunday.seats[4..7],
   }
 
   expect said_at(plan, 0) == "Out of range. Best: G major, an octave lower"

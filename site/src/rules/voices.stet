@@ -1,7 +1,7 @@
 // The usual voices, which give a fresh start its rows, and a part its clef.
 import ./keys { MusicKey }
-import ./plan { NoteRange, Part, range }
-import ./service { Chorister, Piece, Service, first_piece_id }
+import ./plan { NoteRange, Part, Singer, range }
+import ./service { Piece, Service, first_piece_id }
 import ./staff { Clef }
 
 // `part` is what such a voice might be given to sing, and `singer` what an amateur can reach.
@@ -24,10 +24,10 @@ fn distance(one: NoteRange, other: NoteRange) -> Int {
 
 // Four parts in C major, where one row of singers stands for each whole section.
 pub fn fresh_service() -> Service {
-  var parts = List<Part>(), singers = List<Chorister>(), seats = Map<Int, Int>()
+  var parts = List<Part>(), singers = List<Singer>(), seats = Map<Int, Int>()
   for id, voice in Voice.all {
     parts.push(Part { id, name: voice.title, range: voice.part })
-    singers.push(Chorister { id, name: voice.plural, range: voice.singer })
+    singers.push(Singer { id, name: voice.plural, range: voice.singer })
     seats[id] = id
   }
 

@@ -17,7 +17,7 @@ pub fn abridged(names: [Text]) -> Text? {
 }
 
 pub fn stretched_names(plan: Plan, shift: Shift) -> List<Text> {
-  plan.stretched(shift).map(singer => "{singer.title()}")
+  plan.stretched(shift).map(seat => "{seat.singer.title()}")
 }
 
 pub fn semitones(count: Int) -> Text { count.with_noun("semitone", "semitones") }

@@ -1,14 +1,14 @@
 import ./choirs { made_up }
-import ./helpers { named, section, sunday }
+import ./helpers { named, seated, section, sunday }
 import ./keys { Mode, all_keys }
 import ./model
 import ./notes { usual_note }
 import ./organist { Organist }
-import ./plan { NoteRange, Singer, range }
+import ./plan { NoteRange, range }
 
 fn without(names: [Str]) -> Plan {
   var plan = sunday
-  for edit singer in plan.singers { singer.is_here = not names.has(singer.name) }
+  for edit seat in plan.seats { seat.singer.is_here = not names.has(seat.singer.name) }
   plan
 }
 
@@ -23,10 +23,7 @@ fn duet(ann: NoteRange, bea: NoteRange) -> Plan {
     title: "",
     original_key: named("C major"),
     parts: [Part { id: 1, name: "Tune", range: range("C4", "C5") }],
-    singers: [
-      Singer { id: 1, name: "Ann", part_id: 1, range: ann },
-      Singer { id: 2, name: "Bea", part_id: 1, range: bea },
-    ],
+    seats: [seated(1, "Ann", 1, ann), seated(2, "Bea", 1, bea)],
   }
 }
 
@@ -58,8 +55,8 @@ test "a move that spares singers names them, and abridges more than four" {
   ]
 
   var plan = without([])
-  plan.singers[2].range = range("F3", "B4")
-  plan.singers[7].range = range("E2", "B3")
+  plan.seats[2].singer.range = range("F3", "B4")
+  plan.seats[7].singer.range = range("E2", "B3")
   expect verdict(plan).reasons[0].ends_with("a stretch for June, Ruth, Ben and 2 more.")
 }
 
@@ -100,8 +97,8 @@ test "a move of an octave isn't called by the same name as staying put" {
 test "an octave that only buys room says so" {
   var plan = copy sunday
   plan.parts = [Part { id: 1, name: "Drone", range: range("C4", "C4") }]
-  plan.singers[0].range = range("C4", "C4")
-  plan.singers[1].range = range("Bb4", "D5")
+  plan.seats[0].singer.range = range("C4", "C4")
+  plan.seats[1].singer.range = range("Bb4", "D5")
   expect verdict(plan).headline == "Sing it in G major, an octave higher"
   expect verdict(plan).reasons[0].ends_with(". The written octave works too, with less room.")
 }
@@ -114,7 +111,7 @@ test "whatever the best move, the verdict tells it apart from the piece as it's 
         title: "",
         original_key,
         parts: [Part { id: 1, name: "Drone", range: range("C4", "C4") }],
-        singers: [Singer { id: 1, name: "Lev", part_id: 1, range: only }],
+        seats: [seated(1, "Lev", 1, only)],
       })
 
       expect said.headline != "Sing it in {original_key.name()}"

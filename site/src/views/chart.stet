@@ -80,9 +80,9 @@ view Lane(part: Part) {
     <span class="name">{part.title()}</span>
     for i, run in @section.reach() key i { <Over class="reach" span={run} whole={@compass}/> }
     <div class="voices">
-      for singer in current.plan.singers_of(part) {
-        given = singer.range else continue
-        <div class.away={not singer.is_here}>
+      for seat in current.plan.seats_of(part) key seat.singer.id {
+        given = seat.singer.range else continue
+        <div class.away={not seat.singer.is_here}>
           <Over class="voice" span={given.span()} whole={@compass}/>
         </div>
       }

@@ -1,8 +1,8 @@
 import test_tabs { BrowserTab, css, open_tab }
 import ./helpers { open_with }
-import ../rules/helpers as rule_helpers { sunday }
+import ../rules/helpers as rule_helpers { seated, sunday }
 import ../rules/notes { usual_note }
-import ../rules/plan { NoteRange, Part, Plan, Singer, range }
+import ../rules/plan { NoteRange, Part, Plan, Seat, range }
 
 with test_tabs
 
@@ -40,21 +40,16 @@ test "with no comfortable key, the table says what to try" {
 
 // Ten singers on each part. As it's written, three of each ten can't reach the top note.
 fn choir_of_forty() -> Plan {
-  var singers = List<Singer>()
+  var seats = List<Seat>()
   for part in sunday.parts {
     for i in 1..=10 {
       top = part.range.high.pitch() + (if i <= 3 { -1 } else { 2 })
       reach = NoteRange { low: usual_note(part.range.low.pitch() - 4), high: usual_note(top) }
-      singers.push(Singer {
-        id: singers.size,
-        name: "{part.name} {i}",
-        part_id: part.id,
-        range: reach,
-      })
+      seats.push(seated(seats.size, "{part.name} {i}", part.id, reach))
     }
   }
 
-  Plan { ..sunday, singers }
+  Plan { ..sunday, seats }
 }
 
 fn open_at_1280(plan: Plan) -> BrowserTab {
@@ -88,16 +83,16 @@ test "every column shows, however many the parts and the singers, and however lo
   (part_count, each_stretches) = each((1, 4), (4, 10), (12, 0), (12, 1))
 
   // All the parts are equally tight, so each is named under "Least room".
-  var parts = List<Part>(), singers = List<Singer>()
+  var parts = List<Part>(), seats = List<Seat>()
   for part_id in 0..part_count {
     parts.push(Part { id: part_id, name, range: range("C4", "C5") })
     for i in 0..=each_stretches {
       reach = if i == 0 { range("A3", "E5") } else { range("E4", "G4") }
-      singers.push(Singer { id: singers.size, name, part_id, range: reach })
+      seats.push(seated(seats.size, name, part_id, reach))
     }
   }
 
-  expect_every_column(open_at_1280(Plan { ..sunday, parts, singers }))
+  expect_every_column(open_at_1280(Plan { ..sunday, parts, seats }))
 }
 
 test "five stretched singers are abridged, and the keyboard can bring up all their names" {

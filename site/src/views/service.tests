@@ -2,10 +2,10 @@
 import random
 import test_tabs { BrowserTab, css, open_tab }
 import ./helpers { allow, open_piece, open_with, summary }
-import ../rules/helpers as rule_helpers { sunday }
+import ../rules/helpers as rule_helpers { seated, sunday }
 import ../rules/model
 import ../rules/organist { Organist }
-import ../rules/plan { Plan, Singer, range }
+import ../rules/plan { Plan, Seat, range }
 
 with test_tabs
 
@@ -89,7 +89,7 @@ fn take_a_turn(tab: BrowserTab, edit expected: Model, edit rng: random.Rng, turn
   if pieces.size > 1 { open_piece(tab, piece.plan.title) }
   expected.open_serial = piece.serial
   part = copy piece.plan.parts[rng.below(piece.plan.parts.size)]
-  var singer = copy sunday.singers[rng.below(9)]
+  var singer = copy sunday.seats[rng.below(9)].singer
   tab.click("Today’s singers")
   singer.is_here = tab.is_checked("{singer.name} is here")
 
@@ -110,8 +110,8 @@ fn take_a_turn(tab: BrowserTab, edit expected: Model, edit rng: random.Rng, turn
     3 => {
       tab.click("{singer.name} is here")
       for edit other in pieces {
-        for edit it in other.plan.singers {
-          if it.name == singer.name { it.is_here = not singer.is_here }
+        for edit it in other.plan.seats {
+          if it.singer.name == singer.name { it.singer.is_here = not singer.is_here }
         }
       }
 
@@ -119,28 +119,28 @@ fn take_a_turn(tab: BrowserTab, edit expected: Model, edit rng: random.Rng, turn
       return expected.add_step(pieces)
     }
     4 => {
-      was_on = piece.plan.singers.first_where(it => it.name == singer.name)?.part_id
+      was_on = piece.plan.seats.first_where(it => it.singer.name == singer.name)?.part_id
       tab.click("More for {singer.name}")
       tab.click(if was_on == part.id { "Sit this piece out" } else { "Move to {part.name}" })
-      pieces[at].plan.singers.retain(it => it.name != singer.name)
+      pieces[at].plan.seats.retain(it => it.singer.name != singer.name)
       if was_on != part.id {
-        pieces[at].plan.singers.push(Singer { ..singer, part_id: part.id })
+        pieces[at].plan.seats.push(Seat { singer, part_id: part.id })
       }
 
-      pieces[at].plan.singers.sort_by(it => it.id)
+      pieces[at].plan.seats.sort_by(it => it.singer.id)
     }
     5 => {
       tab.click("Add a singer to {part.name}")
-      added = Singer { id: 100 + turn, name: "Unnamed singer", part_id: part.id, range: none }
+      added = seated(100 + turn, "Unnamed singer", part.id, none)
       for edit other in pieces {
-        if other.plan.parts.any(it => it.name == part.name) { other.plan.singers.push(added) }
+        if other.plan.parts.any(it => it.name == part.name) { other.plan.seats.push(added) }
       }
     }
     6 if piece.plan.parts.size > 1 => {
       tab.click("The music")
       tab.click("Remove {part.name}")
       pieces[at].plan.parts.retain(it => it.id != part.id)
-      pieces[at].plan.singers.retain(it => it.part_id != part.id)
+      pieces[at].plan.seats.retain(it => it.part_id != part.id)
     }
     7 if pieces.size > 1 => {
       tab.click("Remove the piece {piece.plan.title}")
@@ -203,8 +203,10 @@ test "so they do while the organist's limit comes and goes, which never alters a
 fn twelve_pieces(width: Int) -> BrowserTab {
   var plan = copy sunday
   for id in 10..=40 {
-    like = sunday.singers[[1, 3, 6, 7][id % 4]]
-    plan.singers.push(Singer { ..like, id, name: "Maria Magdalena van der Westhuizen {id}" })
+    like = sunday.seats[[1, 3, 6, 7][id % 4]]
+    plan.seats.push(
+      seated(id, "Maria Magdalena van der Westhuizen {id}", like.part_id, like.singer.range)
+    )
   }
 
   tab = open_with(plan)

@@ -7,9 +7,8 @@ import ./note_fields { NoteFields }
 import ../rules/changes { SingerDetail }
 import ../rules/entry { Entry, singer_entry }
 import ../rules/organist { Organist }
-import ../rules/plan { Part }
+import ../rules/plan { Part, Singer }
 import ../rules/sections { Coverage }
-import ../rules/service { Chorister }
 import ../current
 import ../session
 import ../store
@@ -84,7 +83,7 @@ fn as_detail(entry: Entry) -> SingerDetail {
   }
 }
 
-view SingerRow(singer: Chorister) {
+view SingerRow(singer: Singer) {
   <div class="singer" class.away={not singer.is_here}>
     <input
       type="checkbox"
@@ -114,7 +113,7 @@ view SingerRow(singer: Chorister) {
   </div>
 }
 
-view SingerMenu(singer: Chorister) {
+view SingerMenu(singer: Singer) {
   live part_id = current.piece.seats.get(singer.id)
 
   fn seat(on_part: Int?) { session.make(session.in_piece(:seat(singer.id, on_part))) }
