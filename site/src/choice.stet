@@ -2,9 +2,8 @@
 import ./drafts
 import ./drag
 import ./rules/keys { Shift, max_shift }
-import ./rules/notes { Note }
 import ./rules/picks { Picks }
-import ./rules/ranking { left_out, ranked_shifts }
+import ./rules/ranking
 import ./rules/sheets { sheet_of }
 import ./current
 import ./session
@@ -13,8 +12,7 @@ import ./store
 pub live picks = with_drag(store.picks)
 pub live sheet = sheet_of(store.service, current.piece, @picks, drafts.mistaken)
 pub live choir = current.plan.choir()
-pub live ranked = ranked_shifts(current.plan)
-pub live has_only_hard_keys = @ranked.is_empty() and not left_out(current.plan).is_empty()
+pub live finding = ranking.finding(current.plan)
 pub live shift = @sheet.shift
 pub live new_key = @sheet.new_key()
 pub live is_comfortable = @sheet.is_comfortable()
@@ -29,5 +27,3 @@ fn with_drag(take shown: Picks) -> Picks {
 pub fn pick(wanted: Int) { session.pick(Shift(wanted.clamp(-max_shift, max_shift))) }
 
 pub fn follow_suggestion() { session.pick(none) }
-
-pub fn transposed(note: Note) -> Note { current.plan.original_key.transpose(note, @shift) }

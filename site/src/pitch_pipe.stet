@@ -9,7 +9,7 @@ const chord_length = 2s
 pub var sounding: List<Int> = []
 
 pub live starting_pitches = current.plan.parts.filter_map(
-  part => part.first_note.map(first => choice.transposed(first).pitch())
+  part => part.first_note.map(first => choice.sheet.transposed(first).pitch())
 )
 
 // The A above middle C, which is pitch 69, is tuned to 440 Hz.

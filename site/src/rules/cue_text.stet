@@ -1,7 +1,7 @@
 // The cue sheet as plain text, to paste into a message to the choir.
 import ./guitar { capos }
 import ./sheets { Sheet }
-import ./wording { provenance, remark, sharps_or_flats }
+import ./wording { provenance, sharps_or_flats }
 
 pub fn cue_text(sheet: Sheet) -> Text { cue_lines(sheet).join("\n") }
 
@@ -18,10 +18,7 @@ fn cue_lines(sheet: Sheet) -> List<Text> {
   plan = sheet.plan
   concert = sheet.new_key()
   var lines: List<Text> = [provenance(plan, sheet.shift), "Key: {concert.name()}"]
-  if not sheet.is_comfortable() {
-    lines.push("This key is out of range. {remark(plan, sheet.shift)}")
-  }
-
+  if sheet.out_of_range_notice() is some(notice) { lines.push(notice) }
   if sheet.hard_key_notice() is some(notice) { lines.push(notice) }
   lines += sheet.warnings
   for part in plan.parts {

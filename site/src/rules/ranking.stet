@@ -115,6 +115,23 @@ pub fn suggested_shift(plan: Plan) -> Shift {
   ranked_shifts(plan).first() else best_for_singers(plan.choir())
 }
 
+// What the search for a key comes to. The verdict, the summary and the buttons all go by this.
+pub type Finding = best_key(shift: Shift, among: Int) | only_hard_keys(count: Int) | no_key
+
+pub fn finding(plan: Plan) -> Finding {
+  claim match result {
+    :best_key(best, _) => suits_all(plan, best) and best == suggested_shift(plan)
+    :only_hard_keys(_) => is_comfortable(plan.choir(), suggested_shift(plan))
+      and every shift: Shift { not suits_all(plan, shift) }
+    :no_key => every shift: Shift { not is_comfortable(plan.choir(), shift) }
+  }
+
+  ranked = ranked_shifts(plan)
+  if ranked.first() is some(best) { return :best_key(best, ranked.size) }
+  hard_count = left_out(plan).size
+  if hard_count > 0 { :only_hard_keys(hard_count) } else { :no_key }
+}
+
 // With "any key", the singers alone decide.
 pub proof fn any_key_rules_nothing_out(plan: Plan) {
   require plan.organist == :any_key

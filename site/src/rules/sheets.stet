@@ -9,7 +9,7 @@ import ./ranking { suggested_shift }
 import ./sections
 import ./service { Piece, Service }
 import ./warnings { warnings }
-import ./wording { sharps_or_flats }
+import ./wording { remark, sharps_or_flats }
 
 pub data Sheet {
   key piece_id: Int,
@@ -53,7 +53,14 @@ pub fn Sheet.transposed(self, note: Note) -> Note { @plan.original_key.transpose
 
 pub fn Sheet.is_comfortable(self) -> Bool { sections.is_comfortable(@plan.choir(), @shift) }
 
-// This goes by the key to be sung, so unlike a warning, it has no place in the verdict.
+// These two go by the key to be sung, so unlike a warning, they have no place in the verdict.
+pub fn Sheet.out_of_range_notice(self) -> Text? {
+  claim (result is none) == @is_comfortable()
+
+  if @is_comfortable() { return none }
+  "This key is out of range. {remark(@plan, @shift)}"
+}
+
 pub fn Sheet.hard_key_notice(self) -> Text? {
   claim (result is not none) == @plan.is_hard(@shift)
 

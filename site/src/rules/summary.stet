@@ -1,22 +1,20 @@
 // What the summary of the service says about one piece.
 import ./conflicts { conflicts }
 import ./keys { MusicKey, Shift }
-import ./plan { Part, Plan }
-import ./ranking { left_out, ranked_shifts, suggested_shift }
+import ./plan { Plan }
+import ./ranking { Finding, finding, suggested_shift }
 import ./sections { is_comfortable }
 import ./sheets { Sheet }
 import ./wording { listed, name_with_octave }
 
-// Why the key to be sung isn't comfortable.
-pub type Trouble = better_key(best: Shift) | only_hard_keys | no_key(conflicting: List<Part>)
-
+// `instead` is what the search found, and is given only if the key to be sung is out of range.
 pub data Summary {
   title: Text,
   new_key: MusicKey,
   shift: Shift,
   is_picked: Bool,
   is_hard: Bool,
-  trouble: Trouble?,
+  instead: Finding?,
   has_warning: Bool,
 }
 
@@ -26,22 +24,22 @@ pub fn summary_of(sheet: Sheet) -> Summary {
   claim result.shift == sheet.shift and result.is_picked == sheet.is_picked
   claim result.has_warning == (sheet.warnings.size > 0)
   claim result.is_hard == (sheet.hard_key_notice() is not none)
-  claim (result.trouble is none) == is_comfortable(sheet.plan.choir(), sheet.shift)
+  claim (result.instead is none) == is_comfortable(sheet.plan.choir(), sheet.shift)
 
   // She's never sent to a key that's out of range too, nor told that none fits when one does.
-  claim if result.trouble is some(:better_key(best)) {
+  claim if result.instead is some(:best_key(best, _)) {
     is_comfortable(sheet.plan.choir(), best) and best == suggested_shift(sheet.plan)
   }
 
   // Nor is she sent to a hard key, or told that only hard keys fit unless that's so.
-  claim if result.trouble is some(:better_key(best)) { not sheet.plan.is_hard(best) }
-  claim if result.trouble is some(:only_hard_keys) {
+  claim if result.instead is some(:best_key(best, _)) { not sheet.plan.is_hard(best) }
+  claim if result.instead is some(:only_hard_keys(_)) {
     is_comfortable(sheet.plan.choir(), suggested_shift(sheet.plan)) and every shift: Shift {
       sheet.plan.is_hard(shift) or not is_comfortable(sheet.plan.choir(), shift)
     }
   }
 
-  claim if result.trouble is some(:no_key(_)) {
+  claim if result.instead is some(:no_key) {
     every shift: Shift { not is_comfortable(sheet.plan.choir(), shift) }
   }
 
@@ -51,27 +49,26 @@ pub fn summary_of(sheet: Sheet) -> Summary {
     shift: sheet.shift,
     is_picked: sheet.is_picked,
     is_hard: sheet.plan.is_hard(sheet.shift),
-    trouble: if sheet.is_comfortable() { none } else { trouble_in(sheet.plan) },
+    instead: if sheet.is_comfortable() { none } else { finding(sheet.plan) },
     has_warning: not sheet.warnings.is_empty(),
   }
 }
 
-fn trouble_in(plan: Plan) -> Trouble {
-  if ranked_shifts(plan).first() is some(best) { return :better_key(best) }
-  if not left_out(plan).is_empty() { return :only_hard_keys }
-  groups = conflicts(plan.choir())
-  var conflicting = List<Part>()
-  for i, part in plan.parts {
-    if groups.any(group => group.has(i)) { conflicting.push(part) }
+// What a row says when its key is out of range.
+pub fn advice(plan: Plan, instead: Finding) -> Text {
+  match instead {
+    :best_key(best, _) => "Out of range. Best: {name_with_octave(plan.original_key, best)}"
+    :only_hard_keys(_) => "Out of range. Only hard keys fit"
+    :no_key => "Out of range. No key fits: {listed(conflicting_parts(plan))}"
   }
-
-  :no_key(conflicting)
 }
 
-pub fn Trouble.sentence(self, original_key: MusicKey) -> Text {
-  match self {
-    :better_key(best) => "Out of range. Best: {name_with_octave(original_key, best)}"
-    :only_hard_keys => "Out of range. Only hard keys fit"
-    :no_key(parts) => "Out of range. No key fits: {listed(parts.map(part => "{part.title()}"))}"
+fn conflicting_parts(plan: Plan) -> List<Text> {
+  groups = conflicts(plan.choir())
+  var titles = List<Text>()
+  for i, part in plan.parts {
+    if groups.any(group => group.has(i)) { titles.push(part.title()) }
   }
+
+  titles
 }

@@ -3,7 +3,7 @@ import ./helpers { service_of, sunday }
 import ./model
 import ./organist { Organist }
 import ./picks { Picks }
-import ./plan { range }
+import ./plan { Part, range }
 import ./sheets { sheet_of }
 
 fn summary_at(plan: Plan, pick: Shift?) -> Summary {
@@ -14,7 +14,7 @@ fn summary_at(plan: Plan, pick: Shift?) -> Summary {
 }
 
 fn said_at(plan: Plan, pick: Shift?) -> Text? {
-  summary_at(plan, pick).trouble?.sentence(plan.original_key)
+  summary_at(plan, pick).instead.map(it => advice(plan, it))
 }
 
 test "a pick that's out of range is told of the best key" {
@@ -50,17 +50,17 @@ test "a made-up choir's summary is the plain model's" (
   expect summary.shift == shift and summary.new_key == model.moved_key(plan.original_key, shift)
   expect summary.has_warning == not model.not_counted(plan).is_empty()
   expect summary.is_hard == (model.hardness(plan, shift) is not none)
-  match summary.trouble {
+  match summary.instead {
     none => expect model.all_fit(plan, plan.parts, shift)
-    some(:better_key(best)) => {
+    some(:best_key(best, _)) => {
       expect not model.all_fit(plan, plan.parts, shift) and model.ranking(plan)[0] == best
     }
-    some(:only_hard_keys) => {
+    some(:only_hard_keys(_)) => {
       expect not model.all_fit(plan, plan.parts, shift)
       expect model.ranking(plan).is_empty() and not model.left_out(plan).is_empty()
     }
-    some(:no_key(parts)) => {
-      names = parts.map(part => part.name)
+    some(:no_key) => {
+      names = conflicting_parts(plan)
       small = model.conflicts(plan).filter(group => group.size <= 2).flat_map(group => group)
       expect if small.is_empty() {
         model.conflicts(plan).has(names)

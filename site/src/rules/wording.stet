@@ -2,7 +2,7 @@
 import ./conflicts { conflicts }
 import ./keys { MusicKey, Shift }
 import ./plan { Part, Plan }
-import ./ranking { left_out, ranked_shifts, suggested_shift }
+import ./ranking { finding, left_out, suggested_shift }
 import ./sections { Section, Span, all_shifts, is_comfortable, runs }
 
 pub fn listed(items: [Text]) -> Text {
@@ -46,7 +46,7 @@ pub fn provenance(plan: Plan, shift: Shift) -> Text {
 }
 
 // Why a part doesn't fit, to follow its name.
-fn trouble(section: Section, shift: Shift) -> Text {
+fn why_it_misses(section: Section, shift: Shift) -> Text {
   if section.voices.is_empty() { return "has nobody to sing it" }
   reach = section.reach()
   if reach.is_empty() { return "has no note that all its singers share" }
@@ -64,14 +64,14 @@ fn trouble(section: Section, shift: Shift) -> Text {
 }
 
 // A sentence for each part that doesn't fit.
-fn troubles(plan: Plan, shift: Shift) -> List<Text> {
-  misfits = plan.parts.filter(part => not plan.section(part).fits(shift))
-  misfits.map(part => "{part.title()} {trouble(plan.section(part), shift)}.")
+fn misfits(plan: Plan, shift: Shift) -> List<Text> {
+  parts = plan.parts.filter(part => not plan.section(part).fits(shift))
+  parts.map(part => "{part.title()} {why_it_misses(plan.section(part), shift)}.")
 }
 
 // How the choir would fare in one key.
 pub fn remark(plan: Plan, shift: Shift, is_brief: Bool = false) -> Text {
-  if not is_comfortable(plan.choir(), shift) { return troubles(plan, shift).join(" ") }
+  if not is_comfortable(plan.choir(), shift) { return misfits(plan, shift).join(" ") }
   names = stretched_names(plan, shift)
   if names.is_empty() { return "Everyone here can sing every note of their part." }
   who = if is_brief and abridged(names) is some(few) { few } else { listed(names) }
@@ -89,7 +89,8 @@ fn where_it_fits(plan: Plan, part: Part) -> Text {
 }
 
 fn why_it_fits_nowhere(section: Section) -> Text {
-  widest = section.reach().map(run => run.high - run.low).max() else return trouble(section, 0)
+  widest =
+    section.reach().map(run => run.high - run.low).max() else return why_it_misses(section, 0)
   needed = section.written.high - section.written.low
   if needed <= widest { return "would have to move by more than an octave" }
   "spans {semitones(needed)}, but its singers cover only {widest} in a row"
@@ -119,7 +120,7 @@ pub fn name_with_octave(original: MusicKey, shift: Shift) -> Text {
 fn why_move(plan: Plan, best: Shift) -> Text {
   original = plan.original_key.name()
   shares_name = plan.original_key.shifted(best) == plan.original_key
-  faults = troubles(plan, 0)
+  faults = misfits(plan, 0)
   if not faults.is_empty() {
     return "{if shares_name { "As written" } else { "In {original}" }}, {faults.join(" ")}"
   }
@@ -150,19 +151,12 @@ fn only_hard_keys(plan: Plan, count: Int) -> Verdict {
   }
 }
 
-pub fn verdict(plan: Plan) -> Verdict {
-  ranked = ranked_shifts(plan)
+fn best_key(plan: Plan, best: Shift, among: Int) -> Verdict {
   hard_count = left_out(plan).size
-  best = ranked.first() else {
-    if hard_count > 0 { return only_hard_keys(plan, hard_count) }
-    reasons = conflicts(plan.choir()).map(group => explain_conflict(plan, group))
-    return Verdict { headline: "No key fits every part", reasons }
-  }
-
   name = name_with_octave(plan.original_key, best)
-  var standing: Text = match ranked.size {
+  var standing: Text = match among {
     1 => "the only comfortable key"
-    else => "the best of {ranked.size} comfortable keys"
+    else => "the best of {among} comfortable keys"
   }
 
   var omissions = List<Text>()
@@ -178,5 +172,16 @@ pub fn verdict(plan: Plan) -> Verdict {
   Verdict {
     headline: "Sing it in {name}",
     reasons: ["That’s {movement(best)}, and {standing}. {why_move(plan, best)}"] + omissions,
+  }
+}
+
+pub fn verdict(plan: Plan) -> Verdict {
+  match finding(plan) {
+    :best_key(best, among) => best_key(plan, best, among)
+    :only_hard_keys(count) => only_hard_keys(plan, count)
+    :no_key => Verdict {
+      headline: "No key fits every part",
+      reasons: conflicts(plan.choir()).map(group => explain_conflict(plan, group)),
+    }
   }
 }

@@ -5,6 +5,7 @@ import ./model
 import ./notes { usual_note }
 import ./organist { Organist }
 import ./plan { NoteRange, range }
+import ./ranking { ranked_shifts }
 
 fn without(names: [Str]) -> Plan {
   var plan = sunday
@@ -153,11 +154,11 @@ test "a part that fits nowhere gets its reason" {
 }
 
 test "each way that a part can miss" {
-  expect trouble(section((50, 60), [(51, 58)]), 0)
+  expect why_it_misses(section((50, 60), [(51, 58)]), 0)
     == "goes 2 semitones too high and goes 1 semitone too low"
-  expect trouble(section((50, 60), [(45, 53), (57, 65)]), 0)
+  expect why_it_misses(section((50, 60), [(45, 53), (57, 65)]), 0)
     == "falls in a gap between its singers’ ranges"
-  expect trouble(section((50, 60), [(45, 53), (57, 65)], coverage: :everyone), 0)
+  expect why_it_misses(section((50, 60), [(45, 53), (57, 65)], coverage: :everyone), 0)
     == "has no note that all its singers share"
 }
 

@@ -100,8 +100,8 @@ view Lane(part: Part) {
           excess="too low"
           class.terse={@sung.low - @compass.low < label_width}
         />
-        <b>{choice.transposed(part.range.low).label()}</b>
-        <b>{choice.transposed(part.range.high).label()}</b>
+        <b>{choice.sheet.transposed(part.range.low).label()}</b>
+        <b>{choice.sheet.transposed(part.range.high).label()}</b>
         <MarginLabel
           class="above"
           margin={margin_above(@section, choice.shift)}

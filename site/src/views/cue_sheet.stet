@@ -12,7 +12,7 @@ import ../rules/cue_text { cue_text }
 import ../rules/plan { Part }
 import ../rules/sheets { Sheet }
 import ../rules/voices { voice_of }
-import ../rules/wording { provenance, remark }
+import ../rules/wording { provenance }
 import ../current
 
 pub view CueSheet() {
@@ -46,9 +46,7 @@ pub view Cues(sheet: Sheet, children: view() = view() {}) {
     </div>
     children()
   </header>
-  if not sheet.is_comfortable() {
-    <p class="alert danger">"This key is out of range. {remark(sheet.plan, sheet.shift)}"</p>
-  }
+  if sheet.out_of_range_notice() is some(notice) { <p class="alert danger">{notice}</p> }
   if sheet.hard_key_notice() is some(notice) { <p class="alert warning hard">{notice}</p> }
   <Warnings warnings={sheet.warnings}/>
   <div class="starts">

@@ -8,7 +8,7 @@ import ../choice
 import ../drafts
 import ../rules/service { Piece }
 import ../rules/sheets { sheet_of }
-import ../rules/summary { summary_of }
+import ../rules/summary { advice, summary_of }
 import ../rules/wording { movement, sharps_or_flats }
 import ../current
 import ../session
@@ -68,9 +68,10 @@ fn add_piece(event: PointerEvent) {
 }
 
 view PieceRow(piece: Piece) {
-  live summary = summary_of(sheet_of(store.service, piece, choice.picks, drafts.mistaken))
+  live sheet = sheet_of(store.service, piece, choice.picks, drafts.mistaken)
+  live summary = summary_of(@sheet)
 
-  <div class="entry" class.troubled={@summary.trouble is not none}>
+  <div class="entry" class.troubled={@summary.instead is not none}>
     <button
       class="plain open"
       class.may-be-hard={store.service.organist != :any_key}
@@ -84,8 +85,8 @@ view PieceRow(piece: Piece) {
         if @summary.is_picked { <b>"picked"</b> } else { "suggested" }
       </span>
       <span class="fit">
-        if @summary.trouble is some(trouble) {
-          <Icon name={icons.octagon_x}/> <span>{trouble.sentence(piece.original_key)}</span>
+        if @summary.instead is some(instead) {
+          <Icon name={icons.octagon_x}/> <span>{advice(@sheet.plan, instead)}</span>
         } else {
           <Icon name={icons.check}/> <span>"Comfortable"</span>
         }

@@ -15,7 +15,7 @@ pub view RankedKeys() {
     column("guitar", "Guitar", sortable: false),
   ]
   live table = data_table.table(standings(current.plan), row => "{row.shift}", @columns)
-  live why_empty = if choice.has_only_hard_keys {
+  live why_empty = if choice.finding is :only_hard_keys(_) {
     "They’re all hard for the organist. You can still pick one under “Every key at a glance”."
   } else {
     "There are none. Try moving a singer to another part, or rewriting an extreme note."

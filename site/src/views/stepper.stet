@@ -40,12 +40,10 @@ pub view Stepper() {
         aria-pressed={not choice.is_picked}
         on.click={choice.follow_suggestion()}
       >
-        if choice.has_only_hard_keys {
-          "Best hard key"
-        } else if choice.ranked.is_empty() {
-          "Nearest miss"
-        } else {
-          "Best key"
+        match choice.finding {
+          :best_key(_, _) => "Best key"
+          :only_hard_keys(_) => "Best hard key"
+          :no_key => "Nearest miss"
         }
       </button>
     </div>

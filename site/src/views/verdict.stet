@@ -7,7 +7,7 @@ import ../current
 pub view Verdict() {
   live verdict = wording.verdict(current.plan)
 
-  <section class="verdict" class.stuck={choice.ranked.is_empty()} aria-live="polite">
+  <section class="verdict" class.stuck={choice.finding is not :best_key(_, _)} aria-live="polite">
     // The title changes with each key that's typed in it.
     <p class="piece" aria-live="off">
       if not current.plan.title.is_blank() { "{current.plan.title.trim()} · " }
