@@ -6,6 +6,7 @@ import ./session
 import ./speaker { Speaker, WebAudio }
 import ./views/chart { Chart }
 import ./views/cue_sheet { CueSheet }
+import ./views/handouts
 import ./views/inputs { Inputs }
 import ./views/masthead { Masthead, Welcome }
 import ./views/overview { Overview }
@@ -27,7 +28,7 @@ const commands: List<shortcuts.Command<Shortcut>> = [
 var listener = shortcuts.Listener()
 
 fn press(event: KeyEvent) {
-  service_sheet.put_away()
+  handouts.put_service_away()
   shortcut = @listener.press(event, commands) else return
   match shortcut {
     :undo => session.undo_change()
@@ -40,7 +41,7 @@ view Page() {
     class="app"
     on.keydown={press(event)}
     on.mousedown={
-      service_sheet.put_away()
+      handouts.put_service_away()
       drafts.begin_press()
     }
     on.mouseup={drafts.end_press()}

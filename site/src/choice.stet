@@ -1,11 +1,11 @@
 // The keys that the open piece allows, and the one that's being looked at.
+import ./current
 import ./drafts
 import ./drag
 import ./rules/keys { Shift, max_shift }
 import ./rules/picks { Picks }
 import ./rules/ranking
 import ./rules/sheets { sheet_of }
-import ./current
 import ./session
 import ./store
 

@@ -1,8 +1,8 @@
 // The rows of notes that are being typed, or were left with a mistake. They're kept here and not in
 // their views, which go when another topic or piece is opened, or a singer moves to another part.
+import ./current
 import ./rules/draft { Draft }
 import ./rules/entry { Entry, NoteField, Row }
-import ./current
 import ./session
 import ./store
 

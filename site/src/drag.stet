@@ -1,9 +1,7 @@
 // A drag of the bars. The page shows where it has got to, but nothing is picked until it's let go.
 import browser
-import ./choice
-import ./rules/keys { Shift, max_shift }
 import ./current
-import ./session
+import ./rules/keys { Shift, max_shift }
 
 // A finger that has gone fewer pixels than this along the bars may only be tapping.
 const slip = 10.0
@@ -36,13 +34,14 @@ fn is_second_finger(event: PointerEvent) -> Bool {
   event.touch and browser.event_of(event.handle)?.as<browser.PointerEvent>()?.is_primary == false
 }
 
-pub fn grab(event: PointerEvent) {
+// `showing` is the move that the bars show.
+pub fn grab(event: PointerEvent, showing: Shift) {
   if event.button != 0 or is_second_finger(event) { return }
-  @grip = Grip { pointer: event.id, is_finger: event.touch, x: event.x, from: choice.shift }
+  @grip = Grip { pointer: event.id, is_finger: event.touch, x: event.x, from: showing }
 }
 
 // `compass` is how many semitones the bars' box is wide.
-pub fn slide(event: PointerEvent, compass: Int) {
+pub fn slide(event: PointerEvent, showing: Shift, compass: Int) {
   held = @grip else return
   if held.pointer != event.id { return }
 
@@ -52,11 +51,10 @@ pub fn slide(event: PointerEvent, compass: Int) {
   if held.is_finger and held.to is none and distance.abs() < slip { return }
   semitones = distance / event.width * F64(compass)
   wanted = (F64(held.from) + semitones).round().to_int_clamped(-max_shift, max_shift)
-  if wanted != choice.shift { @grip = Grip { ..held, to: Shift(wanted) } }
+  if wanted != showing { @grip = Grip { ..held, to: Shift(wanted) } }
 }
 
-pub fn release() {
-  if @grip.take()?.to is some(to) { session.pick(to) }
-}
+// Returns the move to pick, if the bars were moved.
+pub fn release() -> Shift? { @grip.take()?.to }
 
 pub fn abandon() { @grip = none }

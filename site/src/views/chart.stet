@@ -2,6 +2,7 @@
 import icons { Icon }
 import ./colors { color_of }
 import ../choice
+import ../current
 import ../drag
 import ../pitch_pipe
 import ../rules/keyboard { Margin, is_black, key_place, margin_above, margin_below, place }
@@ -10,7 +11,6 @@ import ../rules/notes { usual_note }
 import ../rules/plan { Part }
 import ../rules/sections { Span, runs }
 import ../rules/wording { movement, remark }
-import ../current
 
 // A margin's words take about this many semitones, so they're left out nearer to the edge.
 const label_width = 6
@@ -40,9 +40,9 @@ view Lanes() {
     aria-valuemax={max_shift}
     aria-valuenow={choice.shift}
     aria-valuetext="{choice.new_key.name()}, {movement(choice.shift)}"
-    on.pointerdown={drag.grab(event)}
-    on.pointermove={drag.slide(event, @compass.size())}
-    on.pointerup={drag.release()}
+    on.pointerdown={drag.grab(event, choice.shift)}
+    on.pointermove={drag.slide(event, choice.shift, @compass.size())}
+    on.pointerup={if drag.release() is some(dragged) { choice.pick(dragged) }}
     on.pointercancel={drag.abandon()}
     on.keydown={if take_arrow(event) is some(step) { choice.pick(choice.shift + step) }}
   >

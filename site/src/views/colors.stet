@@ -1,5 +1,5 @@
-import ../rules/plan { Part }
 import ../current
+import ../rules/plan { Part }
 
 const color_count = 6
 

@@ -1,19 +1,18 @@
 // What to tell the singers and the players, for the key that's showing.
 import icons { Icon }
-import widgets/toasts
 import ./colors { color_at }
+import ./handouts
 import ./notation { Staff }
 import ./players { InstrumentPicker, Players }
-import ./service_sheet
 import ./warnings { Warnings }
 import ../choice
+import ../current
 import ../pitch_pipe
 import ../rules/cue_text { cue_text }
 import ../rules/plan { Part }
 import ../rules/sheets { Sheet }
 import ../rules/voices { voice_of }
 import ../rules/wording { provenance }
-import ../current
 
 pub view CueSheet() {
   <section class="panel cue-sheet">
@@ -27,10 +26,15 @@ pub view CueSheet() {
           <Icon name={icons.play}/>
           "Give the notes"
         </button>
-        <button class="ghost" on.click={copy_text(cue_text(choice.sheet), "The cue sheet")}>
+        <button
+          class="ghost"
+          on.click={handouts.copy_text(cue_text(choice.sheet), "The cue sheet")}
+        >
           <Icon name={icons.clipboard}/>"Copy"
         </button>
-        <button class="ghost" on.click={print_piece()}><Icon name={icons.printer}/>"Print"</button>
+        <button class="ghost" on.click={handouts.print_piece()}>
+          <Icon name={icons.printer}/>"Print"
+        </button>
       </div>
     </Cues>
     <InstrumentPicker key={current.piece.id}/>
@@ -55,29 +59,6 @@ pub view Cues(sheet: Sheet, children: view() = view() {}) {
     }
   </div>
   <Players instruments={sheet.plan.instruments} concert={sheet.new_key()}/>
-}
-
-fn print_piece() {
-  service_sheet.put_away()
-  print_cues()
-}
-
-// The press on Print may be what leaves a mistyped field, and its warning has to be on the sheet.
-pub action print_cues() {
-  skip if running
-
-  await next_draw()
-  Window.print()
-}
-
-pub action copy_text(text: Text, name: Text) {
-  skip if running
-
-  if await Clipboard.write(text) {
-    toasts.show("{name} is copied.", kind: :success)
-  } else {
-    toasts.show("This browser wouldn’t copy it.", kind: :error)
-  }
 }
 
 view StartingNote(sheet: Sheet, part: Part, color: Int) {

@@ -3,9 +3,9 @@ import icons { Icon }
 import widgets/tabs
 import ./music { Music }
 import ./singers { Singers }
+import ../current
 import ../drafts
 import ../rules/entry { Row }
-import ../current
 import ../store
 
 table Topic | label: Str {

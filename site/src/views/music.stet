@@ -3,11 +3,11 @@ import icons { Icon }
 import ./colors { color_of }
 import ./name_field { NameField }
 import ./note_fields { NoteFields }
+import ../current
 import ../rules/entry { NoteField, part_entry }
 import ../rules/keys { Mode, all_keys, key_named }
 import ../rules/plan { Part }
 import ../rules/wording { sharps_or_flats }
-import ../current
 import ../session
 
 pub view Music() {

@@ -2,11 +2,11 @@
 import browser
 import ./colors { color_of }
 import ../choice
+import ../current
 import ../rules/keys { Shift }
 import ../rules/ranking { ample_room }
 import ../rules/sections { all_shifts, is_comfortable }
 import ../rules/wording { movement, remark, signed }
-import ../current
 
 // A window that's narrower than this, in pixels, may have room for only some of the columns.
 const roomy_width = 1280

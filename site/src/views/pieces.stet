@@ -1,16 +1,17 @@
 // The service at a glance, with a row for each piece, and the way to add another.
 import icons { Icon }
 import extra/sortable { Sortable }
+import ./handouts { print_service }
 import ./inputs
 import ./second_press
-import ./service_sheet { copy_service, print_service }
+import ./service_sheet { copy_service }
 import ../choice
+import ../current
 import ../drafts
 import ../rules/service { Piece }
 import ../rules/sheets { sheet_of }
 import ../rules/summary { advice, summary_of }
 import ../rules/wording { movement, sharps_or_flats }
-import ../current
 import ../session
 import ../store
 

@@ -2,11 +2,11 @@
 import widgets/combobox
 import ./fretboard { Fretboard }
 import ./notation { Staff }
+import ../current
 import ../rules/guitar { capos, main_chords }
 import ../rules/instruments { Instrument }
 import ../rules/keys { MusicKey }
 import ../rules/wording { sharps_or_flats }
-import ../current
 import ../session
 
 pub view Players(instruments: List<Instrument>, concert: MusicKey) {

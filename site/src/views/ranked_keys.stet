@@ -1,9 +1,9 @@
 // The table of comfortable keys.
 import extra/data_table { column }
 import ../choice
+import ../current
 import ../rules/standings { Standing, standings }
 import ../rules/wording { signed }
-import ../current
 
 pub view RankedKeys() {
   live columns = [

@@ -4,12 +4,12 @@ import widgets/menus
 import ./colors { color_of }
 import ./name_field { NameField }
 import ./note_fields { NoteFields }
+import ../current
 import ../rules/changes { SingerDetail }
 import ../rules/entry { Entry, singer_entry }
 import ../rules/organist { Organist }
 import ../rules/plan { Part, Singer }
 import ../rules/sections { Coverage }
-import ../current
 import ../session
 import ../store
 

@@ -1,8 +1,8 @@
 // The answer, at the top of the page.
 import ./warnings { Warnings }
 import ../choice
-import ../rules/wording
 import ../current
+import ../rules/wording
 
 pub view Verdict() {
   live verdict = wording.verdict(current.plan)
