@@ -16,10 +16,13 @@ task drop_the_overtaken {
 }
 
 // The pieces on either side of a fresh start are different ones, even if their ids and notes match.
-task drop_the_parts_of_another_start {
-  restart on session.replacements
+// Starting over or bringing back drops the singers' mistakes too, while Undo and Redo drop one only
+// by changing its row.
+task drop_the_replaced {
+  restart on session.last_replacement
 
-  @drafts.retain((row, _) => row is :singer(_))
+  keeps_singers = session.last_replacement.is_undo_or_redo
+  @drafts.retain((row, _) => keeps_singers and row is :singer(_))
 }
 
 // A field that goes with its piece, while it has the focus, never hears that it was left.
@@ -81,5 +84,3 @@ pub fn discard(row: Row) {
   @drafts.retain((other, _) => other != row)
   session.end_step()
 }
-
-pub fn discard_all() { @drafts.clear() }

@@ -17,9 +17,11 @@ var history = History()
 pub live can_undo = @history.can_go(:back, store.work, store.kept_copy)
 pub live can_redo = @history.can_go(:forward, store.work, store.kept_copy)
 
-// How often every piece has been replaced: by starting over, by bringing back, or by an Undo or a
-// Redo of either.
-pub var replacements = 0
+// Starting over and bringing back replace every piece, and so does an Undo or a Redo of either.
+// Each time has a number of its own, so that a task can hear of it.
+pub data Replacement { number: Int, is_undo_or_redo: Bool }
+
+pub var last_replacement = Replacement { number: 0, is_undo_or_redo: false }
 
 // Returns the work that a new step starts from. If another tab has changed the service, that step
 // begins a new history.
@@ -94,7 +96,7 @@ fn replace_all(replacement: Work) -> Bool {
   if not save_or_say_why(step) { return false }
   @history.record(step, current.opened_id)
   current.open(replacement.service.pieces[0].id)
-  @replacements += 1
+  announce_replacement(is_undo_or_redo: false)
   true
 }
 
@@ -115,7 +117,11 @@ fn travel(direction: Direction) {
   if not save_or_say_why(leg.step) { return }
   @history.go(direction, left_id)
   current.open(leg.piece_to_open(left_id))
-  if leg.step.replaces_all() { @replacements += 1 }
+  if leg.step.replaces_all() { announce_replacement(is_undo_or_redo: true) }
+}
+
+fn announce_replacement(is_undo_or_redo: Bool) {
+  @last_replacement = Replacement { number: @last_replacement.number + 1, is_undo_or_redo }
 }
 
 // For a step that puts a whole service in place, and may need room for a copy.

@@ -3,8 +3,6 @@ import icons { Icon }
 import widgets/menus
 import widgets/toasts
 import ./inputs
-import ../choice
-import ../drafts
 import ../rules/example { example_service }
 import ../rules/service { Service }
 import ../rules/voices { fresh_service }
@@ -75,7 +73,6 @@ fn start_afresh() {
 
 fn start_over(replacement: Service) -> Bool {
   if not session.start_over(replacement) { return false }
-  drafts.discard_all()
   toasts.show(
     if store.kept_copy is none {
       "Started over."
@@ -88,7 +85,5 @@ fn start_over(replacement: Service) -> Bool {
 }
 
 fn bring_back() {
-  if not session.bring_back() { return }
-  drafts.discard_all()
-  toasts.show("Brought back what you had.")
+  if session.bring_back() { toasts.show("Brought back what you had.") }
 }
