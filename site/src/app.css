@@ -2,6 +2,7 @@
 main { display: grid; grid-template-columns: minmax(0, 1fr); gap: 1rem }
 .picture, .results { display: grid; grid-template-columns: minmax(0, 1fr); align-content: start; gap: 1rem }
 
+/* This width has to match one_column in views/pieces.stet, which guards against a second press in narrower windows. */
 @media screen and (width >= 66rem) {
   main { grid-template: "inputs picture" auto "inputs results" 1fr / 21rem minmax(0, 1fr); column-gap: 1.25rem }
   .picture { grid-area: picture }

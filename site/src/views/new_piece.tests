@@ -67,11 +67,14 @@ test "on a phone, a second tap picks no key for the new piece" {
   expect tab.is_focused("Title")
 }
 
+// The narrowest window with two columns, in pixels, which app.css and pieces.stet have to agree on.
+const two_columns = 66 * 16
+
 type Start = example | damaged | edited | two_pieces
 
 test "in any window, a second press of the same spot adds a piece or does nothing" {
   set_time_limit(5m)
-  (width, start) = (each(390, 800, 1100, 1920), Start.all[each(0..4)])
+  (width, start) = (each(390, 800, two_columns - 1, two_columns, 1100, 1920), Start.all[each(0..4)])
   var rng = random.new(u32(width + Int(start)))
   tab = open_blank_tab()
   tab.store(:local, "plan", if start == :damaged { "[" } else { none })
@@ -87,7 +90,7 @@ test "in any window, a second press of the same spot adds a piece or does nothin
   press_at(tab, spot, by_finger: by_finger)
   once = saved_service(tab)
   picks = tab.stored(:local, "pick")
-  wait(if width < 1100 { 1s } else { 1m })
+  wait(if width < two_columns { 1s } else { 1m })
   press_at(tab, spot, by_finger: by_finger)
 
   var twice = saved_service(tab)

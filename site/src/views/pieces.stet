@@ -15,6 +15,9 @@ import ../rules/wording { movement, sharps_or_flats }
 import ../session
 import ../store
 
+// The windows in which app.css leaves the page in one column. The two widths have to match.
+const one_column = "(width < 66rem)"
+
 pub view Pieces() {
   live has_several = store.service.pieces.size > 1
 
@@ -65,7 +68,7 @@ fn add_piece(event: PointerEvent) {
   Window.focus("title")
 
   // In one column the page scrolls away to the title, and brings something else under the pointer.
-  if Window.matches_media("(width < 66rem)") { second_press.ignore_after(event, "#new-piece") }
+  if Window.matches_media(one_column) { second_press.ignore_after(event, "#new-piece") }
 }
 
 view PieceRow(piece: Piece) {
