@@ -1,18 +1,10 @@
 import random
-import test_tabs { BrowserTab, css, open_blank_tab }
-import ./views/helpers { showing }
+import test_tabs { BrowserTab, css }
+import ./views/helpers { on_a_phone, semitone_width, showing }
 
 with test_tabs
 
 const bars = "Transposition"
-
-fn on_a_phone() -> BrowserTab {
-  tab = open_blank_tab()
-  tab.add_touch_screen()
-  tab.resize(390, 900)
-  tab.visit("/")
-  tab
-}
 
 fn pinch(tab: BrowserTab) {
   tab.finger_down(bars, 150.0, 100.0)
@@ -119,7 +111,7 @@ test "no pinch, scroll, wobble or broken touch changes a pick, or is a step" {
 test "one finger can drag to every key, even the next one" {
   set_time_limit(5m)
   tab = on_a_phone()
-  semitone = tab.bounding_box(css("[data-pitch='54']")).width
+  semitone = semitone_width(tab)
   for move in -12..=12 {
     from = (tab.attribute(bars, "aria-valuenow") else "").to_int() else panic("It has a value.")
     tab.finger_down(bars, 150.0, 100.0)

@@ -4,7 +4,7 @@ import test_tabs { BrowserTab, css, open_tab, role }
 import ./rules/example { example_service }
 import ./rules/helpers as rule_helpers { sunday }
 import ./rules/plan { Plan, range }
-import ./views/helpers { open_with, ranking, saved_plan, store_plan }
+import ./views/helpers { open_with, ranking, saved_plan, showing, store_plan }
 
 with test_tabs
 
@@ -263,28 +263,28 @@ test "undoing a fresh start brings back the key that was picked" {
   expect tab.texts(css(".cue-sheet h2")) == ["Cue sheet for D major"]
 }
 
-fn showing(tab: BrowserTab) -> List<Text> {
-  tab.texts(css(".cue-sheet header div, .jumps [aria-pressed='true']"))
+fn cue_heading(tab: BrowserTab) -> Text {
+  "{showing(tab)}: {tab.texts(css(".cue-sheet header p"))[0]}"
 }
 
 test "either side of a fresh start comes back as it was left, whatever was picked there" {
   tab = open_tab("/")
   tab.click(each("Best key", "As written"))
-  before = showing(tab)
+  before = cue_heading(tab)
   tab.click("Start over")
   tab.click(each("With my own choir", "With the example"))
-  if showing(tab) == before {
+  if cue_heading(tab) == before {
     expect tab.is_disabled("Undo")
     return
   }
 
   (control, steps) = each(("Best key", 1), ("Up a semitone", 2))
   tab.click(control)
-  after = showing(tab)
+  after = cue_heading(tab)
   for _ in 0..steps { tab.click("Undo") }
-  expect showing(tab) == before
+  expect cue_heading(tab) == before
   for _ in 0..steps { tab.click("Redo") }
-  expect showing(tab) == after
+  expect cue_heading(tab) == after
 }
 
 test "undoing any other change leaves the picked key alone" {

@@ -1,4 +1,5 @@
 import test_tabs { css, open_tab, wait }
+import ./helpers { drag_by, on_a_phone, slide_to }
 
 with test_tabs
 
@@ -55,14 +56,11 @@ test "the bar, the reach and the overhang line up with the keys" {
 
 test "dragging one bar moves them all by whole semitones, until it's let go" {
   tab = open_tab("/")
-  semitone = tab.bounding_box(css("[data-pitch='54']")).width
-  tab.point_at("Transposition", 200.0, 20.0)
-  tab.pointer_down()
-  tab.point_at("Transposition", 200.0 + 2.3 * semitone, 20.0)
+  drag_by(tab, [2.3])
   expect tab.texts(css(".bar b")).join(" ") == "D4 F5 A3 B♭4 E3 F4 A2 B♭3"
-  tab.point_at("Transposition", 200.0 + 25.0 * semitone, 20.0)
+  slide_to(tab, 25.0)
   expect tab.attribute("Transposition", "aria-valuenow") == "12"
-  tab.point_at("Transposition", 200.0 - 0.7 * semitone, 20.0)
+  slide_to(tab, -0.7)
   tab.pointer_up()
   tab.point_at("Transposition", 400.0, 20.0)
   expect tab.texts(css(".showing h2")) == ["D major"]
@@ -77,10 +75,7 @@ test "the arrow keys move the bars" {
 }
 
 test "a finger that scrolls the page leaves the key alone, and one that slides changes it" {
-  tab = test_tabs.open_blank_tab()
-  tab.add_touch_screen()
-  tab.resize(390, 800)
-  tab.visit("/")
+  tab = on_a_phone(height: 800)
   tab.finger_down("Transposition", 150.0, 200.0)
   tab.finger_move("Transposition", 156.0, 197.0)
   tab.finger_move("Transposition", 162.0, 60.0)

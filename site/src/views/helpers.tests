@@ -17,6 +17,14 @@ pub fn open_with(plan: Plan) -> BrowserTab {
   tab
 }
 
+pub fn on_a_phone(height: Int = 900) -> BrowserTab {
+  tab = open_blank_tab()
+  tab.add_touch_screen()
+  tab.resize(390, height)
+  tab.visit("/")
+  tab
+}
+
 pub fn saved_service(tab: BrowserTab) -> Service {
   read_service(tab.stored(:local, "plan") else "") else panic("A service is saved.")
 }
@@ -42,6 +50,49 @@ pub fn summary(tab: BrowserTab) -> List<Text> {
 }
 
 pub fn open_piece(tab: BrowserTab, title: Str) { tab.click(css(".open .title", text: title)) }
+
+// A cue sheet's alerts are the sentences under its heading and its key.
+pub fn alerts_in(copied_sheet: Str) -> List<Text> {
+  copied_sheet.lines()[2..].filter(line => line.ends_with(".")).map(line => "{line}")
+}
+
+// The alerts on the open piece's cue sheet. The copied text has to have them all, and the verdict
+// those that aren't about the key. Copy goes first, since it leaves any field that's being typed
+// in.
+pub fn alerts(tab: BrowserTab, also_printed: Bool = false) -> List<Text> {
+  tab.click("Copy")
+  shown = tab.texts(css(".cue-sheet .alert"))
+  expect alerts_in(tab.copied() else "") == shown
+  expect tab.texts(css(".verdict .warning")) == tab.texts(css(".cue-sheet .warning:not(.hard)"))
+  if also_printed {
+    tab.set_printing(true)
+    expect tab.texts(css(".alert")) == shown
+    tab.set_printing(false)
+  }
+
+  shown
+}
+
+// Names a new singer, and leaves the focus in their lowest note.
+pub fn add_named_singer(tab: BrowserTab, name: Str, part: Str = "Tenor") {
+  tab.click("Add a singer to {part}")
+  tab.type("Name of Unnamed singer", name)
+  tab.press("tab")
+}
+
+pub fn semitone_width(tab: BrowserTab) -> F64 { tab.bounding_box(css("[data-pitch='54']")).width }
+
+// Moves the pointer to this many semitones from where a drag begins.
+pub fn slide_to(tab: BrowserTab, semitones: F64) {
+  tab.point_at("Transposition", 200.0 + semitones * semitone_width(tab), 20.0)
+}
+
+// Drags the bars through each stop, and doesn't let go.
+pub fn drag_by(tab: BrowserTab, stops: [F64]) {
+  slide_to(tab, 0.0)
+  tab.pointer_down()
+  for stop in stops { slide_to(tab, stop) }
+}
 
 // The example and then a hymn, which is open at its music.
 pub fn with_hymn() -> BrowserTab {

@@ -1,7 +1,7 @@
 // New piece changes the page under the pointer, and she may press it twice.
 import random
 import test_tabs { BrowserTab, css, open_blank_tab, open_tab, wait }
-import ./helpers { saved_service, summary }
+import ./helpers { on_a_phone, saved_service, summary }
 
 with test_tabs
 
@@ -55,10 +55,7 @@ test "after a double click, typing goes into the new piece's title" {
 
 test "on a phone, a second tap picks no key for the new piece" {
   set_time_limit(120s)
-  tab = open_blank_tab()
-  tab.add_touch_screen()
-  tab.resize(390, each(664, 740, 800, 844))
-  tab.visit("/")
+  tab = on_a_phone(height: each(664, 740, 800, 844))
   spot = on_the_button(tab)
   press_at(tab, spot, by_finger: true)
   wait(500ms)

@@ -1,6 +1,6 @@
 // Keeping to keys that the organist can play, wherever that shows on the page.
 import test_tabs { BrowserTab, css, open_tab }
-import ./helpers { allow, open_piece, organist, ranking, summary, with_hymn }
+import ./helpers { alerts, allow, open_piece, organist, ranking, summary, with_hymn }
 
 with test_tabs
 
@@ -33,17 +33,6 @@ test "two tabs keep both the setting and a tick, whether or not the second heard
   expect other.value(organist) == "up_to_3" and not other.is_checked("Ben is here")
 }
 
-// The alerts on the open piece's cue sheet, which have to be printed and copied too.
-fn alerts(tab: BrowserTab) -> List<Text> {
-  shown = tab.texts(css(".cue-sheet .alert"))
-  tab.click("Copy")
-  expect (tab.copied() else "").lines().filter(it => it.ends_with(".")).map(it => "{it}") == shown
-  tab.set_printing(true)
-  expect tab.texts(css(".alert")) == shown
-  tab.set_printing(false)
-  shown
-}
-
 test "a pick outlasts the setting, and its row and its cue sheet say that it's hard" {
   set_time_limit(120s)
   tab = with_hymn()
@@ -54,15 +43,15 @@ test "a pick outlasts the setting, and its row and its cue sheet say that it's h
     "Hymn | G♭ major, up 1 · picked | Comfortable | Hard for the organist: 6 flats",
   ]
 
-  expect alerts(tab) == ["This key is hard for the organist, with 6 flats."]
+  expect alerts(tab, also_printed: true) == ["This key is hard for the organist, with 6 flats."]
   expect verdict(tab)[0] == "Keep it in F major"
   tab.click("Undo")
   expect summary(tab)[1] == "Hymn | G♭ major, up 1 · picked | Comfortable"
-    and alerts(tab).is_empty()
+    and alerts(tab, also_printed: true).is_empty()
   tab.click("Redo")
   tab.click("Best key")
   expect summary(tab)[1] == "Hymn | F major, as written · suggested | Comfortable"
-  expect alerts(tab).is_empty()
+  expect alerts(tab, also_printed: true).is_empty()
 }
 
 test "a key that's both hard and out of range is said to be both" {
@@ -71,7 +60,7 @@ test "a key that's both hard and out of range is said to be both" {
   allow(tab, 5)
   tab.click("As written")
   tab.click("Down a semitone")
-  expect alerts(tab) == [
+  expect alerts(tab, also_printed: true) == [
     "This key is out of range. Tenor goes 1 semitone too high.",
     "This key is hard for the organist, with 6 sharps.",
   ]
@@ -164,5 +153,5 @@ test "when only a hard key fits, it's suggested, and is said to be hard though n
   expect ranking(tab) == "" and tab.has_text(css(".ranked"), "They’re all hard for the organist.")
   expect summary(tab)[1]
     == "Untitled piece 2 | E♭ major, down 4 · suggested | Comfortable | Hard for the organist: 3 flats"
-  expect alerts(tab) == ["This key is hard for the organist, with 3 flats."]
+  expect alerts(tab, also_printed: true) == ["This key is hard for the organist, with 3 flats."]
 }

@@ -1,5 +1,5 @@
 import test_tabs { css, open_tab }
-import ./helpers { allow }
+import ./helpers { allow, on_a_phone }
 
 with test_tabs
 
@@ -34,9 +34,7 @@ test "hard keys are marked in words, and those that fit are still shown as comfo
 }
 
 test "on a phone, the key that's showing is scrolled into view" {
-  tab = test_tabs.open_blank_tab()
-  tab.resize(390, 800)
-  tab.visit("/")
+  tab = on_a_phone(height: 800)
   tab.click("As written")
   test_tabs.wait(1s)
   column = tab.bounding_box("G major, as written")

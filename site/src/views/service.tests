@@ -164,17 +164,6 @@ fn travel(tab: BrowserTab, edit expected: Model, edit rng: random.Rng) {
   expected.open_serial = -1
 }
 
-test "whatever is done, the summary and the sheets give each piece the answer it would get alone" {
-  set_time_limit(10m)
-  var rng = random.new(u32(each(0..6)))
-  var expected = Model { versions: [[Alone { serial: 0, number: 1, plan: sunday }]] }
-  tab = open_tab("/")
-  for turn in 1..=30 {
-    take_a_turn(tab, edit expected, edit rng, turn)
-    expect_service(tab, expected)
-  }
-}
-
 fn change_the_limit(tab: BrowserTab, edit expected: Model, most: Int) {
   allow(tab, if most == 0 { none } else { most })
   var pieces = expected.pieces()
@@ -182,13 +171,15 @@ fn change_the_limit(tab: BrowserTab, edit expected: Model, most: Int) {
   expected.step_to(pieces)
 }
 
-test "so they do while the organist's limit comes and goes, which never alters a pick" {
+test "whatever is done, the summary and the sheets give each piece the answer it would get alone" {
   set_time_limit(10m)
-  var rng = random.new(u32(each(6..9)))
+  seed = each(0..9)
+  var rng = random.new(u32(seed))
   var expected = Model { versions: [[Alone { serial: 0, number: 1, plan: sunday }]] }
   tab = open_tab("/")
   for turn in 1..=30 {
-    if turn % 3 == 1 {
+    // In the last three runs the organist's limit comes and goes too, which never alters a pick.
+    if seed >= 6 and turn % 3 == 1 {
       change_the_limit(tab, edit expected, rng.below(6))
     } else {
       take_a_turn(tab, edit expected, edit rng, turn)

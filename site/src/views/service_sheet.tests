@@ -1,10 +1,10 @@
 import test_tabs { BrowserTab, css }
-import ./helpers { allow, open_piece, summary, with_hymn }
+import ./helpers { add_named_singer, alerts_in, allow, open_piece, summary, with_hymn }
 
 with test_tabs
 
 // What's printed for each piece. The copied text has to have the same alerts, under the same ones.
-fn alerts_on(tab: BrowserTab) -> List<List<Text>> {
+fn alerts_by_piece(tab: BrowserTab) -> List<List<Text>> {
   tab.click("Copy the service")
   copied = (tab.copied() else "").split_text("\n\n").map(piece => "{piece}")
   tab.click("Print the service")
@@ -14,11 +14,7 @@ fn alerts_on(tab: BrowserTab) -> List<List<Text>> {
   })
 
   tab.set_printing(false)
-  for i, piece in copied {
-    alerts = piece.lines()[2..].filter(line => line.ends_with("."))
-    expect alerts.map(line => "{line}") == printed[i]
-  }
-
+  expect copied.map(piece => alerts_in(piece)) == printed
   printed
 }
 
@@ -88,7 +84,8 @@ test "a pick that's out of range is said to be under its own piece alone" {
   open_piece(tab, "Hymn")
   tab.click("Today’s singers")
   tab.click("Ben is here")
-  expect alerts_on(tab) == [["This key is out of range. Tenor goes 2 semitones too high."], []]
+  expect alerts_by_piece(tab)
+    == [["This key is out of range. Tenor goes 2 semitones too high."], []]
 }
 
 test "a hard key is said to be so under its own piece alone, printed and copied" {
@@ -97,10 +94,10 @@ test "a hard key is said to be so under its own piece alone, printed and copied"
   tab.click("G♭ major, up 1 semitone")
   allow(tab, 4)
   open_piece(tab, each("Hymn", "Sunday’s anthem"))
-  expect alerts_on(tab) == [[], ["This key is hard for the organist, with 6 flats."]]
+  expect alerts_by_piece(tab) == [[], ["This key is hard for the organist, with 6 flats."]]
   open_piece(tab, "Hymn")
   tab.click("Best key")
-  expect alerts_on(tab) == [[], []]
+  expect alerts_by_piece(tab) == [[], []]
 }
 
 test "an uncounted singer is named under just the pieces that they sing" {
@@ -110,20 +107,16 @@ test "an uncounted singer is named under just the pieces that they sing" {
   tab.type("Name of Alto", " alto")
   open_piece(tab, "Sunday’s anthem")
   tab.click("Today’s singers")
-  for (name, part) in [("Lev", "Tenor"), ("Noor", "Alto")] {
-    tab.click("Add a singer to {part}")
-    tab.type("Name of Unnamed singer", name)
-    tab.press("tab")
-  }
-
+  add_named_singer(tab, "Lev")
+  add_named_singer(tab, "Noor", part: "Alto")
   open_piece(tab, "Hymn")
   expect tab.value(css(".roll.voice-1 #singer-11")) == "Noor"
   expect tab.value(css(".sitting-out #singer-10")) == "Lev"
   both = "Lev and Noor aren’t counted yet, as no range has been given."
-  expect alerts_on(tab) == [[both], ["Noor isn’t counted yet, as no range has been given."]]
+  expect alerts_by_piece(tab) == [[both], ["Noor isn’t counted yet, as no range has been given."]]
   tab.click("More for Noor")
   tab.click("Sit this piece out")
-  expect alerts_on(tab) == [[both], []]
+  expect alerts_by_piece(tab) == [[both], []]
   expect summary(tab).map(row => row.ends_with("Warning")) == [true, false]
 }
 
@@ -135,7 +128,7 @@ test "a part's mistake is named under its piece, while another is open" {
   tab.type("Highest note for Alto", "A")
   tab.press("enter")
   open_piece(tab, "Sunday’s anthem")
-  expect alerts_on(tab) == [[], [about_alto]]
+  expect alerts_by_piece(tab) == [[], [about_alto]]
 }
 
 test "it's named even when Copy or Print is what leaves the field" {

@@ -1,5 +1,5 @@
 import test_tabs { BrowserTab, css, open_tab }
-import ./helpers { ranking }
+import ./helpers { add_named_singer, ranking }
 
 with test_tabs
 
@@ -82,14 +82,6 @@ test "a tenor who has given no range doesn't make G major work" {
   expect ranking(tab) == "E♭ E F D D♭"
 }
 
-fn open_with_lev() -> BrowserTab {
-  tab = open_tab("/")
-  tab.click("Add a singer to Tenor")
-  tab.type("Name of Unnamed singer", "Lev")
-  tab.press("tab")
-  tab
-}
-
 fn notes_of_lev(tab: BrowserTab) -> List<Text> {
   [tab.value("Lowest note for Lev"), tab.value("Highest note for Lev")]
 }
@@ -100,7 +92,8 @@ fn expect_lev_uncounted(tab: BrowserTab) {
 }
 
 test "a new singer counts for nothing until both notes are good, even after a reload" {
-  tab = open_with_lev()
+  tab = open_tab("/")
+  add_named_singer(tab, "Lev")
   tab.press("tab")
   expect notes_of_lev(tab) == ["", ""] and tab.count(css(".mistake")) == 0
   expect_lev_uncounted(tab)
@@ -124,7 +117,8 @@ test "a new singer counts for nothing until both notes are good, even after a re
 }
 
 test "a new singer's mistake takes back a range that was only passed through" {
-  tab = open_with_lev()
+  tab = open_tab("/")
+  add_named_singer(tab, "Lev")
   tab.type("Highest note for Lev", "G4")
   tab.type("Lowest note for Lev", "C33")
   tab.press("enter")
@@ -137,7 +131,8 @@ test "a new singer's mistake takes back a range that was only passed through" {
 }
 
 test "once a new singer has a range, emptying a field is a mistake" {
-  tab = open_with_lev()
+  tab = open_tab("/")
+  add_named_singer(tab, "Lev")
   tab.type("Lowest note for Lev", "C3")
   tab.type("Highest note for Lev", "G4")
   tab.press("enter")
@@ -148,7 +143,8 @@ test "once a new singer has a range, emptying a field is a mistake" {
 }
 
 test "a singer with no range neither holds everyone back, nor sings a part alone" {
-  tab = open_with_lev()
+  tab = open_tab("/")
+  add_named_singer(tab, "Lev")
   tab.type("A note is in reach when", "everyone on the part can sing it")
   expect ranking(tab) == "E♭"
   tab.click("Ben is here")

@@ -2,18 +2,11 @@
 import json
 import random
 import test_tabs { BrowserTab, css, open_tab }
-import ./helpers { open_piece, saved_service, showing }
+import ./helpers { drag_by, open_piece, saved_service, showing }
 import ../rules/keys { Shift }
 import ../rules/picks { Picks }
 
 with test_tabs
-
-fn drag_by(tab: BrowserTab, stops: [F64]) {
-  semitone = tab.bounding_box(css("[data-pitch='54']")).width
-  tab.point_at("Transposition", 200.0, 20.0)
-  tab.pointer_down()
-  for stop in stops { tab.point_at("Transposition", 200.0 + stop * semitone, 20.0) }
-}
 
 test "Undo after a wrong pick takes back the pick, and leaves the roll" {
   tab = open_tab("/")

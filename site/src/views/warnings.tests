@@ -1,82 +1,66 @@
 import random
-import test_tabs { BrowserTab, css, open_tab }
-import ./helpers { ranking }
+import test_tabs { css, open_tab }
+import ./helpers { add_named_singer, alerts, ranking }
 
 with test_tabs
-
-// The verdict, the sheet on screen and the copied text all have to say the same. Copy goes first,
-// since it leaves any field that's being typed in.
-fn warnings_on(tab: BrowserTab) -> List<Text> {
-  tab.click("Copy")
-  said = tab.texts(css(".verdict .warning"))
-  expect tab.texts(css(".cue-sheet .warning")) == said
-  copied = (tab.copied() else "").lines().map(line => "{line}")
-  expect copied.filter(line => line.contains("mistake") or line.contains("counted")) == said
-  said
-}
-
-fn add_tenor(tab: BrowserTab, name: Str) {
-  tab.click("Add a singer to Tenor")
-  tab.type("Name of Unnamed singer", name)
-  tab.press("tab")
-}
 
 const about_ben = "There’s a mistake in the notes for Ben. Still using C3 to F4."
 const about_lev = "Lev isn’t counted yet, as no range has been given."
 
 test "a singer's mistake is warned of while he's ticked, until it's mended" {
   tab = open_tab("/")
-  expect warnings_on(tab).is_empty()
+  expect alerts(tab).is_empty()
   tab.type("Highest note for Ben", "D")
   expect tab.count(css(".alert.warning")) == 0
   tab.press("enter")
   expect tab.texts(css(".verdict h2")) == ["Sing it in E♭ major"]
-  expect warnings_on(tab) == [about_ben]
+  expect alerts(tab) == [about_ben]
   tab.click("Ben is here")
-  expect warnings_on(tab).is_empty() and tab.count(css(".mistake")) == 1
+  expect alerts(tab).is_empty() and tab.count(css(".mistake")) == 1
   tab.click("Ben is here")
-  expect warnings_on(tab) == [about_ben]
+  expect alerts(tab) == [about_ben]
   tab.type("Highest note for Ben", "D4")
-  expect warnings_on(tab).is_empty() and ranking(tab) == "E♭ D D♭"
+  expect alerts(tab).is_empty() and ranking(tab) == "E♭ D D♭"
 }
 
 test "a mistake is warned of only in the tab where it was typed, and only until a reload" {
   tab = open_tab("/")
   tab.type("Highest note for Ben", "C")
   tab.press("enter")
-  expect warnings_on(tab) == [about_ben]
+  expect alerts(tab) == [about_ben]
   other = open_tab("/")
-  expect other.value("Highest note for Ben") == "F4" and warnings_on(other).is_empty()
+  expect other.value("Highest note for Ben") == "F4" and alerts(other).is_empty()
   tab.reload()
-  expect tab.value("Highest note for Ben") == "F4" and warnings_on(tab).is_empty()
+  expect tab.value("Highest note for Ben") == "F4" and alerts(tab).is_empty()
 }
 
 test "a ticked singer is warned of until both notes are given" {
   tab = open_tab("/")
-  add_tenor(tab, "Lev")
-  expect warnings_on(tab) == [about_lev]
+  add_named_singer(tab, "Lev")
+  expect alerts(tab) == [about_lev]
   tab.reload()
-  expect warnings_on(tab) == [about_lev]
+  expect alerts(tab) == [about_lev]
   tab.click("Lev is here")
-  expect warnings_on(tab).is_empty()
+  expect alerts(tab).is_empty()
   tab.click("Lev is here")
   tab.type("Lowest note for Lev", "C3")
-  expect warnings_on(tab) == [about_lev]
+  expect alerts(tab) == [about_lev]
   tab.type("Highest note for Lev", "G")
-  expect warnings_on(tab)
-    == ["There’s a mistake in the notes for Lev. No range is in use.", about_lev]
+  expect alerts(tab) == ["There’s a mistake in the notes for Lev. No range is in use.", about_lev]
   tab.type("Highest note for Lev", "G4")
-  expect warnings_on(tab).is_empty()
+  expect alerts(tab).is_empty()
 }
 
 test "every uncounted singer is named, however many, and even when no key fits" {
   tab = open_tab("/")
-  for name in ["Lev", "Max", "Ned", "Oli", "Pat"] { add_tenor(tab, name) }
+  for name in ["Lev", "Max", "Ned", "Oli", "Pat"] { add_named_singer(tab, name) }
   tab.click("Ben is here")
   tab.click("Idris is here")
   expect tab.texts(css(".verdict h2")) == ["No key fits every part"]
-  expect warnings_on(tab)
-    == ["Lev, Max, Ned, Oli and Pat aren’t counted yet, as no range has been given."]
+  expect alerts(tab) == [
+    "This key is out of range. Tenor has nobody to sing it.",
+    "Lev, Max, Ned, Oli and Pat aren’t counted yet, as no range has been given.",
+  ]
 }
 
 test "a part's mistake is warned of with all its notes, even when Copy is what leaves the field" {
@@ -90,13 +74,13 @@ test "a part's mistake is warned of with all its notes, even when Copy is what l
   tab.type("Starting note for Tenor", "")
   tab.type("Highest note for Tenor", "G")
   tab.click("Today’s singers")
-  expect warnings_on(tab)
+  expect alerts(tab)
     == ["There’s a mistake in the notes for Tenor. Still using F♯3 to G4 in the original key."]
 }
 
 test "a printout has the warnings, above the notes" {
   tab = open_tab("/")
-  add_tenor(tab, "Lev")
+  add_named_singer(tab, "Lev")
   tab.type("Highest note for Ben", "D")
   tab.click("Print")
   tab.resize(720, 1040)
@@ -111,7 +95,7 @@ test "whatever is typed, ticked or undone, the warnings are just those that the 
   set_time_limit(5m)
   var rng = random.new(u32(each(0..3)))
   tab = open_tab("/")
-  add_tenor(tab, "Lev")
+  add_named_singer(tab, "Lev")
   tab.reload()
   singers = [(6, "Ben"), (10, "Lev")]
   for _ in 0..25 {
@@ -124,7 +108,7 @@ test "whatever is typed, ticked or undone, the warnings are just those that the 
       else => tab.type(field, ["", "D", "C3", "E4", "F54"][rng.below(5)])
     }
 
-    said = warnings_on(tab)
+    said = alerts(tab)
     for (id, who) in singers {
       row = ".singer:has(#singer-{id})"
       is_here = tab.is_checked("{who} is here")
