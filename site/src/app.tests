@@ -31,13 +31,6 @@ test "nothing runs off the screen, even an octave up" {
   expect label.x + label.width <= chart.x + chart.width + 11.0
 }
 
-test "the example says that it is one, and offers a fresh start" {
-  tab = open_tab("/")
-  tab.click("enter your own choir")
-  expect tab.texts(css(".verdict h2")) == ["Keep it in C major"]
-  expect not tab.is_visible("enter your own choir")
-}
-
 type Nudge = Int where -4 <= it <= 4
 
 fn nudged(notes: NoteRange, ends: (Nudge, Nudge)) -> NoteRange {

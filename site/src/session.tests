@@ -4,7 +4,7 @@ import test_tabs { BrowserTab, css, open_tab, role }
 import ./rules/example { example_service }
 import ./rules/helpers as rule_helpers { sunday }
 import ./rules/plan { Plan, range }
-import ./views/helpers { open_with, ranking, saved_plan, showing, store_plan }
+import ./views/helpers { open_with, ranking, saved_plan, store_plan }
 
 with test_tabs
 
@@ -47,17 +47,6 @@ test "a removed part comes back with its singers" {
   tab.click("Today’s singers")
   expect tab.is_checked("Ben is here") and not tab.is_checked("Tomás is here")
   expect tab.texts(css(".roll.voice-2 header")) == ["Tenor 2 of 3 here Add"]
-}
-
-test "starting over drops the picked key, and can be undone" {
-  tab = open_tab("/")
-  tab.click("Up a semitone")
-  tab.click("Start over")
-  tab.click("With my own choir")
-  expect tab.texts(css(".piece, .showing h2")) == ["Written in C major", "C major"]
-  expect tab.value("Lowest note for Bass") == "G2"
-  tab.click("Undo")
-  expect tab.value("Lowest note for Bass") == "B2" and tab.value("Title") == "Sunday’s anthem"
 }
 
 test "two tabs keep each other's changes, and neither can undo the other's" {
@@ -253,38 +242,6 @@ test "changes and Undo go on working while the browser has no room to save" {
   expect tab.texts(css(".roll .hint"))
     == ["1 of 2 here", "1 of 2 here", "1 of 3 here", "2 of 2 here"]
   expect tab.has_text(role(:alert), "couldn't be saved")
-}
-
-test "undoing a fresh start brings back the key that was picked" {
-  tab = open_tab("/")
-  tab.click("D major, down 5 semitones")
-  tab.click("enter your own choir")
-  tab.click("Undo")
-  expect tab.texts(css(".cue-sheet h2")) == ["Cue sheet for D major"]
-}
-
-fn cue_heading(tab: BrowserTab) -> Text {
-  "{showing(tab)}: {tab.texts(css(".cue-sheet header p"))[0]}"
-}
-
-test "either side of a fresh start comes back as it was left, whatever was picked there" {
-  tab = open_tab("/")
-  tab.click(each("Best key", "As written"))
-  before = cue_heading(tab)
-  tab.click("Start over")
-  tab.click(each("With my own choir", "With the example"))
-  if cue_heading(tab) == before {
-    expect tab.is_disabled("Undo")
-    return
-  }
-
-  (control, steps) = each(("Best key", 1), ("Up a semitone", 2))
-  tab.click(control)
-  after = cue_heading(tab)
-  for _ in 0..steps { tab.click("Undo") }
-  expect cue_heading(tab) == before
-  for _ in 0..steps { tab.click("Redo") }
-  expect cue_heading(tab) == after
 }
 
 test "undoing any other change leaves the picked key alone" {

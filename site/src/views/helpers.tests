@@ -51,6 +51,8 @@ pub fn summary(tab: BrowserTab) -> List<Text> {
 
 pub fn open_piece(tab: BrowserTab, title: Str) { tab.click(css(".open .title", text: title)) }
 
+pub fn open_title(tab: BrowserTab) -> Text { tab.texts(css(".piece"))[0].cut_text(" · ").0 }
+
 // A cue sheet's alerts are the sentences under its heading and its key.
 pub fn alerts_in(copied_sheet: Str) -> List<Text> {
   copied_sheet.lines()[2..].filter(line => line.ends_with(".")).map(line => "{line}")

@@ -121,15 +121,6 @@ test "a mistake isn't handed on to a new row with the same id" {
   expect tab.value("Highest note for Unnamed part") == "C5" and tab.count(css(".mistake")) == 0
 }
 
-test "starting over drops a mistake, even where the row's notes are the same" {
-  tab = open_tab("/")
-  tab.type("Highest note for Ben", "A")
-  tab.press("enter")
-  tab.click("Start over")
-  tab.click("With the example")
-  expect tab.value("Highest note for Ben") == "F4" and tab.count(css(".mistake")) == 0
-}
-
 test "a mistake never puts back the notes that another tab has replaced" {
   one = open_tab("/")
   other = open_tab("/")

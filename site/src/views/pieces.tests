@@ -1,5 +1,5 @@
 import test_tabs { BrowserTab, css, open_tab }
-import ./helpers { open_piece, ranking, summary, with_hymn }
+import ./helpers { open_piece, open_title, ranking, summary, with_hymn }
 
 with test_tabs
 
@@ -121,8 +121,6 @@ test "two tabs keep their own pieces open, and share the rest" {
 
 fn titles(tab: BrowserTab) -> Text { tab.texts(css(".open .title")).join(", ") }
 
-fn opened(tab: BrowserTab) -> Text { tab.texts(css(".piece"))[0].cut_text(" · ").0 }
-
 fn move_up(tab: BrowserTab, title: Str) {
   tab.press_in("Move {title}", "space")
   tab.press("up")
@@ -135,13 +133,13 @@ test "a piece keeps its place and its pick through a reload, and through being r
   move_up(tab, "Hymn")
   tab.reload()
   rows: List<Text> = ["Hymn | G major, up 2 · picked | Comfortable", anthem]
-  expect opened(tab) == "Hymn" and summary(tab) == rows
+  expect open_title(tab) == "Hymn" and summary(tab) == rows
   tab.click("Remove the piece Hymn")
-  expect opened(tab) == "Sunday’s anthem" and tab.count(css(".singer")) == 9
+  expect open_title(tab) == "Sunday’s anthem" and tab.count(css(".singer")) == 9
   expect tab.count(css("[aria-label^='Remove the piece']")) == 0
   expect tab.is_focused(css(".service"))
   tab.click("Undo")
-  expect opened(tab) == "Hymn" and summary(tab) == rows
+  expect open_title(tab) == "Hymn" and summary(tab) == rows
 }
 
 test "a piece can be moved by dragging, or by two taps" {
@@ -155,7 +153,8 @@ test "a piece can be moved by dragging, or by two taps" {
     tab.tap("Move Sunday’s anthem")
   }
 
-  expect titles(tab) == "Untitled piece 2, Sunday’s anthem" and opened(tab) == "Untitled piece 2"
+  expect titles(tab) == "Untitled piece 2, Sunday’s anthem"
+    and open_title(tab) == "Untitled piece 2"
 }
 
 test "the next piece opens in place of one that's removed, or else the one before" {
@@ -164,12 +163,12 @@ test "the next piece opens in place of one that's removed, or else the one befor
   open_piece(tab, "Untitled piece 3")
   for (removed, next) in [(2, 3), (3, 4), (5, 4)] {
     tab.click("Remove the piece Untitled piece {removed}")
-    expect opened(tab) == "Untitled piece {next}"
+    expect open_title(tab) == "Untitled piece {next}"
   }
 
   tab.click("New piece")
   tab.click("Remove the piece Untitled piece 5")
-  expect opened(tab) == "Untitled piece 4"
+  expect open_title(tab) == "Untitled piece 4"
 }
 
 test "a new piece has no pick from one that was removed, and each comes back with its own" {
@@ -186,7 +185,7 @@ test "a new piece has no pick from one that was removed, and each comes back wit
   expect summary(tab) == [picked, "Hymn | G major, up 2 · picked | Comfortable"]
   for _ in 0..3 { tab.click("Redo") }
   expect summary(tab) == [picked, "Untitled piece 2 | F major, down 2 · picked | Comfortable"]
-  expect opened(tab) == "Untitled piece 2"
+  expect open_title(tab) == "Untitled piece 2"
 }
 
 test "Undo and Redo open the piece that they change, and opening one isn't a step" {
@@ -205,12 +204,12 @@ test "Undo and Redo open the piece that they change, and opening one isn't a ste
   // A tick is no one piece's, so the piece that was open stays so.
   changed = ["Sunday’s anthem", "Hymn", "Sunday’s anthem", "", "Untitled piece 3"]
   tab.click("Undo")
-  expect opened(tab) == "Sunday’s anthem"
+  expect open_title(tab) == "Sunday’s anthem"
   for (button, step) in [3, 2, 1, 0].map(i => ("Undo", i)) + [0, 1, 2, 3, 4].map(i => ("Redo", i)) {
     other = if changed[step] == "Hymn" { "Sunday’s anthem" } else { "Hymn" }
     open_piece(tab, other)
     tab.click(button)
-    expect opened(tab) == if changed[step] == "" { other } else { changed[step] }
+    expect open_title(tab) == if changed[step] == "" { other } else { changed[step] }
   }
 
   expect titles(tab) == "Hymn, Sunday’s anthem, Untitled piece 3" and tab.is_disabled("Redo")
@@ -223,30 +222,19 @@ test "a half-typed note is warned of when Undo opens another piece from under it
   open_piece(tab, "Hymn")
   tab.type("Highest note for Alto", "A")
   tab.fire_event("Undo", "click")
-  expect opened(tab) == "Sunday’s anthem" and tab.value("Highest note for Alto") == "C5"
+  expect open_title(tab) == "Sunday’s anthem" and tab.value("Highest note for Alto") == "C5"
   expect summary(tab) == [anthem, "{hymn} | Warning"]
-}
-
-test "Start over clears every piece, and Undo brings them back with their picks" {
-  tab = with_hymn()
-  tab.click("G major, up 2 semitones")
-  before = summary(tab)
-  tab.click("Start over")
-  tab.click(each("With my own choir", "With the example"))
-  expect summary(tab).is_empty() and tab.attribute("Best key", "aria-pressed") == "true"
-  tab.click("Undo")
-  expect summary(tab) == before and opened(tab) == "Hymn"
 }
 
 test "a tab keeps its piece when another moves it, and turns to the first when it's removed" {
   one = with_hymn()
   other = open_tab("/")
   move_up(one, "Hymn")
-  expect opened(other) == "Sunday’s anthem"
+  expect open_title(other) == "Sunday’s anthem"
   one.click("Remove the piece Sunday’s anthem")
-  expect opened(other) == "Hymn"
+  expect open_title(other) == "Hymn"
   one.click("Undo")
-  expect opened(one) == "Sunday’s anthem" and opened(other) == "Hymn"
+  expect open_title(one) == "Sunday’s anthem" and open_title(other) == "Hymn"
 }
 
 test "a pick spares one that another tab made in another piece, even if it wasn't heard of" {
@@ -254,16 +242,4 @@ test "a pick spares one that another tab made in another piece, even if it wasn'
   tab.store(:local, "pick", `{"stet_version":2,"shifts":[[1,-2]]}`, is_heard: false)
   tab.click("G major, up 2 semitones")
   expect tab.texts(css(".open .key")) == ["F major, down 2 · picked", "G major, up 2 · picked"]
-}
-
-test "a mistake after a fresh start isn't handed to the piece that Undo brings back" {
-  tab = with_hymn()
-  tab.click("Start over")
-  tab.click("With the example")
-  tab.type("Highest note for Alto", "A")
-  tab.press("enter")
-  tab.click("Undo")
-  expect summary(tab) == [anthem, hymn]
-  open_piece(tab, "Sunday’s anthem")
-  expect tab.value("Highest note for Alto") == "C5"
 }

@@ -1,7 +1,7 @@
-// The copy that's kept of what Start over clears.
+// Starting over, and the copy that's kept of what it clears.
 import random
 import test_tabs { BrowserTab, css, open_tab, wait }
-import ./helpers { allow, organist, showing, summary }
+import ./views/helpers { allow, open_piece, open_title, organist, showing, summary, with_hymn }
 
 with test_tabs
 
@@ -31,6 +31,114 @@ fn with_zoe() -> BrowserTab {
 }
 
 fn has_no_room(tab: BrowserTab) -> Bool { tab.has_text(css(".toast"), "no room for a copy") }
+
+test "Start over says that every piece and the singers go, before she chooses" {
+  tab = open_tab("/")
+  tab.press_in("Start over", "enter")
+  expect tab.texts(css("[role='menu'] > *"))
+    == ["This clears every piece, and the singers too.", "With my own choir", "With the example"]
+  expect tab.is_focused("With my own choir")
+  tab.press("enter")
+  tab.click("Today’s singers")
+  expect tab.is_checked("Tenors is here") and tab.count(css(".singer")) == 4
+}
+
+test "the example says that it is one, and offers a fresh start" {
+  tab = open_tab("/")
+  tab.click("enter your own choir")
+  expect tab.texts(css(".verdict h2")) == ["Keep it in C major"]
+  expect not tab.is_visible("enter your own choir")
+}
+
+test "starting over drops the picked key, and can be undone" {
+  tab = open_tab("/")
+  tab.click("Up a semitone")
+  tab.click("Start over")
+  tab.click("With my own choir")
+  expect tab.texts(css(".piece, .showing h2")) == ["Written in C major", "C major"]
+  expect tab.value("Lowest note for Bass") == "G2"
+  tab.click("Undo")
+  expect tab.value("Lowest note for Bass") == "B2" and tab.value("Title") == "Sunday’s anthem"
+}
+
+test "undoing a fresh start brings back the key that was picked" {
+  tab = open_tab("/")
+  tab.click("D major, down 5 semitones")
+  tab.click("enter your own choir")
+  tab.click("Undo")
+  expect tab.texts(css(".cue-sheet h2")) == ["Cue sheet for D major"]
+}
+
+fn cue_heading(tab: BrowserTab) -> Text {
+  "{showing(tab)}: {tab.texts(css(".cue-sheet header p"))[0]}"
+}
+
+test "either side of a fresh start comes back as it was left, whatever was picked there" {
+  tab = open_tab("/")
+  tab.click(each("Best key", "As written"))
+  before = cue_heading(tab)
+  tab.click("Start over")
+  tab.click(each("With my own choir", "With the example"))
+  if cue_heading(tab) == before {
+    expect tab.is_disabled("Undo")
+    return
+  }
+
+  (control, steps) = each(("Best key", 1), ("Up a semitone", 2))
+  tab.click(control)
+  after = cue_heading(tab)
+  for _ in 0..steps { tab.click("Undo") }
+  expect cue_heading(tab) == before
+  for _ in 0..steps { tab.click("Redo") }
+  expect cue_heading(tab) == after
+}
+
+test "Start over clears every piece, and Undo brings them back with their picks" {
+  tab = with_hymn()
+  tab.click("G major, up 2 semitones")
+  before = summary(tab)
+  tab.click("Start over")
+  tab.click(each("With my own choir", "With the example"))
+  expect summary(tab).is_empty() and tab.attribute("Best key", "aria-pressed") == "true"
+  tab.click("Undo")
+  expect summary(tab) == before and open_title(tab) == "Hymn"
+}
+
+test "starting over drops a mistake, even where the row's notes are the same" {
+  tab = open_tab("/")
+  tab.type("Highest note for Ben", "A")
+  tab.press("enter")
+  tab.click("Start over")
+  tab.click("With the example")
+  expect tab.value("Highest note for Ben") == "F4" and tab.count(css(".mistake")) == 0
+}
+
+test "a mistake after a fresh start isn't handed to the piece that Undo brings back" {
+  tab = with_hymn()
+  before = summary(tab)
+  tab.click("Start over")
+  tab.click("With the example")
+  tab.type("Highest note for Alto", "A")
+  tab.press("enter")
+  tab.click("Undo")
+  expect summary(tab) == before
+  open_piece(tab, "Sunday’s anthem")
+  expect tab.value("Highest note for Alto") == "C5"
+}
+
+test "bringing back drops a singer's mistake, but Undo and Redo of a fresh start leave it" {
+  tab = with_zoe()
+  choose(tab, the_example)
+  tab.type("Highest note for Ben", "A")
+  tab.press("enter")
+  for (button, name) in [("Undo", "Zoe"), ("Redo", "Amara")] {
+    tab.click(button)
+    expect tab.value(first_name()) == name and tab.value("Highest note for Ben") == "A"
+  }
+
+  choose(tab, bring_back)
+  expect tab.value("Highest note for Ben") == "F4" and tab.count(css(".mistake")) == 0
+}
 
 test "what Start over cleared comes back after a reload, with its pieces, picks and settings" {
   set_time_limit(120s)
@@ -119,20 +227,6 @@ test "the page says what each command did, and speaks of a copy only when there 
   expect said_after(tab, bring_back) == ["Brought back what you had."]
   expect tab.texts(css(".open .title")) == ["Sunday’s anthem", "Hymn"]
   expect tab.texts(css(".open[aria-current] .title")) == ["Sunday’s anthem"] and has_a_copy(tab)
-}
-
-test "bringing back drops a singer's mistake, but Undo and Redo of a fresh start leave it" {
-  tab = with_zoe()
-  choose(tab, the_example)
-  tab.type("Highest note for Ben", "A")
-  tab.press("enter")
-  for (button, name) in [("Undo", "Zoe"), ("Redo", "Amara")] {
-    tab.click(button)
-    expect tab.value(first_name()) == name and tab.value("Highest note for Ben") == "A"
-  }
-
-  choose(tab, bring_back)
-  expect tab.value("Highest note for Ben") == "F4" and tab.count(css(".mistake")) == 0
 }
 
 // A plain model. A service goes by its first singer's name, and no name is given twice.
