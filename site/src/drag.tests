@@ -1,10 +1,90 @@
+// Dragging the bars, by mouse and by finger.
 import random
-import test_tabs { BrowserTab, css }
-import ./views/helpers { on_a_phone, semitone_width, showing }
+import test_tabs { BrowserTab, css, open_tab, wait }
+import ./views/helpers { on_a_phone, showing }
 
 with test_tabs
 
 const bars = "Transposition"
+
+fn semitone_width(tab: BrowserTab) -> F64 { tab.bounding_box(css("[data-pitch='54']")).width }
+
+// Moves the pointer to this many semitones from where a drag begins.
+fn slide_to(tab: BrowserTab, semitones: F64) {
+  tab.point_at(bars, 200.0 + semitones * semitone_width(tab), 20.0)
+}
+
+// Drags the bars through each stop, and doesn't let go.
+fn drag_by(tab: BrowserTab, stops: [F64]) {
+  slide_to(tab, 0.0)
+  tab.pointer_down()
+  for stop in stops { slide_to(tab, stop) }
+}
+
+test "dragging one bar moves them all by whole semitones, until it's let go" {
+  tab = open_tab("/")
+  drag_by(tab, [2.3])
+  expect tab.texts(css(".bar b")).join(" ") == "D4 F5 A3 B♭4 E3 F4 A2 B♭3"
+  slide_to(tab, 25.0)
+  expect tab.attribute(bars, "aria-valuenow") == "12"
+  slide_to(tab, -0.7)
+  tab.pointer_up()
+  tab.point_at(bars, 400.0, 20.0)
+  expect tab.texts(css(".showing h2")) == ["D major"]
+}
+
+test "a whole drag is one step, and one that ends where the pick was is none" {
+  tab = open_tab("/")
+  drag_by(tab, [1.0, 2.0, 3.0, 4.0])
+  tab.pointer_up()
+  expect showing(tab) == "G major, picked"
+  drag_by(tab, [3.0, 0.0])
+  tab.pointer_up()
+  tab.click("Undo")
+  expect showing(tab) == "E♭ major, suggested" and tab.is_disabled("Undo")
+}
+
+test "Undo in the middle of a drag takes back just the drag" {
+  tab = open_tab("/")
+  tab.click("Idris is here")
+  drag_by(tab, [4.0])
+  tab.press("ctrl+z")
+  tab.point_at(bars, 400.0, 20.0)
+  tab.pointer_up()
+  expect showing(tab) == "E♭ major, suggested" and not tab.is_checked("Idris is here")
+}
+
+test "a drag shows only in its own tab, and picks nothing if another tab removes its piece" {
+  tab = open_tab("/")
+  tab.click("New piece")
+  tab.type("Title", "Hymn")
+  other = open_tab("/")
+  drag_by(tab, [4.0])
+  expect tab.texts(css(".open .key"))[1] == "G major, as written · picked"
+  expect other.texts(css(".open .key"))[1] == "E♭ major, down 4 · suggested"
+  other.click("Remove the piece Hymn")
+  tab.pointer_up()
+  for either in [tab, other] {
+    expect either.texts(css(".piece")) == ["Sunday’s anthem · Written in G major"]
+    expect showing(either) == "E♭ major, suggested"
+  }
+}
+
+test "a finger that scrolls the page leaves the key alone, and one that slides changes it" {
+  tab = on_a_phone(height: 800)
+  tab.finger_down(bars, 150.0, 200.0)
+  tab.finger_move(bars, 156.0, 197.0)
+  tab.finger_move(bars, 162.0, 60.0)
+  tab.finger_up()
+  expect tab.texts(css(".showing h2")) == ["E♭ major"]
+  expect tab.attribute("Best key", "aria-pressed") == "true" and tab.count(css(".held")) == 0
+
+  wait(2s)
+  tab.finger_down(bars, 150.0, 200.0)
+  tab.finger_move(bars, 320.0, 200.0)
+  tab.finger_up()
+  expect tab.attribute(bars, "aria-valuenow") == "12"
+}
 
 fn pinch(tab: BrowserTab) {
   tab.finger_down(bars, 150.0, 100.0)

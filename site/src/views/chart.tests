@@ -1,5 +1,4 @@
 import test_tabs { css, open_tab, wait }
-import ./helpers { drag_by, on_a_phone, slide_to }
 
 with test_tabs
 
@@ -54,40 +53,12 @@ test "the bar, the reach and the overhang line up with the keys" {
   expect (missed.x - high_f_sharp.x).abs() < 1.0
 }
 
-test "dragging one bar moves them all by whole semitones, until it's let go" {
-  tab = open_tab("/")
-  drag_by(tab, [2.3])
-  expect tab.texts(css(".bar b")).join(" ") == "D4 F5 A3 B♭4 E3 F4 A2 B♭3"
-  slide_to(tab, 25.0)
-  expect tab.attribute("Transposition", "aria-valuenow") == "12"
-  slide_to(tab, -0.7)
-  tab.pointer_up()
-  tab.point_at("Transposition", 400.0, 20.0)
-  expect tab.texts(css(".showing h2")) == ["D major"]
-}
-
 test "the arrow keys move the bars" {
   tab = open_tab("/")
   tab.press_in("Transposition", "right")
   expect tab.attribute("Transposition", "aria-valuetext") == "E major, down 3 semitones"
   tab.press_in("Transposition", "down")
   expect tab.texts(css(".showing h2")) == ["E♭ major"]
-}
-
-test "a finger that scrolls the page leaves the key alone, and one that slides changes it" {
-  tab = on_a_phone(height: 800)
-  tab.finger_down("Transposition", 150.0, 200.0)
-  tab.finger_move("Transposition", 156.0, 197.0)
-  tab.finger_move("Transposition", 162.0, 60.0)
-  tab.finger_up()
-  expect tab.texts(css(".showing h2")) == ["E♭ major"]
-  expect tab.attribute("Best key", "aria-pressed") == "true" and tab.count(css(".held")) == 0
-
-  wait(2s)
-  tab.finger_down("Transposition", 150.0, 200.0)
-  tab.finger_move("Transposition", 320.0, 200.0)
-  tab.finger_up()
-  expect tab.attribute("Transposition", "aria-valuenow") == "12"
 }
 
 test "the singer who is away has a dotted line, over his own range" {

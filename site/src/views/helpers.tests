@@ -82,20 +82,6 @@ pub fn add_named_singer(tab: BrowserTab, name: Str, part: Str = "Tenor") {
   tab.press("tab")
 }
 
-pub fn semitone_width(tab: BrowserTab) -> F64 { tab.bounding_box(css("[data-pitch='54']")).width }
-
-// Moves the pointer to this many semitones from where a drag begins.
-pub fn slide_to(tab: BrowserTab, semitones: F64) {
-  tab.point_at("Transposition", 200.0 + semitones * semitone_width(tab), 20.0)
-}
-
-// Drags the bars through each stop, and doesn't let go.
-pub fn drag_by(tab: BrowserTab, stops: [F64]) {
-  slide_to(tab, 0.0)
-  tab.pointer_down()
-  for stop in stops { slide_to(tab, stop) }
-}
-
 // The example and then a hymn, which is open at its music.
 pub fn with_hymn() -> BrowserTab {
   tab = open_tab("/")

@@ -2,7 +2,7 @@
 import json
 import random
 import test_tabs { BrowserTab, css, open_tab }
-import ./helpers { drag_by, open_piece, saved_service, showing }
+import ./helpers { open_piece, saved_service, showing }
 import ../rules/keys { Shift }
 import ../rules/picks { Picks }
 
@@ -21,43 +21,6 @@ test "Undo after a wrong pick takes back the pick, and leaves the roll" {
   expect showing(tab) == "A major, picked"
   for _ in 0..2 { tab.click("Undo") }
   expect tab.is_checked("Idris is here") and tab.is_disabled("Undo")
-}
-
-test "a whole drag is one step, and one that ends where the pick was is none" {
-  tab = open_tab("/")
-  drag_by(tab, [1.0, 2.0, 3.0, 4.0])
-  tab.pointer_up()
-  expect showing(tab) == "G major, picked"
-  drag_by(tab, [3.0, 0.0])
-  tab.pointer_up()
-  tab.click("Undo")
-  expect showing(tab) == "E♭ major, suggested" and tab.is_disabled("Undo")
-}
-
-test "Undo in the middle of a drag takes back just the drag" {
-  tab = open_tab("/")
-  tab.click("Idris is here")
-  drag_by(tab, [4.0])
-  tab.press("ctrl+z")
-  tab.point_at("Transposition", 400.0, 20.0)
-  tab.pointer_up()
-  expect showing(tab) == "E♭ major, suggested" and not tab.is_checked("Idris is here")
-}
-
-test "a drag shows only in its own tab, and picks nothing if another tab removes its piece" {
-  tab = open_tab("/")
-  tab.click("New piece")
-  tab.type("Title", "Hymn")
-  other = open_tab("/")
-  drag_by(tab, [4.0])
-  expect tab.texts(css(".open .key"))[1] == "G major, as written · picked"
-  expect other.texts(css(".open .key"))[1] == "E♭ major, down 4 · suggested"
-  other.click("Remove the piece Hymn")
-  tab.pointer_up()
-  for either in [tab, other] {
-    expect either.texts(css(".piece")) == ["Sunday’s anthem · Written in G major"]
-    expect showing(either) == "E♭ major, suggested"
-  }
 }
 
 test "Undo opens the piece whose pick it changes, and stops at another tab's pick" {
