@@ -114,3 +114,11 @@ pub fn allow(tab: BrowserTab, most: Int?) {
     some(count) => "up to {count} sharps or flats"
   })
 }
+
+pub fn titles(tab: BrowserTab) -> Text { tab.texts(css(".open .title")).join(", ") }
+
+pub fn move_up(tab: BrowserTab, title: Str) {
+  tab.press_in("Move {title}", "space")
+  tab.press("up")
+  tab.press("space")
+}

@@ -142,15 +142,6 @@ test "a mistake is shown even if its field goes while it has the focus" {
     == ["Check Ben under “Today’s singers”. {not_a_note} Still using C3 to F4."]
 }
 
-test "each field's typing is one step of Undo" {
-  tab = open_tab("/")
-  tab.type("Lowest note for Ben", "D3")
-  tab.type("Highest note for Ben", "G4")
-  tab.type("Highest note for Ben", "A4")
-  tab.click("Undo")
-  expect tab.value("Lowest note for Ben") == "D3" and tab.value("Highest note for Ben") == "F4"
-}
-
 test "a note that's never been good saves nothing, even over a plan that couldn't be read" {
   tab = open_tab("/")
   tab.store(:local, "plan", "[")

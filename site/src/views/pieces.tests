@@ -1,5 +1,5 @@
-import test_tabs { BrowserTab, css, open_tab }
-import ./helpers { open_piece, open_title, ranking, summary, with_hymn }
+import test_tabs { css, open_tab }
+import ./helpers { move_up, open_piece, open_title, ranking, summary, titles, with_hymn }
 
 with test_tabs
 
@@ -119,14 +119,6 @@ test "two tabs keep their own pieces open, and share the rest" {
   }
 }
 
-fn titles(tab: BrowserTab) -> Text { tab.texts(css(".open .title")).join(", ") }
-
-fn move_up(tab: BrowserTab, title: Str) {
-  tab.press_in("Move {title}", "space")
-  tab.press("up")
-  tab.press("space")
-}
-
 test "a piece keeps its place and its pick through a reload, and through being removed" {
   tab = with_hymn()
   tab.click("G major, up 2 semitones")
@@ -186,33 +178,6 @@ test "a new piece has no pick from one that was removed, and each comes back wit
   for _ in 0..3 { tab.click("Redo") }
   expect summary(tab) == [picked, "Untitled piece 2 | F major, down 2 · picked | Comfortable"]
   expect open_title(tab) == "Untitled piece 2"
-}
-
-test "Undo and Redo open the piece that they change, and opening one isn't a step" {
-  set_time_limit(120s)
-  tab = with_hymn()
-  tab.reload()
-  open_piece(tab, "Sunday’s anthem")
-  expect tab.is_disabled("Undo")
-  tab.click("More for Ruth")
-  tab.click("Move to Tenor")
-  move_up(tab, "Hymn")
-  tab.click("Add a singer to Bass")
-  tab.click("Ben is here")
-  tab.click("New piece")
-
-  // A tick is no one piece's, so the piece that was open stays so.
-  changed = ["Sunday’s anthem", "Hymn", "Sunday’s anthem", "", "Untitled piece 3"]
-  tab.click("Undo")
-  expect open_title(tab) == "Sunday’s anthem"
-  for (button, step) in [3, 2, 1, 0].map(i => ("Undo", i)) + [0, 1, 2, 3, 4].map(i => ("Redo", i)) {
-    other = if changed[step] == "Hymn" { "Sunday’s anthem" } else { "Hymn" }
-    open_piece(tab, other)
-    tab.click(button)
-    expect open_title(tab) == if changed[step] == "" { other } else { changed[step] }
-  }
-
-  expect titles(tab) == "Hymn, Sunday’s anthem, Untitled piece 3" and tab.is_disabled("Redo")
 }
 
 test "a half-typed note is warned of when Undo opens another piece from under it" {
