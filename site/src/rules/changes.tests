@@ -1,11 +1,9 @@
 import ./choirs { made_up }
 import ./example { example_service }
-import ./helpers { first_plan, seated, service_of, sunday }
+import ./helpers { seated, service_of, sunday }
 import ./notes { note_named }
 import ./plan { Plan }
-import ./ranking { suggested_shift }
 import ./standings { standings }
-import ./voices { fresh_service, voice_of }
 import ./wording { verdict }
 
 fn after(changes: [Change]) -> Service {
@@ -19,26 +17,12 @@ test "a new singer starts with no range" {
   expect service.singers[9..].map(singer => singer.range is none) == [true; 4]
 }
 
-test "a fresh start's rows have the usual range for each part" {
-  expect fresh_service().singers.filter_map(singer => singer.range?.label())
-    == ["C4 to G5", "G3 to D5", "C3 to G4", "F2 to D4"]
-}
-
-test "a part with some other name goes by its notes" {
-  expect voice_of(Part { id: 1, name: "Men", range: range("G2", "D4") }).singer.label()
-    == "F2 to D4"
-}
-
 test "a part leaves its singers on the roll, and the last part stays" {
   service = after([1, 2, 3, 4].map(id => Change.update_piece(1, :remove_part(id))))
   plan = service.plan_of(service.pieces[0])
   expect plan.parts.map(part => part.name) == ["Bass"]
   expect plan.seats.map(seat => seat.singer.name) == ["Walter", "Kofi"]
   expect service.singers == example_service.singers
-}
-
-test "a fresh plan is comfortable as it stands" {
-  expect fresh_service().is_sound() and suggested_shift(first_plan(fresh_service())) == 0
 }
 
 // These are small enough that most of them name something, though some don't.

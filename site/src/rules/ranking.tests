@@ -1,4 +1,7 @@
-import ./helpers { section }
+import ./choirs { made_up }
+import ./helpers { section, sunday }
+import ./model
+import ./organist { Organist }
 
 test "the original key comes first if it has a whole tone to spare" {
   // There's more room at +4, but no need for it.
@@ -27,4 +30,25 @@ test "with no comfortable key, the nearest miss is suggested" {
   choir = [section((50, 68), [(40, 65)]), section((42, 60), [(41, 70)])]
   expect comfortable_shifts(choir).is_empty()
   expect best_for_singers(choir) == -1
+}
+
+test "without the best tenor, the anthem has to come down" {
+  expect ranked_shifts(sunday) == [-4, -3, -2, -5, -6]
+}
+
+test "with him, the key that stretches nobody is still the best" {
+  var plan = copy sunday
+  for edit seat in plan.seats { seat.singer.is_here = true }
+  expect ranked_shifts(plan) == [-4, -2, -3, 0, -1, -5, -6, 1, 2]
+}
+
+test "just one key suits every singer" {
+  expect ranked_shifts(Plan { ..sunday, coverage: :everyone }) == [-4]
+}
+
+test "a made-up choir's ranking and suggested key are the plain model's" (seed: u32) {
+  plan = Plan { ..made_up(seed), organist: Organist.all[each(0..6)] }
+  expect ranked_shifts(plan).map(shift => Int(shift)) == model.ranking(plan)
+  expect left_out(plan).map(shift => Int(shift)) == model.left_out(plan).sorted()
+  expect suggested_shift(plan) == model.suggestion(plan)
 }
