@@ -160,13 +160,13 @@ fn with_a_limit(seed: Int) -> Plan {
   Plan { ..made_up(u32(seed)), organist: Organist.all[1 + seed % 5] }
 }
 
-test "and on a made-up choir whose organist has a limit" {
+test "the whole page agrees with the plain model on a made-up choir whose organist has a limit" {
   set_time_limit(10m)
   seed = limited_seeds[each(0..17)]
   expect_page(with_a_limit(seed), seed * 7 % 25 - 12)
 }
 
-test "those choirs have every way that a limit can bear on the suggestion" {
+test "the made-up choirs with a limit have every way that one can bear on the suggestion" {
   plans = limited_seeds.map(with_a_limit)
   expect plans.any(
     it => model.ranking(it).size > 0 and model.suggestion(it) != model.comfortable(it)[0]

@@ -45,7 +45,7 @@ test "the piano can be played without a mouse" with test_tabs, Speaker = Listene
   expect tab.texts(css(".showing h2")) == ["E♭ major"]
 }
 
-test "the arrow keys reach every key that a click does, and stop at the ends"
+test "the arrow keys reach every piano key that a click does, and stop at the ends"
     with test_tabs, Speaker = Listener {} {
   set_time_limit(120s)
   tab = open_tab("/")

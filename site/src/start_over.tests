@@ -217,7 +217,7 @@ fn said_after(tab: BrowserTab, item: Str) -> List<Text> {
   tab.texts(css(".toast")).map(it => it.replace(" ×", ""))
 }
 
-test "the page says what each command did, and speaks of a copy only when there is one" {
+test "the page says that it started over or brought back, and speaks of a copy only if there is one" {
   tab = open_tab("/")
   expect said_after(tab, the_example) == ["Started over."] and tab.is_disabled("Undo")
   tab.click("New piece")

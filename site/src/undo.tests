@@ -68,7 +68,7 @@ test "Undo after a wrong pick takes back the pick, and leaves the roll" {
   expect tab.is_checked("Idris is here") and tab.is_disabled("Undo")
 }
 
-test "undoing any other change leaves the picked key alone" {
+test "undoing a tick leaves the picked key alone, whichever tab picked it" {
   tab = open_tab("/")
   if each(true, false) {
     tab.click("As written")
@@ -181,7 +181,7 @@ test "Undo opens the piece whose pick it changes, and stops at another tab's pic
   expect tab.value("Title") == "Hymn" and showing(tab) == "D major, picked"
 }
 
-test "nor does Undo or Redo erase another tab's pick by taking away its piece" {
+test "neither Undo nor Redo erases another tab's pick by taking away its piece" {
   tab = open_tab("/")
   (control, way) = each(
     ("New piece", "ctrl+z"),

@@ -12,7 +12,7 @@ test "every key has a capo position, from seven flats to seven sharps" {
   expect lowest_capos(:minor) == "E4 D1 A1 E1 A3 E3 D0 A0 E0 A2 E2 A4 E4 D1 A1"
 }
 
-test "the other positions go as far as the seventh fret" {
+test "a key's further capo positions go as far as the seventh fret" {
   expect capos(named("E♭ major")).map(short) == ["D1", "C3", "A6"]
   expect capos(named("G major")).map(short) == ["G0", "E3", "D5", "C7"]
 }

@@ -5,7 +5,7 @@ fn written_keys(concert: Str) -> Text {
   Instrument.all.map(instrument => instrument.written_key(named(concert)).tonic().name()).join(" ")
 }
 
-test "each instrument's written key" {
+test "each instrument reads in the key that its interval gives" {
   expect written_keys("E♭ major") == "F E♭ D♭ F G♭ B♭ C F"
   expect written_keys("D minor") == "E D C E F A B E"
 }

@@ -17,7 +17,7 @@ test "only the piano's notes are taken" {
   expect parse_note(each("Ab0", "C#8", "C9", "C10", "C-1")) is none
 }
 
-test "anything else is refused" {
+test "text that isn't one note with its octave is refused" {
   expect parse_note(each("", "C", "4", "H4", "C#", "C#b4", "C###4", "♭4", "C4♭", "C4 G5")) is none
 }
 

@@ -36,13 +36,13 @@ test "without the best tenor, the anthem has to come down" {
   expect ranked_shifts(sunday) == [-4, -3, -2, -5, -6]
 }
 
-test "with him, the key that stretches nobody is still the best" {
+test "with the best tenor, the anthem's best key is still the one that stretches nobody" {
   var plan = copy sunday
   for edit seat in plan.seats { seat.singer.is_here = true }
   expect ranked_shifts(plan) == [-4, -2, -3, 0, -1, -5, -6, 1, 2]
 }
 
-test "just one key suits every singer" {
+test "just one key of the anthem suits every singer" {
   expect ranked_shifts(Plan { ..sunday, coverage: :everyone }) == [-4]
 }
 

@@ -24,7 +24,7 @@ test "untitled pieces are numbered once there are several, whatever their order"
   expect service.pieces.map(it => service.title_of(it)) == ["Untitled piece 2", "Untitled piece 1"]
 }
 
-test "each way that a service can be unsound" {
+test "a service is unsound with no piece, no part, a repeated id or a seat that isn't real" {
   var service = example_service
   match each(0..7) {
     0 => service.pieces.clear()

@@ -1,7 +1,7 @@
 import ./keys { all_keys }
 import ./notes { note_named }
 
-test "middle C on each clef" {
+test "middle C is in its place on each clef" {
   expect Clef.all.map(clef => clef.height_of(note_named("C4"))) == [-6, 1, 6]
 }
 

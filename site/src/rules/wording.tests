@@ -28,7 +28,7 @@ fn duet(ann: NoteRange, bea: NoteRange) -> Plan {
   }
 }
 
-test "a key that needn't change" {
+test "the verdict says to keep a key that needn't change" {
   expect verdict(duet(range("A3", "C5"), range("C4", "E5")))
     == Verdict { headline: "Keep it in C major", reasons: ["It’s the best of 8 comfortable keys."] }
 }
@@ -153,7 +153,7 @@ test "a part that fits nowhere gets its reason" {
     == ["Tenor would have to move by more than an octave."]
 }
 
-test "each way that a part can miss" {
+test "a part that misses is said to be too high, too low, in a gap or without a shared note" {
   expect why_it_misses(section((50, 60), [(51, 58)]), 0)
     == "goes 2 semitones too high and goes 1 semitone too low"
   expect why_it_misses(section((50, 60), [(45, 53), (57, 65)]), 0)

@@ -20,7 +20,7 @@ test "as written, only the tenors are out of range" {
   expect tab.texts(css(".stepper .badge")) == ["Out of range"]
 }
 
-test "the buttons step by a semitone, and stop at an octave" {
+test "Up and Down step by a semitone, and stop at an octave" {
   tab = open_tab("/")
   tab.click("Up a semitone")
   expect tab.texts(css(".bar b")).join(" ") == "C♯4 E5 G♯3 A4 D♯3 E4 G♯2 A3"

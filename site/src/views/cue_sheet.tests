@@ -17,7 +17,7 @@ test "the cue sheet has the starting notes, the trumpet's key and the capo" {
   expect tab.count(css(".cue-sheet .alert")) == 0
 }
 
-test "it follows the key that's showing, and warns if that's out of range" {
+test "the cue sheet follows the key that's showing, and warns if that's out of range" {
   tab = open_tab("/")
   tab.click("F♯ major, down 1 semitone")
   expect tab.texts(css(".cue strong"))

@@ -32,7 +32,7 @@ fn expect_only_more_pieces(tab: BrowserTab) {
   expect rows.all(row => row.contains("suggested"))
 }
 
-test "a second click, a second later, doesn't remove the anthem" {
+test "a second click on New piece's spot, a second later, doesn't remove the anthem" {
   set_time_limit(120s)
   tab = open_tab("/")
   tab.resize(each(1280, 1920), 900)
@@ -43,7 +43,7 @@ test "a second click, a second later, doesn't remove the anthem" {
   expect_only_more_pieces(tab)
 }
 
-test "after a double click, typing goes into the new piece's title" {
+test "after a double click on New piece, typing goes into the new piece's title" {
   set_time_limit(120s)
   tab = open_tab("/")
   tab.resize(each(390, 1280, 1920), 900)
@@ -53,7 +53,7 @@ test "after a double click, typing goes into the new piece's title" {
   expect tab.texts(css(".open .title")).last() == "Ave M"
 }
 
-test "on a phone, a second tap picks no key for the new piece" {
+test "on a phone, a second tap on New piece's spot picks no key for the new piece" {
   set_time_limit(120s)
   tab = on_a_phone(height: each(664, 740, 800, 844))
   spot = on_the_button(tab)
@@ -69,7 +69,7 @@ const two_columns = 66 * 16
 
 type Start = example | damaged | edited | two_pieces
 
-test "in any window, a second press of the same spot adds a piece or does nothing" {
+test "in any window, a second press on New piece's spot adds a piece or does nothing" {
   set_time_limit(5m)
   (width, start) = (each(390, 800, two_columns - 1, two_columns, 1100, 1920), Start.all[each(0..4)])
   var rng = random.new(u32(width + Int(start)))
@@ -106,7 +106,7 @@ test "the service's buttons fit the narrowest phone" {
 
 type Sequel = wait | typing | another_press
 
-test "on a phone, that spot works again soon, or as soon as she does anything else" {
+test "on a phone, New piece's spot works again soon, or as soon as she does anything else" {
   set_time_limit(120s)
   tab = open_tab("/")
   tab.resize(390, 800)

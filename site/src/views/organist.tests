@@ -6,7 +6,7 @@ with test_tabs
 
 fn verdict(tab: BrowserTab) -> List<Text> { tab.texts(css(".verdict :is(h2, .reason)")) }
 
-test "the setting is one step for Undo, outlasts a reload, and goes with a fresh start" {
+test "the organist's limit is one step for Undo, outlasts a reload, and goes with a fresh start" {
   tab = open_tab("/")
   expect tab.value(organist) == "any_key"
   allow(tab, 2)
@@ -24,7 +24,7 @@ test "the setting is one step for Undo, outlasts a reload, and goes with a fresh
   expect tab.value(organist) == "up_to_2"
 }
 
-test "two tabs keep both the setting and a tick, whether or not the second heard of the first" {
+test "two tabs keep the organist's limit and a tick, whether or not the second heard of the first" {
   one = open_tab("/")
   other = open_tab("/", browser: "other")
   allow(one, 3)
@@ -33,7 +33,7 @@ test "two tabs keep both the setting and a tick, whether or not the second heard
   expect other.value(organist) == "up_to_3" and not other.is_checked("Ben is here")
 }
 
-test "a pick outlasts the setting, and its row and its cue sheet say that it's hard" {
+test "a pick outlasts the organist's limit, and its row and its cue sheet say that it's hard" {
   set_time_limit(120s)
   tab = with_hymn()
   tab.click("G♭ major, up 1 semitone")
@@ -79,7 +79,7 @@ test "hard keys leave the ranking, and the verdict says so just when some have" 
   expect ranking(tab) == "E♭ F D"
 }
 
-test "the rest are numbered from 1, and the first is the one to sing" {
+test "the keys that aren't hard are numbered from 1, and the first is the one to sing" {
   tab = open_tab("/")
   allow(tab, 2)
   expect tab.texts(css(".ranked .row-link")) == ["1 F major", "2 D major"]
@@ -92,7 +92,7 @@ test "the rest are numbered from 1, and the first is the one to sing" {
   expect tab.texts(css(".cue strong")) == ["A4", "F4", "C4", "F3", "G major", "Capo 1, E shapes"]
 }
 
-test "the setting is for every piece, and an instrument's written key doesn't count" {
+test "the organist's limit is for every piece, and an instrument's written key doesn't count" {
   tab = with_hymn()
   expect verdict(tab)[0] == "Sing it in G♭ major"
   allow(tab, 4)

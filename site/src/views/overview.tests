@@ -13,7 +13,7 @@ test "each part's room is given at every shift from −12 to +12" {
   expect tab.texts(css(".shift.comfortable small")) == ["−6", "−5", "−4", "−3", "−2"]
 }
 
-test "a column says what's wrong with its key, and a click shows it" {
+test "a column of the overview says what's wrong with its key, and a click shows it" {
   tab = open_tab("/")
   expect tab.attribute("C major, down 7 semitones", "data-tip") == "Alto goes 1 semitone too low."
   tab.click("C major, down 7 semitones")

@@ -6,7 +6,7 @@ import ../rules/plan { NoteRange, Part, Plan, Seat, range }
 
 with test_tabs
 
-test "the table has every comfortable key, best first" {
+test "the ranking has every comfortable key, best first" {
   tab = open_tab("/")
   expect tab.texts(css(".ranked .hint")) == [
     "By the fewest singers stretched, then the most room up to two semitones, then the smallest move",
@@ -21,7 +21,7 @@ test "the table has every comfortable key, best first" {
   ]
 }
 
-test "a row shows its key, with a word about who is stretched" {
+test "a row of the ranking shows its key, with a word about who is stretched" {
   tab = open_tab("/")
   expect tab.texts(css(".remark")) == ["Everyone here can sing every note of their part."]
   tab.click("Show D major, ranked 4")
@@ -31,7 +31,7 @@ test "a row shows its key, with a word about who is stretched" {
   expect tab.texts(css(".remark")) == ["Tenor goes 2 semitones too high."]
 }
 
-test "with no comfortable key, the table says what to try" {
+test "with no comfortable key, the ranking says what to try" {
   tab = open_tab("/")
   tab.click("Walter is here")
   tab.click("Kofi is here")
@@ -77,7 +77,7 @@ test "twelve stretched singers leave room for the trumpet and the guitar" {
   expect stretched_in(tab, "G major") == ["Soprano 1, Soprano 2, Soprano 3 and 9 more"]
 }
 
-test "every column shows, however many the parts and the singers, and however long their names" {
+test "the ranking's columns all show, however many parts and singers, and however long their names" {
   set_time_limit(120s)
   name = each("Jo", "Maria Magdalena van der Westhuizen", "W".repeat(80))
   (part_count, each_stretches) = each((1, 4), (4, 10), (12, 0), (12, 1))

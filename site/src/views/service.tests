@@ -267,7 +267,7 @@ test "picking a key doesn't push the controls that pick it up or down" {
   }
 }
 
-test "nor does picking a hard key" {
+test "picking a hard key doesn't push the controls that pick it up or down" {
   set_time_limit(5m)
   tab = open_tab("/")
   tab.resize(each(360, 700, 1100, 1280), 800)

@@ -49,7 +49,7 @@ fn printout(tab: BrowserTab) -> Text {
   printed
 }
 
-test "the printed one is each piece's own printout, and the open piece can still be printed alone" {
+test "the printed service is each piece's own printout, and the open piece can be printed alone" {
   set_time_limit(120s)
   tab = with_hymn()
   tab.click("As written")
@@ -131,7 +131,7 @@ test "a part's mistake is named under its piece, while another is open" {
   expect alerts_by_piece(tab) == [[], [about_alto]]
 }
 
-test "it's named even when Copy or Print is what leaves the field" {
+test "the service sheet names a mistake even when Copy or Print is what leaves the field" {
   set_time_limit(120s)
   tab = with_hymn()
   tab.type("Highest note for Alto", "A")
