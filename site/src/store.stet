@@ -39,9 +39,10 @@ pub fn save(step: Step) -> ignorable Bool {
     return save_with_copy(arrived, copies.after)
   }
 
-  // A piece that's added may find a removed one's pick under its id, and this clears that too.
-  has_other_picks = arrived.picks != work_of(arrived.service, @picks).picks
-  if step.replaces_all() or has_other_picks { save_picks(arrived.picks) }
+  // A piece that goes leaves its pick behind, and one that's added may find that under its id.
+  adds_a_piece = arrived.service.pieces.size > @service.pieces.size
+  changes_a_pick = arrived.picks != work_of(arrived.service, @picks).picks
+  if step.replaces_all() or adds_a_piece or changes_a_pick { save_picks(arrived.picks) }
   if step.replaces_all() or arrived.service != @service { save_service(arrived.service) }
   true
 }

@@ -2,7 +2,7 @@
 import test_tabs { BrowserTab, css, open_tab, role }
 import ./rules/helpers as rule_helpers { sunday }
 import ./rules/plan { range }
-import ./views/helpers { ranking, store_plan }
+import ./views/helpers { ranking, showing, store_plan }
 
 with test_tabs
 
@@ -130,4 +130,13 @@ test "any two edits of a row give the same plan, whether or not the second tab h
   make_in(awake, second)
   make_in(frozen, second)
   expect frozen.stored(:local, "plan") == awake.stored(:local, "plan")
+}
+
+test "a pick that there was no room for is saved with the next new piece" {
+  tab = open_tab("/")
+  tab.set_storage_full(true)
+  tab.click("As written")
+  tab.set_storage_full(false)
+  tab.click("New piece")
+  expect showing(open_tab("/")) == "G major, picked"
 }
