@@ -13,9 +13,7 @@ fn summary_at(plan: Plan, pick: Shift?) -> Summary {
   summary_of(sheet_of(service, service.pieces[0], picks, []))
 }
 
-fn said_at(plan: Plan, pick: Shift?) -> Text? {
-  summary_at(plan, pick).instead.map(it => advice(plan, it))
-}
+fn said_at(plan: Plan, pick: Shift?) -> Text? { summary_at(plan, pick).advice?.sentence }
 
 test "a pick that's out of range is told of the best key" {
   expect said_at(sunday, each(none, some(-2))) is none
@@ -50,7 +48,7 @@ test "a made-up choir's summary is the plain model's" (
   expect summary.shift == shift and summary.new_key == model.moved_key(plan.original_key, shift)
   expect summary.has_warning == not model.not_counted(plan).is_empty()
   expect summary.is_hard == (model.hardness(plan, shift) is not none)
-  match summary.instead {
+  match summary.advice?.finding {
     none => expect model.all_fit(plan, plan.parts, shift)
     some(:best_key(best, _)) => {
       expect not model.all_fit(plan, plan.parts, shift) and model.ranking(plan)[0] == best

@@ -3,7 +3,7 @@ import ./conflicts { conflicts }
 import ./keys { MusicKey, Shift }
 import ./plan { Part, Plan }
 import ./ranking { finding, left_out, suggested_shift }
-import ./sections { Section, Span, all_shifts, is_comfortable, runs }
+import ./sections { Section, Span, all_shifts, runs }
 
 pub fn listed(items: [Text]) -> Text {
   if items.size <= 1 { return items.join("") }
@@ -65,13 +65,16 @@ fn why_it_misses(section: Section, shift: Shift) -> Text {
 
 // A sentence for each part that doesn't fit.
 fn misfits(plan: Plan, shift: Shift) -> List<Text> {
-  parts = plan.parts.filter(part => not plan.section(part).fits(shift))
-  parts.map(part => "{part.title()} {why_it_misses(plan.section(part), shift)}.")
+  plan.parts.filter_map(part => {
+    section = plan.section(part)
+    if section.fits(shift) { none } else { "{part.title()} {why_it_misses(section, shift)}." }
+  })
 }
 
 // How the choir would fare in one key.
 pub fn remark(plan: Plan, shift: Shift, is_brief: Bool = false) -> Text {
-  if not is_comfortable(plan.choir(), shift) { return misfits(plan, shift).join(" ") }
+  faults = misfits(plan, shift)
+  if not faults.is_empty() { return faults.join(" ") }
   names = stretched_names(plan, shift)
   if names.is_empty() { return "Everyone here can sing every note of their part." }
   who = if is_brief and abridged(names) is some(few) { few } else { listed(names) }

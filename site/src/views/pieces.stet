@@ -10,7 +10,7 @@ import ../current
 import ../drafts
 import ../rules/service { Piece }
 import ../rules/sheets { sheet_of }
-import ../rules/summary { advice, summary_of }
+import ../rules/summary { summary_of }
 import ../rules/wording { movement, sharps_or_flats }
 import ../session
 import ../store
@@ -72,10 +72,9 @@ fn add_piece(event: PointerEvent) {
 }
 
 view PieceRow(piece: Piece) {
-  live sheet = sheet_of(store.service, piece, choice.picks, drafts.mistaken)
-  live summary = summary_of(@sheet)
+  live summary = summary_of(sheet_of(store.service, piece, choice.picks, drafts.mistaken))
 
-  <div class="entry" class.troubled={@summary.instead is not none}>
+  <div class="entry" class.troubled={@summary.advice is not none}>
     <button
       class="plain open"
       class.may-be-hard={store.service.organist != :any_key}
@@ -89,8 +88,8 @@ view PieceRow(piece: Piece) {
         if @summary.is_picked { <b>"picked"</b> } else { "suggested" }
       </span>
       <span class="fit">
-        if @summary.instead is some(instead) {
-          <Icon name={icons.octagon_x}/> <span>{advice(@sheet.plan, instead)}</span>
+        if @summary.advice is some(advice) {
+          <Icon name={icons.octagon_x}/> <span>{advice.sentence}</span>
         } else {
           <Icon name={icons.check}/> <span>"Comfortable"</span>
         }
