@@ -4,7 +4,7 @@ import ./rules/keys { MusicKey }
 import ./rules/notes { usual_note }
 import ./rules/plan { NoteRange, Plan, range }
 import ./rules/sections { Coverage }
-import ./views/helpers { open_with }
+import ./views/helpers { open_with, type_parts }
 
 with test_tabs
 
@@ -15,6 +15,39 @@ test "the first visit opens on a worked example" {
     "Sing it in E♭ major",
     "That’s down 4 semitones, and the best of 5 comfortable keys. In G major, Tenor goes 2 semitones too high.",
   ]
+}
+
+test "the example in README.md runs as it's shown there" {
+  tab = open_tab("/")
+  tab.click("Start over")
+  tab.click("With my own choir")
+  tab.type("Title", "Evening hymn")
+  tab.type("Original key", "G major (1 sharp)")
+  type_parts(tab, [
+    ("Soprano", "E4", "E5", "B4"),
+    ("Alto", "B3", "B4", "G4"),
+    ("Tenor", "G3", "F#4", "D4"),
+    ("Bass", "A2", "C4", "G3"),
+  ])
+
+  tab.click("Today’s singers")
+  tab.type("Highest note for Tenors", "F4")
+  expect tab.texts(css(".verdict :is(h2, .reason)")) == [
+    "Sing it in F major",
+    "That’s down 2 semitones, and the best of 4 comfortable keys. In G major, Tenor goes 1 semitone too high.",
+  ]
+
+  tab.click("Copy")
+  expect tab.copied() == """
+    Evening hymn, down 2 semitones from G major
+    Key: F major
+    Soprano starts on A4
+    Alto starts on F4
+    Tenor starts on C4
+    Bass starts on F3
+    Trumpet in B♭ reads in G major
+    Guitar: Capo 1, E shapes
+    """
 }
 
 test "nothing runs off the screen, even an octave up" {

@@ -82,24 +82,29 @@ pub fn add_named_singer(tab: BrowserTab, name: Str, part: Str = "Tenor") {
   tab.press("tab")
 }
 
-// The example and then a hymn, which is open at its music.
-pub fn with_hymn() -> BrowserTab {
-  tab = open_tab("/")
-  tab.click("New piece")
-  tab.type("Title", "Hymn")
-  tab.type("Original key", "F major (1 flat)")
-  for (part, low, high, first) in [
-    ("Soprano", "D4", "D5", "A4"),
-    ("Alto", "A3", "A4", "F4"),
-    ("Tenor", "F3", "D4", "C4"),
-    ("Bass", "F2", "Bb3", "F3"),
-  ] {
+pub fn type_parts(tab: BrowserTab, rows: [(Str, Str, Str, Str)]) {
+  for (part, low, high, first) in rows {
     tab.type("Lowest note for {part}", low)
     tab.type("Highest note for {part}", high)
     tab.type("Starting note for {part}", first)
   }
 
   tab.press("enter")
+}
+
+// The example and then a hymn, which is open at its music.
+pub fn with_hymn() -> BrowserTab {
+  tab = open_tab("/")
+  tab.click("New piece")
+  tab.type("Title", "Hymn")
+  tab.type("Original key", "F major (1 flat)")
+  type_parts(tab, [
+    ("Soprano", "D4", "D5", "A4"),
+    ("Alto", "A3", "A4", "F4"),
+    ("Tenor", "F3", "D4", "C4"),
+    ("Bass", "F2", "Bb3", "F3"),
+  ])
+
   tab
 }
 
